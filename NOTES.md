@@ -1,0 +1,20 @@
+# Notes
+
+## Open questions about the spec
+- **What does "listed first" mean?** Here the nodes are numbered from 0, by their place in the
+  user's own list of nodes, and the lowest number wins a tie. The order of the links, and the order
+  in which marks were made, never matter.
+- **Is 0 a "whole-number" length?** Here it is. A negative length is refused.
+- **Is a mark at exactly the given distance "within range"?** Here it is.
+
+## Rules that must always hold
+1. The nearest and the farthest mark that I'm given, and their distances, are the ones that I'd
+   find by walking the whole tree.
+2. When marks are equally near or equally far, I get the node that I listed first.
+3. Each mark within range is counted exactly once, and no other is counted.
+4. Only the marks that are there now matter. Marking a node twice, or unmarking one that has no
+   mark, changes nothing.
+5. Removing a center leaves pieces of at most half the size, so no node has more than log2(n)
+   centers above it, however stringy my tree.
+6. If my links aren't a tree, or a distance wouldn't fit in an Int, I'm told so when I supply
+   them, and never given a wrong answer later.
