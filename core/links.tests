@@ -1,0 +1,67 @@
+const longest = Int.max_value()
+
+fn link(from: Int, to: Int, length: Int = 1) -> Link { Link { from, to, length } }
+
+test "each node comes just before the nodes below it" {
+  expect preorder(4, [link(3, 0, 2), link(0, 2, 5), link(1, 2, 1)]) == [
+    Place { node: 0, subtree_size: 4, depth: 0, parent_depth: 0 },
+    Place { node: 2, subtree_size: 2, depth: 5, parent_depth: 0 },
+    Place { node: 1, subtree_size: 1, depth: 6, parent_depth: 5 },
+    Place { node: 3, subtree_size: 1, depth: 2, parent_depth: 0 },
+  ]
+}
+
+test "a tree of no nodes or of one has no links" {
+  expect preorder(0, []).is_empty()
+  expect preorder(1, []).size == 1
+  expect preorder(each(0, 1), [link(0, 0)]) fails :wrong_link_count(0, 1)
+}
+
+test "links that aren't a tree are refused" {
+  expect preorder(3, [link(0, 1)]) fails :wrong_link_count(2, 1)
+  expect preorder(3, [link(0, 1), link(1, 2), link(2, 0)]) fails :wrong_link_count(2, 3)
+  expect preorder(3, [link(0, 1), link(1, 3)]) fails :unknown_node(1, 3)
+  expect preorder(3, [link(-1, 1), link(1, 2)]) fails :unknown_node(0, -1)
+  expect preorder(3, [link(0, 1), link(1, 2, -1)]) fails :negative_length(1)
+  expect preorder(3, [link(0, 1), link(1, 0)]) fails :unreachable(2)
+  expect preorder(3, [link(0, 2), link(1, 1)]) fails :unreachable(1)
+  expect preorder(4, [link(1, 2), link(2, 3), link(3, 1)]) fails :unreachable(1)
+}
+
+test "a huge node count is refused before memory is set aside for it" {
+  expect preorder(max_nodes, []) fails :wrong_link_count(2_147_483_647, 0)
+  expect preorder(max_nodes + 1, []) fails :too_many_nodes
+}
+
+test "a tree is too long only if the distance between two nodes overflows" {
+  middle = each(0..3)
+  (left, right) = ((middle + 1) % 3, (middle + 2) % 3)
+  expect preorder(3, [link(left, middle, longest - 1), link(middle, right, 1)]).size == 3
+  expect preorder(3, [link(left, middle, longest), link(middle, right, 1)]) fails :too_long
+
+  // These lengths add up to more than an Int holds, but no path has them all.
+  expect preorder(4, [1, 2, 3].map(leaf => link(0, leaf, longest / 2))).size == 4
+}
+
+test "links are accepted exactly when they join every node, for all lists on four nodes" {
+  for code in 0..1 << 12 {
+    links = [0, 4, 8].map(shift => link((code >> shift) & 3, (code >> (shift + 2)) & 3))
+    var groups = [0, 1, 2, 3]
+    for joined in links {
+      (kept, dropped) = (groups[joined.from], groups[joined.to])
+      for edit group in groups {
+        if group == dropped { group = kept }
+      }
+    }
+
+    match groups.find_where(group => group != groups[0]) {
+      some(apart) => expect preorder(4, links) fails :unreachable(apart)
+      none => expect preorder(4, links).map(place => place.node).sorted() == [0, 1, 2, 3]
+    }
+  }
+}
+
+test "a refusal says what's wrong" {
+  expect "{InvalidTree.wrong_link_count(1, 3)}" == "a tree of that size needs 1 link, not 3"
+  expect "{InvalidTree.unknown_node(2, 9)}" == "link 2 ends at node 9, which isn't in the tree"
+}
