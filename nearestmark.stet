@@ -3,7 +3,32 @@
 
 pub module
 
-import ./core/links
+import ./core/centers { Centers }
+import ./core/links as tree_links
 
-pub type Link = links.Link
-pub type InvalidTree = links.InvalidTree
+pub type Link = tree_links.Link
+pub type InvalidTree = tree_links.InvalidTree
+
+// A call named a node that the tree doesn't have.
+pub data UnknownNode { node: Int }
+
+UnknownNode is Shown {
+  fn text(self) -> Text { "node {@node} isn't in the tree" }
+}
+
+pub type Tree { pub readonly node_count: Size, centers: Centers }
+
+// Builds a tree of the nodes 0 to node_count - 1.
+pub fn Tree.new(node_count: Size, links: [Link]) -> Tree fails InvalidTree {
+  Tree { node_count, centers: centers.decompose(tree_links.preorder(node_count, links)) }
+}
+
+// Returns the centers above a node, ending with the center of the whole tree.
+pub fn Tree.centers_above(self, node: Int) -> List<Int> fails UnknownNode {
+  @centers.above(@known(node))
+}
+
+fn Tree.known(self, node: Int) -> Size fails UnknownNode {
+  if not 0 <= node < @node_count { fail UnknownNode { node } }
+  node
+}
