@@ -4,6 +4,7 @@
 pub module
 
 import ./core/centers { Centers }
+import ./core/forks { Forks, Routes }
 import ./core/links as tree_links
 
 pub type Link = tree_links.Link
@@ -16,11 +17,14 @@ UnknownNode is Shown {
   fn text(self) -> Text { "node {@node} isn't in the tree" }
 }
 
-pub type Tree { pub readonly node_count: Size, centers: Centers }
+pub type Tree { pub readonly node_count: Size, centers: Centers, routes: Routes }
 
 // Builds a tree of the nodes 0 to node_count - 1.
 pub fn Tree.new(node_count: Size, links: [Link]) -> Tree fails InvalidTree {
-  Tree { node_count, centers: centers.decompose(tree_links.preorder(node_count, links)) }
+  places = tree_links.preorder(node_count, links)
+  var layout = Forks.new()
+  found = centers.decompose(places, (take groups) => layout.add_center(groups))
+  Tree { node_count, centers: found, routes: Routes.new(layout, node_count) }
 }
 
 // Returns the centers above a node, ending with the center of the whole tree.

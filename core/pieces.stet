@@ -2,6 +2,12 @@
 // whose subtree sizes count only the piece's own nodes.
 import ./links { Place }
 
+// A node, and its distance from a center.
+pub data Member { node: u32, distance: Int }
+
+// One of the smaller pieces around a center, with the distance of each of its nodes from there.
+pub data Branch { piece: List<Place>, members: List<Member> }
+
 // Returns the position of a centroid: the last node whose subtree has over half of the piece. So
 // less than half is outside its subtree, and no subtree below it has more than half.
 pub fn find_center(piece: [Place]) -> Size {
@@ -9,20 +15,45 @@ pub fn find_center(piece: [Place]) -> Size {
     else panic("the subtree of a piece's first node is the whole piece")
 }
 
-// Returns the pieces that are left when the center is removed.
-pub fn branches(piece: [Place], center: Size) -> List<List<Place>> {
+// Returns the branches that are left when the center is removed.
+pub fn branches(piece: [Place], center: Size) -> List<Branch> {
+  members = measure_from(piece, center)
   end = center + Int(piece[center].subtree_size)
-  var found = List<List<Place>>()
-  if center > 0 { found.push(without_subtree(piece, center, end)) }
+  var found = List<Branch>()
+  if center > 0 {
+    rest = without_subtree(piece, center, end)
+    found.push(Branch { piece: rest, members: members[..center] + members[end..] })
+  }
 
   var child = center + 1
   while child < end {
-    next_child = child + Int(piece[child].subtree_size)
-    found.push(copy piece[child..next_child])
-    child = next_child
+    next = child + Int(piece[child].subtree_size)
+    found.push(Branch { piece: piece[child..next], members: members[child..next] })
+    child = next
   }
 
   found
+}
+
+// The path between two places turns at their deepest common ancestor. In preorder, that's the
+// shallowest parent of the places after the first, up to and including the second.
+fn measure_from(piece: [Place], center: Size) -> List<Member> {
+  var members = piece.map(place => Member { node: place.node, distance: 0 })
+  center_depth = piece[center].depth
+
+  var turn = center_depth
+  for at in reverse 0..center {
+    turn = min(turn, piece[at + 1].parent_depth)
+    members[at].distance = (center_depth - turn) + (piece[at].depth - turn)
+  }
+
+  turn = center_depth
+  for at in center + 1..piece.size {
+    turn = min(turn, piece[at].parent_depth)
+    members[at].distance = (center_depth - turn) + (piece[at].depth - turn)
+  }
+
+  members
 }
 
 fn without_subtree(piece: [Place], start: Size, end: Size) -> List<Place> {
