@@ -6,9 +6,11 @@ pub module
 import ./core/centers { Centers }
 import ./core/forks { Forks, Routes }
 import ./core/links as tree_links
+import ./core/sides { Sides, is_nearer }
 
 pub type Link = tree_links.Link
 pub type InvalidTree = tree_links.InvalidTree
+pub type Mark = sides.Mark
 
 // A call named a node that the tree doesn't have.
 pub data UnknownNode { node: Int }
@@ -17,19 +19,71 @@ UnknownNode is Shown {
   fn text(self) -> Text { "node {@node} isn't in the tree" }
 }
 
-pub type Tree { pub readonly node_count: Size, centers: Centers, routes: Routes }
+pub type Tree {
+  pub readonly node_count: Size,
+  pub readonly mark_count: Size,
+  has_mark: List<Bool>,
+  centers: Centers,
+  routes: Routes,
+  sides: Sides,
+}
 
-// Builds a tree of the nodes 0 to node_count - 1.
+// Builds a tree of the nodes 0 to node_count - 1, with no marks.
 pub fn Tree.new(node_count: Size, links: [Link]) -> Tree fails InvalidTree {
   places = tree_links.preorder(node_count, links)
   var layout = Forks.new()
   found = centers.decompose(places, (take groups) => layout.add_center(groups))
-  Tree { node_count, centers: found, routes: Routes.new(layout, node_count) }
+  routes = Routes.new(layout, node_count)
+  has_mark = List.filled(node_count, false)
+  Tree { node_count, mark_count: 0, has_mark, centers: found, routes, sides: Sides.new(layout) }
+}
+
+pub fn Tree.is_marked(self, node: Int) -> Bool fails UnknownNode { @has_mark[@known(node)] }
+
+// Marks a node. Returns false, and changes nothing, if it's already marked.
+pub fn Tree.mark(edit self, node: Int) -> ignorable Bool fails UnknownNode {
+  if @is_marked(node) { return false }
+
+  for stop in @routes.from(node) {
+    @sides.mark(stop.side, stop.position, Mark { node, distance: stop.distance })
+  }
+
+  @has_mark[node] = true
+  @mark_count += 1
+  true
+}
+
+// Removes a node's mark. Returns false, and changes nothing, if it has none.
+pub fn Tree.unmark(edit self, node: Int) -> ignorable Bool fails UnknownNode {
+  if not @is_marked(node) { return false }
+
+  for stop in @routes.from(node) { @sides.unmark(stop.side, stop.position, node) }
+  @has_mark[node] = false
+  @mark_count -= 1
+  true
+}
+
+// Returns the mark nearest to a node, which may be its own, or none if the tree has no marks. A tie
+// goes to the lowest-numbered node.
+pub fn Tree.nearest(self, node: Int) -> Mark? fails UnknownNode {
+  var best = @own_mark(node)
+  for stop in @routes.from(node) {
+    beyond = @sides.nearest(stop.far_side()) else continue
+    mark = Mark { ..beyond, distance: stop.distance + beyond.distance }
+    if best is not some(so_far) or is_nearer(mark, so_far) { best = mark }
+  }
+
+  best
 }
 
 // Returns the centers above a node, ending with the center of the whole tree.
 pub fn Tree.centers_above(self, node: Int) -> List<Int> fails UnknownNode {
   @centers.above(@known(node))
+}
+
+// A node is never on the far side of its own forks, so each question starts with this.
+fn Tree.own_mark(self, node: Int) -> Mark? fails UnknownNode {
+  if @is_marked(node) { Mark { node, distance: 0 } } else { none }
 }
 
 fn Tree.known(self, node: Int) -> Size fails UnknownNode {

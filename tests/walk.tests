@@ -1,8 +1,8 @@
 // The plain version, which answers each question by walking the whole tree. It's written from the
 // spec, and must share no code with the package.
-import nearestmark { Link }
+import nearestmark { Link, Mark }
 
-pub type Walker { neighbors: List<List<(Int, Int)>> }
+pub type Walker { neighbors: List<List<(Int, Int)>>, pub marked: Set<Int> = Set() }
 
 pub fn Walker.new(node_count: Size, links: [Link]) -> Walker {
   var neighbors = List.filled(node_count, List<(Int, Int)>())
@@ -26,3 +26,10 @@ pub fn Walker.distances_from(self, start: Int) -> List<Int> {
 
   distances
 }
+
+pub fn Walker.marks_from(self, start: Int) -> List<Mark> {
+  distances = @distances_from(start)
+  @marked.map(node => Mark { node, distance: distances[node] })
+}
+
+pub fn nearest(marks: [Mark]) -> Mark? { marks.min_by(mark => (mark.distance, mark.node)) }

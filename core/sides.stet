@@ -1,0 +1,46 @@
+// The marks on each side of each fork. Every distance here is from the fork's center.
+import ./forks { Forks }
+import ./slot_set { SlotSet }
+
+// A marked node, and how far away it is.
+pub data Mark { node: Int, distance: Int }
+
+// Whether a is the better answer to "which is nearest?". A tie goes to the node listed first.
+pub fn is_nearer(a: Mark, b: Mark) -> Bool {
+  a.distance < b.distance or (a.distance == b.distance and a.node < b.node)
+}
+
+// A side has the slots from start up to end. It keeps its answers ready, so that most questions
+// never read those slots.
+type Side { start: Size, end: Size, nearest: Mark? = none }
+
+// `nodes` and `distances` have an item for each slot, in the order that Forks gives.
+pub type Sides { sides: List<Side>, nodes: List<u32>, distances: List<Int>, marked: SlotSet }
+
+pub fn Sides.new(take forks: Forks) -> Sides {
+  Forks { starts, nodes, distances } = take forks
+  sides = List.filled_by(starts.size - 1, at => Side { start: starts[at], end: starts[at + 1] })
+  marked = SlotSet.new(nodes.size)
+  Sides { sides, nodes, distances, marked }
+}
+
+// Marks the node at a position in a side. It mustn't be marked there yet.
+pub fn Sides.mark(edit self, index: Size, position: Size, mark: Mark) {
+  edit side = @sides[index]
+  @marked.add(side.start + position)
+  if side.nearest is not some(nearest) or is_nearer(mark, nearest) { side.nearest = mark }
+}
+
+// Removes the mark at a position in a side.
+pub fn Sides.unmark(edit self, index: Size, position: Size, node: Int) {
+  side = @sides[index]
+  @marked.remove(side.start + position)
+  if side.nearest?.node == node { @sides[index].nearest = @first_mark_in(side.start, side.end) }
+}
+
+pub fn Sides.nearest(self, index: Size) -> Mark? { @sides[index].nearest }
+
+fn Sides.first_mark_in(self, start: Size, end: Size) -> Mark? {
+  slot = try @marked.first_from(start)
+  if slot < end { Mark { node: @nodes[slot], distance: @distances[slot] } } else { none }
+}

@@ -1,0 +1,67 @@
+const longest = Int.max_value()
+
+fn link(from: Int, to: Int, length: Int) -> Link { Link { from, to, length } }
+
+fn marked_tree(links: [Link], marks: [Int]) -> Tree {
+  var tree = Tree.new(links.size + 1, links)
+  for node in marks { tree.mark(node) }
+  tree
+}
+
+// 0 --4-- 1 --3-- 2 --2-- 4
+//         |
+//         5
+//         |
+//         3
+const roads: List<Link> = [link(0, 1, 4), link(1, 2, 3), link(1, 3, 5), link(2, 4, 2)]
+
+test "the nearest mark changes as marks come and go" {
+  var tree = marked_tree(roads, [])
+  expect tree.nearest(2) is none
+  tree.mark(0)
+  expect tree.nearest(2) == Mark { node: 0, distance: 7 }
+  tree.mark(4)
+  expect tree.nearest(2) == Mark { node: 4, distance: 2 }
+  expect tree.nearest(4) == Mark { node: 4, distance: 0 }
+  tree.unmark(4)
+  expect tree.nearest(4) == Mark { node: 0, distance: 9 }
+  tree.unmark(0)
+  expect tree.nearest(4) is none
+}
+
+test "a tie goes to the node listed first, whichever was marked first" {
+  tree = marked_tree(roads, if each(true, false) { [3, 4] } else { [4, 3] })
+  expect tree.nearest(1) == Mark { node: 3, distance: 5 }
+}
+
+test "a node's own mark loses a tie to an earlier node at distance 0" {
+  tree = marked_tree([link(0, 1, 0), link(1, 2, 0)], [1, 2])
+  expect tree.nearest(2) == Mark { node: 1, distance: 0 }
+}
+
+test "marking twice makes one mark, and unmarking twice removes one" {
+  var tree = marked_tree(roads, [0])
+  expect tree.mark(4) and not tree.mark(4) and tree.mark_count == 2
+  expect tree.unmark(4) and not tree.unmark(4) and tree.mark_count == 1
+  expect tree.nearest(4)?.node == 0
+}
+
+test "a node that isn't in the tree is refused" {
+  var tree = marked_tree(roads, [0])
+  node = each(-1, 5, longest, Int.min_value())
+  expect tree.mark(node) fails UnknownNode { node }
+  expect tree.unmark(node) fails UnknownNode { node }
+  expect tree.is_marked(node) fails UnknownNode { node }
+  expect tree.nearest(node) fails UnknownNode { node }
+  expect tree.mark_count == 1
+}
+
+test "an empty tree has no node to ask about" {
+  expect Tree.new(0, []).nearest(0) fails UnknownNode { node: 0 }
+}
+
+test "a distance can be the largest Int" {
+  tree = marked_tree([link(0, 1, longest - 2), link(1, 2, 1), link(2, 3, 1)], [0])
+  expect tree.nearest(3) == Mark { node: 0, distance: longest }
+  expect tree.nearest(0) == Mark { node: 0, distance: 0 }
+}

@@ -1,0 +1,79 @@
+// Compares every answer with a full walk of the tree.
+import nearestmark { Link, Tree }
+import random
+import ./shapes { Shape }
+import ./walk { Walker }
+
+// The package and the plain version, with the same tree and the same marks.
+type Both { tree: Tree, walker: Walker }
+
+fn Both.new(node_count: Size, links: [Link]) -> Both {
+  Both { tree: Tree.new(node_count, links), walker: Walker.new(node_count, links) }
+}
+
+fn Both.set_mark(edit self, node: Int, is_marked: Bool) {
+  if is_marked {
+    expect @tree.mark(node) == @walker.marked.add(node)
+  } else {
+    expect @tree.unmark(node) == @walker.marked.swap_remove(node)
+  }
+
+  expect @tree.mark_count == @walker.marked.size
+}
+
+fn Both.expect_same_answers(self, node: Int) {
+  marks = @walker.marks_from(node)
+  expect @tree.is_marked(node) == @walker.marked.has(node)
+  expect @tree.nearest(node) == walk.nearest(marks)
+}
+
+test "every set of marks, in every tree of up to five nodes with lengths of 0 and 1" {
+  node_count = each(1..=5)
+  shapes.each_small_tree(node_count, shape => {
+    for lengths in 0..1 << shape.size {
+      links = List.filled_by(shape.size, at => Link { ..shape[at], length: (lengths >> at) & 1 })
+      var both = Both.new(node_count, links)
+
+      // As in a Gray code, changing one mark at a time goes through all of the sets.
+      for step in 1..1 << node_count {
+        changed = u64(step).trailing_zeros()
+        both.set_mark(changed, not both.walker.marked.has(changed))
+        for node in 0..node_count { both.expect_same_answers(node) }
+      }
+    }
+  })
+}
+
+// A node hangs from one of those before it.
+type Twig { parent: u8, length: u32 }
+type Change { node: u8, is_marked: Bool }
+
+test "any changes to any tree" (twigs: List<Twig>, changes: List<Change>) {
+  links = List.filled_by(twigs.size, at => {
+    Link { from: at + 1, to: Int(twigs[at].parent) % (at + 1), length: twigs[at].length }
+  })
+
+  node_count = links.size + 1
+  var both = Both.new(node_count, links)
+  for change in changes {
+    node = Int(change.node) % node_count
+    both.set_mark(node, change.is_marked)
+    both.expect_same_answers(node)
+  }
+
+  for node in 0..node_count { both.expect_same_answers(node) }
+}
+
+test "larger trees of each shape, as they fill with marks and empty again" {
+  node_count = 200
+  longest = each(0, 2, Int.max_value() / node_count)
+  var rng = random.new(longest), order = List.filled_by(node_count, node => node)
+  var both = Both.new(node_count, shapes.links_of(each(Shape.all), node_count, longest, edit rng))
+  for is_marked in [true, false] {
+    rng.shuffle(edit order)
+    for node in order {
+      both.set_mark(node, is_marked)
+      both.expect_same_answers(rng.below(node_count))
+    }
+  }
+}
