@@ -6,7 +6,7 @@ pub module
 import ./core/centers { Centers }
 import ./core/forks { Forks, Routes }
 import ./core/links as tree_links
-import ./core/sides { Sides, is_nearer }
+import ./core/sides { Sides, is_farther, is_nearer }
 
 pub type Link = tree_links.Link
 pub type InvalidTree = tree_links.InvalidTree
@@ -71,6 +71,19 @@ pub fn Tree.nearest(self, node: Int) -> Mark? fails UnknownNode {
     beyond = @sides.nearest(stop.far_side()) else continue
     mark = Mark { ..beyond, distance: stop.distance + beyond.distance }
     if best is not some(so_far) or is_nearer(mark, so_far) { best = mark }
+  }
+
+  best
+}
+
+// Returns the mark farthest from a node, or none if the tree has no marks. A tie goes to the
+// lowest-numbered node.
+pub fn Tree.farthest(self, node: Int) -> Mark? fails UnknownNode {
+  var best = @own_mark(node)
+  for stop in @routes.from(node) {
+    beyond = @sides.farthest(stop.far_side()) else continue
+    mark = Mark { ..beyond, distance: stop.distance + beyond.distance }
+    if best is not some(so_far) or is_farther(mark, so_far) { best = mark }
   }
 
   best

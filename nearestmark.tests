@@ -29,14 +29,36 @@ test "the nearest mark changes as marks come and go" {
   expect tree.nearest(4) is none
 }
 
+test "the farthest mark changes as marks come and go" {
+  var tree = marked_tree(roads, [0, 3, 4])
+  expect tree.farthest(4) == Mark { node: 3, distance: 10 }
+  tree.unmark(3)
+  expect tree.farthest(4) == Mark { node: 0, distance: 9 }
+  tree.unmark(0)
+  expect tree.farthest(4) == Mark { node: 4, distance: 0 }
+  tree.unmark(4)
+  expect tree.farthest(4) is none
+}
+
+test "when the winner of a tie is unmarked, the next one listed wins" {
+  var tree = marked_tree(List.filled_by(300, at => link(300, at, 7)), List.filled_by(300, at => at))
+  for node in 0..300 {
+    expect tree.nearest(300) == Mark { node, distance: 7 }
+    expect tree.farthest(300) == Mark { node, distance: 7 }
+    tree.unmark(node)
+  }
+}
+
 test "a tie goes to the node listed first, whichever was marked first" {
   tree = marked_tree(roads, if each(true, false) { [3, 4] } else { [4, 3] })
   expect tree.nearest(1) == Mark { node: 3, distance: 5 }
+  expect tree.farthest(1) == Mark { node: 3, distance: 5 }
 }
 
 test "a node's own mark loses a tie to an earlier node at distance 0" {
   tree = marked_tree([link(0, 1, 0), link(1, 2, 0)], [1, 2])
   expect tree.nearest(2) == Mark { node: 1, distance: 0 }
+  expect tree.farthest(2) == Mark { node: 1, distance: 0 }
 }
 
 test "marking twice makes one mark, and unmarking twice removes one" {
@@ -53,6 +75,7 @@ test "a node that isn't in the tree is refused" {
   expect tree.unmark(node) fails UnknownNode { node }
   expect tree.is_marked(node) fails UnknownNode { node }
   expect tree.nearest(node) fails UnknownNode { node }
+  expect tree.farthest(node) fails UnknownNode { node }
   expect tree.mark_count == 1
 }
 
@@ -63,5 +86,6 @@ test "an empty tree has no node to ask about" {
 test "a distance can be the largest Int" {
   tree = marked_tree([link(0, 1, longest - 2), link(1, 2, 1), link(2, 3, 1)], [0])
   expect tree.nearest(3) == Mark { node: 0, distance: longest }
+  expect tree.farthest(3) == Mark { node: 0, distance: longest }
   expect tree.nearest(0) == Mark { node: 0, distance: 0 }
 }

@@ -10,9 +10,14 @@ pub fn is_nearer(a: Mark, b: Mark) -> Bool {
   a.distance < b.distance or (a.distance == b.distance and a.node < b.node)
 }
 
+// Whether a is the better answer to "which is farthest?". Ties go the same way.
+pub fn is_farther(a: Mark, b: Mark) -> Bool {
+  a.distance > b.distance or (a.distance == b.distance and a.node < b.node)
+}
+
 // A side has the slots from start up to end. It keeps its answers ready, so that most questions
 // never read those slots.
-type Side { start: Size, end: Size, nearest: Mark? = none }
+type Side { start: Size, end: Size, nearest: Mark? = none, farthest: Mark? = none }
 
 // `nodes` and `distances` have an item for each slot, in the order that Forks gives.
 pub type Sides { sides: List<Side>, nodes: List<u32>, distances: List<Int>, marked: SlotSet }
@@ -29,6 +34,7 @@ pub fn Sides.mark(edit self, index: Size, position: Size, mark: Mark) {
   edit side = @sides[index]
   @marked.add(side.start + position)
   if side.nearest is not some(nearest) or is_nearer(mark, nearest) { side.nearest = mark }
+  if side.farthest is not some(farthest) or is_farther(mark, farthest) { side.farthest = mark }
 }
 
 // Removes the mark at a position in a side.
@@ -36,9 +42,21 @@ pub fn Sides.unmark(edit self, index: Size, position: Size, node: Int) {
   side = @sides[index]
   @marked.remove(side.start + position)
   if side.nearest?.node == node { @sides[index].nearest = @first_mark_in(side.start, side.end) }
+  if side.farthest?.node == node { @sides[index].farthest = @farthest_in(side.start, side.end) }
 }
 
 pub fn Sides.nearest(self, index: Size) -> Mark? { @sides[index].nearest }
+
+pub fn Sides.farthest(self, index: Size) -> Mark? { @sides[index].farthest }
+
+// The last mark has the greatest distance, but the first mark at that distance wins the tie.
+fn Sides.farthest_in(self, start: Size, end: Size) -> Mark? {
+  last = try @marked.last_before(end)
+  if last < start { return none }
+
+  nearer = @distances[start..last].partition_point(distance => distance < @distances[last])
+  @first_mark_in(start + nearer, end)
+}
 
 fn Sides.first_mark_in(self, start: Size, end: Size) -> Mark? {
   slot = try @marked.first_from(start)

@@ -25,6 +25,7 @@ fn Both.expect_same_answers(self, node: Int) {
   marks = @walker.marks_from(node)
   expect @tree.is_marked(node) == @walker.marked.has(node)
   expect @tree.nearest(node) == walk.nearest(marks)
+  expect @tree.farthest(node) == walk.farthest(marks)
 }
 
 test "every set of marks, in every tree of up to five nodes with lengths of 0 and 1" {

@@ -33,3 +33,5 @@ pub fn Walker.marks_from(self, start: Int) -> List<Mark> {
 }
 
 pub fn nearest(marks: [Mark]) -> Mark? { marks.min_by(mark => (mark.distance, mark.node)) }
+
+pub fn farthest(marks: [Mark]) -> Mark? { marks.min_by(mark => (-mark.distance, mark.node)) }
