@@ -89,6 +89,19 @@ pub fn Tree.farthest(self, node: Int) -> Mark? fails UnknownNode {
   best
 }
 
+// Counts the marks that are no farther than `distance` from a node, including its own.
+pub fn Tree.count_within(self, node: Int, distance: Int) -> Int fails UnknownNode {
+  var count = Int(@is_marked(node))
+  if distance < 0 { return 0 }
+
+  for stop in @routes.from(node) {
+    if stop.distance > distance { continue }
+    count += @sides.count_within(stop.far_side(), distance - stop.distance)
+  }
+
+  count
+}
+
 // Returns the centers above a node, ending with the center of the whole tree.
 pub fn Tree.centers_above(self, node: Int) -> List<Int> fails UnknownNode {
   @centers.above(@known(node))

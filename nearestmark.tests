@@ -40,6 +40,20 @@ test "the farthest mark changes as marks come and go" {
   expect tree.farthest(4) is none
 }
 
+test "a mark at exactly the distance is within it" {
+  tree = marked_tree(roads, [0, 1, 3, 4])
+  expect [0, 3, 4, 5].map(distance => tree.count_within(1, distance)) == [1, 1, 2, 4]
+}
+
+test "a mark that shares several centers with a node is counted once" {
+  tree = marked_tree(List.filled_by(99, at => link(at, at + 1, 1)), [1])
+  for node in 0..100 { expect tree.count_within(node, longest) == 1 }
+}
+
+test "nothing is within a negative distance" {
+  expect marked_tree(roads, [1]).count_within(1, each(-1, Int.min_value())) == 0
+}
+
 test "when the winner of a tie is unmarked, the next one listed wins" {
   var tree = marked_tree(List.filled_by(300, at => link(300, at, 7)), List.filled_by(300, at => at))
   for node in 0..300 {
@@ -76,6 +90,7 @@ test "a node that isn't in the tree is refused" {
   expect tree.is_marked(node) fails UnknownNode { node }
   expect tree.nearest(node) fails UnknownNode { node }
   expect tree.farthest(node) fails UnknownNode { node }
+  expect tree.count_within(node, each(-1, 1)) fails UnknownNode { node }
   expect tree.mark_count == 1
 }
 
@@ -88,4 +103,5 @@ test "a distance can be the largest Int" {
   expect tree.nearest(3) == Mark { node: 0, distance: longest }
   expect tree.farthest(3) == Mark { node: 0, distance: longest }
   expect tree.nearest(0) == Mark { node: 0, distance: 0 }
+  expect tree.count_within(3, longest) == 1 and tree.count_within(3, longest - 1) == 0
 }

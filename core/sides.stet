@@ -17,7 +17,13 @@ pub fn is_farther(a: Mark, b: Mark) -> Bool {
 
 // A side has the slots from start up to end. It keeps its answers ready, so that most questions
 // never read those slots.
-type Side { start: Size, end: Size, nearest: Mark? = none, farthest: Mark? = none }
+type Side {
+  start: Size,
+  end: Size,
+  mark_count: Size = 0,
+  nearest: Mark? = none,
+  farthest: Mark? = none,
+}
 
 // `nodes` and `distances` have an item for each slot, in the order that Forks gives.
 pub type Sides { sides: List<Side>, nodes: List<u32>, distances: List<Int>, marked: SlotSet }
@@ -33,6 +39,7 @@ pub fn Sides.new(take forks: Forks) -> Sides {
 pub fn Sides.mark(edit self, index: Size, position: Size, mark: Mark) {
   edit side = @sides[index]
   @marked.add(side.start + position)
+  side.mark_count += 1
   if side.nearest is not some(nearest) or is_nearer(mark, nearest) { side.nearest = mark }
   if side.farthest is not some(farthest) or is_farther(mark, farthest) { side.farthest = mark }
 }
@@ -41,6 +48,7 @@ pub fn Sides.mark(edit self, index: Size, position: Size, mark: Mark) {
 pub fn Sides.unmark(edit self, index: Size, position: Size, node: Int) {
   side = @sides[index]
   @marked.remove(side.start + position)
+  @sides[index].mark_count -= 1
   if side.nearest?.node == node { @sides[index].nearest = @first_mark_in(side.start, side.end) }
   if side.farthest?.node == node { @sides[index].farthest = @farthest_in(side.start, side.end) }
 }
@@ -48,6 +56,15 @@ pub fn Sides.unmark(edit self, index: Size, position: Size, node: Int) {
 pub fn Sides.nearest(self, index: Size) -> Mark? { @sides[index].nearest }
 
 pub fn Sides.farthest(self, index: Size) -> Mark? { @sides[index].farthest }
+
+pub fn Sides.count_within(self, index: Size, reach: Int) -> Int {
+  side = @sides[index]
+  if side.nearest is not some(nearest) or reach < nearest.distance { return 0 }
+  if side.farthest is some(farthest) and farthest.distance <= reach { return side.mark_count }
+
+  in_reach = @distances[side.start..side.end].partition_point(distance => distance <= reach)
+  @marked.count_before(side.start + in_reach) - @marked.count_before(side.start)
+}
 
 // The last mark has the greatest distance, but the first mark at that distance wins the tie.
 fn Sides.farthest_in(self, start: Size, end: Size) -> Mark? {

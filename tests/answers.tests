@@ -26,6 +26,13 @@ fn Both.expect_same_answers(self, node: Int) {
   expect @tree.is_marked(node) == @walker.marked.has(node)
   expect @tree.nearest(node) == walk.nearest(marks)
   expect @tree.farthest(node) == walk.farthest(marks)
+
+  // A count can only change at a mark's distance, so this tries both sides of every change.
+  for edge in Set.of(marks.map(mark => mark.distance) + [0, Int.max_value()]) {
+    for distance in [edge - 1, edge] {
+      expect @tree.count_within(node, distance) == walk.count_within(marks, distance)
+    }
+  }
 }
 
 test "every set of marks, in every tree of up to five nodes with lengths of 0 and 1" {

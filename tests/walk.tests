@@ -35,3 +35,7 @@ pub fn Walker.marks_from(self, start: Int) -> List<Mark> {
 pub fn nearest(marks: [Mark]) -> Mark? { marks.min_by(mark => (mark.distance, mark.node)) }
 
 pub fn farthest(marks: [Mark]) -> Mark? { marks.min_by(mark => (-mark.distance, mark.node)) }
+
+pub fn count_within(marks: [Mark], distance: Int) -> Int {
+  marks.count(mark => mark.distance <= distance)
+}
