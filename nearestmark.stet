@@ -27,6 +27,7 @@ pub type Tree {
   routes: Routes,
   sides: Sides,
 }
+  claim @centers.node_count() == @node_count
 
 // Builds a tree of the nodes 0 to node_count - 1, with no marks.
 pub fn Tree.new(node_count: Size, links: [Link]) -> Tree fails InvalidTree {
@@ -104,6 +105,9 @@ pub fn Tree.count_within(self, node: Int, distance: Int) -> Int fails UnknownNod
 
 // Returns the centers above a node, ending with the center of the whole tree.
 pub fn Tree.centers_above(self, node: Int) -> List<Int> fails UnknownNode {
+  claim fails == (node < 0 or node >= @node_count)
+  claim if succeeds { 1 << result.size <= @node_count }
+
   @centers.above(@known(node))
 }
 

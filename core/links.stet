@@ -36,6 +36,8 @@ pub data Place { node: u32, subtree_size: u32, depth: Int, parent_depth: Int }
 
 // Lists a tree's nodes in preorder. If it succeeds, the distance between any two fits in an Int.
 pub fn preorder(node_count: Size, links: [Link]) -> List<Place> fails InvalidTree {
+  claim if succeeds { result.size == node_count }
+
   check_links(node_count, links)
   if node_count == 0 { return [] }
 
@@ -83,6 +85,8 @@ fn neighbors_of(node_count: Size, links: [Link]) -> List<List<Neighbor>> {
 // Returns the places in preorder, each with a subtree size of 1, and the position of each one's
 // parent. It keeps a stack of its own, since a tree may be millions of nodes deep.
 fn walk_from_first(neighbors: [List<Neighbor>]) -> (List<Place>, List<u32>) fails InvalidTree {
+  claim if succeeds { result.0.size == neighbors.size }
+
   var places = List<Place>(), parents = List<u32>()
   var is_seen = List.filled(neighbors.size, false)
   var waiting: List<(Place, u32)> = [
@@ -91,6 +95,7 @@ fn walk_from_first(neighbors: [List<Neighbor>]) -> (List<Place>, List<u32>) fail
 
   is_seen[0] = true
   while waiting.pop() is some((place, parent)) {
+    invariant places.size + waiting.size == is_seen.count(seen => seen)
     decreases waiting.size + is_seen.count(seen => not seen)
 
     for next in neighbors[place.node] {

@@ -8,15 +8,26 @@ pub data Member { node: u32, distance: Int }
 // One of the smaller pieces around a center, with the distance of each of its nodes from there.
 pub data Branch { piece: List<Place>, members: List<Member> }
 
-// Returns the position of a centroid: the last node whose subtree has over half of the piece. So
-// less than half is outside its subtree, and no subtree below it has more than half.
+// Less than half of the piece is outside this node's subtree, and no later subtree has over half.
+pub spec fn is_center(piece: [Place], at: Int) -> Bool {
+  0 <= at < piece.size
+    and 2 * piece[at].subtree_size > piece.size
+    and every later in at + 1..piece.size { 2 * piece[later].subtree_size <= piece.size }
+}
+
+// Returns the position of a centroid.
 pub fn find_center(piece: [Place]) -> Size {
+  claim is_center(piece, result)
+
   piece.find_last_where(place => 2 * Int(place.subtree_size) > piece.size)
     else panic("the subtree of a piece's first node is the whole piece")
 }
 
 // Returns the branches that are left when the center is removed.
 pub fn branches(piece: [Place], center: Size) -> List<Branch> {
+  proved require is_center(piece, center)
+  claim every branch in result { 2 * branch.piece.size <= piece.size }
+
   members = measure_from(piece, center)
   end = center + Int(piece[center].subtree_size)
   var found = List<Branch>()
