@@ -4,8 +4,9 @@
 pub module
 
 import ./core/centers { Centers }
-import ./core/forks { Forks, Routes }
+import ./core/forks { Forks }
 import ./core/links as tree_links
+import ./core/routes { Routes }
 import ./core/sides { Sides, is_farther, is_nearer }
 
 pub type Link = tree_links.Link
@@ -45,10 +46,7 @@ pub fn Tree.is_marked(self, node: Int) -> Bool fails UnknownNode { @has_mark[@kn
 pub fn Tree.mark(edit self, node: Int) -> ignorable Bool fails UnknownNode {
   if @is_marked(node) { return false }
 
-  for stop in @routes.from(node) {
-    @sides.mark(stop.side, stop.position, Mark { node, distance: stop.distance })
-  }
-
+  for stop in @routes.from(node) { @sides.mark(node, stop) }
   @has_mark[node] = true
   @mark_count += 1
   true
@@ -58,7 +56,7 @@ pub fn Tree.mark(edit self, node: Int) -> ignorable Bool fails UnknownNode {
 pub fn Tree.unmark(edit self, node: Int) -> ignorable Bool fails UnknownNode {
   if not @is_marked(node) { return false }
 
-  for stop in @routes.from(node) { @sides.unmark(stop.side, stop.position, node) }
+  for stop in @routes.from(node) { @sides.unmark(node, stop) }
   @has_mark[node] = false
   @mark_count -= 1
   true

@@ -7,7 +7,33 @@ import ./pieces { Member }
 // Fork f has the sides 2f and 2f + 1. Side s has the slots from starts[s] up to starts[s + 1],
 // and a slot is a position in the other two lists. A side is in order of distance from its center,
 // and then of node.
-pub data Forks { starts: List<Size>, nodes: List<u32>, distances: List<Int> }
+pub type Forks {
+  pub readonly starts: List<Size>,
+  pub readonly nodes: List<u32>,
+  pub readonly distances: List<Int>,
+}
+  claim @distances.size == @nodes.size
+  claim @starts.size >= 1 and @starts[0] == 0 and @starts[@starts.size - 1] == @nodes.size
+  claim every later in 0..@starts.size {
+    every side in 0..later { @starts[side] <= @starts[later] }
+  }
+  claim every side in 0..@starts.size - 1 {
+    is_ordered(@nodes, @distances, @starts[side], @starts[side + 1])
+  }
+
+spec fn is_ordered(nodes: [u32], distances: [Int], start: Int, end: Int) -> Bool {
+  0 <= start and end <= nodes.size and end <= distances.size and every b in start..end {
+    every a in start..b {
+      distances[a] < distances[b] or (distances[a] == distances[b] and nodes[a] <= nodes[b])
+    }
+  }
+}
+
+spec fn is_sorted(members: [Member]) -> Bool {
+  every b in 0..members.size {
+    every a in 0..b { not comes_before(members[b], members[a]) }
+  }
+}
 
 pub fn Forks.new() -> Forks { Forks { starts: [0], nodes: [], distances: [] } }
 
@@ -19,6 +45,9 @@ pub fn Forks.add_center(edit self, take groups: List<List<Member>>) {
 
   var unjoined = Heap.of(groups, is_smaller)
   while unjoined.pop(is_smaller) is some(first) and unjoined.pop(is_smaller) is some(second) {
+    invariant every group in unjoined.items() { is_sorted(group) }
+    decreases unjoined.size
+
     @add_side(first)
     @add_side(second)
     if not unjoined.is_empty() { unjoined.push(merged(first, second), is_smaller) }
@@ -26,6 +55,8 @@ pub fn Forks.add_center(edit self, take groups: List<List<Member>>) {
 }
 
 fn Forks.add_side(edit self, members: [Member]) {
+  proved require is_sorted(members)
+
   for member in members {
     @nodes.push(member.node)
     @distances.push(member.distance)
@@ -39,9 +70,18 @@ fn is_smaller(a: List<Member>, b: List<Member>) -> Bool { a.size < b.size }
 fn comes_before(a: Member, b: Member) -> Bool { (a.distance, a.node) < (b.distance, b.node) }
 
 fn merged(first: [Member], second: [Member]) -> List<Member> {
+  proved require is_sorted(first) and is_sorted(second)
+  claim is_sorted(result) and is_permutation(result, first + second)
+
   var all = List<Member>(), i = 0, j = 0
   all.reserve(first.size + second.size)
   while i < first.size and j < second.size {
+    invariant is_sorted(all) and is_permutation(all, first[..i] + second[..j])
+    invariant every member in all {
+      (i == first.size or not comes_before(first[i], member))
+        and (j == second.size or not comes_before(second[j], member))
+    }
+
     if comes_before(second[j], first[i]) {
       all.push(second[j])
       j += 1
@@ -55,37 +95,3 @@ fn merged(first: [Member], second: [Member]) -> List<Member> {
   all.extend(second[j..])
   all
 }
-
-// One fork that a node is in: its side, its position in that side and its distance from the center.
-pub data Stop { side: u32, position: u32, distance: Int }
-
-pub fn Stop.far_side(self) -> u32 { @side ^ 1 }
-
-// Each node's stops, side by side, so that a question reads them in one sweep.
-pub type Routes { starts: List<Size>, stops: List<Stop> }
-
-pub fn Routes.new(forks: Forks, node_count: Size) -> Routes {
-  // Each node's number begins as the end of its stops, and moves back as they're filled in.
-  var starts = List.filled(node_count + 1, Size(0))
-  for node in forks.nodes { starts[node] += 1 }
-  for node in 0..node_count { starts[node + 1] += starts[node] }
-
-  var stops = List.filled(forks.nodes.size, Stop { side: 0, position: 0, distance: 0 })
-  for side in 0..forks.starts.size - 1 {
-    first = forks.starts[side]
-    for slot in first..forks.starts[side + 1] {
-      edit start = starts[forks.nodes[slot]]
-      start -= 1
-      stops[start] = Stop {
-        side: u32(side),
-        position: u32(slot - first),
-        distance: forks.distances[slot],
-      }
-    }
-  }
-
-  Routes { starts, stops }
-}
-
-// Returns a node's stops, starting with the smallest fork.
-pub fn Routes.from(self, node: Size) -> [Stop] { @stops[@starts[node]..@starts[node + 1]] }

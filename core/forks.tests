@@ -1,6 +1,7 @@
 import random
 import ./centers
 import ./links { Link, preorder }
+import ./routes { Routes }
 import ../tests/shapes { Shape }
 import ../tests/walk { Walker }
 
