@@ -29,9 +29,18 @@ pub type Tree {
   sides: Sides,
 }
   claim @centers.node_count() == @node_count
+  claim @has_mark.size == @node_count and @mark_count == @has_mark.count(has => has)
+  claim @routes.matches(@sides.forks, @node_count)
+
+  // A node's slots are marked when it is, and only then.
+  claim every slot, node in @sides.forks.nodes { @sides.marked.holds(slot) == @has_mark_at(node) }
+
+pub spec fn Tree.has_mark_at(self, node: Int) -> Bool { @has_mark.get(node) == true }
 
 // Builds a tree of the nodes 0 to node_count - 1, with no marks.
 pub fn Tree.new(node_count: Size, links: [Link]) -> Tree fails InvalidTree {
+  claim if succeeds { result.node_count == node_count and result.mark_count == 0 }
+
   places = tree_links.preorder(node_count, links)
   var layout = Forks.new()
   found = centers.decompose(places, (take groups) => layout.add_center(groups))
@@ -40,13 +49,40 @@ pub fn Tree.new(node_count: Size, links: [Link]) -> Tree fails InvalidTree {
   Tree { node_count, mark_count: 0, has_mark, centers: found, routes, sides: Sides.new(layout) }
 }
 
-pub fn Tree.is_marked(self, node: Int) -> Bool fails UnknownNode { @has_mark[@known(node)] }
+pub fn Tree.is_marked(self, node: Int) -> Bool fails UnknownNode {
+  claim fails == (node < 0 or node >= @node_count)
+  claim if succeeds { result == @has_mark_at(node) }
+
+  @has_mark[@known(node)]
+}
 
 // Marks a node. Returns false, and changes nothing, if it's already marked.
 pub fn Tree.mark(edit self, node: Int) -> ignorable Bool fails UnknownNode {
+  claim fails == (node < 0 or node >= @node_count)
+  claim if succeeds {
+    @has_mark_at(node) and result != (old self).has_mark_at(node)
+  }
+
+  claim if succeeds and result {
+    @differs_only_at(node, old self)
+  } else {
+    identical(self, old self)
+  }
+
   if @is_marked(node) { return false }
 
-  for stop in @routes.from(node) { @sides.mark(node, stop) }
+  stops = @routes.from(node)
+  for at, stop in stops {
+    invariant identical(@sides.forks, (old @sides).forks)
+    invariant every slot, other in @sides.forks.nodes {
+      other == node or @sides.marked.holds(slot) == (old @sides).marked.holds(slot)
+    }
+
+    invariant every done in stops[..at] { @sides.marked.holds(done.slot_in(@sides.forks)) }
+
+    @sides.mark(node, stop)
+  }
+
   @has_mark[node] = true
   @mark_count += 1
   true
@@ -54,9 +90,31 @@ pub fn Tree.mark(edit self, node: Int) -> ignorable Bool fails UnknownNode {
 
 // Removes a node's mark. Returns false, and changes nothing, if it has none.
 pub fn Tree.unmark(edit self, node: Int) -> ignorable Bool fails UnknownNode {
+  claim fails == (node < 0 or node >= @node_count)
+  claim if succeeds {
+    not @has_mark_at(node) and result == (old self).has_mark_at(node)
+  }
+
+  claim if succeeds and result {
+    @differs_only_at(node, old self)
+  } else {
+    identical(self, old self)
+  }
+
   if not @is_marked(node) { return false }
 
-  for stop in @routes.from(node) { @sides.unmark(node, stop) }
+  stops = @routes.from(node)
+  for at, stop in stops {
+    invariant identical(@sides.forks, (old @sides).forks)
+    invariant every slot, other in @sides.forks.nodes {
+      other == node or @sides.marked.holds(slot) == (old @sides).marked.holds(slot)
+    }
+
+    invariant every done in stops[..at] { not @sides.marked.holds(done.slot_in(@sides.forks)) }
+
+    @sides.unmark(node, stop)
+  }
+
   @has_mark[node] = false
   @mark_count -= 1
   true
@@ -117,4 +175,15 @@ fn Tree.own_mark(self, node: Int) -> Mark? fails UnknownNode {
 fn Tree.known(self, node: Int) -> Size fails UnknownNode {
   if not 0 <= node < @node_count { fail UnknownNode { node } }
   node
+}
+
+// Whether two trees have the same layout, and the same marks on every other node.
+pub spec fn Tree.differs_only_at(self, node: Int, before: Tree) -> Bool {
+  @node_count == before.node_count
+    and identical(@centers, before.centers)
+    and identical(@routes, before.routes)
+    and identical(@sides.forks, before.sides.forks)
+    and every other in 0..@node_count {
+      other == node or @has_mark_at(other) == before.has_mark_at(other)
+    }
 }

@@ -21,7 +21,11 @@ pub type Forks {
     is_ordered(@nodes, @distances, @starts[side], @starts[side + 1])
   }
 
-spec fn is_ordered(nodes: [u32], distances: [Int], start: Int, end: Int) -> Bool {
+pub spec fn Forks.start_of(self, side: Int) -> Int {
+  if side < 0 { 0 } else { @starts.get(side) else @nodes.size }
+}
+
+pub spec fn is_ordered(nodes: [u32], distances: [Int], start: Int, end: Int) -> Bool {
   0 <= start and end <= nodes.size and end <= distances.size and every b in start..end {
     every a in start..b {
       distances[a] < distances[b] or (distances[a] == distances[b] and nodes[a] <= nodes[b])
