@@ -3,11 +3,13 @@
 
 pub module
 
+part lemmas/answers
+
 import ./core/centers { Centers }
 import ./core/forks { Forks }
 import ./core/links as tree_links
-import ./core/routes { Routes }
-import ./core/sides { Sides, is_farther, is_nearer }
+import ./core/routes { Routes, Stop }
+import ./core/sides { Goal, Sides, is_farther, is_nearer }
 
 pub type Link = tree_links.Link
 pub type InvalidTree = tree_links.InvalidTree
@@ -123,8 +125,15 @@ pub fn Tree.unmark(edit self, node: Int) -> ignorable Bool fails UnknownNode {
 // Returns the mark nearest to a node, which may be its own, or none if the tree has no marks. A tie
 // goes to the lowest-numbered node.
 pub fn Tree.nearest(self, node: Int) -> Mark? fails UnknownNode {
+  claim fails == (node < 0 or node >= @node_count)
+  claim if succeeds { @is_answer(result, :nearest, @entries_from(node)) }
+
   var best = @own_mark(node)
-  for stop in @routes.from(node) {
+  stops = @routes.from(node)
+  for at, stop in stops {
+    invariant @is_answer(best, :nearest, @entries_along(node, stops[..at]))
+
+    proof entries_match_slots(self, stop)
     beyond = @sides.nearest(stop.far_side()) else continue
     mark = Mark { ..beyond, distance: stop.distance + beyond.distance }
     if best is not some(so_far) or is_nearer(mark, so_far) { best = mark }
@@ -136,8 +145,15 @@ pub fn Tree.nearest(self, node: Int) -> Mark? fails UnknownNode {
 // Returns the mark farthest from a node, or none if the tree has no marks. A tie goes to the
 // lowest-numbered node.
 pub fn Tree.farthest(self, node: Int) -> Mark? fails UnknownNode {
+  claim fails == (node < 0 or node >= @node_count)
+  claim if succeeds { @is_answer(result, :farthest, @entries_from(node)) }
+
   var best = @own_mark(node)
-  for stop in @routes.from(node) {
+  stops = @routes.from(node)
+  for at, stop in stops {
+    invariant @is_answer(best, :farthest, @entries_along(node, stops[..at]))
+
+    proof entries_match_slots(self, stop)
     beyond = @sides.farthest(stop.far_side()) else continue
     mark = Mark { ..beyond, distance: stop.distance + beyond.distance }
     if best is not some(so_far) or is_farther(mark, so_far) { best = mark }
@@ -148,10 +164,15 @@ pub fn Tree.farthest(self, node: Int) -> Mark? fails UnknownNode {
 
 // Counts the marks that are no farther than `distance` from a node, including its own.
 pub fn Tree.count_within(self, node: Int, distance: Int) -> Int fails UnknownNode {
-  var count = Int(@is_marked(node))
-  if distance < 0 { return 0 }
+  claim fails == (node < 0 or node >= @node_count)
+  claim if succeeds { result == @count_among(@entries_from(node), distance) }
 
-  for stop in @routes.from(node) {
+  var count = Int(@is_marked(node) and distance >= 0)
+  stops = @routes.from(node)
+  for at, stop in stops {
+    invariant count == @count_among(@entries_along(node, stops[..at]), distance)
+
+    proof counts_match_slots(self, stop, distance)
     if stop.distance > distance { continue }
     count += @sides.count_within(stop.far_side(), distance - stop.distance)
   }
@@ -175,6 +196,52 @@ fn Tree.own_mark(self, node: Int) -> Mark? fails UnknownNode {
 fn Tree.known(self, node: Int) -> Size fails UnknownNode {
   if not 0 <= node < @node_count { fail UnknownNode { node } }
   node
+}
+
+// The claims above are written in terms of these definitions, which are never compiled.
+
+pub spec data Entry { node: Int, distance: Int }
+
+// The nodes that the layout lists for a node, with their distances from it. That should be every
+// node once, at its true distance, which core/forks.tests checks and no claim says.
+pub spec fn Tree.entries_from(self, node: Int) -> [Entry] {
+  @entries_along(node, @routes.stops_of(node))
+}
+
+spec fn Tree.entries_along(self, node: Int, stops: [Stop]) -> [Entry] {
+  stop = stops.last() else return [Entry { node, distance: 0 }]
+  @entries_along(node, stops[..stops.size - 1]) + @entries_across(stop)
+}
+
+spec fn Tree.entries_across(self, stop: Stop) -> [Entry] {
+  spec forks = @sides.forks
+  range_list(forks.start_of(stop.far_side()), forks.start_of(stop.far_side() + 1))
+    .map(slot => entry_at(forks, slot, stop.distance))
+}
+
+spec fn entry_at(forks: Forks, slot: Int, center_distance: Int) -> Entry {
+  if not 0 <= slot < forks.nodes.size { return Entry { node: -1, distance: 0 } }
+  Entry { node: forks.nodes[slot], distance: center_distance + forks.distances[slot] }
+}
+
+// An answer is a marked entry that no other marked entry beats, or none if no entry is marked.
+spec fn Tree.is_answer(self, answer: Mark?, goal: Goal, entries: [Entry]) -> Bool {
+  mark = answer else return every entry in entries { not @has_mark_at(entry.node) }
+  @has_mark_at(mark.node)
+    and (any entry in entries { entry.node == mark.node and entry.distance == mark.distance })
+    and every entry in entries { not (@has_mark_at(entry.node) and beats(entry, mark, goal)) }
+}
+
+spec fn beats(entry: Entry, mark: Mark, goal: Goal) -> Bool {
+  if entry.distance == mark.distance { return entry.node < mark.node }
+  match goal {
+    :nearest => entry.distance < mark.distance
+    :farthest => entry.distance > mark.distance
+  }
+}
+
+spec fn Tree.count_among(self, entries: [Entry], distance: Int) -> Int {
+  entries.count(entry => @has_mark_at(entry.node) and entry.distance <= distance)
 }
 
 // Whether two trees have the same layout, and the same marks on every other node.

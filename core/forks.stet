@@ -2,7 +2,7 @@
 // node on one side to any on the other goes through the center. Any two nodes of the tree face each
 // other across exactly one fork. So a question about a node only has to look at the far side of
 // each fork that the node is in, where it meets every other node once, at its true distance.
-import ./pieces { Member }
+import ./pieces { Distance, Member }
 
 // Fork f has the sides 2f and 2f + 1. Side s has the slots from starts[s] up to starts[s + 1],
 // and a slot is a position in the other two lists. A side is in order of distance from its center,
@@ -10,7 +10,7 @@ import ./pieces { Member }
 pub type Forks {
   pub readonly starts: List<Size>,
   pub readonly nodes: List<u32>,
-  pub readonly distances: List<Int>,
+  pub readonly distances: List<Distance>,
 }
   claim @distances.size == @nodes.size
   claim @starts.size >= 1 and @starts[0] == 0 and @starts[@starts.size - 1] == @nodes.size
@@ -25,7 +25,7 @@ pub spec fn Forks.start_of(self, side: Int) -> Int {
   if side < 0 { 0 } else { @starts.get(side) else @nodes.size }
 }
 
-pub spec fn is_ordered(nodes: [u32], distances: [Int], start: Int, end: Int) -> Bool {
+pub spec fn is_ordered(nodes: [u32], distances: [Distance], start: Int, end: Int) -> Bool {
   0 <= start and end <= nodes.size and end <= distances.size and every b in start..end {
     every a in start..b {
       distances[a] < distances[b] or (distances[a] == distances[b] and nodes[a] <= nodes[b])

@@ -2,8 +2,10 @@
 // whose subtree sizes count only the piece's own nodes.
 import ./links { Place }
 
+pub type Distance = Int where it >= 0
+
 // A node, and its distance from a center.
-pub data Member { node: u32, distance: Int }
+pub data Member { node: u32, distance: Distance }
 
 // One of the smaller pieces around a center, with the distance of each of its nodes from there.
 pub data Branch { piece: List<Place>, members: List<Member> }
