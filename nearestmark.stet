@@ -42,6 +42,7 @@ pub spec fn Tree.has_mark_at(self, node: Int) -> Bool { @has_mark.get(node) == t
 // Builds a tree of the nodes 0 to node_count - 1, with no marks.
 pub fn Tree.new(node_count: Size, links: [Link]) -> Tree fails InvalidTree {
   claim if succeeds { result.node_count == node_count and result.mark_count == 0 }
+  claim if not tree_links.are_well_formed(node_count, links) { fails }
 
   places = tree_links.preorder(node_count, links)
   var layout = Forks.new()

@@ -36,7 +36,9 @@ pub data Place { node: u32, subtree_size: u32, depth: Int, parent_depth: Int }
 
 // Lists a tree's nodes in preorder. If it succeeds, the distance between any two fits in an Int.
 pub fn preorder(node_count: Size, links: [Link]) -> List<Place> fails InvalidTree {
-  claim if succeeds { result.size == node_count }
+  claim if succeeds {
+    result.size == node_count and are_well_formed(node_count, links)
+  }
 
   check_links(node_count, links)
   if node_count == 0 { return [] }
@@ -56,8 +58,16 @@ pub fn preorder(node_count: Size, links: [Link]) -> List<Place> fails InvalidTre
   places
 }
 
+pub spec fn are_well_formed(node_count: Int, links: [Link]) -> Bool {
+  node_count <= max_nodes and links.size == max(node_count - 1, 0) and every link in links {
+    0 <= link.from < node_count and 0 <= link.to < node_count and link.length >= 0
+  }
+}
+
 // Makes the checks that need no walk, before any memory is set aside for node_count nodes.
 fn check_links(node_count: Size, links: [Link]) fails InvalidTree {
+  claim succeeds == are_well_formed(node_count, links)
+
   if node_count > max_nodes { fail :too_many_nodes }
 
   needed = max(node_count - 1, 0)

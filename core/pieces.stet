@@ -30,6 +30,11 @@ pub fn branches(piece: [Place], center: Size) -> List<Branch> {
   proved require is_center(piece, center)
   claim every branch in result { 2 * branch.piece.size <= piece.size }
 
+  // Nothing but the center is left out. That the first subtree is the whole piece is only tested.
+  claim if piece[0].subtree_size == piece.size {
+    result.sum(branch => branch.piece.size) >= piece.size - 1
+  }
+
   members = measure_from(piece, center)
   end = center + Int(piece[center].subtree_size)
   var found = List<Branch>()
@@ -40,6 +45,10 @@ pub fn branches(piece: [Place], center: Size) -> List<Branch> {
 
   var child = center + 1
   while child < end {
+    invariant if center > 0 or end == piece.size {
+      found.sum(branch => branch.piece.size) == piece.size - 1 - (end - child)
+    }
+
     next = child + Int(piece[child].subtree_size)
     found.push(Branch { piece: piece[child..next], members: members[child..next] })
     child = next
