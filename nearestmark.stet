@@ -76,7 +76,6 @@ pub fn Tree.mark(edit self, node: Int) -> ignorable Bool fails UnknownNode {
 
   stops = @routes.from(node)
   for at, stop in stops {
-    invariant identical(@sides.forks, (old @sides).forks)
     invariant every slot, other in @sides.forks.nodes {
       other == node or @sides.marked.holds(slot) == (old @sides).marked.holds(slot)
     }
@@ -108,7 +107,6 @@ pub fn Tree.unmark(edit self, node: Int) -> ignorable Bool fails UnknownNode {
 
   stops = @routes.from(node)
   for at, stop in stops {
-    invariant identical(@sides.forks, (old @sides).forks)
     invariant every slot, other in @sides.forks.nodes {
       other == node or @sides.marked.holds(slot) == (old @sides).marked.holds(slot)
     }

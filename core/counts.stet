@@ -54,6 +54,8 @@ pub fn Counts.total_before(self, end: Size) -> Int {
   var total = 0, left: Int = end
   while left > 0 {
     invariant 0 <= left <= end and (end <= @values.size or left == end)
+
+    // What's been added up and what's left make the whole.
     invariant total + prefix_total(@values, left) == prefix_total(@values, end)
     decreases left
 

@@ -49,10 +49,9 @@ pub fn Routes.new(forks: Forks, node_count: Size) -> Routes {
   var starts = ends_of_stops(forks.nodes, node_count)
   var stops = List.filled(forks.nodes.size, Stop { side: 0, position: 0, distance: 0 })
   for side in 0..forks.starts.size - 1 {
-    invariant is_filled(forks, node_count, starts, stops, forks.starts[side])
-
     first = forks.starts[side]
     for slot in first..forks.starts[side + 1] {
+      // Each earlier slot has its stop, among those of its own node.
       invariant is_filled(forks, node_count, starts, stops, slot)
 
       node = forks.nodes[slot]
@@ -65,9 +64,7 @@ pub fn Routes.new(forks: Forks, node_count: Size) -> Routes {
     }
   }
 
-  routes = Routes { starts, stops }
-  proof filled_matches(forks, node_count, routes)
-  routes
+  Routes { starts, stops }
 }
 
 fn ends_of_stops(nodes: [u32], node_count: Size) -> List<Size> {
@@ -83,9 +80,6 @@ fn ends_of_stops(nodes: [u32], node_count: Size) -> List<Size> {
 
   for node in 0..node_count {
     invariant every done in 0..=node { ends[done] == end_of(nodes, done) }
-    invariant every later in node + 1..ends.size {
-      ends[later] == times_before(nodes, later, nodes.size)
-    }
 
     ends[node + 1] += ends[node]
   }

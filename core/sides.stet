@@ -160,7 +160,6 @@ pub fn Sides.count_within(self, side: Size, reach: Int) -> Int {
   (start, end) = (@forks.starts[side], @forks.starts[side + 1])
   in_reach = @forks.distances[start..end].partition_point(distance => distance <= reach)
   proof count_stops_at(self, start, start + in_reach, end, reach)
-  proof range_list_join(0, start, start + in_reach)
   @marked.count_before(start + in_reach) - @marked.count_before(start)
 }
 

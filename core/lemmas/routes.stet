@@ -50,11 +50,6 @@ proof fn ends_rise(nodes: [u32], last: Int) {
   }
 }
 
-proof fn times_rise(nodes: [u32], node: Int, earlier: Int, later: Int) {
-  require earlier <= later <= nodes.size
-  claim times_before(nodes, node, earlier) <= times_before(nodes, node, later)
-}
-
 // A slot's stop is among its node's, and in the part that's filled once the slot is done.
 proof fn place_is_inside(nodes: [u32], slot: Int, done: Int) {
   require 0 <= slot < done <= nodes.size
@@ -64,9 +59,6 @@ proof fn place_is_inside(nodes: [u32], slot: Int, done: Int) {
     <= end_of(nodes, node) - times_before(nodes, node, done)
     <= place_of(nodes, slot)
     < end_of(nodes, node)
-
-  times_rise(nodes, node, slot + 1, done)
-  times_rise(nodes, node, done, nodes.size)
 }
 
 proof fn fills_one(
@@ -93,31 +85,9 @@ proof fn fills_one(
 
   ends_rise(nodes, node_count)
   place_is_inside(nodes, slot, slot + 1)
-  prove at == place_of(nodes, slot)
-  prove every node in 0..starts.size { end_of(nodes, node - 1) <= starts[node] } by {
-    times_rise(nodes, node, slot, nodes.size)
-  }
+  prove every node in 0..starts.size { end_of(nodes, node - 1) <= starts[node] }
 
-  prove every node in 0..starts.size { at < starts[node] or at >= end_of(nodes, node) }
   prove every earlier in 0..slot { place_of(nodes, earlier) != at } by {
     place_is_inside(nodes, earlier, slot)
-  }
-}
-
-proof fn filled_matches(forks: Forks, node_count: Int, routes: Routes) {
-  require is_filled(forks, node_count, routes.starts, routes.stops, forks.nodes.size)
-  claim routes.matches(forks, node_count)
-
-  spec nodes = forks.nodes
-  prove every node in 0..=node_count { routes.starts[node] == end_of(nodes, node - 1) }
-  prove every slot, node in nodes {
-    if node < node_count {
-      any stop in routes.stops_of(node) { stop.slot_in(forks) == slot }
-    }
-  } by {
-    place_is_inside(nodes, slot, nodes.size)
-    prove routes.starts[node + 1] == end_of(nodes, node)
-    prove routes.starts[node + 1] <= routes.stops.size
-    prove routes.stops_of(node)[place_of(nodes, slot) - routes.starts[node]].slot_in(forks) == slot
   }
 }
