@@ -11,8 +11,13 @@ import ./core/links as tree_links
 import ./core/routes { Routes, Stop }
 import ./core/sides { Goal, Sides, is_farther, is_nearer }
 
+// A link has `from`, `to` and `length`. It goes both ways, and its length is 0 or more.
 pub type Link = tree_links.Link
+
+// Why Tree.new refused some links.
 pub type InvalidTree = tree_links.InvalidTree
+
+// A marked `node`, and its `distance` from the node that was asked about.
 pub type Mark = sides.Mark
 
 // A call named a node that the tree doesn't have.
@@ -22,6 +27,8 @@ UnknownNode is Shown {
   fn text(self) -> Text { "node {@node} isn't in the tree" }
 }
 
+// A tree whose links never change, and its marks. Nodes are numbered from 0, in the order of the
+// caller's own list of them.
 pub type Tree {
   pub readonly node_count: Size,
   pub readonly mark_count: Size,

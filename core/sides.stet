@@ -8,6 +8,7 @@ import ./slot_set { SlotSet }
 // A marked node, and how far away it is.
 pub data Mark { node: Int, distance: Int }
 
+// Only claims use this, to say which of the two questions they're about.
 pub type Goal = nearest | farthest
 
 // Whether a is the better answer to "which is nearest?". A tie goes to the node listed first.
@@ -140,24 +141,12 @@ pub fn Sides.count_within(self, side: Size, reach: Int) -> Int {
   claim result == @count_in_reach(@forks.start_of(side), @forks.start_of(side + 1), reach)
 
   summary = @summaries[side]
-  proof count_stops_at(
-    self,
-    @forks.starts[side],
-    @forks.starts[side],
-    @forks.starts[side + 1],
-    reach,
-  )
-  proof count_stops_at(
-    self,
-    @forks.starts[side],
-    @forks.starts[side + 1],
-    @forks.starts[side + 1],
-    reach,
-  )
+  (start, end) = (@forks.starts[side], @forks.starts[side + 1])
+  proof count_stops_at(self, start, start, end, reach)
+  proof count_stops_at(self, start, end, end, reach)
   if summary.nearest is not some(nearest) or reach < nearest.distance { return 0 }
   if summary.farthest is some(farthest) and farthest.distance <= reach { return summary.mark_count }
 
-  (start, end) = (@forks.starts[side], @forks.starts[side + 1])
   in_reach = @forks.distances[start..end].partition_point(distance => distance <= reach)
   proof count_stops_at(self, start, start + in_reach, end, reach)
   @marked.count_before(start + in_reach) - @marked.count_before(start)
