@@ -18,3 +18,10 @@
    centers above it, however stringy my tree.
 6. If my links aren't a tree, or a distance wouldn't fit in an Int, I'm told so when I supply
    them, and never given a wrong answer later.
+
+## Other rules
+- No mark is within a negative distance, so such a count is 0 and not a failure.
+- A node's own mark has no priority. It loses a tie to an earlier node that's 0 away.
+- A tree may have no nodes.
+- The center of the whole tree has no centers above it, since a node isn't above itself.
+- If a piece has two centroids, either may be its center. No answer depends on which.
