@@ -1,67 +1,135 @@
-// Times each call on a large tree. It takes a shape and a number of nodes, as in `path 1000000`.
+// Times a mix of calls on four shapes of tree, first with few marks and then with many. It takes a
+// number of nodes and any of the shapes, as in `1000 path hubs`, and by default does all four with
+// a million nodes. A digest of the answers is printed, and the times are logged.
 import nearestmark { Link, Tree }
 import random
 
 const calls = 1_000_000
-const longest_link = 1000
+const longest_link = 10_000
+const hub_count = 8
 
-type Shape = path | star | binary | bushy
+type Shape = roads | bushy | path | hubs
 
-// The nodes' numbers are shuffled, so that neighbors in the tree aren't neighbors in memory.
+// The nodes and links are shuffled, so that neighbors in the tree aren't neighbors in memory.
 fn links_of(shape: Shape, node_count: Size, edit rng: random.Rng) -> List<Link> {
-  var numbers = List.filled_by(node_count, at => at), links = List<Link>()
+  var numbers = List.filled_by(node_count, at => u32(at))
   rng.shuffle(edit numbers)
-  for at in 1..node_count {
+  var links = List.filled_by(node_count - 1, last => {
     parent = match shape {
-      :path => at - 1
-      :star => 0
-      :binary => (at - 1) / 2
-      :bushy => rng.below(at)
+      :roads => if rng.below(50) == 0 { rng.below(last + 1) } else { last }
+      :bushy => rng.below(last + 1)
+      :path => last
+      :hubs => rng.below(min(last + 1, hub_count))
     }
 
-    links.push(Link { from: numbers[at], to: numbers[parent], length: rng.below(longest_link + 1) })
-  }
+    Link { from: numbers[last + 1], to: numbers[parent], length: 1 + rng.below(longest_link) }
+  })
 
+  rng.shuffle(edit links)
   links
 }
 
-// Prints the total of the answers too, so that no call can be optimized away.
-fn time_calls<E>(name: Str, nodes: [Int], call: fn(Int) -> Int fails E) fails E {
+// A caller of the package. `marked` may also list nodes whose marks have since been removed.
+type Caller {
+  tree: Tree,
+  rng: random.Rng,
+  marked: List<u32> = [],
+  just_found: Int? = none,
+  digest: u64 = 0,
+}
+
+fn Caller.note(edit self, answer: Int) { @digest = (@digest +% u64(answer)) *% 1_000_003 }
+
+fn Caller.any_node(edit self) -> Int { @rng.below(@tree.node_count) }
+
+fn Caller.mark_one(edit self) {
+  while @tree.mark_count < @tree.node_count {
+    node = @any_node()
+    if @tree.mark(node) { return @marked.push(u32(node)) }
+  }
+}
+
+fn Caller.unmark_one(edit self) {
+  if @rng.below(2) == 0 and @just_found.take() is some(node) and @tree.unmark(node) { return }
+
+  while not @marked.is_empty() {
+    node = @marked.swap_remove(@rng.below(@marked.size))
+    if @tree.unmark(node) { return }
+  }
+}
+
+fn Caller.make_call(edit self, span: Int) {
+  node = @any_node()
+  match @rng.below(100) {
+    0..=14 => @mark_one()
+    15..=29 => @unmark_one()
+    30..=69 => {
+      mark = @tree.nearest(node) else return
+      @just_found = mark.node
+      @note(mark.node + mark.distance)
+    }
+    70..=79 => {
+      mark = @tree.farthest(node) else return
+      @note(mark.node + mark.distance)
+    }
+    80..=89 => @note(@tree.count_within(node, @rng.below(3 * longest_link + 1)))
+    else => @note(@tree.count_within(node, @rng.below(span + 1)))
+  }
+}
+
+// The greatest distance between two marks, which is close to the whole tree's span.
+fn span_of(tree: Tree) -> Int {
+  end = tree.farthest(0) else return 0
+  tree.farthest(end.node)?.distance else 0
+}
+
+fn milliseconds<E>(work: fn() fails E) -> Int fails E {
   start = Clock.monotonic()
-  var total = 0
-  for node in nodes { total += call(node) }
-  nanoseconds = (Clock.monotonic() - start).micros() * 1000 / nodes.size
-  Console.print("{name.pad_end(12)} {"{nanoseconds}".pad_start(6)} ns a call (total {total})")
+  work()
+  (Clock.monotonic() - start).ms()
 }
 
 fn time_tree(shape: Shape, node_count: Size) {
   var rng = random.new(1)
   links = links_of(shape, node_count, edit rng)
   start = Clock.monotonic()
-  var tree = Tree.new(node_count, links)
-  Console.print("built in {(Clock.monotonic() - start).ms()} ms")
+  var caller = Caller { tree: Tree.new(node_count, links), rng }
+  Log.line("{shape}: built in {(Clock.monotonic() - start).ms()} ms")
 
-  var nodes = List.filled_by(calls, _ => rng.below(node_count))
-  time_calls("mark", nodes, node => Int(tree.mark(node)))
+  for one_in in [1000, 4] {
+    marking = milliseconds(() => {
+      while caller.tree.mark_count < node_count.ceil_div(one_in) { caller.mark_one() }
+    })
 
-  rng.shuffle(edit nodes)
-  time_calls("nearest", nodes, node => tree.nearest(node)?.node else 0)
-  time_calls("farthest", nodes, node => tree.farthest(node)?.node else 0)
+    span = span_of(caller.tree)
+    calling = milliseconds(() => {
+      for _ in 0..calls { caller.make_call(span) }
+    })
 
-  span = tree.farthest(0)?.distance else 0
-  time_calls("count_within", nodes, node => tree.count_within(node, rng.below(span + 1)))
-  time_calls("unmark", nodes, node => Int(tree.unmark(node)))
+    Log.line("  1 in {one_in} marked in {marking} ms, and the calls took {calling} ms")
+  }
+
+  Console.print("{shape} {caller.digest.hex(16)}")
+}
+
+fn usage() -> u8 {
+  Log.line("usage: bench [NODES [roads|bushy|path|hubs]...]")
+  2
 }
 
 fn main() -> u8 {
-  if Env.args() is [name, count]
-      and Shape.from_name(name.utf8_lossy()) is some(shape)
-      and count.to_int() is some(node_count)
-      and 1 <= node_count <= 1 << 31 {
-    time_tree(shape, node_count)
-    return 0
+  var node_count: Size = 1_000_000, shapes = List<Shape>()
+  for at, arg in Env.args() {
+    if at == 0 {
+      count = arg.to_int() else return usage()
+      if not 1 <= count <= 1 << 31 { return usage() }
+      node_count = count
+    } else {
+      shapes.push(Shape.from_name(arg.utf8_lossy()) else return usage())
+    }
   }
 
-  Log.line("usage: bench path|star|binary|bushy NODES")
-  2
+  if shapes.is_empty() { shapes.extend(Shape.all) }
+  for shape in shapes { time_tree(shape, node_count) }
+  0
 }
