@@ -8,6 +8,7 @@ part lemmas/answers
 import ./core/centers { Centers }
 import ./core/forks { Forks }
 import ./core/links as tree_links
+import ./core/pieces
 import ./core/routes { Routes, Stop }
 import ./core/sides { Goal, Sides, is_farther, is_nearer }
 
@@ -51,7 +52,7 @@ pub fn Tree.new(node_count: Size, links: [Link]) -> Tree fails InvalidTree {
   claim if succeeds { result.node_count == node_count and result.mark_count == 0 }
   claim if not tree_links.are_well_formed(node_count, links) { fails }
 
-  places = tree_links.preorder(node_count, links)
+  places = pieces.whole(tree_links.preorder(node_count, links))
   var layout = Forks.new()
   found = centers.decompose(places, (take groups) => layout.add_center(groups))
   routes = Routes.new(layout, node_count)

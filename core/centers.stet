@@ -1,6 +1,5 @@
 // Splits a tree at its center, then each piece at its own, and so on until every node is a center.
-import ./links { Place }
-import ./pieces { Member }
+import ./pieces { Member, Place }
 
 // `above` is the position of the center whose removal left this one's piece.
 type Center { node: u32, above: u32?, piece_size: ProofOnly<Int> }

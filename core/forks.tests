@@ -1,13 +1,17 @@
 import random
 import ./centers
 import ./links { Link, preorder }
+import ./pieces
 import ./routes { Routes }
 import ../tests/shapes { Shape }
 import ../tests/walk { Walker }
 
 fn forks_of(node_count: Size, tree: [Link]) -> Forks {
   var forks = Forks.new()
-  _ = centers.decompose(preorder(node_count, tree), (take groups) => forks.add_center(groups))
+  _ = centers.decompose(
+    pieces.whole(preorder(node_count, tree)),
+    (take groups) => forks.add_center(groups),
+  )
   forks
 }
 

@@ -1,7 +1,9 @@
 // Checks that a user's links make a tree, and lists its nodes in preorder, which is the only form
 // of the tree that the rest of the package reads.
+import parallel
+import ./tour { Arc, Tour }
 
-// A tree has two sides for each link (sides.stet), and those are numbered in 32 bits.
+// A tree has two arcs for each link (tour.stet), and those are numbered in 32 bits.
 pub const max_nodes = 1 << 31
 
 // Nodes are numbered from 0. A link goes both ways, so it doesn't matter which end is `from`.
@@ -30,32 +32,90 @@ InvalidTree is Shown {
   }
 }
 
-// A node in a preorder list, where it and the nodes below it are the next `subtree_size` items.
-// A depth is a distance from node 0, which counts as its own parent.
-pub data Place { node: u32, subtree_size: u32, depth: Int, parent_depth: Int }
+// A node in a preorder list. It and the nodes below it are at the positions from its own up to
+// `end`. Node 0 comes first, and counts as its own parent.
+pub data Place { node: u32, parent: u32, end: u32 }
+
+// `depths` has each place's distance from node 0, and `height` is the greatest of those.
+pub data Preorder { places: List<Place>, depths: List<Int>, height: Int, longest_link: Int }
 
 // Lists a tree's nodes in preorder. If it succeeds, the distance between any two fits in an Int.
-pub fn preorder(node_count: Size, links: [Link]) -> List<Place> fails InvalidTree {
-  claim if succeeds {
-    result.size == node_count and are_well_formed(node_count, links)
-  }
+pub fn preorder(node_count: Size, links: [Link]) -> Preorder fails InvalidTree {
+  tested claim if succeeds { result.places.size == node_count }
+  claim if succeeds { are_well_formed(node_count, links) }
 
   check_links(node_count, links)
-  if node_count == 0 { return [] }
+  var places = List<Place>()
+  if node_count == 1 { places.push(Place { node: 0, parent: 0, end: 1 }) }
+  if node_count > 1 {
+    places = places_along(Tour.of(links) else fail why_not_a_tree(node_count, links), node_count)
+  }
 
-  var (places, parents) = walk_from_first(neighbors_of(node_count, links))
-  var heights = List.filled(node_count, 0)  // The longest way down that's known from each place.
-  for at in reverse 1..node_count {
-    parent = parents[at]
-    places[parent].subtree_size += places[at].subtree_size
+  var depths = List.filled(node_count, 0), height = 0, longest_link = 0
+  parallel.each_index(node_count.ceil_div(chunk_size), chunk => {
+    read_arcs(
+      links,
+      edit places.chunk_up_to(chunk, chunk_size),
+      edit depths.chunk_up_to(chunk, chunk_size),
+      skip: Int(chunk == 0),
+    )
+  })
+
+  for at in 1..node_count {
+    longest_link = max(longest_link, depths[at])
+    depths[at] = depths[at].checked_add(depths[places[at].parent]) else fail :too_long
+    height = max(height, depths[at])
+  }
+
+  if height > Int.max_value() / 2 { check_span(places, depths) }
+  Preorder { places, depths, height, longest_link }
+}
+
+const chunk_size = 1 << 15
+
+// Returns the places, each but the first with the arc that leads down to it instead of its node.
+fn places_along(around: Tour, node_count: Size) -> List<Place> {
+  var places = List.filled(node_count, Place { node: 0, parent: 0, end: 0 })
+  var at: u32 = 0, count: u32 = 1
+  places[0].node = Arc.max_value()  // No arc leads up from here.
+  around.each_leg(arcs => {
+    for arc in arcs {
+      if arc ^ 1 == places[at].node {
+        places[at].end = count
+        at = places[at].parent
+      } else {
+        places[count] = Place { node: arc, parent: at, end: 0 }
+        at = count
+        count += 1
+      }
+    }
+  })
+
+  places[0] = Place { node: 0, parent: 0, end: count }
+  places
+}
+
+// Replaces each place's arc with the node that it leads to, and notes its length.
+fn read_arcs(links: [Link], edit places: [Place], edit lengths: [Int], skip: Int) {
+  for at in skip..places.size {
+    if places.get(at + 24) is some(coming) { links.prefetch(coming.node / 2) }
+    arc = places[at].node
+    link = links[arc / 2]
+    places[at].node = u32([link.to, link.from][arc % 2])
+    lengths[at] = link.length
+  }
+}
+
+fn check_span(places: [Place], depths: [Int]) fails InvalidTree {
+  var heights = List.filled(places.size, 0)  // The longest way down that's known from each place.
+  for at in reverse 1..places.size {
+    parent = places[at].parent
 
     // Every longest path joins two ways down from one node, so this tries them all.
-    way_down = heights[at] + (places[at].depth - places[at].parent_depth)
+    way_down = heights[at] + (depths[at] - depths[parent])
     if way_down.checked_add(heights[parent]) is none { fail :too_long }
     heights[parent] = max(heights[parent], way_down)
   }
-
-  places
 }
 
 pub spec fn are_well_formed(node_count: Int, links: [Link]) -> Bool {
@@ -92,35 +152,20 @@ fn neighbors_of(node_count: Size, links: [Link]) -> List<List<Neighbor>> {
   neighbors
 }
 
-// Returns the places in preorder, each with a subtree size of 1, and the position of each one's
-// parent. It keeps a stack of its own, since a tree may be millions of nodes deep.
-fn walk_from_first(neighbors: [List<Neighbor>]) -> (List<Place>, List<u32>) fails InvalidTree {
-  claim if succeeds { result.0.size == neighbors.size }
-
-  var places = List<Place>(), parents = List<u32>()
-  var is_seen = List.filled(neighbors.size, false)
-  var waiting: List<(Place, u32)> = [
-    (Place { node: 0, subtree_size: 1, depth: 0, parent_depth: 0 }, 0),
-  ]
-
+// Finds what's wrong with links that have no tour, by a plain walk from node 0.
+fn why_not_a_tree(node_count: Size, links: [Link]) -> InvalidTree {
+  neighbors = neighbors_of(node_count, links)
+  var is_seen = List.filled(node_count, false), waiting: List<(u32, Int)> = [(0, 0)]
   is_seen[0] = true
-  while waiting.pop() is some((place, parent)) {
-    invariant places.size + waiting.size == is_seen.count(seen => seen)
+  while waiting.pop() is some((node, depth)) {
     decreases waiting.size + is_seen.count(seen => not seen)
 
-    for next in neighbors[place.node] {
+    for next in neighbors[node] {
       if is_seen[next.node] { continue }
       is_seen[next.node] = true
-      depth = place.depth.checked_add(next.length) else fail :too_long
-      child = Place { node: next.node, subtree_size: 1, depth, parent_depth: place.depth }
-      waiting.push((child, u32(places.size)))
+      waiting.push((next.node, depth.checked_add(next.length) else return :too_long))
     }
-
-    places.push(place)
-    parents.push(parent)
   }
 
-  // With one link fewer than nodes, the links make a tree exactly when they reach every node.
-  if is_seen.find(false) is some(node) { fail :unreachable(node) }
-  (places, parents)
+  :unreachable(is_seen.find(false) else panic("n - 1 links that join n nodes are a tree"))
 }

@@ -1,19 +1,45 @@
+import random
+import ../tests/shapes { Shape }
+
 const longest = Int.max_value()
 
 fn link(from: Int, to: Int, length: Int = 1) -> Link { Link { from, to, length } }
 
 test "each node comes just before the nodes below it" {
-  expect preorder(4, [link(3, 0, 2), link(0, 2, 5), link(1, 2, 1)]) == [
-    Place { node: 0, subtree_size: 4, depth: 0, parent_depth: 0 },
-    Place { node: 2, subtree_size: 2, depth: 5, parent_depth: 0 },
-    Place { node: 1, subtree_size: 1, depth: 6, parent_depth: 5 },
-    Place { node: 3, subtree_size: 1, depth: 2, parent_depth: 0 },
-  ]
+  expect preorder(4, [link(3, 0, 2), link(0, 2, 5), link(1, 2, 1)]) == Preorder {
+    places: [
+      Place { node: 0, parent: 0, end: 4 },
+      Place { node: 2, parent: 0, end: 3 },
+      Place { node: 1, parent: 1, end: 3 },
+      Place { node: 3, parent: 0, end: 4 },
+    ],
+    depths: [0, 5, 6, 2],
+    height: 6,
+    longest_link: 5,
+  }
+}
+
+test "the places give back the links, wherever the tour's last leg is cut" {
+  node_count = each(2, 128, 129, 130, 257, 300, 5000)
+  var rng = random.new(node_count)
+  links = shapes.links_of(each(Shape.all), node_count, 99, edit rng)
+  tree = preorder(node_count, links)
+  found = List.filled_by(links.size, before => {
+    (at, parent) = (before + 1, tree.places[before + 1].parent)
+    expect parent < at < tree.places[at].end <= tree.places[parent].end
+    link(tree.places[at].node, tree.places[parent].node, tree.depths[at] - tree.depths[parent])
+  })
+
+  expect in_order(found) == in_order(links)
+}
+
+fn in_order(links: [Link]) -> List<(Int, Int, Int)> {
+  links.map(one => (min(one.from, one.to), max(one.from, one.to), one.length)).sorted()
 }
 
 test "a tree of no nodes or of one has no links" {
-  expect preorder(0, []).is_empty()
-  expect preorder(1, []).size == 1
+  expect preorder(0, []).places.is_empty()
+  expect preorder(1, []).places.size == 1
   expect preorder(each(0, 1), [link(0, 0)]) fails :wrong_link_count(0, 1)
 }
 
@@ -36,11 +62,11 @@ test "a huge node count is refused before memory is set aside for it" {
 test "a tree is too long only if the distance between two nodes overflows" {
   middle = each(0..3)
   (left, right) = ((middle + 1) % 3, (middle + 2) % 3)
-  expect preorder(3, [link(left, middle, longest - 1), link(middle, right, 1)]).size == 3
+  expect preorder(3, [link(left, middle, longest - 1), link(middle, right, 1)]).places.size == 3
   expect preorder(3, [link(left, middle, longest), link(middle, right, 1)]) fails :too_long
 
   // These lengths add up to more than an Int holds, but no path has them all.
-  expect preorder(4, [1, 2, 3].map(leaf => link(0, leaf, longest / 2))).size == 4
+  expect preorder(4, [1, 2, 3].map(leaf => link(0, leaf, longest / 2))).places.size == 4
 }
 
 test "links are accepted exactly when they join every node, for all lists on four nodes" {
@@ -56,7 +82,7 @@ test "links are accepted exactly when they join every node, for all lists on fou
 
     match groups.find_where(group => group != groups[0]) {
       some(apart) => expect preorder(4, links) fails :unreachable(apart)
-      none => expect preorder(4, links).map(place => place.node).sorted() == [0, 1, 2, 3]
+      none => expect preorder(4, links).places.map(place => place.node).sorted() == [0, 1, 2, 3]
     }
   }
 }

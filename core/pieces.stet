@@ -1,6 +1,16 @@
 // Splits one connected piece of the tree at its center. A piece is a list of places in preorder,
 // whose subtree sizes count only the piece's own nodes.
-import ./links { Place }
+import ./links { Preorder }
+
+pub data Place { node: u32, subtree_size: u32, depth: Int, parent_depth: Int }
+
+pub fn whole(tree: Preorder) -> List<Place> {
+  List.filled_by(tree.places.size, at => {
+    place = tree.places[at]
+    (depth, parent_depth) = (tree.depths[at], tree.depths[place.parent])
+    Place { node: place.node, subtree_size: place.end - u32(at), depth, parent_depth }
+  })
+}
 
 pub type Distance = Int where it >= 0
 
