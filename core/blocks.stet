@@ -1,0 +1,83 @@
+// A block is a connected part of the tree that's small enough for its marks to be the bits of one
+// word. Within it, measuring the way to each mark is quicker than keeping tables for more centers.
+import masks
+import ./links { Preorder }
+import ./runs { Run, count_before }
+import ./words { Word }
+
+pub const slot_count = 64
+
+// A node's position in its block, in preorder. Slot 0 is the block's top.
+pub type Slot = Int where 0 <= it < slot_count
+
+// Every path out of a block leaves by one of three gates. Gate 0 is its top.
+pub const lower_gate_count = 2
+
+// The slots below a slot are those up to its end, and a depth is a distance from the top. A turn is
+// where the path from a slot to a lower gate stops climbing.
+pub type Block<W: Word> {
+  ends: [u8; slot_count],
+  turns: [[u8; lower_gate_count]; slot_count],
+  depths: [W; slot_count],
+  pub readonly nodes: [u32; slot_count],
+}
+
+pub fn Block.new(tree: Preorder, runs: [Run], lower_gates: [u8; lower_gate_count]) -> Block<W> {
+  var block = Block<W> {
+    ends: [0; slot_count],
+    turns: [[0; lower_gate_count]; slot_count],
+    depths: [W.of(0); slot_count],
+    nodes: [0; slot_count],
+  }
+
+  top_depth = tree.depths[runs[0].start]
+  var size = 0
+  for run in runs {
+    for at in run.start..run.end {
+      place = tree.places[at]
+      block.ends[size] = u8(
+        if place.end <= run.end { size + (place.end - at) } else { count_before(runs, place.end) }
+      )
+      block.depths[size] = W.of(tree.depths[at] - top_depth)
+      block.nodes[size] = place.node
+      size += 1
+    }
+  }
+
+  for which, gate in lower_gates {
+    if gate != 0 { block.find_turns(which, gate, size) }
+  }
+
+  block
+}
+
+simd fn Block.find_turns(edit self, which: Size, gate: Slot, size: Size) {
+  for slot in 0..size { @turns[slot][which] = u8(@turn_between(slot, gate)) }
+}
+
+// Returns the deepest slot that has both of these at or below it.
+inline fn Block.turn_between(self, a: Slot, b: Slot) -> Slot {
+  last = u8(max(a, b))
+  reaching = masks.bitmask_x64(slot => @ends[slot] > last)
+  (reaching & (u64.max_value() >> (63 - min(a, b)))).bit_width() - 1
+}
+
+// Calls visit with each of the marked nodes, after its distance from a slot.
+pub inline fn Block.each_mark(self, from: Slot, marks: u64, visit: fn(Int, u32)) {
+  var left = marks
+  while left != 0 {
+    slot = left.trailing_zeros()
+    turn = @depths[@turn_between(from, slot)].int()
+    visit((@depths[from].int() - turn) + (@depths[slot].int() - turn), @nodes[slot])
+    left = masks.clear_first_set_bit(left)
+  }
+}
+
+// Returns how much farther a slot is than the top from whatever lies beyond a gate. That's
+// negative if it's nearer.
+pub inline fn Block.detour(self, slot: Slot, gate: Int) -> Int {
+  if gate == 0 { return @depths[slot].int() }
+
+  turn = @depths[@turns[slot][gate - 1]].int()
+  (@depths[slot].int() - turn) - turn
+}
