@@ -37,7 +37,28 @@ InvalidTree is Shown {
 pub data Place { node: u32, parent: u32, end: u32 }
 
 // `depths` has each place's distance from node 0, and `height` is the greatest of those.
-pub data Preorder { places: List<Place>, depths: List<Int>, height: Int, longest_link: Int }
+pub type Preorder {
+  pub readonly places: List<Place>,
+  pub readonly depths: List<Int>,
+  pub readonly height: Int,
+  pub readonly longest_link: Int,
+}
+  tested claim @depths.size == @places.size and every at in 0..@places.size {
+    is_nested(@places, at) and 0 <= @depths[@places[at].parent] <= @depths[at] <= @height
+  }
+
+// A place's subtree is inside its parent's, and is followed there by a sibling.
+spec fn is_nested(places: [Place], at: Int) -> Bool {
+  spec place = places[at]
+  spec has_first_child = place.end == at + 1 or places.get(at + 1)?.parent == at
+  if at == 0 {
+    return place.parent == 0 and place.end == places.size and has_first_child
+  }
+
+  place.parent < at < place.end <= places[place.parent].end
+    and has_first_child
+    and (place.end == places[place.parent].end or places.get(place.end)?.parent == place.parent)
+}
 
 // Lists a tree's nodes in preorder. If it succeeds, the distance between any two fits in an Int.
 pub fn preorder(node_count: Size, links: [Link]) -> Preorder fails InvalidTree {

@@ -2,7 +2,8 @@
 // the processor's caches, and the others use u64s.
 
 pub trait Word: Plain {
-  // A distance and a node in one number, so that `min` finds the least distance and breaks its ties.
+  // A distance and a node in one number, so that `min` finds the least distance and breaks its
+  // ties.
   type Rank: Number
 
   const bits: Int
