@@ -64,11 +64,16 @@ inline fn Block.turn_between(self, a: Slot, b: Slot) -> Slot {
 
 // Calls visit with each of the marked nodes, after its distance from a slot.
 pub inline fn Block.each_mark(self, from: Slot, marks: u64, visit: fn(Int, u32)) {
-  var left = marks
-  while left != 0 {
-    slot = left.trailing_zeros()
+  each_slot(marks, slot => {
     turn = @depths[@turn_between(from, slot)].int()
     visit((@depths[from].int() - turn) + (@depths[slot].int() - turn), @nodes[slot])
+  })
+}
+
+pub inline fn each_slot(slots: u64, visit: fn(Slot)) {
+  var left = slots
+  while left != 0 {
+    visit(left.trailing_zeros())
     left = masks.clear_first_set_bit(left)
   }
 }
@@ -80,4 +85,9 @@ pub inline fn Block.detour(self, slot: Slot, gate: Int) -> Int {
 
   turn = @depths[@turns[slot][gate - 1]].int()
   (@depths[slot].int() - turn) - turn
+}
+
+// Returns the detour for each gate, and a spare, so that any two bits are an index.
+pub inline fn Block.detours(self, slot: Slot) -> [Int; 4] {
+  [@detour(slot, 0), @detour(slot, 1), @detour(slot, 2), 0]
 }

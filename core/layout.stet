@@ -1,0 +1,96 @@
+// Where each node is, and how far it is from each center above it. Marks change none of this.
+import parallel
+import ./blocks { Block, Slot, each_slot, slot_count }
+import ./links { Preorder }
+import ./plan { Plan }
+import ./runs { count_before }
+import ./words { Word }
+
+// A node's position is its block's number times slot_count, plus its slot.
+pub fn block_of(position: Int) -> Int { position >> 6 }
+
+pub fn slot_of(position: Int) -> Slot { position & 63 }
+
+// A step of a plan's route, in two words.
+pub type Step<W: Word> { part_and_gate: W, from_top: W }
+
+pub fn Step.part(self) -> Int { @part_and_gate.int() >> 2 }
+
+pub fn Step.gate(self) -> Int { @part_and_gate.int() & 3 }
+
+// Returns the distance to the step's center from a node, given the node's detour for each gate.
+pub fn Step.distance(self, detours: [Int; 4]) -> Int { @from_top.int() + detours[@gate()] }
+
+// Every block has room for the longest route, so that finding a route takes no read from memory.
+// `members` has a bit for each slot whose node belongs to the block.
+pub type Layout<W: Word> {
+  pub readonly blocks: List<Block<W>>,
+  members: List<u64>,
+  positions: List<W>,
+  steps: List<Step<W>>,
+  route_sizes: List<u8>,
+  longest_route: u8,
+}
+
+pub fn Layout.new(take tree: Preorder, plan: Plan) -> Layout<W> {
+  route_sizes = plan.blocks.map(block => u8(block.route.end - block.route.start))
+  longest_route = route_sizes.max() else 0
+  no_step = Step { part_and_gate: W.of(0), from_top: W.of(0) }
+  var steps = List.filled(plan.blocks.size * longest_route, no_step), members = List<u64>()
+  for block, planned in plan.blocks {
+    for at, step in plan.steps[planned.route.start..planned.route.end] {
+      steps[block * longest_route + at] = Step {
+        part_and_gate: W.of(4 * step.part + step.gate),
+        from_top: W.of(step.distance),
+      }
+    }
+
+    size = count_before(plan.runs[planned.runs.start..planned.runs.end], u32.max_value())
+    borrowed_center = u64(Int(not planned.owns_center)) << planned.center_slot
+    members.push((u64.max_value() >> (slot_count - size)) & ~borrowed_center)
+  }
+
+  blocks = parallel.map(plan.blocks, planned => {
+    Block<W>.new(tree, plan.runs[planned.runs.start..planned.runs.end], planned.lower_gates)
+  })
+
+  var positions = List.filled(tree.places.size, W.of(0))
+  for at, block in blocks {
+    each_slot(members[at], slot => { positions[block.nodes[slot]] = W.of(at * slot_count + slot) })
+  }
+
+  Layout { blocks, members, positions, steps, route_sizes, longest_route }
+}
+
+pub fn Layout.position_of(self, node: Int) -> Int { @positions[node].int() }
+
+pub inline fn Layout.route(self, block: Int) -> [Step<W>] {
+  start = block * @longest_route
+  @steps[start..start + @route_sizes[block]]
+}
+
+// Returns the distance to a position from the center that its route reaches at `level`.
+pub fn Layout.distance_to(self, position: Int, level: Size) -> Int {
+  @route(block_of(position))[level].distance(@blocks[block_of(position)].detours(slot_of(position)))
+}
+
+// Calls visit with that distance and the position, for each of a block's own nodes.
+pub inline fn Layout.each_member(self, block: Int, level: Size, visit: fn(Int, Int)) {
+  step = @route(block)[level]
+  contents = @blocks[block]
+  each_slot(@members[block], slot => {
+    visit(step.from_top.int() + contents.detour(slot, step.gate()), block * slot_count + slot)
+  })
+}
+
+// Returns the greatest detour for each gate among a block's own nodes.
+pub fn Layout.greatest_detours(self, block: Int) -> [Int; 4] {
+  var greatest = [Int.min_value(); 4]
+  each_slot(@members[block], slot => {
+    for gate, detour in @blocks[block].detours(slot) {
+      greatest[gate] = max(greatest[gate], detour)
+    }
+  })
+
+  greatest
+}
