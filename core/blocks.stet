@@ -62,12 +62,14 @@ inline fn Block.turn_between(self, a: Slot, b: Slot) -> Slot {
   (reaching & (u64.max_value() >> (63 - min(a, b)))).bit_width() - 1
 }
 
+pub inline fn Block.distance(self, a: Slot, b: Slot) -> Int {
+  turn = @depths[@turn_between(a, b)].int()
+  (@depths[a].int() - turn) + (@depths[b].int() - turn)
+}
+
 // Calls visit with each of the marked nodes, after its distance from a slot.
 pub inline fn Block.each_mark(self, from: Slot, marks: u64, visit: fn(Int, u32)) {
-  each_slot(marks, slot => {
-    turn = @depths[@turn_between(from, slot)].int()
-    visit((@depths[from].int() - turn) + (@depths[slot].int() - turn), @nodes[slot])
-  })
+  each_slot(marks, slot => visit(@distance(from, slot), @nodes[slot]))
 }
 
 pub inline fn each_slot(slots: u64, visit: fn(Slot)) {
@@ -90,4 +92,29 @@ pub inline fn Block.detour(self, slot: Slot, gate: Int) -> Int {
 // Returns the detour for each gate, and a spare, so that any two bits are an index.
 pub inline fn Block.detours(self, slot: Slot) -> [Int; 4] {
   [@detour(slot, 0), @detour(slot, 1), @detour(slot, 2), 0]
+}
+
+// Goes on splitting the branch of `first_center` that a slot is in, until that slot is the center,
+// and adds the nodes of the centers in between.
+pub fn Block.add_centers(self, first_center: Slot, slot: Slot, edit found: List<Int>) {
+  var piece = @subtree(0), center = first_center
+  while center != slot {
+    if @subtree(center) & (u64(1) << slot) == 0 {
+      piece &= ~@subtree(center)
+    } else {
+      var child = center + 1
+      while @ends[child] <= slot { child = @ends[child] }
+      piece &= @subtree(child)
+    }
+
+    each_slot(piece, at => {
+      if 2 * (piece & @subtree(at)).count_ones() > piece.count_ones() { center = at }
+    })
+
+    if center != slot { found.push(@nodes[center]) }
+  }
+}
+
+fn Block.subtree(self, slot: Slot) -> u64 {
+  (u64.max_value() >> (slot_count - (@ends[slot] - slot))) << slot
 }

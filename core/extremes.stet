@@ -10,17 +10,17 @@ pub fn Extremes.of(distance: Int, node: u32) -> Extremes<W> {
   Extremes { nearest: W.rank(distance, node), farthest: W.rank(-distance, node) }
 }
 
-pub fn Extremes.is_absent(self) -> Bool { W.is_absent(@nearest) }
-
 pub fn Extremes.add(edit self, other: Extremes<W>) {
   @nearest = min(@nearest, other.nearest)
   @farthest = min(@farthest, other.farthest)
 }
 
-// Returns the same marks, as they're seen from `distance` farther back.
-pub fn Extremes.moved(self, distance: Int) -> Extremes<W> {
-  Extremes { nearest: @nearest + W.rank(distance, 0), farthest: @farthest - W.rank(distance, 0) }
+// `reach` has to be a distance that W can rank.
+pub fn Extremes.has_any_within(self, reach: Int) -> Bool {
+  @nearest < W.rank(reach, 0) + W.rank(1, 0)
 }
+
+pub fn Extremes.are_all_within(self, reach: Int) -> Bool { @farthest >= W.rank(-reach, 0) }
 
 const group_size = 8
 

@@ -30,9 +30,10 @@ test "any run of siblings has the extremes of a plain list" {
 }
 
 test "a tie goes to the lower node at both extremes, even at the greatest distance" {
-  var both = Extremes<u64>.of(Int.max_value() - 1, 9)
-  both.add(Extremes<u64>.of(Int.max_value() - 1, 4))
-  expect both.moved(1) == Extremes<u64>.of(Int.max_value(), 4)
-  expect u64.node_of(both.farthest) == 4 and u64.distance_of(both.farthest) == 1 - Int.max_value()
-  expect Extremes<u64>.absent().moved(Int.max_value()).is_absent()
+  var both = Extremes<u64>.of(Int.max_value(), 9)
+  both.add(Extremes<u64>.of(Int.max_value(), 4))
+  expect both == Extremes<u64>.of(Int.max_value(), 4)
+  expect u64.node_of(both.farthest) == 4 and u64.distance_of(both.farthest) == -Int.max_value()
+  expect both.are_all_within(Int.max_value()) and not both.has_any_within(Int.max_value() - 1)
+  expect not Extremes<u64>.absent().has_any_within(Int.max_value())
 }

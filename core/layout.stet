@@ -64,6 +64,8 @@ pub fn Layout.new(take tree: Preorder, plan: Plan) -> Layout<W> {
 
 pub fn Layout.position_of(self, node: Int) -> Int { @positions[node].int() }
 
+pub fn Layout.position_limit(self) -> Int { @blocks.size * slot_count }
+
 pub inline fn Layout.route(self, block: Int) -> [Step<W>] {
   start = block * @longest_route
   @steps[start..start + @route_sizes[block]]
@@ -93,4 +95,14 @@ pub fn Layout.greatest_detours(self, block: Int) -> [Int; 4] {
   })
 
   greatest
+}
+
+// The distance between two nodes, by way of the center where their routes part.
+pub spec fn Layout.distance(self, from: Int, to: Int) -> Int {
+  (a, b) = (@position_of(from), @position_of(to))
+  if block_of(a) == block_of(b) { return @blocks[block_of(a)].distance(slot_of(a), slot_of(b)) }
+
+  parts = @route(block_of(a)).map(step => step.part())
+  level = @route(block_of(b)).count(step => parts.has(step.part()))
+  @distance_to(a, level) + @distance_to(b, level)
 }

@@ -39,3 +39,40 @@ pub fn farthest(marks: [Mark]) -> Mark? { marks.min_by(mark => (-mark.distance, 
 pub fn count_within(marks: [Mark], distance: Int) -> Int {
   marks.count(mark => mark.distance <= distance)
 }
+
+// Splits the node's piece until the node is its center. Of two centroids, it takes the one that has
+// fewer links between it and node 0.
+pub fn Walker.centers_above(self, node: Int) -> List<Int> {
+  (from_first, _) = @piece_around(0, [])
+  var removed = List<Int>()
+  loop {
+    (piece, came_from) = @piece_around(node, removed)
+    var sizes = List.filled(piece.size, 1), largest = List.filled(piece.size, 0)
+    var centroids = List<Int>()
+    for at in reverse 0..piece.size {
+      if 2 * max(largest[at], piece.size - sizes[at]) <= piece.size { centroids.push(piece[at]) }
+      largest[came_from[at]] = max(largest[came_from[at]], sizes[at])
+      sizes[came_from[at]] += sizes[at]
+    }
+
+    center = from_first.first_where(other => centroids.has(other)) else panic("no centroid")
+    if center == node { return removed.reversed() }
+    removed.push(center)
+  }
+}
+
+// Lists a piece breadth first, with the position of the node that each was reached from.
+fn Walker.piece_around(self, start: Int, removed: [Int]) -> (List<Int>, List<Int>) {
+  var piece: List<Int> = [start], came_from: List<Int> = [0], at = 0
+  while at < piece.size {
+    for (next, _) in @neighbors[piece[at]] {
+      if next == piece[came_from[at]] or removed.has(next) { continue }
+      piece.push(next)
+      came_from.push(at)
+    }
+
+    at += 1
+  }
+
+  (piece, came_from)
+}

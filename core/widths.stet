@@ -1,0 +1,87 @@
+// Chooses the narrowest words that a tree fits in, and passes each call on to that index.
+import ./blocks { slot_count }
+import ./index { Index, Mark }
+import ./links { Preorder }
+import ./plan { BlockSize, Plan }
+import ./words { narrow_distance_bits, narrow_node_bits }
+
+pub type AnyIndex = narrow(Index<u32>) | wide(Index<u64>)
+
+// Only tests pass the sizes.
+pub fn AnyIndex.new(
+  take tree: Preorder,
+  block_size: BlockSize = slot_count,
+  bucket_size: Size = 32,
+) -> AnyIndex {
+  splits = Plan.of(tree, block_size)
+  if is_narrow(tree, splits) { return :narrow(Index<u32>.new(tree, splits, bucket_size)) }
+  :wide(Index<u64>.new(tree, splits, bucket_size))
+}
+
+// A word has to hold any position, any distance within a block and any step's distance.
+fn is_narrow(tree: Preorder, splits: Plan) -> Bool {
+  tree.places.size <= 1 << narrow_node_bits
+    and splits.blocks.size * slot_count < 1 << 28
+    and tree.height < 1 << (narrow_distance_bits - 1)
+    and (tree.height <= u32.max_value() or tree.longest_link <= u32.max_value() / slot_count)
+    and splits.steps.all(step => step.distance <= u32.max_value())
+}
+
+pub fn AnyIndex.mark(edit self, node: u32) {
+  match edit self {
+    :narrow(inner) => inner.mark(node)
+    :wide(inner) => inner.mark(node)
+  }
+}
+
+pub fn AnyIndex.unmark(edit self, node: u32) {
+  match edit self {
+    :narrow(inner) => inner.unmark(node)
+    :wide(inner) => inner.unmark(node)
+  }
+}
+
+pub fn AnyIndex.nearest(self, node: Int) -> Mark? {
+  match self {
+    :narrow(inner) => inner.nearest(node)
+    :wide(inner) => inner.nearest(node)
+  }
+}
+
+pub fn AnyIndex.farthest(self, node: Int) -> Mark? {
+  match self {
+    :narrow(inner) => inner.farthest(node)
+    :wide(inner) => inner.farthest(node)
+  }
+}
+
+pub fn AnyIndex.count_within(self, node: Int, reach: Int) -> Int {
+  if reach < 0 { return 0 }
+
+  match self {
+    // Nothing in a narrow tree is farther away than this, and its ranks go no higher.
+    :narrow(inner) => inner.count_within(node, min(reach, 1 << narrow_distance_bits))
+    :wide(inner) => inner.count_within(node, reach)
+  }
+}
+
+pub fn AnyIndex.centers_above(self, node: Int) -> List<Int> {
+  match self {
+    :narrow(inner) => inner.centers_above(node)
+    :wide(inner) => inner.centers_above(node)
+  }
+}
+
+pub spec fn AnyIndex.distance(self, from: Int, to: Int) -> Int {
+  match self {
+    :narrow(inner) => inner.layout.distance(from, to)
+    :wide(inner) => inner.layout.distance(from, to)
+  }
+}
+
+pub spec fn AnyIndex.has_layout_of(self, other: AnyIndex) -> Bool {
+  match self {
+    :narrow(inner) => other is :narrow(same) and identical(inner.layout, same.layout)
+    :wide(inner) => other is :wide(same) and identical(inner.layout, same.layout)
+  }
+}
