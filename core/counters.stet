@@ -1,59 +1,82 @@
-// Counters in stretches, where any run within one stretch can be added up in logarithmic time.
+// Counters in stretches, where the first few of any stretch can be added up in logarithmic time.
 
-const group_bits = 5
+const group_bits = 6
 const group_size = 1 << group_bits
 
-// The first `size` cells are the counters. Each group of cells has its total at `size` plus the
-// group's number, and totals are grouped in turn. Those of totals are only kept up in long
-// stretches.
-pub type Counters { cells: List<u32>, size: Size }
+// The `count` counters from `first`. Most stretches count in bytes, so that they stay in the cache.
+pub data Stretch { first: Size, count: u32, is_in_bytes: Bool }
 
+// The counters are `bytes`, or the first `size` of `cells`. Each group of either has its total at
+// `size` plus the group's number, and totals are grouped in turn. Those of totals are only kept up
+// in long stretches.
+pub type Counters { bytes: List<u8>, cells: List<u32>, size: Size }
+
+// Both lists have a spare group, so that a sum can read whole vectors.
 pub fn Counters.zeros(count: Size) -> Counters {
   size = count.round_up(group_size)
-  Counters { cells: List.filled(size + size / (group_size - 1) + group_size, u32(0)), size }
+  cells = List.filled(size + size / (group_size - 1) + group_size, u32(0))
+  Counters { bytes: List.filled(size + group_size, u8(0)), cells, size }
 }
 
-pub fn Counters.at(self, at: Int) -> Int { @cells[at] }
-
-// Adds to the counter at `offset` in the stretch of `count` that begins at `first`.
-pub inline fn Counters.add(edit self, first: Size, count: u32, offset: Int, amount: i8) {
-  at = first + offset
-  @cells[at] = u32(Int(@cells[at]) + amount)
-  total = @size + (at >> group_bits)
-  @cells[total] = u32(Int(@cells[total]) + amount)
-  if count > 2 * group_size * group_size { @add_higher(count, at, amount) }
+pub inline fn Counters.at(self, stretch: Stretch, offset: Int) -> Int {
+  if stretch.is_in_bytes { @bytes[stretch.first + offset] } else { @cells[stretch.first + offset] }
 }
 
-inline fn Counters.add_higher(edit self, count: u32, counter: Size, amount: i8) {
-  var at = @size + (counter >> group_bits), left = count >> group_bits
-  while left > 2 * group_size {
-    (at, left) = (@size + (at >> group_bits), left >> group_bits)
+pub inline fn Counters.prefetch(self, at: Int) {
+  @bytes.prefetch(at)
+  @bytes.prefetch(at & -group_size)
+}
+
+pub inline fn Counters.add(edit self, stretch: Stretch, offset: Int, amount: i8) {
+  var at = stretch.first + offset, left = stretch.count
+  if stretch.is_in_bytes {
+    @bytes[at] = u8(Int(@bytes[at]) + amount)
+  } else {
     @cells[at] = u32(Int(@cells[at]) + amount)
   }
+
+  loop {
+    (at, left) = (@size + (at >> group_bits), left >> group_bits)
+    @cells[at] = u32(Int(@cells[at]) + amount)
+    if left <= 2 * group_size { return }
+  }
 }
 
-// Adds up the counters from `first` up to `last`, which have to be in one stretch.
-pub inline fn Counters.total(self, first: Size, last: Size) -> Int {
-  var total = 0, start = first, end = last
+// Adds up the first `count` counters of a stretch.
+pub inline fn Counters.total(self, stretch: Stretch, count: Size) -> Int {
+  var total = 0, start = stretch.first, end = start + count, is_in_bytes = stretch.is_in_bytes
   while end - start > 2 * group_size {
-    total += @sum(start, start.round_up(group_size)) + @sum(end - end % group_size, end)
-    (start, end) = (@size + start.ceil_div(group_size), @size + end / group_size)
+    total += @sum(start, start.round_up(group_size), is_in_bytes)
+    total += @sum(end & -group_size, end, is_in_bytes)
+    (start, end) = (@size + start.ceil_div(group_size), @size + (end >> group_bits))
+    is_in_bytes = false
   }
 
-  total + @sum(start, end)
+  total + @sum(start, end, is_in_bytes)
 }
 
-// This reads whole vectors, which is why there are spare cells at the end.
-inline fn Counters.sum(self, start: Size, end: Size) -> Int {
+inline fn Counters.sum(self, start: Size, end: Size, is_in_bytes: Bool) -> Int {
   var total = 0
-  for at in start..end by group_size {
-    (cells, wanted) = (@cells[at..at + group_size], i32(end - at))
-    var sum: u64 = 0
-    for lane in 0..group_size {
-      sum += if i32(lane) < wanted { cells[lane] } else { 0 }
-    }
+  if is_in_bytes {
+    for at in start..end by group_size {
+      (bytes, wanted) = (@bytes[at..at + group_size], u8(min(end - at, group_size)))
+      var sum: u16 = 0
+      for lane in 0..group_size {
+        sum += if u8(lane) < wanted { bytes[lane] } else { 0 }
+      }
 
-    total += Int(sum)
+      total += sum
+    }
+  } else {
+    for at in start..end by 32 {
+      (cells, wanted) = (@cells[at..at + 32], i32(end - at))
+      var sum: u64 = 0
+      for lane in 0..32 {
+        sum += if i32(lane) < wanted { cells[lane] } else { 0 }
+      }
+
+      total += Int(sum)
+    }
   }
 
   total

@@ -6,7 +6,7 @@ import ./extremes { Extremes, ExtremesTable }
 import ./layout { Layout, block_of, slot_of }
 import ./links { Preorder }
 import ./plan { Plan, Span }
-import ./tallies { Group, Tallies, Tally }
+import ./tallies { BucketSize, Group, Tallies, Tally }
 import ./words { Word }
 
 // A marked node, and how far away it is.
@@ -39,7 +39,7 @@ pub type Index<W: Word> {
   tallies: Tallies<W>,
 }
 
-pub fn Index.new(take tree: Preorder, splits: Plan, bucket_size: Size) -> Index<W> {
+pub fn Index.new(take tree: Preorder, splits: Plan, bucket_size: BucketSize) -> Index<W> {
   laid_out = Layout<W>.new(tree, splits)
   var groups = List<Group>()
   for part in splits.parts {

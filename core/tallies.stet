@@ -5,7 +5,7 @@
 import hint
 import parallel
 import ./buckets { Buckets, Packing }
-import ./counters { Counters }
+import ./counters { Counters, Stretch }
 import ./layout { Layout, block_of, slot_of }
 import ./plan { Span }
 import ./words { Word }
@@ -22,11 +22,18 @@ pub fn Tally.unused() -> Tally<W> {
 
 pub fn Tally.is_used(self) -> Bool { @bucket_count > 0 }
 
+fn Tally.stretch(self) -> Stretch {
+  Stretch { first: @first.int(), count: @bucket_count, is_in_bytes: not @has_crowds }
+}
+
 // A bucket with too many nodes to look through is a crowd, and has a tally of its own. That one's
 // distances start from the least of the bucket's.
 type Crowd<W: Word> { least: Int, tally: Tally<W> }
 
 const crowding = 8
+
+// Any bucket that isn't a crowd can then be counted in a byte.
+pub type BucketSize = Int where 1 <= it <= 256 / crowding
 
 // `starts` has the first of each bucket's entries. `crowds` is keyed by bucket.
 pub type Tallies<W: Word> {
@@ -41,7 +48,7 @@ pub type Tallies<W: Word> {
 pub fn Tallies.new(
   layout: Layout<W>,
   groups: [Group],
-  bucket_size: Size,
+  bucket_size: BucketSize,
 ) -> (Tallies<W>, List<Tally<W>>) {
   packing = Packing<W> { position_bits: u64(layout.position_limit()).bit_width() }
   var bounds: List<Int> = [0]
@@ -68,7 +75,7 @@ simd fn sort_group<W: Word>(
   layout: Layout<W>,
   greatest_detours: [[Int; 4]],
   packing: Packing<W>,
-  bucket_size: Size,
+  bucket_size: BucketSize,
   edit entries: [W],
 ) -> Buckets {
   var reach = 0
@@ -102,7 +109,7 @@ fn Tallies.adopt(
   first_entry: Size,
   level: u8,
   layout: Layout<W>,
-  bucket_size: Size,
+  bucket_size: BucketSize,
 ) -> Tally<W> {
   (first, bucket_count, shift) = (@starts.size, u32(buckets.bounds.size - 1), buckets.shift)
   for bound in buckets.bounds { @starts.push(W.of(first_entry + bound)) }
@@ -110,12 +117,14 @@ fn Tallies.adopt(
   var has_crowds = false
   for at in 0..bucket_count {
     (start, end) = (first_entry + buckets.bounds[at], first_entry + buckets.bounds[at + 1])
-    if shift == 0 or end - start <= crowding * bucket_size { continue }
+    if end - start < crowding * bucket_size { continue }
+
+    has_crowds = true
+    if shift == 0 { continue }  // Its nodes are all at one distance.
 
     (least, finer) = sort_crowd(level, layout, @packing, bucket_size, edit @entries[start..end])
     tally = @adopt(finer, start, level, layout, bucket_size)
     @crowds[first + at] = Crowd { least, tally }
-    has_crowds = true
   }
 
   Tally { first: W.of(first), bucket_count, shift, level, has_crowds }
@@ -126,7 +135,7 @@ fn sort_crowd<W: Word>(
   level: u8,
   layout: Layout<W>,
   packing: Packing<W>,
-  bucket_size: Size,
+  bucket_size: BucketSize,
   edit entries: [W],
 ) -> (Int, Buckets) {
   positions = entries.map(entry => entry.int() & packing.last_position())
@@ -146,7 +155,7 @@ fn sort_crowd<W: Word>(
 
 // Counts one more mark at a distance, or one fewer.
 pub inline fn Tallies.add(edit self, tally: Tally<W>, distance: Int, amount: i8) {
-  @counters.add(tally.first.int(), tally.bucket_count, distance >> tally.shift, amount)
+  @counters.add(tally.stretch(), distance >> tally.shift, amount)
   if tally.has_crowds { @add_to_crowds(tally, distance, amount) }
 }
 
@@ -155,7 +164,7 @@ fn Tallies.add_to_crowds(edit self, outer: Tally<W>, distance: Int, amount: i8) 
   var tally = outer, left = distance
   while @crowds.get(tally.first.int() + (left >> tally.shift)) is some(crowd) {
     (tally, left) = (crowd.tally, distance - crowd.least)
-    @counters.add(tally.first.int(), tally.bucket_count, left >> tally.shift, amount)
+    @counters.add(tally.stretch(), left >> tally.shift, amount)
   }
 }
 
@@ -171,13 +180,14 @@ pub simd fn Tallies.count_within(
   while left >= 0 {
     (first, last) = (tally.first.int(), left >> tally.shift)
     if last >= tally.bucket_count {
-      return count + @counters.total(first, first + tally.bucket_count)
+      return count + @counters.total(tally.stretch(), tally.bucket_count)
     }
 
     bucket = first + last
     @starts.prefetch(bucket)
-    count += @counters.total(first, bucket)
-    if tally.shift == 0 or @counters.at(bucket) == 0 { return count + @counters.at(bucket) }
+    count += @counters.total(tally.stretch(), last)
+    in_last = @counters.at(tally.stretch(), last)
+    if tally.shift == 0 or in_last == 0 { return count + in_last }
 
     if tally.has_crowds and @crowds.get(bucket) is some(crowd) {
       (tally, left) = (crowd.tally, reach - crowd.least)

@@ -3,6 +3,7 @@ import ./blocks { slot_count }
 import ./index { Index, Mark }
 import ./links { Preorder }
 import ./plan { BlockSize, Plan }
+import ./tallies { BucketSize }
 import ./words { narrow_distance_bits, narrow_node_bits }
 
 pub type AnyIndex = narrow(Index<u32>) | wide(Index<u64>)
@@ -11,7 +12,7 @@ pub type AnyIndex = narrow(Index<u32>) | wide(Index<u64>)
 pub fn AnyIndex.new(
   take tree: Preorder,
   block_size: BlockSize = slot_count,
-  bucket_size: Size = 32,
+  bucket_size: BucketSize = 32,
 ) -> AnyIndex {
   splits = Plan.of(tree, block_size)
   if is_narrow(tree, splits) { return :narrow(Index<u32>.new(tree, splits, bucket_size)) }
