@@ -118,3 +118,16 @@ pub fn Block.add_centers(self, first_center: Slot, slot: Slot, edit found: List<
 fn Block.subtree(self, slot: Slot) -> u64 {
   (u64.max_value() >> (slot_count - (@ends[slot] - slot))) << slot
 }
+
+pub inline fn Block.depths_at(self, slot: Slot) -> (W, [W; 2]) {
+  (@depths[slot], [@depths[@turns[slot][0]], @depths[@turns[slot][1]]])
+}
+
+// Starts to load all that each_mark reads.
+pub inline fn Block.prefetch(self) {
+  @ends.prefetch(0)
+  for slot in 0..slot_count by 16 {
+    @depths.prefetch(slot)
+    @nodes.prefetch(slot)
+  }
+}

@@ -3,7 +3,7 @@
 // isn't in, and ends by looking at the marks in the node's own block.
 import ./blocks { each_slot, slot_count }
 import ./extremes { Extremes, ExtremesTable }
-import ./layout { Layout, block_of, slot_of }
+import ./layout { Home, Layout, block_of, slot_of }
 import ./links { Preorder }
 import ./plan { Plan, Span }
 import ./tallies { BucketSize, Group, Tallies, Tally }
@@ -23,7 +23,7 @@ type Part<W: Word> {
   end_child: W,
   tally: Tally<W>,
   pool: Tally<W>,
-  entry: W,
+  entry: Home<W>,
   entry_length: W,
 }
 
@@ -67,7 +67,7 @@ pub fn Index.new(take tree: Preorder, splits: Plan, bucket_size: BucketSize) -> 
       end_child: W.of(part.children.end),
       tally,
       pool,
-      entry: W.of(entry),
+      entry: laid_out.home_at(entry),
       entry_length: W.of(part.entry_length),
     })
   }
@@ -111,10 +111,9 @@ fn pool_group(piece: plan.Part, splits: Plan) -> Group? {
 
 // Marks a node that has no mark.
 pub simd fn Index.mark(edit self, node: u32) {
-  position = @layout.position_of(node)
-  block = block_of(position)
-  detours = @layout.blocks[block].detours(slot_of(position))
-  @marks[block] |= u64(1) << slot_of(position)
+  home = @layout.home_of(node)
+  (block, detours) = (home.block(), home.detours())
+  @marks[block] |= u64(1) << home.slot()
   @mark_counts[0] += 1
 
   var at = 0, from_above = 0
@@ -139,10 +138,9 @@ pub simd fn Index.mark(edit self, node: u32) {
 
 // Removes the mark of a node that has one.
 pub simd fn Index.unmark(edit self, node: u32) {
-  position = @layout.position_of(node)
-  block = block_of(position)
-  detours = @layout.blocks[block].detours(slot_of(position))
-  @marks[block] &= ~(u64(1) << slot_of(position))
+  home = @layout.home_of(node)
+  (block, detours) = (home.block(), home.detours())
+  @marks[block] &= ~(u64(1) << home.slot())
   @mark_counts[0] -= 1
 
   var at = 0, from_above = 0, stale: u64 = 0
@@ -177,7 +175,7 @@ inline fn Index.replace_extremes(edit self, parent: Int, part: Int, level: Size,
   var seen = Extremes<W>.absent()
   if @mark_counts[part] > 0 {
     seen = @outer.at(part)
-    (entry, length) = (@parts[part].entry.int(), W.rank(@parts[part].entry_length.int(), 0))
+    (entry, length) = (@parts[part].entry, W.rank(@parts[part].entry_length.int(), 0))
     if W.node_of(seen.nearest) == gone { seen.nearest = @nearest_in(part, level, entry) + length }
     if W.node_of(seen.farthest) == gone {
       seen.farthest = @farthest_in(part, level, entry) - length
@@ -190,7 +188,7 @@ inline fn Index.replace_extremes(edit self, parent: Int, part: Int, level: Size,
 }
 
 pub fn Index.nearest(self, node: Int) -> Mark? {
-  rank = @nearest_in(0, 0, @layout.position_of(node))
+  rank = @nearest_in(0, 0, @layout.home_of(node))
   if W.is_absent(rank) {
     none
   } else {
@@ -199,7 +197,7 @@ pub fn Index.nearest(self, node: Int) -> Mark? {
 }
 
 pub fn Index.farthest(self, node: Int) -> Mark? {
-  rank = @farthest_in(0, 0, @layout.position_of(node))
+  rank = @farthest_in(0, 0, @layout.home_of(node))
   if W.is_absent(rank) {
     none
   } else {
@@ -208,29 +206,31 @@ pub fn Index.farthest(self, node: Int) -> Mark? {
 }
 
 // Ranks the mark of a part that's nearest to one of its positions. `level` is the part's.
-simd fn Index.nearest_in(self, part: Int, level: Size, position: Int) -> W.Rank {
-  block = @layout.blocks[block_of(position)]
-  detours = block.detours(slot_of(position))
+simd fn Index.nearest_in(self, part: Int, level: Size, home: Home<W>) -> W.Rank {
+  block = @layout.blocks[home.block()]
+  detours = home.detours()
   var best = W.absent(), at = part
 
+  if @marks[home.block()] != 0 { block.prefetch() }
+
   // A mark in the node's own branch seems farther by way of the center, which does no harm.
-  for step in @layout.route(block_of(position))[level..] {
+  for step in @layout.route(home.block())[level..] {
     best = min(best, @parts[at].inner.nearest + W.rank(step.distance(detours), 0))
     at = step.part()
   }
 
-  block.each_mark(slot_of(position), @marks[block_of(position)], (distance, node) => {
+  block.each_mark(home.slot(), @marks[home.block()], (distance, node) => {
     best = min(best, W.rank(distance, node))
   })
 
   best
 }
 
-simd fn Index.farthest_in(self, part: Int, level: Size, position: Int) -> W.Rank {
-  block = @layout.blocks[block_of(position)]
-  detours = block.detours(slot_of(position))
+simd fn Index.farthest_in(self, part: Int, level: Size, home: Home<W>) -> W.Rank {
+  block = @layout.blocks[home.block()]
+  detours = home.detours()
   var best = W.absent(), at = part
-  for step in @layout.route(block_of(position))[level..] {
+  for step in @layout.route(home.block())[level..] {
     (piece, child, away) = (@parts[at], step.part(), W.rank(step.distance(detours), 0))
     own = @outer.at(child).farthest
     if own != piece.inner.farthest { return min(best, piece.inner.farthest - away) }
@@ -244,7 +244,7 @@ simd fn Index.farthest_in(self, part: Int, level: Size, position: Int) -> W.Rank
     at = child
   }
 
-  block.each_mark(slot_of(position), @marks[block_of(position)], (distance, node) => {
+  block.each_mark(home.slot(), @marks[home.block()], (distance, node) => {
     best = min(best, W.rank(-distance, node))
   })
 
@@ -252,14 +252,14 @@ simd fn Index.farthest_in(self, part: Int, level: Size, position: Int) -> W.Rank
 }
 
 pub fn Index.count_within(self, node: Int, reach: Int) -> Int {
-  @count_in(0, 0, @layout.position_of(node), reach)
+  @count_in(0, 0, @layout.home_of(node), reach)
 }
 
-simd fn Index.count_in(self, part: Int, level: Size, position: Int, reach: Int) -> Int {
-  block = @layout.blocks[block_of(position)]
-  detours = block.detours(slot_of(position))
+simd fn Index.count_in(self, part: Int, level: Size, home: Home<W>, reach: Int) -> Int {
+  block = @layout.blocks[home.block()]
+  detours = home.detours()
   var count = 0, at = part
-  for down, step in @layout.route(block_of(position))[level..] {
+  for down, step in @layout.route(home.block())[level..] {
     (parent, child, left) = (at, step.part(), reach - step.distance(detours))
     at = child
     piece = @parts[parent]
@@ -281,7 +281,7 @@ simd fn Index.count_in(self, part: Int, level: Size, position: Int, reach: Int) 
     if @outer.at(child).are_all_within(left) { return count + @mark_counts[child] }
   }
 
-  block.each_mark(slot_of(position), @marks[block_of(position)], (distance, _) => {
+  block.each_mark(home.slot(), @marks[home.block()], (distance, _) => {
     count += Int(distance <= reach)
   })
 
@@ -299,7 +299,7 @@ inline fn Index.count_from_above(self, at: Int, level: Size, reach: Int) -> Int 
     return @tallies.count_within(part.tally, reach, @marks, @layout)
   }
 
-  @count_in(at, level, part.entry.int(), reach - part.entry_length.int())
+  @count_in(at, level, part.entry, reach - part.entry_length.int())
 }
 
 // Returns the centers above a node, starting with the smallest piece's.
@@ -311,7 +311,7 @@ pub fn Index.centers_above(self, node: Int) -> List<Int> {
     at = step.part()
   }
 
-  center = slot_of(@parts[at].entry.int())
+  center = @parts[at].entry.slot()
   @layout.blocks[block_of(position)].add_centers(center, slot_of(position), edit found)
   found.reverse()
   found

@@ -21,12 +21,24 @@ pub fn Step.gate(self) -> Int { @part_and_gate.int() & 3 }
 // Returns the distance to the step's center from a node, given the node's detour for each gate.
 pub fn Step.distance(self, detours: [Int; 4]) -> Int { @from_top.int() + detours[@gate()] }
 
+// All that a question has to know about a node to measure its route.
+pub type Home<W: Word> { position: W, depth: W, turn_depths: [W; 2] }
+
+pub fn Home.block(self) -> Int { block_of(@position.int()) }
+
+pub fn Home.slot(self) -> Slot { slot_of(@position.int()) }
+
+pub inline fn Home.detours(self) -> [Int; 4] {
+  (depth, first, second) = (@depth.int(), @turn_depths[0].int(), @turn_depths[1].int())
+  [depth, (depth - first) - first, (depth - second) - second, 0]
+}
+
 // Every block has room for the longest route, so that finding a route takes no read from memory.
 // `members` has a bit for each slot whose node belongs to the block.
 pub type Layout<W: Word> {
   pub readonly blocks: List<Block<W>>,
   members: List<u64>,
-  positions: List<W>,
+  homes: List<Home<W>>,
   steps: List<Step<W>>,
   route_sizes: List<u8>,
   longest_route: u8,
@@ -54,15 +66,28 @@ pub fn Layout.new(take tree: Preorder, plan: Plan) -> Layout<W> {
     Block<W>.new(tree, plan.runs[planned.runs.start..planned.runs.end], planned.lower_gates)
   })
 
-  var positions = List.filled(tree.places.size, W.of(0))
+  zero = W.of(0)
+  var homes =
+    List.filled(tree.places.size, Home { position: zero, depth: zero, turn_depths: [zero; 2] })
   for at, block in blocks {
-    each_slot(members[at], slot => { positions[block.nodes[slot]] = W.of(at * slot_count + slot) })
+    each_slot(members[at], slot => { homes[block.nodes[slot]] = home_in(block, at, slot) })
   }
 
-  Layout { blocks, members, positions, steps, route_sizes, longest_route }
+  Layout { blocks, members, homes, steps, route_sizes, longest_route }
 }
 
-pub fn Layout.position_of(self, node: Int) -> Int { @positions[node].int() }
+inline fn home_in<W: Word>(block: Block<W>, at: Int, slot: Slot) -> Home<W> {
+  (depth, turn_depths) = block.depths_at(slot)
+  Home { position: W.of(at * slot_count + slot), depth, turn_depths }
+}
+
+pub fn Layout.home_of(self, node: Int) -> Home<W> { @homes[node] }
+
+pub fn Layout.home_at(self, position: Int) -> Home<W> {
+  home_in(@blocks[block_of(position)], block_of(position), slot_of(position))
+}
+
+pub fn Layout.position_of(self, node: Int) -> Int { @homes[node].position.int() }
 
 pub fn Layout.position_limit(self) -> Int { @blocks.size * slot_count }
 
