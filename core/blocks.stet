@@ -69,6 +69,7 @@ pub inline fn Block.distance(self, a: Slot, b: Slot) -> Int {
 
 // Calls visit with each of the marked nodes, after its distance from a slot.
 pub inline fn Block.each_mark(self, from: Slot, marks: u64, visit: fn(Int, u32)) {
+  if marks == 0 { return }  // The loop alone would still read the block, and wait for it.
   each_slot(marks, slot => visit(@distance(from, slot), @nodes[slot]))
 }
 
@@ -125,9 +126,19 @@ pub inline fn Block.depths_at(self, slot: Slot) -> (W, [W; 2]) {
 
 // Starts to load all that each_mark reads.
 pub inline fn Block.prefetch(self) {
+  @prefetch_distances()
+  for slot in 0..slot_count by 16 { @nodes.prefetch(slot) }
+}
+
+pub inline fn Block.prefetch_distances(self) {
   @ends.prefetch(0)
-  for slot in 0..slot_count by 16 {
-    @depths.prefetch(slot)
-    @nodes.prefetch(slot)
-  }
+  for slot in 0..slot_count by 16 { @depths.prefetch(slot) }
+}
+
+pub simd fn Block.count_within(self, from: Slot, marks: u64, reach: Int) -> Int {
+  if marks == 0 { return 0 }
+
+  var count = 0
+  each_slot(marks, slot => { count += Int(@distance(from, slot) <= reach) })
+  count
 }

@@ -36,6 +36,8 @@ pub fn ExtremesTable.new(part_count: Size) -> ExtremesTable<W> {
 
 pub fn ExtremesTable.at(self, part: Int) -> Extremes<W> { @cells[part] }
 
+pub fn ExtremesTable.prefetch(self, part: Int) { @cells.prefetch(part) }
+
 // Changes a part's extremes. It and its siblings are the parts from `first` up to `last`.
 pub inline fn ExtremesTable.set(
   edit self,

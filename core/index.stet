@@ -2,189 +2,152 @@
 // question about a node goes down its route, asks each center about the children that the node
 // isn't in, and ends by looking at the marks in the node's own block.
 import ./blocks { each_slot, slot_count }
+import ./census { Census, first_pooled }
 import ./extremes { Extremes, ExtremesTable }
-import ./layout { Home, Layout, block_of, slot_of }
+import ./layout { Home, Layout, Step, block_of, slot_of }
 import ./links { Preorder }
-import ./plan { Plan, Span }
-import ./tallies { BucketSize, Group, Tallies, Tally }
+import ./plan { Plan }
+import ./tallies { BucketSize, Sum }
 import ./words { Word }
 
 // A marked node, and how far away it is.
 pub data Mark { node: Int, distance: Int }
 
-// A part of the plan. `entry` is a position, and `inner` is seen from the part's own center.
-//
-// `tally` has a piece's marks as they're seen from the center above it. A center can't ask each of
-// a great many children, so those from `first_pooled` are also counted together, in `pool`.
+// A part of the plan. `inner` is seen from the part's own center.
 type Part<W: Word> {
   inner: Extremes<W>,
   first_child: W,
   first_pooled: W,
   end_child: W,
-  tally: Tally<W>,
-  pool: Tally<W>,
-  entry: Home<W>,
   entry_length: W,
+  entry: Home<W>,
 }
 
-// `marks` has a word for each block. `mark_counts` and `outer` are by part, and `outer` is seen
-// from the center above the part.
+// `marks` has a word for each block. `outer` is by part, and is seen from the center above the
+// part.
 pub type Index<W: Word> {
   pub readonly layout: Layout<W>,
   parts: List<Part<W>>,
+  nearest_ranks: List<W.Rank>,
   centers: List<u32>,
   marks: List<u64>,
-  mark_counts: List<u32>,
   outer: ExtremesTable<W>,
-  tallies: Tallies<W>,
+  census: Census<W>,
 }
 
 pub fn Index.new(take tree: Preorder, splits: Plan, bucket_size: BucketSize) -> Index<W> {
   laid_out = Layout<W>.new(tree, splits)
-  var groups = List<Group>()
-  for part in splits.parts {
-    if tally_group(part) is some(group) { groups.push(group) }
-    if pool_group(part, splits) is some(group) { groups.push(group) }
-  }
-
-  var (all, found) = Tallies<W>.new(laid_out, groups, bucket_size)
-  var parts = List<Part<W>>(), next = 0
-  parts.reserve_exact(splits.parts.size)
-  for part in splits.parts {
-    var tally = Tally<W>.unused(), pool = Tally<W>.unused()
-    if tally_group(part) is not none { (tally, next) = (found[next], next + 1) }
-    if pool_group(part, splits) is not none { (pool, next) = (found[next], next + 1) }
+  parts = splits.parts.map(part => {
     entry = if part.is_block() {
-      part.blocks.start * slot_count + splits.blocks[part.blocks.start].center_slot
+      laid_out.home_at(
+        part.blocks.start * slot_count + splits.blocks[part.blocks.start].center_slot
+      )
     } else {
-      laid_out.position_of(part.entry)
+      laid_out.home_of(part.entry)
     }
 
-    parts.push(Part {
+    Part {
       inner: Extremes<W>.absent(),
       first_child: W.of(part.children.start),
       first_pooled: W.of(first_pooled(part, splits)),
       end_child: W.of(part.children.end),
-      tally,
-      pool,
-      entry: laid_out.home_at(entry),
       entry_length: W.of(part.entry_length),
-    })
-  }
+      entry,
+    }
+  })
 
   Index {
     centers: splits.parts.map(part => part.center),
     marks: List.filled(splits.blocks.size, u64(0)),
-    mark_counts: List.filled(splits.parts.size, u32(0)),
+    nearest_ranks: List.filled(splits.parts.size, W.absent()),
     outer: ExtremesTable<W>.new(splits.parts.size),
+    census: Census<W>.new(laid_out, splits, bucket_size),
     layout: laid_out,
     parts,
-    tallies: all,
   }
-}
-
-const few_children = 4
-
-fn first_pooled(piece: plan.Part, splits: Plan) -> Size {
-  Span { start, end } = piece.children
-  if end - start <= few_children { return end }
-
-  start + splits.parts[start..end].partition_point(child => {
-    not child.is_block() and (few_children + 1) * Int(child.size) >= piece.size
-  })
-}
-
-fn tally_group(part: plan.Part) -> Group? {
-  if part.is_block() or part.level == 0 { return none }
-  Group { blocks: part.blocks, size: part.size, level: part.level - 1 }
-}
-
-fn pool_group(piece: plan.Part, splits: Plan) -> Group? {
-  first = first_pooled(piece, splits)
-  if first == piece.children.end { return none }
-
-  apart = splits.parts[piece.children.start..first]
-  end = apart.last()?.blocks.start else piece.blocks.end
-  size = piece.size - u32(apart.sum(child => child.size))
-  Group { blocks: Span { start: piece.blocks.start, end }, size, level: piece.level }
 }
 
 // Marks a node that has no mark.
 pub simd fn Index.mark(edit self, node: u32) {
-  home = @layout.home_of(node)
-  (block, detours) = (home.block(), home.detours())
-  @marks[block] |= u64(1) << home.slot()
-  @mark_counts[0] += 1
+  home = @begin_change(node, 1)
+  (route, detours) = (@layout.route(home.block()), home.detours())
 
-  var at = 0, from_above = 0
-  for step in @layout.route(block) {
-    (child, distance) = (step.part(), step.distance(detours))
-    edit piece = @parts[at]
-    if piece.tally.is_used() { @tallies.add(piece.tally, from_above, 1) }
-    if child >= piece.first_pooled.int() { @tallies.add(piece.pool, distance, 1) }
-    @mark_counts[child] += 1
-
-    var seen = Extremes<W>.of(distance, node)
-    before = @outer.at(child)
-    if (seen.nearest < before.nearest) | (seen.farthest < before.farthest) {
-      seen.add(before)
-      piece.inner.add(seen)
-      @outer.set(child, seen, piece.first_child.int(), piece.end_child.int())
-    }
-
-    (at, from_above) = (child, distance)
+  var improved: u64 = 0
+  for level, step in reverse route {
+    @census.prefetch(step.part())
+    @parts.prefetch(step.part())
+    (seen, before) = (Extremes<W>.of(step.distance(detours), node), @outer.at(step.part()))
+    improved |= u64(Int((seen.nearest < before.nearest) | (seen.farthest < before.farthest)))
+      << level
   }
+
+  each_slot(improved, level => {
+    (parent, part) = (parent_at(route, level), route[level].part())
+    var seen = Extremes<W>.of(route[level].distance(detours), node)
+    seen.add(@outer.at(part))
+    edit piece = @parts[parent]
+    piece.inner.add(seen)
+    @nearest_ranks[parent] = piece.inner.nearest
+    @outer.set(part, seen, piece.first_child.int(), piece.end_child.int())
+  })
 }
 
 // Removes the mark of a node that has one.
 pub simd fn Index.unmark(edit self, node: u32) {
-  home = @layout.home_of(node)
-  (block, detours) = (home.block(), home.detours())
-  @marks[block] &= ~(u64(1) << home.slot())
-  @mark_counts[0] -= 1
-
-  var at = 0, from_above = 0, stale: u64 = 0
-  for level, step in @layout.route(block) {
-    (child, distance) = (step.part(), step.distance(detours))
-    piece = @parts[at]
-    if piece.tally.is_used() { @tallies.add(piece.tally, from_above, -1) }
-    if child >= piece.first_pooled.int() { @tallies.add(piece.pool, distance, -1) }
-    @mark_counts[child] -= 1
-
-    (seen, before) = (Extremes<W>.of(distance, node), @outer.at(child))
-    stale |= u64(Int((seen.nearest == before.nearest) | (seen.farthest == before.farthest)))
+  home = @begin_change(node, -1)
+  var stale: u64 = 0
+  for level, step in reverse @layout.route(home.block()) {
+    @census.prefetch(step.part())
+    @parts.prefetch(step.part())
+    before = @outer.at(step.part())
+    stale |= u64(Int((W.node_of(before.nearest) == node) | (W.node_of(before.farthest) == node)))
       << level
-    (at, from_above) = (child, distance)
   }
+
+  each_slot(stale, level => @parts.prefetch(parent_at(@layout.route(home.block()), level)))
 
   // A part's extremes are found from those below it, so the lowest are replaced first.
   while stale != 0 {
     level = stale.bit_width() - 1
     stale ^= u64(1) << level
-    route = @layout.route(block)
-    @replace_extremes(
-      if level == 0 { 0 } else { route[level - 1].part() },
-      route[level].part(),
-      level + 1,
-      node,
-    )
+    route = @layout.route(home.block())
+    (parent, part) = (parent_at(route, level), route[level].part())
+    @replace_extremes(parent, part, level + 1, node)
   }
 }
 
-inline fn Index.replace_extremes(edit self, parent: Int, part: Int, level: Size, gone: u32) {
+fn parent_at<W: Word>(route: [Step<W>], level: Size) -> Int {
+  if level == 0 { 0 } else { route[level - 1].part() }
+}
+
+inline fn Index.begin_change(edit self, node: u32, amount: i8) -> Home<W> {
+  home = @layout.home_of(node)
+  @layout.prefetch_route(home.block())
+  @marks[home.block()] ^= u64(1) << home.slot()
+  @census.change(home, amount, @layout)
+  home
+}
+
+inline fn Index.replace_extremes(edit self, parent: Int, at: Int, level: Size, gone: u32) {
   var seen = Extremes<W>.absent()
-  if @mark_counts[part] > 0 {
-    seen = @outer.at(part)
-    (entry, length) = (@parts[part].entry, W.rank(@parts[part].entry_length.int(), 0))
-    if W.node_of(seen.nearest) == gone { seen.nearest = @nearest_in(part, level, entry) + length }
+  part = @parts[at]
+  if not W.is_absent(@nearest_ranks[at])
+      or (part.first_child.int() == part.end_child.int() and @marks[part.entry.block()] != 0) {
+    seen = @outer.at(at)
+    length = W.rank(part.entry_length.int(), 0)
+    if W.node_of(seen.nearest) == gone {
+      seen.nearest = @nearest_in(at, level, part.entry) + length
+    }
+
     if W.node_of(seen.farthest) == gone {
-      seen.farthest = @farthest_in(part, level, entry) - length
+      seen.farthest = @farthest_in(at, level, part.entry) - length
     }
   }
 
   edit piece = @parts[parent]
-  @outer.set(part, seen, piece.first_child.int(), piece.end_child.int())
+  @outer.set(at, seen, piece.first_child.int(), piece.end_child.int())
   piece.inner = @outer.over(piece.first_child.int(), piece.end_child.int())
+  @nearest_ranks[parent] = piece.inner.nearest
 }
 
 pub fn Index.nearest(self, node: Int) -> Mark? {
@@ -215,7 +178,7 @@ simd fn Index.nearest_in(self, part: Int, level: Size, home: Home<W>) -> W.Rank 
 
   // A mark in the node's own branch seems farther by way of the center, which does no harm.
   for step in @layout.route(home.block())[level..] {
-    best = min(best, @parts[at].inner.nearest + W.rank(step.distance(detours), 0))
+    best = min(best, @nearest_ranks[at] + W.rank(step.distance(detours), 0))
     at = step.part()
   }
 
@@ -251,55 +214,73 @@ simd fn Index.farthest_in(self, part: Int, level: Size, home: Home<W>) -> W.Rank
   best
 }
 
-pub fn Index.count_within(self, node: Int, reach: Int) -> Int {
-  @count_in(0, 0, @layout.home_of(node), reach)
+pub simd fn Index.count_within(self, node: Int, reach: Int) -> Int {
+  var sum = Sum<W>.zero()
+  @add_within(edit sum, @layout.home_of(node), reach)
+  @census.finish(edit sum, @layout)
 }
 
-simd fn Index.count_in(self, part: Int, level: Size, home: Home<W>, reach: Int) -> Int {
+inline fn Index.add_within(self, edit sum: Sum<W>, home: Home<W>, reach: Int) {
+  (route, detours) = (@layout.route(home.block()), home.detours())
   block = @layout.blocks[home.block()]
-  detours = home.detours()
-  var count = 0, at = part
-  for down, step in @layout.route(home.block())[level..] {
-    (parent, child, left) = (at, step.part(), reach - step.distance(detours))
-    at = child
-    piece = @parts[parent]
-    if left < 0 or not piece.inner.has_any_within(left) { continue }
-    if piece.inner.are_all_within(left) { return count + @mark_counts[parent] }
+  marks = @marks[home.block()]
+  if marks != 0 { block.prefetch_distances() }
 
-    for other in piece.first_child.int()..piece.first_pooled.int() {
-      if other != child { count += @count_from_above(other, level + down + 1, left) }
-    }
-
-    if piece.pool.is_used() {
-      count += @tallies.count_within(piece.pool, left, @marks, @layout)
-    }
-
-    if child >= piece.first_pooled.int() {
-      count -= @count_from_above(child, level + down + 1, left)
-    }
-
-    if @outer.at(child).are_all_within(left) { return count + @mark_counts[child] }
+  var reached: u64 = 0, at = 0
+  for level, step in route {
+    reached |= u64(
+      Int(@nearest_ranks[at] < W.rank(reach - step.distance(detours), 0) + W.rank(1, 0))
+    ) << level
+    at = step.part()
   }
 
-  block.each_mark(home.slot(), @marks[home.block()], (distance, _) => {
-    count += Int(distance <= reach)
+  each_slot(reached, level => {
+    @parts.prefetch(parent_at(route, level))
+    @outer.prefetch(route[level].part())
+    @census.prefetch(route[level].part())
   })
 
-  count
-}
+  while reached != 0 {
+    level = reached.trailing_zeros()
+    reached &= reached - 1
+    (own, left) = (route[level].part(), reach - route[level].distance(detours))
+    piece = @parts[parent_at(route, level)]
+    (pooled, end) = (piece.first_pooled.int(), piece.end_child.int())
+    for other in piece.first_child.int()..pooled {
+      if other != own { @add_part(edit sum, 1, other, level, left) }
+    }
 
-// Counts a part's marks that are within reach of the center above it.
-inline fn Index.count_from_above(self, at: Int, level: Size, reach: Int) -> Int {
-  seen = @outer.at(at)
-  if not seen.has_any_within(reach) { return 0 }
-  if seen.are_all_within(reach) { return @mark_counts[at] }
+    if pooled < end {
+      @census.add_pool(edit sum, pooled, end, level, left, @layout)
+    }
 
-  part = @parts[at]
-  if part.tally.is_used() {
-    return @tallies.count_within(part.tally, reach, @marks, @layout)
+    // If the marks of the node's own part are all in reach by way of the center, they're in reach.
+    if @outer.at(own).are_all_within(left) {
+      if own < pooled { sum.known += @census.mark_count(own, level, @layout) }
+      return
+    }
+
+    if own >= pooled { @add_part(edit sum, -1, own, level, left) }
   }
 
-  @count_in(at, level, part.entry, reach - part.entry_length.int())
+  sum.known += block.count_within(home.slot(), marks, reach)
+}
+
+// Adds or subtracts a part's marks that are within reach of the center above it.
+inline fn Index.add_part(self, edit sum: Sum<W>, sign: i8, part: Int, level: Size, reach: Int) {
+  seen = @outer.at(part)
+  if not seen.has_any_within(reach) { return }
+
+  if seen.are_all_within(reach) {
+    sum.known += sign * @census.mark_count(part, level, @layout)
+  } else if @census.has_tally(part) {
+    @census.add_piece(edit sum, sign, part, level, reach, @layout)
+  } else {
+    center = @parts[part].entry
+    block = @layout.blocks[center.block()]
+    block.prefetch_distances()
+    sum.known += sign * block.count_within(center.slot(), @marks[center.block()], reach)
+  }
 }
 
 // Returns the centers above a node, starting with the smallest piece's.

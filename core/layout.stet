@@ -24,6 +24,10 @@ pub fn Step.distance(self, detours: [Int; 4]) -> Int { @from_top.int() + detours
 // All that a question has to know about a node to measure its route.
 pub type Home<W: Word> { position: W, depth: W, turn_depths: [W; 2] }
 
+pub fn Home.of_first_slot() -> Home<W> {
+  Home { position: W.of(0), depth: W.of(0), turn_depths: [W.of(0); 2] }
+}
+
 pub fn Home.block(self) -> Int { block_of(@position.int()) }
 
 pub fn Home.slot(self) -> Slot { slot_of(@position.int()) }
@@ -66,9 +70,7 @@ pub fn Layout.new(take tree: Preorder, plan: Plan) -> Layout<W> {
     Block<W>.new(tree, plan.runs[planned.runs.start..planned.runs.end], planned.lower_gates)
   })
 
-  zero = W.of(0)
-  var homes =
-    List.filled(tree.places.size, Home { position: zero, depth: zero, turn_depths: [zero; 2] })
+  var homes = List.filled(tree.places.size, Home<W>.of_first_slot())
   for at, block in blocks {
     each_slot(members[at], slot => { homes[block.nodes[slot]] = home_in(block, at, slot) })
   }
@@ -94,6 +96,18 @@ pub fn Layout.position_limit(self) -> Int { @blocks.size * slot_count }
 pub inline fn Layout.route(self, block: Int) -> [Step<W>] {
   start = block * @longest_route
   @steps[start..start + @route_sizes[block]]
+}
+
+// Past the end of a route, this gives a step to part 0, which no real step goes to.
+pub fn Layout.step_at(self, block: Int, level: Size) -> Step<W> {
+  @steps[block * @longest_route + level]
+}
+
+pub inline fn Layout.prefetch_route(self, block: Int) {
+  start = block * @longest_route
+  @steps.prefetch(start)
+  @steps.prefetch(start + @longest_route / 2)
+  @steps.prefetch(start + @longest_route - 1)
 }
 
 // Returns the distance to a position from the center that its route reaches at `level`.

@@ -4,6 +4,7 @@
 // one.
 import hint
 import parallel
+import ./blocks { Slot }
 import ./buckets { Buckets, Packing }
 import ./counters { Counters, Stretch }
 import ./layout { Layout, block_of, slot_of }
@@ -35,8 +36,10 @@ const crowding = 8
 // Any bucket that isn't a crowd can then be counted in a byte.
 pub type BucketSize = Int where 1 <= it <= 256 / crowding
 
-// `starts` has the first of each bucket's entries. `crowds` is keyed by bucket.
+// `marks` has a word for each block. `starts` has the first of each bucket's entries. `crowds` is
+// keyed by bucket.
 pub type Tallies<W: Word> {
+  marks: List<u64>,
   counters: Counters,
   starts: List<W>,
   entries: List<W>,
@@ -60,7 +63,16 @@ pub fn Tallies.new(
     sort_group(groups[at], layout, detours, packing, bucket_size, edit own)
   })
 
-  var all = Tallies { counters: Counters.zeros(0), starts: [], entries, crowds: Map(), packing }
+  marks = List.filled(layout.blocks.size, u64(0))
+  var all = Tallies {
+    marks,
+    counters: Counters.zeros(0),
+    starts: [],
+    entries,
+    crowds: Map(),
+    packing,
+  }
+
   all.starts.reserve_exact(sorted.sum(buckets => buckets.bounds.size))
   found = List.filled_by(groups.size, at => {
     all.adopt(sorted[at], bounds[at], groups[at].level, layout, bucket_size)
@@ -153,6 +165,9 @@ fn sort_crowd<W: Word>(
   (least, buckets)
 }
 
+// A change to a mark is one call of this, and one of `add` for each tally that has its node.
+pub fn Tallies.toggle(edit self, block: Int, slot: Slot) { @marks[block] ^= u64(1) << slot }
+
 // Counts one more mark at a distance, or one fewer.
 pub inline fn Tallies.add(edit self, tally: Tally<W>, distance: Int, amount: i8) {
   @counters.add(tally.stretch(), distance >> tally.shift, amount)
@@ -168,14 +183,57 @@ fn Tallies.add_to_crowds(edit self, outer: Tally<W>, distance: Int, amount: i8) 
   }
 }
 
-// Counts a tally's marks that are no farther than `reach`. `marks` has a word for each block.
-pub simd fn Tallies.count_within(
+// A sum of counts. Its questions are answered together, so that they wait for memory together.
+pub type Sum<W: Word> { pub known: Int, questions: [Question<W>; most_questions], size: Size }
+
+type Question<W: Word> { reach: Int, tally: Tally<W>, sign: i8 }
+
+const most_questions = 8
+
+pub inline fn Sum.zero() -> Sum<W> {
+  Sum {
+    known: 0,
+    questions: [Question { reach: 0, tally: Tally<W>.unused(), sign: 0 }; most_questions],
+    size: 0,
+  }
+}
+
+pub inline fn Tallies.ask(
   self,
-  outer: Tally<W>,
+  edit sum: Sum<W>,
+  sign: i8,
+  tally: Tally<W>,
   reach: Int,
-  marks: [u64],
   layout: Layout<W>,
-) -> Int {
+) {
+  bucket = tally.first.int() + min(reach >> tally.shift, tally.bucket_count)
+  @starts.prefetch(bucket)
+  @counters.prefetch(bucket)
+  if sum.size == most_questions { @answer(edit sum, layout) }
+  sum.questions[sum.size] = Question { reach, tally, sign }
+  sum.size += 1
+}
+
+// Adds the answers to a sum's questions to what's known.
+pub inline fn Tallies.answer(self, edit sum: Sum<W>, layout: Layout<W>) {
+  if sum.size > 0 { sum.known += @total_of(sum.questions[..sum.size], layout) }
+  sum.size = 0
+}
+
+simd fn Tallies.total_of(self, questions: [Question<W>], layout: Layout<W>) -> Int {
+  for Question { reach, tally, .. } in questions {
+    last = min(reach >> tally.shift, tally.bucket_count)
+    if (tally.shift > 0) & (@counters.at(tally.stretch(), last) > 0) {
+      start = @starts[tally.first.int() + last].int()
+      for ahead in [0, 16, 32] { @entries.prefetch(start + ahead) }
+    }
+  }
+
+  questions.sum(asked => asked.sign * @count_within(asked.tally, asked.reach, layout))
+}
+
+// Counts a tally's marks that are no farther than `reach`.
+inline fn Tallies.count_within(self, outer: Tally<W>, reach: Int, layout: Layout<W>) -> Int {
   var count = 0, tally = outer, left = reach
   while left >= 0 {
     (first, last) = (tally.first.int(), left >> tally.shift)
@@ -192,7 +250,7 @@ pub simd fn Tallies.count_within(
     if tally.has_crowds and @crowds.get(bucket) is some(crowd) {
       (tally, left) = (crowd.tally, reach - crowd.least)
     } else {
-      return count + @search(bucket, tally, left, reach, marks, layout)
+      return count + @search(bucket, tally, left, reach, layout)
     }
   }
 
@@ -206,7 +264,6 @@ inline fn Tallies.search(
   tally: Tally<W>,
   left: Int,
   reach: Int,
-  marks: [u64],
   layout: Layout<W>,
 ) -> Int {
   last_position = @packing.last_position()
@@ -214,7 +271,7 @@ inline fn Tallies.search(
   entries = @entries[@starts[bucket].int()..@starts[bucket + 1].int()]
   var count = 0
   for entry in entries {
-    count += mark_at(marks, entry.int() & last_position) & Int(entry.int() <= edge)
+    count += mark_at(@marks, entry.int() & last_position) & Int(entry.int() <= edge)
   }
 
   if @packing.lost_bits(tally.shift) == 0 { return count }
@@ -223,7 +280,7 @@ inline fn Tallies.search(
   for entry in entries {
     position = entry.int() & last_position
     if entry.int() | last_position == edge and layout.distance_to(position, tally.level) > reach {
-      count -= mark_at(marks, position)
+      count -= mark_at(@marks, position)
     }
   }
 

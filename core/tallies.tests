@@ -9,7 +9,7 @@ fn expect_exact_counts(tree: [Link], bucket_size: Size, edit rng: random.Rng) ->
   places = Layout<u32>.new(preorder(size, tree), Plan.of(preorder(size, tree), 8))
   whole = Group { blocks: Span { start: 0, end: places.blocks.size }, size: u32(size), level: 0 }
   var (all, found) = Tallies<u32>.new(places, [whole], bucket_size)
-  var marks = List.filled(places.blocks.size, u64(0)), marked = List<Int>()
+  var marked = List<Int>()
   positions = List.filled_by(size, node => places.position_of(node))
   for position in positions {
     distance = places.distance_to(position, 0)
@@ -17,7 +17,7 @@ fn expect_exact_counts(tree: [Link], bucket_size: Size, edit rng: random.Rng) ->
     if rng.chance(0.5) {
       all.add(found[0], distance, -1)
     } else {
-      marks[block_of(position)] |= u64(1) << slot_of(position)
+      all.toggle(block_of(position), slot_of(position))
       marked.push(distance)
     }
   }
@@ -25,7 +25,7 @@ fn expect_exact_counts(tree: [Link], bucket_size: Size, edit rng: random.Rng) ->
   for edge in positions.map(position => places.distance_to(position, 0)) + [Int.max_value()] {
     for reach in [edge - 1, edge] {
       count = marked.count(distance => distance <= reach)
-      expect all.count_within(found[0], reach, marks, places) == count
+      expect all.count_within(found[0], reach, places) == count
     }
   }
 
