@@ -30,6 +30,7 @@ pub type Tree {
   pub readonly node_count: Size,
   pub readonly mark_count: Size,
   marked: BitSet,
+  has_zero_length: Bool,
   index: AnyIndex,
 }
 
@@ -40,8 +41,10 @@ pub fn Tree.new(node_count: Size, links: [Link]) -> Tree fails InvalidTree {
   claim if succeeds { result.node_count == node_count and result.mark_count == 0 }
   claim if not tree_links.are_well_formed(node_count, links) { fails }
 
-  built = AnyIndex.new(tree_links.preorder(node_count, links))
-  Tree { node_count, mark_count: 0, marked: BitSet.new(), index: built }
+  listed = tree_links.preorder(node_count, links)
+  has_zero_length = listed.shortest_link == 0
+  built = AnyIndex.new(listed)
+  Tree { node_count, mark_count: 0, marked: BitSet.new(), has_zero_length, index: built }
 }
 
 pub fn Tree.is_marked(self, node: Int) -> Bool fails UnknownNode {
@@ -99,7 +102,9 @@ pub fn Tree.nearest(self, node: Int) -> Mark? fails UnknownNode {
   claim fails == (node < 0 or node >= @node_count)
   tested claim if succeeds { @is_answer(result, :nearest, @entries_from(node)) }
 
-  @index.nearest(@known(node))
+  // A node's own mark can only lose to a tie.
+  if @is_marked(node) and not @has_zero_length { return Mark { node, distance: 0 } }
+  @index.nearest(node)
 }
 
 // Returns the mark farthest from a node, or none if the tree has no marks. A tie goes to the

@@ -124,15 +124,31 @@ pub inline fn Block.depths_at(self, slot: Slot) -> (W, [W; 2]) {
   (@depths[slot], [@depths[@turns[slot][0]], @depths[@turns[slot][1]]])
 }
 
-// Starts to load all that each_mark reads.
-pub inline fn Block.prefetch(self) {
-  @prefetch_distances()
-  for slot in 0..slot_count by 16 { @nodes.prefetch(slot) }
+// Starts to load what each_mark reads. That's at most four cache lines of each list, and often one.
+pub inline fn Block.prefetch(self, marks: u64) {
+  @prefetch_distances(marks)
+  (first, last) = (marks.trailing_zeros(), marks.bit_width() - 1)
+  for ahead in 0..slot_count by 16 { @nodes.prefetch(min(first + ahead, last)) }
 }
 
-pub inline fn Block.prefetch_distances(self) {
+pub inline fn Block.prefetch_distances(self, marks: u64) {
   @ends.prefetch(0)
-  for slot in 0..slot_count by 16 { @depths.prefetch(slot) }
+  (first, last) = (marks.trailing_zeros(), marks.bit_width() - 1)
+  @depths.prefetch(0)
+  for ahead in 0..slot_count by 16 { @depths.prefetch(min(first + ahead, last)) }
+}
+
+// Calls visit with each slot but the center's, and how many slots either way its branch goes.
+pub inline fn Block.each_spread(self, center: Slot, visit: fn(Slot, Slot)) {
+  for slot in 0..center { visit(slot, slot_count - 1) }
+
+  var start = center, end = center + 1
+  for slot in center + 1..@ends[center] {
+    if slot == end { (start, end) = (slot, @ends[slot]) }
+    visit(slot, max(slot - start, end - 1 - slot))
+  }
+
+  for slot in @ends[center]..@ends[0] { visit(slot, slot_count - 1) }
 }
 
 pub simd fn Block.count_within(self, from: Slot, marks: u64, reach: Int) -> Int {

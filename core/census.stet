@@ -68,8 +68,11 @@ fn pool_group(piece: Part, splits: Plan) -> Group? {
   Group { blocks: Span { start: piece.blocks.start, end }, size, level: piece.level }
 }
 
-pub inline fn Census.change(edit self, home: Home<W>, amount: i8, laid_out: Layout<W>) {
-  (late, late_amount) = (replace(edit @late, home), replace(edit @late_amount, amount))
+// Notes a change. `catch_up` has to be called before the next one.
+pub fn Census.note(edit self, home: Home<W>, amount: i8) { (@late, @late_amount) = (home, amount) }
+
+pub inline fn Census.catch_up(edit self, laid_out: Layout<W>) {
+  (late, late_amount) = (@late, replace(edit @late_amount, 0))
   if late_amount == 0 { return }
 
   @tallies.toggle(late.block(), late.slot())

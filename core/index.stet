@@ -1,7 +1,7 @@
 // Keeps what each center knows about the marks in its piece, and answers questions from that. A
 // question about a node goes down its route, asks each center about the children that the node
 // isn't in, and ends by looking at the marks in the node's own block.
-import ./blocks { each_slot, slot_count }
+import ./blocks { each_slot }
 import ./census { Census, first_pooled }
 import ./extremes { Extremes, ExtremesTable }
 import ./layout { Home, Layout, Step, block_of, slot_of }
@@ -39,9 +39,7 @@ pub fn Index.new(take tree: Preorder, splits: Plan, bucket_size: BucketSize) -> 
   laid_out = Layout<W>.new(tree, splits)
   parts = splits.parts.map(part => {
     entry = if part.is_block() {
-      laid_out.home_at(
-        part.blocks.start * slot_count + splits.blocks[part.blocks.start].center_slot
-      )
+      laid_out.home_at(part.blocks.start, splits.blocks[part.blocks.start].center_slot)
     } else {
       laid_out.home_of(part.entry)
     }
@@ -121,10 +119,12 @@ fn parent_at<W: Word>(route: [Step<W>], level: Size) -> Int {
 }
 
 inline fn Index.begin_change(edit self, node: u32, amount: i8) -> Home<W> {
+  @layout.prefetch_home(node)
+  @census.catch_up(@layout)
   home = @layout.home_of(node)
   @layout.prefetch_route(home.block())
   @marks[home.block()] ^= u64(1) << home.slot()
-  @census.change(home, amount, @layout)
+  @census.note(home, amount)
   home
 }
 
@@ -174,7 +174,9 @@ simd fn Index.nearest_in(self, part: Int, level: Size, home: Home<W>) -> W.Rank 
   detours = home.detours()
   var best = W.absent(), at = part
 
-  if @marks[home.block()] != 0 { block.prefetch() }
+  @layout.prefetch_route(home.block())
+  marks = @marks[home.block()] & home.neighborhood()
+  if marks != 0 { block.prefetch(home.neighborhood()) }
 
   // A mark in the node's own branch seems farther by way of the center, which does no harm.
   for step in @layout.route(home.block())[level..] {
@@ -182,7 +184,7 @@ simd fn Index.nearest_in(self, part: Int, level: Size, home: Home<W>) -> W.Rank 
     at = step.part()
   }
 
-  block.each_mark(home.slot(), @marks[home.block()], (distance, node) => {
+  block.each_mark(home.slot(), marks, (distance, node) => {
     best = min(best, W.rank(distance, node))
   })
 
@@ -223,8 +225,10 @@ pub simd fn Index.count_within(self, node: Int, reach: Int) -> Int {
 inline fn Index.add_within(self, edit sum: Sum<W>, home: Home<W>, reach: Int) {
   (route, detours) = (@layout.route(home.block()), home.detours())
   block = @layout.blocks[home.block()]
+  @layout.prefetch_route(home.block())
   marks = @marks[home.block()]
-  if marks != 0 { block.prefetch_distances() }
+  near_marks = marks & home.neighborhood()
+  if near_marks != 0 { block.prefetch_distances(home.neighborhood()) }
 
   var reached: u64 = 0, at = 0
   for level, step in route {
@@ -260,7 +264,20 @@ inline fn Index.add_within(self, edit sum: Sum<W>, home: Home<W>, reach: Int) {
       return
     }
 
-    if own >= pooled { @add_part(edit sum, -1, own, level, left) }
+    if own < pooled { continue }
+    if level < route.size - 1 {
+      @add_part(edit sum, -1, own, level, left)
+      continue
+    }
+
+    // The pool has counted the node's own block by way of the center, which is right for most of
+    // it.
+    if near_marks != 0 {
+      sum.known += block.count_within(home.slot(), near_marks, reach)
+      sum.known -= block.count_within(@parts[own].entry.slot(), near_marks, left)
+    }
+
+    return
   }
 
   sum.known += block.count_within(home.slot(), marks, reach)
@@ -278,7 +295,7 @@ inline fn Index.add_part(self, edit sum: Sum<W>, sign: i8, part: Int, level: Siz
   } else {
     center = @parts[part].entry
     block = @layout.blocks[center.block()]
-    block.prefetch_distances()
+    block.prefetch_distances(@marks[center.block()])
     sum.known += sign * block.count_within(center.slot(), @marks[center.block()], reach)
   }
 }

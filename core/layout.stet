@@ -21,16 +21,26 @@ pub fn Step.gate(self) -> Int { @part_and_gate.int() & 3 }
 // Returns the distance to the step's center from a node, given the node's detour for each gate.
 pub fn Step.distance(self, detours: [Int; 4]) -> Int { @from_top.int() + detours[@gate()] }
 
-// All that a question has to know about a node to measure its route.
-pub type Home<W: Word> { position: W, depth: W, turn_depths: [W; 2] }
+// All that a question has to know about a node to measure its route. `code` is its position times
+// slot_count, plus its spread: how many slots either way its own branch of the block goes.
+pub type Home<W: Word> { code: W, depth: W, turn_depths: [W; 2] }
 
 pub fn Home.of_first_slot() -> Home<W> {
-  Home { position: W.of(0), depth: W.of(0), turn_depths: [W.of(0); 2] }
+  Home { code: W.of(0), depth: W.of(0), turn_depths: [W.of(0); 2] }
 }
 
-pub fn Home.block(self) -> Int { block_of(@position.int()) }
+pub fn Home.position(self) -> Int { @code.int() >> 6 }
 
-pub fn Home.slot(self) -> Slot { slot_of(@position.int()) }
+pub fn Home.block(self) -> Int { block_of(@position()) }
+
+pub fn Home.slot(self) -> Slot { slot_of(@position()) }
+
+// Returns some of the block's slots. The way to any of the others is through the block's center.
+pub inline fn Home.neighborhood(self) -> u64 {
+  spread = @code.int() & 63
+  (u64.max_value() <<% max(@slot() - spread, 0))
+    & (u64.max_value() >> max(63 - @slot() - spread, 0))
+}
 
 pub inline fn Home.detours(self) -> [Int; 4] {
   (depth, first, second) = (@depth.int(), @turn_depths[0].int(), @turn_depths[1].int())
@@ -72,24 +82,32 @@ pub fn Layout.new(take tree: Preorder, plan: Plan) -> Layout<W> {
 
   var homes = List.filled(tree.places.size, Home<W>.of_first_slot())
   for at, block in blocks {
-    each_slot(members[at], slot => { homes[block.nodes[slot]] = home_in(block, at, slot) })
+    block.each_spread(plan.blocks[at].center_slot, (slot, spread) => {
+      homes[block.nodes[slot]] = home_in(block, at, slot, spread)
+    })
+
+    center = plan.blocks[at].center_slot
+    if plan.blocks[at].owns_center { homes[block.nodes[center]] = home_in(block, at, center, 0) }
   }
 
   Layout { blocks, members, homes, steps, route_sizes, longest_route }
 }
 
-inline fn home_in<W: Word>(block: Block<W>, at: Int, slot: Slot) -> Home<W> {
+inline fn home_in<W: Word>(block: Block<W>, at: Int, slot: Slot, spread: Slot) -> Home<W> {
   (depth, turn_depths) = block.depths_at(slot)
-  Home { position: W.of(at * slot_count + slot), depth, turn_depths }
+  Home { code: W.of((at * slot_count + slot) * slot_count + spread), depth, turn_depths }
 }
 
 pub fn Layout.home_of(self, node: Int) -> Home<W> { @homes[node] }
 
-pub fn Layout.home_at(self, position: Int) -> Home<W> {
-  home_in(@blocks[block_of(position)], block_of(position), slot_of(position))
+pub fn Layout.prefetch_home(self, node: Int) { @homes.prefetch(node) }
+
+// The home of any slot, whose neighborhood is its whole block.
+pub fn Layout.home_at(self, block: Int, slot: Slot) -> Home<W> {
+  home_in(@blocks[block], block, slot, slot_count - 1)
 }
 
-pub fn Layout.position_of(self, node: Int) -> Int { @homes[node].position.int() }
+pub fn Layout.position_of(self, node: Int) -> Int { @homes[node].position() }
 
 pub fn Layout.position_limit(self) -> Int { @blocks.size * slot_count }
 

@@ -41,6 +41,7 @@ pub type Preorder {
   pub readonly places: List<Place>,
   pub readonly depths: List<Int>,
   pub readonly height: Int,
+  pub readonly shortest_link: Int,
   pub readonly longest_link: Int,
 }
   tested claim @depths.size == @places.size and every at in 0..@places.size {
@@ -72,7 +73,8 @@ pub fn preorder(node_count: Size, links: [Link]) -> Preorder fails InvalidTree {
     places = places_along(Tour.of(links) else fail why_not_a_tree(node_count, links), node_count)
   }
 
-  var depths = List.filled(node_count, 0), height = 0, longest_link = 0
+  var depths = List.filled(node_count, 0), height = 0
+  var shortest_link = Int.max_value(), longest_link = 0
   parallel.each_index(node_count.ceil_div(chunk_size), chunk => {
     read_arcs(
       links,
@@ -83,13 +85,14 @@ pub fn preorder(node_count: Size, links: [Link]) -> Preorder fails InvalidTree {
   })
 
   for at in 1..node_count {
+    shortest_link = min(shortest_link, depths[at])
     longest_link = max(longest_link, depths[at])
     depths[at] = depths[at].checked_add(depths[places[at].parent]) else fail :too_long
     height = max(height, depths[at])
   }
 
   if height > Int.max_value() / 2 { check_span(places, depths) }
-  Preorder { places, depths, height, longest_link }
+  Preorder { places, depths, height, shortest_link, longest_link }
 }
 
 const chunk_size = 1 << 15

@@ -15,6 +15,7 @@ test "each node comes just before the nodes below it" {
     ],
     depths: [0, 5, 6, 2],
     height: 6,
+    shortest_link: 1,
     longest_link: 5,
   }
 }

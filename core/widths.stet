@@ -22,7 +22,7 @@ pub fn AnyIndex.new(
 // A word has to hold any position, any distance within a block and any step's distance.
 fn is_narrow(tree: Preorder, splits: Plan) -> Bool {
   tree.places.size <= 1 << narrow_node_bits
-    and splits.blocks.size * slot_count < 1 << 28
+    and splits.blocks.size * slot_count * slot_count <= u32.max_value()
     and tree.height < 1 << (narrow_distance_bits - 1)
     and (tree.height <= u32.max_value() or tree.longest_link <= u32.max_value() / slot_count)
     and splits.steps.all(step => step.distance <= u32.max_value())
