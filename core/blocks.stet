@@ -138,6 +138,11 @@ pub inline fn Block.prefetch_distances(self, marks: u64) {
   for ahead in 0..slot_count by 16 { @depths.prefetch(min(first + ahead, last)) }
 }
 
+pub inline fn Block.prefetch_detours(self) {
+  for slot in 0..slot_count by 32 { @turns.prefetch(slot) }
+  for slot in 0..slot_count by 16 { @depths.prefetch(slot) }
+}
+
 // Calls visit with each slot but the center's, and how many slots either way its branch goes.
 pub inline fn Block.each_spread(self, center: Slot, visit: fn(Slot, Slot)) {
   for slot in 0..center { visit(slot, slot_count - 1) }

@@ -8,9 +8,16 @@ import ./plan { Part, Plan, Span }
 import ./tallies { BucketSize, Group, Sum, Tallies, Tally }
 import ./words { Word }
 
-// The tallies that a part's marks are counted in. Every piece but the whole tree has its `own`. A
-// center can't ask each of a great many children, so its smaller ones also share a `pool`.
-type Share<W: Word> { own: Tally<W>, pool: Tally<W>, mark_count: Int }
+// The tallies that a part's marks are counted in. A part of many blocks has its `own`, and the
+// marks of the others are measured one by one. A center can't ask each of a great many children, so
+// its smaller ones also share a `pool`.
+type Share<W: Word> {
+  own: Tally<W>,
+  pool: Tally<W>,
+  mark_count: u32,
+  first_block: W,
+  block_count: W,
+}
 
 // `late_amount` is 1 for a new mark and -1 for a removed one, or 0 before any change.
 pub type Census<W: Word> {
@@ -28,8 +35,15 @@ pub fn Census.new(laid_out: Layout<W>, splits: Plan, bucket_size: BucketSize) ->
   }
 
   (all, found) = Tallies<W>.new(laid_out, groups, bucket_size)
-  unused = Share { own: Tally<W>.unused(), pool: Tally<W>.unused(), mark_count: 0 }
-  var shares = List.filled(splits.parts.size, unused), next = 0
+  var next = 0
+  var shares = splits.parts.map(part => Share {
+    own: Tally<W>.unused(),
+    pool: Tally<W>.unused(),
+    mark_count: 0,
+    first_block: W.of(part.blocks.start),
+    block_count: W.of(part.blocks.end - part.blocks.start),
+  })
+
   for at, part in splits.parts {
     if own_group(part) is not none { (shares[at].own, next) = (found[next], next + 1) }
 
@@ -42,6 +56,7 @@ pub fn Census.new(laid_out: Layout<W>, splits: Plan, bucket_size: BucketSize) ->
 }
 
 const few_children = 4
+const few_blocks = 8
 
 // Returns the first of a piece's children that's in its pool, as all of the later ones are.
 pub fn first_pooled(piece: Part, splits: Plan) -> Size {
@@ -54,7 +69,7 @@ pub fn first_pooled(piece: Part, splits: Plan) -> Size {
 }
 
 fn own_group(part: Part) -> Group? {
-  if part.is_block() or part.level == 0 { return none }
+  if part.blocks.end - part.blocks.start <= few_blocks or part.level == 0 { return none }
   Group { blocks: part.blocks, size: part.size, level: part.level - 1 }
 }
 
@@ -82,7 +97,7 @@ pub inline fn Census.catch_up(edit self, laid_out: Layout<W>) {
   for step in reverse laid_out.route(late.block()) {
     edit share = @shares[step.part()]
     distance = step.distance(detours)
-    share.mark_count += late_amount
+    share.mark_count = u32(Int(share.mark_count) + late_amount)
     if share.own.is_used() { @tallies.add(share.own, distance, late_amount) }
     if share.pool.is_used() { @tallies.add(share.pool, distance, late_amount) }
   }
@@ -96,7 +111,12 @@ pub inline fn Census.mark_count(self, part: Int, level: Size, laid_out: Layout<W
   @shares[part].mark_count + @late_count(part, part + 1, level, Int.max_value(), laid_out)
 }
 
-pub fn Census.has_tally(self, part: Int) -> Bool { @shares[part].own.is_used() }
+// Returns a part's blocks, if it has no tally of its own.
+pub inline fn Census.blocks_to_measure(self, part: Int) -> Span? {
+  share = @shares[part]
+  if share.own.is_used() { return none }
+  Span { start: share.first_block.int(), end: share.first_block.int() + share.block_count.int() }
+}
 
 // Adds a piece's marks that are within reach of the center above it to a sum, or subtracts them.
 pub inline fn Census.add_piece(

@@ -290,13 +290,10 @@ inline fn Index.add_part(self, edit sum: Sum<W>, sign: i8, part: Int, level: Siz
 
   if seen.are_all_within(reach) {
     sum.known += sign * @census.mark_count(part, level, @layout)
-  } else if @census.has_tally(part) {
-    @census.add_piece(edit sum, sign, part, level, reach, @layout)
+  } else if @census.blocks_to_measure(part) is some(few) {
+    sum.known += sign * @layout.count_within(few, level, reach, @marks)
   } else {
-    center = @parts[part].entry
-    block = @layout.blocks[center.block()]
-    block.prefetch_distances(@marks[center.block()])
-    sum.known += sign * block.count_within(center.slot(), @marks[center.block()], reach)
+    @census.add_piece(edit sum, sign, part, level, reach, @layout)
   }
 }
 

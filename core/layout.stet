@@ -2,7 +2,7 @@
 import parallel
 import ./blocks { Block, Slot, each_slot, slot_count }
 import ./links { Preorder }
-import ./plan { Plan }
+import ./plan { Plan, Span }
 import ./runs { count_before }
 import ./words { Word }
 
@@ -140,6 +140,27 @@ pub inline fn Layout.each_member(self, block: Int, level: Size, visit: fn(Int, I
   each_slot(@members[block], slot => {
     visit(step.from_top.int() + contents.detour(slot, step.gate()), block * slot_count + slot)
   })
+}
+
+// Counts the marks of a few blocks that are within reach of that center. `marks` is by block.
+pub simd fn Layout.count_within(self, few: Span, level: Size, reach: Int, marks: [u64]) -> Int {
+  for block in few.start..few.end {
+    if marks[block] == 0 { continue }
+    @steps.prefetch(block * @longest_route + level)
+    @blocks[block].prefetch_detours()
+  }
+
+  var count = 0
+  for block in few.start..few.end {
+    if marks[block] == 0 { continue }
+
+    step = @step_at(block, level)
+    contents = @blocks[block]
+    (gate, left) = (step.gate(), reach - step.from_top.int())
+    each_slot(marks[block], slot => { count += Int(contents.detour(slot, gate) <= left) })
+  }
+
+  count
 }
 
 // Returns the greatest detour for each gate among a block's own nodes.
