@@ -18,8 +18,15 @@ pub fn Step.part(self) -> Int { @part_and_gate.int() >> 2 }
 
 pub fn Step.gate(self) -> Int { @part_and_gate.int() & 3 }
 
-// Returns the distance to the step's center from a node, given the node's detour for each gate.
-pub fn Step.distance(self, detours: [Int; 4]) -> Int { @from_top.int() + detours[@gate()] }
+// A node's depth in its block, and the depth at which its path to each gate turns. There's a spare,
+// so that any two bits are an index.
+pub type Detours<W: Word> { depth: W, turn_depths: [W; 4] }
+
+// Returns the distance from a node to the step's center.
+pub inline fn Step.distance(self, detours: Detours<W>) -> Int {
+  turn = detours.turn_depths[@gate()].int()
+  (@from_top.int() - turn) + (detours.depth.int() - turn)
+}
 
 // All that a question has to know about a node to measure its route. `code` is its position times
 // slot_count, plus its spread: how many slots either way its own branch of the block goes.
@@ -42,9 +49,8 @@ pub inline fn Home.neighborhood(self) -> u64 {
     & (u64.max_value() >> max(63 - @slot() - spread, 0))
 }
 
-pub inline fn Home.detours(self) -> [Int; 4] {
-  (depth, first, second) = (@depth.int(), @turn_depths[0].int(), @turn_depths[1].int())
-  [depth, (depth - first) - first, (depth - second) - second, 0]
+pub inline fn Home.detours(self) -> Detours<W> {
+  Detours { depth: @depth, turn_depths: [W.of(0), @turn_depths[0], @turn_depths[1], W.of(0)] }
 }
 
 // Every block has room for the longest route, so that finding a route takes no read from memory.
@@ -130,7 +136,8 @@ pub inline fn Layout.prefetch_route(self, block: Int) {
 
 // Returns the distance to a position from the center that its route reaches at `level`.
 pub fn Layout.distance_to(self, position: Int, level: Size) -> Int {
-  @route(block_of(position))[level].distance(@blocks[block_of(position)].detours(slot_of(position)))
+  home = @home_at(block_of(position), slot_of(position))
+  @route(home.block())[level].distance(home.detours())
 }
 
 // Calls visit with that distance and the position, for each of a block's own nodes.
@@ -173,6 +180,13 @@ pub fn Layout.greatest_detours(self, block: Int) -> [Int; 4] {
   })
 
   greatest
+}
+
+// Returns the greatest distance from a center to a block's nodes, given the block's greatest
+// detours.
+pub fn Layout.greatest_distance(self, block: Int, level: Size, greatest: [Int; 4]) -> Int {
+  step = @step_at(block, level)
+  step.from_top.int() + greatest[step.gate()]
 }
 
 // The distance between two nodes, by way of the center where their routes part.

@@ -92,7 +92,7 @@ simd fn sort_group<W: Word>(
 ) -> Buckets {
   var reach = 0
   for block in group.blocks.start..group.blocks.end {
-    reach = max(reach, layout.route(block)[group.level].distance(greatest_detours[block]))
+    reach = max(reach, layout.greatest_distance(block, group.level, greatest_detours[block]))
   }
 
   var buckets = Buckets.new(group.size, reach, bucket_size)
