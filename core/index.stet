@@ -23,6 +23,8 @@ type Part<W: Word> {
   entry: Home<W>,
 }
 
+type Change = nothing | marked(u32) | unmarked(u32)
+
 // `marks` has a word for each block. `outer` is by part, and is seen from the center above the
 // part.
 pub type Index<W: Word> {
@@ -33,6 +35,7 @@ pub type Index<W: Word> {
   marks: List<u64>,
   outer: ExtremesTable<W>,
   census: Census<W>,
+  latest: Change = :nothing,
 }
 
 pub fn Index.new(take tree: Preorder, splits: Plan, bucket_size: BucketSize) -> Index<W> {
@@ -66,7 +69,26 @@ pub fn Index.new(take tree: Preorder, splits: Plan, bucket_size: BucketSize) -> 
 }
 
 // Marks a node that has no mark.
-pub simd fn Index.mark(edit self, node: u32) {
+pub fn Index.mark(edit self, node: u32) {
+  @layout.prefetch_home(node)
+  @enter(replace(edit @latest, :marked(node)))
+}
+
+// Removes the mark of a node that has one.
+pub fn Index.unmark(edit self, node: u32) {
+  @layout.prefetch_home(node)
+  @enter(replace(edit @latest, :unmarked(node)))
+}
+
+fn Index.enter(edit self, change: Change) {
+  match change {
+    :nothing => {}
+    :marked(node) => @enter_mark(node)
+    :unmarked(node) => @enter_unmark(node)
+  }
+}
+
+simd fn Index.enter_mark(edit self, node: u32) {
   home = @begin_change(node, 1)
   (route, detours) = (@layout.route(home.block()), home.detours())
 
@@ -90,8 +112,7 @@ pub simd fn Index.mark(edit self, node: u32) {
   })
 }
 
-// Removes the mark of a node that has one.
-pub simd fn Index.unmark(edit self, node: u32) {
+simd fn Index.enter_unmark(edit self, node: u32) {
   home = @begin_change(node, -1)
   var stale: u64 = 0
   for level, step in reverse @layout.route(home.block()) {
@@ -119,10 +140,10 @@ fn parent_at<W: Word>(route: [Step<W>], level: Size) -> Int {
 }
 
 inline fn Index.begin_change(edit self, node: u32, amount: i8) -> Home<W> {
-  @layout.prefetch_home(node)
-  @census.catch_up(@layout)
   home = @layout.home_of(node)
   @layout.prefetch_route(home.block())
+  @marks.prefetch(home.block())
+  @census.catch_up(@layout)
   @marks[home.block()] ^= u64(1) << home.slot()
   @census.note(home, amount)
   home
@@ -150,26 +171,77 @@ inline fn Index.replace_extremes(edit self, parent: Int, at: Int, level: Size, g
   @nearest_ranks[parent] = piece.inner.nearest
 }
 
-pub fn Index.nearest(self, node: Int) -> Mark? {
-  rank = @nearest_in(0, 0, @layout.home_of(node))
-  if W.is_absent(rank) {
-    none
-  } else {
-    Mark { node: W.node_of(rank), distance: W.distance_of(rank) }
-  }
+pub simd fn Index.nearest(self, node: Int) -> Mark? {
+  home = @layout.home_of(node)
+  @answer(@nearest_in(0, 0, home), 1, home)
 }
 
-pub fn Index.farthest(self, node: Int) -> Mark? {
-  rank = @farthest_in(0, 0, @layout.home_of(node))
-  if W.is_absent(rank) {
-    none
-  } else {
-    Mark { node: W.node_of(rank), distance: -W.distance_of(rank) }
+pub simd fn Index.farthest(self, node: Int) -> Mark? {
+  home = @layout.home_of(node)
+  @answer(@farthest_in(0, 0, home), -1, home)
+}
+
+// Allows for the latest change. `sign` is what the ranks' distances have been multiplied by.
+inline fn Index.answer(self, entered: W.Rank, sign: i8, home: Home<W>) -> Mark? {
+  var rank = entered
+  match @latest {
+    :nothing => {}
+    :marked(node) => rank = min(rank, W.rank(sign * @distance_to(node, home), node))
+    :unmarked(node) => if W.node_of(rank) == node {
+      rank = @best_without(@layout.home_of(node), sign, 0, 0, home)
+    }
   }
+
+  if W.is_absent(rank) { return none }
+  Mark { node: W.node_of(rank), distance: sign * W.distance_of(rank) }
+}
+
+inline fn Index.distance_to(self, node: u32, from: Home<W>) -> Int {
+  @layout.distance_between(from, @layout.home_of(node))
+}
+
+// Ranks the best mark of a part from one of its homes, apart from the mark at `gone`.
+// allow(may-not-terminate): each call is a level further down the route to `gone`
+fn Index.best_without(
+  self,
+  gone: Home<W>,
+  sign: i8,
+  part: Int,
+  first_level: Size,
+  home: Home<W>,
+) -> W.Rank {
+  route = @layout.route(home.block())
+  var best = W.absent(), at = part
+  for level in first_level..route.size {
+    (start, end) = (@parts[at].first_child.int(), @parts[at].end_child.int())
+    own = route[level].part()
+    var stale = @layout.step_at(gone.block(), level).part()
+    if not start <= stale < end { stale = own }
+
+    var others = @outer.over(start, min(own, stale))
+    others.add(@outer.over(max(own, stale) + 1, end))
+    away = W.rank(sign * route[level].distance(home.detours()), 0)
+    if stale != own {
+      others.add(@outer.over(min(own, stale) + 1, max(own, stale)))
+      beyond = @best_without(gone, sign, stale, level + 1, @parts[stale].entry)
+      best = min(best, away + W.rank(sign * @parts[stale].entry_length.int(), 0) + beyond)
+    }
+
+    best = min(best, away + if sign > 0 { others.nearest } else { others.farthest })
+    at = own
+  }
+
+  var marks = @marks[home.block()]
+  if gone.block() == home.block() { marks &= ~(u64(1) << gone.slot()) }
+  @layout.blocks[home.block()].each_mark(home.slot(), marks, (distance, node) => {
+    best = min(best, W.rank(sign * distance, node))
+  })
+
+  best
 }
 
 // Ranks the mark of a part that's nearest to one of its positions. `level` is the part's.
-simd fn Index.nearest_in(self, part: Int, level: Size, home: Home<W>) -> W.Rank {
+inline fn Index.nearest_in(self, part: Int, level: Size, home: Home<W>) -> W.Rank {
   block = @layout.blocks[home.block()]
   detours = home.detours()
   var best = W.absent(), at = part
@@ -191,7 +263,7 @@ simd fn Index.nearest_in(self, part: Int, level: Size, home: Home<W>) -> W.Rank 
   best
 }
 
-simd fn Index.farthest_in(self, part: Int, level: Size, home: Home<W>) -> W.Rank {
+inline fn Index.farthest_in(self, part: Int, level: Size, home: Home<W>) -> W.Rank {
   block = @layout.blocks[home.block()]
   detours = home.detours()
   var best = W.absent(), at = part
@@ -218,7 +290,14 @@ simd fn Index.farthest_in(self, part: Int, level: Size, home: Home<W>) -> W.Rank
 
 pub simd fn Index.count_within(self, node: Int, reach: Int) -> Int {
   var sum = Sum<W>.zero()
-  @add_within(edit sum, @layout.home_of(node), reach)
+  home = @layout.home_of(node)
+  @add_within(edit sum, home, reach)
+  match @latest {
+    :nothing => {}
+    :marked(other) => sum.known += Int(@distance_to(other, home) <= reach)
+    :unmarked(other) => sum.known -= Int(@distance_to(other, home) <= reach)
+  }
+
   @census.finish(edit sum, @layout)
 }
 

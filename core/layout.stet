@@ -189,6 +189,16 @@ pub fn Layout.greatest_distance(self, block: Int, level: Size, greatest: [Int; 4
   step.from_top.int() + greatest[step.gate()]
 }
 
+// Returns the distance between two homes, by way of the center where their routes part.
+pub inline fn Layout.distance_between(self, a: Home<W>, b: Home<W>) -> Int {
+  if a.block() == b.block() { return @blocks[a.block()].distance(a.slot(), b.slot()) }
+
+  var level = 0
+  while @step_at(a.block(), level).part() == @step_at(b.block(), level).part() { level += 1 }
+  @step_at(a.block(), level).distance(a.detours())
+    + @step_at(b.block(), level).distance(b.detours())
+}
+
 // The distance between two nodes, by way of the center where their routes part.
 pub spec fn Layout.distance(self, from: Int, to: Int) -> Int {
   (a, b) = (@position_of(from), @position_of(to))
