@@ -105,3 +105,13 @@ test "a distance can be the largest Int" {
   expect tree.nearest(0) == Mark { node: 0, distance: 0 }
   expect tree.count_within(3, longest) == 1 and tree.count_within(3, longest - 1) == 0
 }
+
+test "more marks at one distance than a byte can count" {
+  (leaves, length) = (each(254, 255, 256, 257, 600), each(0, 1, 1_000_000))
+  nodes = List.filled_by(leaves + 1, node => node)
+  var tree = marked_tree(List.filled_by(leaves, at => link(0, at + 1, length)), nodes)
+  for node in nodes {
+    expect tree.count_within(0, length) == leaves + 1 - node
+    tree.unmark(node)
+  }
+}

@@ -49,3 +49,9 @@ pub inline fn Buckets.place(edit self, distance: Int) -> u32 {
   bound -= 1
   bound
 }
+
+// Leaves the bounds as they'd be if every node had been placed.
+pub fn Buckets.skip_placing(edit self) {
+  @bounds.pop()
+  @bounds.insert(0, 0)
+}

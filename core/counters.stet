@@ -1,4 +1,5 @@
 // Counters in stretches, where the first few of any stretch can be added up in logarithmic time.
+import ./words { Word }
 
 const group_bits = 6
 const group_size = 1 << group_bits
@@ -9,17 +10,21 @@ pub data Stretch { first: Size, count: u32, is_in_bytes: Bool }
 // The counters are `bytes`, or the first `size` of `cells`. Each group of either has its total at
 // `size` plus the group's number, and totals are grouped in turn. Those of totals are only kept up
 // in long stretches.
-pub type Counters { bytes: List<u8>, cells: List<u32>, size: Size }
+pub type Counters<W: Word> { bytes: List<u8>, cells: List<W>, size: Size }
 
 // Both lists have a spare group, so that a sum can read whole vectors.
-pub fn Counters.zeros(count: Size) -> Counters {
+pub fn Counters.zeros(count: Size) -> Counters<W> {
   size = count.round_up(group_size)
-  cells = List.filled(size + size / (group_size - 1) + group_size, u32(0))
+  cells = List.filled(size + size / (group_size - 1) + group_size, W.of(0))
   Counters { bytes: List.filled(size + group_size, u8(0)), cells, size }
 }
 
 pub inline fn Counters.at(self, stretch: Stretch, offset: Int) -> Int {
-  if stretch.is_in_bytes { @bytes[stretch.first + offset] } else { @cells[stretch.first + offset] }
+  if stretch.is_in_bytes {
+    @bytes[stretch.first + offset]
+  } else {
+    @cells[stretch.first + offset].int()
+  }
 }
 
 pub inline fn Counters.prefetch(self, at: Int) {
@@ -32,12 +37,12 @@ pub inline fn Counters.add(edit self, stretch: Stretch, offset: Int, amount: i8)
   if stretch.is_in_bytes {
     @bytes[at] = u8(Int(@bytes[at]) + amount)
   } else {
-    @cells[at] = u32(Int(@cells[at]) + amount)
+    @cells[at] = W.of(@cells[at].int() + amount)
   }
 
   loop {
     (at, left) = (@size + (at >> group_bits), left >> group_bits)
-    @cells[at] = u32(Int(@cells[at]) + amount)
+    @cells[at] = W.of(@cells[at].int() + amount)
     if left <= 2 * group_size { return }
   }
 }
@@ -70,12 +75,12 @@ inline fn Counters.sum(self, start: Size, end: Size, is_in_bytes: Bool) -> Int {
   } else {
     for at in start..end by 32 {
       (cells, wanted) = (@cells[at..at + 32], i32(end - at))
-      var sum: u64 = 0
+      var sum = 0
       for lane in 0..32 {
-        sum += if i32(lane) < wanted { cells[lane] } else { 0 }
+        sum += if i32(lane) < wanted { cells[lane].int() } else { 0 }
       }
 
-      total += Int(sum)
+      total += sum
     }
   }
 

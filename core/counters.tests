@@ -3,7 +3,7 @@ import random
 test "totals agree with a plain list, in stretches both short and long" {
   sizes: List<u32> = [5, 128, 129, 8192, 8255, 8256, 30_000, 1]
   var rng = random.new(6), plain = sizes.map(size => List.filled(size, 0))
-  var counters = Counters.zeros(sizes.sum())
+  var counters = Counters<u32>.zeros(sizes.sum())
   is_in_bytes = each(true, false)
   stretches = List.filled_by(sizes.size, at => {
     Stretch {

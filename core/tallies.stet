@@ -40,7 +40,7 @@ pub type BucketSize = Int where 1 <= it <= 256 / crowding
 // keyed by bucket.
 pub type Tallies<W: Word> {
   marks: List<u64>,
-  counters: Counters,
+  counters: Counters<W>,
   starts: List<W>,
   entries: List<W>,
   crowds: Map<Int, Crowd<W>>,
@@ -66,7 +66,7 @@ pub fn Tallies.new(
   marks = List.filled(layout.blocks.size, u64(0))
   var all = Tallies {
     marks,
-    counters: Counters.zeros(0),
+    counters: Counters<W>.zeros(0),
     starts: [],
     entries,
     crowds: Map(),
@@ -78,7 +78,7 @@ pub fn Tallies.new(
     all.adopt(sorted[at], bounds[at], groups[at].level, layout, bucket_size)
   })
 
-  all.counters = Counters.zeros(all.starts.size)
+  all.counters = Counters<W>.zeros(all.starts.size)
   (all, found)
 }
 
@@ -102,7 +102,10 @@ simd fn sort_group<W: Word>(
 
   buckets.settle(group.size, bucket_size)
   shift = buckets.shift
-  if shift == 0 { return buckets }  // No question will read the entries.
+  if shift == 0 {
+    buckets.skip_placing()  // No question will read the entries.
+    return buckets
+  }
 
   for block in reverse group.blocks.start..group.blocks.end {
     layout.each_member(block, group.level, (distance, position) => {
