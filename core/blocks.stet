@@ -70,11 +70,12 @@ pub inline fn Block.distance(self, a: Slot, b: Slot) -> Int {
 // Calls visit with each of the marked nodes, after its distance from a slot.
 pub inline fn Block.each_mark(self, from: Slot, marks: u64, visit: fn(Int, u32)) {
   if marks == 0 { return }  // The loop alone would still read the block, and wait for it.
-  each_slot(marks, slot => visit(@distance(from, slot), @nodes[slot]))
+  each_bit(marks, slot => visit(@distance(from, slot), @nodes[slot]))
 }
 
-pub inline fn each_slot(slots: u64, visit: fn(Slot)) {
-  var left = slots
+// Calls visit with the position of each bit that's set, from the lowest.
+pub inline fn each_bit(bits: u64, visit: fn(Slot)) {
+  var left = bits
   while left != 0 {
     visit(left.trailing_zeros())
     left = masks.clear_first_set_bit(left)
@@ -108,7 +109,7 @@ pub fn Block.add_centers(self, first_center: Slot, slot: Slot, edit found: List<
       piece &= @subtree(child)
     }
 
-    each_slot(piece, at => {
+    each_bit(piece, at => {
       if 2 * (piece & @subtree(at)).count_ones() > piece.count_ones() { center = at }
     })
 
@@ -120,21 +121,22 @@ fn Block.subtree(self, slot: Slot) -> u64 {
   (u64.max_value() >> (slot_count - (@ends[slot] - slot))) << slot
 }
 
+// Returns a slot's depth, and that of its turn for each lower gate.
 pub inline fn Block.depths_at(self, slot: Slot) -> (W, [W; 2]) {
   (@depths[slot], [@depths[@turns[slot][0]], @depths[@turns[slot][1]]])
 }
 
-// Starts to load what each_mark reads. That's at most four cache lines of each list, and often one.
-pub inline fn Block.prefetch(self, marks: u64) {
-  @prefetch_distances(marks)
-  (first, last) = (marks.trailing_zeros(), marks.bit_width() - 1)
+// Starts to load what each_mark reads for these slots, in as few cache lines as cover them.
+pub inline fn Block.prefetch(self, slots: u64) {
+  @prefetch_distances(slots)
+  (first, last) = (slots.trailing_zeros(), slots.bit_width() - 1)
   for ahead in 0..slot_count by 16 { @nodes.prefetch(min(first + ahead, last)) }
 }
 
-pub inline fn Block.prefetch_distances(self, marks: u64) {
+pub inline fn Block.prefetch_distances(self, slots: u64) {
   @ends.prefetch(0)
-  (first, last) = (marks.trailing_zeros(), marks.bit_width() - 1)
   @depths.prefetch(0)
+  (first, last) = (slots.trailing_zeros(), slots.bit_width() - 1)
   for ahead in 0..slot_count by 16 { @depths.prefetch(min(first + ahead, last)) }
 }
 
@@ -160,6 +162,6 @@ pub simd fn Block.count_within(self, from: Slot, marks: u64, reach: Int) -> Int 
   if marks == 0 { return 0 }
 
   var count = 0
-  each_slot(marks, slot => { count += Int(@distance(from, slot) <= reach) })
+  each_bit(marks, slot => { count += Int(@distance(from, slot) <= reach) })
   count
 }

@@ -1,8 +1,8 @@
 // Counts the marks in each part, in all and by distance from the center above it.
 //
-// A change isn't entered until the next one is made. By then what it needs is in the cache, and the
-// work fills the time that the next one spends waiting for memory. Each count allows for the change
-// that's still to be entered.
+// The census runs one change behind the rest of the index. By the time that it enters a change,
+// what it needs is in the cache, and the work fills the next one's wait for memory. Each count
+// allows for the change that's still to be entered.
 import ./layout { Home, Layout }
 import ./plan { Part, Plan, Span }
 import ./tallies { BucketSize, Group, Sum, Tallies, Tally }
@@ -19,7 +19,7 @@ type Share<W: Word> {
   block_count: W,
 }
 
-// `late_amount` is 1 for a new mark and -1 for a removed one, or 0 before any change.
+// `late_amount` is 1 for a new mark and -1 for a removed one, or 0 if the census has caught up.
 pub type Census<W: Word> {
   shares: List<Share<W>>,
   tallies: Tallies<W>,

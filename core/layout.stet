@@ -1,6 +1,6 @@
 // Where each node is, and how far it is from each center above it. Marks change none of this.
 import parallel
-import ./blocks { Block, Slot, each_slot, slot_count }
+import ./blocks { Block, Slot, each_bit, slot_count }
 import ./links { Preorder }
 import ./plan { Plan, Span }
 import ./runs { count_before }
@@ -144,7 +144,7 @@ pub fn Layout.distance_to(self, position: Int, level: Size) -> Int {
 pub inline fn Layout.each_member(self, block: Int, level: Size, visit: fn(Int, Int)) {
   step = @route(block)[level]
   contents = @blocks[block]
-  each_slot(@members[block], slot => {
+  each_bit(@members[block], slot => {
     visit(step.from_top.int() + contents.detour(slot, step.gate()), block * slot_count + slot)
   })
 }
@@ -164,7 +164,7 @@ pub simd fn Layout.count_within(self, few: Span, level: Size, reach: Int, marks:
     step = @step_at(block, level)
     contents = @blocks[block]
     (gate, left) = (step.gate(), reach - step.from_top.int())
-    each_slot(marks[block], slot => { count += Int(contents.detour(slot, gate) <= left) })
+    each_bit(marks[block], slot => { count += Int(contents.detour(slot, gate) <= left) })
   }
 
   count
@@ -173,7 +173,7 @@ pub simd fn Layout.count_within(self, few: Span, level: Size, reach: Int, marks:
 // Returns the greatest detour for each gate among a block's own nodes.
 pub fn Layout.greatest_detours(self, block: Int) -> [Int; 4] {
   var greatest = [Int.min_value(); 4]
-  each_slot(@members[block], slot => {
+  each_bit(@members[block], slot => {
     for gate, detour in @blocks[block].detours(slot) {
       greatest[gate] = max(greatest[gate], detour)
     }
@@ -199,7 +199,7 @@ pub inline fn Layout.distance_between(self, a: Home<W>, b: Home<W>) -> Int {
     + @step_at(b.block(), level).distance(b.detours())
 }
 
-// The distance between two nodes, by way of the center where their routes part.
+// The same for two nodes, as the claims define it.
 pub spec fn Layout.distance(self, from: Int, to: Int) -> Int {
   (a, b) = (@position_of(from), @position_of(to))
   if block_of(a) == block_of(b) { return @blocks[block_of(a)].distance(slot_of(a), slot_of(b)) }

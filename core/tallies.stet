@@ -27,8 +27,8 @@ fn Tally.stretch(self) -> Stretch {
   Stretch { first: @first.int(), count: @bucket_count, is_in_bytes: not @has_crowds }
 }
 
-// A bucket with too many nodes to look through is a crowd, and has a tally of its own. That one's
-// distances start from the least of the bucket's.
+// A bucket with too many nodes to look through is a crowd. Unless they're bound to be at one
+// distance, it has a tally of its own, whose distances start from the least of the bucket's.
 type Crowd<W: Word> { least: Int, tally: Tally<W> }
 
 const crowding = 8

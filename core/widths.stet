@@ -19,7 +19,7 @@ pub fn AnyIndex.new(
   :wide(Index<u64>.new(tree, splits, bucket_size))
 }
 
-// A word has to hold any position, any distance within a block and any step's distance.
+// A word has to hold any home's code, any distance within a block and any step's distance.
 fn is_narrow(tree: Preorder, splits: Plan) -> Bool {
   tree.places.size <= 1 << narrow_node_bits
     and splits.blocks.size * slot_count * slot_count <= u32.max_value()

@@ -89,3 +89,42 @@ test "the centers are those of plain splitting, whatever the size of the blocks"
     expect both.index.centers_above(node) == both.walker.centers_above(node)
   }
 }
+
+// The change is often to the node that was just changed or found, since the index enters it late.
+test "any tree, with lengths of every scale, and any sizes of blocks and buckets" (seed: u32) {
+  var rng = random.new(seed)
+  (size, bits, is_skewed) = (1 + rng.below(120), rng.below(56), rng.chance(0.5))
+  var tree = shapes.links_of(Shape.all[rng.below(Shape.all.size)], size, (1 << bits) - 1, edit rng)
+  if is_skewed {
+    for edit link in tree { link.length >>= rng.below(bits + 1) }
+  }
+
+  var both =
+    Both.new(tree, 2 + (rng.below(63) >> rng.below(5)), 1 + (rng.below(32) >> rng.below(6)))
+  for _ in 0..rng.below(size) { both.toggle(rng.below(size)) }
+
+  var changed = 0
+  for _ in 0..20 {
+    node = rng.below(size)
+    changed = match rng.below(5) {
+      0 => changed
+      1 => both.index.nearest(node)?.node else node
+      2 => both.index.farthest(node)?.node else node
+      else => rng.below(size)
+    }
+
+    both.toggle(changed)
+    both.expect_same_answers(node)
+  }
+}
+
+test "thousands of nodes, nearly all marked, with the real sizes of blocks and buckets" {
+  longest = each(0, 1, 10_000, 1 << 50)
+  var rng = random.new(longest)
+  var both = Both.new(shapes.links_of(each(Shape.all), 3000, longest, edit rng), 64, 32)
+  for node in 0..3000 { both.toggle(node) }
+  for _ in 0..10 {
+    both.expect_same_answers(rng.below(3000))
+    both.toggle(rng.below(3000))
+  }
+}
