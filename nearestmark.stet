@@ -33,6 +33,7 @@ pub type Tree {
   has_zero_length: Bool,
   index: AnyIndex,
 }
+  claim @mark_count == count_below(@marked, @node_count)
 
 pub spec fn Tree.has_mark_at(self, node: Int) -> Bool { @marked.has(node) }
 
@@ -71,6 +72,7 @@ pub fn Tree.mark(edit self, node: Int) -> ignorable Bool fails UnknownNode {
 
   @index.mark(u32(node))
   @marked.add(node)
+  proof one_more(old @marked, @marked, node, @node_count)
   @mark_count += 1
   true
 }
@@ -92,6 +94,7 @@ pub fn Tree.unmark(edit self, node: Int) -> ignorable Bool fails UnknownNode {
 
   @index.unmark(u32(node))
   @marked.remove(node)
+  proof one_more(@marked, old @marked, node, @node_count)
   @mark_count -= 1
   true
 }
@@ -173,8 +176,21 @@ spec fn Tree.count_among(self, entries: [Entry], distance: Int) -> Int {
 // Whether two trees have the same layout, and the same marks on every other node.
 pub spec fn Tree.differs_only_at(self, node: Int, before: Tree) -> Bool {
   @node_count == before.node_count
+    and @has_zero_length == before.has_zero_length
     and @index.has_layout_of(before.index)
     and every other in 0..@node_count {
       other == node or @has_mark_at(other) == before.has_mark_at(other)
     }
+}
+
+spec fn count_below(nodes: BitSet, end: Int) -> Int {
+  if end <= 0 { 0 } else { count_below(nodes, end - 1) + Int(nodes.has(end - 1)) }
+}
+
+proof fn one_more(fewer: BitSet, more: BitSet, node: Size, end: Size) {
+  require more.has(node) and not fewer.has(node)
+  require every other in 0..end { other == node or more.has(other) == fewer.has(other) }
+  claim count_below(more, end) == count_below(fewer, end) + Int(node < end)
+
+  if end > 0 { one_more(fewer, more, node, end - 1) }
 }

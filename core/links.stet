@@ -44,9 +44,23 @@ pub type Preorder {
   pub readonly shortest_link: Int,
   pub readonly longest_link: Int,
 }
-  tested claim @depths.size == @places.size and every at in 0..@places.size {
-    is_nested(@places, at) and 0 <= @depths[@places[at].parent] <= @depths[at] <= @height
-  }
+
+// Whether this is the preorder of some tree, in which every distance fits in an Int.
+pub spec fn Preorder.is_valid(self) -> Bool {
+  @depths.size == @places.size
+    and every at in 0..@places.size {
+      is_nested(@places, at) and 0 <= @depths[@places[at].parent] <= @depths[at] <= @height
+    }
+    and (2 * @height <= Int.max_value() or every at in 1..@places.size { @fits_through(at) })
+}
+
+// Checks each path from this place's subtree to that of a later sibling.
+spec fn Preorder.fits_through(self, at: Int) -> Bool {
+  spec place = @places[at]
+  spec inside = @depths[at..place.end].max() else 0
+  spec later = @depths[place.end..@places[place.parent].end].max() else 0
+  inside + later - 2 * @depths[place.parent] <= Int.max_value()
+}
 
 // A place's subtree is inside its parent's, and is followed there by a sibling.
 spec fn is_nested(places: [Place], at: Int) -> Bool {
@@ -63,8 +77,11 @@ spec fn is_nested(places: [Place], at: Int) -> Bool {
 
 // Lists a tree's nodes in preorder. If it succeeds, the distance between any two fits in an Int.
 pub fn preorder(node_count: Size, links: [Link]) -> Preorder fails InvalidTree {
-  tested claim if succeeds { result.places.size == node_count }
-  claim if succeeds { are_well_formed(node_count, links) }
+  claim if succeeds {
+    result.places.size == node_count and are_well_formed(node_count, links)
+  }
+
+  tested claim if succeeds { result.is_valid() }
 
   check_links(node_count, links)
   var places = List<Place>()

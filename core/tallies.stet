@@ -59,6 +59,8 @@ pub fn Tallies.new(
 
   detours = parallel.filled_by(layout.blocks.size, block => layout.greatest_detours(block))
   var entries = List.filled(bounds[groups.size], W.of(0))
+
+  // allow(slow-guard): the bounds are checked once for each tree
   sorted = parallel.map_parts(edit entries, bounds, (at, edit own) => {
     sort_group(groups[at], layout, detours, packing, bucket_size, edit own)
   })
