@@ -6,6 +6,10 @@
   in which marks were made, never matter.
 - **Is 0 a "whole-number" length?** Here it is. A negative length is refused.
 - **Is a mark at exactly the given distance "within range"?** Here it is.
+- **May a question look at anything besides "those few centers"?** Here it also measures the marks
+  of the smallest pieces directly, which is faster than consulting their centers: at most 64 nodes
+  around the node itself, and for a count, other branches of at most 512. `centers_above` still
+  lists every center.
 
 ## Rules that must always hold
 1. The nearest and the farthest mark that I'm given, and their distances, are the ones that I'd

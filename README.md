@@ -31,9 +31,9 @@ demo/main.stet shows how to use names instead.
 
 | Call | What it does | Time |
 |-|-|-|
-| `Tree.new(node_count, links)` | Builds a tree with no marks | n log² n |
+| `Tree.new(node_count, links)` | Builds a tree with no marks, on several cores | n log n |
 | `mark(node)`, `unmark(node)` | Adds or removes a mark, and returns whether that changed anything | log² n |
-| `nearest(node)`, `farthest(node)` | Returns a `Mark { node, distance }`, which may be the node's own, or none if there are no marks | log n |
+| `nearest(node)`, `farthest(node)` | Returns a `Mark { node, distance }`, which may be the node's own, or none if there are no marks | log n, or log² n if the last change unmarked the answer |
 | `count_within(node, distance)` | Counts the marks at that distance or less, including the node's own | log² n |
 | `is_marked(node)`, `.mark_count`, `.node_count` | Say what's there | constant |
 | `centers_above(node)` | Lists the centers above a node, ending with the whole tree's | log n |
@@ -44,27 +44,34 @@ an Int can hold, or if there are more than 2^31 nodes. The other calls fail with
 the tree has no such node.
 
 ## How it works
-The tree is split at a centroid, then each piece at its own, and so on (core/centers.stet). The
-branches around each center are paired off into two-sided *forks*, so that any two nodes face each
-other across exactly one (core/forks.stet). Each side lists its nodes by distance from the center,
-and keeps its nearest and farthest marks ready (core/sides.stet). A question about a node looks only
-at the far sides of that node's forks, so it can't meet a mark twice.
+The tree is split at a centroid, then each piece at its own, and so on (core/plan.stet). Branches of
+fewer than 64 nodes are packed into *blocks*, whose marks are the bits of one word
+(core/blocks.stet). A question consults each center above the node's block, and then measures the
+way to the marks in that block (core/index.stet).
 
-Memory grows as n log n. With a million nodes, bench/main.stet measured these on a path, a star, a
-binary tree and a random tree:
+Each center keeps the nearest and the farthest mark of each of its branches (core/extremes.stet),
+and counts their marks in buckets of distance (core/census.stet). A branch of up to eight blocks
+has no buckets, and a count measures its marks too. Lengths that bunch up at many scales need
+buckets within buckets, which cost a few more steps.
 
-| Building | Peak memory | Changing a mark | `nearest`, `farthest` | `count_within` |
+The tables use 32-bit words if they can. Distances of over about 4 billion from a center, or over
+about 30 million nodes, take 64-bit words and about twice the memory (core/widths.stet).
+
+Memory grows as n log n. bench/main.stet makes a mix of calls on trees of a million nodes: 30%
+changes, 40% `nearest`, 10% `farthest` and 20% counts. Most of a call's time is spent waiting for
+memory. On four cores, with the caller's 24 MB of links included, it measured:
+
+| Tree | Building | A call, 1 in 1,000 marked | A call, 1 in 4 marked | Peak memory |
 |-|-|-|-|-|
-| 0.6 to 1.2 s | 680 to 910 MB | 1 to 3 µs | 0.5 to 1 µs | 2 to 8 µs |
+| Roads | 130 ms | 0.45 µs | 0.55 µs | 125 MB |
+| Bushy | 105 ms | 0.35 µs | 0.5 µs | 110 MB |
+| Path | 110 ms | 0.35 µs | 0.5 µs | 130 MB |
+| Hubs | 55 ms | 0.25 µs | 0.25 µs | 80 MB |
 
 ## What's proved
-- However marks come and go, `nearest`, `farthest` and `count_within` are exact, ties included, for
-  the nodes and distances that were recorded when the tree was built. Recording those correctly is
-  only tested.
-- `mark` and `unmark` change that node's mark and no other, and change nothing if they're repeated
-  or refused. `mark_count` is the number of marked nodes.
-- `centers_above` never lists more than log2(n) centers, and each piece that a split produces has at
-  most half the nodes of the one before.
+- `mark` and `unmark` change what `is_marked` says of that node and of no other, and change nothing
+  if they're repeated or refused. `mark_count` is the number of marked nodes. That the three
+  questions see the same marks is only tested.
 - A call fails with `UnknownNode` exactly when its node isn't in the tree.
 - Links are refused if there are too many or too few, or if one has an unknown node or a negative
   length.
@@ -73,10 +80,13 @@ The proofs are about calls that return. Many indexes and sums are checked at run
 bug there would be a panic.
 
 ## What's only tested
-- Building records every node once for each other node, at its true distance, and its centers are
-  true centroids. Both are tested on every shape of up to seven nodes, and on larger ones.
-- Every answer matches a full walk of the tree (tests/walk.tests). That's tested with every set of
-  marks on every shape of up to five nodes, and on random trees. A path and a star of a million
-  nodes are checked by arithmetic (test/large.stet).
+- Every answer of `nearest`, `farthest` and `count_within` matches a full walk of the tree, ties
+  included (tests/walk.tests). That's tested with every set of marks on every shape of up to five
+  nodes, and on random trees, with both widths of word and with blocks of many sizes
+  (core/widths.tests). A path and a star of a million nodes are checked by arithmetic
+  (test/large.stet).
+- Building records every node once, at its true distance from each center above it. The centers are
+  true centroids, so pieces halve and `centers_above` never lists more than log2(n). Those are
+  tested on every shape of up to seven nodes, and on larger ones.
 - Valid trees are accepted, and loops, unreachable nodes and distances that overflow are refused.
-- A node is in only logarithmically many forks. The times above aren't proved.
+- The times above are measured, and not proved.

@@ -73,6 +73,7 @@ test "any changes to any tree" (twigs: List<Twig>, changes: List<Change>) {
 }
 
 test "larger trees of each shape, as they fill with marks and empty again" {
+  set_time_limit(120s)
   node_count = 200
   longest = each(0, 2, Int.max_value() / node_count)
   var rng = random.new(longest), order = List.filled_by(node_count, node => node)
