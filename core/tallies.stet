@@ -2,7 +2,6 @@
 // them. It has a counter for each bucket of distances, which is all that a new mark changes. A
 // question adds up the buckets that are wholly in reach, and looks through the nodes of the next
 // one.
-import hint
 import parallel
 import ./blocks { Slot }
 import ./buckets { Buckets, Packing }
@@ -180,7 +179,6 @@ pub inline fn Tallies.add(edit self, tally: Tally<W>, distance: Int, amount: i8)
 }
 
 fn Tallies.add_to_crowds(edit self, outer: Tally<W>, distance: Int, amount: i8) {
-  hint.no_inline()
   var tally = outer, left = distance
   while @crowds.get(tally.first.int() + (left >> tally.shift)) is some(crowd) {
     (tally, left) = (crowd.tally, distance - crowd.least)
