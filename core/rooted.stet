@@ -1,0 +1,166 @@
+// The distances of a tree whose nodes are listed in preorder. None of this is compiled.
+import ./links { Place }
+
+// `lengths` has the length of the link from each place up to its parent.
+pub spec data Rooted { places: List<Place>, lengths: List<Int> }
+
+pub spec fn Rooted.has(self, at: Int) -> Bool { 0 <= at < @places.size }
+
+pub spec fn Rooted.node(self, at: Int) -> Int {
+  if @has(at) { @places[at].node } else { 0 }
+}
+
+pub spec fn Rooted.parent(self, at: Int) -> Int {
+  if @has(at) { @places[at].parent } else { 0 }
+}
+
+pub spec fn Rooted.end(self, at: Int) -> Int {
+  if @has(at) { @places[at].end } else { 0 }
+}
+
+pub spec fn Rooted.length(self, at: Int) -> Int {
+  if 0 <= at < @lengths.size { max(@lengths[at], 0) } else { 0 }
+}
+
+// Whether a place is at or below `top`.
+pub spec fn Rooted.covers(self, top: Int, at: Int) -> Bool { top <= at < @end(top) }
+
+// The later of two places is never above the other, so the way between them is through its parent.
+pub spec fn Rooted.distance(self, a: Int, b: Int) -> Int {
+  opaque
+
+  decreases max(a, 0) + max(b, 0)
+  claim result >= 0
+
+  if a == b or not 0 <= @parent(max(a, b)) < max(a, b) { return 0 }
+  if a < b { @distance(a, @parent(b)) + @length(b) } else { @distance(@parent(a), b) + @length(a) }
+}
+
+pub spec fn Rooted.depth(self, at: Int) -> Int { @distance(0, at) }
+
+pub spec fn Rooted.is_preorder(self) -> Bool {
+  opaque
+  every at in 0..@places.size { is_nested(@places, at) }
+}
+
+// A place's subtree is inside its parent's, and is followed there by a sibling.
+pub spec fn is_nested(places: [Place], at: Int) -> Bool {
+  opaque
+  place = places.get(at) else return false
+  if place.end > places.size { return false }
+  if at + 1 < place.end and places[at + 1].parent != at { return false }
+  if at == 0 { return place.parent == 0 and place.end == places.size }
+
+  place.parent < at < place.end <= places[place.parent].end <= places.size
+    and (place.end == places[place.parent].end or places[place.end].parent == place.parent)
+}
+
+pub proof fn Rooted.nests(self, at: Int) {
+  require @is_preorder(), @has(at)
+  claim at < @end(at) <= @places.size and @covers(0, at)
+  claim if at > 0 { @parent(at) < at and @end(at) <= @end(@parent(at)) } else { @parent(at) == 0 }
+
+  unfold @is_preorder()
+  prove is_nested(@places, at) and is_nested(@places, 0)
+  unfold is_nested(@places, at)
+  unfold is_nested(@places, 0)
+}
+
+// Follows a place's children from `child` on, to the one that `at` is under.
+proof fn Rooted.is_under_a_child(self, child: Int, at: Int) {
+  require @is_preorder(), 0 < child <= at < @end(@parent(child)), @has(at)
+  decreases at - child
+  claim @parent(child) <= @parent(at) and @end(at) <= @end(@parent(child))
+
+  prove is_nested(@places, child) by { unfold @is_preorder() }
+
+  unfold is_nested(@places, child)
+  if child < at {
+    @is_under_a_child(if at < @end(child) { child + 1 } else { @end(child) }, at)
+  }
+}
+
+pub proof fn Rooted.covers_parent(self, top: Int, at: Int) {
+  require @is_preorder(), @has(top), @has(at)
+  claim if at != top and at > 0 { @covers(top, at) == @covers(top, @parent(at)) }
+  claim if @covers(top, at) { @end(at) <= @end(top) }
+
+  @nests(at)
+  prove is_nested(@places, top) by { unfold @is_preorder() }
+  unfold is_nested(@places, top)
+  if top < at < @end(top) { @is_under_a_child(top + 1, at) }
+  if top < @parent(at) < @end(top) { @is_under_a_child(top + 1, @parent(at)) }
+}
+
+pub proof fn Rooted.is_symmetric(self, a: Int, b: Int) {
+  decreases max(a, 0) + max(b, 0)
+  claim @distance(a, b) == @distance(b, a)
+  claim if a == b { @distance(a, b) == 0 }
+
+  unfold @distance(a, b)
+  unfold @distance(b, a)
+  if a != b and 0 <= @parent(max(a, b)) < max(a, b) { @is_symmetric(min(a, b), @parent(max(a, b))) }
+}
+
+// Going up a link leads away from the places below it, and toward all the others.
+pub proof fn Rooted.crosses_link(self, from: Int, child: Int) {
+  require @is_preorder(), @has(from), @has(child), child > 0
+  decreases from
+  claim @distance(from, @parent(child)) - @distance(from, child)
+    == if @covers(child, from) { @length(child) } else { -@length(child) }
+
+  @nests(child)
+  @nests(from)
+  unfold @distance(from, child)
+  if from >= child {
+    unfold @distance(from, @parent(child))
+    @is_symmetric(@parent(child), @parent(child))
+    @covers_parent(child, from)
+    @crosses_link(@parent(from), child)
+  }
+}
+
+// The way out of a subtree is through its top.
+pub proof fn Rooted.leaves_by(self, top: Int, inside: Int, outside: Int) {
+  require @is_preorder(), @has(top), @has(outside), @covers(top, inside)
+  require outside == top or not @covers(top, outside)
+  decreases inside
+  claim @distance(outside, inside) == @distance(outside, top) + @depth(inside) - @depth(top)
+  claim @depth(top) <= @depth(inside)
+
+  @nests(top)
+  if inside > top {
+    @nests(inside)
+    @covers_parent(top, inside)
+    @crosses_link(outside, inside)
+    @crosses_link(0, inside)
+    @leaves_by(top, @parent(inside), outside)
+  }
+}
+
+pub proof fn Rooted.descends(self, top: Int, at: Int) {
+  require @is_preorder(), @has(top), @covers(top, at)
+  claim @distance(top, at) == @depth(at) - @depth(top) and @distance(at, top) == @distance(top, at)
+
+  @leaves_by(top, at, top)
+  @is_symmetric(top, top)
+  @is_symmetric(top, at)
+}
+
+pub proof fn Rooted.has_no_shortcut(self, a: Int, via: Int, b: Int) {
+  require @is_preorder(), @has(a), @has(via), @has(b)
+  decreases a + via + b
+  claim @distance(a, b) <= @distance(via, a) + @distance(via, b)
+
+  @is_symmetric(a, b)
+  if a == b or via == a or via == b { return }
+
+  last = max(via, max(a, b))
+  @nests(last)
+  unfold @distance(a, b)
+  unfold @distance(via, a)
+  unfold @distance(via, b)
+  if last == a { @has_no_shortcut(@parent(a), via, b) }
+  if last == via { @has_no_shortcut(a, @parent(via), b) }
+  if last == b { @has_no_shortcut(a, via, @parent(b)) }
+}
