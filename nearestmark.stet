@@ -6,6 +6,7 @@ pub module
 import bitset { BitSet }
 import ./core/index
 import ./core/links as tree_links
+import ./core/walks
 import ./core/widths { AnyIndex }
 
 // A link has `from`, `to` and `length`. It goes both ways, and its length is 0 or more.
@@ -40,7 +41,7 @@ pub spec fn Tree.has_mark_at(self, node: Int) -> Bool { @marked.has(node) }
 // Builds a tree of the nodes 0 to node_count - 1, with no marks.
 pub fn Tree.new(node_count: Size, links: [Link]) -> Tree fails InvalidTree {
   claim if succeeds { result.node_count == node_count and result.mark_count == 0 }
-  claim if not tree_links.are_well_formed(node_count, links) { fails }
+  claim succeeds == walks.is_valid_tree(node_count, links)
 
   listed = tree_links.preorder(node_count, links)
   has_zero_length = listed.shortest_link == 0

@@ -1,7 +1,11 @@
 // Checks that a user's links make a tree, and lists its nodes in preorder, which is the only form
 // of the tree that the rest of the package reads.
+part proofs/links
+
 import parallel
+import ./rooted { Rooted, is_nested }
 import ./tour { Arc, Tour }
+import ./walks { Walk, are_well_formed, is_distance, is_in_range, is_valid_tree, joins }
 
 // A tree has two arcs for each link (tour.stet), and those are numbered in 32 bits.
 pub const max_nodes = 1 << 31
@@ -43,79 +47,155 @@ pub type Preorder {
   pub readonly height: Int,
   pub readonly shortest_link: Int,
   pub readonly longest_link: Int,
+  pub readonly model: ProofOnly<Rooted>,
 }
-
-// Whether this is the preorder of some tree, in which every distance fits in an Int.
-pub spec fn Preorder.is_valid(self) -> Bool {
-  @depths.size == @places.size
-    and every at in 0..@places.size {
-      is_nested(@places, at) and 0 <= @depths[@places[at].parent] <= @depths[at] <= @height
-    }
-    and (2 * @height <= Int.max_value() or every at in 1..@places.size { @fits_through(at) })
-}
-
-// Checks each path from this place's subtree to that of a later sibling.
-spec fn Preorder.fits_through(self, at: Int) -> Bool {
-  spec place = @places[at]
-  spec inside = @depths[at..place.end].max() else 0
-  spec later = @depths[place.end..@places[place.parent].end].max() else 0
-  inside + later - 2 * @depths[place.parent] <= Int.max_value()
-}
-
-// A place's subtree is inside its parent's, and is followed there by a sibling.
-spec fn is_nested(places: [Place], at: Int) -> Bool {
-  spec place = places[at]
-  spec has_first_child = place.end == at + 1 or places.get(at + 1)?.parent == at
-  if at == 0 {
-    return place.parent == 0 and place.end == places.size and has_first_child
-  }
-
-  place.parent < at < place.end <= places[place.parent].end
-    and has_first_child
-    and (place.end == places[place.parent].end or places.get(place.end)?.parent == place.parent)
-}
+  claim @model.places == @places and @depths.size == @places.size <= max_nodes
+  claim @model.is_preorder() and @model.lists_each_node()
+  claim every at, depth in @depths { depth == @model.depth(at) and depth <= @height }
+  claim every at in 1..@places.size { @shortest_link <= @model.length(at) <= @longest_link }
+  claim @model.spans_at_most(Int.max_value())
 
 // Lists a tree's nodes in preorder. If it succeeds, the distance between any two fits in an Int.
 pub fn preorder(node_count: Size, links: [Link]) -> Preorder fails InvalidTree {
+  claim succeeds == is_valid_tree(node_count, links)
   claim if succeeds {
-    result.places.size == node_count and are_well_formed(node_count, links)
+    result.places.size == node_count and has_distances_of(result.model, links)
   }
 
-  tested claim if succeeds { result.is_valid() }
-
   check_links(node_count, links)
+  var (places, depths) = list_places(node_count, links)
+  spec model = Rooted { places, lengths: depths }
+  proof measures_links(model, links)
+  proof model.is_symmetric(0, 0)
+
+  // Each place's length is replaced by its depth.
+  var height = 0, shortest_link = Int.max_value(), longest_link = 0
+  for at in 1..node_count {
+    invariant depths.size == node_count and height >= 0
+    invariant every done in 0..min(at, node_count) {
+      depths[done] == model.depth(done) and depths[done] <= height
+    }
+
+    invariant every done in 1..at { shortest_link <= model.length(done) <= longest_link }
+    invariant every later in at..node_count { depths[later] == model.length(later) }
+
+    proof {
+      model.nests(at)
+      model.crosses_link(0, at)
+    }
+
+    shortest_link = min(shortest_link, depths[at])
+    longest_link = max(longest_link, depths[at])
+    depths[at] = depths[at].checked_add(depths[places[at].parent]) else {
+      proof model.spans(0, at, Int.max_value())
+      fail :too_long
+    }
+
+    height = max(height, depths[at])
+  }
+
+  if height > Int.max_value() / 2 {
+    check_span(places, depths, proof_only(model))
+  } else {
+    proof model.spans_twice(height, Int.max_value())
+  }
+
+  Preorder { places, depths, height, shortest_link, longest_link, model: proof_only(model) }
+}
+
+// Returns the places, and the length of the link above each. Nothing is proved of the tour, so this
+// checks the places that it gives.
+fn list_places(node_count: Size, links: [Link]) -> (List<Place>, List<Int>) fails InvalidTree {
+  proved require are_well_formed(node_count, links)
+  claim if fails { not is_valid_tree(node_count, links) }
+  claim if succeeds {
+    result.0.size == node_count
+      and result.1.size == node_count
+      and is_tree_of(Rooted { places: result.0, lengths: result.1 }, links)
+      and every at, length in result.1 {
+        if at == 0 { length == 0 } else { length >= 0 }
+      }
+  }
+
   var places = List<Place>()
   if node_count == 1 { places.push(Place { node: 0, parent: 0, end: 1 }) }
   if node_count > 1 {
     places = places_along(Tour.of(links) else fail why_not_a_tree(node_count, links), node_count)
   }
 
-  var depths = List.filled(node_count, 0), height = 0
-  var shortest_link = Int.max_value(), longest_link = 0
+  var lengths = List.filled(node_count, 0), upper_nodes = List.filled(node_count, u32(0))
   parallel.each_index(node_count.ceil_div(chunk_size), chunk => {
+    invariant places.size == node_count
+      and lengths.size == node_count
+      and upper_nodes.size == node_count
+    invariant node_count == 0 or lengths[0] == 0
+    invariant every at in 1..min(chunk * chunk_size, node_count) {
+      has_link(links, upper_nodes[at], places[at].node, lengths[at])
+    }
+
     read_arcs(
       links,
       edit places.chunk_up_to(chunk, chunk_size),
-      edit depths.chunk_up_to(chunk, chunk_size),
+      edit lengths.chunk_up_to(chunk, chunk_size),
+      edit upper_nodes.chunk_up_to(chunk, chunk_size),
       skip: Int(chunk == 0),
     )
   })
 
-  for at in 1..node_count {
-    shortest_link = min(shortest_link, depths[at])
-    longest_link = max(longest_link, depths[at])
-    depths[at] = depths[at].checked_add(depths[places[at].parent]) else fail :too_long
-    height = max(height, depths[at])
+  check_places(places, upper_nodes)
+  proof is_made_of(Rooted { places, lengths }, links)
+  (places, lengths)
+}
+
+fn check_places(places: [Place], upper_nodes: [u32]) {
+  require upper_nodes.size == places.size
+  claim every at, place in places { is_nested(places, at) and place.node < places.size }
+  claim every at in 1..places.size { places.get(places[at].parent)?.node == upper_nodes[at] }
+  claim every at, place in places {
+    every other in 0..at { places[other].node != place.node }
   }
 
-  if height > Int.max_value() / 2 { check_span(places, depths) }
-  Preorder { places, depths, height, shortest_link, longest_link }
+  var is_listed = List.filled(places.size, false)
+  for at, place in places {
+    invariant every done in 0..at {
+      is_nested(places, done) and is_listed.get(places[done].node) == true
+    }
+
+    invariant every done in 1..at { places.get(places[done].parent)?.node == upper_nodes[done] }
+    invariant every done in 0..at {
+      every other in 0..done { places[other].node != places[done].node }
+    }
+
+    is_joined = at == 0 or places.get(place.parent)?.node == upper_nodes[at]
+    if not (is_joined and nests(places, at) and is_listed.get(place.node) == false) {
+      panic("a tour gives a preorder of the links")
+    }
+
+    is_listed[place.node] = true
+  }
+}
+
+inline fn nests(places: [Place], at: Size) -> Bool {
+  require at < places.size
+  claim if result { is_nested(places, at) }
+
+  Place { parent, end, .. } = places[at]
+  if parent > at or end > places.size { return false }
+
+  // There's no telling which places have children or later siblings, so this doesn't branch.
+  (last, parent_end) = (places.size - 1, places[parent].end)
+  has_child = (end == at + 1) | (places[min(at + 1, last)].parent == at)
+  has_sibling = (end == parent_end) | (places[min(end, last)].parent == parent)
+  if at == 0 { return has_child and end == places.size }
+  parent < at < end <= parent_end <= places.size and has_child & has_sibling
 }
 
 const chunk_size = 1 << 15
 
 // Returns the places, each but the first with the arc that leads down to it instead of its node.
 fn places_along(around: Tour, node_count: Size) -> List<Place> {
+  claim result.size == node_count
+
   var places = List.filled(node_count, Place { node: 0, parent: 0, end: 0 })
   var at: u32 = 0, count: u32 = 1
   places[0].node = Arc.max_value()  // No arc leads up from here.
@@ -136,33 +216,57 @@ fn places_along(around: Tour, node_count: Size) -> List<Place> {
   places
 }
 
-// Replaces each place's arc with the node that it leads to, and notes its length.
-fn read_arcs(links: [Link], edit places: [Place], edit lengths: [Int], skip: Int) {
+// Replaces each place's arc with the node that it leads to, and notes its length and its other end.
+fn read_arcs(
+  links: [Link],
+  edit places: [Place],
+  edit lengths: [Int],
+  edit upper_nodes: [u32],
+  skip: Size,
+) {
+  require lengths.size == places.size and upper_nodes.size == places.size
+  claim every at in 0..min(skip, places.size) { lengths[at] == (old lengths)[at] }
+  claim every at in skip..places.size {
+    has_link(links, upper_nodes[at], places[at].node, lengths[at])
+  }
+
   for at in skip..places.size {
+    invariant every done in 0..min(skip, places.size) { lengths[done] == (old lengths)[done] }
+    invariant every done in skip..min(at, places.size) {
+      has_link(links, upper_nodes[done], places[done].node, lengths[done])
+    }
+
     if places.get(at + 24) is some(coming) { links.prefetch(coming.node / 2) }
     arc = places[at].node
     link = links[arc / 2]
     places[at].node = u32([link.to, link.from][arc % 2])
+    upper_nodes[at] = u32([link.from, link.to][arc % 2])
     lengths[at] = link.length
+    prove joins(link, upper_nodes[at], places[at].node, lengths[at])
   }
 }
 
-fn check_span(places: [Place], depths: [Int]) fails InvalidTree {
+fn check_span(places: [Place], depths: [Int], model: ProofOnly<Rooted>) fails InvalidTree {
+  require depths.size == places.size
+  proved require model.places == places and model.is_preorder()
+  proved require every at, depth in depths { depth == model.depth(at) }
+  claim succeeds == model.spans_at_most(Int.max_value())
+
   var heights = List.filled(places.size, 0)  // The longest way down that's known from each place.
+  proof starts_apart(model, heights)
   for at in reverse 1..places.size {
+    invariant heights.size == places.size and are_heights(model, at, heights)
+
     parent = places[at].parent
+    proof joins_parent(model, at, heights)
 
     // Every longest path joins two ways down from one node, so this tries them all.
     way_down = heights[at] + (depths[at] - depths[parent])
     if way_down.checked_add(heights[parent]) is none { fail :too_long }
     heights[parent] = max(heights[parent], way_down)
   }
-}
 
-pub spec fn are_well_formed(node_count: Int, links: [Link]) -> Bool {
-  node_count <= max_nodes and links.size == max(node_count - 1, 0) and every link in links {
-    0 <= link.from < node_count and 0 <= link.to < node_count and link.length >= 0
-  }
+  proof ends_joined(model, heights)
 }
 
 // Makes the checks that need no walk, before any memory is set aside for node_count nodes.
@@ -193,10 +297,28 @@ fn neighbors_of(node_count: Size, links: [Link]) -> List<List<Neighbor>> {
   neighbors
 }
 
-// Finds what's wrong with links that have no tour, by a plain walk from node 0.
+// Finds what's wrong with links that have no tour.
 fn why_not_a_tree(node_count: Size, links: [Link]) -> InvalidTree {
+  proved require are_well_formed(node_count, links)
+  claim not is_valid_tree(node_count, links)
+
+  (is_seen, is_too_long) = walk_from_first(node_count, links)
+  apart = is_seen.find(false) else panic("n - 1 links that join n nodes are a tree")
+  if not is_seen[0] or links.any(link => is_seen[link.from] != is_seen[link.to]) {
+    panic("a walk follows every link that it comes to")
+  }
+
+  proof is_cut_off(links, is_seen, apart)
+  if is_too_long { :too_long } else { :unreachable(apart) }
+}
+
+// Returns which nodes can be reached from node 0, and whether the way to any of them overflowed.
+fn walk_from_first(node_count: Size, links: [Link]) -> (List<Bool>, Bool) {
+  claim result.0.size == node_count
+
   neighbors = neighbors_of(node_count, links)
   var is_seen = List.filled(node_count, false), waiting: List<(u32, Int)> = [(0, 0)]
+  var is_too_long = false
   is_seen[0] = true
   while waiting.pop() is some((node, depth)) {
     decreases waiting.size + is_seen.count(seen => not seen)
@@ -204,9 +326,10 @@ fn why_not_a_tree(node_count: Size, links: [Link]) -> InvalidTree {
     for next in neighbors[node] {
       if is_seen[next.node] { continue }
       is_seen[next.node] = true
-      waiting.push((next.node, depth.checked_add(next.length) else return :too_long))
+      if depth.checked_add(next.length) is none { is_too_long = true }
+      waiting.push((next.node, depth.saturating_add(next.length)))
     }
   }
 
-  :unreachable(is_seen.find(false) else panic("n - 1 links that join n nodes are a tree"))
+  (is_seen, is_too_long)
 }

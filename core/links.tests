@@ -6,18 +6,15 @@ const longest = Int.max_value()
 fn link(from: Int, to: Int, length: Int = 1) -> Link { Link { from, to, length } }
 
 test "each node comes just before the nodes below it" {
-  expect preorder(4, [link(3, 0, 2), link(0, 2, 5), link(1, 2, 1)]) == Preorder {
-    places: [
-      Place { node: 0, parent: 0, end: 4 },
-      Place { node: 2, parent: 0, end: 3 },
-      Place { node: 1, parent: 1, end: 3 },
-      Place { node: 3, parent: 0, end: 4 },
-    ],
-    depths: [0, 5, 6, 2],
-    height: 6,
-    shortest_link: 1,
-    longest_link: 5,
-  }
+  tree = preorder(4, [link(3, 0, 2), link(0, 2, 5), link(1, 2, 1)])
+  expect tree.places == [
+    Place { node: 0, parent: 0, end: 4 },
+    Place { node: 2, parent: 0, end: 3 },
+    Place { node: 1, parent: 1, end: 3 },
+    Place { node: 3, parent: 0, end: 4 },
+  ]
+  expect tree.depths == [0, 5, 6, 2]
+  expect (tree.height, tree.shortest_link, tree.longest_link) == (6, 1, 5)
 }
 
 test "the places give back the links, wherever the tour's last leg is cut" {
@@ -91,4 +88,8 @@ test "links are accepted exactly when they join every node, for all lists on fou
 test "a refusal says what's wrong" {
   expect "{InvalidTree.wrong_link_count(1, 3)}" == "a tree of that size needs 1 link, not 3"
   expect "{InvalidTree.unknown_node(2, 9)}" == "link 2 ends at node 9, which isn't in the tree"
+}
+
+test "links that are both too long and apart are refused as too long" {
+  expect preorder(4, [link(0, 1, longest), link(1, 2), link(3, 3)]) fails :too_long
 }

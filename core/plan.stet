@@ -50,12 +50,10 @@ pub type BlockSize = Int where 2 <= it <= slot_count
 
 pub fn Plan.of(tree: Preorder, block_size: BlockSize) -> Plan {
   // A branch that's split again has at most half of its piece, and no node is left out.
-  tested claim if tree.is_valid() {
-    every part in result.parts {
-      spec children = result.parts[part.children.start..part.children.end]
-      children.all(child => child.is_block() or 2 * child.size <= part.size)
-        and (part.is_block() or children.sum(child => child.size) == part.size)
-    }
+  tested claim every part in result.parts {
+    spec children = result.parts[part.children.start..part.children.end]
+    children.all(child => child.is_block() or 2 * child.size <= part.size)
+      and (part.is_block() or children.sum(child => child.size) == part.size)
   }
 
   var planner = Planner { tree, block_size }

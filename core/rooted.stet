@@ -38,6 +38,28 @@ pub spec fn Rooted.distance(self, a: Int, b: Int) -> Int {
 
 pub spec fn Rooted.depth(self, at: Int) -> Int { @distance(0, at) }
 
+pub spec fn Rooted.place_of(self, node: Int) -> Int {
+  opaque
+  @places.find_where(place => place.node == node) else 0
+}
+
+pub spec fn Rooted.between_nodes(self, a: Int, b: Int) -> Int {
+  @distance(@place_of(a), @place_of(b))
+}
+
+pub spec fn Rooted.lists_each_node(self) -> Bool {
+  opaque
+  (every at in 0..@places.size { @has(@node(at)) and @place_of(@node(at)) == at })
+    and every node in 0..@places.size { @has(@place_of(node)) and @node(@place_of(node)) == node }
+}
+
+pub spec fn Rooted.spans_at_most(self, limit: Int) -> Bool {
+  opaque
+  every a in 0..@places.size {
+    every b in 0..@places.size { @distance(a, b) <= limit }
+  }
+}
+
 pub spec fn Rooted.is_preorder(self) -> Bool {
   opaque
   every at in 0..@places.size { is_nested(@places, at) }
@@ -163,4 +185,31 @@ pub proof fn Rooted.has_no_shortcut(self, a: Int, via: Int, b: Int) {
   if last == a { @has_no_shortcut(@parent(a), via, b) }
   if last == via { @has_no_shortcut(a, @parent(via), b) }
   if last == b { @has_no_shortcut(a, via, @parent(b)) }
+}
+
+// Places and nodes are numbered alike, so `at` can be either.
+pub proof fn Rooted.lists(self, at: Int) {
+  require @lists_each_node(), @has(at)
+  claim @has(@node(at)) and @place_of(@node(at)) == at
+  claim @has(@place_of(at)) and @node(@place_of(at)) == at
+
+  unfold @lists_each_node()
+}
+
+pub proof fn Rooted.spans(self, a: Int, b: Int, limit: Int) {
+  require @has(a), @has(b)
+  claim if @spans_at_most(limit) { @distance(a, b) <= limit }
+
+  unfold @spans_at_most(limit)
+}
+
+pub proof fn Rooted.spans_twice(self, height: Int, limit: Int) {
+  require @is_preorder(), 2 * height <= limit, every at in 0..@places.size { @depth(at) <= height }
+  claim @spans_at_most(limit)
+
+  prove every a in 0..@places.size {
+    every b in 0..@places.size { @distance(a, b) <= limit }
+  } by {
+    @has_no_shortcut(a, 0, b)
+  }
 }
