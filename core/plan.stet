@@ -1,9 +1,21 @@
 // Splits a tree at its center, then each large branch at its own, and so on. The branches that are
 // small enough are packed into blocks. A plan only says where things go, and finding it doesn't
 // visit most nodes.
+part proofs/dividing, proofs/plan
+
 import ./blocks { Slot, lower_gate_count, slot_count }
 import ./links { Preorder }
+import ./regions {
+  Region, block_is_connected, branch_is_connected, comes_by_entry, connects, has_light_children,
+  has_whole_branches, holds_above, holds_branch, is_all_under_top, is_branch, is_centroid,
+  is_connected, leaves_by_center,
+}
+import ./rooted { Rooted }
 import ./runs { Run, add_from, count_before, count_in, place_after }
+import ./runs {
+  are_sorted, counts_all, held, held_splits, holds, holds_none, is_held, is_nth, keeps_order,
+  nth_place, place_limit, size_of, starts_at_top, top_of,
+}
 
 // A part is a piece, which has a center, or a block. A piece's children are its large branches,
 // largest first, and then its blocks. The center itself belongs to the first of those blocks.
@@ -43,26 +55,30 @@ pub data Plan {
   blocks: List<BlockPlan> = [],
   runs: List<Run> = [],
   steps: List<Step> = [],
+  regions: ProofOnly<List<Region>> = proof_only([]),
+  block_parts: ProofOnly<List<Size>> = proof_only([]),
 }
 
 // Tests use small blocks, so that small trees have many levels.
 pub type BlockSize = Int where 2 <= it <= slot_count
 
 pub fn Plan.of(tree: Preorder, block_size: BlockSize) -> Plan {
-  // A branch that's split again has at most half of its piece, and no node is left out.
-  tested claim every part in result.parts {
-    spec children = result.parts[part.children.start..part.children.end]
-    children.all(child => child.is_block() or 2 * child.size <= part.size)
-      and (part.is_block() or children.sum(child => child.size) == part.size)
-  }
+  // Each piece is split at a centroid, each of its nodes goes to just one child, and every route
+  // has true distances.
+  claim result.is_plan_of(tree.model)
+  claim terminates
 
   var planner = Planner { tree, block_size }
   size = u32(tree.places.size)
   if size > 0 {
+    whole = Piece { runs: [Run { start: 0, end: size }], size, exits: [] }
+    proof is_whole(tree.model, whole.runs)
     planner.plan.parts.push(Part { size, level: 0, entry: 0, entry_length: 0 })
-    planner.split(0, Piece { runs: [Run { start: 0, end: size }], size, exits: [] })
+    planner.plan.regions = proof_only([Region { runs: whole.runs }])
+    planner.split(0, whole)
   }
 
+  proof unfold planner.plan.is_plan_of(tree.model)
   planner.plan
 }
 
@@ -84,53 +100,168 @@ fn Gates.add(edit self, place: u32) {
 // A block that's being filled. Its size includes the center.
 type Draft { runs: List<Run>, size: Int = 1, gates: Gates = Gates {} }
 
-fn Draft.new(center: u32) -> Draft { Draft { runs: [Run { start: center, end: center + 1 }] } }
+fn Draft.new(center: u32) -> Draft {
+  claim result.size == 1 and are_sorted(result.runs) and size_of(result.runs) == 1
+  claim holds(result.runs, center)
+    and every at in 0..place_limit { holds(result.runs, at) == (at == center) }
+
+  runs: List<Run> = [Run { start: center, end: center + 1 }]
+  proof counts_all(runs)
+  Draft { runs }
+}
 
 // `entry` is the center's neighbor in the branch.
 type Branch { runs: List<Run>, size: Int, entry: u32 }
 
-// allow(may-not-terminate): each branch is at most half of its piece
+// Splits a part's piece, and adds all of the parts and blocks inside it.
+// allow(may-not-terminate): Plan.of's claim proves that it does, as each branch is at most half
 fn Planner.split(edit self, part: Size, piece: Piece) {
+  spec tree = (old self).tree.model
+  decreases piece.size
+  proved require @plan.is_consistent() and @plan.awaits(tree, part, piece)
+  claim @plan.is_consistent() and @plan.extends(old @plan, part) and @plan.is_done(tree, part)
+  claim @plan.parts[part].blocks == Span { start: (old @plan).blocks.size, end: @plan.blocks.size }
+  claim not @plan.parts[part].is_block()
+  claim every at in (old @plan).parts.size..@plan.parts.size {
+    @plan.is_done(tree, at) and @plan.is_adopted(at, part, (old @plan).parts.size)
+  }
+
+  spec region = @plan.regions[part]
   center = find_center(@tree, piece)
   var (branches, drafts) = @divide(piece, center)
-  node = @tree.places[center].node
-  level = u8(piece.exits.size + 1)
-  first_child = @plan.parts.size
-  first_block = @plan.blocks.size
+  (first_child, first_block) = (@plan.parts.size, @plan.blocks.size)
+  beyond = distances_beyond(@tree, center, piece, proof_only(region))
+  @add_children(part, piece, center, branches, drafts, beyond)
 
-  for branch in branches {
+  spec added = @plan
+  spec all = branches
+  spec end_child = added.parts.size
+  @plan.parts[part].center = @tree.places[center].node
+  @plan.parts[part].children = Span { start: first_child, end: @plan.parts.size }
+  spec parent = @plan.parts[part]
+  proof stay_done(tree, added, @plan, part)
+
+  // Going from the smallest branch puts the blocks of any last few children side by side.
+  while branches.pop() is some(branch) {
+    spec done = first_child + branches.size
+
+    invariant branches.size <= all.size and branches == all[..branches.size]
+    invariant @plan.is_consistent() and @plan.grows_from(added) and @plan.parts[part] == parent
+    invariant every at in 0..done { at == part or @plan.parts[at] == added.parts[at] }
+    invariant every at in done..@plan.parts.size { @plan.is_done(tree, at) }
+    invariant every at in end_child..@plan.parts.size { @plan.is_adopted(at, part, done) }
+    invariant are_nested(@plan.parts, done, end_child, first_block, @plan.blocks.size)
+
+    child = first_child + branches.size
+    prove branch == all[branches.size] and added.has_branch(tree, region, center, child, branch)
+    way_in = Exit { place: branch.entry, distance: @plan.parts[child].entry_length, part: child }
+    exits = exits_of(branch.runs, way_in, piece.exits, beyond)
+    proof keeps_exits(tree, piece, region, center, beyond, added.regions[child], way_in, exits)
+    spec before = @plan
+    @split(child, Piece { runs: branch.runs, size: branch.size, exits })
+    proof stay_done(tree, before, @plan, child)
+  }
+
+  spec last = @plan
+  @plan.parts[part].blocks = Span { start: first_block, end: @plan.blocks.size }
+  proof stay_done(tree, last, @plan, part)
+  prove @plan.regions[first_child..end_child] == added.regions[first_child..]
+  proof unfold @plan.is_done(tree, part)
+}
+
+// Adds a part for each branch, which is yet to be split, and then for each block.
+fn Planner.add_children(
+  edit self,
+  part: Size,
+  piece: Piece,
+  center: u32,
+  branches: [Branch],
+  drafts: [Draft],
+  beyond: [Int],
+) {
+  spec tree = (old self).tree.model
+  spec before = old @plan
+  spec first = before.parts.size
+  proved require before.is_consistent() and before.awaits(tree, part, piece)
+  proved require is_division(tree, piece.runs, center, branches, drafts)
+  proved require are_beyond(tree, before.regions[part], center, beyond)
+  claim @plan.is_consistent() and @plan.extends(before, -1)
+  claim @plan.parts.size == first + branches.size + drafts.size
+  claim before.regions[part].is_divided(tree, center, @plan.regions[first..], first)
+  claim every at in first..@plan.parts.size {
+    @plan.regions[at].parent == part and @plan.regions[at].above() == center
+  }
+
+  claim every at, branch in branches {
+    @plan.has_branch(tree, before.regions[part], center, first + at, branch)
+  }
+
+  claim every at in first + branches.size..@plan.parts.size { @plan.is_done(tree, at) }
+  claim are_nested(
+    @plan.parts,
+    first + branches.size,
+    @plan.parts.size,
+    before.blocks.size,
+    @plan.blocks.size,
+  )
+
+  spec region = before.regions[part]
+  spec children =
+    regions_of(tree, region, part, center, branches, drafts, first, before.blocks.size)
+  @plan.regions = proof_only(before.regions + children)
+  level = u8(piece.exits.size + 1)
+  for at, branch in branches {
+    invariant @plan.parts.size == first + at and @plan.parts[..first] == before.parts
+    invariant every done in 0..at {
+      @plan.has_branch(tree, region, center, first + done, branches[done])
+    }
+
+    proof unfold children[at].is_child(tree, region, center, first + at)
+    proof comes_by_entry(tree, piece.runs, center, branch.runs, branch.entry, branch.entry)
     entry = @tree.places[branch.entry].node
     entry_length = (@tree.depths[branch.entry] - @tree.depths[center]).abs()
     @plan.parts.push(Part { size: u32(branch.size), level, entry, entry_length })
   }
 
-  beyond = distances_beyond(@tree, center, piece.exits)
+  spec between = @plan
   for at, draft in drafts {
-    blocks = Span { start: @plan.blocks.size, end: @plan.blocks.size + 1 }
-    @add_block(draft, center, piece.exits, beyond, owns_center: at == 0)
-    size = u32(draft.size - Int(at > 0))
-    @plan.parts.push(Part { size, level, center: node, blocks, entry: node, entry_length: 0 })
+    invariant @plan.extends(between, -1) and @plan.regions == between.regions
+    invariant @plan.parts.size == between.parts.size + at
+      and @plan.blocks.size == before.blocks.size + at
+    invariant @plan.has_block_parts()
+    invariant every done in between.parts.size..@plan.parts.size {
+      @plan.is_done(tree, done) and @plan.parts[done].is_block()
+    }
+
+    invariant are_nested(
+      @plan.parts, between.parts.size, @plan.parts.size, before.blocks.size, @plan.blocks.size,
+    )
+
+    spec earlier = @plan
+    prove @plan.regions[@plan.parts.size] == children[branches.size + at]
+    @add_block(draft, center, piece, proof_only(region), beyond, owns_center: at == 0)
+    proof stay_done(tree, earlier, @plan, -1)
   }
-
-  @plan.parts[part].center = node
-  @plan.parts[part].children = Span { start: first_child, end: @plan.parts.size }
-
-  // Going from the smallest branch puts the blocks of any last few children side by side.
-  while branches.pop() is some(branch) {
-    child = first_child + branches.size
-    way_in = Exit { place: branch.entry, distance: @plan.parts[child].entry_length, part: child }
-    exits = exits_of(branch, way_in, piece.exits, beyond)
-    @split(child, Piece { runs: branch.runs, size: branch.size, exits })
-  }
-
-  @plan.parts[part].blocks = Span { start: first_block, end: @plan.blocks.size }
 }
 
 // Returns a centroid: the deepest place with over half of the piece at or below it. Any such place
 // is at or above the middle one of the preorder.
 fn find_center(tree: Preorder, piece: Piece) -> u32 {
+  proved require is_connected(tree.model, piece.runs) and piece.size == size_of(piece.runs)
+  claim is_centroid(tree.model, piece.runs, result)
+
   var at = place_after(piece.runs, (piece.size - 1) / 2)
-  while 2 * count_in(piece.runs, subtree(tree, at)) <= piece.size { at = tree.places[at].parent }
+  spec middle = at
+  proof starts_light(tree.model, piece.runs, middle)
+  while 2 * count_in(piece.runs, subtree(tree, at)) <= piece.size {
+    invariant holds(piece.runs, at) and tree.model.covers(at, middle)
+    invariant has_light_children(tree.model, piece.runs, at)
+    decreases at
+
+    proof stays_light(tree.model, piece.runs, middle, at)
+    at = tree.places[at].parent
+  }
+
   at
 }
 
@@ -138,50 +269,69 @@ fn subtree(tree: Preorder, place: u32) -> Run { Run { start: place, end: tree.pl
 
 // Returns the branches that need centers of their own, and blocks that hold all of the others.
 fn Planner.divide(self, piece: Piece, center: u32) -> (List<Branch>, List<Draft>) {
+  spec tree = @tree.model
+  proved require is_connected(tree, piece.runs) and piece.size == size_of(piece.runs)
+  proved require is_centroid(tree, piece.runs, center)
+  claim is_division(tree, piece.runs, center, result.0, result.1)
+
   top = piece.runs[0].start
   var doors = List<u32>()
   for exit in piece.exits {
     if exit.place != top and exit.place != center { doors.push_unique(exit.place) }
   }
 
-  var branches = List<Branch>(), drafts = List<Draft>(), draft = Draft.new(center)
-  below = subtree(@tree, center)
-  if center != top {
-    size = piece.size - count_in(piece.runs, below)
-    var runs = List<Run>(), gates = Gates {}
-    add_from(edit runs, piece.runs, Run { start: 0, end: center })
-    add_from(edit runs, piece.runs, Run { start: below.end, end: u32.max_value() })
-    gates.add(center)
-    for door in doors {
-      if not below.has(door) { gates.add(door) }
-    }
-
-    if @fits(1 + size, gates.count) {
-      add_from(edit runs, draft.runs, below)
-      draft = Draft { runs, size: 1 + size, gates }
-    } else {
-      branches.push(Branch { runs, size, entry: @tree.places[center].parent })
-    }
+  proof {
+    connects(tree, piece.runs, center)
+    tree.has_next_child(center)
   }
 
-  var child = center + 1
+  var (branches, draft) = @divide_above(piece, center, doors)
+  var drafts = List<Draft>(), child = center + 1
+  below = subtree(@tree, center)
   while child < below.end {
+    invariant center < child <= below.end and (child == below.end or tree.parent(child) == center)
+    invariant every branch in branches { branch.is_good(tree, piece.runs, center) }
+    invariant draft.is_good(tree, piece.runs, center)
+      and every full in drafts { full.is_good(tree, piece.runs, center) }
+    invariant every at in 0..place_limit {
+      at == center
+        or holders(branches, drafts, at) + Int(holds(draft.runs, at))
+          == Int(holds(piece.runs, at) and not child <= at < below.end)
+    }
+
+    decreases below.end - child
+
     range = subtree(@tree, child)
     size = count_in(piece.runs, range)
     gate_count = doors.count(door => range.has(door))
-    if @fits(1 + size, gate_count) {
+    proof {
+      tree.has_next_child(child)
+      tree.nests(child)
+    }
+
+    if size == 0 {
+      prove every at in Int(child)..range.end { not holds(piece.runs, at) } by {
+        is_held(piece.runs, child, at, range.end)
+      }
+    } else if @fits(1 + size, gate_count) {
       if not @fits(draft.size + size, draft.gates.count + gate_count) {
         drafts.push(replace(edit draft, Draft.new(center)))
+        proof starts_draft(tree, piece.runs, center, draft)
       }
 
+      spec smaller = draft
       add_from(edit draft.runs, piece.runs, range)
       draft.size += size
       for door in doors {
         if range.has(door) { draft.gates.add(door) }
       }
+
+      proof grows_draft(tree, piece.runs, child, smaller.runs, draft.runs)
     } else {
       var runs = List<Run>()
+      proof counts_all(runs)
       add_from(edit runs, piece.runs, range)
+      proof is_branch_below(tree, piece.runs, child, runs)
       branches.push(Branch { runs, size, entry: child })
     }
 
@@ -189,38 +339,145 @@ fn Planner.divide(self, piece: Piece, center: u32) -> (List<Branch>, List<Draft>
   }
 
   drafts.push(draft)
+  spec unsorted = branches
+  prove every at in 0..place_limit {
+    at == center or holders(branches, drafts, at) == Int(holds(piece.runs, at))
+  }
+
   branches.sort_by(branch => -branch.size)
+  prove every at in 0..place_limit {
+    holders(branches, drafts, at) == holders(unsorted, drafts, at)
+  }
+
   (branches, drafts)
+}
+
+// Returns the branch above the center, if it needs a center of its own, and the first block.
+inline fn Planner.divide_above(
+  self,
+  piece: Piece,
+  center: u32,
+  doors: [u32],
+) -> (List<Branch>, Draft) {
+  spec tree = @tree.model
+  proved require is_connected(tree, piece.runs) and piece.size == size_of(piece.runs)
+  proved require is_centroid(tree, piece.runs, center)
+  claim result.1.is_good(tree, piece.runs, center)
+    and every branch in result.0 { branch.is_good(tree, piece.runs, center) }
+  claim every at in 0..place_limit {
+    at == center
+      or holders(result.0, [], at) + Int(holds(result.1.runs, at))
+        == Int(holds(piece.runs, at) and not tree.covers(center, at))
+  }
+
+  alone = Draft.new(center)
+  proof starts_draft(tree, piece.runs, center, alone)
+  if center == piece.runs[0].start {
+    prove every at in 0..place_limit {
+      if holds(piece.runs, at) { tree.covers(center, at) }
+    } by {
+      connects(tree, piece.runs, at)
+    }
+
+    return ([], alone)
+  }
+
+  below = subtree(@tree, center)
+  size = piece.size - count_in(piece.runs, below)
+  var runs = List<Run>(), gates = Gates {}
+  proof {
+    counts_all(runs)
+    tree.nests(center)
+    held_splits(piece.runs, 0, center, below.end)
+    held_splits(piece.runs, 0, below.end, place_limit)
+  }
+
+  add_from(edit runs, piece.runs, Run { start: 0, end: center })
+  add_from(edit runs, piece.runs, Run { start: below.end, end: u32.max_value() })
+  proof is_branch_above(tree, piece.runs, center, runs)
+  gates.add(center)
+  for door in doors {
+    if not below.has(door) { gates.add(door) }
+  }
+
+  if not @fits(1 + size, gates.count) {
+    return ([Branch { runs, size, entry: @tree.places[center].parent }], alone)
+  }
+
+  spec above = runs
+  add_from(edit runs, alone.runs, Run { start: 0, end: u32.max_value() })
+  proof adds_center(tree, piece.runs, center, above, runs)
+  ([], Draft { runs, size: 1 + size, gates })
 }
 
 fn Planner.fits(self, size: Int, gate_count: Int) -> Bool {
   size <= @block_size and gate_count <= lower_gate_count
 }
 
-// Adds the block for the next part. `beyond` has the distance from its center to each one above.
+// Adds the next part and its block. `beyond` has the distance from its center to each one above.
 fn Planner.add_block(
   edit self,
   draft: Draft,
   center: u32,
-  exits: [Exit],
+  piece: Piece,
+  outer: ProofOnly<Region>,
   beyond: [Int],
   owns_center: Bool,
 ) {
+  spec tree = (old self).tree.model
+  spec before = old @plan
+  spec part = before.parts.size
+  spec region = before.regions.get(part) else outer
+  proved require piece.is_of(tree, outer) and are_beyond(tree, outer, center, beyond)
+  proved require part < before.regions.size and region.is_child(tree, outer, center, part)
+  proved require region.runs == draft.runs and draft.size == size_of(draft.runs) <= slot_count
+  proved require region.block == before.blocks.size and region.borrows_center != owns_center
+  proved require before.has_block_parts()
+  claim @plan.extends(before, -1) and @plan.regions == before.regions and @plan.has_block_parts()
+  claim @plan.parts.size == part + 1 and @plan.blocks.size == before.blocks.size + 1
+  claim @plan.is_done(tree, part) and @plan.parts[part].is_block()
+  claim @plan.parts[part].blocks == Span { start: before.blocks.size, end: @plan.blocks.size }
+
+  proof unfold region.is_child(tree, outer, center, part)
   first_step = @plan.steps.size
-  for at, exit in exits {
-    is_inside = draft.runs.any(run => run.has(exit.place))
-    own_exit = if is_inside { exit } else { Exit { ..exit, place: center, distance: beyond[at] } }
-    @plan.steps.push(draft.step_to(own_exit, @tree))
-  }
-
-  @plan.steps.push(
-    draft.step_to(Exit { place: center, distance: 0, part: @plan.parts.size }, @tree)
-  )
-
   var lower_gates = [u8(0); lower_gate_count]
-  for at in 0..draft.gates.count {
-    lower_gates[at] = u8(count_before(draft.runs, draft.gates.places[at]))
+  for at, place in draft.gates.places {
+    invariant every done in 0..at {
+      lower_gates[done] == held(draft.runs, 0, draft.gates.places[done])
+    }
+
+    lower_gates[at] = u8(count_before(draft.runs, place))
   }
+
+  way_in = Exit { place: center, distance: 0, part: @plan.parts.size }
+  exits = exits_of(draft.runs, way_in, piece.exits, beyond)
+  proof {
+    tree.is_symmetric(center, center)
+    holds_branch(tree, piece.runs, center, draft.runs, center)
+    keeps_exits(tree, piece, outer, center, beyond, region, way_in, exits)
+  }
+
+  for level, exit in exits {
+    invariant @plan.steps.size == first_step + level and @plan.steps[..first_step] == before.steps
+    invariant every done in 0..level {
+      is_step(tree, region, lower_gates, done, @plan.steps[first_step + done])
+    }
+
+    step = draft.step_to(exit, @tree)
+    proof takes_step(tree, region, lower_gates, level, exit, step)
+    @plan.steps.push(step)
+  }
+
+  node = @tree.places[center].node
+  @plan.block_parts = proof_only(@plan.block_parts + [@plan.parts.size])
+  @plan.parts.push(Part {
+    size: u32(draft.size - Int(not owns_center)),
+    level: u8(exits.size),
+    center: node,
+    blocks: Span { start: @plan.blocks.size, end: @plan.blocks.size + 1 },
+    entry: node,
+    entry_length: 0,
+  })
 
   @plan.blocks.push(BlockPlan {
     runs: Span { start: @plan.runs.size, end: @plan.runs.size + draft.runs.size },
@@ -231,9 +488,16 @@ fn Planner.add_block(
   })
 
   @plan.runs.extend(draft.runs)
+  prove @plan.has_block(tree, region) by { unfold @plan.has_block(tree, region) }
+  proof unfold @plan.is_done(tree, part)
 }
 
 fn Draft.step_to(self, exit: Exit, tree: Preorder) -> Step {
+  claim result.part == exit.part and result.gate <= lower_gate_count
+  claim exit.place == if result.gate == 0 { top_of(@runs) } else { @gates.places[result.gate - 1] }
+  claim result.distance
+    == tree.model.depth(exit.place) - tree.model.depth(top_of(@runs)) + exit.distance
+
   top = @runs[0].start
   if exit.place == top {
     return Step { part: exit.part, gate: 0, distance: exit.distance }
@@ -244,29 +508,74 @@ fn Draft.step_to(self, exit: Exit, tree: Preorder) -> Step {
   Step { part: exit.part, gate: u8(1 + lower_gate), distance }
 }
 
-// A branch keeps the exits that are in it, and reaches the others by its way in.
-fn exits_of(branch: Branch, way_in: Exit, outer: [Exit], beyond: [Int]) -> List<Exit> {
+// A child keeps the exits that are in it, and reaches the others by its way in.
+fn exits_of(runs: [Run], way_in: Exit, outer: [Exit], beyond: [Int]) -> List<Exit> {
+  require beyond.size == outer.size
+  claim are_exits_of(runs, way_in, outer, beyond, result)
+
   List.filled_by(outer.size + 1, at => {
     exit = outer.get(at) else return way_in
-    if branch.runs.any(run => run.has(exit.place)) { return exit }
+    if runs.any(run => run.has(exit.place)) { return exit }
     Exit { ..exit, place: way_in.place, distance: way_in.distance + beyond[at] }
   })
 }
 
 // Returns the distance from a piece's center to each center above it.
-fn distances_beyond(tree: Preorder, center: u32, exits: [Exit]) -> List<Int> {
-  var place = center, to_place = 0
-  exits.map(exit => {
-    if exit.place != place {
-      (place, to_place) = (exit.place, distance(tree, center, exit.place))
+fn distances_beyond(
+  tree: Preorder,
+  center: u32,
+  piece: Piece,
+  region: ProofOnly<Region>,
+) -> List<Int> {
+  proved require piece.is_of(tree.model, region) and holds(piece.runs, center)
+  claim are_beyond(tree.model, region, center, result)
+
+  var beyond = List.filled(piece.exits.size, 0), place = center, to_place = 0
+  proof tree.model.is_symmetric(center, center)
+  for level, exit in piece.exits {
+    invariant to_place == tree.model.distance(place, center)
+    invariant every done in 0..level {
+      beyond[done] == tree.model.distance(region.centers[done], center)
     }
 
-    to_place + exit.distance
-  })
+    proof exits_by(tree.model, piece.runs, exit, region.centers[level], center)
+    if exit.place != place {
+      (place, to_place) = (exit.place, distance(tree, exit.place, center))
+    }
+
+    beyond[level] = to_place + exit.distance
+  }
+
+  beyond
 }
 
 fn distance(tree: Preorder, a: u32, b: u32) -> Int {
-  var turn = min(a, b)
-  while tree.places[turn].end <= max(a, b) { turn = tree.places[turn].parent }
+  spec model = tree.model
+  require max(a, b) < tree.places.size
+  claim result == model.distance(a, b)
+
+  (first, last) = (min(a, b), max(a, b))
+  var turn = first
+  while tree.places[turn].end <= last {
+    invariant turn <= first
+    invariant model.distance(last, first)
+      == model.distance(last, turn) + model.depth(first) - model.depth(turn)
+    decreases turn
+
+    proof {
+      model.nests(turn)
+      model.nests(last)
+      model.crosses_link(last, turn)
+      model.crosses_link(0, turn)
+    }
+
+    turn = tree.places[turn].parent
+  }
+
+  proof {
+    model.descends(turn, last)
+    model.is_symmetric(a, b)
+  }
+
   (tree.depths[a] - tree.depths[turn]) + (tree.depths[b] - tree.depths[turn])
 }

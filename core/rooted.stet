@@ -88,6 +88,16 @@ pub proof fn Rooted.nests(self, at: Int) {
   unfold is_nested(@places, 0)
 }
 
+pub proof fn Rooted.has_next_child(self, at: Int) {
+  require @is_preorder(), @has(at)
+  claim at < @end(at) and (at + 1 == @end(at) or @parent(at + 1) == at)
+  claim @end(at) == @end(@parent(at)) or @parent(@end(at)) == @parent(at)
+
+  prove is_nested(@places, at) by { unfold @is_preorder() }
+
+  unfold is_nested(@places, at)
+}
+
 // Follows a place's children from `child` on, to the one that `at` is under.
 proof fn Rooted.is_under_a_child(self, child: Int, at: Int) {
   require @is_preorder(), 0 < child <= at < @end(@parent(child)), @has(at)
@@ -211,5 +221,100 @@ pub proof fn Rooted.spans_twice(self, height: Int, limit: Int) {
     every b in 0..@places.size { @distance(a, b) <= limit }
   } by {
     @has_no_shortcut(a, 0, b)
+  }
+}
+
+// The first place on the way from a center to `at`, which stands for the branch that `at` is in.
+pub spec fn Rooted.way(self, center: Int, at: Int) -> Int {
+  opaque
+
+  decreases max(at, 0)
+
+  if not @covers(center, at) { return @parent(center) }
+  if max(center, 0) < @parent(at) < at { @way(center, @parent(at)) } else { at }
+}
+
+pub proof fn Rooted.finds_way(self, center: Int, at: Int) {
+  spec way = @way(center, at)
+
+  require @is_preorder(), @has(center), @has(at)
+  decreases at
+
+  claim @has(way) and (way == center) == (at == center)
+  claim if center < at < @end(center) {
+    @parent(way) == center and @covers(way, at) and way > center
+  }
+
+  claim if not @covers(center, at) { way == @parent(center) and way < center }
+
+  @nests(at)
+  @nests(center)
+  @covers_parent(center, at)
+  unfold @way(center, at)
+  if center < @parent(at) and at < @end(center) {
+    @finds_way(center, @parent(at))
+    @covers_parent(way, at)
+  }
+}
+
+pub proof fn Rooted.goes_down(self, child: Int, at: Int) {
+  require @is_preorder(), @has(child), child > 0, @has(at)
+  claim (@way(@parent(child), at) == child) == @covers(child, at)
+
+  @nests(child)
+  @finds_way(@parent(child), at)
+  @covers_parent(child, @way(@parent(child), at))
+  @covers_parent(@way(@parent(child), at), child)
+}
+
+pub proof fn Rooted.keeps_way(self, center: Int, at: Int) {
+  spec way = @way(center, at)
+
+  require @is_preorder(), @has(center), @has(at)
+
+  claim @way(center, way) == way
+  claim if at != center and @parent(at) != center { @way(center, @parent(at)) == way }
+
+  @nests(at)
+  @finds_way(center, at)
+  @covers_parent(center, at)
+  unfold @way(center, at)
+  unfold @way(center, way)
+  unfold @way(center, @parent(at))
+}
+
+pub proof fn Rooted.follows_way(self, center: Int, at: Int) {
+  spec way = @way(center, at)
+
+  require @is_preorder(), @has(center), @has(at)
+
+  claim @distance(center, at) == @distance(center, way) + @distance(way, at)
+  claim @distance(center, way) == (@depth(way) - @depth(center)).abs()
+
+  @finds_way(center, at)
+  @nests(center)
+  @is_symmetric(center, at)
+  @is_symmetric(way, at)
+  @descends(min(center, way), max(center, way))
+  if at != center { @crosses_link(at, max(center, way)) }
+}
+
+// The way between two branches is through their center.
+pub proof fn Rooted.passes_center(self, center: Int, a: Int, b: Int) {
+  require @is_preorder(), @has(center), @has(a), @has(b), @way(center, a) != @way(center, b)
+  claim @distance(a, b) == @distance(center, a) + @distance(center, b)
+
+  (inside, outside) = if @way(center, a) > @way(center, b) { (a, b) } else { (b, a) }
+  @finds_way(center, inside)
+  @finds_way(center, outside)
+  @is_symmetric(a, b)
+  @is_symmetric(center, outside)
+  @descends(center, inside)
+  if inside != center {
+    child = @way(center, inside)
+    @goes_down(child, outside)
+    @leaves_by(child, inside, outside)
+    @crosses_link(outside, child)
+    @crosses_link(0, child)
   }
 }

@@ -1,12 +1,24 @@
 // A connected part of the tree is a subtree with a few smaller subtrees cut out of it. So it's a
 // few runs of the preorder, and can be measured and split without visiting its nodes.
 
+part proofs/runs
+
 // The places from `start` up to `end`. A list of runs is kept in order.
 pub data Run { start: u32, end: u32 }
 
 // Counts the places of these runs that are also in `range`.
 pub fn count_in(runs: [Run], range: Run) -> Int {
-  runs.sum(run => max(Int(min(run.end, range.end)) - max(run.start, range.start), 0))
+  claim if are_sorted(runs) { result == held(runs, range.start, range.end) }
+
+  var count = 0
+  for at, run in runs {
+    invariant count == overlap(runs[..at], range.start, range.end)
+
+    count += max(Int(min(run.end, range.end)) - max(run.start, range.start), 0)
+  }
+
+  proof if are_sorted(runs) { overlap_is_held(runs, range.start, range.end) }
+  count
 }
 
 pub fn count_before(runs: [Run], place: u32) -> Int { count_in(runs, Run { start: 0, end: place }) }
@@ -14,10 +26,19 @@ pub fn count_before(runs: [Run], place: u32) -> Int { count_in(runs, Run { start
 pub fn Run.has(self, place: u32) -> Bool { (@start <= place) & (place < @end) }
 
 // Returns the place that has `count` others before it.
-pub fn place_after(runs: [Run], count: Int) -> u32 {
+pub fn place_after(runs: [Run], count: Size) -> u32 {
+  proved require are_sorted(runs)
+  claim holds(runs, result) and held(runs, 0, result) == count
+
   var left = count
-  for run in runs {
-    if left < run.end - run.start { return run.start + u32(left) }
+  for at, run in runs {
+    invariant left == count - runs[..at].sum(done => done.end - done.start)
+
+    if left < run.end - run.start {
+      proof counts_up_to(runs, at, run.start + left)
+      return run.start + u32(left)
+    }
+
     left -= run.end - run.start
   }
 
@@ -26,16 +47,63 @@ pub fn place_after(runs: [Run], count: Int) -> u32 {
 
 // Adds the places of `from` that are in `range`, none of which may be in `runs` already.
 pub fn add_from(edit runs: List<Run>, from: [Run], range: Run) {
-  for run in from {
-    (start, end) = (max(run.start, range.start), min(run.end, range.end))
-    if start >= end { continue }
+  proved require are_sorted(runs) and are_sorted(from)
+  proved require every place in Int(range.start)..range.end {
+    not (holds(runs, place) and holds(from, place))
+  }
 
-    var at = runs.size
-    while at > 0 and runs[at - 1].start > start { at -= 1 }
-    if at > 0 and runs[at - 1].end == start {
-      runs[at - 1].end = end
-    } else {
-      runs.insert(at, Run { start, end })
+  claim are_sorted(runs) and size_of(runs) == size_of(old runs) + held(from, range.start, range.end)
+  claim every place in 0..place_limit {
+    holds(runs, place)
+      == (holds(old runs, place) or holds(from, place) and range.start <= place < range.end)
+  }
+
+  for at, run in from {
+    invariant are_sorted(runs)
+    invariant every place in 0..place_limit {
+      holds(runs, place)
+        == (holds(old runs, place) or holds(from[..at], place) and range.start <= place < range.end)
     }
+
+    prove every place in 0..place_limit {
+      Int(holds(from[..at + 1], place))
+        == Int(holds(from[..at], place)) + Int(run.start <= place < run.end)
+    } by {
+      holds_next(from, at, place)
+    }
+
+    prove every place in Int(run.start)..run.end { holds(from, place) }
+    (start, end) = (max(run.start, range.start), min(run.end, range.end))
+    if start < end { add_run(edit runs, start, end) }
+  }
+
+  proof held_grows(old runs, runs, from, range, place_limit)
+}
+
+inline fn add_run(edit runs: List<Run>, start: u32, end: u32) {
+  proved require are_sorted(runs) and start < end
+  proved require every place in Int(start)..end { not holds(runs, place) }
+  claim are_sorted(runs)
+  claim every place in 0..place_limit {
+    holds(runs, place) == (holds(old runs, place) or start <= place < end)
+  }
+
+  proof unfold are_sorted(runs)
+  prove every run in runs { run.end <= start or end <= run.start } by {
+    prove holds(runs, max(run.start, start))
+  }
+
+  var at = runs.size
+  while at > 0 and runs[at - 1].start > start {
+    invariant every later in at..runs.size { runs[later].start > start }
+
+    at -= 1
+  }
+
+  if at > 0 and runs[at - 1].end == start {
+    runs[at - 1].end = end
+  } else {
+    runs.insert(at, Run { start, end })
+    prove every i, run in old runs { runs[i + Int(i >= at)] == run }
   }
 }
