@@ -36,7 +36,7 @@ pub spec fn Plan.is_done(self, tree: Rooted, at: Int) -> Bool {
   Span { start, end } = part.children
   part.describes(tree, region)
     and if region.block >= 0 {
-      start == end
+      part.children == Span {}
         and part.blocks.start == region.block
         and part.blocks.end == region.block + 1
         and @block_parts.get(region.block) == at
