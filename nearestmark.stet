@@ -42,6 +42,13 @@ pub spec fn Tree.has_mark_at(self, node: Int) -> Bool { @marked.has(node) }
 pub fn Tree.new(node_count: Size, links: [Link]) -> Tree fails InvalidTree {
   claim if succeeds { result.node_count == node_count and result.mark_count == 0 }
   claim succeeds == walks.is_valid_tree(node_count, links)
+  claim if succeeds {
+    every from in 0..node_count {
+      every to in 0..node_count {
+        walks.is_distance(links, from, to, result.distance(from, to))
+      }
+    }
+  }
 
   listed = tree_links.preorder(node_count, links)
   has_zero_length = listed.shortest_link == 0
@@ -147,11 +154,13 @@ pub spec data Entry { node: Int, distance: Int }
 
 spec type Goal = nearest | farthest
 
-// Every node, with the distance to it that the layout gives. That should be its true distance,
-// which core/plan.tests checks and no claim says.
+// Tree.new claims that this is the length of the shortest walk along the caller's links.
+pub spec fn Tree.distance(self, from: Int, to: Int) -> Int {
+  @index.atlas().tree.between_nodes(from, to)
+}
+
 pub spec fn Tree.entries_from(self, node: Int) -> [Entry] {
-  range_list(0, @node_count)
-    .map(other => Entry { node: other, distance: @index.distance(node, other) })
+  range_list(0, @node_count).map(other => Entry { node: other, distance: @distance(node, other) })
 }
 
 // An answer is a marked entry that no other marked entry beats, or none if no entry is marked.

@@ -8,15 +8,24 @@ import ./blocks { slot_count }
 import ./plan { Plan, is_step }
 import ./regions { Region, comes_by_entry, connects, holds_branch, is_connected, leaves_by_center }
 import ./rooted { Rooted }
+import ./words
 import ./runs { Run, finds_nth, held, holds, is_nth, nth_place, size_of, starts_at_top, top_of }
 
-pub spec type Atlas { pub readonly tree: Rooted, pub readonly plan: Plan }
+// `bits` is the width of the index's words.
+pub spec type Atlas { pub readonly tree: Rooted, pub readonly plan: Plan, pub readonly bits: Int }
+  claim can_rank(@tree, @bits)
   claim @tree.is_preorder() and @tree.lists_each_node() and @plan.is_plan_of(@tree)
 
-pub spec fn Atlas.of(tree: Rooted, splits: Plan) -> Atlas {
+pub spec fn Atlas.of(tree: Rooted, splits: Plan, bits: Int) -> Atlas {
   require tree.is_preorder() and tree.lists_each_node() and splits.is_plan_of(tree)
+  require can_rank(tree, bits)
 
-  Atlas { tree, plan: splits }
+  Atlas { tree, plan: splits, bits }
+}
+
+// Whether the ranks that go with words of this many bits have room for every node and distance.
+pub spec fn can_rank(tree: Rooted, bits: Int) -> Bool {
+  tree.places.size <= words.scaled(bits, 1) and tree.spans_at_most(words.greatest_distance(bits))
 }
 
 pub spec fn Atlas.has_part(self, part: Int) -> Bool { 0 <= part < @plan.parts.size }

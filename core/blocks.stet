@@ -1,9 +1,16 @@
 // A block is a connected part of the tree that's small enough for its marks to be the bits of one
 // word. Within it, measuring the way to each mark is quicker than keeping tables for more centers.
+part proofs/blocks
+
 import masks
 import ./links { Preorder }
-import ./runs { Run, count_before }
-import ./words { Word }
+import ./regions { connects, is_all_under_top, is_connected }
+import ./rooted { Rooted }
+import ./runs {
+  Run, count_before, counts_all, counts_up_to, finds_nth, held, held_splits, place_limit, holds,
+  is_nth, keeps_order, nth_place, size_of, starts_at_top, top_of,
+}
+import ./words { Word, word }
 
 pub const slot_count = 64
 
@@ -23,46 +30,106 @@ pub type Block<W: Word> {
 }
 
 pub fn Block.new(tree: Preorder, runs: [Run], lower_gates: [u8; lower_gate_count]) -> Block<W> {
+  spec model = tree.model
+  proved require is_connected(model, runs) and size_of(runs) <= slot_count
+  proved require has_short_blocks(model, W.most)
+  claim result.is_of(model, runs)
+    and result.has_turns(0, lower_gates[0])
+    and result.has_turns(1, lower_gates[1])
+
   var block = Block<W> {
     ends: [0; slot_count],
     turns: [[0; lower_gate_count]; slot_count],
-    depths: [W.of(0); slot_count],
+    depths: [word<W>(0); slot_count],
     nodes: [0; slot_count],
   }
 
   top_depth = tree.depths[runs[0].start]
   var size = 0
-  for run in runs {
+  for which, run in runs {
+    invariant size == runs[..which].sum(done => done.end - done.start)
+    invariant size <= slot_count and every slot in 0..size { block.has_slot(model, runs, slot) }
+
     for at in run.start..run.end {
+      invariant size == runs[..which].sum(done => done.end - done.start) + at - run.start
+      invariant size <= slot_count and every slot in 0..size { block.has_slot(model, runs, slot) }
+
       place = tree.places[at]
+      proof {
+        counts_up_to(runs, which, at)
+        is_nth(runs, at)
+        model.nests(at)
+        is_shallow(model, runs, at, W.most)
+        if place.end <= run.end { counts_up_to(runs, which, place.end) }
+      }
+
       block.ends[size] = u8(
         if place.end <= run.end { size + (place.end - at) } else { count_before(runs, place.end) }
       )
-      block.depths[size] = W.of(tree.depths[at] - top_depth)
+      block.depths[size] = word<W>(tree.depths[at] - top_depth)
       block.nodes[size] = place.node
       size += 1
     }
   }
 
-  for which, gate in lower_gates {
-    if gate != 0 { block.find_turns(which, gate, size) }
+  proof {
+    counts_all(runs)
+    knows_slot(model, runs, 0)
+    is_all_under_top(model, runs)
   }
 
+  if lower_gates[0] != 0 { block.find_turns(0, lower_gates[0], size) }
+  if lower_gates[1] != 0 { block.find_turns(1, lower_gates[1], size) }
+  proof unfold block.is_of(model, runs)
   block
 }
 
+pub fn Block.size(self) -> Size { @ends[0] }
+
 simd fn Block.find_turns(edit self, which: Size, gate: Slot, size: Size) {
-  for slot in 0..size { @turns[slot][which] = u8(@turn_between(slot, gate)) }
+  require which < lower_gate_count and size <= slot_count
+  claim every slot in 0..size {
+    @turns[slot][which] == turn_of(@ends, min(slot, gate), max(slot, gate))
+      and @turns[slot][1 - which] == (old @turns)[slot][1 - which]
+  }
+
+  for slot in 0..size {
+    invariant every done in 0..slot {
+      @turns[done][which] == turn_of(@ends, min(done, gate), max(done, gate))
+    }
+
+    invariant every any_slot in 0..size {
+      @turns[any_slot][1 - which] == (old @turns)[any_slot][1 - which]
+    }
+
+    @turns[slot][which] = u8(@turn_between(slot, gate))
+  }
 }
 
 // Returns the deepest slot that has both of these at or below it.
 inline fn Block.turn_between(self, a: Slot, b: Slot) -> Slot {
+  claim result == turn_of(@ends, min(a, b), max(a, b))
+
   last = u8(max(a, b))
   reaching = masks.bitmask_x64(slot => @ends[slot] > last)
-  (reaching & (u64.max_value() >> (63 - min(a, b)))).bit_width() - 1
+  turn = last_bit_up_to(reaching, min(a, b))
+  proof finds_turn(@ends, min(a, b), last, turn)
+  turn
+}
+
+// Bit 0 counts as set.
+inline fn last_bit_up_to(bits: u64, last: Slot) -> Slot {
+  claim result <= last and (result == 0 or has_bit(bits, result))
+  claim every later in 0..slot_count {
+    if result < later <= last { not has_bit(bits, later) }
+  }
+
+  ((bits & (u64.max_value() >> (63 - last))) | 1).bit_width() - 1
 }
 
 pub inline fn Block.distance(self, a: Slot, b: Slot) -> Int {
+  claim result == @gap(a, b)
+
   turn = @depths[@turn_between(a, b)].int()
   (@depths[a].int() - turn) + (@depths[b].int() - turn)
 }
@@ -85,6 +152,8 @@ pub inline fn each_bit(bits: u64, visit: fn(Slot)) {
 // Returns how much farther a slot is than the top from whatever lies beyond a gate. That's
 // negative if it's nearer.
 pub inline fn Block.detour(self, slot: Slot, gate: Int) -> Int {
+  claim result == @exact_detour(slot, gate)
+
   if gate == 0 { return @depths[slot].int() }
 
   turn = @depths[@turns[slot][gate - 1]].int()
@@ -145,17 +214,34 @@ pub inline fn Block.prefetch_detours(self) {
   for slot in 0..slot_count by 16 { @depths.prefetch(slot) }
 }
 
-// Calls visit with each slot but the center's, and how many slots either way its branch goes.
-pub inline fn Block.each_spread(self, center: Slot, visit: fn(Slot, Slot)) {
-  for slot in 0..center { visit(slot, slot_count - 1) }
+// Returns how many slots either way each slot's branch of the center goes.
+pub inline fn Block.spreads(
+  self,
+  center: Slot,
+  tree: ProofOnly<Rooted>,
+  runs: ProofOnly<List<Run>>,
+) -> [u8; slot_count] {
+  proved require @is_of(tree, runs) and center < size_of(runs)
+  claim every slot in 0..size_of(runs) { is_spread(tree, runs, center, slot, result[slot]) }
+
+  var spreads = [u8(slot_count - 1); slot_count]
+  spreads[center] = 0
+  proof @has_spreads_to_start(tree, runs, center)
 
   var start = center, end = center + 1
   for slot in center + 1..@ends[center] {
+    invariant center <= start < slot <= end and @is_branch_run(tree, runs, center, start, end)
+    invariant every any_slot in 0..size_of(runs) {
+      is_spread(tree, runs, center, any_slot, spreads[any_slot])
+    }
+
+    proof if slot == end { @has_next_branch(tree, runs, center, start, end) }
     if slot == end { (start, end) = (slot, @ends[slot]) }
-    visit(slot, max(slot - start, end - 1 - slot))
+    proof @has_spread(tree, runs, center, start, slot)
+    spreads[slot] = u8(max(slot - start, end - 1 - slot))
   }
 
-  for slot in @ends[center]..@ends[0] { visit(slot, slot_count - 1) }
+  spreads
 }
 
 pub simd fn Block.count_within(self, from: Slot, marks: u64, reach: Int) -> Int {

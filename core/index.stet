@@ -6,10 +6,11 @@
 // load that they can, without branching, and note the levels that need more work as bits of a word.
 part index/changing, index/counting, index/ranking
 
+import ./atlas { Atlas, can_rank }
 import ./blocks { each_bit }
 import ./census { Census, first_pooled }
 import ./extremes { Extremes, ExtremesTable }
-import ./layout { Home, Layout, Step, block_of, slot_of }
+import ./layout { Home, Layout, Step, block_of, fits_words, slot_of }
 import ./links { Preorder }
 import ./plan { Plan }
 import ./tallies { BucketSize, Sum }
@@ -47,6 +48,10 @@ pub type Index<W: Word> {
 }
 
 pub fn Index.new(take tree: Preorder, splits: Plan, bucket_size: BucketSize) -> Index<W> {
+  proved require splits.is_plan_of(tree.model) and can_rank(tree.model, W.bits)
+  proved require fits_words(tree.model, splits, W.most)
+  claim result.layout.atlas.tree == tree.model
+
   laid_out = Layout<W>.new(tree, splits)
   parts = splits.parts.map(part => {
     entry = if part.is_block() {

@@ -1,10 +1,15 @@
 // Where each node is, and how far it is from each center above it. Marks change none of this.
+part proofs/layout
+
 import parallel
-import ./blocks { Block, Slot, each_bit, slot_count }
+import ./atlas { Atlas, can_rank }
+import ./blocks { Block, Slot, each_bit, has_short_blocks, is_spread, slot_count }
 import ./links { Preorder }
+import ./regions
+import ./rooted
 import ./plan { Plan, Span }
-import ./runs { count_before }
-import ./words { Word }
+import ./runs { count_before, held, is_nth, nth_place, size_of }
+import ./words { Word, word }
 
 // A node's position is its block's number times slot_count, plus its slot.
 pub fn block_of(position: Int) -> Int { position >> 6 }
@@ -24,6 +29,8 @@ pub type Detours<W: Word> { depth: W, turn_depths: [W; 4] }
 
 // Returns the distance from a node to the step's center.
 pub inline fn Step.distance(self, detours: Detours<W>) -> Int {
+  claim result == @exact_distance(detours)
+
   turn = detours.turn_depths[@gate()].int()
   (@from_top.int() - turn) + (detours.depth.int() - turn)
 }
@@ -44,6 +51,10 @@ pub fn Home.slot(self) -> Slot { slot_of(@position()) }
 
 // Returns some of the block's slots. The way to any of the others is through the block's center.
 pub inline fn Home.neighborhood(self) -> u64 {
+  claim every slot in 0..slot_count {
+    has_bit(result, slot) or (slot - @slot()).abs() > @code.int() % slot_count
+  }
+
   spread = @code.int() & 63
   (u64.max_value() <<% max(@slot() - spread, 0))
     & (u64.max_value() >> max(63 - @slot() - spread, 0))
@@ -62,55 +73,234 @@ pub type Layout<W: Word> {
   steps: List<Step<W>>,
   route_sizes: List<u8>,
   longest_route: u8,
+  pub readonly atlas: ProofOnly<Atlas>,
 }
+  claim @atlas.bits == W.bits and fits_words(@atlas.tree, @atlas.plan, W.most)
+  claim @blocks.size == @atlas.plan.blocks.size and @homes.size == @atlas.tree.places.size
+  claim are_blocks(@atlas, @blocks)
+    and are_members(@atlas, @members)
+    and are_homes(@atlas, @homes, @blocks.size * slot_count)
+  claim are_routes(@atlas, @steps, @route_sizes, @longest_route)
 
 pub fn Layout.new(take tree: Preorder, plan: Plan) -> Layout<W> {
+  proved require plan.is_plan_of(tree.model) and can_rank(tree.model, W.bits)
+  proved require fits_words(tree.model, plan, W.most)
+  claim result.atlas.tree == tree.model and result.atlas.plan == plan
+
+  model: ProofOnly<Atlas> = proof_only(Atlas.of(tree.model, plan, W.bits))
   route_sizes = plan.blocks.map(block => u8(block.route.end - block.route.start))
   longest_route = route_sizes.max() else 0
-  no_step = Step { part_and_gate: W.of(0), from_top: W.of(0) }
-  var steps = List.filled(plan.blocks.size * longest_route, no_step), members = List<u64>()
+  prove every at, size in route_sizes { size == model.route_size(at) } by { opens_block(model, at) }
+  steps = steps_of<W>(plan, route_sizes, longest_route, model)
+  members = members_of(plan, model)
+  blocks = parallel.filled_by(plan.blocks.size, at => block_at<W>(tree, plan, at, model))
+  proof unfold are_blocks(model, blocks)
+
+  homes = homes_of(blocks, plan, tree.places.size, model)
+  Layout { blocks, members, homes, steps, route_sizes, longest_route, atlas: model }
+}
+
+fn steps_of<W: Word>(
+  plan: Plan,
+  sizes: [u8],
+  longest: u8,
+  model: ProofOnly<Atlas>,
+) -> List<Step<W>> {
+  proved require model.plan == plan
+    and fits_words(model.tree, plan, W.most)
+    and sizes.size == plan.blocks.size
+  proved require every at, size in sizes { size == model.route_size(at) and size <= longest }
+  claim are_routes(model, result, sizes, longest)
+
+  var steps = List<Step<W>>()
+  steps.reserve_exact(sizes.size * longest)
+  for block, size in sizes {
+    invariant steps.size == block * longest
+      and every at, step in steps { step.is_of(model, at / longest, at % longest) }
+
+    for level in 0..longest {
+      invariant steps.size == block * longest + level
+      invariant every at, step in steps { step.is_of(model, at / longest, at % longest) }
+
+      proof division_is_unique(steps.size, longest, block, level)
+      steps.push(step_of<W>(plan, block, level, size, model))
+    }
+  }
+
+  proof unfold are_routes(model, steps, sizes, longest)
+  steps
+}
+
+inline fn step_of<W: Word>(
+  plan: Plan,
+  block: Size,
+  level: Size,
+  size: u8,
+  model: ProofOnly<Atlas>,
+) -> Step<W> {
+  proved require model.plan == plan and fits_words(model.tree, plan, W.most)
+  proved require model.has_block(block) and size == model.route_size(block)
+  claim result.is_of(model, block, level)
+
+  if level >= size {
+    return Step { part_and_gate: word<W>(0), from_top: word<W>(0) }
+  }
+
+  proof {
+    model.knows_step(block, level)
+    unfold fits_words(model.tree, plan, W.most)
+  }
+
+  step = plan.steps[plan.blocks[block].route.start + level]
+  Step { part_and_gate: word<W>(4 * step.part + step.gate), from_top: word<W>(step.distance) }
+}
+
+fn members_of(plan: Plan, model: ProofOnly<Atlas>) -> List<u64> {
+  proved require model.plan == plan
+  claim are_members(model, result)
+
+  var members = List<u64>()
   for block, planned in plan.blocks {
-    for at, step in plan.steps[planned.route.start..planned.route.end] {
-      steps[block * longest_route + at] = Step {
-        part_and_gate: W.of(4 * step.part + step.gate),
-        from_top: W.of(step.distance),
-      }
+    invariant members.size == block and every at, bits in members { has_members(model, at, bits) }
+
+    proof opens_block(model, block)
+    size = count_before(plan.runs[planned.runs.start..planned.runs.end], u32.max_value())
+    bits = first_slots(size, planned.center_slot, planned.owns_center)
+    prove every slot in 0..slot_count {
+      has_bit(bits, slot) == model.is_member(block * slot_count + slot)
+    } by {
+      unfold model.is_member(block * slot_count + slot)
+      if slot < size { model.knows_slot(block * slot_count + slot) }
     }
 
-    size = count_before(plan.runs[planned.runs.start..planned.runs.end], u32.max_value())
-    borrowed_center = u64(Int(not planned.owns_center)) << planned.center_slot
-    members.push((u64.max_value() >> (slot_count - size)) & ~borrowed_center)
+    proof unfold has_members(model, block, bits)
+    members.push(bits)
   }
 
-  blocks = parallel.map(plan.blocks, planned => {
-    Block<W>.new(tree, plan.runs[planned.runs.start..planned.runs.end], planned.lower_gates)
-  })
+  members
+}
 
-  var homes = List.filled(tree.places.size, Home<W>.of_first_slot())
+inline fn first_slots(size: Int, center: Slot, has_center: Bool) -> u64 {
+  require 0 < size <= slot_count
+  claim every slot in 0..slot_count {
+    has_bit(result, slot) == (slot < size and (has_center or slot != center))
+  }
+
+  (u64.max_value() >> (slot_count - size)) & ~(u64(Int(not has_center)) << center)
+}
+
+inline fn block_at<W: Word>(
+  tree: Preorder,
+  plan: Plan,
+  at: Size,
+  model: ProofOnly<Atlas>,
+) -> Block<W> {
+  require at < plan.blocks.size
+  proved require model.tree == tree.model
+    and model.plan == plan
+    and fits_words(model.tree, plan, W.most)
+  claim is_block(model, at, result)
+
+  planned = plan.blocks[at]
+  proof opens_block(model, at)
+  Block<W>.new(tree, plan.runs[planned.runs.start..planned.runs.end], planned.lower_gates)
+}
+
+fn homes_of<W: Word>(
+  blocks: [Block<W>],
+  plan: Plan,
+  node_count: Size,
+  model: ProofOnly<Atlas>,
+) -> List<Home<W>> {
+  proved require model.plan == plan
+    and fits_words(model.tree, plan, W.most)
+    and are_blocks(model, blocks)
+  proved require node_count == model.tree.places.size
+  claim result.size == node_count and are_homes(model, result, blocks.size * slot_count)
+
+  var homes = List.filled(node_count, Home<W>.of_first_slot())
+  proof has_no_homes(model, homes)
   for at, block in blocks {
-    block.each_spread(plan.blocks[at].center_slot, (slot, spread) => {
-      homes[block.nodes[slot]] = home_in(block, at, slot, spread)
-    })
+    invariant homes.size == node_count and are_homes(model, homes, at * slot_count)
 
-    center = plan.blocks[at].center_slot
-    if plan.blocks[at].owns_center { homes[block.nodes[center]] = home_in(block, at, center, 0) }
+    planned = plan.blocks[at]
+    proof {
+      opens_block(model, at)
+      has_block(model, blocks, at)
+    }
+
+    spreads = block.spreads(planned.center_slot, proof_only(model.tree), proof_only(model.runs(at)))
+    for slot in 0..block.size() {
+      invariant homes.size == node_count and are_homes(model, homes, at * slot_count + slot)
+
+      home = home_in(block, at, slot, spreads[slot], model)
+      proof adds_home(model, homes, block, home)
+      if planned.owns_center or slot != planned.center_slot { homes[block.nodes[slot]] = home }
+    }
   }
 
-  Layout { blocks, members, homes, steps, route_sizes, longest_route }
+  homes
 }
 
-inline fn home_in<W: Word>(block: Block<W>, at: Int, slot: Slot, spread: Slot) -> Home<W> {
+inline fn home_in<W: Word>(
+  block: Block<W>,
+  at: Int,
+  slot: Slot,
+  spread: Slot,
+  model: ProofOnly<Atlas>,
+) -> Home<W> {
+  proved require is_block(model, at, block) and fits_words(model.tree, model.plan, W.most)
+  claim result.position() == at * slot_count + slot
+  claim if slot < block.size()
+      and is_spread(model.tree, model.runs(at), center_slot(model, at), slot, spread) {
+    result.is_of(model)
+  }
+
   (depth, turn_depths) = block.depths_at(slot)
-  Home { code: W.of((at * slot_count + slot) * slot_count + spread), depth, turn_depths }
+  home = Home { code: word<W>((at * slot_count + slot) * slot_count + spread), depth, turn_depths }
+  prove home.position() == at * slot_count + slot
+  prove every gate in 0..3 {
+    if slot < block.size() and model.has_gate(at, gate) {
+      home.detours().by(gate) == model.detour(home.position(), gate)
+    }
+  } by {
+    has_detour(model, at, block, slot, gate)
+  }
+
+  proof unfold home.is_of(model)
+  home
 }
 
-pub fn Layout.home_of(self, node: Int) -> Home<W> { @homes[node] }
+pub fn Layout.home_of(self, node: Int) -> Home<W> {
+  claim result.is_of(@atlas) and result.position() == @atlas.position_of(@atlas.tree.place_of(node))
+  claim @atlas.is_member(result.position()) and @atlas.node(result.position()) == node
+  claim result.place(@atlas) == @atlas.tree.place_of(node)
+
+  home = @homes[node]
+  proof {
+    unfold are_homes(@atlas, @homes, @blocks.size * slot_count)
+    @atlas.tree.lists(node)
+  }
+
+  home
+}
 
 pub fn Layout.prefetch_home(self, node: Int) { @homes.prefetch(node) }
 
 // The home of any slot, whose neighborhood is its whole block.
 pub fn Layout.home_at(self, block: Int, slot: Slot) -> Home<W> {
-  home_in(@blocks[block], block, slot, slot_count - 1)
+  claim result.position() == block * slot_count + slot
+  claim if @atlas.is_slot(result.position()) { result.is_of(@atlas) }
+
+  proof if @atlas.has_block(block) { has_block(@atlas, @blocks, block) }
+  proof unfold is_spread(
+    @atlas.tree,
+    @atlas.runs(block),
+    center_slot(@atlas, block),
+    slot,
+    slot_count - 1,
+  )
+  home_in(@blocks[block], block, slot, slot_count - 1, @atlas)
 }
 
 pub fn Layout.position_of(self, node: Int) -> Int { @homes[node].position() }
@@ -118,12 +308,20 @@ pub fn Layout.position_of(self, node: Int) -> Int { @homes[node].position() }
 pub fn Layout.position_limit(self) -> Int { @blocks.size * slot_count }
 
 pub inline fn Layout.route(self, block: Int) -> [Step<W>] {
+  claim @atlas.has_block(block) and result.size == @atlas.route_size(block)
+  claim every level, step in result { step.is_of(@atlas, block, level) }
+
   start = block * @longest_route
-  @steps[start..start + @route_sizes[block]]
+  size = @route_sizes[block]
+  proof @has_route(block)
+  @steps[start..start + size]
 }
 
 // Past the end of a route, this gives a step to part 0, which no real step goes to.
 pub fn Layout.step_at(self, block: Int, level: Size) -> Step<W> {
+  claim if @atlas.has_block(block) and @has_level(level) { result.is_of(@atlas, block, level) }
+
+  proof if @atlas.has_block(block) { @has_route(block) }
   @steps[block * @longest_route + level]
 }
 
@@ -136,6 +334,8 @@ pub inline fn Layout.prefetch_route(self, block: Int) {
 
 // Returns the distance to a position from the center that its route reaches at `level`.
 pub fn Layout.distance_to(self, position: Int, level: Size) -> Int {
+  claim if @atlas.is_slot(position) { result == @atlas.away(position, level) }
+
   home = @home_at(block_of(position), slot_of(position))
   @route(home.block())[level].distance(home.detours())
 }
@@ -191,20 +391,36 @@ pub fn Layout.greatest_distance(self, block: Int, level: Size, greatest: [Int; 4
 
 // Returns the distance between two homes, by way of the center where their routes part.
 pub inline fn Layout.distance_between(self, a: Home<W>, b: Home<W>) -> Int {
-  if a.block() == b.block() { return @blocks[a.block()].distance(a.slot(), b.slot()) }
+  proved require a.is_of(@atlas) and b.is_of(@atlas) and @atlas.is_member(b.position())
+  claim result == @atlas.tree.distance(a.place(@atlas), b.place(@atlas))
+
+  if a.block() == b.block() {
+    proof @measures(a.block(), a.slot(), b.slot())
+    return @blocks[a.block()].distance(a.slot(), b.slot())
+  }
+
+  proof {
+    @has_route(a.block())
+    @has_route(b.block())
+  }
 
   var level = 0
-  while @step_at(a.block(), level).part() == @step_at(b.block(), level).part() { level += 1 }
+  while @step_at(a.block(), level).part() == @step_at(b.block(), level).part() {
+    invariant 0 <= level < min(@atlas.route_size(a.block()), @atlas.route_size(b.block()))
+    invariant @atlas.part_at(a.block(), level) == @atlas.part_at(b.block(), level)
+    decreases @longest_route - level
+
+    proof {
+      @atlas.knows_route(a.block(), level)
+      @atlas.knows_route(b.block(), level)
+      @atlas.knows_block(a.block())
+      @atlas.knows_block(b.block())
+    }
+
+    level += 1
+  }
+
+  proof @atlas.parts_at(a.position(), b.position(), level)
   @step_at(a.block(), level).distance(a.detours())
     + @step_at(b.block(), level).distance(b.detours())
-}
-
-// The same for two nodes, as the claims define it.
-pub spec fn Layout.distance(self, from: Int, to: Int) -> Int {
-  (a, b) = (@position_of(from), @position_of(to))
-  if block_of(a) == block_of(b) { return @blocks[block_of(a)].distance(slot_of(a), slot_of(b)) }
-
-  parts = @route(block_of(a)).map(step => step.part())
-  level = @route(block_of(b)).count(step => parts.has(step.part()))
-  @distance_to(a, level) + @distance_to(b, level)
 }

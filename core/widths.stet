@@ -1,4 +1,6 @@
 // Chooses the narrowest words that a tree fits in, and passes each call on to that index.
+import ./atlas { Atlas, can_rank }
+import ./layout { fits_words }
 import ./blocks { slot_count }
 import ./index { Index, Mark }
 import ./links { Preorder }
@@ -14,15 +16,28 @@ pub fn AnyIndex.new(
   block_size: BlockSize = slot_count,
   bucket_size: BucketSize = 32,
 ) -> AnyIndex {
+  claim result.atlas().tree == tree.model
+
   splits = Plan.of(tree, block_size)
   if is_narrow(tree, splits) { return :narrow(Index<u32>.new(tree, splits, bucket_size)) }
+
+  proof unfold fits_words(tree.model, splits, Int.max_value())
   :wide(Index<u64>.new(tree, splits, bucket_size))
 }
 
 // A word has to hold any home's code, any distance within a block and any step's distance.
 fn is_narrow(tree: Preorder, splits: Plan) -> Bool {
+  claim if result {
+    can_rank(tree.model, 32) and fits_words(tree.model, splits, u32.max_value())
+  }
+
+  proof if tree.height < 1 << (narrow_distance_bits - 1) {
+    tree.model.spans_twice(tree.height, 1 << narrow_distance_bits)
+  }
+
+  proof unfold fits_words(tree.model, splits, u32.max_value())
   tree.places.size <= 1 << narrow_node_bits
-    and splits.blocks.size * slot_count * slot_count <= u32.max_value()
+    and max(splits.blocks.size * slot_count * slot_count, 4 * splits.parts.size) <= u32.max_value()
     and tree.height < 1 << (narrow_distance_bits - 1)
     and (tree.height <= u32.max_value() or tree.longest_link <= u32.max_value() / slot_count)
     and splits.steps.all(step => step.distance <= u32.max_value())
@@ -73,10 +88,10 @@ pub fn AnyIndex.centers_above(self, node: Int) -> List<Int> {
   }
 }
 
-pub spec fn AnyIndex.distance(self, from: Int, to: Int) -> Int {
+pub spec fn AnyIndex.atlas(self) -> Atlas {
   match self {
-    :narrow(inner) => inner.layout.distance(from, to)
-    :wide(inner) => inner.layout.distance(from, to)
+    :narrow(inner) => inner.layout.atlas
+    :wide(inner) => inner.layout.atlas
   }
 }
 

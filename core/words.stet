@@ -1,14 +1,23 @@
 // The two widths that a tree's tables come in. Most trees fit in u32s, which keeps twice as much in
 // the processor's caches, and the others use u64s.
 
+pub type Limit = Int where it >= u32.max_value()
+
 pub trait Word: Plain {
   // A distance and a node in one number, so that `min` finds the least distance and breaks its
   // ties.
   type Rank: Number
 
   const bits: Int
+  const most: Limit
+
   of(number: Int) -> Self uses nothing
+    claim result.int() == number
+
   int(self) -> Int uses nothing
+    claim result >= 0
+    claim never panics
+    claim terminates
 
   rank(distance: Int, node: u32) -> Self.Rank uses nothing
   distance_of(rank: Self.Rank) -> Int uses nothing
@@ -19,6 +28,14 @@ pub trait Word: Plain {
   is_absent(rank: Self.Rank) -> Bool uses nothing
 }
 
+// Makes a word of a number that has been proved to fit.
+pub inline fn word<W: Word>(number: Int) -> W {
+  proved require 0 <= number <= W.most
+  claim result.int() == number
+
+  W.of(number)
+}
+
 // A tree can only use u32s if its nodes, and the distances between them, fit in these many bits.
 pub const narrow_node_bits = 25
 pub const narrow_distance_bits = 35
@@ -26,6 +43,7 @@ pub const narrow_distance_bits = 35
 pub u32 is Word {
   Rank = Int
   bits = 32
+  most = u32.max_value()
 
   fn of(number: Int) -> u32 { u32(number) }
   fn int(self) -> Int { self }
@@ -39,12 +57,26 @@ pub u32 is Word {
 pub u64 is Word {
   Rank = i128
   bits = 63  // Each word has to fit in an Int.
+  most = Int.max_value()
 
   fn of(number: Int) -> u64 { u64(number) }
-  fn int(self) -> Int { Int(self) }
+  fn int(self) -> Int { Int(self % (1 << 63)) }
   fn rank(distance: Int, node: u32) -> i128 { i128(distance) * (1 << 32) + node }
   fn distance_of(rank: i128) -> Int { Int(rank >> 32) }
   fn node_of(rank: i128) -> Int { Int(rank & 0xffff_ffff) }
   fn absent() -> i128 { i128(1) << 126 }
   fn is_absent(rank: i128) -> Bool { rank >= i128(1) << 125 }
+}
+
+// The rank of node 0 at some distance, for words of this many bits.
+pub spec fn scaled(bits: Int, distance: Int) -> Int {
+  if bits == 32 { distance * (1 << narrow_node_bits) } else { distance * (1 << 32) }
+}
+
+pub spec fn greatest_distance(bits: Int) -> Int {
+  if bits == 32 { 1 << narrow_distance_bits } else { Int.max_value() }
+}
+
+pub spec fn absent_rank(bits: Int) -> Int {
+  if bits == 32 { 1 << 62 } else { 1 << 126 }
 }
