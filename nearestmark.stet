@@ -3,9 +3,12 @@
 
 pub module
 
+part core/proofs/answers
+
 import bitset { BitSet }
 import ./core/index
 import ./core/links as tree_links
+import ./core/marks
 import ./core/walks
 import ./core/widths { AnyIndex }
 
@@ -35,6 +38,11 @@ pub type Tree {
   index: AnyIndex,
 }
   claim @mark_count == count_below(@marked, @node_count)
+  // No center's extremes or counts are stale, once the latest change is allowed for.
+  claim @index.is_valid() and @index.atlas().tree.places.size == @node_count
+  // The questions see the same marks as is_marked.
+  claim every node in 0..@node_count { @index.has_mark_at(node) == @marked.has(node) }
+  claim @has_zero_length or @index.atlas().tree.has_no_zero_length()
 
 pub spec fn Tree.has_mark_at(self, node: Int) -> Bool { @marked.has(node) }
 
@@ -51,7 +59,7 @@ pub fn Tree.new(node_count: Size, links: [Link]) -> Tree fails InvalidTree {
   }
 
   listed = tree_links.preorder(node_count, links)
-  has_zero_length = listed.shortest_link == 0
+  has_zero_length = listed.shortest_link <= 0
   built = AnyIndex.new(listed)
   Tree { node_count, mark_count: 0, marked: BitSet.new(), has_zero_length, index: built }
 }
@@ -81,6 +89,7 @@ pub fn Tree.mark(edit self, node: Int) -> ignorable Bool fails UnknownNode {
   @index.mark(u32(node))
   @marked.add(node)
   proof one_more(old @marked, @marked, node, @node_count)
+  proof adds_node(@index.current(), (old @index).current(), node)
   @mark_count += 1
   true
 }
@@ -103,6 +112,7 @@ pub fn Tree.unmark(edit self, node: Int) -> ignorable Bool fails UnknownNode {
   @index.unmark(u32(node))
   @marked.remove(node)
   proof one_more(@marked, old @marked, node, @node_count)
+  proof adds_node((old @index).current(), @index.current(), node)
   @mark_count -= 1
   true
 }
@@ -111,26 +121,34 @@ pub fn Tree.unmark(edit self, node: Int) -> ignorable Bool fails UnknownNode {
 // goes to the lowest-numbered node.
 pub fn Tree.nearest(self, node: Int) -> Mark? fails UnknownNode {
   claim fails == (node < 0 or node >= @node_count)
-  tested claim if succeeds { @is_answer(result, :nearest, @entries_from(node)) }
+  claim if succeeds { @is_answer(result, :nearest, node) }
 
   // A node's own mark can only lose to a tie.
-  if @is_marked(node) and not @has_zero_length { return Mark { node, distance: 0 } }
-  @index.nearest(node)
+  if @is_marked(node) and not @has_zero_length {
+    proof @is_own_nearest(node)
+    return Mark { node, distance: 0 }
+  }
+
+  answer = @index.nearest(node)
+  proof @has_answer(answer, :nearest, node)
+  answer
 }
 
 // Returns the mark farthest from a node, or none if the tree has no marks. A tie goes to the
 // lowest-numbered node.
 pub fn Tree.farthest(self, node: Int) -> Mark? fails UnknownNode {
   claim fails == (node < 0 or node >= @node_count)
-  tested claim if succeeds { @is_answer(result, :farthest, @entries_from(node)) }
+  claim if succeeds { @is_answer(result, :farthest, node) }
 
-  @index.farthest(@known(node))
+  answer = @index.farthest(@known(node))
+  proof @has_answer(answer, :farthest, node)
+  answer
 }
 
 // Counts the marks that are no farther than `distance` from a node, including its own.
 pub fn Tree.count_within(self, node: Int, distance: Int) -> Int fails UnknownNode {
   claim fails == (node < 0 or node >= @node_count)
-  tested claim if succeeds { result == @count_among(@entries_from(node), distance) }
+  tested claim if succeeds { result == @count_among(@node_count, node, distance) }
 
   @index.count_within(@known(node), distance)
 }
@@ -150,8 +168,6 @@ fn Tree.known(self, node: Int) -> Size fails UnknownNode {
 
 // The claims above are written in terms of these definitions, which are never compiled.
 
-pub spec data Entry { node: Int, distance: Int }
-
 spec type Goal = nearest | farthest
 
 // Tree.new claims that this is the length of the shortest walk along the caller's links.
@@ -159,28 +175,28 @@ pub spec fn Tree.distance(self, from: Int, to: Int) -> Int {
   @index.atlas().tree.between_nodes(from, to)
 }
 
-pub spec fn Tree.entries_from(self, node: Int) -> [Entry] {
-  range_list(0, @node_count).map(other => Entry { node: other, distance: @distance(node, other) })
+// An answer is a marked node that no other marked node beats, or none if no node is marked.
+spec fn Tree.is_answer(self, answer: Mark?, goal: Goal, from: Int) -> Bool {
+  mark = answer else return every node in 0..@node_count { not @has_mark_at(node) }
+  0 <= mark.node < @node_count
+    and @has_mark_at(mark.node)
+    and mark.distance == @distance(from, mark.node)
+    and every node in 0..@node_count {
+      not (@has_mark_at(node) and beats(node, @distance(from, node), mark, goal))
+    }
 }
 
-// An answer is a marked entry that no other marked entry beats, or none if no entry is marked.
-spec fn Tree.is_answer(self, answer: Mark?, goal: Goal, entries: [Entry]) -> Bool {
-  mark = answer else return every entry in entries { not @has_mark_at(entry.node) }
-  @has_mark_at(mark.node)
-    and (any entry in entries { entry.node == mark.node and entry.distance == mark.distance })
-    and every entry in entries { not (@has_mark_at(entry.node) and beats(entry, mark, goal)) }
-}
-
-spec fn beats(entry: Entry, mark: Mark, goal: Goal) -> Bool {
-  if entry.distance == mark.distance { return entry.node < mark.node }
+spec fn beats(node: Int, distance: Int, mark: Mark, goal: Goal) -> Bool {
+  if distance == mark.distance { return node < mark.node }
   match goal {
-    :nearest => entry.distance < mark.distance
-    :farthest => entry.distance > mark.distance
+    :nearest => distance < mark.distance
+    :farthest => distance > mark.distance
   }
 }
 
-spec fn Tree.count_among(self, entries: [Entry], distance: Int) -> Int {
-  entries.count(entry => @has_mark_at(entry.node) and entry.distance <= distance)
+// How many of the nodes before `end` are marked and within reach.
+spec fn Tree.count_among(self, end: Int, from: Int, reach: Int) -> Int {
+  range_list(0, end).count(node => @has_mark_at(node) and @distance(from, node) <= reach)
 }
 
 // Whether two trees have the same layout, and the same marks on every other node.

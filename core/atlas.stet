@@ -120,6 +120,8 @@ pub spec fn Atlas.position_of(self, place: Int) -> Int {
   @position_under(0, place)
 }
 
+pub spec fn Atlas.position_of_node(self, node: Int) -> Int { @position_of(@tree.place_of(node)) }
+
 // The slot of one of a block's gates.
 pub spec fn Atlas.gate_slot(self, block: Int, gate: Int) -> Int {
   if @has_block(block) and 0 < gate <= 2 { @plan.blocks[block].lower_gates[gate - 1] } else { 0 }

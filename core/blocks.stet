@@ -134,19 +134,29 @@ pub inline fn Block.distance(self, a: Slot, b: Slot) -> Int {
   (@depths[a].int() - turn) + (@depths[b].int() - turn)
 }
 
-// Calls visit with each of the marked nodes, after its distance from a slot.
-pub inline fn Block.each_mark(self, from: Slot, marks: u64, visit: fn(Int, u32)) {
-  if marks == 0 { return }  // The loop alone would still read the block, and wait for it.
-  each_bit(marks, slot => visit(@distance(from, slot), @nodes[slot]))
-}
-
 // Calls visit with the position of each bit that's set, from the lowest.
 pub inline fn each_bit(bits: u64, visit: fn(Slot)) {
   var left = bits
   while left != 0 {
-    visit(left.trailing_zeros())
-    left = masks.clear_first_set_bit(left)
+    decreases left
+
+    visit(take_first_bit(edit left))
   }
+}
+
+// Clears the lowest bit that's set, and returns its position.
+pub inline fn take_first_bit(edit bits: u64) -> Slot {
+  require bits != 0
+  claim bits < old bits and has_bit(old bits, result)
+  claim every at in 0..slot_count {
+    has_bit(bits, at) == (has_bit(old bits, at) and at != result)
+  }
+
+  claim every at in 0..result { not has_bit(old bits, at) }
+
+  first = masks.first_set_bit(bits)
+  bits = masks.clear_first_set_bit(bits)
+  first
 }
 
 // Returns how much farther a slot is than the top from whatever lies beyond a gate. That's
@@ -242,12 +252,4 @@ pub inline fn Block.spreads(
   }
 
   spreads
-}
-
-pub simd fn Block.count_within(self, from: Slot, marks: u64, reach: Int) -> Int {
-  if marks == 0 { return 0 }
-
-  var count = 0
-  each_bit(marks, slot => { count += Int(@distance(from, slot) <= reach) })
-  count
 }

@@ -14,9 +14,7 @@ test "a block measures what a walk does, to each mark and through each gate" {
   for slot in 0..size {
     distances = walker.distances_from(block.nodes[slot])
     var found = List.filled(size, -1)
-    block.each_mark(slot, u64.max_value() >> (64 - size), (distance, node) => {
-      found[node] = distance
-    })
+    for other in 0..size { found[block.nodes[other]] = block.distance(slot, other) }
 
     expect found == distances
     for gate, gate_slot in [0, gates[0], gates[1]] {

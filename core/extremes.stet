@@ -1,5 +1,8 @@
 // The nearest and the farthest mark in each part, and in any run of one piece's children.
-import ./words { Word }
+part proofs/extremes
+
+import ./towers { Tower }
+import ./words { Word, absent_rank, exact }
 
 // The ranks of two marks. The farthest has its distance negated, so that less is better for both.
 pub data Extremes<W: Word> { nearest: W.Rank, farthest: W.Rank }
@@ -27,14 +30,35 @@ const group_size = 8
 // The first `size` cells are the parts'. Each group of cells has a summary at `size` plus the
 // group's number, and summaries are grouped in turn. A summary is only kept up if its whole group
 // comes from one piece that has many children, so most pieces pay nothing for them.
-pub type ExtremesTable<W: Word> { cells: List<Extremes<W>>, size: Size }
+pub type ExtremesTable<W: Word> { cells: List<Extremes<W>>, pub readonly size: Size }
 
 pub fn ExtremesTable.new(part_count: Size) -> ExtremesTable<W> {
+  claim part_count <= result.size and every part in 0..result.size {
+    result.rank(part, 1) == absent_rank(W.bits) and result.rank(part, -1) == absent_rank(W.bits)
+  }
+
+  claim every first: Size {
+    every last: Size { result.is_summed(first, last) }
+  }
+
   size = part_count.round_up(group_size)
-  ExtremesTable { cells: List.filled(size + size / (group_size - 1), Extremes<W>.absent()), size }
+  table = ExtremesTable {
+    cells: List.filled(size + size / (group_size - 1), Extremes<W>.absent()),
+    size,
+  }
+
+  prove every cell in size..table.cells.size { table.is_summary(cell) } by {
+    table.is_all_absent(table.group_of(cell), table.group_of(cell) + group_size)
+  }
+
+  table
 }
 
-pub fn ExtremesTable.at(self, part: Int) -> Extremes<W> { @cells[part] }
+pub fn ExtremesTable.at(self, part: Int) -> Extremes<W> {
+  claim result.rank(1) == @rank(part, 1) and result.rank(-1) == @rank(part, -1)
+
+  @cells[part]
+}
 
 pub fn ExtremesTable.prefetch(self, part: Int) { @cells.prefetch(part) }
 
@@ -46,26 +70,80 @@ pub inline fn ExtremesTable.set(
   first: Size,
   last: Size,
 ) {
-  @cells[part] = extremes
-  if last - first >= 2 * group_size { @summarize(part, first, last) }
-}
+  proved require first <= part < last <= @size
+  claim @size == old @size
+    and @rank(part, 1) == extremes.rank(1)
+    and @rank(part, -1) == extremes.rank(-1)
+  claim every other in 0..@size { other == part or @has_cell_of(old self, other) }
+  claim every start: Size {
+    every end: Size {
+      if (old self).is_summed(start, end)
+          and end <= @size
+          and are_same_or_apart(start, end, first, last, part) {
+        @is_summed(start, end)
+      }
+    }
+  }
 
-fn ExtremesTable.summarize(edit self, part: Size, first: Size, last: Size) {
+  @cells[part] = extremes
+  proof @changes_one(old self, part, first, last)
+
   var at = part, start = first, end = last
+
   while end - start >= 2 * group_size {
+    invariant start <= at < end <= @size + start / group_size
+    invariant @rank(part, 1) == extremes.rank(1) and @rank(part, -1) == extremes.rank(-1)
+    invariant every other in 0..@size { other == part or @has_cell_of(old self, other) }
+    invariant every a: Size {
+      every b: Size {
+        if (old self).is_summed(a, b)
+            and b <= @size
+            and are_same_or_apart(a, b, first, last, part) {
+          @is_summed_up_to(a, b, at, start, end)
+        }
+      }
+    }
+
+    decreases end - start
+
+    spec (before, below) = (self, @tower(start, end))
+    spec cell = at
+    proof @may_stop(at, start, end)
     group = at / group_size
     (start, at, end) = (@size + start.ceil_div(group_size), @size + group, @size + end / group_size)
     if not start <= at < end { return }
 
     summary = @scan(group * group_size, (group + 1) * group_size)
-    if replace(edit @cells[at], summary) == summary { return }
+    replaced = replace(edit @cells[at], summary)
+    proof @passes_up(before, cell, below.start, below.end)
+    if replaced == summary { return }
   }
+
+  proof @may_stop(at, start, end)
 }
 
 // Returns the extremes of the parts from `first` up to `last`, which have to be siblings.
 pub inline fn ExtremesTable.over(self, first: Size, last: Size) -> Extremes<W> {
+  claim if @is_summed(first, last) and last <= @size {
+    result.rank(1) == @least(first, last, 1) and result.rank(-1) == @least(first, last, -1)
+  }
+
   var found = Extremes<W>.absent(), start = first, end = last
   while end - start >= 2 * group_size {
+    invariant if @is_summed(first, last) and last <= @size {
+      @is_summed(start, end)
+        and end <= @size + start / group_size
+        and min(@least(start, end, 1), found.rank(1)) == @least(first, last, 1)
+        and min(@least(start, end, -1), found.rank(-1)) == @least(first, last, -1)
+    }
+
+    decreases end - start
+
+    proof if @is_summed(first, last) and last <= @size {
+      @rises(start, end, 1)
+      @rises(start, end, -1)
+    }
+
     found.add(@scan(start, start.round_up(group_size)))
     found.add(@scan(end - end % group_size, end))
     (start, end) = (@size + start.ceil_div(group_size), @size + end / group_size)
@@ -76,7 +154,15 @@ pub inline fn ExtremesTable.over(self, first: Size, last: Size) -> Extremes<W> {
 }
 
 inline fn ExtremesTable.scan(self, start: Size, end: Size) -> Extremes<W> {
+  claim result.rank(1) == @least(start, end, 1) and result.rank(-1) == @least(start, end, -1)
+
   var found = Extremes<W>.absent()
-  for cell in @cells[start..end] { found.add(cell) }
+  for at, cell in @cells[start..end] {
+    invariant found.rank(1) == @least(start, start + at, 1)
+      and found.rank(-1) == @least(start, start + at, -1)
+
+    found.add(cell)
+  }
+
   found
 }

@@ -4,17 +4,19 @@
 //
 // Nearly all of the time goes on waiting for memory. So the loops over a route first start every
 // load that they can, without branching, and note the levels that need more work as bits of a word.
-part index/changing, index/counting, index/ranking
+part index/changing, index/counting, index/ranking, proofs/index, proofs/ranking
 
 import ./atlas { Atlas, can_rank }
-import ./blocks { each_bit }
+import ./blocks { each_bit, slot_count, take_first_bit }
+import ./marks { Marks, are_member_bits, is_one_word, is_rank, moved, rank_of, toggled, toggles }
 import ./census { Census, first_pooled }
 import ./extremes { Extremes, ExtremesTable }
 import ./layout { Home, Layout, Step, block_of, fits_words, slot_of }
 import ./links { Preorder }
 import ./plan { Plan }
+import ./regions
 import ./tallies { BucketSize, Sum }
-import ./words { Word }
+import ./words { Sign, Word, absent_rank, exact, greatest_distance, scaled, signed, word }
 
 // A marked node, and how far away it is.
 pub data Mark { node: Int, distance: Int }
@@ -33,7 +35,7 @@ fn Part.is_block(self) -> Bool { @first_child.int() == @end_child.int() }
 
 type Change = nothing | marked(u32) | unmarked(u32)
 
-// `marks` has a word for each block, and the other lists are by part. `outer` is seen from the
+// `bits` has a word for each block, and the other lists are by part. `outer` is seen from the
 // center above the part. `nearest_ranks` repeats each `inner.nearest`, in a list that fits in the
 // cache. None of them has the `latest` change yet.
 pub type Index<W: Word> {
@@ -41,7 +43,7 @@ pub type Index<W: Word> {
   parts: List<Part<W>>,
   nearest_ranks: List<W.Rank>,
   centers: List<u32>,
-  marks: List<u64>,
+  bits: List<u64>,
   outer: ExtremesTable<W>,
   census: Census<W>,
   latest: Change = :nothing,
@@ -50,34 +52,44 @@ pub type Index<W: Word> {
 pub fn Index.new(take tree: Preorder, splits: Plan, bucket_size: BucketSize) -> Index<W> {
   proved require splits.is_plan_of(tree.model) and can_rank(tree.model, W.bits)
   proved require fits_words(tree.model, splits, W.most)
-  claim result.layout.atlas.tree == tree.model
+  claim result.layout.atlas.tree == tree.model and result.is_valid() and result.current().is_empty()
 
   laid_out = Layout<W>.new(tree, splits)
-  parts = splits.parts.map(part => {
-    entry = if part.is_block() {
-      laid_out.home_at(part.blocks.start, splits.blocks[part.blocks.start].center_slot)
-    } else {
-      laid_out.home_of(part.entry)
-    }
-
-    Part {
-      inner: Extremes<W>.absent(),
-      first_child: W.of(part.children.start),
-      first_pooled: W.of(first_pooled(part, splits)),
-      end_child: W.of(part.children.end),
-      entry_length: W.of(part.entry_length),
-      entry,
-    }
-  })
-
-  Index {
+  built = Index {
+    parts: List.filled_by(splits.parts.size, at => Part<W>.of(laid_out, splits, at)),
     centers: splits.parts.map(part => part.center),
-    marks: List.filled(splits.blocks.size, u64(0)),
+    bits: List.filled(splits.blocks.size, u64(0)),
     nearest_ranks: List.filled(splits.parts.size, W.absent()),
     outer: ExtremesTable<W>.new(splits.parts.size),
     census: Census<W>.new(laid_out, splits, bucket_size),
     layout: laid_out,
-    parts,
+  }
+
+  proof built.starts_valid()
+  built
+}
+
+fn Part.of(laid_out: Layout<W>, splits: Plan, at: Size) -> Part<W> {
+  spec model = laid_out.atlas
+  require at < splits.parts.size
+  proved require model.plan == splits
+  claim result.is_of(model, at) and result.inner == Extremes<W>.absent()
+
+  part = splits.parts[at]
+  proof has_entry(model, at, W.most)
+  entry = if part.is_block() {
+    laid_out.home_at(part.blocks.start, splits.blocks[part.blocks.start].center_slot)
+  } else {
+    laid_out.home_of(part.entry)
+  }
+
+  Part {
+    inner: Extremes<W>.absent(),
+    first_child: word<W>(part.children.start),
+    first_pooled: W.of(first_pooled(part, splits)),
+    end_child: word<W>(part.children.end),
+    entry_length: word<W>(part.entry_length),
+    entry,
   }
 }
 
@@ -97,6 +109,9 @@ pub fn Index.centers_above(self, node: Int) -> List<Int> {
 }
 
 inline fn Index.distance_to(self, node: u32, from: Home<W>) -> Int {
+  proved require from.is_of(@atlas())
+  claim result == marks.gap(@atlas(), from.place(@atlas()), @position_of(node))
+
   @layout.distance_between(from, @layout.home_of(node))
 }
 
@@ -105,4 +120,25 @@ fn parent_at<W: Word>(route: [Step<W>], level: Size) -> Int {
   if level == 0 { 0 } else { route[level - 1].part() }
 }
 
-inline fn bit_if(is_set: Bool, level: Size) -> u64 { u64(Int(is_set)) << level }
+inline fn note_if(edit levels: u64, is_set: Bool, level: Size) {
+  require level < 64
+  claim every at in 0..64 {
+    has_bit(levels, at) == (has_bit(old levels, at) or is_set and at == level)
+  }
+
+  levels |= u64(Int(is_set)) << level
+}
+
+inline fn take_last_bit(edit levels: u64) -> Size {
+  require levels != 0
+  claim levels < old levels and has_bit(old levels, result)
+  claim every at in 0..64 {
+    has_bit(levels, at) == (has_bit(old levels, at) and at != result)
+  }
+
+  claim every at in 0..64 { at < result or not has_bit(levels, at) }
+
+  last = levels.bit_width() - 1
+  levels ^= u64(1) << last
+  last
+}

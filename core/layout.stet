@@ -3,13 +3,14 @@ part proofs/layout
 
 import parallel
 import ./atlas { Atlas, can_rank }
-import ./blocks { Block, Slot, each_bit, has_short_blocks, is_spread, slot_count }
+import ./blocks { Block, Slot, each_bit, has_short_blocks, is_spread, slot_count, take_first_bit }
+import ./marks { Marks, gap, has_only_members, takes_bit }
 import ./links { Preorder }
 import ./regions
 import ./rooted
 import ./plan { Plan, Span }
 import ./runs { count_before, held, is_nth, nth_place, size_of }
-import ./words { Word, word }
+import ./words { Sign, Word, absent_rank, exact, signed, word }
 
 // A node's position is its block's number times slot_count, plus its slot.
 pub fn block_of(position: Int) -> Int { position >> 6 }
@@ -49,13 +50,13 @@ pub fn Home.block(self) -> Int { block_of(@position()) }
 
 pub fn Home.slot(self) -> Slot { slot_of(@position()) }
 
+pub fn Home.spread(self) -> Slot { @code.int() & 63 }
+
 // Returns some of the block's slots. The way to any of the others is through the block's center.
 pub inline fn Home.neighborhood(self) -> u64 {
-  claim every slot in 0..slot_count {
-    has_bit(result, slot) or (slot - @slot()).abs() > @code.int() % slot_count
-  }
+  claim every slot in 0..slot_count { has_bit(result, slot) or (slot - @slot()).abs() > @spread() }
 
-  spread = @code.int() & 63
+  spread = @spread()
   (u64.max_value() <<% max(@slot() - spread, 0))
     & (u64.max_value() >> max(63 - @slot() - spread, 0))
 }
@@ -289,7 +290,7 @@ pub fn Layout.prefetch_home(self, node: Int) { @homes.prefetch(node) }
 
 // The home of any slot, whose neighborhood is its whole block.
 pub fn Layout.home_at(self, block: Int, slot: Slot) -> Home<W> {
-  claim result.position() == block * slot_count + slot
+  claim result.position() == block * slot_count + slot and result.spread() == slot_count - 1
   claim if @atlas.is_slot(result.position()) { result.is_of(@atlas) }
 
   proof if @atlas.has_block(block) { has_block(@atlas, @blocks, block) }
@@ -349,25 +350,145 @@ pub inline fn Layout.each_member(self, block: Int, level: Size, visit: fn(Int, I
   })
 }
 
-// Counts the marks of a few blocks that are within reach of that center. `marks` is by block.
-pub simd fn Layout.count_within(self, few: Span, level: Size, reach: Int, marks: [u64]) -> Int {
+// Counts the marks of a few blocks that are within reach of that center. `bits` is by block.
+pub simd fn Layout.count_within(
+  self,
+  few: Span,
+  level: Size,
+  reach: Int,
+  bits: [u64],
+  piece: ProofOnly<Int>,
+) -> Int {
+  spec all = Marks.of(@atlas, bits)
+  spec center = @atlas.center(piece)
+  proved require marks.are_member_bits(@atlas, bits) and @atlas.is_piece(piece)
+  proved require every block in few.start..few.end {
+    @atlas.part_at(block, level) == piece and level < @atlas.route_size(block)
+  }
+
+  claim result == all.in_blocks(few.start, few.end).count(center, reach)
+
   for block in few.start..few.end {
-    if marks[block] == 0 { continue }
+    if bits[block] == 0 { continue }
     @steps.prefetch(block * @longest_route + level)
     @blocks[block].prefetch_detours()
   }
 
   var count = 0
+  prove all.in_blocks(few.start, min(few.start, few.end)).is_empty()
+    and all.in_blocks(few.start, few.start).is_empty()
   for block in few.start..few.end {
-    if marks[block] == 0 { continue }
+    invariant count == all.in_blocks(few.start, block).count(center, reach)
 
-    step = @step_at(block, level)
-    contents = @blocks[block]
-    (gate, left) = (step.gate(), reach - step.from_top.int())
-    each_bit(marks[block], slot => { count += Int(contents.detour(slot, gate) <= left) })
+    count += @count_from_center(block, level, reach, bits[block])
+    proof marks.adds_block(@atlas, bits, few.start, block)
   }
 
   count
+}
+
+inline fn Layout.count_from_center(self, block: Size, level: Size, reach: Int, bits: u64) -> Int {
+  spec center = @atlas.center(@atlas.part_at(block, level))
+  proved require @atlas.has_block(block)
+    and level < @atlas.route_size(block)
+    and has_only_members(@atlas, block, bits)
+  claim result == Marks.in_block(@atlas, block, bits).count(center, reach)
+
+  proof {
+    marks.has_no_bits(@atlas, block)
+    @has_route(block)
+  }
+
+  if bits == 0 { return 0 }
+
+  step = @step_at(block, level)
+  contents = @blocks[block]
+  (gate, spare) = (step.gate(), reach - step.from_top.int())
+  var count = 0, left = bits
+  while left != 0 {
+    invariant has_only_members(@atlas, block, left)
+    invariant count + Marks.in_block(@atlas, block, left).count(center, reach)
+      == Marks.in_block(@atlas, block, bits).count(center, reach)
+    decreases left
+
+    spec before = left
+    slot = take_first_bit(edit left)
+    proof {
+      takes_bit(@atlas, block, before, left, slot)
+      @measures_slot(step, block, level, slot)
+    }
+
+    count += Int(contents.detour(slot, gate) <= spare)
+  }
+
+  count
+}
+
+// Counts the marks of one block that are within reach of one of its slots.
+pub simd fn Layout.count_in_block(self, block: Int, from: Slot, bits: u64, reach: Int) -> Int {
+  spec place = @atlas.place(block * slot_count + from)
+  proved require @atlas.is_slot(block * slot_count + from) and has_only_members(@atlas, block, bits)
+  claim result == Marks.in_block(@atlas, block, bits).count(place, reach)
+
+  proof {
+    marks.has_no_bits(@atlas, block)
+    @atlas.knows_slot(block * slot_count + from)
+  }
+
+  if bits == 0 { return 0 }
+
+  contents = @blocks[block]
+  var count = 0, left = bits
+  while left != 0 {
+    invariant has_only_members(@atlas, block, left)
+    invariant count + Marks.in_block(@atlas, block, left).count(place, reach)
+      == Marks.in_block(@atlas, block, bits).count(place, reach)
+    decreases left
+
+    spec before = left
+    slot = take_first_bit(edit left)
+    proof {
+      takes_bit(@atlas, block, before, left, slot)
+      @measures(block, from, slot)
+    }
+
+    count += Int(contents.distance(from, slot) <= reach)
+  }
+
+  count
+}
+
+// Ranks the best of some marks in a home's own block. `sign` is 1 for the nearest and -1 for the
+// farthest.
+pub inline fn Layout.best_in_block(self, home: Home<W>, bits: u64, sign: Sign) -> W.Rank {
+  spec block = home.block()
+  spec place = home.place(@atlas)
+  proved require home.is_of(@atlas) and has_only_members(@atlas, block, bits)
+  claim exact<W>(result) == Marks.in_block(@atlas, block, bits).best(place, sign)
+
+  proof marks.has_no_bits(@atlas, block)
+  if bits == 0 { return W.absent() }  // The loop alone would still read the block, and wait for it.
+
+  contents = @blocks[home.block()]
+  var best = W.absent(), left = bits
+  while left != 0 {
+    invariant has_only_members(@atlas, block, left) and exact<W>(best) <= absent_rank(W.bits)
+    invariant min(exact<W>(best), Marks.in_block(@atlas, block, left).best(place, sign))
+      == Marks.in_block(@atlas, block, bits).best(place, sign)
+    decreases left
+
+    spec before = left
+    slot = take_first_bit(edit left)
+    proof {
+      takes_bit(@atlas, block, before, left, slot)
+      @measures(block, home.slot(), slot)
+    }
+
+    best =
+      min(best, W.rank(signed(sign, contents.distance(home.slot(), slot)), contents.nodes[slot]))
+  }
+
+  best
 }
 
 // Returns the greatest detour for each gate among a block's own nodes.

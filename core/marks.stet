@@ -2,6 +2,7 @@
 // compiled.
 part proofs/counts, proofs/ranks
 
+import masks
 import ./atlas { Atlas }
 import ./blocks { slot_count }
 import ./words { absent_rank, greatest_distance, scaled }
@@ -280,4 +281,98 @@ proof fn takes_no_shortcut(model: Atlas, from: Int, via: Int) {
     model.knows_slot(to)
     model.tree.has_no_shortcut(from, via, model.place(to))
   }
+}
+
+pub spec fn has_only_members(model: Atlas, block: Int, bits: u64) -> Bool {
+  opaque
+  every slot in 0..slot_count {
+    if has_bit(bits, slot) { model.is_member(block * slot_count + slot) }
+  }
+}
+
+pub spec fn are_member_bits(model: Atlas, bits: [u64]) -> Bool {
+  bits.size == model.plan.blocks.size
+    and every block, word in bits { has_only_members(model, block, word) }
+}
+
+pub proof fn has_no_bits(model: Atlas, block: Int) {
+  claim Marks.in_block(model, block, 0).is_empty() and has_only_members(model, block, 0)
+
+  zero_has_no_bits()
+}
+
+pub proof fn takes_bit(model: Atlas, block: Int, more: u64, fewer: u64, slot: Int) {
+  require has_only_members(model, block, more), has_bit(more, slot)
+  require every at in 0..slot_count { has_bit(fewer, at) == (has_bit(more, at) and at != slot) }
+  claim has_only_members(model, block, fewer)
+  claim Marks.in_block(model, block, more)
+    .adds(Marks.in_block(model, block, fewer), block * slot_count + slot)
+
+  unfold has_only_members(model, block, more)
+}
+
+pub proof fn adds_block(model: Atlas, bits: [u64], start: Int, block: Int) {
+  spec all = Marks.of(model, bits)
+
+  require 0 <= start <= block < bits.size
+
+  claim all.in_blocks(start, block + 1)
+    .splits_into(all.in_blocks(start, block), Marks.in_block(model, block, bits[block]))
+}
+
+pub spec fn toggled(bits: [u64], position: Int) -> [u64] {
+  opaque
+
+  claim result.size == bits.size
+
+  block = position / slot_count
+  if position < 0 or block >= bits.size { return bits }
+  bits.with_item_at(block, bits[block] ^ (u64(1) <<% (position % slot_count)))
+}
+
+proof fn toggles_bit(word: u64, slot: Int) {
+  require 0 <= slot < slot_count
+  claim every at in 0..slot_count {
+    has_bit(word ^ (u64(1) <<% slot), at) == (has_bit(word, at) != (at == slot))
+  }
+}
+
+pub proof fn toggles(model: Atlas, bits: [u64], position: Int) {
+  spec before = Marks.of(model, bits)
+  spec after = Marks.of(model, toggled(bits, position))
+
+  require are_member_bits(model, bits), model.is_member(position)
+
+  claim if before.has(position) {
+    before.adds(after, position)
+  } else {
+    after.adds(before, position)
+  }
+
+  claim are_member_bits(model, toggled(bits, position))
+
+  block = position / slot_count
+  unfold toggled(bits, position)
+  toggles_bit(bits[block], position % slot_count)
+  prove every other in 0..model.position_limit() {
+    after.has(other) == (before.has(other) != (other == position))
+  }
+
+  prove has_only_members(model, block, toggled(bits, position)[block]) by {
+    unfold has_only_members(model, block, bits[block])
+  }
+}
+
+pub proof fn is_empty_word(model: Atlas, bits: [u64], block: Int) {
+  spec inside = Marks.of(model, bits).in_part(model.part_of(block))
+
+  require are_member_bits(model, bits), model.has_block(block)
+
+  claim inside.is_empty() == (bits[block] == 0)
+
+  is_one_word(model, bits, block)
+  has_no_bits(model, block)
+  unfold inside.is_same_as(Marks.in_block(model, block, bits[block]))
+  unfold has_only_members(model, block, bits[block])
+  prove bits[block] == 0 or inside.has(block * slot_count + masks.first_set_bit(bits[block]))
 }

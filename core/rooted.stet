@@ -318,3 +318,7 @@ pub proof fn Rooted.passes_center(self, center: Int, a: Int, b: Int) {
     @crosses_link(0, child)
   }
 }
+
+pub spec fn Rooted.has_no_zero_length(self) -> Bool {
+  every at in 1..@places.size { @length(at) > 0 }
+}

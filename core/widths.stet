@@ -2,7 +2,8 @@
 import ./atlas { Atlas, can_rank }
 import ./layout { fits_words }
 import ./blocks { slot_count }
-import ./index { Index, Mark }
+import ./index { Index, Mark, is_best }
+import ./marks { Marks }
 import ./links { Preorder }
 import ./plan { BlockSize, Plan }
 import ./tallies { BucketSize }
@@ -16,7 +17,7 @@ pub fn AnyIndex.new(
   block_size: BlockSize = slot_count,
   bucket_size: BucketSize = 32,
 ) -> AnyIndex {
-  claim result.atlas().tree == tree.model
+  claim result.atlas().tree == tree.model and result.is_valid() and result.current().is_empty()
 
   splits = Plan.of(tree, block_size)
   if is_narrow(tree, splits) { return :narrow(Index<u32>.new(tree, splits, bucket_size)) }
@@ -44,6 +45,10 @@ fn is_narrow(tree: Preorder, splits: Plan) -> Bool {
 }
 
 pub fn AnyIndex.mark(edit self, node: u32) {
+  proved require @is_valid() and @atlas().tree.has(node) and not @has_mark_at(node)
+  claim @is_valid() and @has_layout_of(old self)
+  claim @current().adds((old self).current(), @atlas().position_of_node(node))
+
   match edit self {
     :narrow(inner) => inner.mark(node)
     :wide(inner) => inner.mark(node)
@@ -51,6 +56,10 @@ pub fn AnyIndex.mark(edit self, node: u32) {
 }
 
 pub fn AnyIndex.unmark(edit self, node: u32) {
+  proved require @is_valid() and @atlas().tree.has(node) and @has_mark_at(node)
+  claim @is_valid() and @has_layout_of(old self)
+  claim (old self).current().adds(@current(), @atlas().position_of_node(node))
+
   match edit self {
     :narrow(inner) => inner.unmark(node)
     :wide(inner) => inner.unmark(node)
@@ -58,6 +67,9 @@ pub fn AnyIndex.unmark(edit self, node: u32) {
 }
 
 pub fn AnyIndex.nearest(self, node: Int) -> Mark? {
+  proved require @is_valid()
+  claim is_best(result, @current(), @atlas().tree.place_of(node), 1)
+
   match self {
     :narrow(inner) => inner.nearest(node)
     :wide(inner) => inner.nearest(node)
@@ -65,6 +77,9 @@ pub fn AnyIndex.nearest(self, node: Int) -> Mark? {
 }
 
 pub fn AnyIndex.farthest(self, node: Int) -> Mark? {
+  proved require @is_valid()
+  claim is_best(result, @current(), @atlas().tree.place_of(node), -1)
+
   match self {
     :narrow(inner) => inner.farthest(node)
     :wide(inner) => inner.farthest(node)
@@ -100,4 +115,25 @@ pub spec fn AnyIndex.has_layout_of(self, other: AnyIndex) -> Bool {
     :narrow(inner) => other is :narrow(same) and identical(inner.layout, same.layout)
     :wide(inner) => other is :wide(same) and identical(inner.layout, same.layout)
   }
+}
+
+pub spec fn AnyIndex.is_valid(self) -> Bool {
+  match self {
+    :narrow(inner) => inner.is_valid()
+    :wide(inner) => inner.is_valid()
+  }
+}
+
+// The marks that the questions see.
+pub spec fn AnyIndex.current(self) -> Marks {
+  claim result.atlas == @atlas()
+
+  match self {
+    :narrow(inner) => inner.current()
+    :wide(inner) => inner.current()
+  }
+}
+
+pub spec fn AnyIndex.has_mark_at(self, node: Int) -> Bool {
+  @current().has(@atlas().position_of_node(node))
 }

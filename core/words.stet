@@ -23,9 +23,20 @@ pub trait Word: Plain {
   distance_of(rank: Self.Rank) -> Int uses nothing
   node_of(rank: Self.Rank) -> Int uses nothing
 
+  // For claims, which can't compare a Rank with an Int.
+  widened(rank: Self.Rank) -> i128 uses nothing
+    claim never panics
+    claim terminates
+
   // The rank of no mark at all. It stays absent if the rank of a distance is added or subtracted.
   absent() -> Self.Rank uses nothing
   is_absent(rank: Self.Rank) -> Bool uses nothing
+}
+
+pub type Sign = i8 where it == 1 or it == -1
+
+pub inline fn signed(sign: Sign, number: Int) -> Int {
+  if sign > 0 { number } else { -number }
 }
 
 // Makes a word of a number that has been proved to fit.
@@ -50,6 +61,7 @@ pub u32 is Word {
   fn rank(distance: Int, node: u32) -> Int { distance * (1 << narrow_node_bits) + node }
   fn distance_of(rank: Int) -> Int { rank >> narrow_node_bits }
   fn node_of(rank: Int) -> Int { rank & ((1 << narrow_node_bits) - 1) }
+  fn widened(rank: Int) -> i128 { rank }
   fn absent() -> Int { 1 << 62 }
   fn is_absent(rank: Int) -> Bool { rank >= 1 << 61 }
 }
@@ -64,6 +76,7 @@ pub u64 is Word {
   fn rank(distance: Int, node: u32) -> i128 { i128(distance) * (1 << 32) + node }
   fn distance_of(rank: i128) -> Int { Int(rank >> 32) }
   fn node_of(rank: i128) -> Int { Int(rank & 0xffff_ffff) }
+  fn widened(rank: i128) -> i128 { rank }
   fn absent() -> i128 { i128(1) << 126 }
   fn is_absent(rank: i128) -> Bool { rank >= i128(1) << 125 }
 }
@@ -80,3 +93,5 @@ pub spec fn greatest_distance(bits: Int) -> Int {
 pub spec fn absent_rank(bits: Int) -> Int {
   if bits == 32 { 1 << 62 } else { 1 << 126 }
 }
+
+pub spec fn exact<W: Word>(rank: W.Rank) -> Int { W.widened(rank) }

@@ -20,15 +20,15 @@ inline fn Index.add_within(self, edit sum: Sum<W>, home: Home<W>, reach: Int) {
   (route, detours) = (@layout.route(home.block()), home.detours())
   block = @layout.blocks[home.block()]
   @layout.prefetch_route(home.block())
-  marks = @marks[home.block()]
-  near_marks = marks & home.neighborhood()
+  own_marks = @bits[home.block()]
+  near_marks = own_marks & home.neighborhood()
   if near_marks != 0 { block.prefetch_distances(home.neighborhood()) }
 
   // These are the levels whose centers have any mark in reach.
   var reached: u64 = 0, at = 0
   for level, step in route {
     out_of_reach = W.rank(reach - step.distance(detours), 0) + W.rank(1, 0)
-    reached |= bit_if(@nearest_ranks[at] < out_of_reach, level)
+    note_if(edit reached, @nearest_ranks[at] < out_of_reach, level)
     at = step.part()
   }
 
@@ -67,14 +67,14 @@ inline fn Index.add_within(self, edit sum: Sum<W>, home: Home<W>, reach: Int) {
     // The pool has counted the node's own block by way of the center, which is only wrong for
     // the marks in its neighborhood.
     if near_marks != 0 {
-      sum.known += block.count_within(home.slot(), near_marks, reach)
-      sum.known -= block.count_within(@parts[own].entry.slot(), near_marks, left)
+      sum.known += @layout.count_in_block(home.block(), home.slot(), near_marks, reach)
+      sum.known -= @layout.count_in_block(home.block(), @parts[own].entry.slot(), near_marks, left)
     }
 
     return
   }
 
-  sum.known += block.count_within(home.slot(), marks, reach)
+  sum.known += @layout.count_in_block(home.block(), home.slot(), own_marks, reach)
 }
 
 // Adds or subtracts a part's marks that are within reach of the center above it.
@@ -85,7 +85,8 @@ inline fn Index.add_part(self, edit sum: Sum<W>, sign: i8, part: Int, level: Siz
   if seen.are_all_within(reach) {
     sum.known += sign * @census.mark_count(part, level, @layout)
   } else if @census.blocks_to_measure(part) is some(few) {
-    sum.known += sign * @layout.count_within(few, level, reach, @marks)
+    sum.known += sign
+      * @layout.count_within(few, level, reach, @bits, proof_only(@atlas().parent(part)))
   } else {
     @census.add_piece(edit sum, sign, part, level, reach, @layout)
   }

@@ -46,13 +46,7 @@ pub spec fn Home.is_of(self, model: Atlas) -> Bool {
 
   if not model.is_slot(@position()) { return false }
   model.knows_slot(@position())
-  is_spread(
-    model.tree,
-    model.runs(@block()),
-    center_slot(model, @block()),
-    @slot(),
-    @code.int() % slot_count,
-  )
+  is_spread(model.tree, model.runs(@block()), center_slot(model, @block()), @slot(), @spread())
     and every gate in 0..3 {
       if model.has_gate(@block(), gate) { @detours().by(gate) == model.detour(@position(), gate) }
     }
@@ -245,4 +239,67 @@ proof fn adds_home<W: Word>(model: Atlas, homes: [Home<W>], block: Block<W>, hom
   }
 
   unfold are_homes(model, homes, position)
+}
+
+proof fn Layout.measures_slot(self, step: Step<W>, block: Int, level: Int, slot: Slot) {
+  spec position = block * slot_count + slot
+
+  require @atlas.is_slot(position),
+    0 <= level < @atlas.route_size(block),
+    step.is_of(@atlas, block, level)
+
+  claim step.from_top.int() + @blocks[block].exact_detour(slot, step.gate())
+    == @atlas.away(position, level)
+  claim @atlas.tree.has(@atlas.center(@atlas.part_at(block, level)))
+
+  @atlas.knows_route(block, level)
+  unfold step.is_of(@atlas, block, level)
+  unfold @atlas.is_measured_by(block, level, step.gate(), step.from_top.int())
+  has_block(@atlas, @blocks, block)
+  has_detour(@atlas, block, @blocks[block], slot, step.gate())
+}
+
+pub proof fn Home.splits_block(self, model: Atlas, bits: u64, neighborhood: u64) {
+  spec near = Marks.in_block(model, @block(), bits & neighborhood)
+  spec far = Marks.in_block(model, @block(), bits & ~neighborhood)
+
+  require @is_of(model),
+    every slot in 0..slot_count {
+      has_bit(neighborhood, slot) or (slot - @slot()).abs() > @spread()
+    }
+
+  require has_only_members(model, @block(), bits)
+
+  claim Marks.in_block(model, @block(), bits).splits_into(near, far)
+    and has_only_members(model, @block(), bits & neighborhood)
+  claim far.are_beyond(@place(model), model.above(model.part_of(@block())))
+  claim @spread() < slot_count - 1 or far.is_empty()
+
+  prove every slot in 0..slot_count {
+    has_bit(bits & neighborhood, slot) == (has_bit(bits, slot) and has_bit(neighborhood, slot))
+      and has_bit(bits & ~neighborhood, slot)
+        == (has_bit(bits, slot) and not has_bit(neighborhood, slot))
+  } by bits
+
+  center = model.above(model.part_of(@block()))
+  opens_block(model, @block())
+  model.knows_block(@block())
+  model.knows_part(model.part_of(@block()))
+  unfold @is_of(model)
+  prove every position in 0..model.position_limit() {
+    if far.has(position) {
+      gap(model, @place(model), position)
+        == model.tree.distance(center, @place(model)) + gap(model, center, position)
+    }
+  } by {
+    unfold is_spread(
+      model.tree,
+      model.runs(@block()),
+      center_slot(model, @block()),
+      @slot(),
+      @spread(),
+    )
+    model.knows_slot(position)
+    model.tree.passes_center(center, @place(model), model.place(position))
+  }
 }

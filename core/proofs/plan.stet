@@ -58,6 +58,8 @@ pub spec fn Part.describes(self, tree: Rooted, region: Region) -> Bool {
     and if @level > 0 {
       @entry == tree.node(region.entry)
         and @entry_length == tree.distance(region.above(), region.entry)
+    } else {
+      @entry_length == 0
     }
 }
 

@@ -55,7 +55,8 @@ pub spec fn Marks.best(self, from: Int, sign: Int) -> Int {
 }
 
 pub proof fn Marks.finds_best(self, from: Int, sign: Int) {
-  spec (found, rank) = (@best_position(from, sign), @best(from, sign))
+  spec found = @best_position(from, sign)
+  spec rank = @best(from, sign)
   claim if @has(found) {
     rank == rank_at(@atlas, from, sign, found)
       and is_rank(@atlas, sign, rank)

@@ -1,0 +1,60 @@
+// The index's claims are about positions and ranks. These lemmas turn them into claims about nodes.
+part of nearestmark
+
+proof fn adds_node(more: marks.Marks, fewer: marks.Marks, added: Int) {
+  spec model = more.atlas
+
+  require model.tree.has(added), more.adds(fewer, model.position_of_node(added))
+
+  claim every node in 0..model.tree.places.size {
+    node == added
+      or more.has(model.position_of_node(node)) == fewer.has(model.position_of_node(node))
+  } by {
+    model.tree.lists(node)
+    model.tree.lists(added)
+    unfold more.adds(fewer, model.position_of_node(added))
+  }
+}
+
+proof fn Tree.is_own_nearest(self, node: Size) {
+  require node < @node_count, @has_mark_at(node), not @has_zero_length
+  claim @is_answer(Mark { node, distance: 0 }, :nearest, node)
+
+  tree = @index.atlas().tree
+  prove every other in 0..@node_count { (@distance(node, other) == 0) == (other == node) } by {
+    tree.lists(node)
+    tree.lists(other)
+    tree.nests(max(tree.place_of(node), tree.place_of(other)))
+    unfold tree.distance(tree.place_of(node), tree.place_of(other))
+  }
+}
+
+proof fn Tree.has_answer(self, answer: Mark?, goal: Goal, from: Int) {
+  spec model = @index.atlas()
+  spec place = model.tree.place_of(from)
+  spec sign = if goal is :nearest { 1 } else { -1 }
+
+  require 0 <= from < @node_count, index.is_best(answer, @index.current(), place, sign)
+
+  claim @is_answer(answer, goal, from)
+
+  all = @index.current()
+  model.tree.lists(from)
+  all.finds_best(place, sign)
+  prove every node in 0..@node_count {
+    if @has_mark_at(node) {
+      answer is not none
+        and all.best(place, sign) <= marks.rank_of(model, sign, @distance(from, node)) + node
+    }
+  } by {
+    model.tree.lists(node)
+    prove all.has(model.position_of_node(node))
+  }
+
+  if answer is some(mark) {
+    found = all.best_position(place, sign)
+    model.knows_slot(found)
+    model.has_one_position(found)
+    prove mark.node == model.node(found) and mark.distance == @distance(from, mark.node)
+  }
+}
