@@ -1,5 +1,8 @@
 // Counters in stretches, where the first few of any stretch can be added up in logarithmic time.
-import ./words { Word }
+part proofs/counters
+
+import ./towers { Tower }
+import ./words { Word, word }
 
 const group_bits = 6
 const group_size = 1 << group_bits
@@ -10,16 +13,25 @@ pub data Stretch { first: Size, count: u32, is_in_bytes: Bool }
 // The counters are `bytes`, or the first `size` of `cells`. Each group of either has its total at
 // `size` plus the group's number, and totals are grouped in turn. Those of totals are only kept up
 // in long stretches.
-pub type Counters<W: Word> { bytes: List<u8>, cells: List<W>, size: Size }
+pub type Counters<W: Word> { bytes: List<u8>, cells: List<W>, pub readonly size: Size }
 
 // Both lists have a spare group, so that a sum can read whole vectors.
 pub fn Counters.zeros(count: Size) -> Counters<W> {
+  claim count <= result.size and every stretch: Stretch { result.is_summed(stretch) }
+  claim every at in 0..count { result.value(at, true) == 0 and result.value(at, false) == 0 }
+
   size = count.round_up(group_size)
-  cells = List.filled(size + size / (group_size - 1) + group_size, W.of(0))
-  Counters { bytes: List.filled(size + group_size, u8(0)), cells, size }
+  cells = List.filled(size + size / (group_size - 1) + group_size, word<W>(0))
+  zeros = Counters { bytes: List.filled(size + group_size, u8(0)), cells, size }
+  proof zeros.starts_summed()
+  zeros
 }
 
 pub inline fn Counters.at(self, stretch: Stretch, offset: Int) -> Int {
+  claim if stretch.first + offset < @size {
+    result == @value(stretch.first + offset, stretch.is_in_bytes)
+  }
+
   if stretch.is_in_bytes {
     @bytes[stretch.first + offset]
   } else {
@@ -33,54 +45,123 @@ pub inline fn Counters.prefetch(self, at: Int) {
 }
 
 pub inline fn Counters.add(edit self, stretch: Stretch, offset: Int, amount: i8) {
+  spec counter = stretch.first + offset
+  proved require 0 <= offset < stretch.count and stretch.end() <= @size
+
+  // No counter overflows its byte or its word.
+  proved require 0
+    <= @value(counter, stretch.is_in_bytes) + amount
+    <= if stretch.is_in_bytes { 255 } else { W.most }
+  claim @size == old @size and every at in 0..@size {
+    @has_value_of(old self, at, counter, stretch.is_in_bytes, amount)
+  }
+
+  claim every other: Stretch {
+    if (old self).is_summed(other) and other.is_same_or_apart(stretch, counter, @size) {
+      @is_summed(other)
+    }
+  }
+
   var at = stretch.first + offset, left = stretch.count
   if stretch.is_in_bytes {
     @bytes[at] = u8(Int(@bytes[at]) + amount)
   } else {
-    @cells[at] = W.of(@cells[at].int() + amount)
+    @cells[at] = word<W>(@cells[at].int() + amount)
   }
 
+  proof @changes_one(old self, stretch, at, amount)
   loop {
+    invariant at >= 0 and every cell in 0..@size {
+      @has_value_of(old self, cell, counter, stretch.is_in_bytes, amount)
+    }
+
+    invariant every other: Stretch {
+      if (old self).is_summed(other) and other.is_same_or_apart(stretch, counter, @size) {
+        @is_summed_up_to(other, at, left, amount)
+      }
+    }
+
+    decreases left
+
+    spec (before, changed, width) = (self, at, left)
     (at, left) = (@size + (at >> group_bits), left >> group_bits)
     @cells[at] = W.of(@cells[at].int() + amount)
-    if left <= 2 * group_size { return }
+    proof @passes_up(before, changed, width, amount)
+    if left <= 2 * group_size {
+      proof @may_stop(at, left, amount)
+      return
+    }
   }
 }
 
 // Adds up the first `count` counters of a stretch.
 pub inline fn Counters.total(self, stretch: Stretch, count: Size) -> Int {
+  spec wanted = @exact_sum(stretch.first, stretch.first + count, stretch.is_in_bytes)
+  proved require @is_summed(stretch) and count <= stretch.count and stretch.end() <= @size
+  claim result == wanted
+
   var total = 0, start = stretch.first, end = start + count, is_in_bytes = stretch.is_in_bytes
+  proof @is_summed_inside(stretch, end)
   while end - start > 2 * group_size {
+    invariant total + @exact_sum(start, end, stretch.is_in_bytes) == wanted
+    invariant @has_totals(start, end, stretch.is_in_bytes)
+      and start <= end <= @size + start / group_size
+    invariant if is_in_bytes {
+      stretch.is_in_bytes and end <= @size
+    } else {
+      not stretch.is_in_bytes or start >= @size
+    }
+
+    decreases end - start
+
+    proof {
+      @rises(start, end, stretch.is_in_bytes)
+      @sums_alike(start, start.round_up(group_size))
+      @sums_alike(end - end % group_size, end)
+    }
+
     total += @sum(start, start.round_up(group_size), is_in_bytes)
-    total += @sum(end & -group_size, end, is_in_bytes)
+    total += @sum(end - end % group_size, end, is_in_bytes)
     (start, end) = (@size + start.ceil_div(group_size), @size + (end >> group_bits))
     is_in_bytes = false
   }
 
+  proof @sums_alike(start, end)
   total + @sum(start, end, is_in_bytes)
 }
 
 inline fn Counters.sum(self, start: Size, end: Size, is_in_bytes: Bool) -> Int {
-  var total = 0
+  proved require not is_in_bytes or end <= @size
+  claim result == @exact_sum(start, end, is_in_bytes)
+
+  var total = 0, at = start
   if is_in_bytes {
-    for at in start..end by group_size {
+    while at < end {
+      invariant start <= at and total == @exact_sum(start, min(at, end), true)
+
       (bytes, wanted) = (@bytes[at..at + group_size], u8(min(end - at, group_size)))
       var sum: u16 = 0
       for lane in 0..group_size {
+        invariant total + sum == @exact_sum(start, min(at + lane, end), true)
+
         sum += if u8(lane) < wanted { bytes[lane] } else { 0 }
       }
 
-      total += sum
+      (total, at) = (total + sum, at + group_size)
     }
   } else {
-    for at in start..end by 32 {
-      (cells, wanted) = (@cells[at..at + 32], i32(end - at))
+    while at < end {
+      invariant start <= at and total == @exact_sum(start, min(at, end), false)
+
+      (cells, wanted) = (@cells[at..at + 32], i32(min(end - at, 32)))
       var sum = 0
       for lane in 0..32 {
+        invariant total + sum == @exact_sum(start, min(at + lane, end), false)
+
         sum += if i32(lane) < wanted { cells[lane].int() } else { 0 }
       }
 
-      total += sum
+      (total, at) = (total + sum, at + 32)
     }
   }
 
