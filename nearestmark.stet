@@ -148,9 +148,11 @@ pub fn Tree.farthest(self, node: Int) -> Mark? fails UnknownNode {
 // Counts the marks that are no farther than `distance` from a node, including its own.
 pub fn Tree.count_within(self, node: Int, distance: Int) -> Int fails UnknownNode {
   claim fails == (node < 0 or node >= @node_count)
-  tested claim if succeeds { result == @count_among(@node_count, node, distance) }
+  claim if succeeds { result == @count_among(@node_count, node, distance) }
 
-  @index.count_within(@known(node), distance)
+  from = @known(node)
+  proof @has_count(from, distance)
+  @index.count_within(from, distance)
 }
 
 // Returns the centers above a node, ending with the center of the whole tree.

@@ -1,57 +1,247 @@
 // Sorts nodes into buckets by the high bits of their distance from a center.
+import ./items { Item, Sorting, bucket_of, halves_bucket }
+import ./packing { Packing, Shift }
 import ./words { Word }
-
-// An entry has a node's position in its low bits. Above that is as much of the rest of its distance
-// as fits, which is its fraction.
-pub data Packing<W: Word> { position_bits: Size }
-
-// How many bits of a distance are in neither its bucket nor its fraction.
-pub fn Packing.lost_bits(self, shift: u8) -> Int { max(Int(shift) - (W.bits - @position_bits), 0) }
-
-pub fn Packing.entry(self, distance: Int, shift: u8, position: Int) -> Int {
-  fraction = (distance - ((distance >> shift) << shift)) >> @lost_bits(shift)
-  (fraction << @position_bits) | position
-}
-
-pub fn Packing.last_position(self) -> Int { (1 << @position_bits) - 1 }
 
 // A counting sort: `count` each distance, `settle`, and then `place` each one. Bucket b has the
 // distances for which `distance >> shift` is b. When they're all placed, `bounds` has the start of
 // each bucket, and then the end of the last.
-pub type Buckets { pub readonly shift: u8, pub readonly bounds: List<u32> }
-
-// `reach` is the greatest distance. The buckets begin finer than they'd need to be if the distances
-// were spread evenly.
-pub fn Buckets.new(node_count: Size, reach: Int, bucket_size: Size) -> Buckets {
-  most_buckets = max(8 * node_count / bucket_size, 2)
-  shift = u8(u64(reach / most_buckets).bit_width())
-  Buckets { shift, bounds: List.filled((reach >> shift) + 1, u32(0)) }
+pub type Buckets {
+  pub readonly shift: Shift,
+  pub readonly bounds: List<u32>,
+  pub readonly items: ProofOnly<List<Item>>,
+  pub readonly least: Int,
 }
 
-pub inline fn Buckets.count(edit self, distance: Int) { @bounds[distance >> @shift] += 1 }
+// `least` and `greatest` are the items' distances. The buckets begin finer than they'd need to be
+// if the distances were spread evenly.
+pub fn Buckets.new(
+  node_count: Size,
+  least: Int,
+  greatest: Int,
+  bucket_size: Size,
+  all: ProofOnly<List<Item>>,
+) -> Buckets {
+  require least <= greatest
+  claim result.items == all and result.least == least and result.has_counted(0)
+
+  (reach, most_buckets) = (greatest - least, max(8 * node_count / bucket_size, 2))
+  shift = u8(u64(reach / most_buckets).bit_width())
+  Buckets { shift, bounds: List.filled((reach >> shift) + 1, u32(0)), items: all, least }
+}
+
+pub inline fn Buckets.count(edit self, distance: Int, done: ProofOnly<Int>) {
+  proved require @has_counted(done) and @items.get(done)?.distance == distance
+  claim @has_counted(done + 1)
+
+  offset = distance - @least
+  @bounds[offset >> @shift] += 1
+  proof {
+    unfold bucket_of(offset, @shift)
+    @sorting().takes_next(done)
+    unfold (old self).has_counted(done)
+    unfold @has_counted(done + 1)
+  }
+}
 
 // Joins buckets in pairs for as long as the average node's has no more than `bucket_size`. Buckets
 // of one distance each are left alone, since they never have to be searched.
 pub fn Buckets.settle(edit self, node_count: Size, bucket_size: Size) {
+  proved require @has_counted(@items.size)
+  claim @has_placed(0)
+
   while 0 < @shift < 62 and @bounds.size > 1 {
-    joined = @bounds.chunks(2).map(pair => u32(pair.sum()))
+    invariant @has_counted(@items.size)
+
+    joined = List.filled_by(
+      @bounds.size.ceil_div(2),
+      at => @bounds[2 * at] + (@bounds.get(2 * at + 1) else 0),
+    )
     if joined.sum(size => Int(size) * size) > node_count * bucket_size { break }
+
+    spec finer = self
     (@bounds, @shift) = (joined, @shift + 1)
+    proof @joins(finer)
+  }
+
+  spec sorted = @sorting()
+  proof {
+    unfold @has_counted(@items.size)
+    sorted.ends_with_items(@bounds.size)
   }
 
   @bounds.push(0)
-  for at in 1..@bounds.size { @bounds[at] += @bounds[at - 1] }
+  for at in 1..@bounds.size {
+    invariant every key, bound in @bounds {
+      bound == if key < at { sorted.start(key + 1) } else { sorted.bucket(key).size }
+    }
+
+    @bounds[at] += @bounds[at - 1]
+  }
+
+  proof unfold @has_placed(0)
 }
 
-// Returns where the next node at this distance goes.
-pub inline fn Buckets.place(edit self, distance: Int) -> u32 {
-  edit bound = @bounds[distance >> @shift]
-  bound -= 1
-  bound
+// Writes the entry for the next item.
+pub inline fn Buckets.place<W: Word>(
+  edit self,
+  edit entries: [W],
+  format: Packing<W>,
+  distance: Int,
+  position: Int,
+  done: ProofOnly<Int>,
+) {
+  proved require @has_placed(done) and @has_entries(entries, format, done)
+  proved require @items.get(done) == Item { position, distance }
+    and 0 <= position <= format.last_position()
+  claim @has_placed(done + 1) and @has_entries(entries, format, done + 1)
+
+  offset = distance - @least
+  key = offset >> @shift
+  @bounds[key] -= 1
+  proof unfold bucket_of(offset, @shift)
+  entries[@bounds[key]] = format.entry(offset, @shift, position)
+  proof @places(old self, entries, old entries, format, done, key)
 }
 
 // Leaves the bounds as they'd be if every node had been placed.
 pub fn Buckets.skip_placing(edit self) {
+  proved require @has_placed(0)
+  claim @has_placed(@items.size)
+
+  proof unfold @has_placed(0)
   @bounds.pop()
   @bounds.insert(0, 0)
+  proof unfold @has_placed(@items.size)
+}
+
+pub spec fn Buckets.sorting(self) -> Sorting {
+  Sorting { items: @items, least: @least, shift: @shift }
+}
+
+pub spec fn Buckets.has_counted(self, done: Int) -> Bool {
+  opaque
+  @bounds.size > 0
+    and @sorting().fits(done, @bounds.size)
+    and every key, bound in @bounds { bound == @sorting().bucket_among(done, key).size }
+}
+
+// Each bucket is filled from its end.
+pub spec fn Buckets.has_placed(self, done: Int) -> Bool {
+  opaque
+
+  claim if result {
+    @bounds.size > 1 and @sorting().fits(@items.size, @bounds.size - 1)
+  }
+
+  @bounds.size > 1
+    and @sorting().fits(@items.size, @bounds.size - 1)
+    and every key, bound in @bounds {
+      bound == @sorting().start(key + 1) - @sorting().bucket_among(done, key).size
+    }
+}
+
+pub spec fn Buckets.has_entries<W: Word>(
+  self,
+  entries: [W],
+  format: Packing<W>,
+  done: Int,
+) -> Bool {
+  opaque
+
+  claim result or done != 0
+
+  every key, bound in @bounds {
+    format.lists(entries, bound, @sorting().bucket_among(done, key), @least, @shift)
+  }
+}
+
+// No question reads the entries of buckets that have one distance each.
+pub spec fn Buckets.has_sorted<W: Word>(self, entries: [W], format: Packing<W>) -> Bool {
+  @has_placed(@items.size) and (@shift == 0 or @has_entries(entries, format, @items.size))
+}
+
+pub proof fn Buckets.has_bounds(self, key: Int) {
+  spec sorted = @sorting()
+
+  require @has_placed(@items.size), 0 <= key < @bounds.size
+
+  claim @bounds[key] == sorted.start(key) and sorted.start(key + 1) <= @items.size
+
+  unfold @has_placed(@items.size)
+  sorted.ends_with_items(@bounds.size - 1)
+  sorted.starts_in_order(key + 1, @bounds.size)
+}
+
+proof fn Buckets.joins(self, finer: Buckets) {
+  require finer.has_counted(@items.size),
+    @items == finer.items,
+    @least == finer.least,
+    @shift == finer.shift + 1
+  require @bounds.size == finer.bounds.size.ceil_div(2)
+  require every key, bound in @bounds {
+    bound == finer.bounds[2 * key] + (finer.bounds.get(2 * key + 1) else 0)
+  }
+
+  claim @has_counted(@items.size)
+
+  unfold finer.has_counted(@items.size)
+  finer.sorting().ends_with_items(finer.bounds.size)
+  prove every item in @items { 0 <= @sorting().key(item) < @bounds.size } by {
+    halves_bucket(item.distance - @least, finer.shift)
+  }
+
+  prove every key, bound in @bounds { bound == @sorting().bucket(key).size } by {
+    finer.sorting().joins_pair(@items.size, key)
+  }
+
+  unfold @has_counted(@items.size)
+}
+
+proof fn Buckets.places<W: Word>(
+  self,
+  before: Buckets,
+  entries: [W],
+  earlier: [W],
+  format: Packing<W>,
+  done: Int,
+  key: Int,
+) {
+  spec sorted = @sorting()
+
+  require sorted == before.sorting(),
+    before.has_placed(done),
+    before.has_entries(earlier, format, done)
+  require 0 <= done < @items.size,
+    key == sorted.key(@items[done]),
+    0 <= key < @bounds.size,
+    @bounds.size == before.bounds.size
+  require every at, bound in @bounds { bound == before.bounds[at] - Int(at == key) }
+  require entries.size == earlier.size,
+    every at, entry in entries { at == @bounds[key] or identical(entry, earlier[at]) }
+  require @bounds[key] < entries.size,
+    format.is_entry(
+      entries[@bounds[key]].int(),
+      @items[done].distance - @least,
+      @shift,
+      @items[done].position,
+    )
+
+  claim @has_placed(done + 1) and @has_entries(entries, format, done + 1)
+
+  sorted.takes_next(done)
+  unfold before.has_placed(done)
+  prove @has_placed(done + 1) by { unfold @has_placed(done + 1) }
+  unfold before.has_entries(earlier, format, done)
+  prove every at, bound in @bounds {
+    format.lists(entries, bound, sorted.bucket_among(done + 1, at), @least, @shift)
+  } by {
+    sorted.fills_up(done + 1, key)
+    sorted.fills_up(done, at)
+    if at != key { sorted.starts_in_order(min(at, key) + 1, max(at, key)) }
+    unfold format.lists(earlier, before.bounds[at], sorted.bucket_among(done, at), @least, @shift)
+    unfold format.lists(entries, bound, sorted.bucket_among(done + 1, at), @least, @shift)
+  }
+
+  unfold @has_entries(entries, format, done + 1)
 }

@@ -4,7 +4,7 @@
 //
 // Nearly all of the time goes on waiting for memory. So the loops over a route first start every
 // load that they can, without branching, and note the levels that need more work as bits of a word.
-part index/changing, index/counting, index/ranking, proofs/index, proofs/ranking
+part index/changing, index/counting, index/ranking, proofs/counting, proofs/index, proofs/ranking
 
 import ./atlas { Atlas, can_rank }
 import ./blocks { each_bit, slot_count, take_first_bit }
@@ -55,25 +55,32 @@ pub fn Index.new(take tree: Preorder, splits: Plan, bucket_size: BucketSize) -> 
   claim result.layout.atlas.tree == tree.model and result.is_valid() and result.current().is_empty()
 
   laid_out = Layout<W>.new(tree, splits)
+  pooled = first_pooled(splits, laid_out.atlas)
   built = Index {
-    parts: List.filled_by(splits.parts.size, at => Part<W>.of(laid_out, splits, at)),
+    parts: List.filled_by(splits.parts.size, at => Part<W>.of(laid_out, splits, at, pooled[at])),
     centers: splits.parts.map(part => part.center),
     bits: List.filled(splits.blocks.size, u64(0)),
     nearest_ranks: List.filled(splits.parts.size, W.absent()),
     outer: ExtremesTable<W>.new(splits.parts.size),
-    census: Census<W>.new(laid_out, splits, bucket_size),
+    census: Census<W>.new(laid_out, splits, pooled, bucket_size),
     layout: laid_out,
   }
 
-  proof built.starts_valid()
+  proof {
+    unfold have_pools(built.atlas(), built.parts, built.census.pools)
+    built.starts_valid()
+  }
+
   built
 }
 
-fn Part.of(laid_out: Layout<W>, splits: Plan, at: Size) -> Part<W> {
+fn Part.of(laid_out: Layout<W>, splits: Plan, at: Size, pooled: Size) -> Part<W> {
   spec model = laid_out.atlas
   require at < splits.parts.size
-  proved require model.plan == splits
-  claim result.is_of(model, at) and result.inner == Extremes<W>.absent()
+  proved require model.plan == splits and pooled <= model.end_child(at)
+  claim result.is_of(model, at)
+    and result.inner == Extremes<W>.absent()
+    and result.first_pooled.int() == pooled
 
   part = splits.parts[at]
   proof has_entry(model, at, W.most)
@@ -86,7 +93,7 @@ fn Part.of(laid_out: Layout<W>, splits: Plan, at: Size) -> Part<W> {
   Part {
     inner: Extremes<W>.absent(),
     first_child: word<W>(part.children.start),
-    first_pooled: W.of(first_pooled(part, splits)),
+    first_pooled: word<W>(pooled),
     end_child: word<W>(part.children.end),
     entry_length: word<W>(part.entry_length),
     entry,

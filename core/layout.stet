@@ -341,13 +341,20 @@ pub fn Layout.distance_to(self, position: Int, level: Size) -> Int {
   @route(home.block())[level].distance(home.detours())
 }
 
-// Calls visit with that distance and the position, for each of a block's own nodes.
-pub inline fn Layout.each_member(self, block: Int, level: Size, visit: fn(Int, Int)) {
-  step = @route(block)[level]
-  contents = @blocks[block]
-  each_bit(@members[block], slot => {
-    visit(step.from_top.int() + contents.detour(slot, step.gate()), block * slot_count + slot)
-  })
+// Returns a bit for each of a block's own nodes.
+pub fn Layout.members_in(self, block: Int) -> u64 {
+  claim every slot in 0..slot_count {
+    has_bit(result, slot) == @atlas.is_member(block * slot_count + slot)
+  }
+
+  bits = @members[block]
+  proof unfold has_members(@atlas, block, bits)
+  bits
+}
+
+// Returns the distance to one of its block's slots from the step's center.
+pub inline fn Step.distance_in(self, contents: Block<W>, slot: Slot) -> Int {
+  @from_top.int() + contents.detour(slot, @gate())
 }
 
 // Counts the marks of a few blocks that are within reach of that center. `bits` is by block.

@@ -22,8 +22,10 @@ test "a layout has each node once, at its true distance from each center above i
 
   var positions = List<Int>()
   for block in 0..layout.blocks.size {
-    layout.each_member(block, 0, (distance, position) => {
-      expect distance == layout.distance_to(position, 0)
+    each_bit(layout.members_in(block), slot => {
+      position = block * slot_count + slot
+      expect layout.step_at(block, 0).distance_in(layout.blocks[block], slot)
+        == layout.distance_to(position, 0)
       positions.push(position)
     })
   }

@@ -86,6 +86,16 @@ pub spec fn Marks.in_blocks(self, start: Int, end: Int) -> Marks {
   marks_where(@atlas, position => @has(position) and start <= position / slot_count < end)
 }
 
+pub spec fn Marks.before_node(self, end: Int) -> Marks {
+  opaque
+
+  claim result.atlas == @atlas and every position in 0..@atlas.position_limit() {
+    result.has(position) == (@has(position) and @atlas.node(position) < end)
+  }
+
+  marks_where(@atlas, position => @has(position) and @atlas.node(position) < end)
+}
+
 pub spec fn Marks.is_empty(self) -> Bool {
   opaque
   every position in 0..@atlas.position_limit() { not @has(position) }
@@ -330,7 +340,7 @@ pub spec fn toggled(bits: [u64], position: Int) -> [u64] {
   bits.with_item_at(block, bits[block] ^ (u64(1) <<% (position % slot_count)))
 }
 
-proof fn toggles_bit(word: u64, slot: Int) {
+pub proof fn toggles_bit(word: u64, slot: Int) {
   require 0 <= slot < slot_count
   claim every at in 0..slot_count {
     has_bit(word ^ (u64(1) <<% slot), at) == (has_bit(word, at) != (at == slot))

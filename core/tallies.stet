@@ -2,25 +2,37 @@
 // them. It has a counter for each bucket of distances, which is all that a new mark changes. A
 // question adds up the buckets that are wholly in reach, and looks through the nodes of the next
 // one.
+part proofs/bins, proofs/tallies
+
 import parallel
-import ./blocks { Slot }
-import ./buckets { Buckets, Packing }
+import ./atlas { Atlas }
+import ./blocks { Slot, slot_count }
+import ./buckets { Buckets }
+import ./groups { Group, sort_crowd, sort_group }
+import ./items { Item, Sorting, bucket_of, marked_count, marked_within }
+import ./marks { toggled }
+import ./packing { Packing, Shift }
 import ./counters { Counters, Stretch }
 import ./layout { Layout, block_of, slot_of }
-import ./plan { Span }
-import ./words { Word }
 
-// The `size` nodes of some blocks, as they're seen from the center at one level of their routes.
-pub data Group { blocks: Span, size: u32, level: u8 }
+import ./words { Sign, Word, signed, word }
 
 // A tally's buckets are the `bucket_count` from `first`, among those of all of the tallies.
-pub type Tally<W: Word> { first: W, bucket_count: u32, shift: u8, level: u8, has_crowds: Bool }
+pub type Tally<W: Word> {
+  first: W,
+  bucket_count: u32,
+  shift: Shift,
+  pub readonly level: u8,
+  has_crowds: Bool,
+}
 
 pub fn Tally.unused() -> Tally<W> {
   Tally { first: W.of(0), bucket_count: 0, shift: 0, level: 0, has_crowds: false }
 }
 
 pub fn Tally.is_used(self) -> Bool { @bucket_count > 0 }
+
+pub fn Tally.number(self) -> Int { @first.int() }
 
 fn Tally.stretch(self) -> Stretch {
   Stretch { first: @first.int(), count: @bucket_count, is_in_bytes: not @has_crowds }
@@ -35,86 +47,130 @@ const crowding = 8
 // Any bucket that isn't a crowd can then be counted in a byte.
 pub type BucketSize = Int where 1 <= it <= 256 / crowding
 
-// `marks` has a word for each block. `starts` has the first of each bucket's entries. `crowds` is
+// `bits` has a word for each block. `starts` has the first of each bucket's entries. `crowds` is
 // keyed by bucket.
 pub type Tallies<W: Word> {
-  marks: List<u64>,
+  pub readonly bits: List<u64>,
   counters: Counters<W>,
   starts: List<W>,
   entries: List<W>,
   crowds: Map<Int, Crowd<W>>,
-  packing: Packing<W>,
+  format: Packing<W>,
+  bins: ProofOnly<List<Bin<W>>> = proof_only([]),
 }
 
 // Returns a tally for each group, with no marks. A typical bucket has up to `bucket_size` nodes.
 pub fn Tallies.new(
   layout: Layout<W>,
-  groups: [Group],
+  wanted: [Group],
   bucket_size: BucketSize,
 ) -> (Tallies<W>, List<Tally<W>>) {
-  packing = Packing<W> { position_bits: u64(layout.position_limit()).bit_width() }
+  spec model = layout.atlas
+  proved require every group in wanted { group.is_of(model) }
+  claim result.0.is_valid(model)
+    and result.1.size == wanted.size
+    and every bits in result.0.bits { bits == 0 }
+  claim every at, tally in result.1 {
+    tally.is_used()
+      and result.0.group_of(tally) == wanted[at]
+      and result.0.counts(tally, result.0.bits)
+  }
+
+  claim every at, tally in result.1 {
+    every other in 0..at { result.1[other].number() < tally.number() }
+  }
+
+  format = Packing<W>.new(layout.position_limit())
   var bounds: List<Int> = [0]
-  for at, group in groups { bounds.push(bounds[at] + group.size) }
+  for at, group in wanted {
+    invariant bounds.size == at + 1 and bounds[0] == 0
+    invariant every done in 0..at { bounds[done + 1] == bounds[done] + wanted[done].size }
+    invariant every later, bound in bounds {
+      every earlier in 0..later { bounds[earlier] <= bound }
+    }
 
-  detours = parallel.filled_by(layout.blocks.size, block => layout.greatest_detours(block))
-  var entries = List.filled(bounds[groups.size], W.of(0))
+    bounds.push(bounds[at] + group.size)
+  }
 
-  // allow(slow-guard): the bounds are checked once for each tree
-  sorted = parallel.map_parts(edit entries, bounds, (at, edit own) => {
-    sort_group(groups[at], layout, detours, packing, bucket_size, edit own)
-  })
-
-  marks = List.filled(layout.blocks.size, u64(0))
+  var entries = List.filled(bounds[wanted.size], word<W>(0))
+  sorted = sort_groups(wanted, bounds, layout, format, bucket_size, edit entries)
+  bits = List.filled(layout.blocks.size, u64(0))
   var all = Tallies {
-    marks,
+    bits,
     counters: Counters<W>.zeros(0),
     starts: [],
     entries,
     crowds: Map(),
-    packing,
+    format,
   }
 
   all.starts.reserve_exact(sorted.sum(buckets => buckets.bounds.size))
-  found = List.filled_by(groups.size, at => {
-    all.adopt(sorted[at], bounds[at], groups[at].level, layout, bucket_size)
-  })
+
+  spec unchanged = all.entries
+  var found = List<Tally<W>>()
+  for at, group in wanted {
+    spec shape = all.shape()
+
+    invariant shape.is_tidy() and shape.has_bins(model, 0, bounds[at]) and shape.is_ordered(0)
+    invariant all.entries.size == unchanged.size and every later in bounds[at]..unchanged.size {
+      identical(all.entries[later], unchanged[later])
+    }
+
+    invariant found.size == at
+      and every done, tally in found { tally.is_used() and shape.group_of(tally) == wanted[done] }
+    invariant every done, tally in found {
+      every other in 0..done { found[other].number() < tally.number() }
+    }
+
+    spec before = all.shape()
+    proof is_among_own(model, group)
+    prove identical(all.entries[bounds[at]..bounds[at + 1]], unchanged[bounds[at]..bounds[at + 1]])
+    found.push(
+      all.adopt(
+        sorted[at],
+        bounds[at],
+        bounds[at + 1],
+        group,
+        layout,
+        bucket_size,
+        proof_only(before.bins.size),
+      )
+    )
+    proof all.shape().adds_group(before, model, bounds[at], bounds[at + 1], sorted[at].items)
+  }
 
   all.counters = Counters<W>.zeros(all.starts.size)
+  proof all.starts_counted(model, bounds[wanted.size])
   (all, found)
 }
 
-simd fn sort_group<W: Word>(
-  group: Group,
+fn sort_groups<W: Word>(
+  wanted: [Group],
+  bounds: [Int],
   layout: Layout<W>,
-  greatest_detours: [[Int; 4]],
-  packing: Packing<W>,
+  format: Packing<W>,
   bucket_size: BucketSize,
   edit entries: [W],
-) -> Buckets {
-  var reach = 0
-  for block in group.blocks.start..group.blocks.end {
-    reach = max(reach, layout.greatest_distance(block, group.level, greatest_detours[block]))
+) -> List<Buckets> {
+  require bounds.size == wanted.size + 1
+  proved require layout.atlas.position_limit() <= format.last_position()
+    and every group in wanted { group.is_of(layout.atlas) }
+  proved require every later, bound in bounds {
+    0 <= bound <= entries.size and every earlier in 0..later { bounds[earlier] <= bound }
   }
 
-  var buckets = Buckets.new(group.size, reach, bucket_size)
-  for block in group.blocks.start..group.blocks.end {
-    layout.each_member(block, group.level, (distance, _) => buckets.count(distance))
+  claim result.size == wanted.size and every at, sorted in result {
+    sorted.items == wanted[at].items(layout.atlas)
+      and sorted.least == 0
+      and sorted.has_sorted(entries[bounds[at]..bounds[at + 1]], format)
   }
 
-  buckets.settle(group.size, bucket_size)
-  shift = buckets.shift
-  if shift == 0 {
-    buckets.skip_placing()  // No question will read the entries.
-    return buckets
-  }
+  detours = parallel.filled_by(layout.blocks.size, block => layout.greatest_detours(block))
 
-  for block in reverse group.blocks.start..group.blocks.end {
-    layout.each_member(block, group.level, (distance, position) => {
-      entries[buckets.place(distance)] = W.of(packing.entry(distance, shift, position))
-    })
-  }
-
-  buckets
+  // allow(slow-guard): the bounds are checked once for each tree
+  parallel.map_parts(edit entries, bounds, (at, edit own) => {
+    sort_group(wanted[at], layout, detours, format, bucket_size, edit own)
+  })
 }
 
 // Makes a tally of the entries from `first_entry`, which are already in these buckets.
@@ -123,80 +179,177 @@ fn Tallies.adopt(
   edit self,
   buckets: Buckets,
   first_entry: Size,
-  level: u8,
+  end_entry: Size,
+  group: Group,
   layout: Layout<W>,
   bucket_size: BucketSize,
+  root: ProofOnly<Int>,
 ) -> Tally<W> {
-  (first, bucket_count, shift) = (@starts.size, u32(buckets.bounds.size - 1), buckets.shift)
-  for bound in buckets.bounds { @starts.push(W.of(first_entry + bound)) }
+  spec model = layout.atlas
+  spec before = (old self).shape()
+  spec sorted = buckets.sorting()
+  proved require before.is_tidy() and first_entry + buckets.items.size <= end_entry <= @entries.size
+  proved require before.bins.get(root)?.group == group
+    or root == before.bins.size and buckets.items == group.items(model)
+  proved require buckets.has_sorted(@entries[first_entry..end_entry], @format)
+    and are_among(model, group, buckets.items)
+  claim @shape().is_tidy() and @shape().grows_from(before, first_entry, end_entry, -1)
+  claim result.number() == before.bins.size and result.shift == buckets.shift and result.is_used()
+  claim identical(@bins.get(before.bins.size), Bin { tally: result, sorting: sorted, root, group })
+  claim @shape().has_bins(model, before.bins.size, end_entry)
+    and @shape().is_ordered(before.bins.size)
+  claim @shape().are_within(before.bins.size, root, buckets.items)
 
-  var has_crowds = false
-  for at in 0..bucket_count {
+  (first, bucket_count, crowd_size) =
+    (@starts.size, u32(buckets.bounds.size - 1), crowding * bucket_size)
+  has_crowds = any at in 0..bucket_count {
+    buckets.bounds[at + 1] - buckets.bounds[at] >= crowd_size
+  }
+
+  tally = Tally {
+    first: W.of(first),
+    bucket_count,
+    shift: buckets.shift,
+    level: group.level,
+    has_crowds,
+  }
+
+  @starts.append(buckets.bounds.map(bound => W.of(first_entry + bound)))
+
+  spec bin = Bin { tally, sorting: sorted, root, group }
+  @bins = proof_only(@bins + range_list(0, buckets.bounds.size).map(_ => bin))
+  spec begun = @shape()
+  proof begun.begins(before, model, buckets, bin, first_entry, end_entry)
+  for at in 0..Int(bucket_count) {
+    invariant @shape().has_adopted(begun, model, bin, at, first_entry, end_entry)
+
     (start, end) = (first_entry + buckets.bounds[at], first_entry + buckets.bounds[at + 1])
-    if end - start < crowding * bucket_size { continue }
+    proof {
+      buckets.has_bounds(at)
+      buckets.has_bounds(at + 1)
+    }
 
-    has_crowds = true
-    if shift == 0 { continue }  // Its nodes are all at one distance.
+    // If the shift is 0, a crowd's nodes are all at one distance.
+    if end - start < crowd_size or tally.shift == 0 {
+      proof @shape().keeps_bucket(begun, model, bin, at, first_entry, end_entry)
+      continue
+    }
 
-    (least, finer) = sort_crowd(level, layout, @packing, bucket_size, edit @entries[start..end])
-    tally = @adopt(finer, start, level, layout, bucket_size)
-    @crowds[first + at] = Crowd { least, tally }
+    spec earlier = @shape()
+    proof earlier.lists_crowd(begun, model, bin, at, first_entry, end_entry)
+    finer = sort_crowd(
+      group.level,
+      layout,
+      @format,
+      bucket_size,
+      edit @entries[start..end],
+      proof_only(sorted.bucket(at)),
+    )
+    inner = @adopt(finer, start, end, group, layout, bucket_size, root)
+    spec nested = @shape()
+    @crowds[first + at] = Crowd { least: finer.least, tally: inner }
+    proof @shape().adds_crowd(nested, earlier, begun, model, bin, at, first_entry, end_entry)
   }
 
-  Tally { first: W.of(first), bucket_count, shift, level, has_crowds }
-}
-
-// Returns the least distance among the entries, and sorts them by how much farther they are.
-fn sort_crowd<W: Word>(
-  level: u8,
-  layout: Layout<W>,
-  packing: Packing<W>,
-  bucket_size: BucketSize,
-  edit entries: [W],
-) -> (Int, Buckets) {
-  positions = entries.map(entry => entry.int() & packing.last_position())
-  distances = positions.map(position => layout.distance_to(position, level))
-  (some(least), some(greatest)) = (distances.min(), distances.max()) else panic("an empty crowd")
-
-  var buckets = Buckets.new(entries.size, greatest - least, bucket_size)
-  for distance in distances { buckets.count(distance - least) }
-  buckets.settle(entries.size, bucket_size)
-  for at, distance in distances {
-    entry = packing.entry(distance - least, buckets.shift, positions[at])
-    entries[buckets.place(distance - least)] = W.of(entry)
-  }
-
-  (least, buckets)
+  proof @shape().ends(begun, model, bin, first_entry, end_entry)
+  tally
 }
 
 // A change to a mark is one call of this, and one of `add` for each tally that has its node.
-pub fn Tallies.toggle(edit self, block: Int, slot: Slot) { @marks[block] ^= u64(1) << slot }
+pub fn Tallies.toggle(edit self, position: Int) {
+  claim @bits == toggled(old @bits, position)
 
-// Counts one more mark at a distance, or one fewer.
-pub inline fn Tallies.add(edit self, tally: Tally<W>, distance: Int, amount: i8) {
-  @counters.add(tally.stretch(), distance >> tally.shift, amount)
-  if tally.has_crowds { @add_to_crowds(tally, distance, amount) }
+  proof unfold toggled(@bits, position)
+  @bits[block_of(position)] ^= u64(1) << slot_of(position)
 }
 
-fn Tallies.add_to_crowds(edit self, outer: Tally<W>, distance: Int, amount: i8) {
+// Counts one more mark at a distance, or one fewer.
+pub inline fn Tallies.add(
+  edit self,
+  tally: Tally<W>,
+  distance: Int,
+  amount: Sign,
+  change: ProofOnly<Recount>,
+) {
+  proved require @can_add(tally, distance, amount, change)
+  claim @is_valid(change.model)
+    and @counts(tally, change.after())
+    and @keeps_others(old self, tally, change)
+
+  proof @starts_adding(tally, distance, amount, change)
+  @add_to_bucket(tally, distance, amount, proof_only(old self), change)
+  if tally.has_crowds {
+    @add_to_crowds(tally, distance, amount, proof_only(old self), change)
+  } else {
+    proof @ends_adding(old self, tally, change, tally)
+  }
+}
+
+inline fn Tallies.add_to_bucket(
+  edit self,
+  tally: Tally<W>,
+  offset: Int,
+  amount: Sign,
+  start: ProofOnly<Tallies<W>>,
+  change: ProofOnly<Recount>,
+) {
+  proved require @is_adding(start, tally, change, tally.number()) and amount == change.amount()
+  proved require @bins.get(tally.number())?.sorting.least
+    == change.item(tally.level).distance - offset
+  claim @is_adding(start, tally, change, tally.end())
+
+  proof @has_room(start, tally, change)
+  proof unfold bucket_of(offset, tally.shift)
+  @counters.add(tally.stretch(), offset >> tally.shift, amount)
+  proof @adds_one(old self, start, tally, change)
+}
+
+fn Tallies.add_to_crowds(
+  edit self,
+  outer: Tally<W>,
+  distance: Int,
+  amount: Sign,
+  start: ProofOnly<Tallies<W>>,
+  change: ProofOnly<Recount>,
+) {
+  proved require @is_adding(start, outer, change, outer.end()) and @group_of(outer) is not none
+  proved require distance == change.item(outer.level).distance and amount == change.amount()
+  claim @is_valid(change.model)
+    and @counts(outer, change.after())
+    and @keeps_others(start, outer, change)
+
   var tally = outer, left = distance
-  while @crowds.get(tally.first.int() + (left >> tally.shift)) is some(crowd) {
+  loop {
+    invariant @is_adding(start, tally, change, tally.end()) and tally.level == outer.level
+    invariant @bins.get(tally.number()) is some(bin)
+      and bin.root == outer.number()
+      and bin.sorting.least == distance - left
+    decreases @starts.size - tally.number()
+
+    proof {
+      @ends_adding(start, tally, change, outer)
+      unfold bucket_of(left, tally.shift)
+    }
+
+    crowd = @crowds.get(tally.number() + (left >> tally.shift)) else return
     (tally, left) = (crowd.tally, distance - crowd.least)
-    @counters.add(tally.stretch(), left >> tally.shift, amount)
+    @add_to_bucket(tally, left, amount, start, change)
   }
 }
 
 // A sum of counts. Its questions are answered together, so that they wait for memory together.
 pub type Sum<W: Word> { pub known: Int, questions: [Question<W>; most_questions], size: Size }
 
-type Question<W: Word> { reach: Int, tally: Tally<W>, sign: i8 }
+type Question<W: Word> { reach: Int, tally: Tally<W>, sign: Sign }
 
 const most_questions = 8
 
 pub inline fn Sum.zero() -> Sum<W> {
+  claim result.is_known() and result.known == 0
+
   Sum {
     known: 0,
-    questions: [Question { reach: 0, tally: Tally<W>.unused(), sign: 0 }; most_questions],
+    questions: [Question { reach: 0, tally: Tally<W>.unused(), sign: 1 }; most_questions],
     size: 0,
   }
 }
@@ -204,26 +357,38 @@ pub inline fn Sum.zero() -> Sum<W> {
 pub inline fn Tallies.ask(
   self,
   edit sum: Sum<W>,
-  sign: i8,
+  sign: Sign,
   tally: Tally<W>,
   reach: Int,
   layout: Layout<W>,
 ) {
+  proved require @can_answer(sum, layout.atlas) and @can_count(tally)
+  claim @can_answer(sum, layout.atlas)
+  claim @value_of(sum) == @value_of(old sum) + sign * @exact_count(tally, reach)
+
   bucket = tally.first.int() + min(reach >> tally.shift, tally.bucket_count)
   @starts.prefetch(bucket)
   @counters.prefetch(bucket)
   if sum.size == most_questions { @answer(edit sum, layout) }
+  spec earlier = sum.asked()
   sum.questions[sum.size] = Question { reach, tally, sign }
   sum.size += 1
+  prove identical(sum.asked(), earlier + [Question { reach, tally, sign }])
 }
 
 // Adds the answers to a sum's questions to what's known.
 pub inline fn Tallies.answer(self, edit sum: Sum<W>, layout: Layout<W>) {
+  proved require @can_answer(sum, layout.atlas)
+  claim sum.is_known() and sum.known == @value_of(old sum)
+
   if sum.size > 0 { sum.known += @total_of(sum.questions[..sum.size], layout) }
   sum.size = 0
 }
 
 simd fn Tallies.total_of(self, questions: [Question<W>], layout: Layout<W>) -> Int {
+  proved require @is_valid(layout.atlas) and every asked in questions { @can_count(asked.tally) }
+  claim result == @exact_total(questions)
+
   for Question { reach, tally, .. } in questions {
     last = min(reach >> tally.shift, tally.bucket_count)
     if (tally.shift > 0) & (@counters.at(tally.stretch(), last) > 0) {
@@ -232,19 +397,43 @@ simd fn Tallies.total_of(self, questions: [Question<W>], layout: Layout<W>) -> I
     }
   }
 
-  questions.sum(asked => asked.sign * @count_within(asked.tally, asked.reach, layout))
+  var total = 0
+  for at, asked in questions {
+    invariant total == @exact_total(questions[..at])
+
+    total += asked.sign * @count_within(asked.tally, asked.reach, layout)
+  }
+
+  total
 }
 
 // Counts a tally's marks that are no farther than `reach`.
 inline fn Tallies.count_within(self, outer: Tally<W>, reach: Int, layout: Layout<W>) -> Int {
+  proved require @is_valid(layout.atlas) and @can_count(outer)
+  claim result == @exact_count(outer, reach)
+
   var count = 0, tally = outer, left = reach
-  while left >= 0 {
-    (first, last) = (tally.first.int(), left >> tally.shift)
+  loop {
+    invariant @bins.get(tally.number()) is some(bin)
+      and identical(bin.tally, tally)
+      and bin.root == outer.number()
+      and bin.sorting.least == reach - left
+    invariant count + @exact_count(tally, reach) == @exact_count(outer, reach)
+    decreases @starts.size - tally.number()
+
+    proof {
+      @splits_count(layout.atlas, outer, tally, reach)
+      unfold bucket_of(left, tally.shift)
+    }
+
+    if left < 0 { return count }
+
+    last = left >> tally.shift
     if last >= tally.bucket_count {
       return count + @counters.total(tally.stretch(), tally.bucket_count)
     }
 
-    bucket = first + last
+    bucket = tally.number() + last
     @starts.prefetch(bucket)
     count += @counters.total(tally.stretch(), last)
     in_last = @counters.at(tally.stretch(), last)
@@ -256,8 +445,6 @@ inline fn Tallies.count_within(self, outer: Tally<W>, reach: Int, layout: Layout
       return count + @search(bucket, tally, left, reach, layout)
     }
   }
-
-  count
 }
 
 // Counts the marks in one bucket that are no farther than `reach`, which is `left` to its tally.
@@ -269,27 +456,49 @@ inline fn Tallies.search(
   reach: Int,
   layout: Layout<W>,
 ) -> Int {
-  last_position = @packing.last_position()
-  edge = @packing.entry(left, tally.shift, last_position)
+  spec listed = @shape().members(bucket)
+  proved require @can_search(layout.atlas, bucket, tally, left, reach)
+  claim result == marked_within(listed, @bits, reach)
+
+  last_position = @format.last_position()
+  edge = @format.entry(left, tally.shift, last_position).int()
   entries = @entries[@starts[bucket].int()..@starts[bucket + 1].int()]
+  proof @compares_entries(layout.atlas, bucket, tally, left, reach, edge, entries)
   var count = 0
-  for entry in entries {
-    count += mark_at(@marks, entry.int() & last_position) & Int(entry.int() <= edge)
+  for at, entry in entries {
+    invariant count == up_to_edge(listed, entries, @bits, edge, at)
+
+    count += mark_at(@bits, entry.int() & last_position, proof_only(listed[at]))
+      & Int(entry.int() <= edge)
   }
 
-  if @packing.lost_bits(tally.shift) == 0 { return count }
+  if @format.lost_bits(tally.shift) == 0 {
+    proof is_exact_edge(listed, entries, @bits, edge, reach, listed.size)
+    return count
+  }
 
   // A node with the same fraction as the edge may still be beyond it.
-  for entry in entries {
+  spec rough = count
+  for at, entry in entries {
+    invariant count
+      == rough
+        - up_to_edge(listed, entries, @bits, edge, at)
+        + marked_within(listed[..at], @bits, reach)
+
+    proof items.counts_next(listed, @bits, reach, at)
     position = entry.int() & last_position
     if entry.int() | last_position == edge and layout.distance_to(position, tally.level) > reach {
-      count -= mark_at(@marks, position)
+      count -= mark_at(@bits, position, proof_only(listed[at]))
     }
   }
 
   count
 }
 
-fn mark_at(marks: [u64], position: Int) -> Int {
-  Int((marks[block_of(position)] >> slot_of(position)) & 1)
+fn mark_at(bits: [u64], position: Int, item: ProofOnly<Item>) -> Int {
+  proved require item.position == position
+  claim result == Int(item.is_marked(bits))
+
+  proof unfold item.is_marked(bits)
+  Int((bits[block_of(position)] >> slot_of(position)) & 1)
 }

@@ -1,6 +1,6 @@
 import random
 import ./links { Link, preorder }
-import ./plan { Plan }
+import ./plan { Plan, Span }
 import ../tests/shapes { Shape }
 
 // Tallies the whole tree from its center, marks every node, and then unmarks about half.
@@ -13,11 +13,13 @@ fn expect_exact_counts(tree: [Link], bucket_size: Size, edit rng: random.Rng) ->
   positions = List.filled_by(size, node => places.position_of(node))
   for position in positions {
     distance = places.distance_to(position, 0)
-    all.add(found[0], distance, 1)
+    change: ProofOnly<Recount> =
+      proof_only(Recount { model: places.atlas, before: all.bits, position })
+    all.add(found[0], distance, 1, change)
     if rng.chance(0.5) {
-      all.add(found[0], distance, -1)
+      all.add(found[0], distance, -1, change)
     } else {
-      all.toggle(block_of(position), slot_of(position))
+      all.toggle(position)
       marked.push(distance)
     }
   }

@@ -87,6 +87,10 @@ pub fn AnyIndex.farthest(self, node: Int) -> Mark? {
 }
 
 pub fn AnyIndex.count_within(self, node: Int, reach: Int) -> Int {
+  proved require @is_valid()
+  claim result == @current().count(@atlas().tree.place_of(node), reach)
+
+  proof @current().count_at_limits(@atlas().tree.place_of(node), reach)
   if reach < 0 { return 0 }
 
   match self {

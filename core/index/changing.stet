@@ -149,6 +149,8 @@ inline fn Index.begin_change(edit self, node: u32, amount: Sign) -> Home<W> {
   spec before = (old self).entered()
   proved require are_member_bits(@atlas(), @bits)
     and @entered().has(@position_of(node)) == (amount < 0)
+  proved require @census.is_valid(@atlas(), @bits)
+  claim @census.is_valid(@atlas(), @bits)
   claim result.is_of(@atlas())
     and result.position() == @position_of(node)
     and @atlas().node(result.position()) == node
@@ -162,14 +164,13 @@ inline fn Index.begin_change(edit self, node: u32, amount: Sign) -> Home<W> {
   home = @layout.home_of(node)
   @layout.prefetch_route(home.block())
   @bits.prefetch(home.block())
-  @census.catch_up(@layout)
+  @census.note(home, amount, @layout, proof_only(@bits))
   proof {
     toggles(@atlas(), @bits, home.position())
     unfold toggled(@bits, home.position())
   }
 
   @bits[home.block()] ^= u64(1) << home.slot()
-  @census.note(home, amount)
   home
 }
 

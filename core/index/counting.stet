@@ -4,9 +4,13 @@ part of index
 
 // `reach` has to be a distance that W can rank.
 pub simd fn Index.count_within(self, node: Int, reach: Int) -> Int {
+  proved require @is_valid()
+  claim result == @current().count(@atlas().tree.place_of(node), reach)
+
   var sum = Sum<W>.zero()
   home = @layout.home_of(node)
   @add_within(edit sum, home, reach)
+  proof if @latest is :marked(other) | :unmarked(other) { @knows_change(other) }
   match @latest {
     :nothing => {}
     :marked(other) => sum.known += Int(@distance_to(other, home) <= reach)
@@ -17,17 +21,29 @@ pub simd fn Index.count_within(self, node: Int, reach: Int) -> Int {
 }
 
 inline fn Index.add_within(self, edit sum: Sum<W>, home: Home<W>, reach: Int) {
-  (route, detours) = (@layout.route(home.block()), home.detours())
-  block = @layout.blocks[home.block()]
+  spec model = @atlas()
+  spec wanted = @census.value_of(old sum) + @entered().count(home.place(model), reach)
+  proved require @can_add_to(sum) and home.is_of(model)
+  claim @can_add_to(sum) and @census.value_of(sum) == wanted
+
+  (route, detours, neighborhood) =
+    (@layout.route(home.block()), home.detours(), home.neighborhood())
   @layout.prefetch_route(home.block())
   own_marks = @bits[home.block()]
-  near_marks = own_marks & home.neighborhood()
-  if near_marks != 0 { block.prefetch_distances(home.neighborhood()) }
+  near_marks = own_marks & neighborhood
+  if near_marks != 0 {
+    @layout.blocks[home.block()].prefetch_distances(neighborhood)
+  }
 
   // These are the levels whose centers have any mark in reach.
   var reached: u64 = 0, at = 0
+  proof zero_has_no_bits()
   for level, step in route {
+    invariant at == model.part_at(home.block(), level)
+      and @are_reached(home, reach, reached, 0, level)
+
     out_of_reach = W.rank(reach - step.distance(detours), 0) + W.rank(1, 0)
+    proof @may_skip(home, reach, level)
     note_if(edit reached, @nearest_ranks[at] < out_of_reach, level)
     at = step.part()
   }
@@ -38,27 +54,31 @@ inline fn Index.add_within(self, edit sum: Sum<W>, home: Home<W>, reach: Int) {
     @census.prefetch(route[level].part())
   })
 
+  spec var done = 0
+  proof @entered().is_all_in_root()
   while reached != 0 {
-    level = reached.trailing_zeros()
-    reached &= reached - 1
-    (own, left) = (route[level].part(), reach - route[level].distance(detours))
-    piece = @parts[parent_at(route, level)]
-    (pooled, end) = (piece.first_pooled.int(), piece.end_child.int())
-    for other in piece.first_child.int()..pooled {
-      if other != own { @add_part(edit sum, 1, other, level, left) }
+    invariant 0 <= done <= route.size and @are_reached(home, reach, reached, done, route.size)
+    invariant @can_add_to(sum)
+      and @census.value_of(sum) + @count_inside(home, reach, done) == wanted
+    decreases reached
+
+    level = take_first_bit(edit reached)
+    proof {
+      @skips(home, reach, done, level)
+      @splits_count(home, reach, level)
     }
 
-    if pooled < end {
-      @census.add_pool(edit sum, pooled, end, level, left, @layout)
-    }
+    spec done = level + 1
+    (own, left) = (route[level].part(), reach - route[level].distance(detours))
+    is_pooled = @add_siblings(edit sum, parent_at(route, level), own, level, left)
 
     // If the marks of the node's own part are all in reach by way of the center, they're in reach.
     if @outer.at(own).are_all_within(left) {
-      if own < pooled { sum.known += @census.mark_count(own, level, @layout) }
+      if not is_pooled { sum.known += @census.mark_count(own, level, @layout) }
       return
     }
 
-    if own < pooled { continue }
+    if not is_pooled { continue }
     if level < route.size - 1 {
       @add_part(edit sum, -1, own, level, left)
       continue
@@ -66,6 +86,7 @@ inline fn Index.add_within(self, edit sum: Sum<W>, home: Home<W>, reach: Int) {
 
     // The pool has counted the node's own block by way of the center, which is only wrong for
     // the marks in its neighborhood.
+    proof @corrects_near(home, neighborhood, reach)
     if near_marks != 0 {
       sum.known += @layout.count_in_block(home.block(), home.slot(), near_marks, reach)
       sum.known -= @layout.count_in_block(home.block(), @parts[own].entry.slot(), near_marks, left)
@@ -74,19 +95,92 @@ inline fn Index.add_within(self, edit sum: Sum<W>, home: Home<W>, reach: Int) {
     return
   }
 
+  proof {
+    @skips(home, reach, done, route.size)
+    model.knows_block(home.block())
+    is_one_word(model, @bits, home.block())
+  }
+
   sum.known += @layout.count_in_block(home.block(), home.slot(), own_marks, reach)
 }
 
+// Adds the marks that are within reach of a piece's center, in all of its children but `own`.
+// Returns true if that one is in the pool, in which case its marks have been added too.
+inline fn Index.add_siblings(
+  self,
+  edit sum: Sum<W>,
+  parent: Int,
+  own: Int,
+  level: Size,
+  reach: Int,
+) -> Bool {
+  spec model = @atlas()
+  spec all = @entered()
+  spec center = model.center(parent)
+  spec in_own = all.in_part(own).count(center, reach)
+  proved require @can_add_to(sum)
+    and model.has_child(parent, own)
+    and model.level(parent) == level
+    and @layout.has_level(level)
+  claim @can_add_to(sum)
+  claim @census.value_of(sum)
+    == @census.value_of(old sum)
+      + all.in_part(parent).count(center, reach)
+      - if result { 0 } else { in_own }
+
+  piece = @parts[parent]
+  (first, pooled, end) = (piece.first_child.int(), piece.first_pooled.int(), piece.end_child.int())
+  proof @opens(parent)
+  prove first <= pooled <= end and @census.pools.get(parent)?.first == pooled by {
+    unfold have_pools(model, @parts, @census.pools)
+  }
+
+  for other in first..pooled {
+    invariant @can_add_to(sum)
+    invariant @census.value_of(sum)
+      == @census.value_of(old sum)
+        + all.under(first, other).count(center, reach)
+        - if own < other { in_own } else { 0 }
+
+    proof {
+      model.knows_child(parent, other)
+      all.splits_at(parent, first, other, other + 1)
+    }
+
+    if other != own { @add_part(edit sum, 1, other, level, reach) }
+  }
+
+  proof {
+    all.is_in_children(parent)
+    all.splits_at(parent, first, pooled, end)
+  }
+
+  if pooled < end {
+    proof model.knows_child(parent, pooled)
+    @census.add_pool(edit sum, pooled, end, level, reach, @layout)
+  }
+
+  own >= pooled
+}
+
 // Adds or subtracts a part's marks that are within reach of the center above it.
-inline fn Index.add_part(self, edit sum: Sum<W>, sign: i8, part: Int, level: Size, reach: Int) {
+inline fn Index.add_part(self, edit sum: Sum<W>, sign: Sign, part: Int, level: Size, reach: Int) {
+  spec model = @atlas()
+  spec inside = @entered().in_part(part)
+  proved require @can_add_to(sum) and @census.can_ask(@layout, part, level)
+  claim @can_add_to(sum)
+  claim @census.value_of(sum)
+    == @census.value_of(old sum) + sign * inside.count(model.above(part), reach)
+
+  proof @knows_count(part, reach)
   seen = @outer.at(part)
   if not seen.has_any_within(reach) { return }
 
   if seen.are_all_within(reach) {
     sum.known += sign * @census.mark_count(part, level, @layout)
-  } else if @census.blocks_to_measure(part) is some(few) {
+  } else if @census.blocks_to_measure(part, @layout.atlas) is some(few) {
     sum.known += sign
-      * @layout.count_within(few, level, reach, @bits, proof_only(@atlas().parent(part)))
+      * @layout.count_within(few, level, reach, @bits, proof_only(model.parent(part)))
   } else {
     @census.add_piece(edit sum, sign, part, level, reach, @layout)
   }

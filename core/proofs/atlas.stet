@@ -476,3 +476,11 @@ pub proof fn Atlas.knows_step(self, block: Int, level: Int) {
 
   unfold @is_measured_by(block, level, taken.gate, taken.distance)
 }
+
+pub proof fn Atlas.has_span(self, part: Int) {
+  require @has_part(part)
+  claim @plan.parts[part].blocks.start <= @plan.parts[part].blocks.end <= @plan.blocks.size
+
+  @opens(part)
+  if @is_piece(part) { @nests_blocks(part, @first_child(part), @first_child(part)) }
+}

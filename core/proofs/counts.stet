@@ -128,3 +128,11 @@ pub proof fn Marks.count_if_farthest_is_in(self, from: Int, via: Int, reach: Int
   @counts_alike(from, reach, self, via, Int.max_value())
   @counts_alike(via, left, self, via, Int.max_value())
 }
+
+pub proof fn Marks.count_at_limits(self, from: Int, reach: Int) {
+  claim @count(from, reach)
+    == if reach < 0 { 0 } else { @count(from, min(reach, greatest_distance(@atlas.bits))) }
+
+  if reach < 0 { @counts_none(from, reach) }
+  @counts_alike(from, reach, self, from, min(reach, greatest_distance(@atlas.bits)))
+}

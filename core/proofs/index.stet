@@ -28,7 +28,7 @@ spec fn Index.allows(self, change: Change) -> Bool {
 pub spec fn Index.is_valid(self) -> Bool { @is_entered() and @allows(@latest) }
 
 // Every center's extremes and counts are those of the marks in `bits`.
-spec fn Index.is_entered(self) -> Bool { @is_ready_below(0) }
+spec fn Index.is_entered(self) -> Bool { @is_ready_below(0) and @census.is_valid(@atlas(), @bits) }
 
 spec fn Index.is_ready_below(self, level: Int) -> Bool {
   @has_summaries() and are_member_bits(@atlas(), @bits) and are_fresh(@outer, @entered(), level)
@@ -36,6 +36,15 @@ spec fn Index.is_ready_below(self, level: Int) -> Bool {
 
 spec fn Index.has_summaries(self) -> Bool {
   are_summaries(@atlas(), @parts, @nearest_ranks, @outer)
+    and have_pools(@atlas(), @parts, @census.pools)
+}
+
+spec fn have_pools<W: Word>(model: Atlas, parts: [Part<W>], pools: [census.Pool]) -> Bool {
+  opaque
+  every at, part in parts {
+    pools.get(at)?.first == part.first_pooled.int()
+      and model.first_child(at) <= part.first_pooled.int() <= model.end_child(at)
+  }
 }
 
 spec fn are_summaries<W: Word>(
@@ -202,6 +211,8 @@ proof fn Index.starts_valid(self) {
     every last: Size { @outer.is_summed(first, last) }
   }
 
+  require have_pools(model, @parts, @census.pools)
+
   claim @is_ready_below(0) and @current().is_empty()
 
   zero_has_no_bits()
@@ -232,7 +243,9 @@ proof fn Index.keeps_summaries(self, before: Index<W>, parent: Int, part: Int) {
   spec model = @atlas()
 
   require before.atlas() == model, before.has_summaries(), model.has_child(parent, part)
-  require @parts.size == before.parts.size, @outer.size == before.outer.size
+  require @parts.size == before.parts.size,
+    @outer.size == before.outer.size,
+    @census.pools == before.census.pools
   require @parts == before.parts.with_item_at(parent, Part {
     ..before.parts[parent],
     inner: @parts[parent].inner,
@@ -250,6 +263,8 @@ proof fn Index.keeps_summaries(self, before: Index<W>, parent: Int, part: Int) {
 
   claim @has_summaries()
 
+  unfold have_pools(model, before.parts, @census.pools)
+  unfold have_pools(model, @parts, @census.pools)
   prove every at, other in @parts {
     other.is_of(model, at) and @nearest_ranks[at] == other.inner.nearest and other.sums_up(@outer)
   } by {

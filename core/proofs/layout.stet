@@ -36,6 +36,10 @@ pub spec fn Step.exact_distance(self, detours: Detours<W>) -> Int {
   @from_top.int() + detours.by(@gate())
 }
 
+pub spec fn Step.exact_distance_in(self, contents: Block<W>, slot: Slot) -> Int {
+  @from_top.int() + contents.exact_detour(slot, @gate())
+}
+
 pub spec fn Home.place(self, model: Atlas) -> Int { model.place(@position()) }
 
 pub spec fn Home.is_of(self, model: Atlas) -> Bool {
@@ -241,15 +245,14 @@ proof fn adds_home<W: Word>(model: Atlas, homes: [Home<W>], block: Block<W>, hom
   unfold are_homes(model, homes, position)
 }
 
-proof fn Layout.measures_slot(self, step: Step<W>, block: Int, level: Int, slot: Slot) {
+pub proof fn Layout.measures_slot(self, step: Step<W>, block: Int, level: Int, slot: Slot) {
   spec position = block * slot_count + slot
 
   require @atlas.is_slot(position),
     0 <= level < @atlas.route_size(block),
     step.is_of(@atlas, block, level)
 
-  claim step.from_top.int() + @blocks[block].exact_detour(slot, step.gate())
-    == @atlas.away(position, level)
+  claim step.exact_distance_in(@blocks[block], slot) == @atlas.away(position, level)
   claim @atlas.tree.has(@atlas.center(@atlas.part_at(block, level)))
 
   @atlas.knows_route(block, level)

@@ -1,0 +1,331 @@
+// Sorts the nodes of a group of blocks by their distance from a center above them.
+import masks
+import ./atlas { Atlas }
+import ./blocks { slot_count, take_first_bit }
+import ./buckets { Buckets }
+import ./items { Item, marked_within }
+import ./layout { Layout }
+import ./marks { Marks }
+import ./packing { Packing, Shift }
+import ./plan { Span }
+import ./words { Word }
+
+// The `size` nodes of some blocks, as they're seen from the center at one level of their routes.
+pub data Group { blocks: Span, size: u32, level: u8 }
+
+pub simd fn Group.of<W: Word>(span: Span, level: u8, laid_out: Layout<W>) -> Group {
+  proved require span.start <= span.end <= laid_out.blocks.size
+  claim result.blocks == span and result.level == level and result.is_of(laid_out.atlas)
+
+  var size = 0
+  for block in span.start..span.end {
+    invariant size == member_count(laid_out.atlas, span.start * slot_count, block * slot_count)
+
+    members = laid_out.members_in(block)
+    proof {
+      blocks.counts_ones(members)
+      counts_members(laid_out.atlas, span.start, block, members, slot_count)
+    }
+
+    size += members.count_ones()
+  }
+
+  Group { blocks: span, size: u32(size), level }
+}
+
+pub simd fn sort_group<W: Word>(
+  group: Group,
+  laid_out: Layout<W>,
+  greatest_detours: [[Int; 4]],
+  format: Packing<W>,
+  bucket_size: Size,
+  edit entries: [W],
+) -> Buckets {
+  spec model = laid_out.atlas
+  proved require group.is_of(model) and model.position_limit() <= format.last_position()
+  claim result.items == group.items(model)
+    and result.least == 0
+    and result.has_sorted(entries, format)
+
+  Span { start, end } = group.blocks
+  var reach = 0
+  for block in start..end {
+    reach = max(reach, laid_out.greatest_distance(block, group.level, greatest_detours[block]))
+  }
+
+  var sorted = Buckets.new(group.size, 0, reach, bucket_size, proof_only(group.items(model)))
+  spec var done = 0
+  for block in start..end {
+    invariant done == group.items_before(model, block * slot_count).size
+      and sorted.has_counted(done)
+
+    step = laid_out.route(block)[group.level]
+    contents = laid_out.blocks[block]
+    var left = laid_out.members_in(block)
+    proof group.skips_to_member(model, block, left, 0)
+    while left != 0 {
+      invariant group.has_left(model, block, left, done) and sorted.has_counted(done)
+      decreases left
+
+      spec before = left
+      slot = take_first_bit(edit left)
+      proof {
+        group.takes_item(model, block, before, left, slot, done)
+        laid_out.measures_slot(step, block, group.level, slot)
+      }
+
+      sorted.count(step.distance_in(contents, slot), proof_only(done))
+      spec done += 1
+    }
+  }
+
+  sorted.settle(group.size, bucket_size)
+  if sorted.shift == 0 {
+    sorted.skip_placing()  // No question will read the entries.
+    return sorted
+  }
+
+  spec done = 0
+  for block in start..end {
+    invariant done == group.items_before(model, block * slot_count).size
+    invariant sorted.has_placed(done) and sorted.has_entries(entries, format, done)
+
+    step = laid_out.route(block)[group.level]
+    contents = laid_out.blocks[block]
+    var left = laid_out.members_in(block)
+    proof group.skips_to_member(model, block, left, 0)
+    while left != 0 {
+      invariant group.has_left(model, block, left, done)
+      invariant sorted.has_placed(done) and sorted.has_entries(entries, format, done)
+      decreases left
+
+      spec before = left
+      slot = take_first_bit(edit left)
+      proof {
+        group.takes_item(model, block, before, left, slot, done)
+        laid_out.measures_slot(step, block, group.level, slot)
+      }
+
+      sorted.place(
+        edit entries,
+        format,
+        step.distance_in(contents, slot),
+        block * slot_count + slot,
+        proof_only(done),
+      )
+      spec done += 1
+    }
+  }
+
+  sorted
+}
+
+// Sorts the entries of one bucket again, by how much farther they are than the nearest of them.
+pub fn sort_crowd<W: Word>(
+  level: u8,
+  laid_out: Layout<W>,
+  format: Packing<W>,
+  bucket_size: Size,
+  edit entries: [W],
+  crowd: ProofOnly<List<Item>>,
+) -> Buckets {
+  proved require entries.size == crowd.size and every at, item in crowd {
+    item.position == entries[at].int() & format.last_position()
+      and is_item(laid_out.atlas, level, item)
+  }
+
+  claim result.items == crowd and result.has_sorted(entries, format)
+
+  positions = entries.map(entry => entry.int() & format.last_position())
+  distances = positions.map(position => laid_out.distance_to(position, level))
+  prove every at, item in crowd {
+    item.position == positions[at] and item.distance == distances[at]
+  }
+
+  (some(least), some(greatest)) = (distances.min(), distances.max()) else panic("an empty crowd")
+
+  var sorted = Buckets.new(entries.size, least, greatest, bucket_size, crowd)
+  for at, distance in distances {
+    invariant sorted.has_counted(at)
+
+    sorted.count(distance, proof_only(at))
+  }
+
+  sorted.settle(entries.size, bucket_size)
+  for at, distance in distances {
+    invariant sorted.has_placed(at) and sorted.has_entries(entries, format, at)
+
+    sorted.place(edit entries, format, distance, positions[at], proof_only(at))
+  }
+
+  sorted
+}
+
+pub spec fn is_item(model: Atlas, level: Int, item: Item) -> Bool {
+  model.is_member(item.position) and item.distance == model.away(item.position, level)
+}
+
+pub spec fn Group.is_of(self, model: Atlas) -> Bool {
+  @blocks.start <= @blocks.end <= model.plan.blocks.size and @items(model).size <= @size
+}
+
+pub spec fn Group.has_block(self, block: Int) -> Bool { @blocks.start <= block < @blocks.end }
+
+pub spec fn Group.has(self, model: Atlas, item: Item) -> Bool {
+  @has_block(item.position / slot_count) and is_item(model, @level, item)
+}
+
+pub spec fn Group.items(self, model: Atlas) -> [Item] {
+  @items_before(model, @blocks.end * slot_count)
+}
+
+pub spec fn Group.items_before(self, model: Atlas, end: Int) -> [Item] {
+  opaque
+
+  claim result.size == member_count(model, @blocks.start * slot_count, end)
+
+  if end <= @blocks.start * slot_count { return [] }
+  if not model.is_member(end - 1) { return @items_before(model, end - 1) }
+  @items_before(model, end - 1)
+    + [Item { position: end - 1, distance: model.away(end - 1, @level) }]
+}
+
+spec fn member_count(model: Atlas, start: Int, end: Int) -> Int {
+  decreases max(end - start, 0)
+
+  if end <= start {
+    0
+  } else {
+    member_count(model, start, end - 1) + Int(model.is_member(end - 1))
+  }
+}
+
+proof fn counts_members(model: Atlas, first: Int, block: Int, members: u64, end: Int) {
+  spec start = first * slot_count
+  spec here = block * slot_count
+
+  require first <= block, 0 <= end <= slot_count
+  require every slot in 0..slot_count { has_bit(members, slot) == model.is_member(here + slot) }
+
+  claim member_count(model, start, here + end)
+    == member_count(model, start, here) + blocks.ones_before(members, end)
+
+  if end > 0 { counts_members(model, first, block, members, end - 1) }
+}
+
+pub proof fn Group.lists_once(self, model: Atlas, end: Int, item: Item) {
+  require end <= @blocks.end * slot_count
+  claim @items_before(model, end).count_of(item) == Int(@has(model, item) and item.position < end)
+
+  unfold @items_before(model, end)
+  if end > @blocks.start * slot_count { @lists_once(model, end - 1, item) }
+}
+
+// Whether `left` has a block's last few members, and `done` items come before them.
+spec fn Group.has_left(self, model: Atlas, block: Int, left: u64, done: Int) -> Bool {
+  opaque
+
+  claim if result and left == 0 { done == @items_before(model, (block + 1) * slot_count).size }
+
+  first = masks.first_set_bit(left)
+  done == @items_before(model, block * slot_count + first).size
+    and every slot in first..slot_count {
+      has_bit(left, slot) == model.is_member(block * slot_count + slot)
+    }
+}
+
+proof fn Group.skips_others(self, model: Atlas, start: Int, end: Int) {
+  require start <= end, every position in start..end { not model.is_member(position) }
+  decreases end - start
+  claim @items_before(model, end) == @items_before(model, start)
+
+  unfold @items_before(model, end)
+  if start < end { @skips_others(model, start, end - 1) }
+}
+
+proof fn Group.skips_to_member(self, model: Atlas, block: Int, left: u64, from: Int) {
+  spec start = block * slot_count
+
+  require 0 <= from <= slot_count
+  require every slot in 0..slot_count {
+    has_bit(left, slot) == (slot >= from and model.is_member(start + slot))
+  }
+
+  claim @has_left(model, block, left, @items_before(model, start + from).size)
+
+  first = masks.first_set_bit(left)
+  prove every position in start + from..start + first { not model.is_member(position) } by {
+    prove not has_bit(left, position - start)
+  }
+
+  @skips_others(model, start + from, start + first)
+  unfold @has_left(model, block, left, @items_before(model, start + from).size)
+}
+
+proof fn Group.keeps_items(self, model: Atlas, start: Int, end: Int) {
+  require start <= end
+  decreases end - start
+  claim @items_before(model, start).is_prefix_of(@items_before(model, end))
+
+  unfold @items_before(model, end)
+  if start < end { @keeps_items(model, start, end - 1) }
+}
+
+proof fn Group.takes_item(
+  self,
+  model: Atlas,
+  block: Int,
+  more: u64,
+  fewer: u64,
+  slot: Int,
+  done: Int,
+) {
+  spec position = block * slot_count + slot
+
+  require @has_block(block), @has_left(model, block, more, done)
+  require has_bit(more, slot), every at in 0..slot { not has_bit(more, at) }
+  require every at in 0..slot_count { has_bit(fewer, at) == (has_bit(more, at) and at != slot) }
+
+  claim model.is_member(position) and @has_left(model, block, fewer, done + 1)
+  claim @items(model).get(done) == Item { position, distance: model.away(position, @level) }
+
+  unfold @has_left(model, block, more, done)
+  prove masks.first_set_bit(more) == slot
+  unfold @items_before(model, position + 1)
+  @keeps_items(model, position + 1, @blocks.end * slot_count)
+  @skips_to_member(model, block, fewer, slot + 1)
+}
+
+proof fn Group.counts_before(self, model: Atlas, bits: [u64], piece: Int, reach: Int, end: Int) {
+  spec inside = Marks.of(model, bits).in_blocks(@blocks.start, @blocks.end)
+
+  require model.tree.has(model.center(piece)),
+    every block in @blocks.start..@blocks.end { model.part_at(block, @level) == piece }
+
+  claim inside.count_before(model.center(piece), reach, end)
+    == @items_before(model, min(end, @blocks.end * slot_count))
+      .count(item => item.is_marked(bits) and item.distance <= reach)
+
+  unfold @items_before(model, end)
+  unfold Item { position: end - 1, distance: model.away(end - 1, @level) }.is_marked(bits)
+  if end > 0 { @counts_before(model, bits, piece, reach, end - 1) }
+}
+
+// Counting a group's items gives the same as counting the marks of its blocks.
+pub proof fn Group.counts_marks(self, model: Atlas, bits: [u64], piece: Int, reach: Int) {
+  spec inside = Marks.of(model, bits).in_blocks(@blocks.start, @blocks.end)
+
+  require model.is_piece(piece),
+    every block in @blocks.start..@blocks.end { model.part_at(block, @level) == piece }
+
+  claim marked_within(@items(model), bits, reach) == inside.count(model.center(piece), reach)
+
+  model.knows_part(piece)
+  @counts_before(model, bits, piece, reach, model.position_limit())
+  if model.position_limit() < @blocks.end * slot_count {
+    @skips_others(model, model.position_limit(), @blocks.end * slot_count)
+  }
+
+  unfold marked_within(@items(model), bits, reach)
+  unfold inside.count(model.center(piece), reach)
+}
