@@ -158,7 +158,7 @@ pub fn Tree.count_within(self, node: Int, distance: Int) -> Int fails UnknownNod
 // Returns the centers above a node, ending with the center of the whole tree.
 pub fn Tree.centers_above(self, node: Int) -> List<Int> fails UnknownNode {
   claim fails == (node < 0 or node >= @node_count)
-  tested claim if succeeds { 1 << result.size <= @node_count }
+  claim if succeeds { 1 << result.size <= @node_count }
 
   @index.centers_above(@known(node))
 }

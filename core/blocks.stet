@@ -1,10 +1,11 @@
 // A block is a connected part of the tree that's small enough for its marks to be the bits of one
 // word. Within it, measuring the way to each mark is quicker than keeping tables for more centers.
-part proofs/blocks
+part proofs/blocks, proofs/centers
 
 import masks
+import ./atlas
 import ./links { Preorder }
-import ./regions { connects, is_all_under_top, is_connected }
+import ./regions { connects, has_light_children, is_all_under_top, is_centroid, is_connected }
 import ./rooted { Rooted }
 import ./runs {
   Run, count_before, counts_all, counts_up_to, finds_nth, held, held_splits, place_limit, holds,
@@ -40,7 +41,7 @@ pub fn Block.new(tree: Preorder, runs: [Run], lower_gates: [u8; lower_gate_count
   var block = Block<W> {
     ends: [0; slot_count],
     turns: [[0; lower_gate_count]; slot_count],
-    depths: [word<W>(0); slot_count],
+    depths: [W.zero(); slot_count],
     nodes: [0; slot_count],
   }
 
@@ -176,28 +177,126 @@ pub inline fn Block.detours(self, slot: Slot) -> [Int; 4] {
 }
 
 // Goes on splitting the branch of `first_center` that a slot is in, until that slot is the center,
-// and adds the nodes of the centers in between.
-pub fn Block.add_centers(self, first_center: Slot, slot: Slot, edit found: List<Int>) {
+// and adds the nodes of the centers in between. `piece_size` is that of the first center's piece.
+pub fn Block.add_centers(
+  self,
+  first_center: Slot,
+  slot: Slot,
+  edit found: List<Int>,
+  piece_size: ProofOnly<Int>,
+) {
+  proved require @is_nested()
+    and max(first_center, slot) < @size()
+    and @is_halved_by(first_center, piece_size)
+  claim found.size >= old found.size
+  claim if slot == first_center {
+    found == old found
+  } else {
+    2 << (found.size - old found.size) <= piece_size
+  }
+
   var piece = @subtree(0), center = first_center
+  spec var top = 0
+  spec var size = piece_size
+  spec var splits = 0
+  proof @starts_whole(piece, center, size)
   while center != slot {
-    if @subtree(center) & (u64(1) << slot) == 0 {
-      piece &= ~@subtree(center)
+    invariant @is_piece(piece, top)
+      and has_bit(piece, slot)
+      and has_bit(piece, center)
+      and @halves(piece, center, size)
+    invariant splits >= 0 and size > 0 and size << splits <= piece_size
+    invariant if splits == 0 {
+      center == first_center and found == old found
     } else {
-      var child = center + 1
-      while @ends[child] <= slot { child = @ends[child] }
-      piece &= @subtree(child)
+      slot != first_center and found.size == old found.size + splits - Int(center == slot)
     }
 
-    each_bit(piece, at => {
-      if 2 * (piece & @subtree(at)).count_ones() > piece.count_ones() { center = at }
-    })
+    decreases size
 
+    spec whole = piece
+    if center < slot < @ends[center] {
+      child = @child_toward(center, slot)
+      piece &= @subtree(child)
+      proof @goes_below(whole, piece, top, center, child, slot, size)
+      spec top = child
+    } else {
+      piece &= ~@subtree(center)
+      proof @goes_above(whole, piece, top, center, slot, size)
+    }
+
+    proof atlas.doubles(ones(piece), size, splits)
+    spec size = ones(piece)
+    spec splits += 1
+    center = @center_of(piece, proof_only(top))
     if center != slot { found.push(@nodes[center]) }
   }
 }
 
-fn Block.subtree(self, slot: Slot) -> u64 {
-  (u64.max_value() >> (slot_count - (@ends[slot] - slot))) << slot
+inline fn Block.child_toward(self, center: Slot, slot: Slot) -> Slot {
+  proved require @is_nested() and center < slot < @size()
+  claim center < result <= slot < @ends[result]
+
+  var child = center + 1
+  while @ends[child] <= slot {
+    invariant center < child <= slot
+    decreases slot - child
+
+    proof @nests(child, child)
+    child = @ends[child]
+  }
+
+  child
+}
+
+// Returns the deepest slot with over half of a piece at or below it.
+inline fn Block.center_of(self, piece: u64, top: ProofOnly<Int>) -> Slot {
+  proved require @is_nested() and @is_piece(piece, top)
+  claim has_bit(piece, result) and @halves(piece, result, ones(piece)) and ones(piece) > 0
+
+  var center: Slot = 0, left = piece
+  proof {
+    counts_ones(piece)
+    @has_heavy_top(piece, top)
+  }
+
+  while left != 0 {
+    invariant has_bit(left, top) or has_bit(piece, center) and @is_heavy(piece, center)
+    invariant every at in 0..slot_count {
+      if has_bit(left, at) {
+        has_bit(piece, at) and at >= center
+      } else {
+        at <= center or not (has_bit(piece, at) and @is_heavy(piece, at))
+      }
+    }
+
+    decreases left
+
+    at = take_first_bit(edit left)
+    below = piece & @subtree(at)
+    proof {
+      counts_ones(below)
+      @splits_piece(piece, at)
+    }
+
+    if 2 * below.count_ones() > piece.count_ones() { center = at }
+  }
+
+  proof {
+    zero_has_no_bits()
+    @is_centered(piece, top, center)
+  }
+
+  center
+}
+
+fn Block.subtree(self, slot: Slot) -> u64 { slots_between(slot, @ends[slot]) }
+
+inline fn slots_between(start: Slot, end: u8) -> u64 {
+  claim every at in 0..slot_count { has_bit(result, at) == (start <= at < end) }
+
+  from_start = u64.max_value() <<% start
+  if end >= slot_count { from_start } else { from_start & ~(u64.max_value() <<% end) }
 }
 
 // Returns a slot's depth, and that of its turn for each lower gate.

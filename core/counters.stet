@@ -21,7 +21,7 @@ pub fn Counters.zeros(count: Size) -> Counters<W> {
   claim every at in 0..count { result.value(at, true) == 0 and result.value(at, false) == 0 }
 
   size = count.round_up(group_size)
-  cells = List.filled(size + size / (group_size - 1) + group_size, word<W>(0))
+  cells = List.filled(size + size / (group_size - 1) + group_size, W.zero())
   zeros = Counters { bytes: List.filled(size + group_size, u8(0)), cells, size }
   proof zeros.starts_summed()
   zeros

@@ -15,6 +15,7 @@ import ./layout { Home, Layout, Step, block_of, fits_words, slot_of }
 import ./links { Preorder }
 import ./plan { Plan }
 import ./regions
+import ./runs
 import ./tallies { BucketSize, Sum }
 import ./words { Sign, Word, absent_rank, exact, greatest_distance, scaled, signed, word }
 
@@ -48,6 +49,7 @@ pub type Index<W: Word> {
   census: Census<W>,
   latest: Change = :nothing,
 }
+  claim @centers == @layout.atlas.plan.parts.map(part => part.center)
 
 pub fn Index.new(take tree: Preorder, splits: Plan, bucket_size: BucketSize) -> Index<W> {
   proved require splits.is_plan_of(tree.model) and can_rank(tree.model, W.bits)
@@ -102,15 +104,45 @@ fn Part.of(laid_out: Layout<W>, splits: Plan, at: Size, pooled: Size) -> Part<W>
 
 // Returns the centers above a node, starting with the smallest piece's.
 pub fn Index.centers_above(self, node: Int) -> List<Int> {
-  position = @layout.position_of(node)
+  spec model = @atlas()
+  proved require @is_valid()
+  claim 1 << result.size <= model.tree.places.size
+
+  home = @layout.home_of(node)
   var found = List<Int>(), at = 0
-  for step in @layout.route(block_of(position)) {
+  for level, step in @layout.route(home.block()) {
+    invariant at == model.part_at(home.block(), level)
+    invariant found.size <= level - Int(level > 0 and model.above(at) == home.place(model))
+
+    proof {
+      model.knows_route(home.block(), level)
+      model.opens(at)
+    }
+
     if @centers[at] != node { found.push(@centers[at]) }
     at = step.part()
   }
 
   center = @parts[at].entry.slot()
-  @layout.blocks[block_of(position)].add_centers(center, slot_of(position), edit found)
+  spec (piece, outside) = (model.parent(at), found.size)
+  spec size = runs.size_of(model.region(piece).runs)
+  proof {
+    model.knows_block(home.block())
+    model.knows_part(at)
+    model.opens(at)
+    @opens(at)
+    model.spans_blocks(at, @parts[at].entry.block())
+    @layout.has_centroid(home.block(), center)
+    model.halves(piece)
+  }
+
+  @layout.blocks[home.block()].add_centers(center, home.slot(), edit found, proof_only(size))
+  proof adds_levels(
+    found.size,
+    if center == home.slot() { 0 } else { found.size - outside + 1 },
+    model.level(piece),
+    size,
+  )
   found.reverse()
   found
 }

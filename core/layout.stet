@@ -41,7 +41,7 @@ pub inline fn Step.distance(self, detours: Detours<W>) -> Int {
 pub type Home<W: Word> { code: W, depth: W, turn_depths: [W; 2] }
 
 pub fn Home.of_first_slot() -> Home<W> {
-  Home { code: W.of(0), depth: W.of(0), turn_depths: [W.of(0); 2] }
+  Home { code: W.zero(), depth: W.zero(), turn_depths: [W.zero(); 2] }
 }
 
 pub fn Home.position(self) -> Int { @code.int() >> 6 }
@@ -62,7 +62,7 @@ pub inline fn Home.neighborhood(self) -> u64 {
 }
 
 pub inline fn Home.detours(self) -> Detours<W> {
-  Detours { depth: @depth, turn_depths: [W.of(0), @turn_depths[0], @turn_depths[1], W.of(0)] }
+  Detours { depth: @depth, turn_depths: [W.zero(), @turn_depths[0], @turn_depths[1], W.zero()] }
 }
 
 // Every block has room for the longest route, so that finding a route takes no read from memory.
@@ -143,9 +143,7 @@ inline fn step_of<W: Word>(
   proved require model.has_block(block) and size == model.route_size(block)
   claim result.is_of(model, block, level)
 
-  if level >= size {
-    return Step { part_and_gate: word<W>(0), from_top: word<W>(0) }
-  }
+  if level >= size { return Step { part_and_gate: W.zero(), from_top: W.zero() } }
 
   proof {
     model.knows_step(block, level)

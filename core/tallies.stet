@@ -27,7 +27,7 @@ pub type Tally<W: Word> {
 }
 
 pub fn Tally.unused() -> Tally<W> {
-  Tally { first: W.of(0), bucket_count: 0, shift: 0, level: 0, has_crowds: false }
+  Tally { first: W.zero(), bucket_count: 0, shift: 0, level: 0, has_crowds: false }
 }
 
 pub fn Tally.is_used(self) -> Bool { @bucket_count > 0 }
@@ -92,7 +92,7 @@ pub fn Tallies.new(
     bounds.push(bounds[at] + group.size)
   }
 
-  var entries = List.filled(bounds[wanted.size], word<W>(0))
+  var entries = List.filled(bounds[wanted.size], W.zero())
   sorted = sort_groups(wanted, bounds, layout, format, bucket_size, edit entries)
   bits = List.filled(layout.blocks.size, u64(0))
   var all = Tallies {

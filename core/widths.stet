@@ -101,6 +101,9 @@ pub fn AnyIndex.count_within(self, node: Int, reach: Int) -> Int {
 }
 
 pub fn AnyIndex.centers_above(self, node: Int) -> List<Int> {
+  proved require @is_valid()
+  claim 1 << result.size <= @atlas().tree.places.size
+
   match self {
     :narrow(inner) => inner.centers_above(node)
     :wide(inner) => inner.centers_above(node)

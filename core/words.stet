@@ -14,6 +14,11 @@ pub trait Word: Plain {
   of(number: Int) -> Self uses nothing
     claim result.int() == number
 
+  zero() -> Self uses nothing
+    claim result.int() == 0
+    claim never panics
+    claim terminates
+
   int(self) -> Int uses nothing
     claim result >= 0
     claim never panics
@@ -57,6 +62,7 @@ pub u32 is Word {
   most = u32.max_value()
 
   fn of(number: Int) -> u32 { u32(number) }
+  fn zero() -> u32 { 0 }
   fn int(self) -> Int { self }
   fn rank(distance: Int, node: u32) -> Int { distance * (1 << narrow_node_bits) + node }
   fn distance_of(rank: Int) -> Int { rank >> narrow_node_bits }
@@ -72,6 +78,7 @@ pub u64 is Word {
   most = Int.max_value()
 
   fn of(number: Int) -> u64 { u64(number) }
+  fn zero() -> u64 { 0 }
   fn int(self) -> Int { Int(self % (1 << 63)) }
   fn rank(distance: Int, node: u32) -> i128 { i128(distance) * (1 << 32) + node }
   fn distance_of(rank: i128) -> Int { Int(rank >> 32) }

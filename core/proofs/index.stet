@@ -433,3 +433,11 @@ proof fn ends_pending<W: Word>(
   unfold are_fresh_or_pending(outer, before, after, block, levels)
   unfold are_fresh(outer, after, level)
 }
+
+proof fn adds_levels(count: Int, inside: Int, outside: Int, size: Int) {
+  require 0 <= inside, 0 <= outside, 0 <= count <= inside + outside, 1 << inside <= size
+  claim 1 << count <= size << outside
+
+  shift_of_sum(inside, outside)
+  prove 1 << count <= 1 << (inside + outside)
+}

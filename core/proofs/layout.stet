@@ -278,12 +278,7 @@ pub proof fn Home.splits_block(self, model: Atlas, bits: u64, neighborhood: u64)
   claim far.are_beyond(@place(model), model.above(model.part_of(@block())))
   claim @spread() < slot_count - 1 or far.is_empty()
 
-  prove every slot in 0..slot_count {
-    has_bit(bits & neighborhood, slot) == (has_bit(bits, slot) and has_bit(neighborhood, slot))
-      and has_bit(bits & ~neighborhood, slot)
-        == (has_bit(bits, slot) and not has_bit(neighborhood, slot))
-  } by bits
-
+  blocks.masks_bits(bits, neighborhood)
   center = model.above(model.part_of(@block()))
   opens_block(model, @block())
   model.knows_block(@block())
@@ -305,4 +300,28 @@ pub proof fn Home.splits_block(self, model: Atlas, bits: u64, neighborhood: u64)
     model.knows_slot(position)
     model.tree.passes_center(center, @place(model), model.place(position))
   }
+}
+
+pub proof fn Layout.has_centroid(self, block: Int, center: Slot) {
+  spec part = @atlas.part_of(block)
+  spec piece = @atlas.region(@atlas.parent(part))
+
+  require @atlas.is_slot(block * slot_count + center),
+    @atlas.place(block * slot_count + center) == @atlas.above(part)
+
+  claim @blocks[block].is_nested() and @blocks[block].is_halved_by(center, size_of(piece.runs))
+  claim @blocks[block].size() == size_of(@atlas.runs(block))
+
+  has_block(@atlas, @blocks, block)
+  @atlas.knows_block(block)
+  @atlas.knows_part(part)
+  @atlas.opens_child(@atlas.parent(part), part)
+  unfold @atlas.region(part).is_child(@atlas.tree, piece, @atlas.above(part), part)
+  prove every at in 0..runs.place_limit {
+    if runs.holds(@atlas.runs(block), at) { runs.holds(piece.runs, at) }
+  } by {
+    regions.holds_branch(@atlas.tree, piece.runs, @atlas.above(part), @atlas.runs(block), at)
+  }
+
+  @blocks[block].is_from_centroid(@atlas.tree, @atlas.runs(block), piece.runs, center)
 }
