@@ -84,6 +84,9 @@ pub fn Tree.mark(edit self, node: Int) -> ignorable Bool fails UnknownNode {
     identical(self, old self)
   }
 
+  claim never panics
+  claim terminates
+
   if @is_marked(node) { return false }
 
   @index.mark(u32(node))
@@ -107,6 +110,9 @@ pub fn Tree.unmark(edit self, node: Int) -> ignorable Bool fails UnknownNode {
     identical(self, old self)
   }
 
+  claim never panics
+  claim terminates
+
   if not @is_marked(node) { return false }
 
   @index.unmark(u32(node))
@@ -122,6 +128,8 @@ pub fn Tree.unmark(edit self, node: Int) -> ignorable Bool fails UnknownNode {
 pub fn Tree.nearest(self, node: Int) -> Mark? fails UnknownNode {
   claim fails == (node < 0 or node >= @node_count)
   claim if succeeds { @is_answer(result, :nearest, node) }
+  claim never panics except ["deep recursion"]
+  claim terminates
 
   // A node's own mark can only lose to a tie.
   if @is_marked(node) and not @has_zero_length {
@@ -139,6 +147,8 @@ pub fn Tree.nearest(self, node: Int) -> Mark? fails UnknownNode {
 pub fn Tree.farthest(self, node: Int) -> Mark? fails UnknownNode {
   claim fails == (node < 0 or node >= @node_count)
   claim if succeeds { @is_answer(result, :farthest, node) }
+  claim never panics except ["deep recursion"]
+  claim terminates
 
   answer = @index.farthest(@known(node))
   proof @has_answer(answer, :farthest, node)
@@ -149,9 +159,12 @@ pub fn Tree.farthest(self, node: Int) -> Mark? fails UnknownNode {
 pub fn Tree.count_within(self, node: Int, distance: Int) -> Int fails UnknownNode {
   claim fails == (node < 0 or node >= @node_count)
   claim if succeeds { result == @count_among(@node_count, node, distance) }
+  claim never panics
+  claim terminates
 
   from = @known(node)
-  proof @has_count(from, distance)
+  proof @has_count_before(@node_count, from, distance)
+  proof @index.current().has_only_nodes()
   @index.count_within(from, distance)
 }
 
@@ -159,6 +172,8 @@ pub fn Tree.count_within(self, node: Int, distance: Int) -> Int fails UnknownNod
 pub fn Tree.centers_above(self, node: Int) -> List<Int> fails UnknownNode {
   claim fails == (node < 0 or node >= @node_count)
   claim if succeeds { 1 << result.size <= @node_count }
+  claim never panics
+  claim terminates
 
   @index.centers_above(@known(node))
 }

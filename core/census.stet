@@ -180,14 +180,13 @@ fn own_group<W: Word>(at: Size, splits: Plan, laid_out: Layout<W>) -> Group? {
     model.has_span(at)
   }
 
-  group = Group.of(part.blocks, part.level - 1, laid_out)
   prove every block in 0..splits.blocks.size {
-    group.has_block(block) == (model.part_at(block, model.level(at)) == at)
+    (part.blocks.start <= block < part.blocks.end) == (model.part_at(block, model.level(at)) == at)
   } by {
     model.spans_blocks(at, block)
   }
 
-  group
+  Group.of(part.blocks, part.level - 1, laid_out)
 }
 
 fn pool_group<W: Word>(at: Size, first: Size, splits: Plan, laid_out: Layout<W>) -> Group? {
@@ -213,15 +212,14 @@ fn pool_group<W: Word>(at: Size, first: Size, splits: Plan, laid_out: Layout<W>)
     model.nests_blocks(at, max(first - 1, piece.children.start), first)
   }
 
-  group = Group.of(Span { start: piece.blocks.start, end }, piece.level, laid_out)
   prove every block in 0..splits.blocks.size {
-    group.has_block(block)
+    (piece.blocks.start <= block < end)
       == (first <= model.part_at(block, model.level(first)) < piece.children.end)
   } by {
     spans_pool(model, at, first, block)
   }
 
-  group
+  Group.of(Span { start: piece.blocks.start, end }, piece.level, laid_out)
 }
 
 // Catches up with the last change, and notes the next. `bits` has the marks before that one.
@@ -324,6 +322,7 @@ pub inline fn Census.add_piece(
 ) {
   spec model = laid_out.atlas
   proved require @can_ask(laid_out, part, level) and @has_tally(part) and @can_answer(sum, model)
+  proved require @value_of(sum).abs() <= 1 << 60
   claim @can_answer(sum, model)
   claim @value_of(sum)
     == @value_of(old sum) + sign * @marks(model).in_part(part).count(model.above(part), reach)
@@ -334,6 +333,7 @@ pub inline fn Census.add_piece(
   }
 
   @tallies.ask(edit sum, sign, @shares[part].own, reach, laid_out)
+  proof @knows_most(sum, model)
   sum.known += sign * @late_count(part, part + 1, level, reach, laid_out)
 }
 
@@ -351,6 +351,7 @@ pub inline fn Census.add_pool(
   proved require @can_ask(laid_out, start, level) and @can_answer(sum, model)
   proved require @pools.get(model.parent(start))?.first == start
     and end == model.end_child(model.parent(start))
+  proved require @value_of(sum).abs() <= 1 << 60
   claim @can_answer(sum, model)
   claim @value_of(sum)
     == @value_of(old sum) + @marks(model).under(start, end).count(model.above(start), reach)
@@ -361,11 +362,12 @@ pub inline fn Census.add_pool(
   }
 
   @tallies.ask(edit sum, 1, @shares[start].pool, reach, laid_out)
+  proof @knows_most(sum, model)
   sum.known += @late_count(start, end, level, reach, laid_out)
 }
 
 pub inline fn Census.finish(self, edit sum: Sum<W>, laid_out: Layout<W>) -> Int {
-  proved require @can_answer(sum, laid_out.atlas)
+  proved require @can_answer(sum, laid_out.atlas) and @value_of(sum).abs() <= 1 << 60
   claim result == @value_of(old sum)
 
   @tallies.answer(edit sum, laid_out)
@@ -388,6 +390,6 @@ inline fn Census.late_count(
 
   proof @allows_for_late(model, start, end, reach)
   step = laid_out.step_at(@late.block(), level)
-  if (step.part() < start) | (step.part() >= end) { return 0 }
+  if (step.part() < start) | (step.part() >= end) | (@late_amount == 0) { return 0 }
   if step.distance(@late.detours()) <= reach { @late_amount } else { 0 }
 }

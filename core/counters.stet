@@ -14,6 +14,8 @@ pub data Stretch { first: Size, count: u32, is_in_bytes: Bool }
 // `size` plus the group's number, and totals are grouped in turn. Those of totals are only kept up
 // in long stretches.
 pub type Counters<W: Word> { bytes: List<u8>, cells: List<W>, pub readonly size: Size }
+  claim @size % group_size == 0 and @bytes.size == @size + group_size
+  claim @cells.size == @size + @size / (group_size - 1) + group_size
 
 // Both lists have a spare group, so that a sum can read whole vectors.
 pub fn Counters.zeros(count: Size) -> Counters<W> {
@@ -28,9 +30,8 @@ pub fn Counters.zeros(count: Size) -> Counters<W> {
 }
 
 pub inline fn Counters.at(self, stretch: Stretch, offset: Int) -> Int {
-  claim if stretch.first + offset < @size {
-    result == @value(stretch.first + offset, stretch.is_in_bytes)
-  }
+  proved require 0 <= stretch.first + offset < @size
+  claim result == @value(stretch.first + offset, stretch.is_in_bytes)
 
   if stretch.is_in_bytes {
     @bytes[stretch.first + offset]
@@ -52,6 +53,8 @@ pub inline fn Counters.add(edit self, stretch: Stretch, offset: Int, amount: i8)
   proved require 0
     <= @value(counter, stretch.is_in_bytes) + amount
     <= if stretch.is_in_bytes { 255 } else { W.most }
+  proved require @exact_sum(stretch.first, stretch.end(), stretch.is_in_bytes) + amount <= W.most
+  claim never panics
   claim @size == old @size and every at in 0..@size {
     @has_value_of(old self, at, counter, stretch.is_in_bytes, amount)
   }
@@ -71,7 +74,7 @@ pub inline fn Counters.add(edit self, stretch: Stretch, offset: Int, amount: i8)
 
   proof @changes_one(old self, stretch, at, amount)
   loop {
-    invariant at >= 0 and every cell in 0..@size {
+    invariant 0 <= at < @cells.size and every cell in 0..@size {
       @has_value_of(old self, cell, counter, stretch.is_in_bytes, amount)
     }
 
@@ -85,7 +88,9 @@ pub inline fn Counters.add(edit self, stretch: Stretch, offset: Int, amount: i8)
 
     spec (before, changed, width) = (self, at, left)
     (at, left) = (@size + (at >> group_bits), left >> group_bits)
-    @cells[at] = W.of(@cells[at].int() + amount)
+
+    // A total that's ever read is proved not to wrap. The others are shared by several stretches.
+    @cells[at] = W.wrapped(@cells[at].int() +% Int(amount))
     proof @passes_up(before, changed, width, amount)
     if left <= 2 * group_size {
       proof @may_stop(at, left, amount)
@@ -98,14 +103,17 @@ pub inline fn Counters.add(edit self, stretch: Stretch, offset: Int, amount: i8)
 pub inline fn Counters.total(self, stretch: Stretch, count: Size) -> Int {
   spec wanted = @exact_sum(stretch.first, stretch.first + count, stretch.is_in_bytes)
   proved require @is_summed(stretch) and count <= stretch.count and stretch.end() <= @size
+  proved require wanted <= Int.max_value()
+  claim never panics
   claim result == wanted
 
   var total = 0, start = stretch.first, end = start + count, is_in_bytes = stretch.is_in_bytes
   proof @is_summed_inside(stretch, end)
   while end - start > 2 * group_size {
-    invariant total + @exact_sum(start, end, stretch.is_in_bytes) == wanted
+    invariant total >= 0 and total + @exact_sum(start, end, stretch.is_in_bytes) == wanted
     invariant @has_totals(start, end, stretch.is_in_bytes)
       and start <= end <= @size + start / group_size
+      and end + group_size <= @cells.size
     invariant if is_in_bytes {
       stretch.is_in_bytes and end <= @size
     } else {
@@ -131,8 +139,14 @@ pub inline fn Counters.total(self, stretch: Stretch, count: Size) -> Int {
 }
 
 inline fn Counters.sum(self, start: Size, end: Size, is_in_bytes: Bool) -> Int {
-  proved require not is_in_bytes or end <= @size
+  proved require end + group_size <= if is_in_bytes { @bytes.size } else { @cells.size }
+  proved require end - start <= 2 * group_size
+    and @exact_sum(start, end, is_in_bytes) <= Int.max_value()
   claim result == @exact_sum(start, end, is_in_bytes)
+
+  prove every stop in start..=end { @exact_sum(start, stop, is_in_bytes) <= Int.max_value() } by {
+    @splits(start, stop, end, is_in_bytes)
+  }
 
   var total = 0, at = start
   if is_in_bytes {
@@ -158,6 +172,7 @@ inline fn Counters.sum(self, start: Size, end: Size, is_in_bytes: Bool) -> Int {
       for lane in 0..32 {
         invariant total + sum == @exact_sum(start, min(at + lane, end), false)
 
+        prove @exact_sum(start, min(at + lane + 1, end), false) <= Int.max_value()
         sum += if i32(lane) < wanted { cells[lane].int() } else { 0 }
       }
 

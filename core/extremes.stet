@@ -31,6 +31,7 @@ const group_size = 8
 // group's number, and summaries are grouped in turn. A summary is only kept up if its whole group
 // comes from one piece that has many children, so most pieces pay nothing for them.
 pub type ExtremesTable<W: Word> { cells: List<Extremes<W>>, pub readonly size: Size }
+  claim @size % group_size == 0 and @cells.size == @size + @size / (group_size - 1)
 
 pub fn ExtremesTable.new(part_count: Size) -> ExtremesTable<W> {
   claim part_count <= result.size and every part in 0..result.size {
@@ -55,6 +56,7 @@ pub fn ExtremesTable.new(part_count: Size) -> ExtremesTable<W> {
 }
 
 pub fn ExtremesTable.at(self, part: Int) -> Extremes<W> {
+  proved require 0 <= part < @size
   claim result.rank(1) == @rank(part, 1) and result.rank(-1) == @rank(part, -1)
 
   @cells[part]
@@ -91,7 +93,7 @@ pub inline fn ExtremesTable.set(
   var at = part, start = first, end = last
 
   while end - start >= 2 * group_size {
-    invariant start <= at < end <= @size + start / group_size
+    invariant start <= at < end <= min(@size + start / group_size, @cells.size)
     invariant @rank(part, 1) == extremes.rank(1) and @rank(part, -1) == extremes.rank(-1)
     invariant every other in 0..@size { other == part or @has_cell_of(old self, other) }
     invariant every a: Size {
@@ -124,22 +126,19 @@ pub inline fn ExtremesTable.set(
 
 // Returns the extremes of the parts from `first` up to `last`, which have to be siblings.
 pub inline fn ExtremesTable.over(self, first: Size, last: Size) -> Extremes<W> {
-  claim if @is_summed(first, last) and last <= @size {
-    result.rank(1) == @least(first, last, 1) and result.rank(-1) == @least(first, last, -1)
-  }
+  proved require @is_summed(first, last) and first <= last <= @size
+  claim result.rank(1) == @least(first, last, 1) and result.rank(-1) == @least(first, last, -1)
 
   var found = Extremes<W>.absent(), start = first, end = last
   while end - start >= 2 * group_size {
-    invariant if @is_summed(first, last) and last <= @size {
-      @is_summed(start, end)
-        and end <= @size + start / group_size
-        and min(@least(start, end, 1), found.rank(1)) == @least(first, last, 1)
-        and min(@least(start, end, -1), found.rank(-1)) == @least(first, last, -1)
-    }
+    invariant @is_summed(start, end)
+      and start <= end <= min(@size + start / group_size, @cells.size)
+    invariant min(@least(start, end, 1), found.rank(1)) == @least(first, last, 1)
+    invariant min(@least(start, end, -1), found.rank(-1)) == @least(first, last, -1)
 
     decreases end - start
 
-    proof if @is_summed(first, last) and last <= @size {
+    proof {
       @rises(start, end, 1)
       @rises(start, end, -1)
     }
@@ -154,6 +153,7 @@ pub inline fn ExtremesTable.over(self, first: Size, last: Size) -> Extremes<W> {
 }
 
 inline fn ExtremesTable.scan(self, start: Size, end: Size) -> Extremes<W> {
+  proved require start <= end <= @cells.size
   claim result.rank(1) == @least(start, end, 1) and result.rank(-1) == @least(start, end, -1)
 
   var found = Extremes<W>.absent()

@@ -15,6 +15,7 @@ pub data Group { blocks: Span, size: u32, level: u8 }
 
 pub simd fn Group.of<W: Word>(span: Span, level: u8, laid_out: Layout<W>) -> Group {
   proved require span.start <= span.end <= laid_out.blocks.size
+  proved require every block in span.start..span.end { level < laid_out.atlas.route_size(block) }
   claim result.blocks == span and result.level == level and result.is_of(laid_out.atlas)
 
   var size = 0
@@ -137,7 +138,14 @@ pub fn sort_crowd<W: Word>(
   claim result.items == crowd and result.has_sorted(entries, format)
 
   positions = entries.map(entry => entry.int() & format.last_position())
-  distances = positions.map(position => laid_out.distance_to(position, level))
+  var distances = List.filled(entries.size, 0)
+  for at, position in positions {
+    invariant every done in 0..at { distances[done] == crowd[done].distance }
+
+    prove crowd[at].position == position
+    distances[at] = laid_out.distance_to(position, level)
+  }
+
   prove every at, item in crowd {
     item.position == positions[at] and item.distance == distances[at]
   }
@@ -162,11 +170,15 @@ pub fn sort_crowd<W: Word>(
 }
 
 pub spec fn is_item(model: Atlas, level: Int, item: Item) -> Bool {
-  model.is_member(item.position) and item.distance == model.away(item.position, level)
+  model.is_member(item.position)
+    and level < model.route_size(item.position / slot_count)
+    and item.distance == model.away(item.position, level)
 }
 
 pub spec fn Group.is_of(self, model: Atlas) -> Bool {
-  @blocks.start <= @blocks.end <= model.plan.blocks.size and @items(model).size <= @size
+  @blocks.start <= @blocks.end <= model.plan.blocks.size
+    and @items(model).size <= @size
+    and every block in @blocks.start..@blocks.end { @level < model.route_size(block) }
 }
 
 pub spec fn Group.has_block(self, block: Int) -> Bool { @blocks.start <= block < @blocks.end }
@@ -214,7 +226,7 @@ proof fn counts_members(model: Atlas, first: Int, block: Int, members: u64, end:
 }
 
 pub proof fn Group.lists_once(self, model: Atlas, end: Int, item: Item) {
-  require end <= @blocks.end * slot_count
+  require end <= @blocks.end * slot_count, @is_of(model)
   claim @items_before(model, end).count_of(item) == Int(@has(model, item) and item.position < end)
 
   unfold @items_before(model, end)

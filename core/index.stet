@@ -7,7 +7,7 @@
 part index/changing, index/counting, index/ranking, proofs/counting, proofs/index, proofs/ranking
 
 import ./atlas { Atlas, can_rank }
-import ./blocks { each_bit, slot_count, take_first_bit }
+import ./blocks { slot_count, take_first_bit }
 import ./marks { Marks, are_member_bits, is_one_word, is_rank, moved, rank_of, toggled, toggles }
 import ./census { Census, first_pooled }
 import ./extremes { Extremes, ExtremesTable }
@@ -105,7 +105,7 @@ fn Part.of(laid_out: Layout<W>, splits: Plan, at: Size, pooled: Size) -> Part<W>
 // Returns the centers above a node, starting with the smallest piece's.
 pub fn Index.centers_above(self, node: Int) -> List<Int> {
   spec model = @atlas()
-  proved require @is_valid()
+  proved require @is_valid() and @atlas().tree.has(node)
   claim 1 << result.size <= model.tree.places.size
 
   home = @layout.home_of(node)
@@ -123,6 +123,7 @@ pub fn Index.centers_above(self, node: Int) -> List<Int> {
     at = step.part()
   }
 
+  proof model.knows_block(home.block())
   center = @parts[at].entry.slot()
   spec (piece, outside) = (model.parent(at), found.size)
   spec size = runs.size_of(model.region(piece).runs)
@@ -148,7 +149,7 @@ pub fn Index.centers_above(self, node: Int) -> List<Int> {
 }
 
 inline fn Index.distance_to(self, node: u32, from: Home<W>) -> Int {
-  proved require from.is_of(@atlas())
+  proved require from.is_of(@atlas()) and @atlas().tree.has(node)
   claim result == marks.gap(@atlas(), from.place(@atlas()), @position_of(node))
 
   @layout.distance_between(from, @layout.home_of(node))
@@ -156,6 +157,8 @@ inline fn Index.distance_to(self, node: u32, from: Home<W>) -> Int {
 
 // Returns the piece whose center a route reaches at this level.
 fn parent_at<W: Word>(route: [Step<W>], level: Size) -> Int {
+  proved require level < route.size
+
   if level == 0 { 0 } else { route[level - 1].part() }
 }
 

@@ -30,8 +30,10 @@ pub type Detours<W: Word> { depth: W, turn_depths: [W; 4] }
 
 // Returns the distance from a node to the step's center.
 pub inline fn Step.distance(self, detours: Detours<W>) -> Int {
+  proved require 0 <= @exact_distance(detours) <= Int.max_value()
   claim result == @exact_distance(detours)
 
+  proof unfold @exact_distance(detours)
   turn = detours.turn_depths[@gate()].int()
   (@from_top.int() - turn) + (detours.depth.int() - turn)
 }
@@ -271,6 +273,7 @@ inline fn home_in<W: Word>(
 }
 
 pub fn Layout.home_of(self, node: Int) -> Home<W> {
+  proved require @atlas.tree.has(node)
   claim result.is_of(@atlas) and result.position() == @atlas.position_of(@atlas.tree.place_of(node))
   claim @atlas.is_member(result.position()) and @atlas.node(result.position()) == node
   claim result.place(@atlas) == @atlas.tree.place_of(node)
@@ -307,7 +310,8 @@ pub fn Layout.position_of(self, node: Int) -> Int { @homes[node].position() }
 pub fn Layout.position_limit(self) -> Int { @blocks.size * slot_count }
 
 pub inline fn Layout.route(self, block: Int) -> [Step<W>] {
-  claim @atlas.has_block(block) and result.size == @atlas.route_size(block)
+  proved require @atlas.has_block(block)
+  claim result.size == @atlas.route_size(block)
   claim every level, step in result { step.is_of(@atlas, block, level) }
 
   start = block * @longest_route
@@ -318,13 +322,16 @@ pub inline fn Layout.route(self, block: Int) -> [Step<W>] {
 
 // Past the end of a route, this gives a step to part 0, which no real step goes to.
 pub fn Layout.step_at(self, block: Int, level: Size) -> Step<W> {
-  claim if @atlas.has_block(block) and @has_level(level) { result.is_of(@atlas, block, level) }
+  proved require @atlas.has_block(block) and @has_level(level)
+  claim result.is_of(@atlas, block, level)
 
-  proof if @atlas.has_block(block) { @has_route(block) }
+  proof @has_route(block)
   @steps[block * @longest_route + level]
 }
 
 pub inline fn Layout.prefetch_route(self, block: Int) {
+  proved require 0 <= block < @blocks.size
+
   start = block * @longest_route
   @steps.prefetch(start)
   @steps.prefetch(start + @longest_route / 2)
@@ -333,7 +340,8 @@ pub inline fn Layout.prefetch_route(self, block: Int) {
 
 // Returns the distance to a position from the center that its route reaches at `level`.
 pub fn Layout.distance_to(self, position: Int, level: Size) -> Int {
-  claim if @atlas.is_slot(position) { result == @atlas.away(position, level) }
+  proved require @atlas.is_slot(position) and level < @atlas.route_size(position / slot_count)
+  claim result == @atlas.away(position, level)
 
   home = @home_at(block_of(position), slot_of(position))
   @route(home.block())[level].distance(home.detours())
@@ -366,11 +374,12 @@ pub simd fn Layout.count_within(
 ) -> Int {
   spec all = Marks.of(@atlas, bits)
   spec center = @atlas.center(piece)
-  proved require marks.are_member_bits(@atlas, bits) and @atlas.is_piece(piece)
+  proved require marks.are_member_bits(@atlas, bits) and @atlas.is_piece(piece) and reach >= 0
   proved require every block in few.start..few.end {
     @atlas.part_at(block, level) == piece and level < @atlas.route_size(block)
   }
 
+  claim never panics
   claim result == all.in_blocks(few.start, few.end).count(center, reach)
 
   for block in few.start..few.end {
@@ -397,6 +406,7 @@ inline fn Layout.count_from_center(self, block: Size, level: Size, reach: Int, b
   proved require @atlas.has_block(block)
     and level < @atlas.route_size(block)
     and has_only_members(@atlas, block, bits)
+  proved require reach >= 0
   claim result == Marks.in_block(@atlas, block, bits).count(center, reach)
 
   proof {
@@ -433,6 +443,7 @@ inline fn Layout.count_from_center(self, block: Size, level: Size, reach: Int, b
 pub simd fn Layout.count_in_block(self, block: Int, from: Slot, bits: u64, reach: Int) -> Int {
   spec place = @atlas.place(block * slot_count + from)
   proved require @atlas.is_slot(block * slot_count + from) and has_only_members(@atlas, block, bits)
+  claim never panics
   claim result == Marks.in_block(@atlas, block, bits).count(place, reach)
 
   proof {
@@ -511,7 +522,7 @@ pub fn Layout.greatest_detours(self, block: Int) -> [Int; 4] {
 // Returns the greatest distance from a center to a block's nodes, given the block's greatest
 // detours.
 pub fn Layout.greatest_distance(self, block: Int, level: Size, greatest: [Int; 4]) -> Int {
-  step = @step_at(block, level)
+  step = @steps[block * @longest_route + level]
   step.from_top.int() + greatest[step.gate()]
 }
 
@@ -547,6 +558,8 @@ pub inline fn Layout.distance_between(self, a: Home<W>, b: Home<W>) -> Int {
   }
 
   proof @atlas.parts_at(a.position(), b.position(), level)
+  prove gap(@atlas, a.place(@atlas), b.position())
+    == @atlas.tree.distance(a.place(@atlas), b.place(@atlas))
   @step_at(a.block(), level).distance(a.detours())
     + @step_at(b.block(), level).distance(b.detours())
 }

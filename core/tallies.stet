@@ -35,12 +35,17 @@ pub fn Tally.is_used(self) -> Bool { @bucket_count > 0 }
 pub fn Tally.number(self) -> Int { @first.int() }
 
 fn Tally.stretch(self) -> Stretch {
+  proved require @number() <= Size.largest()
+  claim result == @exact_stretch()
+
   Stretch { first: @first.int(), count: @bucket_count, is_in_bytes: not @has_crowds }
 }
 
 // A bucket with too many nodes to look through is a crowd. Unless they're bound to be at one
 // distance, it has a tally of its own, whose distances start from the least of the bucket's.
-type Crowd<W: Word> { least: Int, tally: Tally<W> }
+type Crowd<W: Word> { least: Distance, tally: Tally<W> }
+
+type Distance = Int where it >= 0
 
 const crowding = 8
 
@@ -193,6 +198,7 @@ fn Tallies.adopt(
     or root == before.bins.size and buckets.items == group.items(model)
   proved require buckets.has_sorted(@entries[first_entry..end_entry], @format)
     and are_among(model, group, buckets.items)
+    and is_group(model, group)
   claim @shape().is_tidy() and @shape().grows_from(before, first_entry, end_entry, -1)
   claim result.number() == before.bins.size and result.shift == buckets.shift and result.is_used()
   claim identical(@bins.get(before.bins.size), Bin { tally: result, sorting: sorted, root, group })
@@ -257,6 +263,7 @@ fn Tallies.adopt(
 
 // A change to a mark is one call of this, and one of `add` for each tally that has its node.
 pub fn Tallies.toggle(edit self, position: Int) {
+  proved require 0 <= position < @bits.size * slot_count
   claim @bits == toggled(old @bits, position)
 
   proof unfold toggled(@bits, position)
@@ -314,6 +321,7 @@ fn Tallies.add_to_crowds(
 ) {
   proved require @is_adding(start, outer, change, outer.end()) and @group_of(outer) is not none
   proved require distance == change.item(outer.level).distance and amount == change.amount()
+  claim never panics
   claim @is_valid(change.model)
     and @counts(outer, change.after())
     and @keeps_others(start, outer, change)
@@ -339,6 +347,7 @@ fn Tallies.add_to_crowds(
 
 // A sum of counts. Its questions are answered together, so that they wait for memory together.
 pub type Sum<W: Word> { pub known: Int, questions: [Question<W>; most_questions], size: Size }
+  claim @size <= most_questions
 
 type Question<W: Word> { reach: Int, tally: Tally<W>, sign: Sign }
 
@@ -363,6 +372,7 @@ pub inline fn Tallies.ask(
   layout: Layout<W>,
 ) {
   proved require @can_answer(sum, layout.atlas) and @can_count(tally)
+  proved require @value_of(sum).abs() <= 1 << 61
   claim @can_answer(sum, layout.atlas)
   claim @value_of(sum) == @value_of(old sum) + sign * @exact_count(tally, reach)
 
@@ -379,6 +389,7 @@ pub inline fn Tallies.ask(
 // Adds the answers to a sum's questions to what's known.
 pub inline fn Tallies.answer(self, edit sum: Sum<W>, layout: Layout<W>) {
   proved require @can_answer(sum, layout.atlas)
+  proved require @value_of(sum).abs() <= 1 << 61
   claim sum.is_known() and sum.known == @value_of(old sum)
 
   if sum.size > 0 { sum.known += @total_of(sum.questions[..sum.size], layout) }
@@ -387,19 +398,27 @@ pub inline fn Tallies.answer(self, edit sum: Sum<W>, layout: Layout<W>) {
 
 simd fn Tallies.total_of(self, questions: [Question<W>], layout: Layout<W>) -> Int {
   proved require @is_valid(layout.atlas) and every asked in questions { @can_count(asked.tally) }
+  proved require questions.size <= most_questions
+  claim never panics
   claim result == @exact_total(questions)
 
   for Question { reach, tally, .. } in questions {
-    last = min(reach >> tally.shift, tally.bucket_count)
+    proof @shape().opens(layout.atlas, tally.number())
+    last = (reach >> tally.shift).clamp(0, tally.bucket_count)
     if (tally.shift > 0) & (@counters.at(tally.stretch(), last) > 0) {
       start = @starts[tally.first.int() + last].int()
-      for ahead in [0, 16, 32] { @entries.prefetch(start + ahead) }
+      for ahead in [0, 16, 32] { @entries.prefetch(min(start, @entries.size) + ahead) }
     }
   }
 
   var total = 0
   for at, asked in questions {
     invariant total == @exact_total(questions[..at])
+
+    proof {
+      @has_small_total(questions[..at], layout.atlas)
+      @shape().opens(layout.atlas, asked.tally.number())
+    }
 
     total += asked.sign * @count_within(asked.tally, asked.reach, layout)
   }
@@ -410,14 +429,17 @@ simd fn Tallies.total_of(self, questions: [Question<W>], layout: Layout<W>) -> I
 // Counts a tally's marks that are no farther than `reach`.
 inline fn Tallies.count_within(self, outer: Tally<W>, reach: Int, layout: Layout<W>) -> Int {
   proved require @is_valid(layout.atlas) and @can_count(outer)
+  claim never panics
   claim result == @exact_count(outer, reach)
 
   var count = 0, tally = outer, left = reach
+  proof @shape().opens(layout.atlas, outer.number())
   loop {
     invariant @bins.get(tally.number()) is some(bin)
       and identical(bin.tally, tally)
       and bin.root == outer.number()
       and bin.sorting.least == reach - left
+    invariant left <= reach and count >= 0
     invariant count + @exact_count(tally, reach) == @exact_count(outer, reach)
     decreases @starts.size - tally.number()
 
@@ -458,6 +480,7 @@ inline fn Tallies.search(
 ) -> Int {
   spec listed = @shape().members(bucket)
   proved require @can_search(layout.atlas, bucket, tally, left, reach)
+  claim never panics
   claim result == marked_within(listed, @bits, reach)
 
   last_position = @format.last_position()
@@ -496,7 +519,7 @@ inline fn Tallies.search(
 }
 
 fn mark_at(bits: [u64], position: Int, item: ProofOnly<Item>) -> Int {
-  proved require item.position == position
+  proved require item.position == position and 0 <= position < bits.size * slot_count
   claim result == Int(item.is_marked(bits))
 
   proof unfold item.is_marked(bits)

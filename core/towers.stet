@@ -75,3 +75,13 @@ pub proof fn Tower.is_inside(self, wider: Tower, cell: Int) {
   unfold wider.has(cell)
   if cell >= @end { @above().is_inside(wider.above(), cell) }
 }
+
+pub proof fn Tower.has_floor(self, cell: Int, other: Int) {
+  require @from(cell).start <= other < @from(cell).end
+  decreases max(cell - @start, 0)
+  claim @has(other)
+
+  unfold @from(cell)
+  unfold @has(other)
+  if cell >= @end and @is_tall() { @above().has_floor(cell, other) }
+}

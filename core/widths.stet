@@ -67,7 +67,7 @@ pub fn AnyIndex.unmark(edit self, node: u32) {
 }
 
 pub fn AnyIndex.nearest(self, node: Int) -> Mark? {
-  proved require @is_valid()
+  proved require @is_valid() and @atlas().tree.has(node)
   claim is_best(result, @current(), @atlas().tree.place_of(node), 1)
 
   match self {
@@ -77,7 +77,7 @@ pub fn AnyIndex.nearest(self, node: Int) -> Mark? {
 }
 
 pub fn AnyIndex.farthest(self, node: Int) -> Mark? {
-  proved require @is_valid()
+  proved require @is_valid() and @atlas().tree.has(node)
   claim is_best(result, @current(), @atlas().tree.place_of(node), -1)
 
   match self {
@@ -87,7 +87,7 @@ pub fn AnyIndex.farthest(self, node: Int) -> Mark? {
 }
 
 pub fn AnyIndex.count_within(self, node: Int, reach: Int) -> Int {
-  proved require @is_valid()
+  proved require @is_valid() and @atlas().tree.has(node)
   claim result == @current().count(@atlas().tree.place_of(node), reach)
 
   proof @current().count_at_limits(@atlas().tree.place_of(node), reach)
@@ -101,7 +101,7 @@ pub fn AnyIndex.count_within(self, node: Int, reach: Int) -> Int {
 }
 
 pub fn AnyIndex.centers_above(self, node: Int) -> List<Int> {
-  proved require @is_valid()
+  proved require @is_valid() and @atlas().tree.has(node)
   claim 1 << result.size <= @atlas().tree.places.size
 
   match self {

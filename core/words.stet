@@ -14,6 +14,8 @@ pub trait Word: Plain {
   of(number: Int) -> Self uses nothing
     claim result.int() == number
 
+  wrapped(number: Int) -> Self uses nothing
+
   zero() -> Self uses nothing
     claim result.int() == 0
     claim never panics
@@ -62,6 +64,7 @@ pub u32 is Word {
   most = u32.max_value()
 
   fn of(number: Int) -> u32 { u32(number) }
+  fn wrapped(number: Int) -> u32 { u32.wrap(number) }
   fn zero() -> u32 { 0 }
   fn int(self) -> Int { self }
   fn rank(distance: Int, node: u32) -> Int { distance * (1 << narrow_node_bits) + node }
@@ -78,6 +81,7 @@ pub u64 is Word {
   most = Int.max_value()
 
   fn of(number: Int) -> u64 { u64(number) }
+  fn wrapped(number: Int) -> u64 { u64.wrap(number) }
   fn zero() -> u64 { 0 }
   fn int(self) -> Int { Int(self % (1 << 63)) }
   fn rank(distance: Int, node: u32) -> i128 { i128(distance) * (1 << 32) + node }

@@ -35,6 +35,7 @@ fn Index.enter(edit self, change: Change) {
 
 simd fn Index.enter_mark(edit self, node: u32) {
   proved require @is_entered() and @allows(:marked(node))
+  claim never panics
   claim @is_entered() and @bits == toggled(old @bits, @position_of(node))
 
   spec before = @entered()
@@ -43,9 +44,15 @@ simd fn Index.enter_mark(edit self, node: u32) {
   spec (after, block) = (@entered(), home.block())
 
   var improved: u64 = 0
+  proof {
+    zero_has_no_bits()
+    @atlas().has_short_route(block)
+  }
+
   for level, step in reverse @layout.route(home.block()) {
     invariant are_noted(@outer, after, block, improved, level)
 
+    proof @atlas().knows_route(block, level)
     @census.prefetch(step.part())
     @parts.prefetch(step.part())
     (seen, known) = (Extremes<W>.of(step.distance(detours), node), @outer.at(step.part()))
@@ -59,6 +66,7 @@ simd fn Index.enter_mark(edit self, node: u32) {
   proof starts_pending(@outer, before, after, home.position(), improved)
   while improved != 0 {
     invariant @has_summaries() and are_fresh_or_pending(@outer, before, after, block, improved)
+    invariant every unused in @atlas().route_size(block)..64 { not has_bit(improved, unused) }
     decreases improved
 
     spec (earlier, pending) = (self, improved)
@@ -100,6 +108,7 @@ inline fn Index.improve_extremes(edit self, parent: Int, part: Int, added: Extre
 
 simd fn Index.enter_unmark(edit self, node: u32) {
   proved require @is_entered() and @allows(:unmarked(node))
+  claim never panics
   claim @is_entered() and @bits == toggled(old @bits, @position_of(node))
 
   spec before = @entered()
@@ -107,9 +116,15 @@ simd fn Index.enter_unmark(edit self, node: u32) {
   spec (after, block) = (@entered(), home.block())
 
   var stale: u64 = 0
+  proof {
+    zero_has_no_bits()
+    @atlas().has_short_route(block)
+  }
+
   for level, step in reverse @layout.route(home.block()) {
     invariant are_noted(@outer, after, block, stale, level)
 
+    proof @atlas().knows_route(block, level)
     @census.prefetch(step.part())
     @parts.prefetch(step.part())
     known = @outer.at(step.part())
@@ -125,6 +140,7 @@ simd fn Index.enter_unmark(edit self, node: u32) {
   proof starts_pending(@outer, before, after, home.position(), stale)
   while stale != 0 {
     invariant @has_summaries() and are_fresh_or_pending(@outer, before, after, block, stale)
+    invariant every unused in @atlas().route_size(block)..64 { not has_bit(stale, unused) }
     decreases stale
 
     spec (earlier, pending) = (self, stale)
@@ -149,6 +165,7 @@ inline fn Index.begin_change(edit self, node: u32, amount: Sign) -> Home<W> {
   spec before = (old self).entered()
   proved require are_member_bits(@atlas(), @bits)
     and @entered().has(@position_of(node)) == (amount < 0)
+  proved require @atlas().tree.has(node)
   proved require @census.is_valid(@atlas(), @bits)
   claim @census.is_valid(@atlas(), @bits)
   claim result.is_of(@atlas())

@@ -4,12 +4,14 @@ part of index
 
 // `reach` has to be a distance that W can rank.
 pub simd fn Index.count_within(self, node: Int, reach: Int) -> Int {
-  proved require @is_valid()
+  proved require @is_valid() and @atlas().tree.has(node) and 0 <= reach <= greatest_distance(W.bits)
+  claim never panics
   claim result == @current().count(@atlas().tree.place_of(node), reach)
 
   var sum = Sum<W>.zero()
   home = @layout.home_of(node)
   @add_within(edit sum, home, reach)
+  proof @census.knows_most(sum, @atlas())
   proof if @latest is :marked(other) | :unmarked(other) { @knows_change(other) }
   match @latest {
     :nothing => {}
@@ -22,8 +24,10 @@ pub simd fn Index.count_within(self, node: Int, reach: Int) -> Int {
 
 inline fn Index.add_within(self, edit sum: Sum<W>, home: Home<W>, reach: Int) {
   spec model = @atlas()
-  spec wanted = @census.value_of(old sum) + @entered().count(home.place(model), reach)
-  proved require @can_add_to(sum) and home.is_of(model)
+  spec wanted = @entered().count(home.place(model), reach)
+  proved require @can_add_to(sum) and home.is_of(model) and 0 <= reach <= greatest_distance(W.bits)
+  proved require @census.value_of(sum) == 0
+  claim never panics
   claim @can_add_to(sum) and @census.value_of(sum) == wanted
 
   (route, detours, neighborhood) =
@@ -37,7 +41,11 @@ inline fn Index.add_within(self, edit sum: Sum<W>, home: Home<W>, reach: Int) {
 
   // These are the levels whose centers have any mark in reach.
   var reached: u64 = 0, at = 0
-  proof zero_has_no_bits()
+  proof {
+    zero_has_no_bits()
+    model.has_short_route(home.block())
+  }
+
   for level, step in route {
     invariant at == model.part_at(home.block(), level)
       and @are_reached(home, reach, reached, 0, level)
@@ -48,11 +56,16 @@ inline fn Index.add_within(self, edit sum: Sum<W>, home: Home<W>, reach: Int) {
     at = step.part()
   }
 
-  each_bit(reached, level => {
+  var coming = reached
+  while coming != 0 {
+    invariant every unused in route.size..64 { not has_bit(coming, unused) }
+    decreases coming
+
+    level = take_first_bit(edit coming)
     @parts.prefetch(parent_at(route, level))
     @outer.prefetch(route[level].part())
     @census.prefetch(route[level].part())
-  })
+  }
 
   spec var done = 0
   proof @entered().is_all_in_root()
@@ -74,6 +87,7 @@ inline fn Index.add_within(self, edit sum: Sum<W>, home: Home<W>, reach: Int) {
 
     // If the marks of the node's own part are all in reach by way of the center, they're in reach.
     if @outer.at(own).are_all_within(left) {
+      proof @census.knows_most(sum, model)
       if not is_pooled { sum.known += @census.mark_count(own, level, @layout) }
       return
     }
@@ -87,6 +101,7 @@ inline fn Index.add_within(self, edit sum: Sum<W>, home: Home<W>, reach: Int) {
     // The pool has counted the node's own block by way of the center, which is only wrong for
     // the marks in its neighborhood.
     proof @corrects_near(home, neighborhood, reach)
+    proof @census.knows_most(sum, model)
     if near_marks != 0 {
       sum.known += @layout.count_in_block(home.block(), home.slot(), near_marks, reach)
       sum.known -= @layout.count_in_block(home.block(), @parts[own].entry.slot(), near_marks, left)
@@ -97,6 +112,7 @@ inline fn Index.add_within(self, edit sum: Sum<W>, home: Home<W>, reach: Int) {
 
   proof {
     @skips(home, reach, done, route.size)
+    @census.knows_most(sum, model)
     model.knows_block(home.block())
     is_one_word(model, @bits, home.block())
   }
@@ -122,6 +138,8 @@ inline fn Index.add_siblings(
     and model.has_child(parent, own)
     and model.level(parent) == level
     and @layout.has_level(level)
+  proved require reach.abs() <= greatest_distance(W.bits) and @census.value_of(sum).abs() <= 1 << 58
+  claim never panics
   claim @can_add_to(sum)
   claim @census.value_of(sum)
     == @census.value_of(old sum)
@@ -168,11 +186,14 @@ inline fn Index.add_part(self, edit sum: Sum<W>, sign: Sign, part: Int, level: S
   spec model = @atlas()
   spec inside = @entered().in_part(part)
   proved require @can_add_to(sum) and @census.can_ask(@layout, part, level)
+  proved require reach.abs() <= greatest_distance(W.bits) and @census.value_of(sum).abs() <= 1 << 60
+  claim never panics
   claim @can_add_to(sum)
   claim @census.value_of(sum)
     == @census.value_of(old sum) + sign * inside.count(model.above(part), reach)
 
   proof @knows_count(part, reach)
+  proof @census.knows_most(sum, model)
   seen = @outer.at(part)
   if not seen.has_any_within(reach) { return }
 

@@ -2,7 +2,7 @@
 part of index
 
 pub simd fn Index.nearest(self, node: Int) -> Mark? {
-  proved require @is_valid()
+  proved require @is_valid() and @atlas().tree.has(node)
   claim is_best(result, @current(), @atlas().tree.place_of(node), 1)
 
   home = @layout.home_of(node)
@@ -11,7 +11,7 @@ pub simd fn Index.nearest(self, node: Int) -> Mark? {
 }
 
 pub simd fn Index.farthest(self, node: Int) -> Mark? {
-  proved require @is_valid()
+  proved require @is_valid() and @atlas().tree.has(node)
   claim is_best(result, @current(), @atlas().tree.place_of(node), -1)
 
   home = @layout.home_of(node)
@@ -160,6 +160,11 @@ fn Index.best_without(
   for level in Int(first_level)..route.size {
     invariant at == model.part_at(home.block(), level)
     invariant min(settled<W>(best), rest.in_part(at).best(place, sign)) == wanted
+
+    proof {
+      model.knows_route(home.block(), level)
+      @opens(at)
+    }
 
     (start, end) = (@parts[at].first_child.int(), @parts[at].end_child.int())
     own = route[level].part()

@@ -59,46 +59,19 @@ proof fn Tree.has_answer(self, answer: Mark?, goal: Goal, from: Int) {
   }
 }
 
-proof fn Tree.has_count(self, from: Int, reach: Int) {
-  spec all = @index.current()
-
-  require 0 <= from < @node_count
-
-  claim @count_among(@node_count, from, reach) == all.count(all.atlas.tree.place_of(from), reach)
-
-  @has_count_before(@node_count, from, reach)
-  prove every position in 0..all.atlas.position_limit() {
-    all.has(position) == all.before_node(@node_count).has(position)
-  } by {
-    all.atlas.knows_slot(position)
-  }
-
-  prove all.is_same_as(all.before_node(@node_count))
-}
-
 proof fn Tree.has_count_before(self, end: Int, from: Int, reach: Int) {
-  spec model = @index.atlas()
-  spec counted = @index.current().before_node(end)
+  spec all = @index.current()
 
   require 0 <= from < @node_count, 0 <= end <= @node_count
 
-  claim @count_among(end, from, reach) == counted.count(model.tree.place_of(from), reach)
+  claim @count_among(end, from, reach)
+    == all.before_node(end).count(all.atlas.tree.place_of(from), reach)
 
-  if end == 0 {
-    prove counted.is_empty()
-    return
+  all.has_only_nodes()
+  if end > 0 {
+    @has_count_before(end - 1, from, reach)
+    all.atlas.tree.lists(from)
+    all.atlas.tree.lists(end - 1)
+    all.has_next_node(end - 1)
   }
-
-  (fewer, last) = (@index.current().before_node(end - 1), model.position_of_node(end - 1))
-  @has_count_before(end - 1, from, reach)
-  model.tree.lists(from)
-  model.tree.lists(end - 1)
-  prove every position in 0..model.position_limit() {
-    fewer.has(position) == (counted.has(position) and position != last)
-  } by {
-    model.knows_slot(position)
-    model.has_one_position(position)
-  }
-
-  prove if counted.has(last) { counted.adds(fewer, last) } else { counted.is_same_as(fewer) }
 }

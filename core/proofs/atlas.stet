@@ -484,3 +484,14 @@ pub proof fn Atlas.has_span(self, part: Int) {
   @opens(part)
   if @is_piece(part) { @nests_blocks(part, @first_child(part), @first_child(part)) }
 }
+
+pub proof fn Atlas.has_short_route(self, block: Int) {
+  require @has_block(block)
+  claim @route_size(block) <= 33
+
+  @knows_block(block)
+  @knows_part(@part_of(block))
+  piece = @parent(@part_of(block))
+  @halves(piece)
+  prove 1 << @level(piece) <= 1 << 32
+}

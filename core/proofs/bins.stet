@@ -40,6 +40,7 @@ spec fn are_among(model: Atlas, group: Group, listed: [Item]) -> Bool {
 }
 
 proof fn is_among_own(model: Atlas, group: Group) {
+  require group.is_of(model)
   claim are_among(model, group, group.items(model))
 
   prove every item: Item {
@@ -64,10 +65,16 @@ proof fn bucket_is_among(model: Atlas, group: Group, sorted: Sorting, key: Int) 
   prove every item in sorted.bucket(key) { sorted.bucket(key).count_of(item) > 0 }
 }
 
+spec fn is_group(model: Atlas, group: Group) -> Bool {
+  opaque
+  group.is_of(model)
+}
+
 spec fn Bin.is_sound(self, model: Atlas) -> Bool {
   @sorting.shift == @tally.shift
     and @sorting.fits(@sorting.items.size, @tally.bucket_count)
     and @tally.level == @group.level
+    and is_group(model, @group)
     and are_among(model, @group, @sorting.items)
     and @sorting.items.size <= u32.max_value()
     and (@root < @tally.number()
@@ -329,7 +336,9 @@ proof fn Shape.begins(
   require every key, bound in buckets.bounds { @start(first + key) == first_entry + bound }
   require 0 <= first_entry, first_entry + sorted.items.size <= end_entry <= @entries.size
   require buckets.has_sorted(@entries[first_entry..end_entry], @format)
-  require bin.tally.level == bin.group.level, are_among(model, bin.group, sorted.items)
+  require bin.tally.level == bin.group.level,
+    is_group(model, bin.group),
+    are_among(model, bin.group, sorted.items)
   require bin.root < first or bin.root == first and sorted.items == bin.group.items(model)
 
   claim @has_adopted(self, model, bin, 0, first_entry, end_entry)

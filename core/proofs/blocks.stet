@@ -52,6 +52,10 @@ pub spec fn Block.gap(self, a: Int, b: Int) -> Int {
   @depth(a) + @depth(b) - 2 * @depth(turn_of(@ends, min(a, b), max(a, b)))
 }
 
+pub spec fn Block.turn(self, slot: Slot, gate: Int) -> Int {
+  if 0 < gate <= lower_gate_count { @turns[slot][gate - 1] } else { 0 }
+}
+
 pub spec fn Block.exact_detour(self, slot: Slot, gate: Int) -> Int {
   @depth(slot) - if 0 < gate <= lower_gate_count { 2 * @depth(@turns[slot][gate - 1]) } else { 0 }
 }
@@ -169,6 +173,7 @@ pub proof fn Block.measures(self, tree: Rooted, runs: [Run], a: Int, b: Int) {
 pub proof fn Block.has_detour(self, tree: Rooted, runs: [Run], slot: Slot, gate: Int, door: Int) {
   require @is_of(tree, runs), slot < size_of(runs), 0 <= door < size_of(runs)
   require if gate == 0 { door == 0 } else { @has_turns(gate - 1, door) }
+  claim gate == 0 or @turn(slot, gate) < slot_count
   claim @exact_detour(slot, gate)
     == tree.distance(nth_place(runs, door), nth_place(runs, slot))
       - tree.distance(nth_place(runs, door), top_of(runs))

@@ -149,9 +149,14 @@ pub spec fn Census.marks(self, model: Atlas) -> Marks { Marks.of(model, @bits())
 pub spec fn Census.is_valid(self, model: Atlas, bits: [u64]) -> Bool {
   opaque
 
-  claim if result { bits == @bits() and @tallies.is_valid(model) }
+  claim if result {
+    bits == @bits()
+      and @tallies.is_valid(model)
+      and (model.has_block(@late.block()) or not model.has_part(0))
+  }
 
   is_caught_up(model, @shares, @tallies, @pools)
+    and (model.has_block(@late.block()) or not model.has_part(0))
     and bits == @bits()
     and (@late_amount == 0 or is_change(model, @tallies.bits, @late, @late_amount))
 }
@@ -177,7 +182,7 @@ pub spec fn Census.value_of(self, sum: Sum<W>) -> Int { @tallies.value_of(sum) }
 
 proof fn Census.starts_valid(self, model: Atlas) {
   require @tallies.is_valid(model), every bits in @tallies.bits { bits == 0 }, @late_amount == 0
-  require @shares.size == model.plan.parts.size
+  require @shares.size == model.plan.parts.size, @late.block() == 0
   require every part, share in @shares {
     share.is_of(model, part, @pools, @tallies) and share.starts_with(@tallies)
   }
@@ -200,6 +205,8 @@ proof fn Census.starts_valid(self, model: Atlas) {
     unfold is_caught_up(model, @shares, @tallies, @pools)
   }
 
+  model.knows_root()
+  prove not model.has_part(0) or model.is_member(model.position_of(0))
   prove @is_valid(model, @tallies.bits)
 }
 
@@ -333,6 +340,27 @@ spec fn Census.is_entering(self, change: Recount, levels: Int) -> Bool {
     and every part in 1..@shares.size { @is_entering_at(change, levels, part) }
 }
 
+proof fn changes_count(change: Recount, part: Int) {
+  spec model = change.model
+  spec position = change.position
+  spec above = change.model.above(part)
+  spec before = Marks.of(model, change.before)
+  spec after = Marks.of(model, change.after())
+
+  require change.is_valid(), are_member_bits(model, change.before)
+
+  claim after.in_part(part).count(above, Int.max_value())
+      - before.in_part(part).count(above, Int.max_value())
+    == if model.is_in(position, part) { change.amount() } else { 0 }
+
+  toggles(model, change.before, position)
+  if after.has(position) {
+    after.adds_under(before, position, part, part + 1)
+  } else {
+    before.adds_under(after, position, part, part + 1)
+  }
+}
+
 proof fn Census.starts_entering(self, earlier: Tallies<W>, change: Recount) {
   spec model = change.model
   spec block = change.position / slot_count
@@ -344,7 +372,6 @@ proof fn Census.starts_entering(self, earlier: Tallies<W>, change: Recount) {
 
   claim @is_entering(change, model.route_size(block))
 
-  (before, after) = (Marks.of(model, change.before), Marks.of(model, change.after()))
   unfold is_caught_up(model, @shares, earlier, @pools)
   toggles(model, change.before, change.position)
   prove every part in 1..@shares.size {
@@ -352,12 +379,7 @@ proof fn Census.starts_entering(self, earlier: Tallies<W>, change: Recount) {
   } by {
     (share, parent) = (@shares[part], model.parent(part))
     model.knows_part(part)
-    if after.has(change.position) {
-      after.adds_under(before, change.position, part, part + 1)
-    } else {
-      before.adds_under(after, change.position, part, part + 1)
-    }
-
+    changes_count(change, part)
     if share.own.is_used() { starts_tally(@tallies, share.own, change, part, part + 1) }
     if share.pool.is_used() {
       model.knows_child(parent, @pools[parent].first)
@@ -407,6 +429,7 @@ proof fn Census.awaits(self, change: Recount, level: Int) {
   require @is_entering(change, level + 1), 0 <= level < model.route_size(block)
 
   claim 0 < part < @shares.size and share.is_of(model, part, @pools, @tallies)
+  claim 0 <= share.mark_count + change.amount() <= u32.max_value()
   claim if share.own.is_used() {
     @tallies.can_add(share.own, distance, change.amount(), change)
   }
@@ -418,6 +441,9 @@ proof fn Census.awaits(self, change: Recount, level: Int) {
   model.knows_route(block, level)
   prove @is_entering_at(change, level + 1, part) by { unfold @is_entering(change, level + 1) }
   unfold @is_entering_at(change, level + 1, part)
+  prove are_member_bits(model, change.before) by { unfold @is_entering(change, level + 1) }
+  changes_count(change, part)
+  Marks.of(model, change.after()).in_part(part).has_small_count(model.above(part), Int.max_value())
   parent = model.parent(part)
   if @tallies.group_of(share.own) is some(group) { unfold covers(model, group, part, part + 1) }
   if share.pool.is_used() and @tallies.group_of(share.pool) is some(group) {
@@ -453,7 +479,6 @@ proof fn Census.has_entered(self, earlier: Census<W>, change: Recount, level: In
 
   claim @is_entering(change, level)
 
-  (before, after) = (Marks.of(model, change.before), Marks.of(model, change.after()))
   model.knows_route(block, level)
   earlier.awaits(change, level)
   if share.pool.is_used() {
@@ -462,12 +487,7 @@ proof fn Census.has_entered(self, earlier: Census<W>, change: Recount, level: In
 
   unfold earlier.is_entering(change, level + 1)
   toggles(model, change.before, change.position)
-  if after.has(change.position) {
-    after.adds_under(before, change.position, part, part + 1)
-  } else {
-    before.adds_under(after, change.position, part, part + 1)
-  }
-
+  changes_count(change, part)
   prove every other in 1..@shares.size { @is_entering_at(change, level, other) } by {
     (theirs, parent) = (earlier.shares[other], model.parent(other))
     model.knows_part(other)
@@ -511,4 +531,11 @@ proof fn Census.ends_entering(self, change: Recount) {
   }
 
   unfold is_caught_up(model, @shares, @tallies, @pools)
+}
+
+pub proof fn Census.knows_most(self, sum: Sum<W>, model: Atlas) {
+  require @can_answer(sum, model)
+  claim (@value_of(sum) - sum.known).abs() <= 1 << 35
+
+  @tallies.knows_most(sum, model)
 }

@@ -30,6 +30,8 @@ pub spec fn Counters.has_value_of(
 pub spec fn Counters.exact_sum(self, start: Int, end: Int, is_in_bytes: Bool) -> Int {
   decreases max(end - start, 0)
 
+  claim result >= 0
+
   if end <= start {
     0
   } else {
@@ -71,7 +73,11 @@ spec fn Counters.is_summed_up_to(
 ) -> Bool {
   opaque
   tower = @tower(stretch.first, stretch.end())
-  (if tower.has(changed) { tower.from(changed).end - tower.from(changed).start <= width })
+  floor = tower.from(changed)
+  (if tower.has(changed) {
+    floor.end - floor.start <= width
+      and @exact_sum(floor.start, floor.end, stretch.is_in_bytes) <= W.most
+  })
     and every at: Int {
       if at >= @size and tower.has(at) {
         @shortfall(at, stretch.is_in_bytes)
@@ -135,6 +141,7 @@ proof fn Counters.changes_one(
   amount: Int,
 ) {
   require @size == before.size, counter < @size, @cells.size == before.cells.size
+  require before.exact_sum(stretch.first, stretch.end(), stretch.is_in_bytes) + amount <= W.most
   require every at in 0..max(@size, @cells.size) {
     @has_value_of(before, at, counter, stretch.is_in_bytes, amount)
   }
@@ -146,6 +153,10 @@ proof fn Counters.changes_one(
   } by {
     tower = @tower(other.first, other.end())
     tower.climbs(counter)
+    if other == stretch {
+      @sums_change(before, other.first, other.end(), other.is_in_bytes, counter, amount)
+    }
+
     unfold before.is_summed(other)
     unfold before.has_totals(other.first, other.end(), other.is_in_bytes)
     prove every at: Int {
@@ -165,34 +176,58 @@ proof fn Counters.changes_one(
 
 proof fn Counters.passes_up(self, before: Counters<W>, changed: Int, width: Size, amount: Int) {
   spec total = @size + changed / group_size
+  spec wanted = before.value(total, false) + amount
 
-  require changed >= 0,
-    @size == before.size,
-    @bytes == before.bytes,
-    total < @cells.size == before.cells.size
-  require @cells == before.cells.with_item_at(total, @cells[total]),
-    @cells[total].int() == before.cells[total].int() + amount
+  require changed >= 0, @size == before.size, @bytes == before.bytes, total < @cells.size
+  require @cells == before.cells.with_item_at(total, @cells[total])
+  require if 0 <= wanted <= W.most { @value(total, false) == wanted }
 
   claim every other: Stretch {
     if before.is_summed_up_to(other, changed, width, amount) and other.end() <= @size {
       @is_summed_up_to(other, total, width / group_size, amount)
     }
   } by {
-    tower = @tower(other.first, other.end())
+    (tower, is_in_bytes) = (@tower(other.first, other.end()), other.is_in_bytes)
+    (floor, above) = (tower.from(changed), tower.from(changed).above())
+    added = @value(total, false) - before.value(total, false)
     tower.climbs(changed)
+    tower.climbs(total)
     unfold before.is_summed_up_to(other, changed, width, amount)
+    prove if tower.has(total) { added == amount } by {
+      unfold before.shortfall(total, is_in_bytes)
+      before.sums_less(floor.start, @group_of(total), @group_of(total + 1), floor.end, is_in_bytes)
+    }
+
     prove every at: Int {
       if at >= @size and tower.has(at) {
-        @shortfall(at, other.is_in_bytes) == if at == tower.summary_of(total) { amount } else { 0 }
+        @shortfall(at, is_in_bytes) == if at == tower.summary_of(total) { amount } else { 0 }
       }
     } by {
-      @sums_change(before, @group_of(at), @group_of(at + 1), other.is_in_bytes, total, amount)
-      unfold @shortfall(at, other.is_in_bytes)
-      unfold before.shortfall(at, other.is_in_bytes)
+      @sums_change(before, @group_of(at), @group_of(at + 1), is_in_bytes, total, added)
+      unfold @shortfall(at, is_in_bytes)
+      unfold before.shortfall(at, is_in_bytes)
+    }
+
+    prove if tower.has(total) { @exact_sum(above.start, above.end, is_in_bytes) <= W.most } by {
+      prove every at in above.start..above.end { @shortfall(at, is_in_bytes) == 0 } by {
+        tower.has_floor(total, at)
+      }
+
+      @sums_up(above.start, above.end, is_in_bytes)
+      @sums_less(floor.start, @group_of(above.start), @group_of(above.end), floor.end, is_in_bytes)
+      @sums_change(before, floor.start, floor.end, is_in_bytes, total, added)
     }
 
     unfold @is_summed_up_to(other, total, width / group_size, amount)
   }
+}
+
+proof fn Counters.sums_less(self, start: Int, from: Int, to: Int, end: Int, is_in_bytes: Bool) {
+  require start <= from <= to <= end
+  claim @exact_sum(from, to, is_in_bytes) <= @exact_sum(start, end, is_in_bytes)
+
+  @splits(start, from, end, is_in_bytes)
+  @splits(from, to, end, is_in_bytes)
 }
 
 proof fn Counters.may_stop(self, changed: Int, width: Int, amount: Int) {

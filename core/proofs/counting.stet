@@ -104,6 +104,7 @@ proof fn Index.knows_count(self, part: Int, reach: Int) {
 
   require @is_entered(), model.has_part(part), part > 0
 
+  claim @outer.rank(part, 1) >= 0
   claim @outer.rank(part, 1) < scaled(W.bits, reach + 1) or inside.count(above, reach) == 0
   claim @outer.rank(part, -1) < scaled(W.bits, -reach)
     or inside.count(above, reach) == inside.count(above, Int.max_value())

@@ -136,3 +136,42 @@ pub proof fn Marks.count_at_limits(self, from: Int, reach: Int) {
   if reach < 0 { @counts_none(from, reach) }
   @counts_alike(from, reach, self, from, min(reach, greatest_distance(@atlas.bits)))
 }
+
+pub proof fn Marks.has_next_node(self, node: Int) {
+  spec more = @before_node(node + 1)
+  spec fewer = @before_node(node)
+  spec added = @atlas.position_of_node(node)
+
+  require @atlas.tree.has(node)
+
+  claim if @has(added) { more.adds(fewer, added) } else { more.is_same_as(fewer) }
+
+  @atlas.tree.lists(node)
+  prove every position in 0..@atlas.position_limit() {
+    fewer.has(position) == (more.has(position) and position != added)
+  } by {
+    @atlas.knows_slot(position)
+    @atlas.has_one_position(position)
+  }
+}
+
+pub proof fn Marks.has_only_nodes(self) {
+  spec all = @before_node(@atlas.tree.places.size)
+  claim @is_same_as(all) and @before_node(0).is_empty()
+
+  prove every position in 0..@atlas.position_limit() { @has(position) == all.has(position) } by {
+    @atlas.knows_slot(position)
+  }
+}
+
+pub proof fn Marks.has_small_count(self, from: Int, reach: Int) {
+  claim @count(from, reach) <= u32.max_value()
+
+  @has_only_nodes()
+  @atlas.knows_root()
+  prove every end in 0..=@atlas.tree.places.size {
+    @before_node(end).count(from, reach) <= end
+  } by {
+    if end > 0 { @has_next_node(end - 1) }
+  }
+}

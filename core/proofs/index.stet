@@ -152,6 +152,7 @@ proof fn has_entry(model: Atlas, at: Int, most: Int) {
 
   require model.has_part(at), fits_words(model.tree, model.plan, most)
 
+  claim model.tree.has(part.entry)
   claim part.children.start <= part.children.end <= most and 0 <= part.entry_length <= most
   claim at == 0
     or model.is_slot(position)
@@ -160,7 +161,10 @@ proof fn has_entry(model: Atlas, at: Int, most: Int) {
 
   model.knows_part(at)
   model.opens(at)
+  model.knows_root()
   if at == 0 { return }
+
+  model.tree.lists(model.entry(at))
 
   (parent, above, entry) = (model.parent(at), model.above(at), model.entry(at))
   model.tree.is_symmetric(above, entry)
@@ -311,9 +315,10 @@ spec fn are_noted<W: Word>(
   levels: u64,
   first: Int,
 ) -> Bool {
-  every level in first..all.atlas.route_size(block) {
-    has_bit(levels, level) or has_extremes_of(outer, all, all.atlas.part_at(block, level + 1))
-  }
+  (every level in all.atlas.route_size(block)..64 { not has_bit(levels, level) })
+    and every level in first..all.atlas.route_size(block) {
+      has_bit(levels, level) or has_extremes_of(outer, all, all.atlas.part_at(block, level + 1))
+    }
 }
 
 spec fn waits(model: Atlas, block: Int, levels: u64, part: Int) -> Bool {

@@ -67,15 +67,22 @@ pub proof fn measures_step<W: Word>(
   require step.is_of(model, block, level),
     home.is_of(model),
     block == home.block(),
-    level < model.route_size(block)
+    0 <= level < model.route_size(block)
   require identical(detours, home.detours())
 
   about step.is_of(model, block, level), home.is_of(model), step.exact_distance(detours)
   claim step.exact_distance(detours) == model.away(home.position(), level)
+  claim model.away(home.position(), level) <= words.greatest_distance(model.bits)
 
   unfold step.is_of(model, block, level)
   unfold home.is_of(model)
   unfold step.exact_distance(detours)
+  model.knows_route(block, level)
+  model.tree.spans(
+    model.center(model.part_at(block, level)),
+    home.place(model),
+    words.greatest_distance(model.bits),
+  )
   unfold model.is_measured_by(block, level, step.gate(), step.from_top.int())
 }
 
@@ -133,6 +140,7 @@ proof fn has_block<W: Word>(model: Atlas, blocks: [Block<W>], at: Int) {
 
 proof fn has_detour<W: Word>(model: Atlas, at: Int, block: Block<W>, slot: Slot, gate: Int) {
   require is_block(model, at, block), slot < block.size(), model.has_gate(at, gate)
+  claim block.turn(slot, gate) < slot_count
   claim block.exact_detour(slot, gate) == model.detour(at * slot_count + slot, gate)
 
   unfold is_block(model, at, block)
@@ -254,6 +262,8 @@ pub proof fn Layout.measures_slot(self, step: Step<W>, block: Int, level: Int, s
 
   claim step.exact_distance_in(@blocks[block], slot) == @atlas.away(position, level)
   claim @atlas.tree.has(@atlas.center(@atlas.part_at(block, level)))
+  claim step.gate() <= blocks.lower_gate_count
+    and @blocks[block].turn(slot, step.gate()) < slot_count
 
   @atlas.knows_route(block, level)
   unfold step.is_of(@atlas, block, level)

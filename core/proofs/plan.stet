@@ -59,7 +59,7 @@ pub spec fn Part.describes(self, tree: Rooted, region: Region) -> Bool {
       @entry == tree.node(region.entry)
         and @entry_length == tree.distance(region.above(), region.entry)
     } else {
-      @entry_length == 0
+      @entry == 0 and @entry_length == 0
     }
 }
 

@@ -55,7 +55,11 @@ spec fn is_counted<W: Word>(shape: Shape<W>, counted: Counters<W>, at: Int, bits
 }
 
 spec fn Tally.exact_stretch(self) -> Stretch {
-  Stretch { first: min(@number(), 1 << 56), count: @bucket_count, is_in_bytes: not @has_crowds }
+  Stretch {
+    first: min(@number(), Size.largest()),
+    count: @bucket_count,
+    is_in_bytes: not @has_crowds,
+  }
 }
 
 proof fn Shape.opens(self, model: Atlas, at: Int) {
@@ -233,6 +237,7 @@ proof fn Tallies.starts_adding(self, tally: Tally<W>, distance: Int, amount: Int
 
   (shape, root) = (@shape(), tally.number())
   shape.opens(change.model, root)
+  unfold is_group(change.model, @bins[root].group)
   @bins[root].group.lists_once(
     change.model,
     @bins[root].group.blocks.end * slot_count,
@@ -259,11 +264,49 @@ proof fn Tallies.has_room(self, start: Tallies<W>, tally: Tally<W>, change: Reco
     <= @counters.value(at, not tally.has_crowds) + change.amount()
     <= if tally.has_crowds { u32.max_value() } else { 255 }
 
+  claim @counters.exact_sum(tally.number(), tally.end() - 1, not tally.has_crowds) + change.amount()
+    <= u32.max_value()
+
   @shape().opens(change.model, tally.number())
   @shape().opens(change.model, at)
+  @has_room_before(start, tally, change, tally.bucket_count)
+  bin.sorting.ends_with_items(tally.bucket_count)
   @shape().changes_bin(change, at)
   unfold has_reached(@shape(), start.counters, @counters, change, bin.root, tally.number(), at)
   unfold is_counted(@shape(), @counters, at, change.before)
+}
+
+proof fn Tallies.has_room_before(
+  self,
+  start: Tallies<W>,
+  tally: Tally<W>,
+  change: Recount,
+  end: Int,
+) {
+  spec first = tally.number()
+  spec bin = @bins[first]
+  spec added = if bin.sorting.key(change.item(tally.level)) < end { change.amount() } else { 0 }
+
+  require @is_adding(start, tally, change, first), 0 <= end <= tally.bucket_count
+
+  claim @counters.exact_sum(first, first + end, not tally.has_crowds) + added
+    <= bin.sorting.start(end)
+
+  @shape().opens(change.model, first)
+  if end > 0 {
+    @has_room_before(start, tally, change, end - 1)
+    @shape().changes_bin(change, first + end - 1)
+    unfold has_reached(
+      @shape(),
+      start.counters,
+      @counters,
+      change,
+      bin.root,
+      first,
+      first + end - 1,
+    )
+    unfold is_counted(@shape(), @counters, first + end - 1, change.before)
+  }
 }
 
 proof fn Tallies.adds_one(
@@ -335,7 +378,7 @@ proof fn Tallies.ends_adding(
 
   require @is_adding(start, tally, change, tally.end()), bin.root == outer.number()
 
-  claim bin.sorting.shift == tally.shift and changed >= tally.number()
+  claim bin.sorting.shift == tally.shift and tally.number() <= changed < @bins.size
   claim if @crowds.get(changed) is some(crowd) {
     tally.has_crowds
       and crowd.tally.level == tally.level
@@ -636,5 +679,23 @@ proof fn is_exact_edge<W: Word>(
   if end > 0 {
     is_exact_edge(listed, entries, bits, edge, reach, end - 1)
     items.counts_next(listed, bits, reach, end - 1)
+  }
+}
+
+// The questions that a sum still has to ask can't make it overflow.
+pub proof fn Tallies.knows_most(self, sum: Sum<W>, model: Atlas) {
+  require @can_answer(sum, model)
+  claim (@value_of(sum) - sum.known).abs() <= most_questions << 32
+
+  @has_small_total(sum.asked(), model)
+}
+
+proof fn Tallies.has_small_total(self, questions: [Question<W>], model: Atlas) {
+  require @is_valid(model), every asked in questions { @can_count(asked.tally) }
+  claim @exact_total(questions).abs() <= questions.size << 32
+
+  if questions.last() is some(last) {
+    @shape().opens(model, last.tally.number())
+    @has_small_total(questions[..questions.size - 1], model)
   }
 }
