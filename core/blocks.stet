@@ -33,7 +33,7 @@ pub type Block<W: Word> {
 pub fn Block.new(tree: Preorder, runs: [Run], lower_gates: [u8; lower_gate_count]) -> Block<W> {
   spec model = tree.model
   proved require is_connected(model, runs) and size_of(runs) <= slot_count
-  proved require has_short_blocks(model, W.most)
+  proved require has_short_blocks(model, W.most) and every gate in lower_gates { gate < slot_count }
   claim result.is_of(model, runs)
     and result.has_turns(0, lower_gates[0])
     and result.has_turns(1, lower_gates[1])
@@ -55,15 +55,16 @@ pub fn Block.new(tree: Preorder, runs: [Run], lower_gates: [u8; lower_gate_count
       invariant size == runs[..which].sum(done => done.end - done.start) + at - run.start
       invariant size <= slot_count and every slot in 0..size { block.has_slot(model, runs, slot) }
 
-      place = tree.places[at]
       proof {
         counts_up_to(runs, which, at)
         is_nth(runs, at)
+        knows_slot(model, runs, size)
         model.nests(at)
         is_shallow(model, runs, at, W.most)
-        if place.end <= run.end { counts_up_to(runs, which, place.end) }
+        if model.end(at) <= run.end { counts_up_to(runs, which, model.end(at)) }
       }
 
+      place = tree.places[at]
       block.ends[size] = u8(
         if place.end <= run.end { size + (place.end - at) } else { count_before(runs, place.end) }
       )

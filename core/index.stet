@@ -80,6 +80,7 @@ fn Part.of(laid_out: Layout<W>, splits: Plan, at: Size, pooled: Size) -> Part<W>
   spec model = laid_out.atlas
   require at < splits.parts.size
   proved require model.plan == splits and pooled <= model.end_child(at)
+  claim never panics
   claim result.is_of(model, at)
     and result.inner == Extremes<W>.absent()
     and result.first_pooled.int() == pooled

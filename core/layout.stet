@@ -88,9 +88,15 @@ pub type Layout<W: Word> {
 pub fn Layout.new(take tree: Preorder, plan: Plan) -> Layout<W> {
   proved require plan.is_plan_of(tree.model) and can_rank(tree.model, W.bits)
   proved require fits_words(tree.model, plan, W.most)
+  claim never panics
   claim result.atlas.tree == tree.model and result.atlas.plan == plan
 
   model: ProofOnly<Atlas> = proof_only(Atlas.of(tree.model, plan, W.bits))
+  prove every at, block in plan.blocks { 0 <= block.route.end - block.route.start <= 33 } by {
+    opens_block(model, at)
+    model.has_short_route(at)
+  }
+
   route_sizes = plan.blocks.map(block => u8(block.route.end - block.route.start))
   longest_route = route_sizes.max() else 0
   prove every at, size in route_sizes { size == model.route_size(at) } by { opens_block(model, at) }
@@ -250,18 +256,20 @@ inline fn home_in<W: Word>(
   spread: Slot,
   model: ProofOnly<Atlas>,
 ) -> Home<W> {
-  proved require is_block(model, at, block) and fits_words(model.tree, model.plan, W.most)
+  proved require is_block(model, at, block)
+    and slot < block.size()
+    and fits_words(model.tree, model.plan, W.most)
   claim result.position() == at * slot_count + slot
-  claim if slot < block.size()
-      and is_spread(model.tree, model.runs(at), center_slot(model, at), slot, spread) {
+  claim if is_spread(model.tree, model.runs(at), center_slot(model, at), slot, spread) {
     result.is_of(model)
   }
 
+  proof unfold is_block(model, at, block)
   (depth, turn_depths) = block.depths_at(slot)
   home = Home { code: word<W>((at * slot_count + slot) * slot_count + spread), depth, turn_depths }
   prove home.position() == at * slot_count + slot
   prove every gate in 0..3 {
-    if slot < block.size() and model.has_gate(at, gate) {
+    if model.has_gate(at, gate) {
       home.detours().by(gate) == model.detour(home.position(), gate)
     }
   } by {
@@ -291,10 +299,11 @@ pub fn Layout.prefetch_home(self, node: Int) { @homes.prefetch(node) }
 
 // The home of any slot, whose neighborhood is its whole block.
 pub fn Layout.home_at(self, block: Int, slot: Slot) -> Home<W> {
+  proved require @atlas.is_slot(block * slot_count + slot)
   claim result.position() == block * slot_count + slot and result.spread() == slot_count - 1
-  claim if @atlas.is_slot(result.position()) { result.is_of(@atlas) }
+  claim result.is_of(@atlas)
 
-  proof if @atlas.has_block(block) { has_block(@atlas, @blocks, block) }
+  proof has_block(@atlas, @blocks, block)
   proof unfold is_spread(
     @atlas.tree,
     @atlas.runs(block),
@@ -349,6 +358,7 @@ pub fn Layout.distance_to(self, position: Int, level: Size) -> Int {
 
 // Returns a bit for each of a block's own nodes.
 pub fn Layout.members_in(self, block: Int) -> u64 {
+  proved require @atlas.has_block(block)
   claim every slot in 0..slot_count {
     has_bit(result, slot) == @atlas.is_member(block * slot_count + slot)
   }

@@ -3,6 +3,7 @@
 // visit most nodes.
 part proofs/dividing, proofs/plan
 
+import ./atlas
 import ./blocks { Slot, lower_gate_count, slot_count }
 import ./links { Preorder }
 import ./regions {
@@ -65,6 +66,7 @@ pub type BlockSize = Int where 2 <= it <= slot_count
 pub fn Plan.of(tree: Preorder, block_size: BlockSize) -> Plan {
   // Each piece is split at a centroid, each of its nodes goes to just one child, and every route
   // has true distances.
+  claim never panics except ["deep recursion"]
   claim result.is_plan_of(tree.model)
   claim terminates
 
@@ -97,6 +99,34 @@ fn Gates.add(edit self, place: u32) {
   @count += 1
 }
 
+// Adds the doors that are in a range, or those that aren't.
+inline fn Gates.add_doors(edit self, doors: [u32], range: Run, are_inside: Bool) {
+  proved require @count <= lower_gate_count
+  claim every at, place in @places {
+    place == (old @places)[at] or doors.has(place) and range.has(place) == are_inside
+  }
+
+  claim @count == old @count + doors.count(door => range.has(door) == are_inside)
+  claim every place: u32 {
+    if (old self).has(place) or doors.has(place) and range.has(place) == are_inside { @has(place) }
+  }
+
+  for at, door in doors {
+    invariant every which, place in @places {
+      place == (old @places)[which] or doors.has(place) and range.has(place) == are_inside
+    }
+
+    invariant @count == old @count + doors[..at].count(done => range.has(done) == are_inside)
+    invariant every place: u32 {
+      if (old self).has(place) or doors[..at].has(place) and range.has(place) == are_inside {
+        @has(place)
+      }
+    }
+
+    if range.has(door) == are_inside { @add(door) }
+  }
+}
+
 // A block that's being filled. Its size includes the center.
 type Draft { runs: List<Run>, size: Int = 1, gates: Gates = Gates {} }
 
@@ -119,6 +149,7 @@ fn Planner.split(edit self, part: Size, piece: Piece) {
   spec tree = (old self).tree.model
   decreases piece.size
   proved require @plan.is_consistent() and @plan.awaits(tree, part, piece)
+  proved require piece.size << piece.exits.size <= 1 << 32
   claim @plan.is_consistent() and @plan.extends(old @plan, part) and @plan.is_done(tree, part)
   claim @plan.parts[part].blocks == Span { start: (old @plan).blocks.size, end: @plan.blocks.size }
   claim not @plan.parts[part].is_block()
@@ -127,6 +158,8 @@ fn Planner.split(edit self, part: Size, piece: Piece) {
   }
 
   spec region = @plan.regions[part]
+  proof starts_at_top(piece.runs)
+  prove 1 << piece.exits.size <= 1 << 32
   center = find_center(@tree, piece)
   var (branches, drafts) = @divide(piece, center)
   (first_child, first_block) = (@plan.parts.size, @plan.blocks.size)
@@ -155,8 +188,10 @@ fn Planner.split(edit self, part: Size, piece: Piece) {
     child = first_child + branches.size
     prove branch == all[branches.size] and added.has_branch(tree, region, center, child, branch)
     way_in = Exit { place: branch.entry, distance: @plan.parts[child].entry_length, part: child }
+    proof fits_exits(tree, piece, region, center, beyond, added.regions[child], child)
     exits = exits_of(branch.runs, way_in, piece.exits, beyond)
     proof keeps_exits(tree, piece, region, center, beyond, added.regions[child], way_in, exits)
+    proof atlas.doubles(branch.size, piece.size, piece.exits.size)
     spec before = @plan
     @split(child, Piece { runs: branch.runs, size: branch.size, exits })
     proof stay_done(tree, before, @plan, child)
@@ -184,7 +219,10 @@ fn Planner.add_children(
   spec first = before.parts.size
   proved require before.is_consistent() and before.awaits(tree, part, piece)
   proved require is_division(tree, piece.runs, center, branches, drafts)
+  proved require every draft in drafts { draft.has_exits(center, piece.exits) }
+  proved require piece.exits.size <= 32
   proved require are_beyond(tree, before.regions[part], center, beyond)
+  claim never panics
   claim @plan.is_consistent() and @plan.extends(before, -1)
   claim @plan.parts.size == first + branches.size + drafts.size
   claim before.regions[part].is_divided(tree, center, @plan.regions[first..], first)
@@ -248,8 +286,10 @@ fn Planner.add_children(
 // is at or above the middle one of the preorder.
 fn find_center(tree: Preorder, piece: Piece) -> u32 {
   proved require is_connected(tree.model, piece.runs) and piece.size == size_of(piece.runs)
+  claim never panics
   claim is_centroid(tree.model, piece.runs, result)
 
+  proof starts_at_top(piece.runs)
   var at = place_after(piece.runs, (piece.size - 1) / 2)
   spec middle = at
   proof starts_light(tree.model, piece.runs, middle)
@@ -272,11 +312,19 @@ fn Planner.divide(self, piece: Piece, center: u32) -> (List<Branch>, List<Draft>
   spec tree = @tree.model
   proved require is_connected(tree, piece.runs) and piece.size == size_of(piece.runs)
   proved require is_centroid(tree, piece.runs, center)
+  claim never panics
   claim is_division(tree, piece.runs, center, result.0, result.1)
+  proved require every exit in piece.exits { holds(piece.runs, exit.place) }
+  claim every draft in result.1 { draft.has_exits(center, piece.exits) }
 
   top = piece.runs[0].start
   var doors = List<u32>()
-  for exit in piece.exits {
+  for at, exit in piece.exits {
+    invariant every door in doors { holds(piece.runs, door) }
+    invariant every done in piece.exits[..at] {
+      done.place == top or done.place == center or doors.has(done.place)
+    }
+
     if exit.place != top and exit.place != center { doors.push_unique(exit.place) }
   }
 
@@ -299,6 +347,8 @@ fn Planner.divide(self, piece: Piece, center: u32) -> (List<Branch>, List<Draft>
           == Int(holds(piece.runs, at) and not child <= at < below.end)
     }
 
+    invariant draft.has_doors(center, doors)
+      and every full in drafts { full.has_doors(center, doors) }
     decreases below.end - child
 
     range = subtree(@tree, child)
@@ -322,9 +372,7 @@ fn Planner.divide(self, piece: Piece, center: u32) -> (List<Branch>, List<Draft>
       spec smaller = draft
       add_from(edit draft.runs, piece.runs, range)
       draft.size += size
-      for door in doors {
-        if range.has(door) { draft.gates.add(door) }
-      }
+      draft.gates.add_doors(doors, range, are_inside: true)
 
       proof grows_draft(tree, piece.runs, child, smaller.runs, draft.runs)
     } else {
@@ -339,6 +387,11 @@ fn Planner.divide(self, piece: Piece, center: u32) -> (List<Branch>, List<Draft>
   }
 
   drafts.push(draft)
+  prove every full in drafts { full.has_door(top) } by {
+    starts_at_top(piece.runs)
+    unfold has_whole_branches(tree, piece.runs, center, full.runs)
+  }
+
   spec unsorted = branches
   prove every at in 0..place_limit {
     at == center or holders(branches, drafts, at) == Int(holds(piece.runs, at))
@@ -362,6 +415,8 @@ inline fn Planner.divide_above(
   spec tree = @tree.model
   proved require is_connected(tree, piece.runs) and piece.size == size_of(piece.runs)
   proved require is_centroid(tree, piece.runs, center)
+  proved require every door in doors { holds(piece.runs, door) }
+  claim result.1.has_doors(center, doors)
   claim result.1.is_good(tree, piece.runs, center)
     and every branch in result.0 { branch.is_good(tree, piece.runs, center) }
   claim every at in 0..place_limit {
@@ -396,9 +451,7 @@ inline fn Planner.divide_above(
   add_from(edit runs, piece.runs, Run { start: below.end, end: u32.max_value() })
   proof is_branch_above(tree, piece.runs, center, runs)
   gates.add(center)
-  for door in doors {
-    if not below.has(door) { gates.add(door) }
-  }
+  gates.add_doors(doors, below, are_inside: false)
 
   if not @fits(1 + size, gates.count) {
     return ([Branch { runs, size, entry: @tree.places[center].parent }], alone)
@@ -433,6 +486,9 @@ fn Planner.add_block(
   proved require region.runs == draft.runs and draft.size == size_of(draft.runs) <= slot_count
   proved require region.block == before.blocks.size and region.borrows_center != owns_center
   proved require before.has_block_parts()
+    and draft.has_exits(center, piece.exits)
+    and piece.exits.size <= 32
+  claim never panics
   claim @plan.extends(before, -1) and @plan.regions == before.regions and @plan.has_block_parts()
   claim @plan.parts.size == part + 1 and @plan.blocks.size == before.blocks.size + 1
   claim @plan.is_done(tree, part) and @plan.parts[part].is_block()
@@ -444,12 +500,19 @@ fn Planner.add_block(
   for at, place in draft.gates.places {
     invariant every done in 0..at {
       lower_gates[done] == held(draft.runs, 0, draft.gates.places[done])
+        and lower_gates[done] < slot_count
     }
 
+    proof if place != 0 { is_nth(draft.runs, place) }
     lower_gates[at] = u8(count_before(draft.runs, place))
   }
 
   way_in = Exit { place: center, distance: 0, part: @plan.parts.size }
+  proof {
+    holds_branch(tree, piece.runs, center, draft.runs, center)
+    fits_exits(tree, piece, outer, center, beyond, region, part)
+  }
+
   exits = exits_of(draft.runs, way_in, piece.exits, beyond)
   proof {
     tree.is_symmetric(center, center)
@@ -461,6 +524,11 @@ fn Planner.add_block(
     invariant @plan.steps.size == first_step + level and @plan.steps[..first_step] == before.steps
     invariant every done in 0..level {
       is_step(tree, region, lower_gates, done, @plan.steps[first_step + done])
+    }
+
+    proof {
+      starts_at_top(draft.runs)
+      exits_by(tree, draft.runs, exit, region.centers[level], top_of(draft.runs))
     }
 
     step = draft.step_to(exit, @tree)
@@ -493,10 +561,22 @@ fn Planner.add_block(
 }
 
 fn Draft.step_to(self, exit: Exit, tree: Preorder) -> Step {
+  proved require is_connected(tree.model, @runs)
+    and holds(@runs, exit.place)
+    and @has_door(exit.place)
+  proved require 0
+    <= tree.model.distance(exit.place, top_of(@runs)) + exit.distance
+    <= Int.max_value()
   claim result.part == exit.part and result.gate <= lower_gate_count
   claim exit.place == if result.gate == 0 { top_of(@runs) } else { @gates.places[result.gate - 1] }
   claim result.distance
     == tree.model.depth(exit.place) - tree.model.depth(top_of(@runs)) + exit.distance
+
+  proof {
+    starts_at_top(@runs)
+    connects(tree.model, @runs, exit.place)
+    tree.model.descends(top_of(@runs), exit.place)
+  }
 
   top = @runs[0].start
   if exit.place == top {
@@ -511,6 +591,10 @@ fn Draft.step_to(self, exit: Exit, tree: Preorder) -> Step {
 // A child keeps the exits that are in it, and reaches the others by its way in.
 fn exits_of(runs: [Run], way_in: Exit, outer: [Exit], beyond: [Int]) -> List<Exit> {
   require beyond.size == outer.size
+  proved require every at, exit in outer {
+    holds(runs, exit.place) or 0 <= way_in.distance + beyond[at] <= Int.max_value()
+  }
+
   claim are_exits_of(runs, way_in, outer, beyond, result)
 
   List.filled_by(outer.size + 1, at => {
@@ -528,6 +612,7 @@ fn distances_beyond(
   region: ProofOnly<Region>,
 ) -> List<Int> {
   proved require piece.is_of(tree.model, region) and holds(piece.runs, center)
+  claim never panics
   claim are_beyond(tree.model, region, center, result)
 
   var beyond = List.filled(piece.exits.size, 0), place = center, to_place = 0

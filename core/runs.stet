@@ -8,26 +8,33 @@ pub data Run { start: u32, end: u32 }
 
 // Counts the places of these runs that are also in `range`.
 pub fn count_in(runs: [Run], range: Run) -> Int {
-  claim if are_sorted(runs) { result == held(runs, range.start, range.end) }
+  proved require are_sorted(runs)
+  claim result == held(runs, range.start, range.end)
 
   var count = 0
+  proof unfold are_sorted(runs)
   for at, run in runs {
     invariant count == overlap(runs[..at], range.start, range.end)
+    invariant 0 <= count <= (runs.get(at - 1)?.end else 0)
 
     count += max(Int(min(run.end, range.end)) - max(run.start, range.start), 0)
   }
 
-  proof if are_sorted(runs) { overlap_is_held(runs, range.start, range.end) }
+  proof overlap_is_held(runs, range.start, range.end)
   count
 }
 
-pub fn count_before(runs: [Run], place: u32) -> Int { count_in(runs, Run { start: 0, end: place }) }
+pub fn count_before(runs: [Run], place: u32) -> Int {
+  proved require are_sorted(runs)
+
+  count_in(runs, Run { start: 0, end: place })
+}
 
 pub fn Run.has(self, place: u32) -> Bool { (@start <= place) & (place < @end) }
 
 // Returns the place that has `count` others before it.
 pub fn place_after(runs: [Run], count: Size) -> u32 {
-  proved require are_sorted(runs)
+  proved require are_sorted(runs) and count < size_of(runs)
   claim holds(runs, result) and held(runs, 0, result) == count
 
   var left = count
@@ -42,6 +49,7 @@ pub fn place_after(runs: [Run], count: Size) -> u32 {
     left -= run.end - run.start
   }
 
+  proof counts_all(runs)
   panic("the runs have more than {count} places")
 }
 

@@ -50,6 +50,7 @@ pub inline fn signed(sign: Sign, number: Int) -> Int {
 pub inline fn word<W: Word>(number: Int) -> W {
   proved require 0 <= number <= W.most
   claim result.int() == number
+  claim never panics
 
   W.of(number)
 }

@@ -76,6 +76,35 @@ spec fn Draft.is_good(self, tree: Rooted, piece: [Run], center: Int) -> Bool {
     and has_whole_branches(tree, piece, center, @runs)
 }
 
+// Gates that have run out of room count as having every place.
+spec fn Gates.has(self, place: Int) -> Bool {
+  @count > lower_gate_count
+    or @count > 0 and @places[0] == place
+    or @count > 1 and @places[1] == place
+}
+
+// Whether a path could leave a block at this place, if the block has it.
+spec fn Draft.has_door(self, place: Int) -> Bool {
+  not holds(@runs, place)
+    or @gates.count <= lower_gate_count and @gates.has(place)
+    or every at in 0..place { not holds(@runs, at) }
+}
+
+spec fn Draft.holds_gates(self) -> Bool {
+  every place in @gates.places { place == 0 or holds(@runs, place) }
+}
+
+spec fn Draft.has_doors(self, center: Int, doors: [u32]) -> Bool {
+  @gates.count <= lower_gate_count
+    and @has_door(center)
+    and @holds_gates()
+    and every door in doors { @has_door(door) }
+}
+
+spec fn Draft.has_exits(self, center: Int, exits: [Exit]) -> Bool {
+  @has_door(center) and @holds_gates() and every exit in exits { @has_door(exit.place) }
+}
+
 spec fn holders(branches: [Branch], drafts: [Draft], at: Int) -> Int {
   branches.count(branch => holds(branch.runs, at)) + drafts.count(draft => holds(draft.runs, at))
 }

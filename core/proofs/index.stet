@@ -153,6 +153,7 @@ proof fn has_entry(model: Atlas, at: Int, most: Int) {
   require model.has_part(at), fits_words(model.tree, model.plan, most)
 
   claim model.tree.has(part.entry)
+    and (not part.is_block() or layout.center_slot(model, part.blocks.start) < slot_count)
   claim part.children.start <= part.children.end <= most and 0 <= part.entry_length <= most
   claim at == 0
     or model.is_slot(position)

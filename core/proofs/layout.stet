@@ -102,6 +102,7 @@ pub proof fn opens_block(model: Atlas, block: Int) {
   claim nth_place(region.runs, planned.center_slot) == region.entry
     and held(region.runs, 0, region.entry) == planned.center_slot
   claim planned.owns_center != region.borrows_center
+    and every gate in planned.lower_gates { gate < slot_count }
   claim planned.route.end - planned.route.start == model.route_size(block)
 
   model.knows_block(block)

@@ -92,6 +92,7 @@ pub spec fn Plan.has_block(self, tree: Rooted, region: Region) -> Bool {
   block.runs.start <= block.runs.end <= @runs.size
     and @runs[block.runs.start..block.runs.end] == region.runs
     and size_of(region.runs) <= slot_count
+    and (every gate in block.lower_gates { gate < slot_count })
     and block.center_slot == held(region.runs, 0, region.entry)
     and block.owns_center != region.borrows_center
     and block.route.start + region.path.size == block.route.end
@@ -211,7 +212,10 @@ spec fn are_exits(tree: Rooted, region: Region, exits: [Exit]) -> Bool {
 
 spec fn is_exit(tree: Rooted, runs: [Run], exit: Exit, center: Int) -> Bool {
   opaque
-  holds(runs, exit.place) and every at in 0..place_limit {
+
+  claim if result { holds(runs, exit.place) }
+
+  tree.has(center) and holds(runs, exit.place) and every at in 0..place_limit {
     if holds(runs, at) {
       tree.distance(center, at) == exit.distance + tree.distance(exit.place, at)
     }
@@ -219,11 +223,39 @@ spec fn is_exit(tree: Rooted, runs: [Run], exit: Exit, center: Int) -> Bool {
 }
 
 proof fn exits_by(tree: Rooted, runs: [Run], exit: Exit, center: Int, at: Int) {
-  require is_exit(tree, runs, exit, center), holds(runs, at)
+  require is_connected(tree, runs), is_exit(tree, runs, exit, center), holds(runs, at)
   claim holds(runs, exit.place)
     and tree.distance(center, at) == exit.distance + tree.distance(exit.place, at)
+  claim if tree.spans_at_most(Int.max_value()) { tree.distance(center, at) <= Int.max_value() }
 
   unfold is_exit(tree, runs, exit, center)
+  connects(tree, runs, at)
+  tree.spans(center, at, Int.max_value())
+}
+
+proof fn fits_exits(
+  tree: Rooted,
+  piece: Piece,
+  outer: Region,
+  center: Int,
+  beyond: [Int],
+  child: Region,
+  part: Int,
+) {
+  require piece.is_of(tree, outer),
+    holds(piece.runs, center),
+    are_beyond(tree, outer, center, beyond)
+  require child.is_child(tree, outer, center, part), tree.spans_at_most(Int.max_value())
+  claim every level, exit in piece.exits {
+    holds(child.runs, exit.place)
+      or tree.distance(center, child.entry) + beyond[level] <= Int.max_value()
+  } by {
+    unfold child.is_child(tree, outer, center, part)
+    holds_branch(tree, piece.runs, center, child.runs, child.entry)
+    exits_by(tree, piece.runs, exit, outer.centers[level], child.entry)
+    exits_by(tree, piece.runs, exit, outer.centers[level], center)
+    leaves_by_center(tree, piece.runs, center, child.runs, child.entry, exit.place)
+  }
 }
 
 spec fn are_beyond(tree: Rooted, piece: Region, center: Int, beyond: [Int]) -> Bool {
@@ -283,6 +315,7 @@ proof fn keeps_exits(
     }
   }
 
+  connects(tree, piece.runs, center)
   prove is_exit(tree, child.runs, way_in, center)
   prove every level, exit in piece.exits {
     is_exit(tree, child.runs, exits[level], outer.centers[level])
@@ -299,6 +332,7 @@ proof fn keeps_exits(
       leaves_by_center(tree, piece.runs, center, child.runs, at, exit.place)
     }
 
+    unfold is_exit(tree, piece.runs, exit, outer.centers[level])
     unfold is_exit(tree, child.runs, exits[level], outer.centers[level])
   }
 }
