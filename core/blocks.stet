@@ -136,16 +136,6 @@ pub inline fn Block.distance(self, a: Slot, b: Slot) -> Int {
   (@depths[a].int() - turn) + (@depths[b].int() - turn)
 }
 
-// Calls visit with the position of each bit that's set, from the lowest.
-pub inline fn each_bit(bits: u64, visit: fn(Slot)) {
-  var left = bits
-  while left != 0 {
-    decreases left
-
-    visit(take_first_bit(edit left))
-  }
-}
-
 // Clears the lowest bit that's set, and returns its position.
 pub inline fn take_first_bit(edit bits: u64) -> Slot {
   require bits != 0
@@ -170,11 +160,6 @@ pub inline fn Block.detour(self, slot: Slot, gate: Int) -> Int {
 
   turn = @depths[@turns[slot][gate - 1]].int()
   (@depths[slot].int() - turn) - turn
-}
-
-// Returns the detour for each gate, and a spare, so that any two bits are an index.
-pub inline fn Block.detours(self, slot: Slot) -> [Int; 4] {
-  [@detour(slot, 0), @detour(slot, 1), @detour(slot, 2), 0]
 }
 
 // Goes on splitting the branch of `first_center` that a slot is in, until that slot is the center,

@@ -3,6 +3,8 @@ import ./items { Item, Sorting, bucket_of, halves_bucket }
 import ./packing { Packing, Shift }
 import ./words { Word }
 
+pub type Distance = Int where it >= 0
+
 // A counting sort: `count` each distance, `settle`, and then `place` each one. Bucket b has the
 // distances for which `distance >> shift` is b. When they're all placed, `bounds` has the start of
 // each bucket, and then the end of the last.
@@ -10,23 +12,34 @@ pub type Buckets {
   pub readonly shift: Shift,
   pub readonly bounds: List<u32>,
   pub readonly items: ProofOnly<List<Item>>,
-  pub readonly least: Int,
+  pub readonly least: Distance,
 }
+  claim @items.size <= u32.max_value()
 
 // `least` and `greatest` are the items' distances. The buckets begin finer than they'd need to be
 // if the distances were spread evenly.
 pub fn Buckets.new(
-  node_count: Size,
-  least: Int,
+  node_count: u32,
+  least: Distance,
   greatest: Int,
-  bucket_size: Size,
+  bucket_size: u8,
   all: ProofOnly<List<Item>>,
 ) -> Buckets {
-  require least <= greatest
+  require least <= greatest and bucket_size > 0
+  proved require all.size <= node_count and every item in all { least <= item.distance <= greatest }
   claim result.items == all and result.least == least and result.has_counted(0)
 
-  (reach, most_buckets) = (greatest - least, max(8 * node_count / bucket_size, 2))
+  (reach, most_buckets) = (greatest - least, max(8 * Int(node_count) / bucket_size, 2))
   shift = u8(u64(reach / most_buckets).bit_width())
+  prove reach / most_buckets < 1 << shift
+  prove reach >> shift < most_buckets
+  prove every item in all {
+    0 <= bucket_of(item.distance - least, shift) <= reach >> shift
+  } by {
+    items.buckets_keep_order(item.distance - least, reach, shift)
+    unfold bucket_of(reach, shift)
+  }
+
   Buckets { shift, bounds: List.filled((reach >> shift) + 1, u32(0)), items: all, least }
 }
 
@@ -35,29 +48,31 @@ pub inline fn Buckets.count(edit self, distance: Int, done: ProofOnly<Int>) {
   claim @has_counted(done + 1)
 
   offset = distance - @least
-  @bounds[offset >> @shift] += 1
   proof {
     unfold bucket_of(offset, @shift)
     @sorting().takes_next(done)
-    unfold (old self).has_counted(done)
-    unfold @has_counted(done + 1)
+    unfold @has_counted(done)
   }
+
+  @bounds[offset >> @shift] += 1
+  proof unfold @has_counted(done + 1)
 }
 
 // Joins buckets in pairs for as long as the average node's has no more than `bucket_size`. Buckets
 // of one distance each are left alone, since they never have to be searched.
-pub fn Buckets.settle(edit self, node_count: Size, bucket_size: Size) {
+pub fn Buckets.settle(edit self, node_count: u32, bucket_size: u8) {
   proved require @has_counted(@items.size)
   claim @has_placed(0)
 
   while 0 < @shift < 62 and @bounds.size > 1 {
     invariant @has_counted(@items.size)
 
+    proof @has_small_pairs()
     joined = List.filled_by(
       @bounds.size.ceil_div(2),
       at => @bounds[2 * at] + (@bounds.get(2 * at + 1) else 0),
     )
-    if joined.sum(size => Int(size) * size) > node_count * bucket_size { break }
+    if sum_of_squares(joined) > Int(node_count) * bucket_size { break }
 
     spec finer = self
     (@bounds, @shift) = (joined, @shift + 1)
@@ -76,10 +91,22 @@ pub fn Buckets.settle(edit self, node_count: Size, bucket_size: Size) {
       bound == if key < at { sorted.start(key + 1) } else { sorted.bucket(key).size }
     }
 
+    proof sorted.starts_in_order(at + 1, @bounds.size)
     @bounds[at] += @bounds[at - 1]
   }
 
   proof unfold @has_placed(0)
+}
+
+fn sum_of_squares(sizes: [u32]) -> i128 {
+  var sum: i128 = 0
+  for at, size in sizes {
+    invariant 0 <= sum <= at * (1 << 64)
+
+    sum += u64(size) * u64(size)
+  }
+
+  sum
 }
 
 // Writes the entry for the next item.
@@ -91,15 +118,21 @@ pub inline fn Buckets.place<W: Word>(
   position: Int,
   done: ProofOnly<Int>,
 ) {
-  proved require @has_placed(done) and @has_entries(entries, format, done)
+  proved require @items.size <= entries.size
+    and @has_placed(done)
+    and @has_entries(entries, format, done)
   proved require @items.get(done) == Item { position, distance }
     and 0 <= position <= format.last_position()
   claim @has_placed(done + 1) and @has_entries(entries, format, done + 1)
 
   offset = distance - @least
   key = offset >> @shift
+  proof {
+    unfold bucket_of(offset, @shift)
+    @has_room(done)
+  }
+
   @bounds[key] -= 1
-  proof unfold bucket_of(offset, @shift)
   entries[@bounds[key]] = format.entry(offset, @shift, position)
   proof @places(old self, entries, old entries, format, done, key)
 }
@@ -122,7 +155,7 @@ pub spec fn Buckets.sorting(self) -> Sorting {
 pub spec fn Buckets.has_counted(self, done: Int) -> Bool {
   opaque
   @bounds.size > 0
-    and @sorting().fits(done, @bounds.size)
+    and @sorting().fits(@items.size, @bounds.size)
     and every key, bound in @bounds { bound == @sorting().bucket_among(done, key).size }
 }
 
@@ -171,6 +204,31 @@ pub proof fn Buckets.has_bounds(self, key: Int) {
   unfold @has_placed(@items.size)
   sorted.ends_with_items(@bounds.size - 1)
   sorted.starts_in_order(key + 1, @bounds.size)
+}
+
+proof fn Buckets.has_small_pairs(self) {
+  require @has_counted(@items.size)
+  claim every key, bound in @bounds {
+    bound + (@bounds.get(key + 1) else 0) <= u32.max_value()
+  } by {
+    unfold @has_counted(@items.size)
+    @sorting().ends_with_items(@bounds.size)
+    @sorting().starts_in_order(key + 2, @bounds.size + 1)
+  }
+}
+
+proof fn Buckets.has_room(self, done: Int) {
+  spec key = @sorting().key(@items[done])
+
+  require @has_placed(done), 0 <= done < @items.size
+
+  claim 0 <= key < @bounds.size and 0 < @bounds[key] <= @items.size
+
+  unfold @has_placed(done)
+  @sorting().takes_next(done)
+  @sorting().fills_up(done + 1, key)
+  @sorting().ends_with_items(@bounds.size - 1)
+  @sorting().starts_in_order(key + 1, @bounds.size - 1)
 }
 
 proof fn Buckets.joins(self, finer: Buckets) {

@@ -167,7 +167,7 @@ pub fn first_pooled(splits: Plan, model: ProofOnly<Atlas>) -> List<Size> {
 
 fn own_group<W: Word>(at: Size, splits: Plan, laid_out: Layout<W>) -> Group? {
   spec model = laid_out.atlas
-  proved require model.plan == splits
+  proved require model.plan == splits and model.has_part(at)
   claim if result is some(group) {
     at > 0 and group.is_of(model) and covers(model, group, at, at + 1)
   }
@@ -191,7 +191,7 @@ fn own_group<W: Word>(at: Size, splits: Plan, laid_out: Layout<W>) -> Group? {
 
 fn pool_group<W: Word>(at: Size, first: Size, splits: Plan, laid_out: Layout<W>) -> Group? {
   spec model = laid_out.atlas
-  proved require model.plan == splits and is_first_pooled(model, at, first)
+  proved require model.plan == splits and model.has_part(at) and is_first_pooled(model, at, first)
   claim (result is none) == (first == model.end_child(at))
   claim if result is some(group) {
     group.is_of(model) and covers(model, group, first, model.end_child(at))

@@ -16,6 +16,7 @@ pub data Group { blocks: Span, size: u32, level: u8 }
 pub simd fn Group.of<W: Word>(span: Span, level: u8, laid_out: Layout<W>) -> Group {
   proved require span.start <= span.end <= laid_out.blocks.size
   proved require every block in span.start..span.end { level < laid_out.atlas.route_size(block) }
+  claim never panics
   claim result.blocks == span and result.level == level and result.is_of(laid_out.atlas)
 
   var size = 0
@@ -31,19 +32,28 @@ pub simd fn Group.of<W: Word>(span: Span, level: u8, laid_out: Layout<W>) -> Gro
     size += members.count_ones()
   }
 
+  proof has_few_members(laid_out.atlas, span.start * slot_count, span.end * slot_count)
   Group { blocks: span, size: u32(size), level }
 }
 
 pub simd fn sort_group<W: Word>(
   group: Group,
   laid_out: Layout<W>,
-  greatest_detours: [[Int; 4]],
+  greatest_detours: [[Int; 3]],
   format: Packing<W>,
-  bucket_size: Size,
+  bucket_size: u8,
   edit entries: [W],
 ) -> Buckets {
   spec model = laid_out.atlas
   proved require group.is_of(model) and model.position_limit() <= format.last_position()
+  proved require bucket_size > 0
+    and entries.size == group.size
+    and greatest_detours.size == laid_out.blocks.size
+  proved require every block, greatest in greatest_detours {
+    layout.are_greatest(model, block, greatest)
+  }
+
+  claim never panics
   claim result.items == group.items(model)
     and result.least == 0
     and result.has_sorted(entries, format)
@@ -51,7 +61,16 @@ pub simd fn sort_group<W: Word>(
   Span { start, end } = group.blocks
   var reach = 0
   for block in start..end {
+    invariant reach >= 0 and every position in start * slot_count..block * slot_count {
+      if model.is_member(position) { model.away(position, group.level) <= reach }
+    }
+
     reach = max(reach, laid_out.greatest_distance(block, group.level, greatest_detours[block]))
+  }
+
+  prove every item in group.items(model) { 0 <= item.distance <= reach } by {
+    group.lists_once(model, end * slot_count, item)
+    prove group.items(model).count_of(item) > 0
   }
 
   var sorted = Buckets.new(group.size, 0, reach, bucket_size, proof_only(group.items(model)))
@@ -126,7 +145,7 @@ pub fn sort_crowd<W: Word>(
   level: u8,
   laid_out: Layout<W>,
   format: Packing<W>,
-  bucket_size: Size,
+  bucket_size: u8,
   edit entries: [W],
   crowd: ProofOnly<List<Item>>,
 ) -> Buckets {
@@ -135,6 +154,8 @@ pub fn sort_crowd<W: Word>(
       and is_item(laid_out.atlas, level, item)
   }
 
+  proved require bucket_size > 0 and 0 < entries.size <= u32.max_value()
+  claim never panics
   claim result.items == crowd and result.has_sorted(entries, format)
 
   positions = entries.map(entry => entry.int() & format.last_position())
@@ -152,14 +173,14 @@ pub fn sort_crowd<W: Word>(
 
   (some(least), some(greatest)) = (distances.min(), distances.max()) else panic("an empty crowd")
 
-  var sorted = Buckets.new(entries.size, least, greatest, bucket_size, crowd)
+  var sorted = Buckets.new(u32(entries.size), least, greatest, bucket_size, crowd)
   for at, distance in distances {
     invariant sorted.has_counted(at)
 
     sorted.count(distance, proof_only(at))
   }
 
-  sorted.settle(entries.size, bucket_size)
+  sorted.settle(u32(entries.size), bucket_size)
   for at, distance in distances {
     invariant sorted.has_placed(at) and sorted.has_entries(entries, format, at)
 
@@ -205,10 +226,24 @@ pub spec fn Group.items_before(self, model: Atlas, end: Int) -> [Item] {
 spec fn member_count(model: Atlas, start: Int, end: Int) -> Int {
   decreases max(end - start, 0)
 
+  claim 0 <= result <= max(end - start, 0)
+
   if end <= start {
     0
   } else {
     member_count(model, start, end - 1) + Int(model.is_member(end - 1))
+  }
+}
+
+proof fn has_few_members(model: Atlas, start: Int, end: Int) {
+  require 0 <= start, 0 <= end <= model.position_limit()
+  claim member_count(model, start, end) <= u32.max_value()
+
+  all = Marks.everywhere(model)
+  all.has_small_count(0, Int.max_value())
+  unfold all.count(0, Int.max_value())
+  prove every done in 0..=model.position_limit() {
+    member_count(model, start, min(done, end)) <= all.count_before(0, Int.max_value(), done)
   }
 }
 

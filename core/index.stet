@@ -174,7 +174,8 @@ inline fn note_if(edit levels: u64, is_set: Bool, level: Size) {
 
 inline fn take_last_bit(edit levels: u64) -> Size {
   require levels != 0
-  claim levels < old levels and has_bit(old levels, result)
+  claim levels < old levels
+  claim has_bit(old levels, result)
   claim every at in 0..64 {
     has_bit(levels, at) == (has_bit(old levels, at) and at != result)
   }

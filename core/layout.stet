@@ -3,7 +3,7 @@ part proofs/layout
 
 import parallel
 import ./atlas { Atlas, can_rank }
-import ./blocks { Block, Slot, each_bit, has_short_blocks, is_spread, slot_count, take_first_bit }
+import ./blocks { Block, Slot, has_short_blocks, is_spread, slot_count, take_first_bit }
 import ./marks { Marks, gap, has_only_members, takes_bit }
 import ./links { Preorder }
 import ./regions
@@ -314,8 +314,6 @@ pub fn Layout.home_at(self, block: Int, slot: Slot) -> Home<W> {
   home_in(@blocks[block], block, slot, slot_count - 1, @atlas)
 }
 
-pub fn Layout.position_of(self, node: Int) -> Int { @homes[node].position() }
-
 pub fn Layout.position_limit(self) -> Int { @blocks.size * slot_count }
 
 pub inline fn Layout.route(self, block: Int) -> [Step<W>] {
@@ -518,22 +516,76 @@ pub inline fn Layout.best_in_block(self, home: Home<W>, bits: u64, sign: Sign) -
 }
 
 // Returns the greatest detour for each gate among a block's own nodes.
-pub fn Layout.greatest_detours(self, block: Int) -> [Int; 4] {
-  var greatest = [Int.min_value(); 4]
-  each_bit(@members[block], slot => {
-    for gate, detour in @blocks[block].detours(slot) {
-      greatest[gate] = max(greatest[gate], detour)
-    }
-  })
+pub fn Layout.greatest_detours(self, block: Size) -> [Int; 3] {
+  require block < @blocks.size
+  claim are_greatest(@atlas, block, result)
 
+  contents = @blocks[block]
+  var greatest = [Int.min_value(); 3], left = @members_in(block)
+  proof {
+    has_block(@atlas, @blocks, block)
+    zero_has_no_bits()
+  }
+
+  while left != 0 {
+    invariant every slot in 0..slot_count {
+      if has_bit(left, slot) {
+        slot < contents.size()
+      } else {
+        is_within(@atlas, block * slot_count + slot, greatest)
+      }
+    }
+
+    decreases left
+
+    slot = take_first_bit(edit left)
+    proof {
+      @has_small_detour(block, slot, 0)
+      @has_small_detour(block, slot, 1)
+      @has_small_detour(block, slot, 2)
+    }
+
+    greatest[0] = max(greatest[0], contents.detour(slot, 0))
+    greatest[1] = max(greatest[1], contents.detour(slot, 1))
+    greatest[2] = max(greatest[2], contents.detour(slot, 2))
+  }
+
+  proof unfold are_greatest(@atlas, block, greatest)
   greatest
 }
 
-// Returns the greatest distance from a center to a block's nodes, given the block's greatest
+// Returns a bound on the distance from a center to a block's nodes, given the block's greatest
 // detours.
-pub fn Layout.greatest_distance(self, block: Int, level: Size, greatest: [Int; 4]) -> Int {
-  step = @steps[block * @longest_route + level]
-  step.from_top.int() + greatest[step.gate()]
+pub fn Layout.greatest_distance(self, block: Int, level: Size, greatest: [Int; 3]) -> Int {
+  proved require @atlas.has_block(block)
+    and level < @atlas.route_size(block)
+    and are_greatest(@atlas, block, greatest)
+  claim every position in block * slot_count..(block + 1) * slot_count {
+    if @atlas.is_member(position) { @atlas.away(position, level) <= result }
+  }
+
+  step = @route(block)[level]
+  proof {
+    unfold step.is_of(@atlas, block, level)
+    @atlas.knows_route(block, level)
+  }
+
+  prove every position in block * slot_count..(block + 1) * slot_count {
+    if @atlas.is_member(position) {
+      @atlas.away(position, level)
+        <= min(step.from_top.int() + greatest[step.gate()], Int.max_value())
+    }
+  } by {
+    unfold @atlas.is_measured_by(block, level, step.gate(), step.from_top.int())
+    prove is_within(@atlas, block * slot_count + position % slot_count, greatest) by {
+      unfold are_greatest(@atlas, block, greatest)
+    }
+
+    prove @atlas.away(position, level)
+      == gap(@atlas, @atlas.center(@atlas.part_at(block, level)), position)
+  }
+
+  step.from_top.int().saturating_add(greatest[step.gate()])
 }
 
 // Returns the distance between two homes, by way of the center where their routes part.
@@ -555,7 +607,6 @@ pub inline fn Layout.distance_between(self, a: Home<W>, b: Home<W>) -> Int {
   while @step_at(a.block(), level).part() == @step_at(b.block(), level).part() {
     invariant 0 <= level < min(@atlas.route_size(a.block()), @atlas.route_size(b.block()))
     invariant @atlas.part_at(a.block(), level) == @atlas.part_at(b.block(), level)
-    decreases @longest_route - level
 
     proof {
       @atlas.knows_route(a.block(), level)

@@ -10,7 +10,7 @@ test "a layout has each node once, at its true distance from each center above i
   layout = Layout<u32>.new(preorder(150, tree), splits)
   walker = Walker.new(150, tree)
   for node in 0..150 {
-    (position, distances) = (layout.position_of(node), walker.distances_from(node))
+    (position, distances) = (layout.home_of(node).position(), walker.distances_from(node))
     expect layout.blocks[block_of(position)].nodes[slot_of(position)] == node
 
     var piece = 0
@@ -22,13 +22,15 @@ test "a layout has each node once, at its true distance from each center above i
 
   var positions = List<Int>()
   for block in 0..layout.blocks.size {
-    each_bit(layout.members_in(block), slot => {
+    var members = layout.members_in(block)
+    while members != 0 {
+      slot = take_first_bit(edit members)
       position = block * slot_count + slot
       expect layout.step_at(block, 0).distance_in(layout.blocks[block], slot)
         == layout.distance_to(position, 0)
       positions.push(position)
-    })
+    }
   }
 
-  expect positions == List.filled_by(150, node => layout.position_of(node)).sorted()
+  expect positions == List.filled_by(150, node => layout.home_of(node).position()).sorted()
 }

@@ -155,24 +155,58 @@ fn check_places(places: [Place], upper_nodes: [u32]) {
     every other in 0..at { places[other].node != place.node }
   }
 
+  are_right = parallel.filled_by(
+    places.size.ceil_div(chunk_size),
+    chunk => is_chunk_right(places, upper_nodes, chunk),
+  )
+  if are_right.has(false) or not are_distinct(places) {
+    panic("a tour gives a preorder of the links")
+  }
+
+  prove every at in 0..places.size { is_in_place(places, upper_nodes, at) } by {
+    prove are_right[at / chunk_size]
+  }
+}
+
+fn is_chunk_right(places: [Place], upper_nodes: [u32], chunk: Size) -> Bool {
+  require upper_nodes.size == places.size and chunk <= places.size / chunk_size
+  claim if result {
+    every at in chunk * chunk_size..min((chunk + 1) * chunk_size, places.size) {
+      is_in_place(places, upper_nodes, at)
+    }
+  }
+
+  start = chunk * chunk_size
+  for at in start..min(start + chunk_size, places.size) {
+    invariant every done in start..at { is_in_place(places, upper_nodes, done) }
+
+    if not nests(places, at) or at > 0 and places.get(places[at].parent)?.node != upper_nodes[at] {
+      return false
+    }
+  }
+
+  true
+}
+
+fn are_distinct(places: [Place]) -> Bool {
+  claim if result {
+    every at, place in places {
+      place.node < places.size and every other in 0..at { places[other].node != place.node }
+    }
+  }
+
   var is_listed = List.filled(places.size, false)
   for at, place in places {
     invariant every done in 0..at {
-      is_nested(places, done) and is_listed.get(places[done].node) == true
+      is_listed.get(places[done].node) == true
+        and every other in 0..done { places[other].node != places[done].node }
     }
 
-    invariant every done in 1..at { places.get(places[done].parent)?.node == upper_nodes[done] }
-    invariant every done in 0..at {
-      every other in 0..done { places[other].node != places[done].node }
-    }
-
-    is_joined = at == 0 or places.get(place.parent)?.node == upper_nodes[at]
-    if not (is_joined and nests(places, at) and is_listed.get(place.node) == false) {
-      panic("a tour gives a preorder of the links")
-    }
-
+    if is_listed.get(place.node) != false { return false }
     is_listed[place.node] = true
   }
+
+  true
 }
 
 inline fn nests(places: [Place], at: Size) -> Bool {

@@ -25,6 +25,16 @@ spec fn marks_where(model: Atlas, is_wanted: fn(Int) -> Bool) -> Marks {
   }
 }
 
+pub spec fn Marks.everywhere(model: Atlas) -> Marks {
+  opaque
+
+  claim result.atlas == model and every position in 0..model.position_limit() {
+    result.has(position) == model.is_member(position)
+  }
+
+  marks_where(model, _ => true)
+}
+
 // The marks that have a bit in their block's word.
 pub spec fn Marks.of(model: Atlas, bits: [u64]) -> Marks {
   opaque

@@ -144,7 +144,6 @@ fn Draft.new(center: u32) -> Draft {
 type Branch { runs: List<Run>, size: Int, entry: u32 }
 
 // Splits a part's piece, and adds all of the parts and blocks inside it.
-// allow(may-not-terminate): Plan.of's claim proves that it does, as each branch is at most half
 fn Planner.split(edit self, part: Size, piece: Piece) {
   spec tree = (old self).tree.model
   decreases piece.size
@@ -495,12 +494,13 @@ fn Planner.add_block(
   claim @plan.parts[part].blocks == Span { start: before.blocks.size, end: @plan.blocks.size }
 
   proof unfold region.is_child(tree, outer, center, part)
+  proof starts_at_top(draft.runs)
   first_step = @plan.steps.size
   var lower_gates = [u8(0); lower_gate_count]
   for at, place in draft.gates.places {
     invariant every done in 0..at {
       lower_gates[done] == held(draft.runs, 0, draft.gates.places[done])
-        and lower_gates[done] < slot_count
+        and lower_gates[done] < size_of(draft.runs)
     }
 
     proof if place != 0 { is_nth(draft.runs, place) }

@@ -7,7 +7,7 @@ part proofs/bins, proofs/tallies
 import parallel
 import ./atlas { Atlas }
 import ./blocks { Slot, slot_count }
-import ./buckets { Buckets }
+import ./buckets { Buckets, Distance }
 import ./groups { Group, sort_crowd, sort_group }
 import ./items { Item, Sorting, bucket_of, marked_count, marked_within }
 import ./marks { toggled }
@@ -44,8 +44,6 @@ fn Tally.stretch(self) -> Stretch {
 // A bucket with too many nodes to look through is a crowd. Unless they're bound to be at one
 // distance, it has a tally of its own, whose distances start from the least of the bucket's.
 type Crowd<W: Word> { least: Distance, tally: Tally<W> }
-
-type Distance = Int where it >= 0
 
 const crowding = 8
 
@@ -88,13 +86,13 @@ pub fn Tallies.new(
   format = Packing<W>.new(layout.position_limit())
   var bounds: List<Int> = [0]
   for at, group in wanted {
-    invariant bounds.size == at + 1 and bounds[0] == 0
+    invariant bounds.size == at + 1 and bounds[0] == 0 and 0 <= bounds[at] <= Size.largest()
     invariant every done in 0..at { bounds[done + 1] == bounds[done] + wanted[done].size }
     invariant every later, bound in bounds {
       every earlier in 0..later { bounds[earlier] <= bound }
     }
 
-    bounds.push(bounds[at] + group.size)
+    bounds.push(Size.of(bounds[at] + group.size) else outgrow_words())
   }
 
   var entries = List.filled(bounds[wanted.size], W.zero())
@@ -109,7 +107,12 @@ pub fn Tallies.new(
     format,
   }
 
-  all.starts.reserve_exact(sorted.sum(buckets => buckets.bounds.size))
+  var outer_count: Size = 0
+  for buckets in sorted {
+    outer_count = Size.of(outer_count + buckets.bounds.size) else outgrow_words()
+  }
+
+  all.starts.reserve_exact(outer_count)
 
   spec unchanged = all.entries
   var found = List<Tally<W>>()
@@ -158,6 +161,7 @@ fn sort_groups<W: Word>(
   edit entries: [W],
 ) -> List<Buckets> {
   require bounds.size == wanted.size + 1
+  proved require every at, group in wanted { bounds[at + 1] == bounds[at] + group.size }
   proved require layout.atlas.position_limit() <= format.last_position()
     and every group in wanted { group.is_of(layout.atlas) }
   proved require every later, bound in bounds {
@@ -174,7 +178,7 @@ fn sort_groups<W: Word>(
 
   // allow(slow-guard): the bounds are checked once for each tree
   parallel.map_parts(edit entries, bounds, (at, edit own) => {
-    sort_group(wanted[at], layout, detours, format, bucket_size, edit own)
+    sort_group(wanted[at], layout, detours, format, u8(bucket_size), edit own)
   })
 }
 
@@ -207,20 +211,20 @@ fn Tallies.adopt(
   claim @shape().are_within(before.bins.size, root, buckets.items)
 
   (first, bucket_count, crowd_size) =
-    (@starts.size, u32(buckets.bounds.size - 1), crowding * bucket_size)
+    (@starts.size, table_offset<u32>(buckets.bounds.size - 1), crowding * bucket_size)
   has_crowds = any at in 0..bucket_count {
     buckets.bounds[at + 1] - buckets.bounds[at] >= crowd_size
   }
 
   tally = Tally {
-    first: W.of(first),
+    first: table_offset<W>(first),
     bucket_count,
     shift: buckets.shift,
     level: group.level,
     has_crowds,
   }
 
-  @starts.append(buckets.bounds.map(bound => W.of(first_entry + bound)))
+  @starts.append(buckets.bounds.map(bound => table_offset<W>(first_entry + bound)))
 
   spec bin = Bin { tally, sorting: sorted, root, group }
   @bins = proof_only(@bins + range_list(0, buckets.bounds.size).map(_ => bin))
@@ -247,7 +251,7 @@ fn Tallies.adopt(
       group.level,
       layout,
       @format,
-      bucket_size,
+      u8(bucket_size),
       edit @entries[start..end],
       proof_only(sorted.bucket(at)),
     )
@@ -259,6 +263,16 @@ fn Tallies.adopt(
 
   proof @shape().ends(begun, model, bin, first_entry, end_entry)
   tally
+}
+
+// Nothing proves that the buckets and entries of all the tallies can be numbered in a word.
+pub fn outgrow_words() -> never { panic("the tallies can be numbered in a word") }
+
+fn table_offset<W: Word>(offset: Int) -> W {
+  claim result.int() == offset
+
+  if not 0 <= offset <= W.most { outgrow_words() }
+  word<W>(offset)
 }
 
 // A change to a mark is one call of this, and one of `add` for each tally that has its node.

@@ -10,7 +10,7 @@ fn expect_exact_counts(tree: [Link], bucket_size: Size, edit rng: random.Rng) ->
   whole = Group { blocks: Span { start: 0, end: places.blocks.size }, size: u32(size), level: 0 }
   var (all, found) = Tallies<u32>.new(places, [whole], bucket_size)
   var marked = List<Int>()
-  positions = List.filled_by(size, node => places.position_of(node))
+  positions = List.filled_by(size, node => places.home_of(node).position())
   for position in positions {
     distance = places.distance_to(position, 0)
     change: ProofOnly<Recount> =

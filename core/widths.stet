@@ -17,6 +17,7 @@ pub fn AnyIndex.new(
   block_size: BlockSize = slot_count,
   bucket_size: BucketSize = 32,
 ) -> AnyIndex {
+  claim never panics except ["deep recursion", tallies.outgrow_words]
   claim result.atlas().tree == tree.model and result.is_valid() and result.current().is_empty()
 
   splits = Plan.of(tree, block_size)

@@ -11,9 +11,6 @@ pub trait Word: Plain {
   const bits: Int
   const most: Limit
 
-  of(number: Int) -> Self uses nothing
-    claim result.int() == number
-
   wrapped(number: Int) -> Self uses nothing
 
   zero() -> Self uses nothing
@@ -50,9 +47,8 @@ pub inline fn signed(sign: Sign, number: Int) -> Int {
 pub inline fn word<W: Word>(number: Int) -> W {
   proved require 0 <= number <= W.most
   claim result.int() == number
-  claim never panics
 
-  W.of(number)
+  W.wrapped(number)
 }
 
 // A tree can only use u32s if its nodes, and the distances between them, fit in these many bits.
@@ -64,7 +60,6 @@ pub u32 is Word {
   bits = 32
   most = u32.max_value()
 
-  fn of(number: Int) -> u32 { u32(number) }
   fn wrapped(number: Int) -> u32 { u32.wrap(number) }
   fn zero() -> u32 { 0 }
   fn int(self) -> Int { self }
@@ -81,7 +76,6 @@ pub u64 is Word {
   bits = 63  // Each word has to fit in an Int.
   most = Int.max_value()
 
-  fn of(number: Int) -> u64 { u64(number) }
   fn wrapped(number: Int) -> u64 { u64.wrap(number) }
   fn zero() -> u64 { 0 }
   fn int(self) -> Int { Int(self % (1 << 63)) }

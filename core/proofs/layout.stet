@@ -102,7 +102,7 @@ pub proof fn opens_block(model: Atlas, block: Int) {
   claim nth_place(region.runs, planned.center_slot) == region.entry
     and held(region.runs, 0, region.entry) == planned.center_slot
   claim planned.owns_center != region.borrows_center
-    and every gate in planned.lower_gates { gate < slot_count }
+    and every gate in planned.lower_gates { gate < size_of(region.runs) }
   claim planned.route.end - planned.route.start == model.route_size(block)
 
   model.knows_block(block)
@@ -263,6 +263,8 @@ pub proof fn Layout.measures_slot(self, step: Step<W>, block: Int, level: Int, s
 
   claim step.exact_distance_in(@blocks[block], slot) == @atlas.away(position, level)
   claim @atlas.tree.has(@atlas.center(@atlas.part_at(block, level)))
+  claim @atlas.away(position, level)
+    == gap(@atlas, @atlas.center(@atlas.part_at(block, level)), position)
   claim step.gate() <= blocks.lower_gate_count
     and @blocks[block].turn(slot, step.gate()) < slot_count
 
@@ -335,4 +337,35 @@ pub proof fn Layout.has_centroid(self, block: Int, center: Slot) {
   }
 
   @blocks[block].is_from_centroid(@atlas.tree, @atlas.runs(block), piece.runs, center)
+}
+
+spec fn is_within(model: Atlas, position: Int, greatest: [Int; 3]) -> Bool {
+  not model.is_member(position)
+    or model.detour(position, 0) <= greatest[0]
+      and model.detour(position, 1) <= greatest[1]
+      and model.detour(position, 2) <= greatest[2]
+}
+
+pub spec fn are_greatest(model: Atlas, block: Int, greatest: [Int; 3]) -> Bool {
+  opaque
+  every slot in 0..slot_count { is_within(model, block * slot_count + slot, greatest) }
+}
+
+proof fn Layout.has_small_detour(self, block: Int, slot: Slot, gate: Int) {
+  spec detour = @atlas.detour(block * slot_count + slot, gate)
+
+  require @atlas.is_slot(block * slot_count + slot), 0 <= gate < 3
+
+  claim @blocks[block].turn(slot, gate) < slot_count
+    and @blocks[block].exact_detour(slot, gate) == detour
+  claim detour >= -Int.max_value()
+
+  door = block * slot_count + @atlas.gate_slot(block, gate)
+  opens_block(@atlas, block)
+  has_block(@atlas, @blocks, block)
+  has_detour(@atlas, block, @blocks[block], slot, gate)
+  runs.starts_at_top(@atlas.runs(block))
+  @atlas.knows_slot(door)
+  unfold @atlas.detour(block * slot_count + slot, gate)
+  prove detour >= -gap(@atlas, @atlas.place(door), block * slot_count)
 }

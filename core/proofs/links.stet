@@ -12,6 +12,11 @@ spec fn has_link(links: [Link], a: Int, b: Int, length: Int) -> Bool {
   any link in links { joins(link, a, b, length) }
 }
 
+spec fn is_in_place(places: [Place], upper_nodes: [u32], at: Int) -> Bool {
+  place = places.get(at) else return false
+  is_nested(places, at) and (at == 0 or places.get(place.parent)?.node == upper_nodes.get(at))
+}
+
 spec fn is_above(link: Link, tree: Rooted, at: Int) -> Bool {
   joins(link, tree.node(tree.parent(at)), tree.node(at), tree.length(at))
 }

@@ -92,7 +92,7 @@ pub spec fn Plan.has_block(self, tree: Rooted, region: Region) -> Bool {
   block.runs.start <= block.runs.end <= @runs.size
     and @runs[block.runs.start..block.runs.end] == region.runs
     and size_of(region.runs) <= slot_count
-    and (every gate in block.lower_gates { gate < slot_count })
+    and (every gate in block.lower_gates { gate < size_of(region.runs) })
     and block.center_slot == held(region.runs, 0, region.entry)
     and block.owns_center != region.borrows_center
     and block.route.start + region.path.size == block.route.end
