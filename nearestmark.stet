@@ -49,6 +49,10 @@ pub spec fn Tree.has_mark_at(self, node: Int) -> Bool { @marked.has(node) }
 // Builds a tree of the nodes 0 to node_count - 1, with no marks.
 pub fn Tree.new(node_count: Size, links: [Link]) -> Tree fails InvalidTree {
   claim if succeeds { result.node_count == node_count and result.mark_count == 0 }
+  claim if succeeds {
+    every node in 0..node_count { not result.has_mark_at(node) }
+  }
+
   claim succeeds == walks.is_valid_tree(node_count, links)
   claim if succeeds {
     every from in 0..node_count {
@@ -67,6 +71,8 @@ pub fn Tree.new(node_count: Size, links: [Link]) -> Tree fails InvalidTree {
 pub fn Tree.is_marked(self, node: Int) -> Bool fails UnknownNode {
   claim fails == (node < 0 or node >= @node_count)
   claim if succeeds { result == @has_mark_at(node) }
+  claim never panics
+  claim terminates
 
   @marked.has(@known(node))
 }

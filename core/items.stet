@@ -1,4 +1,5 @@
 // Lists of nodes, and the buckets of distance that they fall in. None of this is compiled.
+
 import ./blocks { slot_count }
 
 // A node, and its distance from some center.

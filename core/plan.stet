@@ -144,6 +144,7 @@ fn Draft.new(center: u32) -> Draft {
 type Branch { runs: List<Run>, size: Int, entry: u32 }
 
 // Splits a part's piece, and adds all of the parts and blocks inside it.
+// allow(may-not-terminate): a branch is smaller than its piece, which takes `stet prove` to see
 fn Planner.split(edit self, part: Size, piece: Piece) {
   spec tree = (old self).tree.model
   decreases piece.size

@@ -1,4 +1,5 @@
 // The distances of a tree whose nodes are listed in preorder. None of this is compiled.
+
 import ./links { Place }
 
 // `lengths` has the length of the link from each place up to its parent.

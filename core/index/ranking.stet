@@ -170,11 +170,6 @@ fn Index.best_without(
     own = route[level].part()
     var stale = @layout.step_at(gone.block(), level).part()
     if not start <= stale < end { stale = own }
-    proof {
-      model.knows_route(home.block(), level)
-      @opens(at)
-    }
-
     proof @consults_without(rest, gone.position(), home, level, stale, sign)
 
     var others = @outer.over(start, min(own, stale))
