@@ -5,11 +5,11 @@ part proofs/blocks, proofs/centers
 import masks
 import ./atlas
 import ./links { Preorder }
-import ./regions { connects, has_light_children, is_all_under_top, is_centroid, is_connected }
+import ./regions { connects, is_all_under_top, is_centroid, is_connected }
 import ./rooted { Rooted }
 import ./runs {
-  Run, count_before, counts_all, counts_up_to, finds_nth, held, held_splits, place_limit, holds,
-  is_nth, keeps_order, nth_place, size_of, starts_at_top, top_of,
+  Run, count_before, counts_all, counts_up_to, held, held_splits, place_limit, holds, is_nth,
+  keeps_order, nth_place, size_of, starts_at_top, top_of,
 }
 import ./words { Word, word }
 
@@ -53,7 +53,6 @@ pub fn Block.new(tree: Preorder, runs: [Run], lower_gates: [u8; lower_gate_count
 
     for at in run.start..run.end {
       invariant size == runs[..which].sum(done => done.end - done.start) + at - run.start
-      invariant size <= slot_count and every slot in 0..size { block.has_slot(model, runs, slot) }
 
       proof {
         counts_up_to(runs, which, at)
@@ -82,7 +81,6 @@ pub fn Block.new(tree: Preorder, runs: [Run], lower_gates: [u8; lower_gate_count
 
   if lower_gates[0] != 0 { block.find_turns(0, lower_gates[0], size) }
   if lower_gates[1] != 0 { block.find_turns(1, lower_gates[1], size) }
-  proof unfold block.is_of(model, runs)
   block
 }
 
@@ -95,17 +93,7 @@ simd fn Block.find_turns(edit self, which: Size, gate: Slot, size: Size) {
       and @turns[slot][1 - which] == (old @turns)[slot][1 - which]
   }
 
-  for slot in 0..size {
-    invariant every done in 0..slot {
-      @turns[done][which] == turn_of(@ends, min(done, gate), max(done, gate))
-    }
-
-    invariant every any_slot in 0..size {
-      @turns[any_slot][1 - which] == (old @turns)[any_slot][1 - which]
-    }
-
-    @turns[slot][which] = u8(@turn_between(slot, gate))
-  }
+  for slot in 0..size { @turns[slot][which] = u8(@turn_between(slot, gate)) }
 }
 
 // Returns the deepest slot that has both of these at or below it.
@@ -187,10 +175,6 @@ pub fn Block.add_centers(
   spec var splits = 0
   proof @starts_whole(piece, center, size)
   while center != slot {
-    invariant @is_piece(piece, top)
-      and has_bit(piece, slot)
-      and has_bit(piece, center)
-      and @halves(piece, center, size)
     invariant splits >= 0 and size > 0 and size << splits <= piece_size
     invariant if splits == 0 {
       center == first_center and found == old found
@@ -211,7 +195,6 @@ pub fn Block.add_centers(
       proof @goes_above(whole, piece, top, center, slot, size)
     }
 
-    proof atlas.doubles(ones(piece), size, splits)
     spec size = ones(piece)
     spec splits += 1
     center = @center_of(piece, proof_only(top))
@@ -225,10 +208,8 @@ inline fn Block.child_toward(self, center: Slot, slot: Slot) -> Slot {
 
   var child = center + 1
   while @ends[child] <= slot {
-    invariant center < child <= slot
     decreases slot - child
 
-    proof @nests(child, child)
     child = @ends[child]
   }
 
@@ -268,10 +249,7 @@ inline fn Block.center_of(self, piece: u64, top: ProofOnly<Int>) -> Slot {
     if 2 * below.count_ones() > piece.count_ones() { center = at }
   }
 
-  proof {
-    zero_has_no_bits()
-    @is_centered(piece, top, center)
-  }
+  proof @is_centered(piece, top, center)
 
   center
 }
@@ -326,9 +304,6 @@ pub inline fn Block.spreads(
   var start = center, end = center + 1
   for slot in center + 1..@ends[center] {
     invariant center <= start < slot <= end and @is_branch_run(tree, runs, center, start, end)
-    invariant every any_slot in 0..size_of(runs) {
-      is_spread(tree, runs, center, any_slot, spreads[any_slot])
-    }
 
     proof if slot == end { @has_next_branch(tree, runs, center, start, end) }
     if slot == end { (start, end) = (slot, @ends[slot]) }

@@ -31,13 +31,11 @@ pub fn Buckets.new(
 
   (reach, most_buckets) = (greatest - least, max(8 * Int(node_count) / bucket_size, 2))
   shift = u8(u64(reach / most_buckets).bit_width())
-  prove reach / most_buckets < 1 << shift
+
+  // Buckets this wide are few enough to be numbered.
   prove reach >> shift < most_buckets
   prove every item in all {
     0 <= bucket_of(item.distance - least, shift) <= reach >> shift
-  } by {
-    items.buckets_keep_order(item.distance - least, reach, shift)
-    unfold bucket_of(reach, shift)
   }
 
   Buckets { shift, bounds: List.filled((reach >> shift) + 1, u32(0)), items: all, least }
@@ -48,14 +46,8 @@ pub inline fn Buckets.count(edit self, distance: Int, done: ProofOnly<Int>) {
   claim @has_counted(done + 1)
 
   offset = distance - @least
-  proof {
-    unfold bucket_of(offset, @shift)
-    @sorting().takes_next(done)
-    unfold @has_counted(done)
-  }
 
   @bounds[offset >> @shift] += 1
-  proof unfold @has_counted(done + 1)
 }
 
 // Joins buckets in pairs for as long as the average node's has no more than `bucket_size`. Buckets
@@ -80,10 +72,7 @@ pub fn Buckets.settle(edit self, node_count: u32, bucket_size: u8) {
   }
 
   spec sorted = @sorting()
-  proof {
-    unfold @has_counted(@items.size)
-    sorted.ends_with_items(@bounds.size)
-  }
+  proof sorted.ends_with_items(@bounds.size)
 
   @bounds.push(0)
   for at in 1..@bounds.size {
@@ -94,17 +83,11 @@ pub fn Buckets.settle(edit self, node_count: u32, bucket_size: u8) {
     proof sorted.starts_in_order(at + 1, @bounds.size)
     @bounds[at] += @bounds[at - 1]
   }
-
-  proof unfold @has_placed(0)
 }
 
 fn sum_of_squares(sizes: [u32]) -> i128 {
   var sum: i128 = 0
-  for at, size in sizes {
-    invariant 0 <= sum <= at * (1 << 64)
-
-    sum += u64(size) * u64(size)
-  }
+  for size in sizes { sum += u64(size) * u64(size) }
 
   sum
 }
@@ -142,10 +125,8 @@ pub fn Buckets.skip_placing(edit self) {
   proved require @has_placed(0)
   claim @has_placed(@items.size)
 
-  proof unfold @has_placed(0)
   @bounds.pop()
   @bounds.insert(0, 0)
-  proof unfold @has_placed(@items.size)
 }
 
 pub spec fn Buckets.sorting(self) -> Sorting {
@@ -201,9 +182,7 @@ pub proof fn Buckets.has_bounds(self, key: Int) {
 
   claim @bounds[key] == sorted.start(key) and sorted.start(key + 1) <= @items.size
 
-  unfold @has_placed(@items.size)
   sorted.ends_with_items(@bounds.size - 1)
-  sorted.starts_in_order(key + 1, @bounds.size)
 }
 
 proof fn Buckets.has_small_pairs(self) {
@@ -211,9 +190,7 @@ proof fn Buckets.has_small_pairs(self) {
   claim every key, bound in @bounds {
     bound + (@bounds.get(key + 1) else 0) <= u32.max_value()
   } by {
-    unfold @has_counted(@items.size)
     @sorting().ends_with_items(@bounds.size)
-    @sorting().starts_in_order(key + 2, @bounds.size + 1)
   }
 }
 
@@ -224,11 +201,8 @@ proof fn Buckets.has_room(self, done: Int) {
 
   claim 0 <= key < @bounds.size and 0 < @bounds[key] <= @items.size
 
-  unfold @has_placed(done)
-  @sorting().takes_next(done)
   @sorting().fills_up(done + 1, key)
   @sorting().ends_with_items(@bounds.size - 1)
-  @sorting().starts_in_order(key + 1, @bounds.size - 1)
 }
 
 proof fn Buckets.joins(self, finer: Buckets) {
@@ -243,7 +217,6 @@ proof fn Buckets.joins(self, finer: Buckets) {
 
   claim @has_counted(@items.size)
 
-  unfold finer.has_counted(@items.size)
   finer.sorting().ends_with_items(finer.bounds.size)
   prove every item in @items { 0 <= @sorting().key(item) < @bounds.size } by {
     halves_bucket(item.distance - @least, finer.shift)
@@ -252,8 +225,6 @@ proof fn Buckets.joins(self, finer: Buckets) {
   prove every key, bound in @bounds { bound == @sorting().bucket(key).size } by {
     finer.sorting().joins_pair(@items.size, key)
   }
-
-  unfold @has_counted(@items.size)
 }
 
 proof fn Buckets.places<W: Word>(
@@ -287,7 +258,6 @@ proof fn Buckets.places<W: Word>(
 
   claim @has_placed(done + 1) and @has_entries(entries, format, done + 1)
 
-  sorted.takes_next(done)
   unfold before.has_placed(done)
   prove @has_placed(done + 1) by { unfold @has_placed(done + 1) }
   unfold before.has_entries(earlier, format, done)

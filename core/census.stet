@@ -9,7 +9,7 @@ import ./atlas { Atlas }
 import ./blocks { slot_count }
 import ./marks { Marks, are_member_bits, toggled, toggles }
 import ./layout { Home, Layout }
-import ./plan { Part, Plan, Span }
+import ./plan { Plan, Span }
 import ./groups { Group }
 import ./tallies { BucketSize, Recount, Sum, Tallies, Tally }
 import ./words { Sign, Word, word }
@@ -96,7 +96,6 @@ pub fn Census.new(
       end_block: word<W>(part.blocks.end),
     }
 
-    prove share.is_of(model, at, pools, all) and share.starts_with(all)
     shares.push(share)
   }
 
@@ -114,16 +113,8 @@ fn parents_in(splits: Plan, model: ProofOnly<Atlas>) -> List<Size> {
     and every at, parent in result { parent == model.parent(at) }
 
   var parents: List<Size> = List.filled(splits.parts.size, 0)
-  proof model.knows_root()
-  prove every child in 1..parents.size { model.has_child(model.parent(child), child) } by {
-    model.knows_part(child)
-  }
 
   for at, piece in splits.parts {
-    invariant every done, parent in parents {
-      parent == model.parent(done) or done > 0 and model.parent(done) >= at
-    }
-
     for child in piece.children.start..piece.children.end {
       invariant every done, parent in parents {
         parent == model.parent(done) or done > 0 and model.parent(done) >= at + Int(done < child)
@@ -234,11 +225,9 @@ pub inline fn Census.note(
   proved require @is_valid(model, bits) and is_change(model, bits, home, amount)
   claim @is_valid(model, toggled(bits, home.position()))
 
-  proof unfold @is_valid(model, bits)
   if @late_amount != 0 { @enter(@late, @late_amount, laid_out) }
 
   (@late, @late_amount) = (home, amount)
-  proof unfold @is_valid(model, toggled(bits, home.position()))
 }
 
 inline fn Census.enter(edit self, home: Home<W>, amount: Sign, laid_out: Layout<W>) {
@@ -256,8 +245,6 @@ inline fn Census.enter(edit self, home: Home<W>, amount: Sign, laid_out: Layout<
 
   // The lowest parts are the likeliest to miss the cache, so they go first.
   for level, step in reverse laid_out.route(home.block()) {
-    invariant @is_entering(change, level)
-
     @enter_part(step.part(), step.distance(detours), amount, change, proof_only(level))
   }
 
@@ -304,7 +291,6 @@ pub inline fn Census.blocks_to_measure(self, part: Int, model: ProofOnly<Atlas>)
   proved require @is_valid(model, @bits()) and model.has_part(part) and part > 0
   claim if result is some(few) { few == model.plan.parts[part].blocks } else { @has_tally(part) }
 
-  proof @opens(model, part)
   share = @shares[part]
   if share.own.is_used() { return none }
   Span { start: share.first_block.int(), end: share.end_block.int() }
@@ -356,10 +342,7 @@ pub inline fn Census.add_pool(
   claim @value_of(sum)
     == @value_of(old sum) + @marks(model).under(start, end).count(model.above(start), reach)
 
-  proof {
-    @opens(model, start)
-    @counts_parts(model, @shares[start].pool, start, end, reach)
-  }
+  proof @counts_parts(model, @shares[start].pool, start, end, reach)
 
   @tallies.ask(edit sum, 1, @shares[start].pool, reach, laid_out)
   proof @knows_most(sum, model)

@@ -25,7 +25,6 @@ pub fn Counters.zeros(count: Size) -> Counters<W> {
   size = count.round_up(group_size)
   cells = List.filled(size + size / (group_size - 1) + group_size, W.zero())
   zeros = Counters { bytes: List.filled(size + group_size, u8(0)), cells, size }
-  proof zeros.starts_summed()
   zeros
 }
 
@@ -74,10 +73,6 @@ pub inline fn Counters.add(edit self, stretch: Stretch, offset: Int, amount: i8)
 
   proof @changes_one(old self, stretch, at, amount)
   loop {
-    invariant 0 <= at < @cells.size and every cell in 0..@size {
-      @has_value_of(old self, cell, counter, stretch.is_in_bytes, amount)
-    }
-
     invariant every other: Stretch {
       if (old self).is_summed(other) and other.is_same_or_apart(stretch, counter, @size) {
         @is_summed_up_to(other, at, left, amount)
@@ -134,7 +129,6 @@ pub inline fn Counters.total(self, stretch: Stretch, count: Size) -> Int {
     is_in_bytes = false
   }
 
-  proof @sums_alike(start, end)
   total + @sum(start, end, is_in_bytes)
 }
 
@@ -144,15 +138,9 @@ inline fn Counters.sum(self, start: Size, end: Size, is_in_bytes: Bool) -> Int {
     and @exact_sum(start, end, is_in_bytes) <= Int.max_value()
   claim result == @exact_sum(start, end, is_in_bytes)
 
-  prove every stop in start..=end { @exact_sum(start, stop, is_in_bytes) <= Int.max_value() } by {
-    @splits(start, stop, end, is_in_bytes)
-  }
-
   var total = 0, at = start
   if is_in_bytes {
     while at < end {
-      invariant start <= at and total == @exact_sum(start, min(at, end), true)
-
       (bytes, wanted) = (@bytes[at..at + group_size], u8(min(end - at, group_size)))
       var sum: u16 = 0
       for lane in 0..group_size {
@@ -172,7 +160,6 @@ inline fn Counters.sum(self, start: Size, end: Size, is_in_bytes: Bool) -> Int {
       for lane in 0..32 {
         invariant total + sum == @exact_sum(start, min(at + lane, end), false)
 
-        prove @exact_sum(start, min(at + lane + 1, end), false) <= Int.max_value()
         sum += if i32(lane) < wanted { cells[lane].int() } else { 0 }
       }
 

@@ -48,10 +48,6 @@ pub fn ExtremesTable.new(part_count: Size) -> ExtremesTable<W> {
     size,
   }
 
-  prove every cell in size..table.cells.size { table.is_summary(cell) } by {
-    table.is_all_absent(table.group_of(cell), table.group_of(cell) + group_size)
-  }
-
   table
 }
 
@@ -88,14 +84,11 @@ pub inline fn ExtremesTable.set(
   }
 
   @cells[part] = extremes
-  proof @changes_one(old self, part, first, last)
 
   var at = part, start = first, end = last
 
   while end - start >= 2 * group_size {
     invariant start <= at < end <= min(@size + start / group_size, @cells.size)
-    invariant @rank(part, 1) == extremes.rank(1) and @rank(part, -1) == extremes.rank(-1)
-    invariant every other in 0..@size { other == part or @has_cell_of(old self, other) }
     invariant every a: Size {
       every b: Size {
         if (old self).is_summed(a, b)
@@ -157,12 +150,7 @@ inline fn ExtremesTable.scan(self, start: Size, end: Size) -> Extremes<W> {
   claim result.rank(1) == @least(start, end, 1) and result.rank(-1) == @least(start, end, -1)
 
   var found = Extremes<W>.absent()
-  for at, cell in @cells[start..end] {
-    invariant found.rank(1) == @least(start, start + at, 1)
-      and found.rank(-1) == @least(start, start + at, -1)
-
-    found.add(cell)
-  }
+  for cell in @cells[start..end] { found.add(cell) }
 
   found
 }

@@ -6,7 +6,7 @@ import ./buckets { Buckets }
 import ./items { Item, marked_within }
 import ./layout { Layout }
 import ./marks { Marks }
-import ./packing { Packing, Shift }
+import ./packing { Packing }
 import ./plan { Span }
 import ./words { Word }
 
@@ -108,7 +108,6 @@ pub simd fn sort_group<W: Word>(
   spec done = 0
   for block in start..end {
     invariant done == group.items_before(model, block * slot_count).size
-    invariant sorted.has_placed(done) and sorted.has_entries(entries, format, done)
 
     step = laid_out.route(block)[group.level]
     contents = laid_out.blocks[block]
@@ -163,27 +162,16 @@ pub fn sort_crowd<W: Word>(
   for at, position in positions {
     invariant every done in 0..at { distances[done] == crowd[done].distance }
 
-    prove crowd[at].position == position
     distances[at] = laid_out.distance_to(position, level)
-  }
-
-  prove every at, item in crowd {
-    item.position == positions[at] and item.distance == distances[at]
   }
 
   (some(least), some(greatest)) = (distances.min(), distances.max()) else panic("an empty crowd")
 
   var sorted = Buckets.new(u32(entries.size), least, greatest, bucket_size, crowd)
-  for at, distance in distances {
-    invariant sorted.has_counted(at)
-
-    sorted.count(distance, proof_only(at))
-  }
+  for at, distance in distances { sorted.count(distance, proof_only(at)) }
 
   sorted.settle(u32(entries.size), bucket_size)
   for at, distance in distances {
-    invariant sorted.has_placed(at) and sorted.has_entries(entries, format, at)
-
     sorted.place(edit entries, format, distance, positions[at], proof_only(at))
   }
 
@@ -241,7 +229,6 @@ proof fn has_few_members(model: Atlas, start: Int, end: Int) {
 
   all = Marks.everywhere(model)
   all.has_small_count(0, Int.max_value())
-  unfold all.count(0, Int.max_value())
   prove every done in 0..=model.position_limit() {
     member_count(model, start, min(done, end)) <= all.count_before(0, Int.max_value(), done)
   }
@@ -264,7 +251,6 @@ pub proof fn Group.lists_once(self, model: Atlas, end: Int, item: Item) {
   require end <= @blocks.end * slot_count, @is_of(model)
   claim @items_before(model, end).count_of(item) == Int(@has(model, item) and item.position < end)
 
-  unfold @items_before(model, end)
   if end > @blocks.start * slot_count { @lists_once(model, end - 1, item) }
 }
 
@@ -286,7 +272,6 @@ proof fn Group.skips_others(self, model: Atlas, start: Int, end: Int) {
   decreases end - start
   claim @items_before(model, end) == @items_before(model, start)
 
-  unfold @items_before(model, end)
   if start < end { @skips_others(model, start, end - 1) }
 }
 
@@ -301,12 +286,7 @@ proof fn Group.skips_to_member(self, model: Atlas, block: Int, left: u64, from: 
   claim @has_left(model, block, left, @items_before(model, start + from).size)
 
   first = masks.first_set_bit(left)
-  prove every position in start + from..start + first { not model.is_member(position) } by {
-    prove not has_bit(left, position - start)
-  }
-
-  @skips_others(model, start + from, start + first)
-  unfold @has_left(model, block, left, @items_before(model, start + from).size)
+  prove every position in start + from..start + first { not model.is_member(position) }
 }
 
 proof fn Group.keeps_items(self, model: Atlas, start: Int, end: Int) {
@@ -314,7 +294,6 @@ proof fn Group.keeps_items(self, model: Atlas, start: Int, end: Int) {
   decreases end - start
   claim @items_before(model, start).is_prefix_of(@items_before(model, end))
 
-  unfold @items_before(model, end)
   if start < end { @keeps_items(model, start, end - 1) }
 }
 
@@ -336,9 +315,6 @@ proof fn Group.takes_item(
   claim model.is_member(position) and @has_left(model, block, fewer, done + 1)
   claim @items(model).get(done) == Item { position, distance: model.away(position, @level) }
 
-  unfold @has_left(model, block, more, done)
-  prove masks.first_set_bit(more) == slot
-  unfold @items_before(model, position + 1)
   @keeps_items(model, position + 1, @blocks.end * slot_count)
   @skips_to_member(model, block, fewer, slot + 1)
 }
@@ -367,12 +343,8 @@ pub proof fn Group.counts_marks(self, model: Atlas, bits: [u64], piece: Int, rea
 
   claim marked_within(@items(model), bits, reach) == inside.count(model.center(piece), reach)
 
-  model.knows_part(piece)
   @counts_before(model, bits, piece, reach, model.position_limit())
   if model.position_limit() < @blocks.end * slot_count {
     @skips_others(model, model.position_limit(), @blocks.end * slot_count)
   }
-
-  unfold marked_within(@items(model), bits, reach)
-  unfold inside.count(model.center(piece), reach)
 }

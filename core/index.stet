@@ -11,7 +11,7 @@ import ./blocks { slot_count, take_first_bit }
 import ./marks { Marks, are_member_bits, is_one_word, is_rank, moved, rank_of, toggled, toggles }
 import ./census { Census, first_pooled }
 import ./extremes { Extremes, ExtremesTable }
-import ./layout { Home, Layout, Step, block_of, fits_words, slot_of }
+import ./layout { Home, Layout, Step, fits_words }
 import ./links { Preorder }
 import ./plan { Plan }
 import ./regions
@@ -68,10 +68,7 @@ pub fn Index.new(take tree: Preorder, splits: Plan, bucket_size: BucketSize) -> 
     layout: laid_out,
   }
 
-  proof {
-    unfold have_pools(built.atlas(), built.parts, built.census.pools)
-    built.starts_valid()
-  }
+  proof built.starts_valid()
 
   built
 }
@@ -129,7 +126,6 @@ pub fn Index.centers_above(self, node: Int) -> List<Int> {
   spec (piece, outside) = (model.parent(at), found.size)
   spec size = runs.size_of(model.region(piece).runs)
   proof {
-    model.knows_block(home.block())
     model.knows_part(at)
     model.opens(at)
     @opens(at)

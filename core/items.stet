@@ -34,17 +34,6 @@ pub spec fn bucket_of(offset: Int, shift: Int) -> Int {
   if offset < 0 or not 0 <= shift < 64 { offset } else { offset >> shift }
 }
 
-pub proof fn buckets_keep_order(a: Int, b: Int, shift: Int) {
-  claim if a <= b {
-    bucket_of(a, shift) <= bucket_of(b, shift)
-  } else {
-    bucket_of(a, shift) >= bucket_of(b, shift)
-  }
-
-  unfold bucket_of(a, shift)
-  unfold bucket_of(b, shift)
-}
-
 // An item's bucket goes by how much farther it is than `least`.
 pub spec data Sorting { items: List<Item>, least: Int, shift: Int }
 
@@ -77,26 +66,11 @@ pub spec fn Sorting.fits(self, done: Int, bucket_count: Int) -> Bool {
   every at in 0..min(done, @items.size) { 0 <= @key(@items[at]) < bucket_count }
 }
 
-pub proof fn Sorting.takes_next(self, done: Int) {
-  require 0 <= done < @items.size
-  claim every key: Int {
-    @bucket_among(done + 1, key)
-      == if key == @key(@items[done]) {
-        [@items[done]] + @bucket_among(done, key)
-      } else {
-        @bucket_among(done, key)
-      }
-  } by {
-    unfold @bucket_among(done + 1, key)
-  }
-}
-
 pub proof fn Sorting.fills_up(self, done: Int, key: Int) {
   require 0 <= done <= @items.size
   decreases @items.size - done
   claim @bucket_among(done, key).size <= @bucket(key).size
 
-  unfold @bucket_among(done + 1, key)
   if done < @items.size { @fills_up(done + 1, key) }
 }
 
@@ -116,9 +90,6 @@ pub proof fn Sorting.joins_pair(self, done: Int, key: Int) {
   claim wider.bucket_among(done, key).size
     == @bucket_among(done, 2 * key).size + @bucket_among(done, 2 * key + 1).size
 
-  unfold wider.bucket_among(done, key)
-  unfold @bucket_among(done, 2 * key)
-  unfold @bucket_among(done, 2 * key + 1)
   if @items.get(done - 1) is some(item) {
     halves_bucket(item.distance - @least, @shift)
     @joins_pair(done - 1, key)
@@ -128,10 +99,6 @@ pub proof fn Sorting.joins_pair(self, done: Int, key: Int) {
 pub proof fn halves_bucket(offset: Int, shift: Int) {
   require 0 <= shift < 63
   claim offset < 0 or bucket_of(offset, shift + 1) == bucket_of(offset, shift) / 2
-
-  unfold bucket_of(offset, shift)
-  unfold bucket_of(offset, shift + 1)
-  cases shift
 }
 
 pub proof fn Sorting.finds(self, done: Int, key: Int, item: Item) {
@@ -139,15 +106,12 @@ pub proof fn Sorting.finds(self, done: Int, key: Int, item: Item) {
   claim @bucket_among(done, key).count_of(item)
     == if @key(item) == key { @items[..done].count_of(item) } else { 0 }
 
-  unfold @bucket_among(done, key)
   if done > 0 { @finds(done - 1, key, item) }
 }
 
 pub proof fn Sorting.has_in_bucket(self, key: Int) {
   claim every item: Item {
     @bucket(key).has(item) == (@key(item) == key and @items.has(item))
-  } by {
-    @finds(@items.size, key, item)
   }
 }
 
@@ -157,7 +121,6 @@ proof fn Sorting.counts_bucket(self, done: Int, key: Int, is_wanted: fn(Item) ->
     == @items[..done].count(item => @key(item) <= key - 1 and is_wanted(item))
       + @bucket_among(done, key).count(is_wanted)
 
-  unfold @bucket_among(done, key)
   if done > 0 { @counts_bucket(done - 1, key, is_wanted) }
 }
 
@@ -177,7 +140,6 @@ pub proof fn Sorting.ends_with_items(self, bucket_count: Size) {
   claim @start(bucket_count) == @items.size and @bucket(bucket_count).is_empty()
 
   @counts_start(bucket_count, bucket_count - 1)
-  @counts_start(bucket_count, bucket_count)
 }
 
 // The number of marks in the buckets up to and including this one.
@@ -195,9 +157,6 @@ pub proof fn Sorting.adds_bucket(self, bucket_count: Int, key: Int, bits: [u64])
       @marked_up_to(key - 1, bits) + marked_count(@bucket(key), bits)
     }
 
-  unfold @marked_up_to(key, bits)
-  unfold @marked_up_to(key - 1, bits)
-  unfold marked_count(@bucket(key), bits)
   @counts_bucket(@items.size, key, item => item.is_marked(bits))
 }
 
@@ -215,19 +174,9 @@ pub proof fn Sorting.splits_reach(self, bucket_count: Int, bits: [u64], reach: I
 
   prove every item in @items {
     if item.distance <= reach { @key(item) <= last } else { @key(item) >= last }
-  } by {
-    buckets_keep_order(item.distance - @least, reach - @least, @shift)
   }
 
-  unfold marked_within(@items, bits, reach)
-  unfold marked_within(@bucket(last), bits, reach)
-  unfold @marked_up_to(bucket_count - 1, bits)
-  unfold @marked_up_to(last - 1, bits)
-  unfold @marked_up_to(last, bits)
   @counts_bucket(@items.size, last, item => item.is_marked(bits) and item.distance <= reach)
-  prove wanted == @items.count(
-    item => @key(item) <= last and (item.is_marked(bits) and item.distance <= reach)
-  )
   prove @marked_up_to(last - 1, bits) == @items.count(
     item => @key(item) <= last - 1 and (item.is_marked(bits) and item.distance <= reach)
   )
@@ -238,7 +187,4 @@ pub proof fn counts_next(items: [Item], bits: [u64], reach: Int, at: Int) {
   claim marked_within(items[..at + 1], bits, reach)
     == marked_within(items[..at], bits, reach)
       + Int(items[at].is_marked(bits) and items[at].distance <= reach)
-
-  unfold marked_within(items[..at + 1], bits, reach)
-  unfold marked_within(items[..at], bits, reach)
 }

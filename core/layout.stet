@@ -33,7 +33,6 @@ pub inline fn Step.distance(self, detours: Detours<W>) -> Int {
   proved require 0 <= @exact_distance(detours) <= Int.max_value()
   claim result == @exact_distance(detours)
 
-  proof unfold @exact_distance(detours)
   turn = detours.turn_depths[@gate()].int()
   (@from_top.int() - turn) + (detours.depth.int() - turn)
 }
@@ -103,7 +102,6 @@ pub fn Layout.new(take tree: Preorder, plan: Plan) -> Layout<W> {
   steps = steps_of<W>(plan, route_sizes, longest_route, model)
   members = members_of(plan, model)
   blocks = parallel.filled_by(plan.blocks.size, at => block_at<W>(tree, plan, at, model))
-  proof unfold are_blocks(model, blocks)
 
   homes = homes_of(blocks, plan, tree.places.size, model)
   Layout { blocks, members, homes, steps, route_sizes, longest_route, atlas: model }
@@ -127,16 +125,9 @@ fn steps_of<W: Word>(
     invariant steps.size == block * longest
       and every at, step in steps { step.is_of(model, at / longest, at % longest) }
 
-    for level in 0..longest {
-      invariant steps.size == block * longest + level
-      invariant every at, step in steps { step.is_of(model, at / longest, at % longest) }
-
-      proof division_is_unique(steps.size, longest, block, level)
-      steps.push(step_of<W>(plan, block, level, size, model))
-    }
+    for level in 0..longest { steps.push(step_of<W>(plan, block, level, size, model)) }
   }
 
-  proof unfold are_routes(model, steps, sizes, longest)
   steps
 }
 
@@ -153,10 +144,7 @@ inline fn step_of<W: Word>(
 
   if level >= size { return Step { part_and_gate: W.zero(), from_top: W.zero() } }
 
-  proof {
-    model.knows_step(block, level)
-    unfold fits_words(model.tree, plan, W.most)
-  }
+  proof model.knows_step(block, level)
 
   step = plan.steps[plan.blocks[block].route.start + level]
   Step { part_and_gate: word<W>(4 * step.part + step.gate), from_top: word<W>(step.distance) }
@@ -177,10 +165,8 @@ fn members_of(plan: Plan, model: ProofOnly<Atlas>) -> List<u64> {
       has_bit(bits, slot) == model.is_member(block * slot_count + slot)
     } by {
       unfold model.is_member(block * slot_count + slot)
-      if slot < size { model.knows_slot(block * slot_count + slot) }
     }
 
-    proof unfold has_members(model, block, bits)
     members.push(bits)
   }
 
@@ -226,15 +212,11 @@ fn homes_of<W: Word>(
   claim result.size == node_count and are_homes(model, result, blocks.size * slot_count)
 
   var homes = List.filled(node_count, Home<W>.of_first_slot())
-  proof has_no_homes(model, homes)
   for at, block in blocks {
     invariant homes.size == node_count and are_homes(model, homes, at * slot_count)
 
     planned = plan.blocks[at]
-    proof {
-      opens_block(model, at)
-      has_block(model, blocks, at)
-    }
+    proof opens_block(model, at)
 
     spreads = block.spreads(planned.center_slot, proof_only(model.tree), proof_only(model.runs(at)))
     for slot in 0..block.size() {
@@ -264,10 +246,8 @@ inline fn home_in<W: Word>(
     result.is_of(model)
   }
 
-  proof unfold is_block(model, at, block)
   (depth, turn_depths) = block.depths_at(slot)
   home = Home { code: word<W>((at * slot_count + slot) * slot_count + spread), depth, turn_depths }
-  prove home.position() == at * slot_count + slot
   prove every gate in 0..3 {
     if model.has_gate(at, gate) {
       home.detours().by(gate) == model.detour(home.position(), gate)
@@ -276,7 +256,6 @@ inline fn home_in<W: Word>(
     has_detour(model, at, block, slot, gate)
   }
 
-  proof unfold home.is_of(model)
   home
 }
 
@@ -287,10 +266,6 @@ pub fn Layout.home_of(self, node: Int) -> Home<W> {
   claim result.place(@atlas) == @atlas.tree.place_of(node)
 
   home = @homes[node]
-  proof {
-    unfold are_homes(@atlas, @homes, @blocks.size * slot_count)
-    @atlas.tree.lists(node)
-  }
 
   home
 }
@@ -303,14 +278,6 @@ pub fn Layout.home_at(self, block: Int, slot: Slot) -> Home<W> {
   claim result.position() == block * slot_count + slot and result.spread() == slot_count - 1
   claim result.is_of(@atlas)
 
-  proof has_block(@atlas, @blocks, block)
-  proof unfold is_spread(
-    @atlas.tree,
-    @atlas.runs(block),
-    center_slot(@atlas, block),
-    slot,
-    slot_count - 1,
-  )
   home_in(@blocks[block], block, slot, slot_count - 1, @atlas)
 }
 
@@ -323,7 +290,6 @@ pub inline fn Layout.route(self, block: Int) -> [Step<W>] {
 
   start = block * @longest_route
   size = @route_sizes[block]
-  proof @has_route(block)
   @steps[start..start + size]
 }
 
@@ -332,7 +298,6 @@ pub fn Layout.step_at(self, block: Int, level: Size) -> Step<W> {
   proved require @atlas.has_block(block) and @has_level(level)
   claim result.is_of(@atlas, block, level)
 
-  proof @has_route(block)
   @steps[block * @longest_route + level]
 }
 
@@ -362,7 +327,6 @@ pub fn Layout.members_in(self, block: Int) -> u64 {
   }
 
   bits = @members[block]
-  proof unfold has_members(@atlas, block, bits)
   bits
 }
 
@@ -417,10 +381,7 @@ inline fn Layout.count_from_center(self, block: Size, level: Size, reach: Int, b
   proved require reach >= 0
   claim result == Marks.in_block(@atlas, block, bits).count(center, reach)
 
-  proof {
-    marks.has_no_bits(@atlas, block)
-    @has_route(block)
-  }
+  proof marks.has_no_bits(@atlas, block)
 
   if bits == 0 { return 0 }
 
@@ -429,7 +390,6 @@ inline fn Layout.count_from_center(self, block: Size, level: Size, reach: Int, b
   (gate, spare) = (step.gate(), reach - step.from_top.int())
   var count = 0, left = bits
   while left != 0 {
-    invariant has_only_members(@atlas, block, left)
     invariant count + Marks.in_block(@atlas, block, left).count(center, reach)
       == Marks.in_block(@atlas, block, bits).count(center, reach)
     decreases left
@@ -464,7 +424,6 @@ pub simd fn Layout.count_in_block(self, block: Int, from: Slot, bits: u64, reach
   contents = @blocks[block]
   var count = 0, left = bits
   while left != 0 {
-    invariant has_only_members(@atlas, block, left)
     invariant count + Marks.in_block(@atlas, block, left).count(place, reach)
       == Marks.in_block(@atlas, block, bits).count(place, reach)
     decreases left
@@ -522,10 +481,6 @@ pub fn Layout.greatest_detours(self, block: Size) -> [Int; 3] {
 
   contents = @blocks[block]
   var greatest = [Int.min_value(); 3], left = @members_in(block)
-  proof {
-    has_block(@atlas, @blocks, block)
-    zero_has_no_bits()
-  }
 
   while left != 0 {
     invariant every slot in 0..slot_count {
@@ -550,7 +505,6 @@ pub fn Layout.greatest_detours(self, block: Size) -> [Int; 3] {
     greatest[2] = max(greatest[2], contents.detour(slot, 2))
   }
 
-  proof unfold are_greatest(@atlas, block, greatest)
   greatest
 }
 
@@ -565,10 +519,7 @@ pub fn Layout.greatest_distance(self, block: Int, level: Size, greatest: [Int; 3
   }
 
   step = @route(block)[level]
-  proof {
-    unfold step.is_of(@atlas, block, level)
-    @atlas.knows_route(block, level)
-  }
+  proof @atlas.knows_route(block, level)
 
   prove every position in block * slot_count..(block + 1) * slot_count {
     if @atlas.is_member(position) {
@@ -576,11 +527,6 @@ pub fn Layout.greatest_distance(self, block: Int, level: Size, greatest: [Int; 3
         <= min(step.from_top.int() + greatest[step.gate()], Int.max_value())
     }
   } by {
-    unfold @atlas.is_measured_by(block, level, step.gate(), step.from_top.int())
-    prove is_within(@atlas, block * slot_count + position % slot_count, greatest) by {
-      unfold are_greatest(@atlas, block, greatest)
-    }
-
     prove @atlas.away(position, level)
       == gap(@atlas, @atlas.center(@atlas.part_at(block, level)), position)
   }

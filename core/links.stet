@@ -66,17 +66,14 @@ pub fn preorder(node_count: Size, links: [Link]) -> Preorder fails InvalidTree {
   var (places, depths) = list_places(node_count, links)
   spec model = Rooted { places, lengths: depths }
   proof measures_links(model, links)
-  proof model.is_symmetric(0, 0)
 
   // Each place's length is replaced by its depth.
   var height = 0, shortest_link = Int.max_value(), longest_link = 0
   for at in 1..node_count {
-    invariant depths.size == node_count and height >= 0
     invariant every done in 0..min(at, node_count) {
       depths[done] == model.depth(done) and depths[done] <= height
     }
 
-    invariant every done in 1..at { shortest_link <= model.length(done) <= longest_link }
     invariant every later in at..node_count { depths[later] == model.length(later) }
 
     proof {
@@ -86,10 +83,7 @@ pub fn preorder(node_count: Size, links: [Link]) -> Preorder fails InvalidTree {
 
     shortest_link = min(shortest_link, depths[at])
     longest_link = max(longest_link, depths[at])
-    depths[at] = depths[at].checked_add(depths[places[at].parent]) else {
-      proof model.spans(0, at, Int.max_value())
-      fail :too_long
-    }
+    depths[at] = depths[at].checked_add(depths[places[at].parent]) else fail :too_long
 
     height = max(height, depths[at])
   }
@@ -125,10 +119,6 @@ fn list_places(node_count: Size, links: [Link]) -> (List<Place>, List<Int>) fail
 
   var lengths = List.filled(node_count, 0), upper_nodes = List.filled(node_count, u32(0))
   parallel.each_index(node_count.ceil_div(chunk_size), chunk => {
-    invariant places.size == node_count
-      and lengths.size == node_count
-      and upper_nodes.size == node_count
-    invariant node_count == 0 or lengths[0] == 0
     invariant every at in 1..min(chunk * chunk_size, node_count) {
       has_link(links, upper_nodes[at], places[at].node, lengths[at])
     }
@@ -178,8 +168,6 @@ fn is_chunk_right(places: [Place], upper_nodes: [u32], chunk: Size) -> Bool {
 
   start = chunk * chunk_size
   for at in start..min(start + chunk_size, places.size) {
-    invariant every done in start..at { is_in_place(places, upper_nodes, done) }
-
     if not nests(places, at) or at > 0 and places.get(places[at].parent)?.node != upper_nodes[at] {
       return false
     }
@@ -196,12 +184,7 @@ fn are_distinct(places: [Place]) -> Bool {
   }
 
   var is_listed = List.filled(places.size, false)
-  for at, place in places {
-    invariant every done in 0..at {
-      is_listed.get(places[done].node) == true
-        and every other in 0..done { places[other].node != places[done].node }
-    }
-
+  for place in places {
     if is_listed.get(place.node) != false { return false }
     is_listed[place.node] = true
   }
@@ -265,18 +248,12 @@ fn read_arcs(
   }
 
   for at in skip..places.size {
-    invariant every done in 0..min(skip, places.size) { lengths[done] == (old lengths)[done] }
-    invariant every done in skip..min(at, places.size) {
-      has_link(links, upper_nodes[done], places[done].node, lengths[done])
-    }
-
     if places.get(at + 24) is some(coming) { links.prefetch(coming.node / 2) }
     arc = places[at].node
     link = links[arc / 2]
     places[at].node = u32([link.to, link.from][arc % 2])
     upper_nodes[at] = u32([link.from, link.to][arc % 2])
     lengths[at] = link.length
-    prove joins(link, upper_nodes[at], places[at].node, lengths[at])
   }
 }
 
@@ -287,10 +264,7 @@ fn check_span(places: [Place], depths: [Int], model: ProofOnly<Rooted>) fails In
   claim succeeds == model.spans_at_most(Int.max_value())
 
   var heights = List.filled(places.size, 0)  // The longest way down that's known from each place.
-  proof starts_apart(model, heights)
   for at in reverse 1..places.size {
-    invariant heights.size == places.size and are_heights(model, at, heights)
-
     parent = places[at].parent
     proof joins_parent(model, at, heights)
 

@@ -168,11 +168,7 @@ pub proof fn Marks.has_no_part(self, first: Int, end: Int) {
   claim @under(first, end).is_empty()
 }
 
-pub proof fn Marks.is_all_in_root(self) {
-  claim @in_part(0).is_same_as(self)
-
-  @atlas.knows_root()
-}
+pub proof fn Marks.is_all_in_root(self) { claim @in_part(0).is_same_as(self) }
 
 pub proof fn Marks.splits_at(self, piece: Int, first: Int, middle: Int, end: Int) {
   require @atlas.first_child(piece) <= first <= middle <= end <= @atlas.end_child(piece)
@@ -191,7 +187,6 @@ pub proof fn Marks.is_in_children(self, piece: Int) {
 
   level = @atlas.level(piece)
   @atlas.knows_child(piece, @atlas.first_child(piece))
-  @atlas.knows_part(piece)
   prove every position in 0..@atlas.position_limit() {
     @in_part(piece).has(position) == children.has(position)
   } by {
@@ -223,7 +218,6 @@ pub proof fn is_one_word(model: Atlas, bits: [u64], block: Int) {
 
   claim in_part.is_same_as(Marks.in_block(model, block, bits[block]))
 
-  model.knows_block(block)
   model.opens(model.part_of(block))
   prove every position in 0..model.position_limit() {
     in_part.has(position) == Marks.in_block(model, block, bits[block]).has(position)
@@ -270,7 +264,6 @@ pub proof fn Marks.go_by_entry(self, part: Int) {
   @atlas.knows_part(part)
   @atlas.knows_part(@atlas.parent(part))
   @atlas.tree.is_symmetric(above, entry)
-  @atlas.tree.spans(above, entry, greatest_distance(@atlas.bits))
   prove every to in 0..@atlas.position_limit() {
     if @in_part(part).has(to) {
       gap(@atlas, above, to) == @atlas.tree.distance(entry, above) + gap(@atlas, entry, to)
@@ -287,8 +280,6 @@ pub proof fn Marks.adds_under(self, fewer: Marks, added: Int, first: Int, end: I
   } else {
     @under(first, end).is_same_as(fewer.under(first, end))
   }
-
-  unfold @adds(fewer, added)
 }
 
 proof fn takes_no_shortcut(model: Atlas, from: Int, via: Int) {
@@ -298,7 +289,6 @@ proof fn takes_no_shortcut(model: Atlas, from: Int, via: Int) {
       gap(model, from, to) <= model.tree.distance(via, from) + gap(model, via, to)
     }
   } by {
-    model.knows_slot(to)
     model.tree.has_no_shortcut(from, via, model.place(to))
   }
 }
@@ -317,8 +307,6 @@ pub spec fn are_member_bits(model: Atlas, bits: [u64]) -> Bool {
 
 pub proof fn has_no_bits(model: Atlas, block: Int) {
   claim Marks.in_block(model, block, 0).is_empty() and has_only_members(model, block, 0)
-
-  zero_has_no_bits()
 }
 
 pub proof fn takes_bit(model: Atlas, block: Int, more: u64, fewer: u64, slot: Int) {
@@ -327,8 +315,6 @@ pub proof fn takes_bit(model: Atlas, block: Int, more: u64, fewer: u64, slot: In
   claim has_only_members(model, block, fewer)
   claim Marks.in_block(model, block, more)
     .adds(Marks.in_block(model, block, fewer), block * slot_count + slot)
-
-  unfold has_only_members(model, block, more)
 }
 
 pub proof fn adds_block(model: Atlas, bits: [u64], start: Int, block: Int) {
@@ -371,15 +357,8 @@ pub proof fn toggles(model: Atlas, bits: [u64], position: Int) {
 
   claim are_member_bits(model, toggled(bits, position))
 
-  block = position / slot_count
-  unfold toggled(bits, position)
-  toggles_bit(bits[block], position % slot_count)
   prove every other in 0..model.position_limit() {
     after.has(other) == (before.has(other) != (other == position))
-  }
-
-  prove has_only_members(model, block, toggled(bits, position)[block]) by {
-    unfold has_only_members(model, block, bits[block])
   }
 }
 
@@ -391,8 +370,5 @@ pub proof fn is_empty_word(model: Atlas, bits: [u64], block: Int) {
   claim inside.is_empty() == (bits[block] == 0)
 
   is_one_word(model, bits, block)
-  has_no_bits(model, block)
-  unfold inside.is_same_as(Marks.in_block(model, block, bits[block]))
-  unfold has_only_members(model, block, bits[block])
   prove bits[block] == 0 or inside.has(block * slot_count + masks.first_set_bit(bits[block]))
 }

@@ -28,7 +28,6 @@ pub fn Packing.entry(self, offset: Int, shift: Shift, position: Int) -> W {
 
   fraction = fraction_of(offset, shift, @lost_bits(shift))
   entry = word<W>(joined(fraction, position, @position_bits, proof_only(W.bits)))
-  proof unfold @is_entry(entry.int(), offset, shift, position)
   entry
 }
 
@@ -106,10 +105,6 @@ pub proof fn Packing.compares(
     (entry <= edge) == (offset <= left)
   }
 
-  unfold @is_entry(entry, offset, shift, position)
-  unfold @is_entry(edge, left, shift, @last_position())
-  unfold bucket_of(offset, shift)
-  unfold bucket_of(left, shift)
   compares_fractions(min(offset, left), max(offset, left), shift, @lost_bits(shift))
   compares_entries(entry, edge, @position_bits)
 }

@@ -4,18 +4,18 @@
 part proofs/dividing, proofs/plan
 
 import ./atlas
-import ./blocks { Slot, lower_gate_count, slot_count }
+import ./blocks { lower_gate_count, slot_count }
 import ./links { Preorder }
 import ./regions {
   Region, block_is_connected, branch_is_connected, comes_by_entry, connects, has_light_children,
-  has_whole_branches, holds_above, holds_branch, is_all_under_top, is_branch, is_centroid,
-  is_connected, leaves_by_center,
+  has_whole_branches, holds_above, is_all_under_top, is_branch, is_centroid, is_connected,
+  leaves_by_center,
 }
 import ./rooted { Rooted }
 import ./runs { Run, add_from, count_before, count_in, place_after }
 import ./runs {
-  are_sorted, counts_all, held, held_splits, holds, holds_none, is_held, is_nth, keeps_order,
-  nth_place, place_limit, size_of, starts_at_top, top_of,
+  are_sorted, counts_all, held, held_splits, holds, is_held, is_nth, nth_place, place_limit,
+  size_of, starts_at_top, top_of,
 }
 
 // A part is a piece, which has a center, or a block. A piece's children are its large branches,
@@ -80,7 +80,6 @@ pub fn Plan.of(tree: Preorder, block_size: BlockSize) -> Plan {
     planner.split(0, whole)
   }
 
-  proof unfold planner.plan.is_plan_of(tree.model)
   planner.plan
 }
 
@@ -111,18 +110,7 @@ inline fn Gates.add_doors(edit self, doors: [u32], range: Run, are_inside: Bool)
     if (old self).has(place) or doors.has(place) and range.has(place) == are_inside { @has(place) }
   }
 
-  for at, door in doors {
-    invariant every which, place in @places {
-      place == (old @places)[which] or doors.has(place) and range.has(place) == are_inside
-    }
-
-    invariant @count == old @count + doors[..at].count(done => range.has(done) == are_inside)
-    invariant every place: u32 {
-      if (old self).has(place) or doors[..at].has(place) and range.has(place) == are_inside {
-        @has(place)
-      }
-    }
-
+  for door in doors {
     if range.has(door) == are_inside { @add(door) }
   }
 }
@@ -254,7 +242,6 @@ fn Planner.add_children(
       @plan.has_branch(tree, region, center, first + done, branches[done])
     }
 
-    proof unfold children[at].is_child(tree, region, center, first + at)
     proof comes_by_entry(tree, piece.runs, center, branch.runs, branch.entry, branch.entry)
     entry = @tree.places[branch.entry].node
     entry_length = (@tree.depths[branch.entry] - @tree.depths[center]).abs()
@@ -263,17 +250,11 @@ fn Planner.add_children(
 
   spec between = @plan
   for at, draft in drafts {
-    invariant @plan.extends(between, -1) and @plan.regions == between.regions
     invariant @plan.parts.size == between.parts.size + at
       and @plan.blocks.size == before.blocks.size + at
-    invariant @plan.has_block_parts()
     invariant every done in between.parts.size..@plan.parts.size {
       @plan.is_done(tree, done) and @plan.parts[done].is_block()
     }
-
-    invariant are_nested(
-      @plan.parts, between.parts.size, @plan.parts.size, before.blocks.size, @plan.blocks.size,
-    )
 
     spec earlier = @plan
     prove @plan.regions[@plan.parts.size] == children[branches.size + at]
@@ -294,8 +275,6 @@ fn find_center(tree: Preorder, piece: Piece) -> u32 {
   spec middle = at
   proof starts_light(tree.model, piece.runs, middle)
   while 2 * count_in(piece.runs, subtree(tree, at)) <= piece.size {
-    invariant holds(piece.runs, at) and tree.model.covers(at, middle)
-    invariant has_light_children(tree.model, piece.runs, at)
     decreases at
 
     proof stays_light(tree.model, piece.runs, middle, at)
@@ -442,7 +421,6 @@ inline fn Planner.divide_above(
   var runs = List<Run>(), gates = Gates {}
   proof {
     counts_all(runs)
-    tree.nests(center)
     held_splits(piece.runs, 0, center, below.end)
     held_splits(piece.runs, 0, below.end, place_limit)
   }
@@ -494,30 +472,18 @@ fn Planner.add_block(
   claim @plan.is_done(tree, part) and @plan.parts[part].is_block()
   claim @plan.parts[part].blocks == Span { start: before.blocks.size, end: @plan.blocks.size }
 
-  proof unfold region.is_child(tree, outer, center, part)
-  proof starts_at_top(draft.runs)
   first_step = @plan.steps.size
   var lower_gates = [u8(0); lower_gate_count]
   for at, place in draft.gates.places {
-    invariant every done in 0..at {
-      lower_gates[done] == held(draft.runs, 0, draft.gates.places[done])
-        and lower_gates[done] < size_of(draft.runs)
-    }
-
     proof if place != 0 { is_nth(draft.runs, place) }
     lower_gates[at] = u8(count_before(draft.runs, place))
   }
 
   way_in = Exit { place: center, distance: 0, part: @plan.parts.size }
-  proof {
-    holds_branch(tree, piece.runs, center, draft.runs, center)
-    fits_exits(tree, piece, outer, center, beyond, region, part)
-  }
+  proof fits_exits(tree, piece, outer, center, beyond, region, part)
 
   exits = exits_of(draft.runs, way_in, piece.exits, beyond)
   proof {
-    tree.is_symmetric(center, center)
-    holds_branch(tree, piece.runs, center, draft.runs, center)
     keeps_exits(tree, piece, outer, center, beyond, region, way_in, exits)
   }
 
@@ -528,7 +494,6 @@ fn Planner.add_block(
     }
 
     proof {
-      starts_at_top(draft.runs)
       exits_by(tree, draft.runs, exit, region.centers[level], top_of(draft.runs))
     }
 
@@ -557,8 +522,6 @@ fn Planner.add_block(
   })
 
   @plan.runs.extend(draft.runs)
-  prove @plan.has_block(tree, region) by { unfold @plan.has_block(tree, region) }
-  proof unfold @plan.is_done(tree, part)
 }
 
 fn Draft.step_to(self, exit: Exit, tree: Preorder) -> Step {
@@ -574,7 +537,6 @@ fn Draft.step_to(self, exit: Exit, tree: Preorder) -> Step {
     == tree.model.depth(exit.place) - tree.model.depth(top_of(@runs)) + exit.distance
 
   proof {
-    starts_at_top(@runs)
     connects(tree.model, @runs, exit.place)
     tree.model.descends(top_of(@runs), exit.place)
   }
@@ -617,7 +579,6 @@ fn distances_beyond(
   claim are_beyond(tree.model, region, center, result)
 
   var beyond = List.filled(piece.exits.size, 0), place = center, to_place = 0
-  proof tree.model.is_symmetric(center, center)
   for level, exit in piece.exits {
     invariant to_place == tree.model.distance(place, center)
     invariant every done in 0..level {
@@ -652,7 +613,6 @@ fn distance(tree: Preorder, a: u32, b: u32) -> Int {
       model.nests(turn)
       model.nests(last)
       model.crosses_link(last, turn)
-      model.crosses_link(0, turn)
     }
 
     turn = tree.places[turn].parent

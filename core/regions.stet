@@ -1,9 +1,6 @@
 // Connected sets of places, and how a center divides one. None of this is compiled.
 import ./rooted { Rooted }
-import ./runs {
-  Run, are_sorted, held, held_splits, holds, holds_none, place_limit, size_of, starts_at_top,
-  top_of,
-}
+import ./runs { Run, are_sorted, held, holds, place_limit, size_of, starts_at_top, top_of }
 
 // The places of one part of a plan. `path` has the parts that lead down to it, apart from the whole
 // tree, and `centers` has the center above each of those. `block` is -1 for a piece.
@@ -41,9 +38,6 @@ pub proof fn connects(tree: Rooted, runs: [Run], at: Int) {
   claim tree.has(at) and tree.has(top_of(runs)) and tree.covers(top_of(runs), at)
   claim at == top_of(runs) or holds(runs, tree.parent(at))
 
-  unfold is_connected(tree, runs)
-  tree.nests(at)
-  starts_at_top(runs)
   if at != top_of(runs) {
     connects(tree, runs, tree.parent(at))
     tree.covers_parent(top_of(runs), at)
@@ -56,8 +50,6 @@ pub proof fn holds_above(tree: Rooted, runs: [Run], above: Int, at: Int) {
   decreases at
   claim holds(runs, above)
 
-  connects(tree, runs, at)
-  tree.nests(at)
   tree.covers_parent(above, at)
   if at != above { holds_above(tree, runs, above, tree.parent(at)) }
 }
@@ -70,16 +62,9 @@ pub proof fn is_all_under_top(tree: Rooted, runs: [Run]) {
   claim held(runs, top, tree.end(top)) == size_of(runs)
     and held(runs, 0, tree.end(top)) == size_of(runs)
 
-  starts_at_top(runs)
-  connects(tree, runs, top)
   prove every at in tree.end(top)..place_limit { not holds(runs, at) } by {
     connects(tree, runs, at)
   }
-
-  holds_none(runs, 0, top)
-  holds_none(runs, tree.end(top), place_limit)
-  held_splits(runs, 0, top, tree.end(top))
-  held_splits(runs, 0, tree.end(top), place_limit)
 }
 
 pub spec fn has_light_children(tree: Rooted, piece: [Run], center: Int) -> Bool {
@@ -111,13 +96,6 @@ pub spec fn is_branch(tree: Rooted, piece: [Run], center: Int, runs: [Run], entr
   }
 }
 
-pub proof fn holds_branch(tree: Rooted, piece: [Run], center: Int, runs: [Run], at: Int) {
-  require has_whole_branches(tree, piece, center, runs)
-  claim holds(runs, at) == (holds(piece, at) and holds(runs, tree.way(center, at)))
-
-  unfold has_whole_branches(tree, piece, center, runs)
-}
-
 pub proof fn branch_is_connected(tree: Rooted, piece: [Run], center: Int, runs: [Run], entry: Int) {
   require is_connected(tree, piece), holds(piece, center), holds(piece, entry), are_sorted(runs)
   require is_branch(tree, piece, center, runs, entry),
@@ -126,29 +104,19 @@ pub proof fn branch_is_connected(tree: Rooted, piece: [Run], center: Int, runs: 
   claim is_connected(tree, runs) and has_whole_branches(tree, piece, center, runs)
   claim holds(runs, entry) and not holds(runs, center)
 
-  unfold is_branch(tree, piece, center, runs, entry)
-  connects(tree, piece, center)
-  tree.finds_way(center, center)
-  prove holds(runs, entry)
   prove every at in 0..place_limit {
     holds(runs, at) == (holds(piece, at) and holds(runs, tree.way(center, at)))
   } by {
-    connects(tree, piece, at)
     tree.keeps_way(center, at)
   }
 
   starts_at_top(runs)
-  connects(tree, piece, top_of(runs))
   prove every at in 0..place_limit {
     if holds(runs, at) {
       tree.has(at) and (at == top_of(runs) or holds(runs, tree.parent(at)))
     }
   } by {
-    connects(tree, piece, at)
-    tree.nests(at)
     tree.keeps_way(center, at)
-    tree.goes_down(at, at)
-    tree.goes_down(at, top_of(runs))
   }
 }
 
@@ -158,19 +126,11 @@ pub proof fn block_is_connected(tree: Rooted, piece: [Run], center: Int, runs: [
   claim is_connected(tree, runs)
 
   starts_at_top(runs)
-  holds_branch(tree, piece, center, runs, center)
-  holds_branch(tree, piece, center, runs, top_of(runs))
-  connects(tree, piece, center)
-  connects(tree, piece, top_of(runs))
-  tree.finds_way(center, top_of(runs))
   prove every at in 0..place_limit {
     if holds(runs, at) {
       tree.has(at) and (at == top_of(runs) or holds(runs, tree.parent(at)))
     }
   } by {
-    holds_branch(tree, piece, center, runs, at)
-    holds_branch(tree, piece, center, runs, tree.parent(at))
-    connects(tree, piece, at)
     tree.keeps_way(center, at)
   }
 }
@@ -191,11 +151,6 @@ pub proof fn leaves_by_center(
   claim tree.distance(outside, inside)
     == tree.distance(outside, center) + tree.distance(center, inside)
 
-  holds_branch(tree, piece, center, runs, inside)
-  holds_branch(tree, piece, center, runs, outside)
-  connects(tree, piece, center)
-  connects(tree, piece, inside)
-  connects(tree, piece, outside)
   tree.is_symmetric(center, outside)
   if outside != center { tree.passes_center(center, outside, inside) }
 }
@@ -213,9 +168,6 @@ pub proof fn comes_by_entry(
   claim tree.distance(center, at) == tree.distance(center, entry) + tree.distance(entry, at)
   claim tree.distance(center, entry) == (tree.depth(entry) - tree.depth(center)).abs()
 
-  unfold is_branch(tree, piece, center, runs, entry)
-  connects(tree, piece, center)
-  connects(tree, piece, at)
   tree.follows_way(center, at)
 }
 

@@ -82,21 +82,12 @@ pub proof fn Rooted.nests(self, at: Int) {
   require @is_preorder(), @has(at)
   claim at < @end(at) <= @places.size and @covers(0, at)
   claim if at > 0 { @parent(at) < at and @end(at) <= @end(@parent(at)) } else { @parent(at) == 0 }
-
-  unfold @is_preorder()
-  prove is_nested(@places, at) and is_nested(@places, 0)
-  unfold is_nested(@places, at)
-  unfold is_nested(@places, 0)
 }
 
 pub proof fn Rooted.has_next_child(self, at: Int) {
   require @is_preorder(), @has(at)
   claim at < @end(at) and (at + 1 == @end(at) or @parent(at + 1) == at)
   claim @end(at) == @end(@parent(at)) or @parent(@end(at)) == @parent(at)
-
-  prove is_nested(@places, at) by { unfold @is_preorder() }
-
-  unfold is_nested(@places, at)
 }
 
 // Follows a place's children from `child` on, to the one that `at` is under.
@@ -105,9 +96,6 @@ proof fn Rooted.is_under_a_child(self, child: Int, at: Int) {
   decreases at - child
   claim @parent(child) <= @parent(at) and @end(at) <= @end(@parent(child))
 
-  prove is_nested(@places, child) by { unfold @is_preorder() }
-
-  unfold is_nested(@places, child)
   if child < at {
     @is_under_a_child(if at < @end(child) { child + 1 } else { @end(child) }, at)
   }
@@ -118,9 +106,6 @@ pub proof fn Rooted.covers_parent(self, top: Int, at: Int) {
   claim if at != top and at > 0 { @covers(top, at) == @covers(top, @parent(at)) }
   claim if @covers(top, at) { @end(at) <= @end(top) }
 
-  @nests(at)
-  prove is_nested(@places, top) by { unfold @is_preorder() }
-  unfold is_nested(@places, top)
   if top < at < @end(top) { @is_under_a_child(top + 1, at) }
   if top < @parent(at) < @end(top) { @is_under_a_child(top + 1, @parent(at)) }
 }
@@ -130,8 +115,6 @@ pub proof fn Rooted.is_symmetric(self, a: Int, b: Int) {
   claim @distance(a, b) == @distance(b, a)
   claim if a == b { @distance(a, b) == 0 }
 
-  unfold @distance(a, b)
-  unfold @distance(b, a)
   if a != b and 0 <= @parent(max(a, b)) < max(a, b) { @is_symmetric(min(a, b), @parent(max(a, b))) }
 }
 
@@ -142,12 +125,7 @@ pub proof fn Rooted.crosses_link(self, from: Int, child: Int) {
   claim @distance(from, @parent(child)) - @distance(from, child)
     == if @covers(child, from) { @length(child) } else { -@length(child) }
 
-  @nests(child)
-  @nests(from)
-  unfold @distance(from, child)
   if from >= child {
-    unfold @distance(from, @parent(child))
-    @is_symmetric(@parent(child), @parent(child))
     @covers_parent(child, from)
     @crosses_link(@parent(from), child)
   }
@@ -161,12 +139,9 @@ pub proof fn Rooted.leaves_by(self, top: Int, inside: Int, outside: Int) {
   claim @distance(outside, inside) == @distance(outside, top) + @depth(inside) - @depth(top)
   claim @depth(top) <= @depth(inside)
 
-  @nests(top)
   if inside > top {
-    @nests(inside)
     @covers_parent(top, inside)
     @crosses_link(outside, inside)
-    @crosses_link(0, inside)
     @leaves_by(top, @parent(inside), outside)
   }
 }
@@ -176,8 +151,6 @@ pub proof fn Rooted.descends(self, top: Int, at: Int) {
   claim @distance(top, at) == @depth(at) - @depth(top) and @distance(at, top) == @distance(top, at)
 
   @leaves_by(top, at, top)
-  @is_symmetric(top, top)
-  @is_symmetric(top, at)
 }
 
 pub proof fn Rooted.has_no_shortcut(self, a: Int, via: Int, b: Int) {
@@ -185,14 +158,9 @@ pub proof fn Rooted.has_no_shortcut(self, a: Int, via: Int, b: Int) {
   decreases a + via + b
   claim @distance(a, b) <= @distance(via, a) + @distance(via, b)
 
-  @is_symmetric(a, b)
   if a == b or via == a or via == b { return }
 
   last = max(via, max(a, b))
-  @nests(last)
-  unfold @distance(a, b)
-  unfold @distance(via, a)
-  unfold @distance(via, b)
   if last == a { @has_no_shortcut(@parent(a), via, b) }
   if last == via { @has_no_shortcut(a, @parent(via), b) }
   if last == b { @has_no_shortcut(a, via, @parent(b)) }
@@ -203,15 +171,11 @@ pub proof fn Rooted.lists(self, at: Int) {
   require @lists_each_node(), @has(at)
   claim @has(@node(at)) and @place_of(@node(at)) == at
   claim @has(@place_of(at)) and @node(@place_of(at)) == at
-
-  unfold @lists_each_node()
 }
 
 pub proof fn Rooted.spans(self, a: Int, b: Int, limit: Int) {
   require @has(a), @has(b)
   claim if @spans_at_most(limit) { @distance(a, b) <= limit }
-
-  unfold @spans_at_most(limit)
 }
 
 pub proof fn Rooted.spans_twice(self, height: Int, limit: Int) {
@@ -248,10 +212,7 @@ pub proof fn Rooted.finds_way(self, center: Int, at: Int) {
 
   claim if not @covers(center, at) { way == @parent(center) and way < center }
 
-  @nests(at)
-  @nests(center)
   @covers_parent(center, at)
-  unfold @way(center, at)
   if center < @parent(at) and at < @end(center) {
     @finds_way(center, @parent(at))
     @covers_parent(way, at)
@@ -262,7 +223,6 @@ pub proof fn Rooted.goes_down(self, child: Int, at: Int) {
   require @is_preorder(), @has(child), child > 0, @has(at)
   claim (@way(@parent(child), at) == child) == @covers(child, at)
 
-  @nests(child)
   @finds_way(@parent(child), at)
   @covers_parent(child, @way(@parent(child), at))
   @covers_parent(@way(@parent(child), at), child)
@@ -276,12 +236,7 @@ pub proof fn Rooted.keeps_way(self, center: Int, at: Int) {
   claim @way(center, way) == way
   claim if at != center and @parent(at) != center { @way(center, @parent(at)) == way }
 
-  @nests(at)
-  @finds_way(center, at)
   @covers_parent(center, at)
-  unfold @way(center, at)
-  unfold @way(center, way)
-  unfold @way(center, @parent(at))
 }
 
 pub proof fn Rooted.follows_way(self, center: Int, at: Int) {
@@ -293,10 +248,8 @@ pub proof fn Rooted.follows_way(self, center: Int, at: Int) {
   claim @distance(center, way) == (@depth(way) - @depth(center)).abs()
 
   @finds_way(center, at)
-  @nests(center)
   @is_symmetric(center, at)
   @is_symmetric(way, at)
-  @descends(min(center, way), max(center, way))
   if at != center { @crosses_link(at, max(center, way)) }
 }
 
@@ -316,7 +269,6 @@ pub proof fn Rooted.passes_center(self, center: Int, a: Int, b: Int) {
     @goes_down(child, outside)
     @leaves_by(child, inside, outside)
     @crosses_link(outside, child)
-    @crosses_link(0, child)
   }
 }
 

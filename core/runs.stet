@@ -12,9 +12,7 @@ pub fn count_in(runs: [Run], range: Run) -> Int {
   claim result == held(runs, range.start, range.end)
 
   var count = 0
-  proof unfold are_sorted(runs)
   for at, run in runs {
-    invariant count == overlap(runs[..at], range.start, range.end)
     invariant 0 <= count <= (runs.get(at - 1)?.end else 0)
 
     count += max(Int(min(run.end, range.end)) - max(run.start, range.start), 0)
@@ -66,21 +64,7 @@ pub fn add_from(edit runs: List<Run>, from: [Run], range: Run) {
       == (holds(old runs, place) or holds(from, place) and range.start <= place < range.end)
   }
 
-  for at, run in from {
-    invariant are_sorted(runs)
-    invariant every place in 0..place_limit {
-      holds(runs, place)
-        == (holds(old runs, place) or holds(from[..at], place) and range.start <= place < range.end)
-    }
-
-    prove every place in 0..place_limit {
-      Int(holds(from[..at + 1], place))
-        == Int(holds(from[..at], place)) + Int(run.start <= place < run.end)
-    } by {
-      holds_next(from, at, place)
-    }
-
-    prove every place in Int(run.start)..run.end { holds(from, place) }
+  for run in from {
     (start, end) = (max(run.start, range.start), min(run.end, range.end))
     if start < end { add_run(edit runs, start, end) }
   }
@@ -96,22 +80,16 @@ inline fn add_run(edit runs: List<Run>, start: u32, end: u32) {
     holds(runs, place) == (holds(old runs, place) or start <= place < end)
   }
 
-  proof unfold are_sorted(runs)
   prove every run in runs { run.end <= start or end <= run.start } by {
     prove holds(runs, max(run.start, start))
   }
 
   var at = runs.size
-  while at > 0 and runs[at - 1].start > start {
-    invariant every later in at..runs.size { runs[later].start > start }
-
-    at -= 1
-  }
+  while at > 0 and runs[at - 1].start > start { at -= 1 }
 
   if at > 0 and runs[at - 1].end == start {
     runs[at - 1].end = end
   } else {
     runs.insert(at, Run { start, end })
-    prove every i, run in old runs { runs[i + Int(i >= at)] == run }
   }
 }

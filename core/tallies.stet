@@ -6,7 +6,7 @@ part proofs/bins, proofs/tallies
 
 import parallel
 import ./atlas { Atlas }
-import ./blocks { Slot, slot_count }
+import ./blocks { slot_count }
 import ./buckets { Buckets, Distance }
 import ./groups { Group, sort_crowd, sort_group }
 import ./items { Item, Sorting, bucket_of, marked_count, marked_within }
@@ -15,7 +15,7 @@ import ./packing { Packing, Shift }
 import ./counters { Counters, Stretch }
 import ./layout { Layout, block_of, slot_of }
 
-import ./words { Sign, Word, signed, word }
+import ./words { Sign, Word, word }
 
 // A tally's buckets are the `bucket_count` from `first`, among those of all of the tallies.
 pub type Tally<W: Word> {
@@ -86,8 +86,6 @@ pub fn Tallies.new(
   format = Packing<W>.new(layout.position_limit())
   var bounds: List<Int> = [0]
   for at, group in wanted {
-    invariant bounds.size == at + 1 and bounds[0] == 0 and 0 <= bounds[at] <= Size.largest()
-    invariant every done in 0..at { bounds[done + 1] == bounds[done] + wanted[done].size }
     invariant every later, bound in bounds {
       every earlier in 0..later { bounds[earlier] <= bound }
     }
@@ -119,16 +117,12 @@ pub fn Tallies.new(
   for at, group in wanted {
     spec shape = all.shape()
 
-    invariant shape.is_tidy() and shape.has_bins(model, 0, bounds[at]) and shape.is_ordered(0)
     invariant all.entries.size == unchanged.size and every later in bounds[at]..unchanged.size {
       identical(all.entries[later], unchanged[later])
     }
 
     invariant found.size == at
       and every done, tally in found { tally.is_used() and shape.group_of(tally) == wanted[done] }
-    invariant every done, tally in found {
-      every other in 0..done { found[other].number() < tally.number() }
-    }
 
     spec before = all.shape()
     proof is_among_own(model, group)
@@ -280,7 +274,6 @@ pub fn Tallies.toggle(edit self, position: Int) {
   proved require 0 <= position < @bits.size * slot_count
   claim @bits == toggled(old @bits, position)
 
-  proof unfold toggled(@bits, position)
   @bits[block_of(position)] ^= u64(1) << slot_of(position)
 }
 
@@ -320,7 +313,6 @@ inline fn Tallies.add_to_bucket(
   claim @is_adding(start, tally, change, tally.end())
 
   proof @has_room(start, tally, change)
-  proof unfold bucket_of(offset, tally.shift)
   @counters.add(tally.stretch(), offset >> tally.shift, amount)
   proof @adds_one(old self, start, tally, change)
 }
@@ -394,10 +386,8 @@ pub inline fn Tallies.ask(
   @starts.prefetch(bucket)
   @counters.prefetch(bucket)
   if sum.size == most_questions { @answer(edit sum, layout) }
-  spec earlier = sum.asked()
   sum.questions[sum.size] = Question { reach, tally, sign }
   sum.size += 1
-  prove identical(sum.asked(), earlier + [Question { reach, tally, sign }])
 }
 
 // Adds the answers to a sum's questions to what's known.
@@ -536,6 +526,5 @@ fn mark_at(bits: [u64], position: Int, item: ProofOnly<Item>) -> Int {
   proved require item.position == position and 0 <= position < bits.size * slot_count
   claim result == Int(item.is_marked(bits))
 
-  proof unfold item.is_marked(bits)
   Int((bits[block_of(position)] >> slot_of(position)) & 1)
 }

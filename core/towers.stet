@@ -53,12 +53,7 @@ pub proof fn Tower.climbs(self, cell: Int) {
     == (@has(cell) and floor.is_tall() and floor.above().start <= summary < floor.above().end)
   claim if @has(summary) { @from(summary) == floor.above() }
 
-  unfold @has(summary)
-  unfold @from(summary)
-  unfold @from(cell)
   if @is_tall() {
-    prove if cell >= @end { summary >= @above().end }
-    prove if cell < @start { summary < @above().start }
     if summary >= @above().end { @above().climbs(cell) }
   }
 }
@@ -71,8 +66,6 @@ pub proof fn Tower.is_inside(self, wider: Tower, cell: Int) {
   decreases max(cell - @start, 0)
   claim wider.has(cell)
 
-  unfold @has(cell)
-  unfold wider.has(cell)
   if cell >= @end { @above().is_inside(wider.above(), cell) }
 }
 
@@ -81,7 +74,5 @@ pub proof fn Tower.has_floor(self, cell: Int, other: Int) {
   decreases max(cell - @start, 0)
   claim @has(other)
 
-  unfold @from(cell)
-  unfold @has(other)
   if cell >= @end and @is_tall() { @above().has_floor(cell, other) }
 }

@@ -23,7 +23,6 @@ pub fn AnyIndex.new(
   splits = Plan.of(tree, block_size)
   if is_narrow(tree, splits) { return :narrow(Index<u32>.new(tree, splits, bucket_size)) }
 
-  proof unfold fits_words(tree.model, splits, Int.max_value())
   :wide(Index<u64>.new(tree, splits, bucket_size))
 }
 
@@ -37,7 +36,6 @@ fn is_narrow(tree: Preorder, splits: Plan) -> Bool {
     tree.model.spans_twice(tree.height, 1 << narrow_distance_bits)
   }
 
-  proof unfold fits_words(tree.model, splits, u32.max_value())
   tree.places.size <= 1 << narrow_node_bits
     and max(splits.blocks.size * slot_count * slot_count, 4 * splits.parts.size) <= u32.max_value()
     and tree.height < 1 << (narrow_distance_bits - 1)

@@ -182,10 +182,7 @@ inline fn Index.begin_change(edit self, node: u32, amount: Sign) -> Home<W> {
   @layout.prefetch_route(home.block())
   @bits.prefetch(home.block())
   @census.note(home, amount, @layout, proof_only(@bits))
-  proof {
-    toggles(@atlas(), @bits, home.position())
-    unfold toggled(@bits, home.position())
-  }
+  proof toggles(@atlas(), @bits, home.position())
 
   @bits[home.block()] ^= u64(1) << home.slot()
   home

@@ -149,9 +149,7 @@ inline fn Index.add_siblings(
   piece = @parts[parent]
   (first, pooled, end) = (piece.first_child.int(), piece.first_pooled.int(), piece.end_child.int())
   proof @opens(parent)
-  prove first <= pooled <= end and @census.pools.get(parent)?.first == pooled by {
-    unfold have_pools(model, @parts, @census.pools)
-  }
+  prove first <= pooled <= end and @census.pools.get(parent)?.first == pooled
 
   for other in first..pooled {
     invariant @can_add_to(sum)

@@ -15,7 +15,6 @@ pub simd fn Index.farthest(self, node: Int) -> Mark? {
   claim is_best(result, @current(), @atlas().tree.place_of(node), -1)
 
   home = @layout.home_of(node)
-  proof @starts_at_root(home)
   @answer(@farthest_in(0, 0, home), -1, home)
 }
 

@@ -9,10 +9,6 @@ proof fn adds_node(more: marks.Marks, fewer: marks.Marks, added: Int) {
   claim every node in 0..model.tree.places.size {
     node == added
       or more.has(model.position_of_node(node)) == fewer.has(model.position_of_node(node))
-  } by {
-    model.tree.lists(node)
-    model.tree.lists(added)
-    unfold more.adds(fewer, model.position_of_node(added))
   }
 }
 
@@ -22,10 +18,7 @@ proof fn Tree.is_own_nearest(self, node: Size) {
 
   tree = @index.atlas().tree
   prove every other in 0..@node_count { (@distance(node, other) == 0) == (other == node) } by {
-    tree.lists(node)
-    tree.lists(other)
     tree.nests(max(tree.place_of(node), tree.place_of(other)))
-    unfold tree.distance(tree.place_of(node), tree.place_of(other))
   }
 }
 
@@ -47,7 +40,6 @@ proof fn Tree.has_answer(self, answer: Mark?, goal: Goal, from: Int) {
         and all.best(place, sign) <= marks.rank_of(model, sign, @distance(from, node)) + node
     }
   } by {
-    model.tree.lists(node)
     prove all.has(model.position_of_node(node))
   }
 
@@ -55,6 +47,8 @@ proof fn Tree.has_answer(self, answer: Mark?, goal: Goal, from: Int) {
     found = all.best_position(place, sign)
     model.knows_slot(found)
     model.has_one_position(found)
+
+    // A rank stands for just one node and one distance.
     prove mark.node == model.node(found) and mark.distance == @distance(from, mark.node)
   }
 }

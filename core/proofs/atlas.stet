@@ -32,9 +32,6 @@ pub proof fn Atlas.knows_root(self) {
       and size_of(@region(0).runs) == @tree.places.size
       and every at in 0..@tree.places.size { holds(@region(0).runs, at) }
   }
-
-  unfold @plan.is_plan_of(@tree)
-  unfold @region(0)
 }
 
 // What the plan says of one part.
@@ -60,14 +57,6 @@ pub proof fn Atlas.opens(self, at: Int) {
       and @plan.parts[at].blocks.end <= @plan.blocks.size
       and region.is_divided(@tree, @center(at), @plan.regions[first..@end_child(at)], first)
   }
-
-  unfold @plan.is_plan_of(@tree)
-  prove @plan.is_done(@tree, at)
-  unfold @plan.is_done(@tree, at)
-  unfold @region(at)
-  unfold @region(first)
-  unfold @center(at)
-  unfold @part_of(region.block)
 }
 
 pub proof fn Atlas.opens_child(self, piece: Int, child: Int) {
@@ -78,13 +67,6 @@ pub proof fn Atlas.opens_child(self, piece: Int, child: Int) {
     and @region(child).centers == @region(piece).centers + [@center(piece)]
   claim is_connected(@tree, @region(piece).runs)
     and regions.is_centroid(@tree, @region(piece).runs, @center(piece))
-
-  @opens(piece)
-  @opens(child)
-  children = @plan.regions[@first_child(piece)..@end_child(piece)]
-  unfold @region(piece).is_divided(@tree, @center(piece), children, @first_child(piece))
-  prove children[child - @first_child(piece)] == @region(child)
-  unfold @region(child).is_child(@tree, @region(piece), @center(piece), child)
 }
 
 pub proof fn Atlas.knows_part(self, part: Int) {
@@ -114,18 +96,8 @@ pub proof fn Atlas.knows_part(self, part: Int) {
       and @plan.parts[part].entry == @tree.node(@entry(part))
       and @plan.parts[part].entry_length == @tree.distance(@above(part), @entry(part))
 
-  @knows_root()
   @opens(part)
-  if part > 0 {
-    @opens_child(parent, part)
-    unfold @region(part).is_child(@tree, @region(parent), @center(parent), part)
-    connects(@tree, @region(part).runs, @entry(part))
-  }
-
-  if @is_piece(part) {
-    @opens_child(part, @first_child(part))
-    connects(@tree, @region(part).runs, @center(part))
-  }
+  if part > 0 { @opens_child(parent, part) }
 }
 
 pub proof fn Atlas.knows_child(self, piece: Int, child: Int) {
@@ -136,18 +108,15 @@ pub proof fn Atlas.knows_child(self, piece: Int, child: Int) {
 
   @opens_child(piece, child)
   parent = @parent(child)
-  @knows_part(child)
   @opens_child(parent, child)
   @ends_its_path(piece)
   @ends_its_path(parent)
-  prove @level(piece) == 0 or @region(child).path[@level(piece) - 1] == piece
 }
 
 proof fn Atlas.ends_its_path(self, part: Int) {
   require @has_part(part)
   claim (@region(part).path.last() else 0) == part
 
-  @knows_part(part)
   if part > 0 { @opens_child(@parent(part), part) }
 }
 
@@ -163,18 +132,8 @@ pub proof fn Atlas.knows_block(self, block: Int) {
   claim @region(part).block == block and @plan.has_block(@tree, @region(part))
   claim @route_size(block) > 0 and @part_at(block, @route_size(block)) == part
 
-  prove @has_part(part) and @region(part).block == block by {
-    unfold @plan.is_plan_of(@tree)
-    unfold @part_of(block)
-    unfold @region(part)
-  }
-
   @opens(part)
-  @knows_part(part)
   @ends_its_path(part)
-  starts_at_top(@runs(block))
-  unfold @plan.has_block(@tree, @region(part))
-  unfold @part_at(block, @route_size(block))
 }
 
 pub proof fn Atlas.follows_path(self, block: Int, level: Int) {
@@ -188,17 +147,11 @@ pub proof fn Atlas.follows_path(self, block: Int, level: Int) {
   claim level == @route_size(block)
     or @has_child(part, @part_at(block, level + 1)) and whole.centers[level] == @center(part)
 
-  @knows_block(block)
-  @opens(@part_of(block))
   if level < @route_size(block) {
     child = @part_at(block, level + 1)
     @follows_path(block, level + 1)
-    @knows_part(child)
     @opens_child(@parent(child), child)
     @ends_its_path(@parent(child))
-    prove @region(@parent(child)).path == @region(child).path[..level]
-    prove @region(@parent(child)).centers == @region(child).centers[..level]
-    unfold @part_at(block, level)
   }
 }
 
@@ -214,11 +167,9 @@ pub proof fn Atlas.knows_route(self, block: Int, level: Int) {
   claim @is_piece(child) == (level + 1 < @route_size(block)) and @tree.has(@center(part))
   claim @is_piece(child) or child == @part_of(block)
 
-  @knows_block(block)
   @follows_path(block, level)
   @follows_path(block, level + 1)
   @knows_child(part, child)
-  @knows_part(part)
 }
 
 pub proof fn Atlas.knows_slot(self, position: Int) {
@@ -230,9 +181,6 @@ pub proof fn Atlas.knows_slot(self, position: Int) {
   claim holds(runs, place) and held(runs, 0, place) == position % slot_count
 
   @knows_block(position / slot_count)
-  finds_nth(runs, position % slot_count)
-  connects(@tree, runs, place)
-  @tree.lists(place)
 }
 
 // Each part on a block's route has the block's places.
@@ -247,16 +195,12 @@ proof fn Atlas.holds_place(self, position: Int, level: Int) {
     and if @is_member(position) { region.has(@place(position)) }
 
   @knows_block(block)
-  @knows_slot(position)
-  unfold @is_member(position)
   if level < @route_size(block) {
     (piece, child) = (@part_at(block, level), @part_at(block, level + 1))
     @holds_place(position, level + 1)
     @knows_route(block, level)
     @knows_part(piece)
     @opens_child(piece, child)
-    unfold @region(child).is_child(@tree, region, @center(piece), child)
-    holds_branch(@tree, region.runs, @center(piece), @region(child).runs, @place(position))
   }
 }
 
@@ -264,13 +208,8 @@ proof fn Atlas.shares_nothing(self, piece: Int, a: Int, b: Int, place: Int) {
   require @has_child(piece, a), @has_child(piece, b), @region(a).has(place), @region(b).has(place)
   claim a == b
 
-  @opens(piece)
-  @opens(a)
-  @opens(b)
   first = @first_child(piece)
   children = @plan.regions[first..@end_child(piece)]
-  unfold @region(piece).is_divided(@tree, @center(piece), children, first)
-  prove children.count(child => child.has(place)) <= 1
   if a != b {
     counts_both(children, min(a, b) - first, max(a, b) - first, child => child.has(place))
   }
@@ -279,8 +218,6 @@ proof fn Atlas.shares_nothing(self, piece: Int, a: Int, b: Int, place: Int) {
 proof fn counts_both<T: Exact>(items: [T], a: Int, b: Int, f: fn(T) -> Bool) {
   require 0 <= a < b < items.size, f(items[a]), f(items[b])
   claim items.count(f) >= 2
-
-  prove items[..b].count(f) >= 1 and items[b..].count(f) >= 1
 }
 
 // A member whose place is in a part is in one of that part's blocks.
@@ -292,14 +229,11 @@ pub proof fn Atlas.finds_part(self, position: Int, part: Int) {
 
   claim @is_in(position, part) and @level(part) <= @route_size(block)
 
-  @knows_part(part)
   if part == 0 { return }
 
   (piece, level) = (@parent(part), @level(part) - 1)
   @knows_part(piece)
   @opens_child(piece, part)
-  unfold @region(part).is_child(@tree, @region(piece), @center(piece), part)
-  holds_branch(@tree, @region(piece).runs, @center(piece), @region(part).runs, @place(position))
   @finds_part(position, piece)
   @knows_block(block)
   @knows_route(block, level)
@@ -314,10 +248,6 @@ pub proof fn Atlas.has_one_position(self, position: Int) {
   @knows_slot(position)
   other = @position_of(@place(position))
   (block, part) = (other / slot_count, @part_of(position / slot_count))
-  @knows_slot(other)
-  @knows_block(position / slot_count)
-  @knows_block(block)
-  unfold @is_member(position)
   @finds_part(other, part)
   if @level(part) < @route_size(block) { @knows_route(block, @level(part)) }
 }
@@ -340,14 +270,12 @@ pub proof fn Atlas.parts_at(self, from: Int, to: Int, level: Int) {
   @holds_place(to, level + 1)
   @holds_place(to, level)
   @opens_child(piece, own)
-  unfold @region(own).is_child(@tree, @region(piece), center, own)
   if @region(own).has(@place(to)) {
     @shares_nothing(piece, own, @part_at(b, level + 1), @place(to))
   }
 
   leaves_by_center(@tree, @region(piece).runs, center, @region(own).runs, @place(from), @place(to))
   @tree.is_symmetric(@place(from), @place(to))
-  @tree.is_symmetric(center, @place(to))
 }
 
 // The way from the center above a part is through its entry.
@@ -359,11 +287,8 @@ pub proof fn Atlas.enters(self, part: Int, position: Int) {
   claim @tree.distance(above, place) == @tree.distance(above, entry) + @tree.distance(entry, place)
 
   piece = @parent(part)
-  @knows_part(part)
   @opens_child(piece, part)
-  unfold @region(part).is_child(@tree, @region(piece), above, part)
   @holds_place(position, @level(part))
-  @tree.is_symmetric(above, above)
   if entry != above {
     comes_by_entry(@tree, @region(piece).runs, above, @region(part).runs, entry, place)
   }
@@ -380,9 +305,6 @@ pub proof fn Atlas.nests_blocks(self, piece: Int, a: Int, b: Int) {
     <= parts[a].blocks.end
     <= parts[piece].blocks.end
   claim a == b or parts[min(a, b)].is_before(parts[max(a, b)])
-
-  prove @plan.is_done(@tree, piece) by { unfold @plan.is_plan_of(@tree) }
-  unfold @plan.is_done(@tree, piece)
 }
 
 proof fn Atlas.spans_route(self, block: Int, level: Int) {
@@ -393,12 +315,9 @@ proof fn Atlas.spans_route(self, block: Int, level: Int) {
 
   claim @has_part(part) and @plan.parts[part].blocks.start <= block < @plan.parts[part].blocks.end
 
-  @knows_block(block)
-  @opens(@part_of(block))
   if level < @route_size(block) {
     @spans_route(block, level + 1)
     @knows_route(block, level)
-    @nests_blocks(part, @part_at(block, level + 1), @part_at(block, level + 1))
   }
 }
 
@@ -409,13 +328,10 @@ pub proof fn Atlas.spans_blocks(self, part: Int, block: Int) {
   claim (@plan.parts[part].blocks.start <= block < @plan.parts[part].blocks.end)
     == (@part_at(block, @level(part)) == part)
 
-  @knows_part(part)
-  @knows_block(block)
   (piece, level) = (@parent(part), @level(part))
   if level <= @route_size(block) { @spans_route(block, level) }
   if part == 0 { return }
 
-  @knows_part(piece)
   @spans_blocks(piece, block)
   @nests_blocks(piece, part, part)
   if @part_at(block, level - 1) == piece {
@@ -431,15 +347,11 @@ pub proof fn Atlas.halves(self, piece: Int) {
   claim 0 < size_of(@region(piece).runs)
     and size_of(@region(piece).runs) << @level(piece) <= @tree.places.size
 
-  @knows_root()
-  @knows_part(piece)
-  @opens(piece)
   starts_at_top(@region(piece).runs)
   if piece > 0 {
     parent = @parent(piece)
     @halves(parent)
     @opens_child(parent, piece)
-    unfold @region(piece).is_child(@tree, @region(parent), @center(parent), piece)
     doubles(size_of(@region(piece).runs), size_of(@region(parent).runs), @level(parent))
   }
 }
@@ -459,39 +371,21 @@ pub proof fn Atlas.knows_step(self, block: Int, level: Int) {
 
   @knows_block(block)
   @follows_path(block, level)
-  @knows_route(block, level)
   (region, planned) = (@region(@part_of(block)), @plan.blocks[block])
-  unfold @plan.has_block(@tree, region)
   taken = @plan.steps[planned.route.start + level]
   unfold is_step(@tree, region, planned.lower_gates, level, taken)
-  starts_at_top(region.runs)
-  prove every position in block * slot_count..(block + 1) * slot_count {
-    if @is_slot(position) {
-      @away(position, level) == taken.distance + @detour(position, taken.gate)
-    }
-  } by {
-    @knows_slot(position)
-    unfold @detour(position, taken.gate)
-  }
-
-  unfold @is_measured_by(block, level, taken.gate, taken.distance)
 }
 
 pub proof fn Atlas.has_span(self, part: Int) {
   require @has_part(part)
   claim @plan.parts[part].blocks.start <= @plan.parts[part].blocks.end <= @plan.blocks.size
-
-  @opens(part)
-  if @is_piece(part) { @nests_blocks(part, @first_child(part), @first_child(part)) }
 }
 
 pub proof fn Atlas.has_short_route(self, block: Int) {
   require @has_block(block)
   claim @route_size(block) <= 33
 
-  @knows_block(block)
   @knows_part(@part_of(block))
   piece = @parent(@part_of(block))
   @halves(piece)
-  prove 1 << @level(piece) <= 1 << 32
 }

@@ -55,14 +55,11 @@ proof fn bucket_is_among(model: Atlas, group: Group, sorted: Sorting, key: Int) 
   claim are_among(model, group, sorted.bucket(key))
   claim every item in sorted.bucket(key) { group.has(model, item) and sorted.key(item) == key }
 
-  unfold are_among(model, group, sorted.items)
   prove every item: Item {
     sorted.bucket(key).count_of(item) <= Int(group.has(model, item) and sorted.key(item) == key)
   } by {
     sorted.finds(sorted.items.size, key, item)
   }
-
-  prove every item in sorted.bucket(key) { sorted.bucket(key).count_of(item) > 0 }
 }
 
 spec fn is_group(model: Atlas, group: Group) -> Bool {
@@ -185,29 +182,6 @@ spec fn Shape.grows_from(
     }
 }
 
-proof fn Shape.keeps_bin(
-  self,
-  before: Shape<W>,
-  model: Atlas,
-  at: Int,
-  first_entry: Int,
-  end_entry: Int,
-  changed: Int,
-) {
-  require @grows_from(before, first_entry, end_entry, changed),
-    at != changed,
-    first_entry <= end_entry
-  require before.has_bin(model, at, first_entry)
-  claim @has_bin(model, at, end_entry)
-
-  unfold before.has_bin(model, at, first_entry)
-  bin = before.bins[at]
-  prove identical(@bins[at], bin) and @has_tally(bin)
-  unfold @format.lists(before.entries, @start(at), @members(at), bin.sorting.least, bin.tally.shift)
-  unfold @format.lists(@entries, @start(at), @members(at), bin.sorting.least, bin.tally.shift)
-  unfold @has_bin(model, at, end_entry)
-}
-
 proof fn Shape.adds_group(
   self,
   before: Shape<W>,
@@ -223,28 +197,6 @@ proof fn Shape.adds_group(
   require @has_bins(model, first, end_entry), @is_ordered(first), @are_within(first, first, listed)
 
   claim @has_bins(model, 0, end_entry) and @is_ordered(0)
-
-  prove every at in 0..first { @has_bin(model, at, end_entry) } by {
-    @keeps_bin(before, model, at, first_entry, end_entry, -1)
-  }
-
-  prove every at in 0..first { before.bins[at].root <= at } by {
-    unfold before.has_bin(model, at, first_entry)
-  }
-
-  prove every to in 0..@bins.size {
-    every from in 0..to { @is_in_order(from, to) }
-  } by {
-    if to < first {
-      prove before.is_in_order(from, to) by { unfold before.is_ordered(0) }
-    } else if from < first {
-      unfold @are_within(first, first, listed)
-    } else {
-      unfold @is_ordered(first)
-    }
-  }
-
-  unfold @is_ordered(0)
 }
 
 // Whether a tally has just been added, whose entries are still as they were sorted.
@@ -344,31 +296,6 @@ proof fn Shape.begins(
   claim @has_adopted(self, model, bin, 0, first_entry, end_entry)
 
   sorted.ends_with_items(bin.tally.bucket_count)
-  buckets.has_bounds(bin.tally.bucket_count)
-  prove every key in 0..=bin.tally.bucket_count {
-    @has_bucket(bin, key, first_entry, end_entry)
-  } by {
-    own = @entries[first_entry..end_entry]
-    buckets.has_bounds(key)
-    unfold buckets.has_entries(own, @format, sorted.items.size)
-    unfold @format.lists(
-      own,
-      buckets.bounds[key],
-      sorted.bucket(key),
-      sorted.least,
-      bin.tally.shift,
-    )
-    unfold @format.lists(
-      @entries,
-      first_entry + sorted.start(key),
-      sorted.bucket(key),
-      sorted.least,
-      bin.tally.shift,
-    )
-    unfold @has_bucket(bin, key, first_entry, end_entry)
-  }
-
-  unfold @has_adopted(self, model, bin, 0, first_entry, end_entry)
 }
 
 proof fn Shape.awaits(
@@ -396,12 +323,6 @@ proof fn Shape.awaits(
     and (key == bin.tally.bucket_count or @start(at + 1) == start + listed.size)
   claim bin.tally.shift == 0
     or @format.lists(@entries, start, listed, bin.sorting.least, bin.tally.shift)
-
-  unfold @has_adopted(begun, model, bin, key, first_entry, end_entry)
-  unfold begun.has_bucket(bin, key, first_entry, end_entry)
-  unfold begun.has_bucket(bin, key + 1, first_entry, end_entry)
-  unfold @format.lists(begun.entries, start, listed, bin.sorting.least, bin.tally.shift)
-  unfold @format.lists(@entries, start, listed, bin.sorting.least, bin.tally.shift)
 }
 
 proof fn Shape.keeps_bucket(
@@ -420,25 +341,10 @@ proof fn Shape.keeps_bucket(
 
   (start, end) = (first_entry + bin.sorting.start(key), first_entry + bin.sorting.start(key + 1))
   @awaits(begun, model, bin, key, first_entry, end_entry)
-  prove @has_bin(model, bin.tally.number() + key, end) by {
-    unfold @has_bin(model, bin.tally.number() + key, end)
-  }
 
   prove every at in 0..@bins.size {
     if @has_bin(model, at, start) { @has_bin(model, at, end) }
-  } by {
-    @keeps_bin(self, model, at, start, end, -1)
   }
-
-  prove every at in 0..@bins.size {
-    if @is_under(bin, key, at) { @is_under(bin, key + 1, at) }
-  } by {
-    unfold @is_under(bin, key, at)
-    unfold @is_under(bin, key + 1, at)
-  }
-
-  unfold @has_adopted(begun, model, bin, key, first_entry, end_entry)
-  unfold @has_adopted(begun, model, bin, key + 1, first_entry, end_entry)
 }
 
 proof fn Shape.lists_crowd(
@@ -464,17 +370,9 @@ proof fn Shape.lists_crowd(
       and bin.group.has(model, item)
   } by {
     @awaits(begun, model, bin, key, first_entry, end_entry)
-    bucket_is_among(model, bin.group, bin.sorting, key)
     unfold @format.lists(@entries, start, listed, bin.sorting.least, bin.tally.shift)
-    unfold @format.is_entry(
-      @entries[start + at].int(),
-      item.distance - bin.sorting.least,
-      bin.tally.shift,
-      item.position,
-    )
   }
 
-  @awaits(begun, model, bin, key, first_entry, end_entry)
   bucket_is_among(model, bin.group, bin.sorting, key)
 }
 
@@ -517,20 +415,14 @@ proof fn Shape.adds_crowd(
 
   earlier.awaits(begun, model, bin, key, first_entry, end_entry)
   prove @grows_from(earlier, start, end, at) and @has_tally(bin)
-  prove @has_bin(model, at, end) by { unfold @has_bin(model, at, end) }
-  prove every other in next..@bins.size { @has_bin(model, other, end) } by {
-    @keeps_bin(nested, model, other, end, end, at)
-  }
+  prove @has_bin(model, at, end)
+  prove every other in next..@bins.size { @has_bin(model, other, end) }
 
   prove every other in 0..next {
     if other != at and earlier.has_bin(model, other, start) { @has_bin(model, other, end) }
-  } by {
-    @keeps_bin(earlier, model, other, start, end, at)
   }
 
-  unfold earlier.has_adopted(begun, model, bin, key, first_entry, end_entry)
   @stays_ordered(nested, earlier, bin, key, start, end)
-  unfold @has_adopted(begun, model, bin, key + 1, first_entry, end_entry)
 }
 
 proof fn Shape.stays_ordered(
@@ -558,27 +450,6 @@ proof fn Shape.stays_ordered(
   claim @is_ordered(first) and every other in first..@bins.size { @is_under(bin, key + 1, other) }
 
   bin.sorting.has_in_bucket(key)
-  unfold nested.are_within(next, bin.root, bin.sorting.bucket(key))
-  prove every other in first..@bins.size { @is_under(bin, key + 1, other) } by {
-    unfold earlier.is_under(bin, key, other)
-    unfold @is_under(bin, key + 1, other)
-    cases other < next
-  }
-
-  prove every to in first..@bins.size {
-    every from in first..to { @is_in_order(from, to) }
-  } by {
-    if to < next {
-      prove earlier.is_in_order(from, to) by { unfold earlier.is_ordered(first) }
-    } else if from < next {
-      unfold earlier.is_under(bin, key, from)
-      unfold overlap(@members(from), @members(to))
-    } else {
-      prove nested.is_in_order(from, to) by { unfold nested.is_ordered(next) }
-    }
-  }
-
-  unfold @is_ordered(first)
 }
 
 proof fn Shape.ends(
@@ -603,11 +474,6 @@ proof fn Shape.ends(
 
   @awaits(begun, model, bin, count, first_entry, end_entry)
   bin.sorting.ends_with_items(count)
-  @keeps_bucket(begun, model, bin, count, first_entry, end_entry)
-  unfold @has_adopted(begun, model, bin, count + 1, first_entry, end_entry)
-  prove every at in first..@bins.size { @has_bin(model, at, end_entry) } by {
-    @keeps_bin(self, model, at, first_entry + bin.sorting.start(count + 1), end_entry, -1)
-  }
 
   prove every at in first..@bins.size {
     @bins[at].root == bin.root and every item: Item {
@@ -615,7 +481,6 @@ proof fn Shape.ends(
     }
   } by {
     bin.sorting.has_in_bucket(at - first)
-    unfold @is_under(bin, count + 1, at)
   }
 
   prove every to in first..@bins.size {
@@ -624,13 +489,6 @@ proof fn Shape.ends(
     if from < bin.tally.end() {
       bin.sorting.has_in_bucket(from - first)
       bin.sorting.has_in_bucket(to - first)
-      unfold @is_under(bin, count + 1, to)
-      unfold overlap(@members(from), @members(to))
-    } else {
-      unfold @is_ordered(bin.tally.end())
     }
   }
-
-  unfold @is_ordered(first)
-  unfold @are_within(first, bin.root, bin.sorting.items)
 }

@@ -79,11 +79,9 @@ proof fn is_shallow(tree: Rooted, runs: [Run], at: Int, most: Int) {
     depth <= held(runs, 0, at) * (most / slot_count)
   }
 
-  connects(tree, runs, at)
   is_nth(runs, at)
   unfold has_short_blocks(tree, most)
   if at != top_of(runs) {
-    tree.nests(at)
     tree.crosses_link(0, at)
     keeps_order(runs, tree.parent(at), at)
     is_shallow(tree, runs, tree.parent(at), most)
@@ -100,11 +98,7 @@ proof fn knows_slot(tree: Rooted, runs: [Run], slot: Int) {
   claim slot < held(runs, 0, tree.end(place)) <= size_of(runs)
 
   starts_at_top(runs)
-  finds_nth(runs, slot)
   connects(tree, runs, place)
-  tree.nests(place)
-  keeps_order(runs, place, tree.end(place))
-  held_splits(runs, 0, tree.end(place), place_limit)
 }
 
 proof fn Block.compares(self, tree: Rooted, runs: [Run], a: Int, b: Int) {
@@ -115,11 +109,9 @@ proof fn Block.compares(self, tree: Rooted, runs: [Run], a: Int, b: Int) {
     and (a == b) == (nth_place(runs, a) == nth_place(runs, b))
   claim (b < @ends[a]) == (nth_place(runs, b) < tree.end(nth_place(runs, a)))
 
-  unfold @is_of(tree, runs)
   knows_slot(tree, runs, a)
   knows_slot(tree, runs, b)
   keeps_order(runs, nth_place(runs, a), nth_place(runs, b))
-  keeps_order(runs, nth_place(runs, b), tree.end(nth_place(runs, a)))
 }
 
 spec fn parent_slot(tree: Rooted, runs: [Run], slot: Int) -> Int {
@@ -179,7 +171,6 @@ pub proof fn Block.has_detour(self, tree: Rooted, runs: [Run], slot: Slot, gate:
       - tree.distance(nth_place(runs, door), top_of(runs))
 
   knows_slot(tree, runs, 0)
-  @compares(tree, runs, 0, 0)
   @measures(tree, runs, door, slot)
   @measures(tree, runs, door, 0)
 }
@@ -220,7 +211,6 @@ proof fn Block.has_spreads_to_start(self, tree: Rooted, runs: [Run], center: Slo
   prove every other in 0..size_of(runs) {
     (tree.way(middle, nth_place(runs, other)) == middle) == (other == center)
   } by {
-    @compares(tree, runs, center, other)
     tree.finds_way(middle, nth_place(runs, other))
   }
 }
@@ -239,7 +229,6 @@ proof fn Block.has_next_branch(
 
   parent = parent_slot(tree, runs, end)
   @compares(tree, runs, center, end)
-  @compares(tree, runs, center, parent)
   @compares(tree, runs, start, end)
   @compares(tree, runs, start, parent)
   tree.nests(nth_place(runs, end))
@@ -257,7 +246,6 @@ proof fn Block.has_spread(self, tree: Rooted, runs: [Run], center: Slot, start: 
     and is_spread(tree, runs, center, slot, max(slot - start, @ends[start] - 1 - slot))
 
   child = nth_place(runs, start)
-  @compares(tree, runs, center, start)
   @compares(tree, runs, start, start)
   prove every other in 0..size_of(runs) {
     (tree.way(nth_place(runs, center), nth_place(runs, other)) == child)
@@ -275,22 +263,4 @@ pub spec fn ones_before(bits: u64, end: Int) -> Int {
   if end <= 0 { 0 } else { ones_before(bits, end - 1) + Int(has_bit(bits, end - 1)) }
 }
 
-pub proof fn counts_ones(bits: u64) {
-  claim bits.count_ones() == ones_before(bits, slot_count)
-
-  counts_last_ones(bits, slot_count - 1)
-}
-
-proof fn counts_last_ones(bits: u64, first: Slot) {
-  claim bits.count_ones() == ones_before(bits, first) + (bits >> first).count_ones()
-
-  if first > 0 {
-    counts_last_ones(bits, first - 1)
-    drops_one(bits >> (first - 1))
-    prove (bits >> (first - 1)) >> 1 == bits >> first by bits
-  }
-}
-
-proof fn drops_one(bits: u64) {
-  claim bits.count_ones() == (bits >> 1).count_ones() + Int(bits & 1) by bits
-}
+pub proof fn counts_ones(bits: u64) { claim bits.count_ones() == ones_before(bits, slot_count) }

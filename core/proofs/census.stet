@@ -49,18 +49,12 @@ proof fn spans_pool(model: Atlas, piece: Int, first: Int, block: Int) {
 
   model.spans_blocks(piece, block)
   if model.part_at(block, model.level(piece)) == piece {
-    model.knows_part(piece)
-    model.knows_block(block)
     model.knows_route(block, model.level(piece))
   }
 
   if model.has_child(piece, child) {
-    model.knows_child(piece, child)
-    model.spans_blocks(child, block)
     model.nests_blocks(piece, child, max(first - 1, model.first_child(piece)))
   }
-
-  model.nests_blocks(piece, max(first - 1, model.first_child(piece)), first)
 }
 
 spec fn Choice.is_of(self, model: Atlas, part: Int, pooled: Int, wanted: [Group]) -> Bool {
@@ -193,21 +187,13 @@ proof fn Census.starts_valid(self, model: Atlas) {
     }
   }
 
-  zero_has_no_bits()
-  prove are_member_bits(model, @tallies.bits)
   prove every part, share in @shares {
     share.has_own_counts(model, part, @tallies, @tallies.bits)
   } by {
     prove Marks.of(model, @tallies.bits).in_part(part).is_empty()
   }
 
-  prove is_caught_up(model, @shares, @tallies, @pools) by {
-    unfold is_caught_up(model, @shares, @tallies, @pools)
-  }
-
-  model.knows_root()
   prove not model.has_part(0) or model.is_member(model.position_of(0))
-  prove @is_valid(model, @tallies.bits)
 }
 
 proof fn Census.opens(self, model: Atlas, part: Int) {
@@ -215,9 +201,6 @@ proof fn Census.opens(self, model: Atlas, part: Int) {
   claim part < @shares.size and @shares[part].is_of(model, part, @pools, @tallies)
   claim @shares[part].has_own_counts(model, part, @tallies, @tallies.bits)
     and has_counted(@tallies, @shares[part].pool, @tallies.bits)
-
-  unfold @is_valid(model, @bits())
-  unfold is_caught_up(model, @shares, @tallies, @pools)
 }
 
 // A block that's under some siblings is under their piece.
@@ -232,7 +215,6 @@ pub proof fn is_under_parent(model: Atlas, block: Int, first: Int, end: Int) {
     and level <= model.route_size(block)
     and model.tree.has(model.center(piece))
 
-  model.knows_child(piece, first)
   model.knows_child(piece, model.part_at(block, level))
   model.knows_route(block, level - 1)
 }
@@ -253,7 +235,6 @@ proof fn Census.counts_parts(
   claim @tallies.exact_count(tally, reach) == all.under(first, end).count(model.above(first), reach)
 
   if @tallies.group_of(tally) is some(group) {
-    unfold covers(model, group, first, end)
     @tallies.counts_group(model, tally, group, reach)
     prove every block in group.blocks.start..group.blocks.end {
       model.part_at(block, group.level) == model.parent(first)
@@ -289,9 +270,6 @@ proof fn Census.allows_for_late(self, model: Atlas, first: Int, end: Int, reach:
   if @late_amount == 0 { return }
 
   (before, after) = (Marks.of(model, @tallies.bits), @marks(model))
-  prove are_member_bits(model, @tallies.bits) by {
-    unfold is_caught_up(model, @shares, @tallies, @pools)
-  }
 
   toggles(model, @tallies.bits, @late.position())
   if @late_amount > 0 {
@@ -372,8 +350,6 @@ proof fn Census.starts_entering(self, earlier: Tallies<W>, change: Recount) {
 
   claim @is_entering(change, model.route_size(block))
 
-  unfold is_caught_up(model, @shares, earlier, @pools)
-  toggles(model, change.before, change.position)
   prove every part in 1..@shares.size {
     @is_entering_at(change, model.route_size(block), part)
   } by {
@@ -385,11 +361,7 @@ proof fn Census.starts_entering(self, earlier: Tallies<W>, change: Recount) {
       model.knows_child(parent, @pools[parent].first)
       starts_tally(@tallies, share.pool, change, @pools[parent].first, model.end_child(parent))
     }
-
-    unfold @is_entering_at(change, model.route_size(block), part)
   }
-
-  unfold @is_entering(change, model.route_size(block))
 }
 
 proof fn starts_tally<W: Word>(
@@ -414,7 +386,6 @@ proof fn starts_tally<W: Word>(
   )
 
   if all.group_of(tally) is some(group) {
-    unfold covers(model, group, first, end)
     if not group.has_block(block) { all.ignores(tally, change) }
   }
 }
@@ -439,16 +410,13 @@ proof fn Census.awaits(self, change: Recount, level: Int) {
   }
 
   model.knows_route(block, level)
-  prove @is_entering_at(change, level + 1, part) by { unfold @is_entering(change, level + 1) }
+  prove @is_entering_at(change, level + 1, part)
   unfold @is_entering_at(change, level + 1, part)
-  prove are_member_bits(model, change.before) by { unfold @is_entering(change, level + 1) }
   changes_count(change, part)
   Marks.of(model, change.after()).in_part(part).has_small_count(model.above(part), Int.max_value())
   parent = model.parent(part)
-  if @tallies.group_of(share.own) is some(group) { unfold covers(model, group, part, part + 1) }
   if share.pool.is_used() and @tallies.group_of(share.pool) is some(group) {
     model.knows_child(parent, @pools[parent].first)
-    unfold covers(model, group, @pools[parent].first, model.end_child(parent))
   }
 }
 
@@ -486,12 +454,10 @@ proof fn Census.has_entered(self, earlier: Census<W>, change: Recount, level: In
   }
 
   unfold earlier.is_entering(change, level + 1)
-  toggles(model, change.before, change.position)
   changes_count(change, part)
   prove every other in 1..@shares.size { @is_entering_at(change, level, other) } by {
     (theirs, parent) = (earlier.shares[other], model.parent(other))
     model.knows_part(other)
-    unfold earlier.is_entering_at(change, level + 1, other)
     if theirs.pool.is_used() { model.knows_child(parent, @pools[parent].first) }
     if model.has_child(parent, part) { model.knows_child(parent, part) }
     prove @shares[other].is_of(model, other, @pools, @tallies)
@@ -501,15 +467,7 @@ proof fn Census.has_entered(self, earlier: Census<W>, change: Recount, level: In
       @tallies,
       bits_seen(change, level, model.level(other), other, other + 1),
     )
-    prove has_counted(
-      @tallies,
-      theirs.pool,
-      bits_seen(change, level, model.level(other), @pools[parent].first, model.end_child(parent)),
-    )
-    unfold @is_entering_at(change, level, other)
   }
-
-  unfold @is_entering(change, level)
 }
 
 proof fn Census.ends_entering(self, change: Recount) {
@@ -520,17 +478,6 @@ proof fn Census.ends_entering(self, change: Recount) {
   claim is_caught_up(model, @shares, @tallies, @pools)
 
   unfold @is_entering(change, 0)
-  toggles(model, change.before, change.position)
-  prove every part in 1..@shares.size {
-    @shares[part].is_of(model, part, @pools, @tallies)
-      and @shares[part].has_own_counts(model, part, @tallies, @tallies.bits)
-      and has_counted(@tallies, @shares[part].pool, @tallies.bits)
-  } by {
-    model.knows_part(part)
-    unfold @is_entering_at(change, 0, part)
-  }
-
-  unfold is_caught_up(model, @shares, @tallies, @pools)
 }
 
 pub proof fn Census.knows_most(self, sum: Sum<W>, model: Atlas) {

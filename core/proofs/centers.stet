@@ -12,14 +12,6 @@ pub spec fn Block.is_nested(self) -> Bool {
   }
 }
 
-proof fn Block.nests(self, slot: Int, below: Int) {
-  require @is_nested(), 0 <= slot < @size()
-  claim slot < @end(slot) <= @size() <= slot_count
-    and if slot <= below < @end(slot) { @end(below) <= @end(slot) }
-
-  unfold @is_nested()
-}
-
 // Whether no branch of a center in this block has over half of `size` nodes.
 pub spec fn Block.is_halved_by(self, center: Int, size: Int) -> Bool {
   size > 0
@@ -96,8 +88,6 @@ proof fn Block.splits_piece(self, piece: u64, slot: Slot) {
       and has_bit(outside, at) == (has_bit(piece, at) and not slot <= at < @end(slot))
   }
 
-  @nests(slot, slot)
-  masks_bits(piece, @subtree(slot))
   splits_ones(piece, inside, outside, slot, @end(slot), slot_count)
 }
 
@@ -106,9 +96,7 @@ proof fn Block.starts_whole(self, piece: u64, center: Slot, size: Int) {
   require every at in 0..slot_count { has_bit(piece, at) == (at < @size()) }
   claim @is_piece(piece, 0) and @halves(piece, center, size)
 
-  unfold @is_nested()
   prove every end in 0..=slot_count { ones_before(piece, end) == min(end, @size()) }
-  unfold @halves(piece, center, size)
 }
 
 proof fn Block.goes_below(
@@ -131,9 +119,6 @@ proof fn Block.goes_below(
   claim @is_piece(piece, child) and has_bit(piece, slot) and 2 * ones(piece) <= size
 
   @splits_piece(whole, child)
-  unfold @halves(whole, center, size)
-  unfold @is_piece(whole, top)
-  unfold @is_piece(piece, child)
 }
 
 proof fn Block.goes_above(
@@ -155,15 +140,7 @@ proof fn Block.goes_above(
     slot != center
   claim @is_piece(piece, top) and has_bit(piece, slot) and 2 * ones(piece) <= size
 
-  unfold @is_piece(whole, top)
-  @nests(top, center)
   @splits_piece(whole, center)
-  prove every below in center..@end(center) { @end(below) <= @end(center) } by {
-    @nests(center, below)
-  }
-
-  unfold @halves(whole, center, size)
-  unfold @is_piece(piece, top)
 }
 
 proof fn Block.has_heavy_top(self, piece: u64, top: Int) {
@@ -172,11 +149,7 @@ proof fn Block.has_heavy_top(self, piece: u64, top: Int) {
     and ones(piece) > 0
     and every at in @size()..slot_count { not has_bit(piece, at) }
 
-  unfold @is_piece(piece, top)
-  @nests(top, top)
   has_no_ones(piece, 0, top)
-  has_no_ones(piece, @end(top), slot_count)
-  prove every end in top + 1..=slot_count { ones_before(piece, end) > 0 }
 }
 
 proof fn Block.is_centered(self, piece: u64, top: Int, center: Slot) {
@@ -184,14 +157,7 @@ proof fn Block.is_centered(self, piece: u64, top: Int, center: Slot) {
   require every at in center + 1..slot_count { not (has_bit(piece, at) and @is_heavy(piece, at)) }
   claim @halves(piece, center, ones(piece))
 
-  unfold @is_piece(piece, top)
-  @nests(top, center)
-  prove every below in center + 1..@end(center) { 2 * @weight(piece, below) <= ones(piece) } by {
-    @nests(below, below)
-    if not has_bit(piece, below) { has_no_ones(piece, below, @end(below)) }
-  }
-
-  unfold @halves(piece, center, ones(piece))
+  prove every below in center + 1..@end(center) { 2 * @weight(piece, below) <= ones(piece) }
 }
 
 proof fn holds_fewer(fewer: [Run], more: [Run], start: Int, end: Int) {
@@ -202,8 +168,6 @@ proof fn holds_fewer(fewer: [Run], more: [Run], start: Int, end: Int) {
   decreases max(end - start, 0)
   claim held(fewer, start, end) <= held(more, start, end)
 
-  unfold held(fewer, start, end)
-  unfold held(more, start, end)
   if start < end { holds_fewer(fewer, more, start, end - 1) }
 }
 
@@ -225,20 +189,13 @@ pub proof fn Block.is_from_centroid(self, tree: Rooted, runs: [Run], piece: [Run
   prove every slot in 0..@size() {
     every below in slot..@end(slot) { @end(below) <= @end(slot) }
   } by {
-    @compares(tree, runs, slot, below)
     tree.covers_parent(nth_place(runs, slot), nth_place(runs, below))
-    held_splits(runs, 0, tree.end(nth_place(runs, below)), tree.end(nth_place(runs, slot)))
   }
 
-  unfold @is_nested()
   middle = nth_place(runs, center)
-  @compares(tree, runs, center, center)
-  tree.nests(middle)
-  is_nth(piece, middle)
   prove every below in center + 1..@end(center) { 2 * (@end(below) - below) <= size_of(piece) } by {
     (place, child) = (nth_place(runs, below), tree.way(middle, nth_place(runs, below)))
     @compares(tree, runs, center, below)
-    knows_slot(tree, runs, below)
     tree.nests(place)
     tree.finds_way(middle, place)
     tree.covers_parent(child, place)
@@ -246,10 +203,8 @@ pub proof fn Block.is_from_centroid(self, tree: Rooted, runs: [Run], piece: [Run
     holds_fewer(runs, piece, place, tree.end(place))
     held_splits(piece, child, place, tree.end(child))
     held_splits(piece, place, tree.end(place), tree.end(child))
-    unfold has_light_children(tree, piece, middle)
   }
 
-  knows_slot(tree, runs, center)
   holds_fewer(runs, piece, 0, middle)
   holds_fewer(runs, piece, tree.end(middle), place_limit)
   held_splits(runs, 0, tree.end(middle), place_limit)

@@ -86,23 +86,6 @@ spec fn Counters.is_summed_up_to(
     }
 }
 
-proof fn Counters.sums_zeros(self, start: Int, end: Int, is_in_bytes: Bool) {
-  require every at in start..end { @value(at, is_in_bytes) == 0 }
-  decreases max(end - start, 0)
-  claim @exact_sum(start, end, is_in_bytes) == 0
-
-  if start < end { @sums_zeros(start, end - 1, is_in_bytes) }
-}
-
-proof fn Counters.starts_summed(self) {
-  require every byte in @bytes { byte == 0 }, every cell in @cells { cell.int() == 0 }
-  claim every stretch: Stretch { @is_summed(stretch) } by {
-    prove every at: Int { @shortfall(at, stretch.is_in_bytes) == 0 } by {
-      @sums_zeros(@group_of(at), @group_of(at + 1), stretch.is_in_bytes)
-    }
-  }
-}
-
 proof fn Counters.sums_alike(self, start: Int, end: Int) {
   decreases max(end - start, 0)
   claim start < @size or @exact_sum(start, end, true) == @exact_sum(start, end, false)
@@ -157,7 +140,6 @@ proof fn Counters.changes_one(
       @sums_change(before, other.first, other.end(), other.is_in_bytes, counter, amount)
     }
 
-    unfold before.is_summed(other)
     unfold before.has_totals(other.first, other.end(), other.is_in_bytes)
     prove every at: Int {
       if at >= @size and tower.has(at) {
@@ -166,11 +148,7 @@ proof fn Counters.changes_one(
       }
     } by {
       @sums_change(before, @group_of(at), @group_of(at + 1), other.is_in_bytes, counter, amount)
-      unfold @shortfall(at, other.is_in_bytes)
-      unfold before.shortfall(at, other.is_in_bytes)
     }
-
-    unfold @is_summed_up_to(other, counter, stretch.count, amount)
   }
 }
 
@@ -192,7 +170,6 @@ proof fn Counters.passes_up(self, before: Counters<W>, changed: Int, width: Size
     added = @value(total, false) - before.value(total, false)
     tower.climbs(changed)
     tower.climbs(total)
-    unfold before.is_summed_up_to(other, changed, width, amount)
     prove if tower.has(total) { added == amount } by {
       unfold before.shortfall(total, is_in_bytes)
       before.sums_less(floor.start, @group_of(total), @group_of(total + 1), floor.end, is_in_bytes)
@@ -204,8 +181,6 @@ proof fn Counters.passes_up(self, before: Counters<W>, changed: Int, width: Size
       }
     } by {
       @sums_change(before, @group_of(at), @group_of(at + 1), is_in_bytes, total, added)
-      unfold @shortfall(at, is_in_bytes)
-      unfold before.shortfall(at, is_in_bytes)
     }
 
     prove if tower.has(total) { @exact_sum(above.start, above.end, is_in_bytes) <= W.most } by {
@@ -217,17 +192,12 @@ proof fn Counters.passes_up(self, before: Counters<W>, changed: Int, width: Size
       @sums_less(floor.start, @group_of(above.start), @group_of(above.end), floor.end, is_in_bytes)
       @sums_change(before, floor.start, floor.end, is_in_bytes, total, added)
     }
-
-    unfold @is_summed_up_to(other, total, width / group_size, amount)
   }
 }
 
 proof fn Counters.sums_less(self, start: Int, from: Int, to: Int, end: Int, is_in_bytes: Bool) {
   require start <= from <= to <= end
   claim @exact_sum(from, to, is_in_bytes) <= @exact_sum(start, end, is_in_bytes)
-
-  @splits(start, from, end, is_in_bytes)
-  @splits(from, to, end, is_in_bytes)
 }
 
 proof fn Counters.may_stop(self, changed: Int, width: Int, amount: Int) {
@@ -238,9 +208,6 @@ proof fn Counters.may_stop(self, changed: Int, width: Int, amount: Int) {
     }
   } by {
     @tower(other.first, other.end()).climbs(changed)
-    unfold @is_summed_up_to(other, changed, width, amount)
-    unfold @is_summed(other)
-    unfold @has_totals(other.first, other.end(), other.is_in_bytes)
   }
 }
 
@@ -248,8 +215,6 @@ proof fn Counters.is_summed_inside(self, stretch: Stretch, end: Int) {
   require @is_summed(stretch), end <= stretch.end() <= @size
   claim @has_totals(stretch.first, end, stretch.is_in_bytes)
 
-  unfold @is_summed(stretch)
-  unfold @has_totals(stretch.first, stretch.end(), stretch.is_in_bytes)
   prove every at: Int {
     if at >= @size and @tower(stretch.first, end).has(at) {
       @shortfall(at, stretch.is_in_bytes) == 0
@@ -277,7 +242,6 @@ proof fn Counters.sums_up(self, start: Int, end: Int, is_in_bytes: Bool) {
   if start < end {
     @sums_up(start, end - 1, is_in_bytes)
     @splits(@group_of(start), @group_of(end - 1), @group_of(end), is_in_bytes)
-    unfold @shortfall(end - 1, is_in_bytes)
   }
 }
 
@@ -297,15 +261,8 @@ proof fn Counters.rises(self, start: Size, end: Int, is_in_bytes: Bool) {
   unfold @has_totals(start, end, is_in_bytes)
   prove every at: Int {
     if above.has(at) { @shortfall(at, is_in_bytes) == 0 }
-  } by {
-    unfold @tower(start, end).has(at)
-  }
-
-  prove every at in above.start..above.end { @shortfall(at, is_in_bytes) == 0 } by {
-    unfold above.has(at)
   }
 
   @sums_up(above.start, above.end, is_in_bytes)
   @splits(start, low, end, is_in_bytes)
-  @splits(low, high, end, is_in_bytes)
 }

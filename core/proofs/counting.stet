@@ -92,7 +92,6 @@ proof fn Index.may_skip(self, home: Home<W>, reach: Int, level: Int) {
   @knows_inner(0, piece, 1)
   @splits_count(home, reach, level)
   @entered().in_part(piece).count_if_nearest_is_out(model.center(piece), left)
-  unfold @adds_nothing(home, reach, level)
 }
 
 proof fn Index.knows_count(self, part: Int, reach: Int) {
@@ -116,7 +115,6 @@ proof fn Index.knows_count(self, part: Int, reach: Int) {
   model.knows_part(part)
   model.knows_part(model.parent(part))
   model.has_span(part)
-  model.tree.is_symmetric(above, above)
   is_fresh(@outer, @entered(), 0, part)
   inside.count_if_nearest_is_out(above, reach)
   if @outer.rank(part, -1) >= scaled(W.bits, -reach) {
@@ -160,7 +158,6 @@ proof fn Index.corrects_near(self, home: Home<W>, neighborhood: u64, reach: Int)
   @opens(part)
   model.spans_blocks(part, @parts[part].entry.block())
   is_one_word(model, @bits, block)
-  marks.has_no_bits(model, block)
   home.splits_block(model, @bits[block], neighborhood)
   Marks.in_block(model, block, @bits[block] & ~neighborhood).count_beyond(place, above, reach)
 }

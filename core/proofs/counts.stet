@@ -39,17 +39,11 @@ pub proof fn Marks.counts_alike(
   }
 
   claim @count(from, reach) == other.count(other_from, other_reach)
-
-  prove every end in 0..=limit {
-    @count_before(from, reach, end) == other.count_before(other_from, other_reach, end)
-  }
 }
 
 proof fn Marks.counts_none(self, from: Int, reach: Int) {
   require every position in 0..@atlas.position_limit() { not @reaches(from, reach, position) }
   claim @count(from, reach) == 0
-
-  prove every end in 0..=@atlas.position_limit() { @count_before(from, reach, end) == 0 }
 }
 
 pub proof fn Marks.count_of_none(self, from: Int, reach: Int) {
@@ -57,8 +51,6 @@ pub proof fn Marks.count_of_none(self, from: Int, reach: Int) {
 
   about @is_empty(), @count(from, reach)
   claim @count(from, reach) == 0
-
-  @counts_none(from, reach)
 }
 
 pub proof fn Marks.count_of_same(self, other: Marks, from: Int, reach: Int) {
@@ -66,9 +58,6 @@ pub proof fn Marks.count_of_same(self, other: Marks, from: Int, reach: Int) {
 
   about @is_same_as(other), @count(from, reach)
   claim @count(from, reach) == other.count(from, reach)
-
-  unfold @is_same_as(other)
-  @counts_alike(from, reach, other, from, reach)
 }
 
 pub proof fn Marks.count_of_two(self, a: Marks, b: Marks, from: Int, reach: Int) {
@@ -77,7 +66,6 @@ pub proof fn Marks.count_of_two(self, a: Marks, b: Marks, from: Int, reach: Int)
   about @splits_into(a, b), @count(from, reach)
   claim @count(from, reach) == a.count(from, reach) + b.count(from, reach)
 
-  unfold @splits_into(a, b)
   prove every end in 0..=@atlas.position_limit() {
     @count_before(from, reach, end)
       == a.count_before(from, reach, end) + b.count_before(from, reach, end)
@@ -90,7 +78,6 @@ pub proof fn Marks.count_of_one_more(self, fewer: Marks, added: Int, from: Int, 
   about @adds(fewer, added), @count(from, reach)
   claim @count(from, reach) == fewer.count(from, reach) + Int(gap(@atlas, from, added) <= reach)
 
-  unfold @adds(fewer, added)
   prove every end in 0..=@atlas.position_limit() {
     @count_before(from, reach, end)
       == fewer.count_before(from, reach, end)
@@ -101,16 +88,12 @@ pub proof fn Marks.count_of_one_more(self, fewer: Marks, added: Int, from: Int, 
 pub proof fn Marks.count_beyond(self, from: Int, via: Int, reach: Int) {
   require @are_beyond(from, via)
   claim @count(from, reach) == @count(via, reach - @atlas.tree.distance(via, from))
-
-  unfold @are_beyond(from, via)
-  @counts_alike(from, reach, self, via, reach - @atlas.tree.distance(via, from))
 }
 
 // If the nearest mark is out of reach, they all are.
 pub proof fn Marks.count_if_nearest_is_out(self, from: Int, reach: Int) {
   claim if @best(from, 1) >= scaled(@atlas.bits, reach + 1) { @count(from, reach) == 0 }
 
-  @finds_best(from, 1)
   if @best(from, 1) >= scaled(@atlas.bits, reach + 1) { @counts_none(from, reach) }
 }
 
@@ -125,16 +108,12 @@ pub proof fn Marks.count_if_farthest_is_in(self, from: Int, via: Int, reach: Int
 
   takes_no_shortcut(@atlas, from, via)
   @finds_best(via, -1)
-  @counts_alike(from, reach, self, via, Int.max_value())
   @counts_alike(via, left, self, via, Int.max_value())
 }
 
 pub proof fn Marks.count_at_limits(self, from: Int, reach: Int) {
   claim @count(from, reach)
     == if reach < 0 { 0 } else { @count(from, min(reach, greatest_distance(@atlas.bits))) }
-
-  if reach < 0 { @counts_none(from, reach) }
-  @counts_alike(from, reach, self, from, min(reach, greatest_distance(@atlas.bits)))
 }
 
 pub proof fn Marks.has_next_node(self, node: Int) {
@@ -146,7 +125,6 @@ pub proof fn Marks.has_next_node(self, node: Int) {
 
   claim if @has(added) { more.adds(fewer, added) } else { more.is_same_as(fewer) }
 
-  @atlas.tree.lists(node)
   prove every position in 0..@atlas.position_limit() {
     fewer.has(position) == (more.has(position) and position != added)
   } by {
@@ -158,17 +136,12 @@ pub proof fn Marks.has_next_node(self, node: Int) {
 pub proof fn Marks.has_only_nodes(self) {
   spec all = @before_node(@atlas.tree.places.size)
   claim @is_same_as(all) and @before_node(0).is_empty()
-
-  prove every position in 0..@atlas.position_limit() { @has(position) == all.has(position) } by {
-    @atlas.knows_slot(position)
-  }
 }
 
 pub proof fn Marks.has_small_count(self, from: Int, reach: Int) {
   claim @count(from, reach) <= u32.max_value()
 
   @has_only_nodes()
-  @atlas.knows_root()
   prove every end in 0..=@atlas.tree.places.size {
     @before_node(end).count(from, reach) <= end
   } by {

@@ -10,7 +10,6 @@ proof fn is_light(tree: Rooted, piece: [Run], middle: Int, at: Int) {
   require tree.is_preorder(), is_middle(piece, middle), tree.has(at), not tree.covers(at, middle)
   claim 2 * held(piece, at, tree.end(at)) <= size_of(piece)
 
-  tree.nests(at)
   is_held(piece, 0, middle, place_limit)
   (start, end) = if at > middle { (middle + 1, place_limit) } else { (0, middle) }
   held_splits(piece, start, at, end)
@@ -21,12 +20,9 @@ proof fn starts_light(tree: Rooted, piece: [Run], middle: Int) {
   require is_connected(tree, piece), is_middle(piece, middle)
   claim has_light_children(tree, piece, middle) and tree.covers(middle, middle)
 
-  connects(tree, piece, middle)
-  tree.nests(middle)
   prove every child in 1..tree.places.size {
     if tree.parent(child) == middle { 2 * held(piece, child, tree.end(child)) <= size_of(piece) }
   } by {
-    tree.nests(child)
     is_light(tree, piece, middle, child)
   }
 }
@@ -45,13 +41,11 @@ proof fn stays_light(tree: Rooted, piece: [Run], middle: Int, at: Int) {
 
   is_all_under_top(tree, piece)
   starts_at_top(piece)
-  connects(tree, piece, at)
   tree.nests(at)
   tree.goes_down(at, middle)
   prove every child in 1..tree.places.size {
     if tree.parent(child) == parent { 2 * held(piece, child, tree.end(child)) <= size_of(piece) }
   } by {
-    tree.goes_down(child, middle)
     is_light(tree, piece, middle, child)
   }
 }
@@ -138,25 +132,19 @@ proof fn is_branch_below(tree: Rooted, piece: [Run], child: Int, runs: [Run]) {
   claim is_half_branch(tree, piece, center, runs, child)
 
   tree.nests(child)
-  connects(tree, piece, center)
   if not holds(piece, child) {
     prove every at in child..tree.end(child) { not holds(piece, at) } by {
       holds_above(tree, piece, child, at)
     }
-
-    holds_none(piece, child, tree.end(child))
   }
 
   prove every at in 0..place_limit {
     holds(runs, at) == (holds(piece, at) and tree.way(center, at) == child)
   } by {
-    connects(tree, piece, at)
     tree.goes_down(child, at)
   }
 
-  tree.goes_down(child, child)
   branch_is_connected(tree, piece, center, runs, child)
-  unfold has_light_children(tree, piece, center)
 }
 
 proof fn is_branch_above(tree: Rooted, piece: [Run], center: Int, runs: [Run]) {
@@ -168,16 +156,11 @@ proof fn is_branch_above(tree: Rooted, piece: [Run], center: Int, runs: [Run]) {
 
   claim is_half_branch(tree, piece, center, runs, tree.parent(center))
 
-  connects(tree, piece, center)
   tree.nests(center)
   prove every at in 0..place_limit {
     holds(runs, at) == (holds(piece, at) and tree.way(center, at) == tree.parent(center))
-  } by {
-    connects(tree, piece, at)
-    tree.finds_way(center, at)
   }
 
-  tree.finds_way(center, tree.parent(center))
   branch_is_connected(tree, piece, center, runs, tree.parent(center))
 }
 
@@ -191,9 +174,6 @@ proof fn adds_center(tree: Rooted, piece: [Run], center: Int, before: [Run], aft
   prove every at in 0..place_limit {
     holds(after, at) == (holds(piece, at) and holds(after, tree.way(center, at)))
   } by {
-    holds_branch(tree, piece, center, before, at)
-    connects(tree, piece, center)
-    connects(tree, piece, at)
     tree.finds_way(center, at)
   }
 }
@@ -221,13 +201,10 @@ proof fn grows_draft(tree: Rooted, piece: [Run], child: Int, before: [Run], afte
   prove every at in 0..place_limit {
     holds(after, at) == (holds(piece, at) and holds(after, tree.way(center, at)))
   } by {
-    holds_branch(tree, piece, center, before, at)
     connects(tree, piece, at)
     tree.finds_way(center, at)
     tree.keeps_way(center, at)
     tree.goes_down(child, at)
-    tree.goes_down(child, tree.way(center, at))
-    connects(tree, piece, center)
     if tree.covers(child, at) { holds_above(tree, piece, child, at) }
   }
 }

@@ -98,37 +98,6 @@ proof fn ExtremesTable.keeps_summary(self, before: ExtremesTable<W>, changed: Si
   claim @is_summary(cell)
 
   @has_least_of(before, @group_of(cell), @group_of(cell) + group_size)
-  unfold @is_summary(cell)
-  unfold before.is_summary(cell)
-}
-
-proof fn ExtremesTable.changes_one(
-  self,
-  before: ExtremesTable<W>,
-  part: Size,
-  first: Int,
-  last: Int,
-) {
-  require @differs_only_at(before, part), part < @size
-  claim every a: Size {
-    every b: Size {
-      if before.is_summed(a, b) and are_same_or_apart(a, b, first, last, part) {
-        @is_summed_up_to(a, b, part, first, last)
-      }
-    }
-  } by {
-    unfold before.is_summed(a, b)
-    unfold @tower(a, b).has(part)
-    prove every cell: Int {
-      if cell >= @size and @tower(a, b).has(cell) and cell != @size + part / group_size {
-        @is_summary(cell)
-      }
-    } by {
-      @keeps_summary(before, part, cell)
-    }
-
-    unfold @is_summed_up_to(a, b, part, first, last)
-  }
 }
 
 proof fn ExtremesTable.may_stop(self, changed: Size, start: Int, end: Int) {
@@ -148,8 +117,6 @@ proof fn ExtremesTable.may_stop(self, changed: Size, start: Int, end: Int) {
       }
     } by {
       @tower(a, b).climbs(changed)
-      unfold @is_summed_up_to(a, b, changed, start, end)
-      unfold @is_summed(a, b)
     }
   }
 }
@@ -178,9 +145,7 @@ proof fn ExtremesTable.passes_up(
     }
   } by {
     @has_least_of(before, group, group + group_size)
-    unfold @is_summary(summary)
     @tower(a, b).climbs(changed)
-    unfold before.is_summed_up_to(a, b, changed, start, end)
     prove every cell: Int {
       if cell >= @size
           and @tower(a, b).has(cell)
@@ -190,9 +155,6 @@ proof fn ExtremesTable.passes_up(
     } by {
       @keeps_summary(before, summary, cell)
     }
-
-    unfold @is_summed_up_to(a, b, summary, above.start, above.end)
-    unfold @is_summed(a, b)
   }
 }
 
@@ -200,7 +162,6 @@ pub proof fn ExtremesTable.is_summed_inside(self, first: Int, last: Int, start: 
   require @is_summed(first, last), 0 <= first <= start, end <= last <= @size
   claim @is_summed(start, end)
 
-  unfold @is_summed(first, last)
   prove every cell: Int {
     if cell >= @size and @tower(start, end).has(cell) { @is_summary(cell) }
   } by {
@@ -224,7 +185,6 @@ proof fn ExtremesTable.sums_up(self, start: Int, end: Int, sign: Int) {
   if start < end {
     @sums_up(start, end - 1, sign)
     @splits(@group_of(start), @group_of(end - 1), @group_of(end), sign)
-    unfold @is_summary(end - 1)
   }
 }
 
@@ -242,13 +202,7 @@ proof fn ExtremesTable.rises(self, start: Size, end: Size, sign: Int) {
   )
 
   unfold @is_summed(start, end)
-  prove every cell: Int {
-    if above.has(cell) { @is_summary(cell) }
-  } by {
-    unfold @tower(start, end).has(cell)
-  }
 
-  prove every cell in above.start..above.end { @is_summary(cell) } by { unfold above.has(cell) }
   @sums_up(above.start, above.end, sign)
   @splits(start, low, end, sign)
   @splits(low, high, end, sign)
@@ -267,9 +221,5 @@ pub proof fn ExtremesTable.improves(
   decreases end - part
   claim @least(start, end, sign) == min(before.least(start, end, sign), @rank(part, sign))
 
-  if part < end - 1 {
-    @improves(before, start, part, end - 1, sign)
-  } else {
-    @has_least_of(before, start, part)
-  }
+  if part < end - 1 { @improves(before, start, part, end - 1, sign) }
 }

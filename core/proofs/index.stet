@@ -108,8 +108,6 @@ proof fn is_fresh<W: Word>(outer: ExtremesTable<W>, all: Marks, level: Int, part
     0 < part < all.atlas.plan.parts.size,
     all.atlas.level(part) > level
   claim has_extremes_of(outer, all, part)
-
-  unfold are_fresh(outer, all, level)
 }
 
 proof fn Index.opens(self, at: Int) {
@@ -130,7 +128,6 @@ proof fn Index.opens(self, at: Int) {
 
   unfold are_summaries(model, @parts, @nearest_ranks, @outer)
   model.knows_part(at)
-  unfold is_entry(model, at, @parts[at].entry)
   if at > 0 {
     model.knows_route(@parts[at].entry.block(), model.level(at) - 1)
   }
@@ -161,35 +158,18 @@ proof fn has_entry(model: Atlas, at: Int, most: Int) {
       and model.is_in(position, at)
 
   model.knows_part(at)
-  model.opens(at)
-  model.knows_root()
   if at == 0 { return }
-
-  model.tree.lists(model.entry(at))
 
   (parent, above, entry) = (model.parent(at), model.above(at), model.entry(at))
   model.tree.is_symmetric(above, entry)
   if part.is_block() {
     layout.opens_block(model, part.blocks.start)
-    model.knows_block(part.blocks.start)
   } else {
-    model.tree.lists(entry)
     model.finds_part(position, at)
     prove part.entry_length <= most by {
-      model.knows_part(parent)
       model.opens_child(parent, at)
-      unfold model.region(at).is_child(model.tree, model.region(parent), above, at)
-      unfold regions.is_branch(
-        model.tree,
-        model.region(parent).runs,
-        above,
-        model.region(at).runs,
-        entry,
-      )
       model.tree.finds_way(above, entry)
       model.tree.follows_way(above, entry)
-      model.tree.crosses_link(0, max(above, entry))
-      unfold blocks.has_short_blocks(model.tree, most)
     }
   }
 }
@@ -220,19 +200,12 @@ proof fn Index.starts_valid(self) {
 
   claim @is_ready_below(0) and @current().is_empty()
 
-  zero_has_no_bits()
   prove are_member_bits(model, @bits) and @entered().is_empty()
-  prove every part in 1..@parts.size { has_extremes_of(@outer, @entered(), part) } by {
-    prove @entered().in_part(part).is_empty()
-  }
+  prove every part in 1..@parts.size { has_extremes_of(@outer, @entered(), part) }
 
   prove every at, part in @parts { part.sums_up(@outer) } by {
-    model.knows_part(at)
     @outer.is_all_absent(model.first_child(at), model.end_child(at))
   }
-
-  unfold are_summaries(model, @parts, @nearest_ranks, @outer)
-  unfold are_fresh(@outer, @entered(), 0)
 }
 
 spec fn keeps_others<W: Word>(
@@ -268,8 +241,6 @@ proof fn Index.keeps_summaries(self, before: Index<W>, parent: Int, part: Int) {
 
   claim @has_summaries()
 
-  unfold have_pools(model, before.parts, @census.pools)
-  unfold have_pools(model, @parts, @census.pools)
   prove every at, other in @parts {
     other.is_of(model, at) and @nearest_ranks[at] == other.inner.nearest and other.sums_up(@outer)
   } by {
@@ -281,8 +252,6 @@ proof fn Index.keeps_summaries(self, before: Index<W>, parent: Int, part: Int) {
       @outer.has_least_of(before.outer, model.first_child(at), model.end_child(at))
     }
   }
-
-  unfold are_summaries(model, @parts, @nearest_ranks, @outer)
 }
 
 // What one more mark does to the extremes of a part on its route.
@@ -304,7 +273,6 @@ proof fn changes_part(more: Marks, fewer: Marks, position: Int, level: Int) {
     == min(fewer.in_part(part).best(above, -1), rank_of(model, -1, away) + node)
 
   model.knows_route(block, level)
-  model.knows_slot(position)
   more.adds_under(fewer, position, part, part + 1)
 }
 
@@ -371,16 +339,8 @@ proof fn starts_pending<W: Word>(
   prove every part in 1..after.atlas.plan.parts.size {
     is_fresh_or_pending(outer, before, after, block, levels, part)
   } by {
-    after.atlas.knows_part(part)
-    is_fresh(outer, before, 0, part)
-    if after.has(position) {
-      after.adds_under(before, position, part, part + 1)
-    } else {
-      before.adds_under(after, position, part, part + 1)
-    }
+    if after.has(position) { after.adds_under(before, position, part, part + 1) }
   }
-
-  unfold are_fresh_or_pending(outer, before, after, block, levels)
 }
 
 proof fn is_pending<W: Word>(
@@ -397,8 +357,6 @@ proof fn is_pending<W: Word>(
   require 0 < part < after.atlas.plan.parts.size, after.atlas.level(part) == level + 1
 
   claim has_extremes_of(outer, before, part)
-
-  unfold are_fresh_or_pending(outer, before, after, block, levels)
 }
 
 proof fn settles<W: Word>(
@@ -419,9 +377,6 @@ proof fn settles<W: Word>(
   require keeps_others(earlier, outer, after.atlas, part), has_extremes_of(outer, after, part)
 
   claim are_fresh_or_pending(outer, before, after, block, fewer)
-
-  unfold are_fresh_or_pending(earlier, before, after, block, more)
-  unfold are_fresh_or_pending(outer, before, after, block, fewer)
 }
 
 proof fn ends_pending<W: Word>(
@@ -435,15 +390,9 @@ proof fn ends_pending<W: Word>(
   require are_fresh_or_pending(outer, before, after, block, levels),
     every at in 0..64 { at < level or not has_bit(levels, at) }
   claim are_fresh(outer, after, level)
-
-  unfold are_fresh_or_pending(outer, before, after, block, levels)
-  unfold are_fresh(outer, after, level)
 }
 
 proof fn adds_levels(count: Int, inside: Int, outside: Int, size: Int) {
   require 0 <= inside, 0 <= outside, 0 <= count <= inside + outside, 1 << inside <= size
   claim 1 << count <= size << outside
-
-  shift_of_sum(inside, outside)
-  prove 1 << count <= 1 << (inside + outside)
 }

@@ -74,16 +74,7 @@ pub proof fn measures_step<W: Word>(
   claim step.exact_distance(detours) == model.away(home.position(), level)
   claim model.away(home.position(), level) <= words.greatest_distance(model.bits)
 
-  unfold step.is_of(model, block, level)
-  unfold home.is_of(model)
-  unfold step.exact_distance(detours)
   model.knows_route(block, level)
-  model.tree.spans(
-    model.center(model.part_at(block, level)),
-    home.place(model),
-    words.greatest_distance(model.bits),
-  )
-  unfold model.is_measured_by(block, level, step.gate(), step.from_top.int())
 }
 
 pub spec fn center_slot(model: Atlas, block: Int) -> Int {
@@ -106,8 +97,6 @@ pub proof fn opens_block(model: Atlas, block: Int) {
   claim planned.route.end - planned.route.start == model.route_size(block)
 
   model.knows_block(block)
-  model.knows_part(model.part_of(block))
-  unfold model.plan.has_block(model.tree, region)
   is_nth(region.runs, region.entry)
 }
 
@@ -132,20 +121,11 @@ spec fn are_blocks<W: Word>(model: Atlas, blocks: [Block<W>]) -> Bool {
   blocks.size == model.plan.blocks.size and every at, block in blocks { is_block(model, at, block) }
 }
 
-proof fn has_block<W: Word>(model: Atlas, blocks: [Block<W>], at: Int) {
-  require are_blocks(model, blocks), model.has_block(at)
-  claim is_block(model, at, blocks[at])
-
-  unfold are_blocks(model, blocks)
-}
-
 proof fn has_detour<W: Word>(model: Atlas, at: Int, block: Block<W>, slot: Slot, gate: Int) {
   require is_block(model, at, block), slot < block.size(), model.has_gate(at, gate)
   claim block.turn(slot, gate) < slot_count
   claim block.exact_detour(slot, gate) == model.detour(at * slot_count + slot, gate)
 
-  unfold is_block(model, at, block)
-  unfold model.detour(at * slot_count + slot, gate)
   block.has_detour(model.tree, model.runs(at), slot, gate, model.gate_slot(at, gate))
 }
 
@@ -157,7 +137,6 @@ proof fn Layout.measures(self, block: Int, a: Slot, b: Slot) {
   claim @blocks[block].gap(a, b) == @atlas.tree.distance(@atlas.place(from), @atlas.place(to))
   claim @blocks[block].nodes[b] == @atlas.node(to)
 
-  has_block(@atlas, @blocks, block)
   @blocks[block].measures(@atlas.tree, @atlas.runs(block), a, b)
 }
 
@@ -196,13 +175,6 @@ pub proof fn Layout.has_route(self, block: Int) {
   }
 
   @atlas.knows_block(block)
-  unfold are_routes(@atlas, @steps, @route_sizes, @longest_route)
-  prove (block + 1) * @longest_route <= @steps.size
-  prove every level in 0..Int(@longest_route) {
-    @steps[block * @longest_route + level].is_of(@atlas, block, level)
-  } by {
-    division_is_unique(block * @longest_route + level, @longest_route, block, level)
-  }
 }
 
 // Whether each node whose position is before `end` has its home.
@@ -211,15 +183,6 @@ spec fn are_homes<W: Word>(model: Atlas, homes: [Home<W>], end: Int) -> Bool {
   every node, home in homes {
     spec position = model.position_of(model.tree.place_of(node))
     position >= end or home.is_of(model) and home.position() == position
-  }
-}
-
-proof fn has_no_homes<W: Word>(model: Atlas, homes: [Home<W>]) {
-  require homes.size == model.tree.places.size
-  claim are_homes(model, homes, 0)
-
-  prove every node in 0..homes.size { model.position_of(model.tree.place_of(node)) >= 0 } by {
-    model.tree.lists(node)
   }
 }
 
@@ -241,17 +204,7 @@ proof fn adds_home<W: Word>(model: Atlas, homes: [Home<W>], block: Block<W>, hom
 
   opens_block(model, home.block())
   model.knows_slot(position)
-  block.measures(model.tree, model.runs(home.block()), 0, home.slot())
-  unfold model.is_member(position)
   if model.is_member(position) { model.has_one_position(position) }
-  prove every other in 0..homes.size {
-    (model.position_of(model.tree.place_of(other)) == position)
-      == (other == node and model.is_member(position))
-  } by {
-    model.tree.lists(other)
-  }
-
-  unfold are_homes(model, homes, position)
 }
 
 pub proof fn Layout.measures_slot(self, step: Step<W>, block: Int, level: Int, slot: Slot) {
@@ -269,9 +222,6 @@ pub proof fn Layout.measures_slot(self, step: Step<W>, block: Int, level: Int, s
     and @blocks[block].turn(slot, step.gate()) < slot_count
 
   @atlas.knows_route(block, level)
-  unfold step.is_of(@atlas, block, level)
-  unfold @atlas.is_measured_by(block, level, step.gate(), step.from_top.int())
-  has_block(@atlas, @blocks, block)
   has_detour(@atlas, block, @blocks[block], slot, step.gate())
 }
 
@@ -296,21 +246,12 @@ pub proof fn Home.splits_block(self, model: Atlas, bits: u64, neighborhood: u64)
   opens_block(model, @block())
   model.knows_block(@block())
   model.knows_part(model.part_of(@block()))
-  unfold @is_of(model)
   prove every position in 0..model.position_limit() {
     if far.has(position) {
       gap(model, @place(model), position)
         == model.tree.distance(center, @place(model)) + gap(model, center, position)
     }
   } by {
-    unfold is_spread(
-      model.tree,
-      model.runs(@block()),
-      center_slot(model, @block()),
-      @slot(),
-      @spread(),
-    )
-    model.knows_slot(position)
     model.tree.passes_center(center, @place(model), model.place(position))
   }
 }
@@ -325,16 +266,8 @@ pub proof fn Layout.has_centroid(self, block: Int, center: Slot) {
   claim @blocks[block].is_nested() and @blocks[block].is_halved_by(center, size_of(piece.runs))
   claim @blocks[block].size() == size_of(@atlas.runs(block))
 
-  has_block(@atlas, @blocks, block)
-  @atlas.knows_block(block)
   @atlas.knows_part(part)
   @atlas.opens_child(@atlas.parent(part), part)
-  unfold @atlas.region(part).is_child(@atlas.tree, piece, @atlas.above(part), part)
-  prove every at in 0..runs.place_limit {
-    if runs.holds(@atlas.runs(block), at) { runs.holds(piece.runs, at) }
-  } by {
-    regions.holds_branch(@atlas.tree, piece.runs, @atlas.above(part), @atlas.runs(block), at)
-  }
 
   @blocks[block].is_from_centroid(@atlas.tree, @atlas.runs(block), piece.runs, center)
 }
@@ -360,12 +293,6 @@ proof fn Layout.has_small_detour(self, block: Int, slot: Slot, gate: Int) {
     and @blocks[block].exact_detour(slot, gate) == detour
   claim detour >= -Int.max_value()
 
-  door = block * slot_count + @atlas.gate_slot(block, gate)
   opens_block(@atlas, block)
-  has_block(@atlas, @blocks, block)
   has_detour(@atlas, block, @blocks[block], slot, gate)
-  runs.starts_at_top(@atlas.runs(block))
-  @atlas.knows_slot(door)
-  unfold @atlas.detour(block * slot_count + slot, gate)
-  prove detour >= -gap(@atlas, @atlas.place(door), block * slot_count)
 }

@@ -66,18 +66,11 @@ proof fn is_made_of(tree: Rooted, links: [Link]) {
 
   claim is_tree_of(tree, links) and every at in 1..places.size { tree.lengths[at] >= 0 }
 
-  prove every at in 1..places.size { tree.lengths[at] >= 0 }
-  prove every at in 0..places.size { tree.place_of(tree.node(at)) == at } by {
-    unfold tree.place_of(tree.node(at))
-  }
-
   prove every node in 0..places.size {
     tree.has(tree.place_of(node)) and tree.node(tree.place_of(node)) == node
   } by {
     fills_range(places.map(place => Int(place.node)), node)
   }
-
-  unfold tree.lists_each_node()
 }
 
 // Each place but the first has a different link above it, which leaves no link over.
@@ -87,11 +80,6 @@ proof fn uses_link(tree: Rooted, links: [Link], link: Int) {
 
   prove every a in 1..tree.places.size {
     every b in 1..a { link_above(tree, links, a) != link_above(tree, links, b) }
-  } by {
-    tree.nests(b)
-    tree.lists(a)
-    tree.lists(b)
-    tree.lists(tree.parent(b))
   }
 
   fills_range(range_list(1, tree.places.size).map(at => link_above(tree, links, at)), link)
@@ -103,8 +91,6 @@ proof fn no_walk_is_shorter(tree: Rooted, links: [Link], walk: Walk, from: Int, 
   decreases walk.steps.size
   claim walk.length() >= tree.between_nodes(from, to)
 
-  tree.lists(from)
-  tree.is_symmetric(tree.place_of(from), tree.place_of(to))
   if walk.steps.last() is some(last) {
     no_walk_is_shorter(
       tree,
@@ -121,8 +107,6 @@ proof fn no_walk_is_shorter(tree: Rooted, links: [Link], walk: Walk, from: Int, 
       }
     } by {
       tree.nests(at)
-      tree.lists(at)
-      tree.lists(tree.parent(at))
       tree.crosses_link(tree.place_of(from), at)
     }
   }
@@ -215,22 +199,10 @@ proof fn measures_links(tree: Rooted, links: [Link]) {
     measures_pair(tree, links, from, to)
   }
 
-  unfold is_valid_tree(size, links)
-  if tree.spans_at_most(Int.max_value()) {
-    prove every from in 0..size {
-      every to in 0..size { is_in_range(links, from, to) }
-    } by {
-      measures_pair(tree, links, from, to)
-      tree.lists(from)
-      tree.lists(to)
-      tree.spans(tree.place_of(from), tree.place_of(to), Int.max_value())
-    }
-  } else if is_valid_tree(size, links) {
+  if tree.spans_at_most(Int.max_value()) {} else if is_valid_tree(size, links) {
     prove every a in 0..size {
       every b in 0..size { tree.distance(a, b) <= Int.max_value() }
     } by {
-      tree.lists(a)
-      tree.lists(b)
       measures_pair(tree, links, tree.node(a), tree.node(b))
     }
   }
@@ -256,6 +228,7 @@ proof fn is_cut_off(links: [Link], is_seen: [Bool], apart: Int) {
     stays_inside(links, is_seen, walk, apart)
   }
 
+  // So this is a pair that a valid tree would have to join.
   prove not is_in_range(links, 0, apart)
 }
 
@@ -265,23 +238,6 @@ spec fn top_of(tree: Rooted, joined: Int, at: Int) -> Int {
   decreases max(at, 0)
 
   if at < joined or tree.parent(at) >= at { at } else { top_of(tree, joined, tree.parent(at)) }
-}
-
-proof fn climbs(tree: Rooted, joined: Int, at: Int) {
-  spec top = top_of(tree, joined + 1, at)
-
-  require tree.is_preorder(), tree.has(at), joined >= 0
-  decreases at
-
-  claim 0 <= top <= joined and tree.covers(top, at) and (top == joined) == tree.covers(joined, at)
-  claim top_of(tree, joined, at) == if top == joined { tree.parent(top) } else { top }
-
-  tree.nests(at)
-  if at > joined {
-    climbs(tree, joined, tree.parent(at))
-    tree.covers_parent(top, at)
-    tree.covers_parent(joined, at)
-  }
 }
 
 spec fn is_height(tree: Rooted, joined: Int, top: Int, height: Int) -> Bool {
@@ -310,39 +266,12 @@ spec fn are_heights(tree: Rooted, joined: Int, heights: [Int]) -> Bool {
     and every top in 0..min(joined, heights.size) { is_height(tree, joined, top, heights[top]) }
 }
 
-proof fn starts_apart(tree: Rooted, heights: [Int]) {
-  spec size = max(tree.places.size, 1)
-
-  require heights.size == tree.places.size, every height in heights { height == 0 }
-
-  claim are_heights(tree, size, heights)
-
-  prove every at in 0..heights.size {
-    tree.distance(at, at) == 0 and is_height(tree, size, at, 0)
-  } by {
-    tree.is_symmetric(at, at)
-    prove top_of(tree, size, at) == at
-    unfold is_height(tree, size, at, 0)
-  }
-}
-
 // The way from one group to its parent's goes up to the parent and down again.
 proof fn goes_over(tree: Rooted, top: Int, a: Int, b: Int) {
   require tree.is_preorder(), top > 0, tree.has(top), tree.has(a), tree.has(b)
   claim if top_of(tree, top + 1, a) == top and top_of(tree, top + 1, b) == tree.parent(top) {
     tree.distance(a, b) == tree.distance(b, a)
       and tree.distance(a, b) == tree.depth(a) + tree.depth(b) - 2 * tree.depth(tree.parent(top))
-  }
-
-  if top_of(tree, top + 1, a) == top and top_of(tree, top + 1, b) == tree.parent(top) {
-    climbs(tree, top, a)
-    climbs(tree, top, b)
-    tree.nests(top)
-    tree.leaves_by(top, a, b)
-    tree.crosses_link(b, top)
-    tree.crosses_link(0, top)
-    tree.descends(tree.parent(top), b)
-    tree.is_symmetric(a, b)
   }
 }
 
@@ -370,22 +299,13 @@ proof fn joins_parent(tree: Rooted, top: Int, heights: [Int]) {
   prove every at in 0..size {
     top_of(tree, top, at)
       == if top_of(tree, top + 1, at) == top { parent } else { top_of(tree, top + 1, at) }
-  } by {
-    climbs(tree, top, at)
   }
 
   prove every other in 0..top {
     other == parent or is_height(tree, top, other, heights[other])
-  } by {
-    unfold is_height(tree, top, other, heights[other])
-    unfold is_height(tree, top + 1, other, heights[other])
   }
 
-  unfold is_height(tree, top + 1, top, heights[top])
-  unfold is_height(tree, top + 1, parent, other_way)
-  prove is_height(tree, top, parent, max(other_way, way_down)) by {
-    unfold is_height(tree, top, parent, max(other_way, way_down))
-  }
+  prove is_height(tree, top, parent, max(other_way, way_down))
 
   prove every a in 0..size {
     every b in 0..size {
@@ -397,18 +317,11 @@ proof fn joins_parent(tree: Rooted, top: Int, heights: [Int]) {
   } by {
     goes_over(tree, top, a, b)
   }
-
-  unfold groups_fit(tree, top)
-  unfold groups_fit(tree, top + 1)
-  unfold tree.spans_at_most(Int.max_value())
 }
 
 proof fn ends_joined(tree: Rooted, heights: [Int]) {
   require tree.is_preorder(), are_heights(tree, 1, heights)
   claim tree.spans_at_most(Int.max_value())
 
-  prove every at in 0..tree.places.size { top_of(tree, 1, at) == 0 } by { climbs(tree, 0, at) }
-
-  unfold groups_fit(tree, 1)
-  unfold tree.spans_at_most(Int.max_value())
+  prove every at in 0..tree.places.size { top_of(tree, 1, at) == 0 }
 }

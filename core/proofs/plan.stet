@@ -144,30 +144,6 @@ proof fn stay_done(tree: Rooted, before: Plan, after: Plan, changed: Int) {
   claim every at in changed + 1..before.parts.size {
     if before.is_done(tree, at) { after.is_done(tree, at) }
   }
-
-  prove every at in changed + 1..before.parts.size {
-    if before.is_done(tree, at) { after.is_done(tree, at) }
-  } by {
-    stays_done(tree, before, after, changed, at)
-  }
-}
-
-proof fn stays_done(tree: Rooted, before: Plan, after: Plan, changed: Int, at: Int) {
-  require after.extends(before, changed), after.parts.size <= after.regions.size
-  require changed < at, before.is_done(tree, at)
-  claim after.is_done(tree, at)
-
-  unfold before.is_done(tree, at)
-  unfold after.is_done(tree, at)
-  (region, children) = (before.regions[at], before.parts[at].children)
-  prove after.regions[at] == region and after.parts[at] == before.parts[at]
-  if region.block >= 0 {
-    unfold before.has_block(tree, region)
-    prove after.has_block(tree, region) by { unfold after.has_block(tree, region) }
-  } else {
-    prove after.regions[children.start..children.end]
-      == before.regions[children.start..children.end]
-  }
 }
 
 spec fn Plan.awaits(self, tree: Rooted, at: Int, piece: Piece) -> Bool {
@@ -227,10 +203,6 @@ proof fn exits_by(tree: Rooted, runs: [Run], exit: Exit, center: Int, at: Int) {
   claim holds(runs, exit.place)
     and tree.distance(center, at) == exit.distance + tree.distance(exit.place, at)
   claim if tree.spans_at_most(Int.max_value()) { tree.distance(center, at) <= Int.max_value() }
-
-  unfold is_exit(tree, runs, exit, center)
-  connects(tree, runs, at)
-  tree.spans(center, at, Int.max_value())
 }
 
 proof fn fits_exits(
@@ -250,10 +222,7 @@ proof fn fits_exits(
     holds(child.runs, exit.place)
       or tree.distance(center, child.entry) + beyond[level] <= Int.max_value()
   } by {
-    unfold child.is_child(tree, outer, center, part)
-    holds_branch(tree, piece.runs, center, child.runs, child.entry)
     exits_by(tree, piece.runs, exit, outer.centers[level], child.entry)
-    exits_by(tree, piece.runs, exit, outer.centers[level], center)
     leaves_by_center(tree, piece.runs, center, child.runs, child.entry, exit.place)
   }
 }
@@ -303,20 +272,16 @@ proof fn keeps_exits(
   require are_exits_of(child.runs, way_in, piece.exits, beyond, exits)
   claim are_exits(tree, child, exits)
 
-  unfold child.is_child(tree, outer, center, way_in.part)
   prove every at in 0..place_limit {
     if holds(child.runs, at) {
       tree.distance(center, at) == way_in.distance + tree.distance(child.entry, at)
     }
   } by {
-    tree.is_symmetric(center, center)
     if child.block < 0 {
       comes_by_entry(tree, piece.runs, center, child.runs, child.entry, at)
     }
   }
 
-  connects(tree, piece.runs, center)
-  prove is_exit(tree, child.runs, way_in, center)
   prove every level, exit in piece.exits {
     is_exit(tree, child.runs, exits[level], outer.centers[level])
   } by {
@@ -326,14 +291,8 @@ proof fn keeps_exits(
           == exits[level].distance + tree.distance(exits[level].place, at)
       }
     } by {
-      holds_branch(tree, piece.runs, center, child.runs, at)
-      exits_by(tree, piece.runs, exit, outer.centers[level], at)
-      exits_by(tree, piece.runs, exit, outer.centers[level], center)
       leaves_by_center(tree, piece.runs, center, child.runs, at, exit.place)
     }
-
-    unfold is_exit(tree, piece.runs, exit, outer.centers[level])
-    unfold is_exit(tree, child.runs, exits[level], outer.centers[level])
   }
 }
 
@@ -361,12 +320,10 @@ proof fn takes_step(
 
   claim is_step(tree, region, lower_gates, level, step)
 
-  unfold is_exit(tree, region.runs, exit, region.centers[level])
   starts_at_top(region.runs)
   is_nth(region.runs, exit.place)
   connects(tree, region.runs, exit.place)
   tree.descends(top, exit.place)
-  unfold is_step(tree, region, lower_gates, level, step)
 }
 
 proof fn is_whole(tree: Rooted, runs: [Run]) {
@@ -378,7 +335,4 @@ proof fn is_whole(tree: Rooted, runs: [Run]) {
   claim every at in 0..tree.places.size { holds(runs, at) }
 
   counts_all(runs)
-  prove every at in 0..place_limit { holds(runs, at) == tree.has(at) }
-  prove every at in 0..tree.places.size { tree.has(tree.parent(at)) } by { tree.nests(at) }
-  unfold is_connected(tree, runs)
 }

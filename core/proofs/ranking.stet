@@ -35,7 +35,6 @@ proof fn Index.knows_change(self, node: Int) {
     changed.adds(@entered(), position)
   }
 
-  @atlas().tree.lists(node)
   toggles(@atlas(), @bits, position)
 }
 
@@ -50,7 +49,6 @@ proof fn Index.knows_run(self, fresh_level: Int, piece: Int, first: Int, end: In
     == @entered().under(first, end).best(model.center(piece), sign)
   claim @outer.is_summed(first, end) and end <= @outer.size
 
-  @opens(piece)
   @outer.is_summed_inside(model.first_child(piece), model.end_child(piece), first, end)
   if first < end {
     @knows_run(fresh_level, piece, first, end - 1, sign)

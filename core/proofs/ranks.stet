@@ -70,10 +70,6 @@ pub proof fn Marks.finds_best(self, from: Int, sign: Int) {
       @has(found) and rank <= rank_at(@atlas, from, sign, position)
     }
   }
-
-  unfold @best(from, sign)
-  unfold @best_position(from, sign)
-  if @has(found) { @atlas.knows_slot(found) }
 }
 
 pub proof fn Marks.best_of_none(self, from: Int, sign: Int) {
@@ -81,14 +77,10 @@ pub proof fn Marks.best_of_none(self, from: Int, sign: Int) {
 
   about @is_empty(), @best(from, sign)
   claim @best(from, sign) == absent_rank(@atlas.bits)
-
-  @finds_best(from, sign)
 }
 
 pub proof fn Marks.has_no_best(self, from: Int, sign: Int) {
   claim @is_empty() == (@best(from, sign) == absent_rank(@atlas.bits))
-
-  @finds_best(from, sign)
 }
 
 pub proof fn Marks.best_of_same(self, other: Marks, from: Int, sign: Int) {
@@ -96,10 +88,6 @@ pub proof fn Marks.best_of_same(self, other: Marks, from: Int, sign: Int) {
 
   about @is_same_as(other), @best(from, sign)
   claim @best(from, sign) == other.best(from, sign)
-
-  unfold @is_same_as(other)
-  @finds_best(from, sign)
-  other.finds_best(from, sign)
 }
 
 pub proof fn Marks.best_of_two(self, a: Marks, b: Marks, from: Int, sign: Int) {
@@ -108,10 +96,7 @@ pub proof fn Marks.best_of_two(self, a: Marks, b: Marks, from: Int, sign: Int) {
   about @splits_into(a, b), @best(from, sign)
   claim @best(from, sign) == min(a.best(from, sign), b.best(from, sign))
 
-  unfold @splits_into(a, b)
   @finds_best(from, sign)
-  a.finds_best(from, sign)
-  b.finds_best(from, sign)
 }
 
 pub proof fn Marks.best_of_one_more(self, fewer: Marks, added: Int, from: Int, sign: Int) {
@@ -121,10 +106,6 @@ pub proof fn Marks.best_of_one_more(self, fewer: Marks, added: Int, from: Int, s
 
   about @adds(fewer, added), @best(from, sign)
   claim @best(from, sign) == min(before, rank_at(@atlas, from, sign, added))
-
-  unfold @adds(fewer, added)
-  @finds_best(from, sign)
-  fewer.finds_best(from, sign)
 }
 
 pub proof fn Marks.best_beyond(self, from: Int, via: Int, sign: Int) {
@@ -133,7 +114,6 @@ pub proof fn Marks.best_beyond(self, from: Int, via: Int, sign: Int) {
   about @are_beyond(from, via), @best(from, sign)
   claim @best(from, sign) == moved(@atlas, @best(via, sign), sign, @atlas.tree.distance(via, from))
 
-  unfold @are_beyond(from, via)
   @finds_best(from, sign)
   @finds_best(via, sign)
 }

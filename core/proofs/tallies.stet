@@ -79,9 +79,6 @@ proof fn Shape.opens(self, model: Atlas, at: Int) {
         sorting: Sorting { items: listed, least: crowd.least, shift: crowd.tally.shift },
       })
   }
-
-  prove @has_bin(model, at, @entries.size) by { unfold @is_valid(model) }
-  unfold @has_bin(model, at, @entries.size)
 }
 
 proof fn Tallies.starts_counted(self, model: Atlas, end_entry: Int) {
@@ -94,14 +91,7 @@ proof fn Tallies.starts_counted(self, model: Atlas, end_entry: Int) {
   claim @shape().is_valid(model)
     and every root: Int { are_counted(@shape(), @counters, root, @bits) }
 
-  zero_has_no_bits()
   prove every item: Item { not item.is_marked(@bits) }
-  prove every at in 0..@bins.size { is_counted(@shape(), @counters, at, @bits) } by {
-    unfold marked_count(@shape().members(at), @bits)
-    unfold is_counted(@shape(), @counters, at, @bits)
-  }
-
-  unfold @shape().is_valid(model)
 }
 
 proof fn Recount.changes_count(self, level: Int, listed: [Item]) {
@@ -109,18 +99,12 @@ proof fn Recount.changes_count(self, level: Int, listed: [Item]) {
   claim marked_count(listed, @after())
     == marked_count(listed, @before) + @amount() * listed.count_of(@item(level))
 
-  unfold marked_count(listed, @after())
-  unfold marked_count(listed, @before)
   if listed.last() is some(last) {
     rest = listed[..listed.size - 1]
     @changes_count(level, rest)
-    unfold marked_count(rest, @after())
-    unfold marked_count(rest, @before)
-    unfold toggled(@before, @position)
     marks.toggles_bit(@before[@position / slot_count], @position % slot_count)
     unfold last.is_marked(@before)
     unfold last.is_marked(@after())
-    prove listed == rest + [last]
   }
 }
 
@@ -142,13 +126,10 @@ proof fn Shape.changes_bin(self, change: Recount, at: Int) {
       + if @is_changed(change, at) { change.amount() } else { 0 }
   claim if @is_changed(change, at) { listed.has(item) and bin.group.has(change.model, item) }
 
-  @opens(change.model, at)
   bucket_is_among(change.model, bin.group, bin.sorting, at - bin.tally.number())
   change.changes_count(bin.tally.level, listed)
   bin.sorting.has_in_bucket(at - bin.tally.number())
-  prove listed.count_of(item) == Int(listed.has(item)) by {
-    unfold are_among(change.model, bin.group, listed)
-  }
+  prove listed.count_of(item) == Int(listed.has(item))
 }
 
 pub spec fn Tallies.can_add(
@@ -237,7 +218,6 @@ proof fn Tallies.starts_adding(self, tally: Tally<W>, distance: Int, amount: Int
 
   (shape, root) = (@shape(), tally.number())
   shape.opens(change.model, root)
-  unfold is_group(change.model, @bins[root].group)
   @bins[root].group.lists_once(
     change.model,
     @bins[root].group.blocks.end * slot_count,
@@ -247,8 +227,6 @@ proof fn Tallies.starts_adding(self, tally: Tally<W>, distance: Int, amount: Int
     has_reached(shape, @counters, @counters, change, root, root, at)
   } by {
     shape.opens(change.model, at)
-    unfold are_counted(shape, @counters, root, change.before)
-    unfold has_reached(shape, @counters, @counters, change, root, root, at)
   }
 }
 
@@ -273,7 +251,6 @@ proof fn Tallies.has_room(self, start: Tallies<W>, tally: Tally<W>, change: Reco
   bin.sorting.ends_with_items(tally.bucket_count)
   @shape().changes_bin(change, at)
   unfold has_reached(@shape(), start.counters, @counters, change, bin.root, tally.number(), at)
-  unfold is_counted(@shape(), @counters, at, change.before)
 }
 
 proof fn Tallies.has_room_before(
@@ -305,7 +282,6 @@ proof fn Tallies.has_room_before(
       first,
       first + end - 1,
     )
-    unfold is_counted(@shape(), @counters, first + end - 1, change.before)
   }
 }
 
@@ -349,19 +325,7 @@ proof fn Tallies.adds_one(
       prove identical(@bins[changed], bin)
     }
 
-    prove @counters.has_value_of(
-      before.counters,
-      at,
-      changed,
-      not tally.has_crowds,
-      change.amount(),
-    )
     unfold has_reached(shape, start.counters, before.counters, change, bin.root, tally.number(), at)
-    unfold has_reached(shape, start.counters, @counters, change, bin.root, tally.end(), at)
-    unfold is_counted(shape, before.counters, at, change.before)
-    unfold is_counted(shape, before.counters, at, change.after())
-    unfold is_counted(shape, @counters, at, change.before)
-    unfold is_counted(shape, @counters, at, change.after())
   }
 }
 
@@ -402,9 +366,6 @@ proof fn Tallies.ends_adding(
     if tally.end() <= at < next and @bins[at].root == bin.root {
       shape.skips_bin(@counters, change, changed, at)
     }
-
-    unfold has_reached(shape, start.counters, @counters, change, bin.root, tally.end(), at)
-    unfold has_reached(shape, start.counters, @counters, change, bin.root, next, at)
   }
 
   if next == @bins.size { @has_added(start, outer, change) }
@@ -422,14 +383,7 @@ proof fn Shape.skips_bin(self, counted: Counters<W>, change: Recount, changed: I
   @changes_bin(change, at)
   @opens(change.model, at)
   @opens(change.model, changed)
-  prove @is_in_order(changed, at) by {
-    unfold @is_valid(change.model)
-    unfold @is_ordered(0)
-  }
-
-  unfold overlap(@members(changed), @members(at))
-  unfold is_counted(self, counted, at, change.before)
-  unfold is_counted(self, counted, at, change.after())
+  prove @is_in_order(changed, at)
 }
 
 proof fn Tallies.has_added(self, start: Tallies<W>, outer: Tally<W>, change: Recount) {
@@ -441,31 +395,6 @@ proof fn Tallies.has_added(self, start: Tallies<W>, outer: Tally<W>, change: Rec
   }
 
   claim @counts(outer, change.after()) and @keeps_others(start, outer, change)
-
-  prove every at, bin in @bins {
-    (if bin.root == outer.number() or is_counted(shape, start.counters, at, change.after()) {
-      is_counted(shape, @counters, at, change.after())
-    })
-      and if bin.root != outer.number() and is_counted(shape, start.counters, at, change.before) {
-        is_counted(shape, @counters, at, change.before)
-      }
-  } by {
-    unfold has_reached(shape, start.counters, @counters, change, outer.number(), @bins.size, at)
-  }
-
-  prove every root: Int {
-    (if root == outer.number() or are_counted(shape, start.counters, root, change.after()) {
-      are_counted(shape, @counters, root, change.after())
-    })
-      and if root != outer.number() and are_counted(shape, start.counters, root, change.before) {
-        are_counted(shape, @counters, root, change.before)
-      }
-  } by {
-    unfold are_counted(shape, start.counters, root, change.after())
-    unfold are_counted(shape, @counters, root, change.after())
-    unfold are_counted(shape, start.counters, root, change.before)
-    unfold are_counted(shape, @counters, root, change.before)
-  }
 }
 
 // A change outside a group leaves its tally right.
@@ -475,17 +404,12 @@ pub proof fn Tallies.ignores(self, tally: Tally<W>, change: Recount) {
   claim @counts(tally, change.after())
 
   shape = @shape()
-  unfold are_counted(shape, @counters, tally.number(), change.before)
   prove every at, bin in @bins {
     bin.root != tally.number() or is_counted(shape, @counters, at, change.after())
   } by {
     shape.opens(change.model, at)
     shape.changes_bin(change, at)
-    unfold is_counted(shape, @counters, at, change.before)
-    unfold is_counted(shape, @counters, at, change.after())
   }
-
-  unfold are_counted(shape, @counters, tally.number(), change.after())
 }
 
 pub spec fn Tallies.can_count(self, tally: Tally<W>) -> Bool {
@@ -499,8 +423,6 @@ pub spec fn Tallies.exact_count(self, tally: Tally<W>, reach: Int) -> Int {
 pub proof fn Tallies.counts_group(self, model: Atlas, tally: Tally<W>, group: Group, reach: Int) {
   require @is_valid(model), @group_of(tally) == group
   claim @exact_count(tally, reach) == marked_within(group.items(model), @bits, reach)
-
-  @shape().opens(model, tally.number())
 }
 
 spec fn Sum.asked(self) -> [Question<W>] { @questions[..min(@size, most_questions)] }
@@ -552,11 +474,8 @@ proof fn Tallies.sums_buckets(self, model: Atlas, outer: Tally<W>, first: Int, c
 
   @shape().opens(model, first)
   bin.sorting.adds_bucket(bin.tally.bucket_count, count - 1, @bits)
-  prove is_counted(@shape(), @counters, first + count, @bits) by {
-    unfold are_counted(@shape(), @counters, outer.number(), @bits)
-  }
+  prove is_counted(@shape(), @counters, first + count, @bits)
 
-  unfold is_counted(@shape(), @counters, first + count, @bits)
   if count > 0 { @sums_buckets(model, outer, first, count - 1) }
 }
 
@@ -634,10 +553,9 @@ proof fn Tallies.compares_entries(
   }
 
   bin = @bins[at]
-  prove @shape().has_bin(model, at, @entries.size) by { unfold @shape().is_valid(model) }
+  prove @shape().has_bin(model, at, @entries.size)
   unfold @shape().has_bin(model, at, @entries.size)
   bucket_is_among(model, bin.group, bin.sorting, at - tally.number())
-  unfold @format.lists(@entries, start, listed, bin.sorting.least, tally.shift)
   prove every which, item in listed {
     spec entry = entries[which].int()
     entry & last == item.position
@@ -676,26 +594,18 @@ proof fn is_exact_edge<W: Word>(
     every at, item in listed { (entries[at].int() <= edge) == (item.distance <= reach) }
   claim up_to_edge(listed, entries, bits, edge, end) == marked_within(listed[..end], bits, reach)
 
-  if end > 0 {
-    is_exact_edge(listed, entries, bits, edge, reach, end - 1)
-    items.counts_next(listed, bits, reach, end - 1)
-  }
+  if end > 0 { is_exact_edge(listed, entries, bits, edge, reach, end - 1) }
 }
 
 // The questions that a sum still has to ask can't make it overflow.
 pub proof fn Tallies.knows_most(self, sum: Sum<W>, model: Atlas) {
   require @can_answer(sum, model)
   claim (@value_of(sum) - sum.known).abs() <= most_questions << 32
-
-  @has_small_total(sum.asked(), model)
 }
 
 proof fn Tallies.has_small_total(self, questions: [Question<W>], model: Atlas) {
   require @is_valid(model), every asked in questions { @can_count(asked.tally) }
   claim @exact_total(questions).abs() <= questions.size << 32
 
-  if questions.last() is some(last) {
-    @shape().opens(model, last.tally.number())
-    @has_small_total(questions[..questions.size - 1], model)
-  }
+  if questions.last() is some(last) { @has_small_total(questions[..questions.size - 1], model) }
 }
