@@ -28,6 +28,7 @@ pub fn Buckets.new(
   require least <= greatest and bucket_size > 0
   proved require all.size <= node_count and every item in all { least <= item.distance <= greatest }
   claim result.items == all and result.least == least and result.has_counted(0)
+  claim result.ends_with(greatest) and (result.shift == 0 or result.bounds.size > 1)
 
   (reach, most_buckets) = (greatest - least, max(8 * Int(node_count) / bucket_size, 2))
   shift = u8(u64(reach / most_buckets).bit_width())
@@ -56,8 +57,26 @@ pub fn Buckets.settle(edit self, node_count: u32, bucket_size: u8) {
   proved require @has_counted(@items.size)
   claim @has_placed(0)
 
+  // A crowd is never joined into one bucket.
+  claim every distance: Int {
+    if bucket_size < node_count <= @items.size
+        and (old @bounds).size > 1
+        and (old self).ends_with(distance) {
+      bucket_of(distance - @least, @shift) > 0
+    }
+  }
+
+  claim if old @shift == 0 { @shift == 0 }
+
   while 0 < @shift < 62 and @bounds.size > 1 {
     invariant @has_counted(@items.size)
+    invariant every distance: Int {
+      if (old self).ends_with(distance) { @ends_with(distance) }
+    }
+
+    invariant if bucket_size < node_count <= @items.size and (old @bounds).size > 1 {
+      @bounds.size > 1
+    }
 
     proof @has_small_pairs()
     joined = List.filled_by(
@@ -69,6 +88,7 @@ pub fn Buckets.settle(edit self, node_count: u32, bucket_size: u8) {
     spec finer = self
     (@bounds, @shift) = (joined, @shift + 1)
     proof @joins(finer)
+    proof @sorting().ends_with_items(@bounds.size)
   }
 
   spec sorted = @sorting()
@@ -86,6 +106,8 @@ pub fn Buckets.settle(edit self, node_count: u32, bucket_size: u8) {
 }
 
 fn sum_of_squares(sizes: [u32]) -> i128 {
+  claim if sizes.size == 1 { result == Int(sizes[0]) * sizes[0] }
+
   var sum: i128 = 0
   for size in sizes { sum += u64(size) * u64(size) }
 
@@ -127,6 +149,11 @@ pub fn Buckets.skip_placing(edit self) {
 
   @bounds.pop()
   @bounds.insert(0, 0)
+}
+
+// Whether a distance belongs in the last bucket, before they're settled.
+pub spec fn Buckets.ends_with(self, distance: Int) -> Bool {
+  bucket_of(distance - @least, @shift) == @bounds.size - 1
 }
 
 pub spec fn Buckets.sorting(self) -> Sorting {

@@ -153,9 +153,10 @@ pub fn sort_crowd<W: Word>(
       and is_item(laid_out.atlas, level, item)
   }
 
-  proved require bucket_size > 0 and 0 < entries.size <= u32.max_value()
+  proved require 0 < bucket_size < entries.size <= u32.max_value()
   claim never panics
   claim result.items == crowd and result.has_sorted(entries, format)
+  claim result.shift == 0 or result.sorting().is_spread()
 
   positions = entries.map(entry => entry.int() & format.last_position())
   var distances = List.filled(entries.size, 0)
@@ -168,10 +169,19 @@ pub fn sort_crowd<W: Word>(
   (some(least), some(greatest)) = (distances.min(), distances.max()) else panic("an empty crowd")
 
   var sorted = Buckets.new(u32(entries.size), least, greatest, bucket_size, crowd)
-  for at, distance in distances { sorted.count(distance, proof_only(at)) }
+  for at, distance in distances {
+    invariant sorted.ends_with(greatest) and (sorted.shift == 0 or sorted.bounds.size > 1)
+
+    sorted.count(distance, proof_only(at))
+  }
 
   sorted.settle(u32(entries.size), bucket_size)
+  prove any item in crowd { item.distance == greatest }
+  spec settled = sorted.sorting()
+  prove settled.shift == 0 or settled.is_spread()
   for at, distance in distances {
+    invariant sorted.sorting() == settled
+
     sorted.place(edit entries, format, distance, positions[at], proof_only(at))
   }
 

@@ -55,6 +55,33 @@ pub spec fn Sorting.bucket_among(self, done: Int, key: Int) -> [Item] {
 
 pub spec fn Sorting.bucket(self, key: Int) -> [Item] { @bucket_among(@items.size, key) }
 
+// Whether two of the items are at least a bucket's width apart.
+pub spec fn Sorting.is_spread(self) -> Bool {
+  (any item in @items { item.distance == @least }) and any item in @items { @key(item) > 0 }
+}
+
+pub proof fn Sorting.is_wider(self, key: Int, finer: Sorting) {
+  require key >= 0 and 0 < @shift < 64 and 0 <= finer.shift < 64 and finer.items == @bucket(key)
+  claim if finer.is_spread() { finer.shift < @shift }
+
+  prove every item in finer.items { @key(item) == key }
+  prove every item in finer.items {
+    if bucket_of(finer.least - @least, @shift) == key and finer.key(item) > 0 {
+      finer.shift < @shift
+    }
+  } by {
+    shares_bucket(finer.least - @least, item.distance - @least, @shift, finer.shift)
+  }
+}
+
+proof fn shares_bucket(a: Int, b: Int, shift: Int, other_shift: Int) {
+  claim if 0 <= a <= b
+      and 0 <= shift <= other_shift < 64
+      and bucket_of(a, shift) == bucket_of(b, shift) {
+    bucket_of(b - a, other_shift) == 0
+  }
+}
+
 // The number of items in the buckets before this one.
 pub spec fn Sorting.start(self, key: Int) -> Int {
   claim result >= 0

@@ -191,6 +191,7 @@ fn Tallies.adopt(
   spec model = layout.atlas
   spec before = (old self).shape()
   spec sorted = buckets.sorting()
+  decreases buckets.shift
   proved require before.is_tidy() and first_entry + buckets.items.size <= end_entry <= @entries.size
   proved require before.bins.get(root)?.group == group
     or root == before.bins.size and buckets.items == group.items(model)
@@ -249,6 +250,7 @@ fn Tallies.adopt(
       edit @entries[start..end],
       proof_only(sorted.bucket(at)),
     )
+    proof sorted.is_wider(at, finer.sorting())
     inner = @adopt(finer, start, end, group, layout, bucket_size, root)
     spec nested = @shape()
     @crowds[first + at] = Crowd { least: finer.least, tally: inner }

@@ -18,6 +18,7 @@ pub fn AnyIndex.new(
   bucket_size: BucketSize = 32,
 ) -> AnyIndex {
   claim never panics except ["deep recursion", tallies.outgrow_words]
+  claim terminates
   claim result.atlas().tree == tree.model and result.is_valid() and result.current().is_empty()
 
   splits = Plan.of(tree, block_size)
