@@ -63,30 +63,56 @@ memory. On four cores, with the caller's 24 MB of links included, it measured:
 
 | Tree | Building | A call, 1 in 1,000 marked | A call, 1 in 4 marked | Peak memory |
 |-|-|-|-|-|
-| Roads | 130 ms | 0.45 µs | 0.55 µs | 125 MB |
+| Roads | 130 ms | 0.45 µs | 0.55 µs | 130 MB |
 | Bushy | 105 ms | 0.35 µs | 0.5 µs | 110 MB |
 | Path | 110 ms | 0.35 µs | 0.5 µs | 130 MB |
-| Hubs | 55 ms | 0.25 µs | 0.25 µs | 80 MB |
+| Hubs | 55 ms | 0.25 µs | 0.25 µs | 85 MB |
 
 ## What's proved
-- `mark` and `unmark` change what `is_marked` says of that node and of no other, and change nothing
-  if they're repeated or refused. `mark_count` is the number of marked nodes. That the three
-  questions see the same marks is only tested.
-- A call fails with `UnknownNode` exactly when its node isn't in the tree.
-- Links are refused if there are too many or too few, or if one has an unknown node or a negative
-  length.
+The claims are in nearestmark.stet. They hold for any tree, after any series of changes, in either
+width of word. A distance there is the length of the shortest walk along the links that you gave
+(core/walks.stet).
 
-The proofs are about calls that return. Many indexes and sums are checked at run time instead, so a
-bug there would be a panic.
+- `nearest` and `farthest` give a marked node and its exact distance. No mark is nearer, or farther,
+  and a tie goes to the lowest number. They give none only if there are no marks.
+- `count_within` counts each mark within the distance once, and no other.
+- Those three see just the marks that `is_marked` reports. No center's extremes or counts go stale,
+  though a change is entered one call late.
+- A new tree has no marks. `mark` and `unmark` change that node's mark and no other, and change
+  nothing if they're repeated or refused. `mark_count` is the number of marked nodes.
+- Pieces halve (`Plan.of` in core/plan.stet), and `centers_above` lists at most log2(n) centers.
+  That it lists the right ones is only tested.
+- A call fails with `UnknownNode` exactly when its node isn't in the tree.
+- Every call on a built tree ends, and none panics unless the stack runs out. So no count overflows
+  its byte or its 32-bit word.
+- If `Tree.new` returns, it has accepted the links exactly when they're one tree whose distances fit
+  in an Int. That it does return is only partly proved, as the next section says.
+
+`stet add` reports over 300 unproved guards and about a dozen loops, because it counts without using
+the claims. The claims rule out all but those in the first step of building, below.
+
+The proofs trust that the library code that they call, such as `bitset`, works as its authors say.
+Most of the lemmas are in core/proofs/.
+
+## What's checked at run time
+Both of these are in `Tree.new`. A bug in either could make it panic or hang, but couldn't lead to a
+wrong answer or a wrong refusal.
+
+- Its first step, which puts the nodes in order by a tour of the links, isn't proved (core/tour.stet
+  and parts of core/links.stet). The order is checked on every call instead. So is any finding that
+  the links leave a node unreachable, which is how a loop is caught.
+- The rest of building is proved to end, and to fit each node and distance into its word. Apart from
+  the stack, one check is left there: that there are few enough buckets, and entries in them, to be
+  numbered in a word (`outgrow_words` in core/tallies.stet).
 
 ## What's only tested
-- Every answer of `nearest`, `farthest` and `count_within` matches a full walk of the tree, ties
-  included (tests/walk.tests). That's tested with every set of marks on every shape of up to five
-  nodes, and on random trees, with both widths of word and with blocks of many sizes
-  (core/widths.tests). A path and a star of a million nodes are checked by arithmetic
-  (test/large.stet).
-- Building records every node once, at its true distance from each center above it. The centers are
-  true centroids, so pieces halve and `centers_above` never lists more than log2(n). Those are
-  tested on every shape of up to seven nodes, and on larger ones.
-- Valid trees are accepted, and loops, unreachable nodes and distances that overflow are refused.
-- The times above are measured, and not proved.
+- That `Tree.new` passes those checks and returns. That's tested on every list of links among four
+  nodes, on every shape of up to seven nodes, on random trees, and on a path and a star of a million
+  nodes (test/large.stet).
+- That a refusal gives the right reason.
+- That `centers_above` lists the centers that plain splitting would find.
+- The times and the memory above are measured.
+
+Tests also compare the three answers with a full walk of the tree (tests/walk.tests), in case a
+claim says the wrong thing. They try every set of marks on every shape of up to five nodes, and
+random trees with both widths of word and with blocks of many sizes (core/widths.tests).
