@@ -35,9 +35,6 @@ pub fn Buckets.new(
 
   // Buckets this wide are few enough to be numbered.
   prove reach >> shift < most_buckets
-  prove every item in all {
-    0 <= bucket_of(item.distance - least, shift) <= reach >> shift
-  }
 
   Buckets { shift, bounds: List.filled((reach >> shift) + 1, u32(0)), items: all, least }
 }
@@ -74,10 +71,6 @@ pub fn Buckets.settle(edit self, node_count: u32, bucket_size: u8) {
       if (old self).ends_with(distance) { @ends_with(distance) }
     }
 
-    invariant if bucket_size < node_count <= @items.size and (old @bounds).size > 1 {
-      @bounds.size > 1
-    }
-
     proof @has_small_pairs()
     joined = List.filled_by(
       @bounds.size.ceil_div(2),
@@ -92,7 +85,6 @@ pub fn Buckets.settle(edit self, node_count: u32, bucket_size: u8) {
   }
 
   spec sorted = @sorting()
-  proof sorted.ends_with_items(@bounds.size)
 
   @bounds.push(0)
   for at in 1..@bounds.size {
@@ -292,9 +284,7 @@ proof fn Buckets.places<W: Word>(
     format.lists(entries, bound, sorted.bucket_among(done + 1, at), @least, @shift)
   } by {
     sorted.fills_up(done + 1, key)
-    sorted.fills_up(done, at)
     if at != key { sorted.starts_in_order(min(at, key) + 1, max(at, key)) }
-    unfold format.lists(earlier, before.bounds[at], sorted.bucket_among(done, at), @least, @shift)
     unfold format.lists(entries, bound, sorted.bucket_among(done + 1, at), @least, @shift)
   }
 

@@ -169,19 +169,10 @@ pub fn sort_crowd<W: Word>(
   (some(least), some(greatest)) = (distances.min(), distances.max()) else panic("an empty crowd")
 
   var sorted = Buckets.new(u32(entries.size), least, greatest, bucket_size, crowd)
-  for at, distance in distances {
-    invariant sorted.ends_with(greatest) and (sorted.shift == 0 or sorted.bounds.size > 1)
-
-    sorted.count(distance, proof_only(at))
-  }
+  for at, distance in distances { sorted.count(distance, proof_only(at)) }
 
   sorted.settle(u32(entries.size), bucket_size)
-  prove any item in crowd { item.distance == greatest }
-  spec settled = sorted.sorting()
-  prove settled.shift == 0 or settled.is_spread()
   for at, distance in distances {
-    invariant sorted.sorting() == settled
-
     sorted.place(edit entries, format, distance, positions[at], proof_only(at))
   }
 

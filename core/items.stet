@@ -69,16 +69,6 @@ pub proof fn Sorting.is_wider(self, key: Int, finer: Sorting) {
     if bucket_of(finer.least - @least, @shift) == key and finer.key(item) > 0 {
       finer.shift < @shift
     }
-  } by {
-    shares_bucket(finer.least - @least, item.distance - @least, @shift, finer.shift)
-  }
-}
-
-proof fn shares_bucket(a: Int, b: Int, shift: Int, other_shift: Int) {
-  claim if 0 <= a <= b
-      and 0 <= shift <= other_shift < 64
-      and bucket_of(a, shift) == bucket_of(b, shift) {
-    bucket_of(b - a, other_shift) == 0
   }
 }
 
@@ -204,9 +194,6 @@ pub proof fn Sorting.splits_reach(self, bucket_count: Int, bits: [u64], reach: I
   }
 
   @counts_bucket(@items.size, last, item => item.is_marked(bits) and item.distance <= reach)
-  prove @marked_up_to(last - 1, bits) == @items.count(
-    item => @key(item) <= last - 1 and (item.is_marked(bits) and item.distance <= reach)
-  )
 }
 
 pub proof fn counts_next(items: [Item], bits: [u64], reach: Int, at: Int) {

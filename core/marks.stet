@@ -218,7 +218,6 @@ pub proof fn is_one_word(model: Atlas, bits: [u64], block: Int) {
 
   claim in_part.is_same_as(Marks.in_block(model, block, bits[block]))
 
-  model.opens(model.part_of(block))
   prove every position in 0..model.position_limit() {
     in_part.has(position) == Marks.in_block(model, block, bits[block]).has(position)
   } by {
@@ -334,13 +333,6 @@ pub spec fn toggled(bits: [u64], position: Int) -> [u64] {
   block = position / slot_count
   if position < 0 or block >= bits.size { return bits }
   bits.with_item_at(block, bits[block] ^ (u64(1) <<% (position % slot_count)))
-}
-
-pub proof fn toggles_bit(word: u64, slot: Int) {
-  require 0 <= slot < slot_count
-  claim every at in 0..slot_count {
-    has_bit(word ^ (u64(1) <<% slot), at) == (has_bit(word, at) != (at == slot))
-  }
 }
 
 pub proof fn toggles(model: Atlas, bits: [u64], position: Int) {

@@ -147,7 +147,6 @@ fn Planner.split(edit self, part: Size, piece: Piece) {
 
   spec region = @plan.regions[part]
   proof starts_at_top(piece.runs)
-  prove 1 << piece.exits.size <= 1 << 32
   center = find_center(@tree, piece)
   var (branches, drafts) = @divide(piece, center)
   (first_child, first_block) = (@plan.parts.size, @plan.blocks.size)
@@ -166,9 +165,7 @@ fn Planner.split(edit self, part: Size, piece: Piece) {
   while branches.pop() is some(branch) {
     spec done = first_child + branches.size
 
-    invariant branches.size <= all.size and branches == all[..branches.size]
     invariant @plan.is_consistent() and @plan.grows_from(added) and @plan.parts[part] == parent
-    invariant every at in 0..done { at == part or @plan.parts[at] == added.parts[at] }
     invariant every at in done..@plan.parts.size { @plan.is_done(tree, at) }
     invariant every at in end_child..@plan.parts.size { @plan.is_adopted(at, part, done) }
     invariant are_nested(@plan.parts, done, end_child, first_block, @plan.blocks.size)
@@ -188,8 +185,6 @@ fn Planner.split(edit self, part: Size, piece: Piece) {
   spec last = @plan
   @plan.parts[part].blocks = Span { start: first_block, end: @plan.blocks.size }
   proof stay_done(tree, last, @plan, part)
-  prove @plan.regions[first_child..end_child] == added.regions[first_child..]
-  proof unfold @plan.is_done(tree, part)
 }
 
 // Adds a part for each branch, which is yet to be split, and then for each block.
@@ -611,7 +606,6 @@ fn distance(tree: Preorder, a: u32, b: u32) -> Int {
 
     proof {
       model.nests(turn)
-      model.nests(last)
       model.crosses_link(last, turn)
     }
 

@@ -110,7 +110,6 @@ pub proof fn Atlas.knows_child(self, piece: Int, child: Int) {
   parent = @parent(child)
   @opens_child(parent, child)
   @ends_its_path(piece)
-  @ends_its_path(parent)
 }
 
 proof fn Atlas.ends_its_path(self, part: Int) {
@@ -194,7 +193,6 @@ proof fn Atlas.holds_place(self, position: Int, level: Int) {
   claim holds(region.runs, @place(position))
     and if @is_member(position) { region.has(@place(position)) }
 
-  @knows_block(block)
   if level < @route_size(block) {
     (piece, child) = (@part_at(block, level), @part_at(block, level + 1))
     @holds_place(position, level + 1)
@@ -235,7 +233,6 @@ pub proof fn Atlas.finds_part(self, position: Int, part: Int) {
   @knows_part(piece)
   @opens_child(piece, part)
   @finds_part(position, piece)
-  @knows_block(block)
   @knows_route(block, level)
   @holds_place(position, level + 1)
   @shares_nothing(piece, part, @part_at(block, level + 1), @place(position))

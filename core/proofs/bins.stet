@@ -339,12 +339,7 @@ proof fn Shape.keeps_bucket(
   require bin.tally.has_crowds or bin.sorting.bucket(key).size <= 255
   claim @has_adopted(begun, model, bin, key + 1, first_entry, end_entry)
 
-  (start, end) = (first_entry + bin.sorting.start(key), first_entry + bin.sorting.start(key + 1))
   @awaits(begun, model, bin, key, first_entry, end_entry)
-
-  prove every at in 0..@bins.size {
-    if @has_bin(model, at, start) { @has_bin(model, at, end) }
-  }
 }
 
 proof fn Shape.lists_crowd(

@@ -110,7 +110,6 @@ proof fn Block.compares(self, tree: Rooted, runs: [Run], a: Int, b: Int) {
   claim (b < @ends[a]) == (nth_place(runs, b) < tree.end(nth_place(runs, a)))
 
   knows_slot(tree, runs, a)
-  knows_slot(tree, runs, b)
   keeps_order(runs, nth_place(runs, a), nth_place(runs, b))
 }
 
@@ -158,7 +157,6 @@ pub proof fn Block.measures(self, tree: Rooted, runs: [Run], a: Int, b: Int) {
     @compares(tree, runs, parent, first)
     @measures(tree, runs, last, parent)
     tree.crosses_link(lower, upper)
-    tree.crosses_link(0, upper)
   }
 }
 

@@ -156,8 +156,6 @@ proof fn Block.is_centered(self, piece: u64, top: Int, center: Slot) {
   require @is_nested(), @is_piece(piece, top), has_bit(piece, center), @is_heavy(piece, center)
   require every at in center + 1..slot_count { not (has_bit(piece, at) and @is_heavy(piece, at)) }
   claim @halves(piece, center, ones(piece))
-
-  prove every below in center + 1..@end(center) { 2 * @weight(piece, below) <= ones(piece) }
 }
 
 proof fn holds_fewer(fewer: [Run], more: [Run], start: Int, end: Int) {
@@ -196,7 +194,6 @@ pub proof fn Block.is_from_centroid(self, tree: Rooted, runs: [Run], piece: [Run
   prove every below in center + 1..@end(center) { 2 * (@end(below) - below) <= size_of(piece) } by {
     (place, child) = (nth_place(runs, below), tree.way(middle, nth_place(runs, below)))
     @compares(tree, runs, center, below)
-    tree.nests(place)
     tree.finds_way(middle, place)
     tree.covers_parent(child, place)
     held_splits(runs, 0, place, tree.end(place))

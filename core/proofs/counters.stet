@@ -140,7 +140,6 @@ proof fn Counters.changes_one(
       @sums_change(before, other.first, other.end(), other.is_in_bytes, counter, amount)
     }
 
-    unfold before.has_totals(other.first, other.end(), other.is_in_bytes)
     prove every at: Int {
       if at >= @size and tower.has(at) {
         @shortfall(at, other.is_in_bytes)
@@ -257,11 +256,6 @@ proof fn Counters.rises(self, start: Size, end: Int, is_in_bytes: Bool) {
     == @exact_sum(start, low, is_in_bytes)
       + @exact_sum(above.start, above.end, is_in_bytes)
       + @exact_sum(high, end, is_in_bytes)
-
-  unfold @has_totals(start, end, is_in_bytes)
-  prove every at: Int {
-    if above.has(at) { @shortfall(at, is_in_bytes) == 0 }
-  }
 
   @sums_up(above.start, above.end, is_in_bytes)
   @splits(start, low, end, is_in_bytes)

@@ -13,7 +13,6 @@ proof fn is_light(tree: Rooted, piece: [Run], middle: Int, at: Int) {
   is_held(piece, 0, middle, place_limit)
   (start, end) = if at > middle { (middle + 1, place_limit) } else { (0, middle) }
   held_splits(piece, start, at, end)
-  held_splits(piece, at, tree.end(at), end)
 }
 
 proof fn starts_light(tree: Rooted, piece: [Run], middle: Int) {
@@ -157,9 +156,6 @@ proof fn is_branch_above(tree: Rooted, piece: [Run], center: Int, runs: [Run]) {
   claim is_half_branch(tree, piece, center, runs, tree.parent(center))
 
   tree.nests(center)
-  prove every at in 0..place_limit {
-    holds(runs, at) == (holds(piece, at) and tree.way(center, at) == tree.parent(center))
-  }
 
   branch_is_connected(tree, piece, center, runs, tree.parent(center))
 }
@@ -173,8 +169,6 @@ proof fn adds_center(tree: Rooted, piece: [Run], center: Int, before: [Run], aft
 
   prove every at in 0..place_limit {
     holds(after, at) == (holds(piece, at) and holds(after, tree.way(center, at)))
-  } by {
-    tree.finds_way(center, at)
   }
 }
 
@@ -197,7 +191,6 @@ proof fn grows_draft(tree: Rooted, piece: [Run], child: Int, before: [Run], afte
 
   claim has_whole_branches(tree, piece, center, after)
 
-  tree.nests(child)
   prove every at in 0..place_limit {
     holds(after, at) == (holds(piece, at) and holds(after, tree.way(center, at)))
   } by {
@@ -205,7 +198,6 @@ proof fn grows_draft(tree: Rooted, piece: [Run], child: Int, before: [Run], afte
     tree.finds_way(center, at)
     tree.keeps_way(center, at)
     tree.goes_down(child, at)
-    if tree.covers(child, at) { holds_above(tree, piece, child, at) }
   }
 }
 

@@ -161,7 +161,6 @@ proof fn has_entry(model: Atlas, at: Int, most: Int) {
   if at == 0 { return }
 
   (parent, above, entry) = (model.parent(at), model.above(at), model.entry(at))
-  model.tree.is_symmetric(above, entry)
   if part.is_block() {
     layout.opens_block(model, part.blocks.start)
   } else {

@@ -266,7 +266,6 @@ pub proof fn Layout.has_centroid(self, block: Int, center: Slot) {
   claim @blocks[block].is_nested() and @blocks[block].is_halved_by(center, size_of(piece.runs))
   claim @blocks[block].size() == size_of(@atlas.runs(block))
 
-  @atlas.knows_part(part)
   @atlas.opens_child(@atlas.parent(part), part)
 
   @blocks[block].is_from_centroid(@atlas.tree, @atlas.runs(block), piece.runs, center)

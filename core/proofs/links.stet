@@ -305,8 +305,6 @@ proof fn joins_parent(tree: Rooted, top: Int, heights: [Int]) {
     other == parent or is_height(tree, top, other, heights[other])
   }
 
-  prove is_height(tree, top, parent, max(other_way, way_down))
-
   prove every a in 0..size {
     every b in 0..size {
       if top_of(tree, top + 1, a) == top and top_of(tree, top + 1, b) == parent {

@@ -95,8 +95,6 @@ pub proof fn Marks.best_of_two(self, a: Marks, b: Marks, from: Int, sign: Int) {
 
   about @splits_into(a, b), @best(from, sign)
   claim @best(from, sign) == min(a.best(from, sign), b.best(from, sign))
-
-  @finds_best(from, sign)
 }
 
 pub proof fn Marks.best_of_one_more(self, fewer: Marks, added: Int, from: Int, sign: Int) {

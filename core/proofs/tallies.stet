@@ -102,7 +102,6 @@ proof fn Recount.changes_count(self, level: Int, listed: [Item]) {
   if listed.last() is some(last) {
     rest = listed[..listed.size - 1]
     @changes_count(level, rest)
-    marks.toggles_bit(@before[@position / slot_count], @position % slot_count)
     unfold last.is_marked(@before)
     unfold last.is_marked(@after())
   }
@@ -474,7 +473,6 @@ proof fn Tallies.sums_buckets(self, model: Atlas, outer: Tally<W>, first: Int, c
 
   @shape().opens(model, first)
   bin.sorting.adds_bucket(bin.tally.bucket_count, count - 1, @bits)
-  prove is_counted(@shape(), @counters, first + count, @bits)
 
   if count > 0 { @sums_buckets(model, outer, first, count - 1) }
 }
