@@ -1,0 +1,20 @@
+#!/bin/sh
+# Adds the package to a new project, as a user would, and releases the README's example there.
+#
+# A user's release proves the package's claims again, and takes less for granted than the package's
+# own proofs do. So those can pass while this fails. With no cache, it takes a few minutes.
+set -eu
+
+package=$(cd "$(dirname "$0")/.." && pwd)
+scratch=$(mktemp -d)
+trap 'rm -rf "$scratch"' EXIT
+
+cd "$scratch"
+stet new user tool empty > /dev/null
+cd user
+stet add "$package" trees/nearestmark > /dev/null
+
+sed -n '/^```stet$/,/^```$/p' "$package/README.md" | grep -v '^```' > src/main.stet
+stet release
+out/main > printed
+printf 'node 0 is 4 away\n2 within 5\n' | diff - printed
