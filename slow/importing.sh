@@ -1,5 +1,6 @@
 #!/bin/sh
-# Adds the package to a new project, as a user would, and releases the README's example there.
+# Adds the package to a new project, as a user would, and releases two programs there: the README's
+# example, and importer.stet.
 #
 # A user's release proves the package's claims again, and takes less for granted than the package's
 # own proofs do. So those can pass while this fails. With no cache, it takes a few minutes.
@@ -18,3 +19,8 @@ sed -n '/^```stet$/,/^```$/p' "$package/README.md" | grep -v '^```' > src/main.s
 stet release
 out/main > printed
 printf 'node 0 is 4 away\n2 within 5\n' | diff - printed
+
+sed 's,^import nearestmark,import trees/nearestmark,' "$package/slow/importer.stet" > src/main.stet
+stet release
+out/main > printed
+echo 'false 1 1' | diff - printed
