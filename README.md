@@ -3,7 +3,8 @@ Which open depot is closest, and how many are within reach? Give this package a 
 whole-number link lengths, and then mark and unmark its nodes as you like. It finds the nearest
 mark, finds the farthest, and counts those within a distance, without walking the tree.
 
-Add it to a Stet project with `stet add PATH_TO_THIS_FOLDER trees/nearestmark`.
+Add it to a Stet project with `stet add PATH_TO_THIS_FOLDER trees/nearestmark`. Your first
+`stet release` proves many of its claims again, which takes about two minutes on four cores.
 
 ```stet
 import trees/nearestmark { Link, Tree }
@@ -111,6 +112,8 @@ wrong answer or a wrong refusal.
   nodes (test/large.stet).
 - That a refusal gives the right reason.
 - That `centers_above` lists the centers that plain splitting would find.
+- That another project can add the package, rely on each call's answer in its own claims, and be
+  released (slow/importing.sh).
 - The times and the memory above are measured.
 
 Tests also compare the three answers with a full walk of the tree (tests/walk.tests), in case a

@@ -44,7 +44,11 @@ pub type Tree {
   claim every node in 0..@node_count { @index.has_mark_at(node) == @marked.has(node) }
   claim @has_zero_length or @index.atlas().tree.has_no_zero_length()
 
-pub spec fn Tree.has_mark_at(self, node: Int) -> Bool { @marked.has(node) }
+// A proof's numbers have no limit. A user's proofs need them in range before they reach code such
+// as BitSet.has, though the package's own don't (slow/importing.sh).
+pub spec fn Tree.has_mark_at(self, node: Int) -> Bool {
+  0 <= node < @node_count and @marked.has(node)
+}
 
 // Builds a tree of the nodes 0 to node_count - 1, with no marks.
 pub fn Tree.new(node_count: Size, links: [Link]) -> Tree fails InvalidTree {
@@ -232,7 +236,7 @@ pub spec fn Tree.differs_only_at(self, node: Int, before: Tree) -> Bool {
     }
 }
 
-spec fn count_below(nodes: BitSet, end: Int) -> Int {
+spec fn count_below(nodes: BitSet, end: Size) -> Int {
   if end <= 0 { 0 } else { count_below(nodes, end - 1) + Int(nodes.has(end - 1)) }
 }
 
