@@ -115,3 +115,9 @@ test "more marks at one distance than a byte can count" {
     tree.unmark(node)
   }
 }
+
+test "a long way around a loop doesn't make two near nodes too far apart" {
+  (long_way, short_way) = (link(0, 1, longest), link(0, 1, 1))
+  expect Tree.new(4, [short_way, long_way, link(1, 2, 1)]) fails :unreachable(3)
+  expect Tree.new(4, [long_way, short_way, link(1, 2, 1)]) fails :unreachable(3)
+}
