@@ -58,6 +58,7 @@ pub fn Tree.new(node_count: Size, links: [Link]) -> Tree fails InvalidTree {
   }
 
   claim succeeds == walks.is_valid_tree(node_count, links)
+  claim if fails fault { walks.is_fault_of(fault, node_count, links) }
   claim if succeeds {
     every from in 0..node_count {
       every to in 0..node_count {

@@ -5,7 +5,9 @@ part proofs/links
 import parallel
 import ./rooted { Rooted, is_nested }
 import ./tour { Arc, Tour }
-import ./walks { Walk, are_well_formed, is_distance, is_in_range, is_valid_tree, joins }
+import ./walks {
+  Walk, are_joined, are_well_formed, is_distance, is_fault_of, is_in_range, is_valid_tree, joins,
+}
 
 // A tree has two arcs for each link (tour.stet), and those are numbered in 32 bits.
 pub const max_nodes = 1 << 31
@@ -58,6 +60,7 @@ pub type Preorder {
 // Lists a tree's nodes in preorder. If it succeeds, the distance between any two fits in an Int.
 pub fn preorder(node_count: Size, links: [Link]) -> Preorder fails InvalidTree {
   claim succeeds == is_valid_tree(node_count, links)
+  claim if fails fault { is_fault_of(fault, node_count, links) }
   claim if succeeds {
     result.places.size == node_count and has_distances_of(result.model, links)
   }
@@ -102,6 +105,7 @@ pub fn preorder(node_count: Size, links: [Link]) -> Preorder fails InvalidTree {
 fn list_places(node_count: Size, links: [Link]) -> (List<Place>, List<Int>) fails InvalidTree {
   proved require are_well_formed(node_count, links)
   claim if fails { not is_valid_tree(node_count, links) }
+  claim if fails fault { is_fault_of(fault, node_count, links) }
   claim if succeeds {
     result.0.size == node_count
       and result.1.size == node_count
@@ -280,6 +284,7 @@ fn check_span(places: [Place], depths: [Int], model: ProofOnly<Rooted>) fails In
 // Makes the checks that need no walk, before any memory is set aside for node_count nodes.
 fn check_links(node_count: Size, links: [Link]) fails InvalidTree {
   claim succeeds == are_well_formed(node_count, links)
+  claim if fails fault { is_fault_of(fault, node_count, links) }
 
   if node_count > max_nodes { fail :too_many_nodes }
 
@@ -308,7 +313,7 @@ fn neighbors_of(node_count: Size, links: [Link]) -> List<List<Neighbor>> {
 // Finds what's wrong with links that have no tour.
 fn why_not_a_tree(node_count: Size, links: [Link]) -> InvalidTree {
   proved require are_well_formed(node_count, links)
-  claim not is_valid_tree(node_count, links)
+  claim not is_valid_tree(node_count, links) and is_fault_of(result, node_count, links)
 
   (is_seen, is_too_long) = walk_from_first(node_count, links)
   apart = is_seen.find(false) else panic("n - 1 links that join n nodes are a tree")

@@ -1,6 +1,6 @@
 // What a user's links mean. The package's claims come down to these definitions, which use none of
 // its code.
-import ./links { Link, max_nodes }
+import ./links { InvalidTree, Link, max_nodes }
 
 // Each step is one of the links, or one that's been turned around.
 pub spec data Walk { steps: List<Link> }
@@ -48,5 +48,37 @@ pub spec fn is_valid_tree(node_count: Int, links: [Link]) -> Bool {
   opaque
   are_well_formed(node_count, links) and every from in 0..node_count {
     every to in 0..node_count { is_in_range(links, from, to) }
+  }
+}
+
+pub spec fn are_joined(links: [Link], from: Int, to: Int) -> Bool {
+  opaque
+  any walk: Walk { walk.leads(links, from, to) }
+}
+
+pub spec fn is_too_long(node_count: Int, links: [Link]) -> Bool {
+  opaque
+  any from in 0..node_count {
+    any to in 0..node_count {
+      are_joined(links, from, to) and not is_in_range(links, from, to)
+    }
+  }
+}
+
+// Whether what a refusal says of some links is true.
+pub spec fn is_fault_of(fault: InvalidTree, node_count: Int, links: [Link]) -> Bool {
+  opaque
+  match fault {
+    :too_many_nodes => node_count > max_nodes
+    :wrong_link_count(needed, given) =>
+      needed == max(node_count - 1, 0) and given == links.size and given != needed
+    :unknown_node(at, node) => links.get(at) is some(link)
+      and (node == link.from or node == link.to)
+      and not 0 <= node < node_count
+    :negative_length(at) => links.get(at) is some(link) and link.length < 0
+    :unreachable(node) => are_well_formed(node_count, links)
+      and 0 <= node < node_count
+      and not are_joined(links, 0, node)
+    :too_long => is_too_long(node_count, links)
   }
 }

@@ -170,7 +170,7 @@ spec fn extended(walk: Walk, links: [Link], start: Int, node: Int, link: Link) -
 
 proof fn measures_pair(tree: Rooted, links: [Link], from: Int, to: Int) {
   require is_tree_of(tree, links), links.size == tree.places.size - 1, tree.has(from), tree.has(to)
-  claim is_distance(links, from, to, tree.between_nodes(from, to))
+  claim is_distance(links, from, to, tree.between_nodes(from, to)) and are_joined(links, from, to)
   claim is_in_range(links, from, to) == (tree.between_nodes(from, to) <= Int.max_value())
 
   tree.lists(from)
@@ -192,6 +192,7 @@ proof fn measures_links(tree: Rooted, links: [Link]) {
 
   claim has_distances_of(tree, links)
   claim is_valid_tree(size, links) == tree.spans_at_most(Int.max_value())
+  claim is_valid_tree(size, links) or is_fault_of(:too_long, size, links)
 
   prove every from in 0..size {
     every to in 0..size { is_distance(links, from, to, tree.between_nodes(from, to)) }
@@ -222,7 +223,7 @@ proof fn stays_inside(links: [Link], is_seen: [Bool], walk: Walk, to: Int) {
 proof fn is_cut_off(links: [Link], is_seen: [Bool], apart: Int) {
   require is_seen.get(0) == true, is_seen.get(apart) == false
   require every link in links { is_seen.get(link.from) == is_seen.get(link.to) }
-  claim not is_valid_tree(is_seen.size, links)
+  claim not is_valid_tree(is_seen.size, links) and not are_joined(links, 0, apart)
 
   prove every walk: Walk { not walk.leads(links, 0, apart) } by {
     stays_inside(links, is_seen, walk, apart)
