@@ -88,6 +88,7 @@ width of word. A distance there is the length of the shortest walk along the lin
   its byte or its 32-bit word.
 - If `Tree.new` returns, it has accepted the links exactly when they're one tree whose distances fit
   in an Int. That it does return is only partly proved, as the next section says.
+- The reason that a refusal gives is true of the links, and so is each number in it.
 
 `stet add` reports over 300 unproved guards and about a dozen loops, because it counts without using
 the claims. The claims rule out all but those in the first step of building, below.
@@ -110,7 +111,6 @@ wrong answer or a wrong refusal.
 - That `Tree.new` passes those checks and returns. That's tested on every list of links among four
   nodes, on every shape of up to seven nodes, on random trees, and on a path and a star of a million
   nodes (test/large.stet).
-- That a refusal gives the right reason.
 - That `centers_above` lists the centers that plain splitting would find.
 - That another project can add the package, rely on each call's answer in its own claims, and be
   released (slow/importing.sh).

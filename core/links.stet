@@ -118,7 +118,8 @@ fn list_places(node_count: Size, links: [Link]) -> (List<Place>, List<Int>) fail
   var places = List<Place>()
   if node_count == 1 { places.push(Place { node: 0, parent: 0, end: 1 }) }
   if node_count > 1 {
-    places = places_along(Tour.of(links) else fail why_not_a_tree(node_count, links), node_count)
+    around = Tour.of(links) else fail :unreachable(find_unreachable(node_count, links))
+    places = places_along(around, node_count)
   }
 
   var lengths = List.filled(node_count, 0), upper_nodes = List.filled(node_count, u32(0))
@@ -298,51 +299,48 @@ fn check_links(node_count: Size, links: [Link]) fails InvalidTree {
   }
 }
 
-type Neighbor { node: u32, length: Int }
-
-fn neighbors_of(node_count: Size, links: [Link]) -> List<List<Neighbor>> {
-  var neighbors = List.filled(node_count, List<Neighbor>())
-  for link in links {
-    neighbors[link.from].push(Neighbor { node: u32(link.to), length: link.length })
-    neighbors[link.to].push(Neighbor { node: u32(link.from), length: link.length })
-  }
-
-  neighbors
-}
-
-// Finds what's wrong with links that have no tour.
-fn why_not_a_tree(node_count: Size, links: [Link]) -> InvalidTree {
+// Finds a node that's cut off from node 0, in links that have no tour.
+fn find_unreachable(node_count: Size, links: [Link]) -> Int {
   proved require are_well_formed(node_count, links)
-  claim not is_valid_tree(node_count, links) and is_fault_of(result, node_count, links)
+  claim not is_valid_tree(node_count, links)
+  claim 0 <= result < node_count and not are_joined(links, 0, result)
 
-  (is_seen, is_too_long) = walk_from_first(node_count, links)
+  is_seen = walk_from_first(node_count, links)
   apart = is_seen.find(false) else panic("n - 1 links that join n nodes are a tree")
   if not is_seen[0] or links.any(link => is_seen[link.from] != is_seen[link.to]) {
     panic("a walk follows every link that it comes to")
   }
 
   proof is_cut_off(links, is_seen, apart)
-  if is_too_long { :too_long } else { :unreachable(apart) }
+  apart
 }
 
-// Returns which nodes can be reached from node 0, and whether the way to any of them overflowed.
-fn walk_from_first(node_count: Size, links: [Link]) -> (List<Bool>, Bool) {
-  claim result.0.size == node_count
+// Returns which nodes can be reached from node 0.
+fn walk_from_first(node_count: Size, links: [Link]) -> List<Bool> {
+  claim result.size == node_count
 
   neighbors = neighbors_of(node_count, links)
-  var is_seen = List.filled(node_count, false), waiting: List<(u32, Int)> = [(0, 0)]
-  var is_too_long = false
+  var is_seen = List.filled(node_count, false), waiting: List<u32> = [0]
   is_seen[0] = true
-  while waiting.pop() is some((node, depth)) {
+  while waiting.pop() is some(node) {
     decreases waiting.size + is_seen.count(seen => not seen)
 
     for next in neighbors[node] {
-      if is_seen[next.node] { continue }
-      is_seen[next.node] = true
-      if depth.checked_add(next.length) is none { is_too_long = true }
-      waiting.push((next.node, depth.saturating_add(next.length)))
+      if is_seen[next] { continue }
+      is_seen[next] = true
+      waiting.push(next)
     }
   }
 
-  (is_seen, is_too_long)
+  is_seen
+}
+
+fn neighbors_of(node_count: Size, links: [Link]) -> List<List<u32>> {
+  var neighbors = List.filled(node_count, List<u32>())
+  for link in links {
+    neighbors[link.from].push(u32(link.to))
+    neighbors[link.to].push(u32(link.from))
+  }
+
+  neighbors
 }

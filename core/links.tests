@@ -90,6 +90,6 @@ test "a refusal says what's wrong" {
   expect "{InvalidTree.unknown_node(2, 9)}" == "link 2 ends at node 9, which isn't in the tree"
 }
 
-test "links that are both too long and apart are refused as too long" {
-  expect preorder(4, [link(0, 1, longest), link(1, 2), link(3, 3)]) fails :too_long
+test "links that are both too long and apart are refused as apart" {
+  expect preorder(4, [link(0, 1, longest), link(1, 2), link(3, 3)]) fails :unreachable(3)
 }
