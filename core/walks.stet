@@ -1,6 +1,9 @@
 // What a user's links mean. The package's claims come down to these definitions, which use none of
 // its code.
-import ./links { InvalidTree, Link, max_nodes }
+import ./links { InvalidTree, Link }
+
+// The README's limit. It's written again here, so that the code can't lower it and still be proved.
+const max_nodes = 1 << 31
 
 // Each step is one of the links, or one that's been turned around.
 pub spec data Walk { steps: List<Link> }
