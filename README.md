@@ -109,8 +109,8 @@ wrong answer or a wrong refusal.
 
 ## What's only tested
 - That `Tree.new` passes those checks and returns. That's tested on every list of links among four
-  nodes, on every shape of up to seven nodes, on random trees, and on a path and a star of a million
-  nodes (test/large.stet).
+  nodes, on every shape of up to seven nodes, on random trees, on large ones with a loop set apart,
+  and on a path and a star of a million nodes (test/large.stet).
 - That `centers_above` lists the centers that plain splitting would find.
 - That another project can add the package, rely on each call's answer in its own claims, and be
   released (slow/importing.sh).

@@ -85,6 +85,19 @@ test "links are accepted exactly when they join every node, for all lists on fou
   }
 }
 
+// The tour isn't proved. The larger size has several jobs of legs, and several chunks of places.
+test "a loop that's apart from a large tree is found, though every node has a link" {
+  (tree_size, loop_size) = (each(300, 70_000), each(1, 2, 500))
+  var rng = random.new(loop_size)
+  var links = shapes.links_of(each(Shape.stringy, Shape.bushy), tree_size, 9, edit rng)
+  for at in 1..loop_size { links.push(link(tree_size + at - 1, tree_size + at)) }
+  rng.shuffle(edit links)
+
+  (node_count, last) = (tree_size + loop_size, tree_size + loop_size - 1)
+  expect preorder(node_count, links + [link(last, tree_size)]) fails :unreachable(tree_size)
+  expect preorder(node_count, links + [link(last, 0)]).places.size == node_count
+}
+
 test "a refusal says what's wrong" {
   expect "{InvalidTree.wrong_link_count(1, 3)}" == "a tree of that size needs 1 link, not 3"
   expect "{InvalidTree.unknown_node(2, 9)}" == "link 2 ends at node 9, which isn't in the tree"
