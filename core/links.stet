@@ -267,6 +267,8 @@ fn check_span(places: [Place], depths: [Int], model: ProofOnly<Rooted>) fails In
   proved require model.places == places and model.is_preorder()
   proved require every at, depth in depths { depth == model.depth(at) }
   claim succeeds == model.spans_at_most(Int.max_value())
+  claim never panics
+  claim terminates
 
   var heights = List.filled(places.size, 0)  // The longest way down that's known from each place.
   for at in reverse 1..places.size {
