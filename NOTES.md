@@ -26,7 +26,7 @@
 ## Other rules
 - No mark is within a negative distance, so such a count is 0 and not a failure.
 - A node's own mark has no priority. It loses a tie to an earlier node that's 0 away.
-- A tree may have no nodes.
+- A tree may have no nodes. A negative number of nodes is the caller's mistake, and panics.
 - If links have several faults, a refusal names one. Only a tree is ever refused as too long.
 - The center of the whole tree has no centers above it, since a node isn't above itself.
 - If a piece has two centroids, either may be its center. No answer depends on which.

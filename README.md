@@ -39,6 +39,9 @@ demo/main.stet shows how to use names instead.
 | `is_marked(node)`, `.mark_count`, `.node_count` | Say what's there | constant |
 | `centers_above(node)` | Lists the centers above a node, ending with the whole tree's | log n |
 
+If many centers above a node each have a great many branches, `farthest` and removing a mark can
+take another factor of log n. Most of a change's work is done when the next change is made.
+
 Links go both ways, and a length may be 0. `Tree.new` fails with an `InvalidTree` if the links
 aren't one tree over all of the nodes, if a length is negative, if two nodes are farther apart than
 an Int can hold, or if there are more than 2^31 nodes. The other calls fail with `UnknownNode` if
@@ -91,7 +94,9 @@ width of word. A distance there is the length of the shortest walk along the lin
 - The reason that a refusal gives is true of the links, and so is each number in it.
 
 `stet add` reports over 300 unproved guards and about a dozen loops, because it counts without using
-the claims. The claims rule out all but those in the first step of building, below.
+the claims. The claims rule out all but running out of stack, and those in the next section. Even
+so, Stet doesn't prove a `claim never panics` of yours that covers `mark`, `unmark`, `nearest` or
+`farthest`. From another project, it can't show that their sums of distances fit.
 
 The proofs trust that the library code that they call, such as `bitset`, works as its authors say.
 Most of the lemmas are in core/proofs/.
@@ -100,9 +105,10 @@ Most of the lemmas are in core/proofs/.
 Both of these are in `Tree.new`. A bug in either could make it panic or hang, but couldn't lead to a
 wrong answer or a wrong refusal.
 
-- Its first step, which puts the nodes in order by a tour of the links, isn't proved (core/tour.stet
-  and parts of core/links.stet). The order is checked on every call instead. So is any finding that
-  the links leave a node unreachable, which is how a loop is caught.
+- Its first step, `preorder` in core/links.stet, isn't proved to return. It puts the nodes in order
+  by a tour of the links, of which nothing is proved (core/tour.stet). The order is checked on every
+  call instead. So is any finding that the links leave a node unreachable, which is how a loop is
+  caught.
 - The rest of building is proved to end, and to fit each node and distance into its word. Apart from
   the stack, one check is left there: that there are few enough buckets, and entries in them, to be
   numbered in a word (`outgrow_words` in core/tallies.stet).
@@ -114,7 +120,7 @@ wrong answer or a wrong refusal.
 - That `centers_above` lists the centers that plain splitting would find.
 - That another project can add the package, rely on each call's answer in its own claims, and be
   released (slow/importing.sh).
-- The times and the memory above are measured.
+- The times and the memory above are measured, and no claim limits how they grow.
 
 Tests also compare the three answers with a full walk of the tree (tests/walk.tests), in case a
 claim says the wrong thing. They try every set of marks on every shape of up to five nodes, and
