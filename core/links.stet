@@ -77,6 +77,7 @@ pub fn preorder(node_count: Size, links: [Link]) -> Preorder fails InvalidTree {
       depths[done] == model.depth(done) and depths[done] <= height
     }
 
+    // The places that are still to come have their lengths.
     invariant every later in at..node_count { depths[later] == model.length(later) }
 
     proof {

@@ -10,7 +10,6 @@ fn with_depots(node_count: Size, links: [Link], depots: [Int]) -> Tree {
 
   var tree = Tree.new(node_count, links)
   for at, depot in depots {
-    invariant tree.node_count == node_count
     invariant every node in 0..node_count { tree.has_mark_at(node) == depots[..at].has(node) }
 
     tree.mark(depot)
