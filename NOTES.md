@@ -1,15 +1,7 @@
 # Notes
 
 ## Open questions about the spec
-- **What does "listed first" mean?** Here the nodes are numbered from 0, by their place in the
-  user's own list of nodes, and the lowest number wins a tie. The order of the links, and the order
-  in which marks were made, never matter.
-- **Is 0 a "whole-number" length?** Here it is. A negative length is refused.
-- **Is a mark at exactly the given distance "within range"?** Here it is.
-- **May a question look at anything besides "those few centers"?** Here it also measures the marks
-  of the smallest pieces directly, which is faster than consulting their centers: at most 64 nodes
-  around the node itself, and for a count, other branches of at most 512. `centers_above` still
-  lists every center.
+None.
 
 ## Rules that must always hold
 1. The nearest and the farthest mark that I'm given, and their distances, are the ones that I'd
@@ -22,8 +14,21 @@
    centers above it, however stringy my tree.
 6. If my links aren't a tree, or a distance wouldn't fit in an Int, I'm told so when I supply
    them, and never given a wrong answer later.
+7. A list is just what I'd get by walking the whole tree, putting its marks in the order that I
+   chose, dropping those that my bound or my test rules out, and then cutting at my limit. No mark
+   appears twice.
+8. Lists agree with the other answers. With no options, the first entry is the nearest mark, or the
+   farthest. With only a bound, the nearest-first list is as long as the count within that distance,
+   and the farthest-first list holds exactly the other marks.
+9. A list's time and memory grow only with the entries that I'm given and those that my test turns
+   down on the way, times logarithmic factors.
 
 ## Other rules
+- The node that's "listed first" is the one with the lowest number. The order of the links, and the
+  order in which marks were made, never matter.
+- A length may be 0. A negative length is refused.
+- A mark at exactly the given distance is "within" it, and so isn't beyond it.
+- Besides consulting centers, a question may directly measure the marks in pieces of bounded size.
 - No mark is within a negative distance, so such a count is 0 and not a failure.
 - A node's own mark has no priority. It loses a tie to an earlier node that's 0 away.
 - A tree may have no nodes. A negative number of nodes is the caller's mistake, and panics.
