@@ -1,5 +1,5 @@
-// Finds the nearest and the farthest marked node of a fixed, weighted tree, and counts the marks
-// within a distance, as marks come and go.
+// Finds the nearest and the farthest marked node of a fixed, weighted tree, counts the marks within
+// a distance, and lists them in order of distance, as marks come and go.
 
 pub module
 
@@ -177,6 +177,20 @@ pub fn Tree.count_within(self, node: Int, distance: Int) -> Int fails UnknownNod
   proof @has_count_before(@node_count, from, distance)
   proof @index.current().has_only_nodes()
   @index.count_within(from, distance)
+}
+
+// Lists the marks from the nearest to the farthest, including the node's own, up to `limit` of
+// them. Marks at equal distances come lowest number first.
+pub fn Tree.nearest_first(self, node: Int, limit: Int = Int.max_value()) -> List<Mark>
+    fails UnknownNode {
+  @index.list(@known(node), 1, limit)
+}
+
+// The same, from the farthest to the nearest. Marks at equal distances still come lowest number
+// first.
+pub fn Tree.farthest_first(self, node: Int, limit: Int = Int.max_value()) -> List<Mark>
+    fails UnknownNode {
+  @index.list(@known(node), -1, limit)
 }
 
 // Returns the centers above a node, ending with the center of the whole tree.

@@ -7,7 +7,7 @@ import ./marks { Marks }
 import ./links { Preorder }
 import ./plan { BlockSize, Plan }
 import ./tallies { BucketSize }
-import ./words { narrow_distance_bits, narrow_node_bits }
+import ./words { Sign, narrow_distance_bits, narrow_node_bits }
 
 pub type AnyIndex = narrow(Index<u32>) | wide(Index<u64>)
 
@@ -97,6 +97,13 @@ pub fn AnyIndex.count_within(self, node: Int, reach: Int) -> Int {
     // Nothing in a narrow tree is farther away than this, and its ranks go no higher.
     :narrow(inner) => inner.count_within(node, min(reach, 1 << narrow_distance_bits))
     :wide(inner) => inner.count_within(node, reach)
+  }
+}
+
+pub fn AnyIndex.list(self, node: Int, sign: Sign, limit: Int) -> List<Mark> {
+  match self {
+    :narrow(inner) => inner.list(node, sign, limit)
+    :wide(inner) => inner.list(node, sign, limit)
   }
 }
 

@@ -24,6 +24,8 @@ fn Both.expect_same_answers(self, node: Int) {
   marks = @walker.marks_from(node)
   expect @index.nearest(node) == walk.nearest(marks)
   expect @index.farthest(node) == walk.farthest(marks)
+  expect @index.list(node, 1, Int.max_value()) == walk.nearest_first(marks)
+  expect @index.list(node, -1, Int.max_value()) == walk.farthest_first(marks)
   for edge in marks.last_items(6).map(mark => mark.distance) + [Int.max_value()] {
     for reach in [edge - 1, edge] {
       expect @index.count_within(node, reach) == walk.count_within(marks, reach)

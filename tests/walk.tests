@@ -40,6 +40,14 @@ pub fn count_within(marks: [Mark], distance: Int) -> Int {
   marks.count(mark => mark.distance <= distance)
 }
 
+pub fn nearest_first(marks: [Mark]) -> List<Mark> {
+  marks.sorted_by(mark => (mark.distance, mark.node))
+}
+
+pub fn farthest_first(marks: [Mark]) -> List<Mark> {
+  marks.sorted_by(mark => (-mark.distance, mark.node))
+}
+
 // Splits the node's piece until the node is its center. Of two centroids, it takes the one that has
 // fewer links between it and node 0.
 pub fn Walker.centers_above(self, node: Int) -> List<Int> {

@@ -1,0 +1,65 @@
+// Examples of lists. An entry is written node@distance.
+import nearestmark { Link, Mark, Tree, UnknownNode }
+
+// 0 --4-- 1 --3-- 2 --2-- 3
+//         |       |
+//         4       0
+//         |       |
+// 6 --6-- 4       5
+fn all_marked_but_1() -> Tree {
+  roads = [(0, 1, 4), (1, 2, 3), (2, 3, 2), (1, 4, 4), (2, 5, 0), (4, 6, 6)]
+  var tree = Tree.new(7, roads.map(((from, to, length)) => Link { from, to, length }))
+  for node in [0, 2, 3, 4, 5, 6] { tree.mark(node) }
+  tree
+}
+
+fn written(list: [Mark]) -> Text { list.map(mark => "{mark.node}@{mark.distance}").join(" ") }
+
+test "in both orders, equal distances come lowest number first" {
+  tree = all_marked_but_1()
+  expect written(tree.nearest_first(1)) == "2@3 5@3 0@4 4@4 3@5 6@10"
+  expect written(tree.farthest_first(1)) == "6@10 3@5 0@4 4@4 2@3 5@3"
+}
+
+test "a limit cuts a list, even in the middle of a tie" {
+  tree = all_marked_but_1()
+  expect written(tree.nearest_first(1, limit: 3)) == "2@3 5@3 0@4"
+  expect written(tree.farthest_first(1, limit: 3)) == "6@10 3@5 0@4"
+}
+
+test "a limit of 0 or less gives an empty list" {
+  (tree, limit) = (all_marked_but_1(), each(0, -1, Int.min_value()))
+  expect tree.nearest_first(1, limit).is_empty() and tree.farthest_first(1, limit).is_empty()
+}
+
+test "a limit beyond the number of entries gives them all" {
+  (tree, limit) = (all_marked_but_1(), each(6, 7, Int.max_value()))
+  expect tree.nearest_first(1, limit) == tree.nearest_first(1)
+  expect tree.farthest_first(1, limit) == tree.farthest_first(1)
+}
+
+test "a node's own mark is an entry like any other" {
+  tree = all_marked_but_1()
+  expect written(tree.nearest_first(5, limit: 1)) == "2@0"
+}
+
+test "a list sees every change so far, and makes none" {
+  var tree = all_marked_but_1()
+  tree.unmark(2)
+  expect written(tree.nearest_first(1, limit: 2)) == "5@3 0@4"
+  tree.mark(1)
+  for _ in 0..2 { expect written(tree.nearest_first(1, limit: 2)) == "1@0 5@3" }
+  expect tree.mark_count == 6
+}
+
+test "an unknown node is refused, whatever the options" {
+  (tree, node, limit) = (all_marked_but_1(), each(7, -1), each(0, 5))
+  expect tree.nearest_first(node, limit) fails UnknownNode { node }
+  expect tree.farthest_first(node, limit) fails UnknownNode { node }
+}
+
+test "with no marks, a list is empty" {
+  var tree = all_marked_but_1()
+  for node in 0..7 { tree.unmark(node) }
+  expect tree.nearest_first(1).is_empty() and tree.farthest_first(1).is_empty()
+}
