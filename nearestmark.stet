@@ -179,19 +179,33 @@ pub fn Tree.count_within(self, node: Int, distance: Int) -> Int fails UnknownNod
   @index.count_within(from, distance)
 }
 
-// Lists the marks from the nearest to the farthest, including the node's own, up to `limit` of
-// them. Marks at equal distances come lowest number first.
-pub fn Tree.nearest_first(self, node: Int, limit: Int = Int.max_value()) -> List<Mark>
-    fails UnknownNode {
-  @index.list(@known(node), 1, limit)
+// Lists the marks that are no farther than `within` from a node, including its own, nearest first.
+// Marks at equal distances come lowest number first. `keep` is asked about each in turn, until it
+// has accepted `limit` of them. If it fails, so does this call.
+pub fn Tree.nearest_first<E>(
+  self,
+  node: Int,
+  limit: Int = Int.max_value(),
+  within: Int = Int.max_value(),
+  keep: fn(Mark) -> Bool fails E = keep_all,
+) -> List<Mark> fails UnknownNode | E {
+  @index.list(@known(node), 1, limit, within, keep)
 }
 
-// The same, from the farthest to the nearest. Marks at equal distances still come lowest number
-// first.
-pub fn Tree.farthest_first(self, node: Int, limit: Int = Int.max_value()) -> List<Mark>
-    fails UnknownNode {
-  @index.list(@known(node), -1, limit)
+// The same for the marks that are strictly farther than `beyond`, farthest first. Marks at equal
+// distances still come lowest number first.
+pub fn Tree.farthest_first<E>(
+  self,
+  node: Int,
+  limit: Int = Int.max_value(),
+  beyond: Int = -1,
+  keep: fn(Mark) -> Bool fails E = keep_all,
+) -> List<Mark> fails UnknownNode | E {
+  @index.list(@known(node), -1, limit, beyond, keep)
 }
+
+// The test that a list uses if it's given none.
+pub fn keep_all(_mark: Mark) -> Bool { true }
 
 // Returns the centers above a node, ending with the center of the whole tree.
 pub fn Tree.centers_above(self, node: Int) -> List<Int> fails UnknownNode {

@@ -104,6 +104,8 @@ test "a distance can be the largest Int" {
   expect tree.farthest(3) == Mark { node: 0, distance: longest }
   expect tree.nearest(0) == Mark { node: 0, distance: 0 }
   expect tree.count_within(3, longest) == 1 and tree.count_within(3, longest - 1) == 0
+  expect tree.nearest_first(3) == [Mark { node: 0, distance: longest }]
+  expect tree.farthest_first(3, beyond: longest - 1) == [Mark { node: 0, distance: longest }]
 }
 
 test "more marks at one distance than a byte can count" {

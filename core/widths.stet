@@ -100,10 +100,17 @@ pub fn AnyIndex.count_within(self, node: Int, reach: Int) -> Int {
   }
 }
 
-pub fn AnyIndex.list(self, node: Int, sign: Sign, limit: Int) -> List<Mark> {
+pub fn AnyIndex.list<E>(
+  self,
+  node: Int,
+  sign: Sign,
+  limit: Int,
+  bound: Int,
+  keep: fn(Mark) -> Bool fails E,
+) -> List<Mark> fails E {
   match self {
-    :narrow(inner) => inner.list(node, sign, limit)
-    :wide(inner) => inner.list(node, sign, limit)
+    :narrow(inner) => inner.list(node, sign, limit, bound, keep)
+    :wide(inner) => inner.list(node, sign, limit, bound, keep)
   }
 }
 

@@ -1,5 +1,5 @@
 // Compares every answer with a full walk of the tree.
-import nearestmark { Link, Tree }
+import nearestmark { Link, Mark, Tree }
 import random
 import ./shapes { Shape }
 import ./walk { Walker }
@@ -33,6 +33,24 @@ fn Both.expect_same_answers(self, node: Int) {
       expect @tree.count_within(node, distance) == walk.count_within(marks, distance)
     }
   }
+}
+
+fn Both.expect_same_lists(self, node: Int, limit: Int, bound: Int, keep: fn(Mark) -> Bool) {
+  marks = @walker.marks_from(node)
+  expect @tree.nearest_first(node, limit, bound, keep)
+    == walk.nearest_first(marks, bound).filter(keep).first_items(max(limit, 0))
+  expect @tree.farthest_first(node, limit, bound, keep)
+    == walk.farthest_first(marks, bound).filter(keep).first_items(max(limit, 0))
+}
+
+fn Both.expect_lists_agree(self, node: Int, bound: Int) {
+  expect @tree.nearest_first(node).first() == @tree.nearest(node)
+  expect @tree.farthest_first(node).first() == @tree.farthest(node)
+
+  (near, far) =
+    (@tree.nearest_first(node, within: bound), @tree.farthest_first(node, beyond: bound))
+  expect near.size == @tree.count_within(node, bound)
+  expect (near + far).map(mark => mark.node).sorted() == @walker.marked.keys().sorted()
 }
 
 test "every set of marks, in every tree of up to five nodes with lengths of 0 and 1" {
@@ -84,5 +102,22 @@ test "larger trees of each shape, as they fill with marks and empty again" {
       both.set_mark(node, is_marked)
       both.expect_same_answers(rng.below(node_count))
     }
+  }
+}
+
+test "lists with any options, as the marks of any tree change" (seed: u32) {
+  var rng = random.new(seed)
+  (size, shape) = (1 + rng.below(300), Shape.all[rng.below(Shape.all.size)])
+  longest = [0, 1, 3, 1000, Int.max_value() / (size + 1)][rng.below(5)]
+  var both = Both.new(size, shapes.links_of(shape, size, longest, edit rng))
+  for _ in 0..rng.below(2 * size) { both.set_mark(rng.below(size), true) }
+
+  for _ in 0..8 {
+    both.set_mark(rng.below(size), rng.chance(0.5))
+    (node, limit) = (rng.below(size), (rng.below(size) >> rng.below(6)) - 1)
+    bound = both.walker.distances_from(node)[rng.below(size)] - rng.below(2)
+    one_in = 1 + rng.below(4)
+    both.expect_same_lists(node, limit, bound, mark => (mark.node ^ mark.distance) % one_in == 0)
+    both.expect_lists_agree(node, bound)
   }
 }

@@ -38,9 +38,67 @@ test "a limit beyond the number of entries gives them all" {
   expect tree.farthest_first(1, limit) == tree.farthest_first(1)
 }
 
+test "a bound keeps the marks within it, or those strictly beyond it" {
+  tree = all_marked_but_1()
+  expect written(tree.nearest_first(1, within: 4)) == "2@3 5@3 0@4 4@4"
+  expect written(tree.farthest_first(1, beyond: 4)) == "6@10 3@5"
+  expect tree.farthest_first(1, beyond: Int.max_value()).is_empty()
+}
+
+test "no mark is within a negative bound, and all are beyond it" {
+  (tree, bound) = (all_marked_but_1(), each(-1, Int.min_value()))
+  expect tree.nearest_first(1, within: bound).is_empty()
+  expect written(tree.farthest_first(1, beyond: bound)) == "6@10 3@5 0@4 4@4 2@3 5@3"
+}
+
+fn has_part(mark: Mark) -> Bool { mark.node is 1 | 3 | 4 | 6 }
+
+test "an entry that the test turns down doesn't use up the limit" {
+  tree = all_marked_but_1()
+  expect written(tree.nearest_first(1, limit: 2, keep: has_part)) == "4@4 3@5"
+  expect written(tree.nearest_first(1, limit: 2, within: 4, keep: has_part)) == "4@4"
+  expect written(tree.farthest_first(1, keep: has_part)) == "6@10 3@5 4@4"
+}
+
+test "the test is asked once about each entry on the way, and about nothing else" {
+  var tree = all_marked_but_1(), asked = List<Mark>()
+  tree.unmark(5)
+  (limit, bound) = each((1, 99), (99, 4))
+  list = tree.nearest_first(1, limit, within: bound, keep: mark => {
+    asked.push(mark)
+    has_part(mark)
+  })
+
+  expect written(list) == "4@4" and written(asked) == "2@3 0@4 4@4"
+}
+
+test "the test can ask the tree its own questions" {
+  tree = all_marked_but_1()
+  alone = tree.nearest_first(
+    1,
+    keep: mark => tree.nearest_first(mark.node, within: 6) == [Mark { ..mark, distance: 0 }],
+  )
+  expect written(alone) == "0@4"
+}
+
+data NoReply { node: Int }
+
+fn ask_depot(mark: Mark) -> Bool fails NoReply {
+  if mark.node == 0 { fail NoReply { node: mark.node } }
+  true
+}
+
+test "a failure of the test reaches the caller" {
+  tree = all_marked_but_1()
+  expect tree.nearest_first(1, keep: ask_depot) fails NoReply { node: 0 }
+  expect written(tree.farthest_first(1, limit: 2, keep: ask_depot)) == "6@10 3@5"
+}
+
 test "a node's own mark is an entry like any other" {
   tree = all_marked_but_1()
   expect written(tree.nearest_first(5, limit: 1)) == "2@0"
+  expect written(tree.nearest_first(5, within: 0)) == "2@0 5@0"
+  expect written(tree.farthest_first(5)) == "6@13 0@7 4@7 3@2 2@0 5@0"
 }
 
 test "a list sees every change so far, and makes none" {
@@ -56,6 +114,8 @@ test "an unknown node is refused, whatever the options" {
   (tree, node, limit) = (all_marked_but_1(), each(7, -1), each(0, 5))
   expect tree.nearest_first(node, limit) fails UnknownNode { node }
   expect tree.farthest_first(node, limit) fails UnknownNode { node }
+  expect tree.nearest_first(node, limit, within: -1, keep: has_part) fails UnknownNode { node }
+  expect tree.farthest_first(node, limit, beyond: 99, keep: has_part) fails UnknownNode { node }
 }
 
 test "with no marks, a list is empty" {

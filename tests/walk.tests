@@ -40,12 +40,12 @@ pub fn count_within(marks: [Mark], distance: Int) -> Int {
   marks.count(mark => mark.distance <= distance)
 }
 
-pub fn nearest_first(marks: [Mark]) -> List<Mark> {
-  marks.sorted_by(mark => (mark.distance, mark.node))
+pub fn nearest_first(marks: [Mark], bound: Int) -> List<Mark> {
+  marks.sorted_by(mark => (mark.distance, mark.node)).filter(mark => mark.distance <= bound)
 }
 
-pub fn farthest_first(marks: [Mark]) -> List<Mark> {
-  marks.sorted_by(mark => (-mark.distance, mark.node))
+pub fn farthest_first(marks: [Mark], bound: Int) -> List<Mark> {
+  marks.sorted_by(mark => (-mark.distance, mark.node)).filter(mark => mark.distance > bound)
 }
 
 // Splits the node's piece until the node is its center. Of two centroids, it takes the one that has

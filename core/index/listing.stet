@@ -2,10 +2,21 @@
 // left unopened until that mark is the next one due. Ranks never tie, since they include the node.
 part of index
 
-// `sign` is 1 for nearest first and -1 for farthest first.
-pub fn Index.list(self, node: Int, sign: Sign, limit: Int) -> List<Mark> {
+// `sign` is 1 for nearest first, which keeps the marks within `bound`, and -1 for farthest first,
+// which keeps those beyond it.
+pub fn Index.list<W: Word, E>(
+  self,
+  node: Int,
+  sign: Sign,
+  limit: Int,
+  bound: Int,
+  keep: fn(Mark) -> Bool fails E,
+) -> List<Mark> fails E {
   var waiting = @leads_from(node, sign), found = List<Mark>()
-  while found.size < limit and @next_mark(edit waiting, sign) is some(mark) { found.push(mark) }
+  while found.size < limit and @next_mark(edit waiting, sign, bound) is some(mark) {
+    if keep(mark) { found.push(mark) }
+  }
+
   found
 }
 
@@ -20,9 +31,12 @@ fn Index.leads_from(self, node: Int, sign: Sign) -> Leads<W> {
   waiting
 }
 
-fn Index.next_mark(self, edit waiting: Leads<W>, sign: Sign) -> Mark? {
+fn Index.next_mark(self, edit waiting: Leads<W>, sign: Sign, bound: Int) -> Mark? {
   while waiting.take_best() is some(lead) {
     mark = Mark { node: W.node_of(lead.rank), distance: signed(sign, W.distance_of(lead.rank)) }
+    is_past_bound = if sign > 0 { mark.distance > bound } else { mark.distance <= bound }
+    if is_past_bound { return none }
+
     if lead.siblings is some(siblings) {
       @open_siblings(edit waiting, sign, siblings, mark.node)
     } else if not (@latest is :unmarked(gone) and gone == mark.node) {
