@@ -1,14 +1,17 @@
-// Times a mix of calls on four shapes of tree, first with few marks and then with many. It takes a
-// number of nodes and any of the shapes, as in `1000 path hubs`, and by default does all four with
-// a million nodes. A digest of the answers is printed, and the times are logged.
-import nearestmark { Link, Tree }
+// Times a mix of calls on five shapes of tree, first with few marks and then with many, and then
+// times lists with every node marked. It takes a number of nodes and any of the shapes, as in
+// `1000 path hubs`, and by default does all five with a million nodes. A digest of the answers is
+// printed, and the times are logged.
+import nearestmark { Link, Mark, Tree, UnknownNode }
 import random
 
 const calls = 1_000_000
+const lists = 100_000
 const longest_link = 10_000
 const hub_count = 8
 
-type Shape = roads | bushy | path | hubs
+// A star's links are all equal, so nearly all of its marks tie.
+type Shape = roads | bushy | path | hubs | star
 
 // The nodes and links are shuffled, so that neighbors in the tree aren't neighbors in memory.
 fn links_of(shape: Shape, node_count: Size, edit rng: random.Rng) -> List<Link> {
@@ -20,9 +23,11 @@ fn links_of(shape: Shape, node_count: Size, edit rng: random.Rng) -> List<Link> 
       :bushy => rng.below(last + 1)
       :path => last
       :hubs => rng.below(min(last + 1, hub_count))
+      :star => 0
     }
 
-    Link { from: numbers[last + 1], to: numbers[parent], length: 1 + rng.below(longest_link) }
+    length = if shape is :star { longest_link } else { 1 + rng.below(longest_link) }
+    Link { from: numbers[last + 1], to: numbers[parent], length }
   })
 
   rng.shuffle(edit links)
@@ -89,6 +94,44 @@ fn milliseconds<E>(work: fn() fails E) -> Int fails E {
   (Clock.monotonic() - start).ms()
 }
 
+// Logs the mean time and size of some lists from random nodes.
+fn Caller.time_list(
+  edit self,
+  title: LogLine,
+  count: Size,
+  list: fn(Tree, Int) -> List<Mark> fails UnknownNode,
+) {
+  start = Clock.monotonic()
+  var entries = 0
+  for _ in 0..count {
+    node = @any_node()
+    for mark in list(@tree, node) {
+      @note(mark.node + mark.distance)
+      entries += 1
+    }
+  }
+
+  micros = F64((Clock.monotonic() - start).micros()) / F64(count)
+  Log.line("  {title}: {entries / count} entries in {micros.to_fixed(1)} µs")
+}
+
+fn Caller.time_lists(edit self) {
+  for node in 0..@tree.node_count { @tree.mark(node) }
+  @time_list("five nearest", lists, (tree, node) => tree.nearest_first(node, limit: 5))
+  @time_list("five farthest", lists, (tree, node) => tree.farthest_first(node, limit: 5))
+  @time_list(
+    "within one long link",
+    lists / 1000,
+    (tree, node) => tree.nearest_first(node, within: longest_link),
+  )
+  @time_list("five nearest of one in 100", lists / 10, (tree, node) => {
+    tree.nearest_first(node, limit: 5, keep: mark => mark.node % 100 == 99)
+  })
+
+  @time_list("all, nearest first", 3, (tree, node) => tree.nearest_first(node))
+  @time_list("all, farthest first", 3, (tree, node) => tree.farthest_first(node))
+}
+
 fn time_tree(shape: Shape, node_count: Size) {
   var rng = random.new(1)
   links = links_of(shape, node_count, edit rng)
@@ -110,10 +153,12 @@ fn time_tree(shape: Shape, node_count: Size) {
   }
 
   Console.print("{shape} {caller.digest.hex(16)}")
+  caller.time_lists()
+  Console.print("{shape} lists {caller.digest.hex(16)}")
 }
 
 fn usage() -> u8 {
-  Log.line("usage: bench [NODES [roads|bushy|path|hubs]...]")
+  Log.line("usage: bench [NODES [roads|bushy|path|hubs|star]...]")
   2
 }
 
