@@ -5,7 +5,7 @@
 // Nearly all of the time goes on waiting for memory. So the loops over a route first start every
 // load that they can, without branching, and note the levels that need more work as bits of a word.
 part index/changing, index/counting, index/listing, index/ranking
-part proofs/counting, proofs/index, proofs/ranking
+part proofs/counting, proofs/index, proofs/listing, proofs/ranking
 
 import ./atlas { Atlas, can_rank }
 import ./blocks { slot_count, take_first_bit }
@@ -13,7 +13,7 @@ import ./marks { Marks, are_member_bits, is_one_word, is_rank, moved, rank_of, t
 import ./census { Census, first_pooled }
 import ./extremes { Extremes, ExtremesTable }
 import ./layout { Home, Layout, Step, fits_words }
-import ./leads { Lead, Leads, Siblings }
+import ./leads { Lead, Leads, Question, Siblings, lie_beyond, weight_inside, weight_of }
 import ./links { Preorder }
 import ./plan { Plan }
 import ./regions

@@ -108,6 +108,8 @@ pub fn AnyIndex.list<E>(
   bound: Int,
   keep: fn(Mark) -> Bool fails E,
 ) -> List<Mark> fails E {
+  proved require @is_valid() and @atlas().tree.has(node)
+
   match self {
     :narrow(inner) => inner.list(node, sign, limit, bound, keep)
     :wide(inner) => inner.list(node, sign, limit, bound, keep)

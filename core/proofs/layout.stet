@@ -129,7 +129,7 @@ proof fn has_detour<W: Word>(model: Atlas, at: Int, block: Block<W>, slot: Slot,
   block.has_detour(model.tree, model.runs(at), slot, gate, model.gate_slot(at, gate))
 }
 
-proof fn Layout.measures(self, block: Int, a: Slot, b: Slot) {
+pub proof fn Layout.measures(self, block: Int, a: Slot, b: Slot) {
   spec (from, to) = (block * slot_count + a, block * slot_count + b)
 
   require @atlas.is_slot(from), @atlas.is_slot(to)
