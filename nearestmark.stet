@@ -189,6 +189,20 @@ pub fn Tree.nearest_first<E>(
   within: Int = Int.max_value(),
   keep: fn(Mark) -> Bool fails E = keep_all,
 ) -> List<Mark> fails UnknownNode | E {
+  claim if node < 0 or node >= @node_count { fails UnknownNode }
+  claim if fails and 0 <= node < @node_count {
+    any mark: Mark { @is_entry(mark, node) and keep(mark) fails _ }
+  }
+
+  claim if succeeds {
+    @is_list(result, :nearest, node, limit, mark => {
+      mark.distance <= within and keep(mark) returns true
+    })
+  }
+
+  claim never panics
+  claim terminates
+
   @index.list(@known(node), 1, limit, within, keep)
 }
 
@@ -201,6 +215,20 @@ pub fn Tree.farthest_first<E>(
   beyond: Int = -1,
   keep: fn(Mark) -> Bool fails E = keep_all,
 ) -> List<Mark> fails UnknownNode | E {
+  claim if node < 0 or node >= @node_count { fails UnknownNode }
+  claim if fails and 0 <= node < @node_count {
+    any mark: Mark { @is_entry(mark, node) and keep(mark) fails _ }
+  }
+
+  claim if succeeds {
+    @is_list(result, :farthest, node, limit, mark => {
+      mark.distance > beyond and keep(mark) returns true
+    })
+  }
+
+  claim never panics
+  claim terminates
+
   @index.list(@known(node), -1, limit, beyond, keep)
 }
 
@@ -248,6 +276,33 @@ spec fn beats(node: Int, distance: Int, mark: Mark, goal: Goal) -> Bool {
     :nearest => distance < mark.distance
     :farthest => distance > mark.distance
   }
+}
+
+// An entry is a marked node with its distance.
+pub spec fn Tree.is_entry(self, mark: Mark, from: Int) -> Bool {
+  @has_mark_at(mark.node) and mark.distance == @distance(from, mark.node)
+}
+
+// A list has only wanted entries, and each beats all that follow it, so none is there twice. A
+// wanted entry is left out only if the list is full of entries that beat it.
+spec fn Tree.is_list(
+  self,
+  list: [Mark],
+  goal: Goal,
+  from: Int,
+  limit: Int,
+  is_wanted: fn(Mark) -> Bool,
+) -> Bool {
+  list.size <= max(limit, 0)
+    and (every mark in list { @is_entry(mark, from) and is_wanted(mark) })
+    and (every at, mark in list {
+      every later in at + 1..list.size { beats(mark.node, mark.distance, list[later], goal) }
+    })
+    and every other: Mark {
+      if @is_entry(other, from) and is_wanted(other) and not list.has(other) {
+        list.size >= limit and every mark in list { beats(mark.node, mark.distance, other, goal) }
+      }
+    }
 }
 
 // How many of the nodes before `end` are marked and within reach.

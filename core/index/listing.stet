@@ -12,13 +12,44 @@ pub fn Index.list<W: Word, E>(
   bound: Int,
   keep: fn(Mark) -> Bool fails E,
 ) -> List<Mark> fails E {
+  spec from = @atlas().tree.place_of(node)
   proved require @is_valid() and @atlas().tree.has(node)
+  claim if succeeds {
+    is_list_of(
+      result,
+      @current(),
+      from,
+      sign,
+      limit,
+      mark => is_in_bound(mark, sign, bound) and keep(mark) returns true,
+    )
+  } else {
+    any mark: Mark { is_mark_of(mark, @current(), from) and keep(mark) fails _ }
+  }
+
   claim never panics
   claim terminates
 
   var waiting = @leads_from(node, sign), found = List<Mark>()
   while found.size < limit {
-    invariant @can_take_from(waiting, sign)
+    invariant @can_take_from(waiting, sign) and found.size <= max(limit, 0)
+    invariant every listed in found {
+      is_mark_of(listed, @current(), from)
+        and is_in_bound(listed, sign, bound)
+        and keep(listed) returns true
+    }
+
+    invariant is_in_order(found, sign)
+    invariant every other: Mark {
+      if @is_waiting(other, waiting) {
+        every listed in found { is_before(listed, other, sign) }
+      } else if is_mark_of(other, @current(), from)
+          and is_in_bound(other, sign, bound)
+          and keep(other) returns true {
+        found.has(other)
+      }
+    }
+
     decreases waiting.weight()
 
     mark = @next_mark(edit waiting, sign, bound) else break
