@@ -11,6 +11,7 @@ import ./core/links as tree_links
 import ./core/marks
 import ./core/walks
 import ./core/widths { AnyIndex }
+import ./core/words
 
 // A link has `from`, `to` and `length`. It goes both ways, and its length is 0 or more.
 pub type Link = tree_links.Link
@@ -281,6 +282,15 @@ spec fn beats(node: Int, distance: Int, mark: Mark, goal: Goal) -> Bool {
 // An entry is a marked node with its distance.
 pub spec fn Tree.is_entry(self, mark: Mark, from: Int) -> Bool {
   @has_mark_at(mark.node) and mark.distance == @distance(from, mark.node)
+}
+
+// The entry that a node has if it's marked.
+pub spec fn Tree.entry_of(self, node: Int, from: Int) -> Mark {
+  require 0 <= node < @node_count, 0 <= from < @node_count
+  claim result.node == node and result.distance == @distance(from, node) >= 0
+
+  @has_small_distance(from, node)
+  Mark { node, distance: @distance(from, node) }
 }
 
 // A list has only wanted entries, and each beats all that follow it, so none is there twice. A

@@ -1,0 +1,91 @@
+// Lists agree with the other answers. Each law is a function that makes the calls, and is only here
+// for its proof.
+import ./nearestmark { Mark, Tree }
+
+// With no options, the first entry is the nearest mark, or the farthest.
+pub fn lists_start_with_extremes(tree: Tree, node: Size) -> Bool {
+  require node < tree.node_count
+  claim succeeds and result
+
+  tree.nearest_first(node).first() == tree.nearest(node)
+    and tree.farthest_first(node).first() == tree.farthest(node)
+}
+
+// With only a bound, the nearest-first list is as long as the count within that distance.
+pub fn list_is_as_long_as_count(tree: Tree, node: Size, bound: Int) -> Bool {
+  require node < tree.node_count
+  claim succeeds and result
+
+  near = tree.nearest_first(node, within: bound)
+  proof counts_entries(tree, near, node, bound, tree.node_count)
+  near.size == tree.count_within(node, bound)
+}
+
+// The farthest-first list holds exactly the other marks.
+pub fn divide_marks(tree: Tree, node: Size, bound: Int) -> (List<Mark>, List<Mark>) {
+  require node < tree.node_count
+  claim succeeds and every other in 0..tree.node_count {
+    times_listed(result.0, other) + times_listed(result.1, other) == Int(tree.has_mark_at(other))
+  }
+
+  near = tree.nearest_first(node, within: bound)
+  far = tree.farthest_first(node, beyond: bound)
+  proof {
+    lists_once(tree, near, node, distance => distance <= bound)
+    lists_once(tree, far, node, distance => distance > bound)
+  }
+
+  (near, far)
+}
+
+spec fn times_listed(list: [Mark], node: Int) -> Int { list.count(mark => mark.node == node) }
+
+spec fn has_no_repeats(list: [Mark]) -> Bool {
+  every at, mark in list {
+    every later in at + 1..list.size { mark.node != list[later].node }
+  }
+}
+
+// Whether a list has just the entries whose distances are wanted.
+spec fn has_just(tree: Tree, list: [Mark], from: Int, is_wanted: fn(Int) -> Bool) -> Bool {
+  0 <= from < tree.node_count and has_no_repeats(list) and every mark: Mark {
+    list.has(mark) == (tree.is_entry(mark, from) and is_wanted(mark.distance))
+  }
+}
+
+proof fn is_not_repeated(list: [Mark], node: Int) {
+  require has_no_repeats(list)
+  claim times_listed(list, node) <= 1
+
+  if list.size > 0 { is_not_repeated(list[..list.size - 1], node) }
+}
+
+proof fn lists_once(tree: Tree, list: [Mark], from: Int, is_wanted: fn(Int) -> Bool) {
+  require has_just(tree, list, from, is_wanted)
+  claim every node in 0..tree.node_count {
+    times_listed(list, node) == Int(tree.has_mark_at(node) and is_wanted(tree.distance(from, node)))
+  } by {
+    is_not_repeated(list, node)
+    prove list.has(tree.entry_of(node, from))
+      == (tree.has_mark_at(node) and is_wanted(tree.distance(from, node)))
+  }
+}
+
+proof fn counts_next_node(list: [Mark], end: Int) {
+  claim list.count(mark => mark.node < end)
+    == list.count(mark => mark.node < end - 1) + times_listed(list, end - 1)
+
+  if list.size > 0 { counts_next_node(list[..list.size - 1], end) }
+}
+
+proof fn counts_entries(tree: Tree, list: [Mark], from: Int, reach: Int, end: Int) {
+  require has_just(tree, list, from, distance => distance <= reach), 0 <= end <= tree.node_count
+  claim list.count(mark => mark.node < end) == range_list(0, end)
+    .count(node => tree.has_mark_at(node) and tree.distance(from, node) <= reach)
+
+  if end > 0 {
+    counts_entries(tree, list, from, reach, end - 1)
+    lists_once(tree, list, from, distance => distance <= reach)
+    counts_next_node(list, end)
+  }
+}
