@@ -42,6 +42,37 @@ fn count_beyond(tree: Tree, home: Int, distance: Int) -> Int {
   tree.mark_count - tree.count_within(home, distance)
 }
 
+fn with_part(tree: Tree, home: Size, reach: Int, stock: [Bool]) -> List<Mark> {
+  require home < tree.node_count
+  claim succeeds and result.size <= 5 and every depot in result {
+    tree.has_mark_at(depot.node)
+      and tree.distance(home, depot.node) <= reach
+      and stock.get(depot.node) == true
+  }
+
+  tree.nearest_first(home, limit: 5, within: reach, keep: depot => stock.get(depot.node) == true)
+}
+
+fn out_of_reach(tree: Tree, home: Size, reach: Int) -> List<Mark> {
+  require home < tree.node_count
+  claim succeeds and every site in 0..tree.node_count {
+    result.has(tree.entry_of(site, home))
+      == (tree.has_mark_at(site) and tree.distance(home, site) > reach)
+  }
+
+  tree.farthest_first(home, beyond: reach)
+}
+
+// The package's claims say nothing of a test that edits, prints and may fail, but it's allowed.
+fn every_other_mark(tree: Tree, home: Int) -> List<Mark> {
+  var asked = 0
+  tree.nearest_first(home, keep: mark => {
+    asked += 1
+    Log.line("asking about node {mark.node}")
+    tree.is_marked(mark.node) and asked % 2 == 0
+  })
+}
+
 fn level_of(tree: Tree, node: Int) -> Int {
   claim if succeeds { 1 << result <= tree.node_count }
 
@@ -53,4 +84,11 @@ fn main() {
   toggle(edit tree, 1)
   (near, far) = extremes_after_opening(edit tree, 0, 1)
   Console.print("{near == far} {count_beyond(tree, 1, 3)} {level_of(tree, 1)}")
+  for list in [
+    with_part(tree, 1, 4, [false, true]),
+    out_of_reach(tree, 1, 3),
+    every_other_mark(tree, 0),
+  ] {
+    Console.print(list.map(mark => "{mark.node}@{mark.distance}").join(" "))
+  }
 }

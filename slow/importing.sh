@@ -23,4 +23,4 @@ printf 'node 0 is 4 away\n2 within 5\n' | diff - printed
 sed 's,^import nearestmark,import trees/nearestmark,' "$package/slow/importer.stet" > src/main.stet
 stet release
 out/main > printed
-echo 'false 1 1' | diff - printed
+printf 'false 1 1\n1@0\n0@4\n1@4\n' | diff - printed
