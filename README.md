@@ -1,7 +1,8 @@
 # nearestmark
 Which open depot is closest, and how many are within reach? Give this package a tree with
 whole-number link lengths, and then mark and unmark its nodes as you like. It finds the nearest
-mark, finds the farthest, and counts those within a distance, without walking the tree.
+mark, finds the farthest, counts those within a distance, and lists them in order of distance,
+without walking the tree.
 
 Add it to a Stet project with `stet add PATH_TO_THIS_FOLDER trees/nearestmark`. Your first
 `stet release` proves many of its claims again, which takes about two minutes on four cores.
@@ -24,6 +25,12 @@ fn main() {
   }
 
   Console.print("{tree.count_within(1, 5)} within 5")  // 2 within 5
+
+  five_nearest = tree.nearest_first(2, limit: 5)
+  Console.print("{five_nearest.map(mark => mark.node)}")  // [3, 0]
+
+  in_reach = tree.nearest_first(2, within: 6)
+  Console.print("{in_reach.map(mark => mark.node)}")  // [3]
 }
 ```
 
@@ -36,16 +43,41 @@ demo/main.stet shows how to use names instead.
 | `mark(node)`, `unmark(node)` | Adds or removes a mark, and returns whether that changed anything | log² n |
 | `nearest(node)`, `farthest(node)` | Returns a `Mark { node, distance }`, which may be the node's own, or none if there are no marks | log n, or log² n if the last change unmarked the answer |
 | `count_within(node, distance)` | Counts the marks at that distance or less, including the node's own | log² n |
+| `nearest_first(node, …)`, `farthest_first(node, …)` | Lists the `Mark`s in order, including the node's own, with any of the options below | log² n, and up to that again for each entry that's given or turned down |
 | `is_marked(node)`, `.mark_count`, `.node_count` | Say what's there | constant |
 | `centers_above(node)` | Lists the centers above a node, ending with the whole tree's | log n |
 
-If many centers above a node each have a great many branches, `farthest` and removing a mark can
-take another factor of log n. Most of a change's work is done when the next change is made.
+If many centers above a node each have a great many branches, `farthest`, a list and removing a mark
+can take another factor of log n. Most of a change's work is done when the next change is made.
 
 Links go both ways, and a length may be 0. `Tree.new` fails with an `InvalidTree` if the links
 aren't one tree over all of the nodes, if a length is negative, if two nodes are farther apart than
 an Int can hold, or if there are more than 2^31 nodes. The other calls fail with `UnknownNode` if
 the tree has no such node.
+
+## Lists
+In both orders, marks at equal distances come lowest number first. Give any of these, or none:
+
+| Option | What it keeps |
+|-|-|
+| `limit: 5` | The first five entries that the other options keep, even if that cuts a tie. A limit of 0 or less keeps none, and one that's too large to matter costs nothing |
+| `within: 40`, for `nearest_first` | The marks at that distance or less, and so none if it's negative |
+| `beyond: 40`, for `farthest_first` | The marks that are strictly farther, and so all if it's negative |
+| `keep: mark => has_part[mark.node]` | The entries that your test accepts |
+
+Your test is asked once about each entry inside the bound, in order, until the list is full. It may
+have effects, and may ask the tree other questions. If it fails, the call fails in the same way.
+
+bench/main.stet measured these mean times from random nodes, on trees of a million nodes that were
+all marked. The star's links are all equal. The bound is the greatest length of a link.
+
+| Tree | Five nearest | Five farthest | All within the bound | Five nearest, keeping 1 in 100 | All million, nearest first |
+|-|-|-|-|-|-|
+| Roads | 2 µs | 8 µs | 3 µs for 4 entries | 35 µs | 130 ms |
+| Bushy | 2.5 µs | 25 µs | 3.5 µs for 7 | 110 µs | 530 ms |
+| Path | 2.5 µs | 20 µs | 3 µs for 4 | 30 µs | 50 ms |
+| Hubs | 8 µs | 7 µs | 80 ms for 140,000 | 740 µs | 570 ms |
+| Star | 6 µs | 8 µs | 3 µs for 2 | 960 µs | 630 ms |
 
 ## How it works
 The tree is split at a centroid, then each piece at its own, and so on (core/plan.stet). Branches of
@@ -57,6 +89,10 @@ Each center keeps the nearest and the farthest mark of each of its branches (cor
 and counts their marks in buckets of distance (core/census.stet). A branch of up to eight blocks
 has no buckets, and a count measures its marks too. Lengths that bunch up at many scales need
 buckets within buckets, which cost a few more steps.
+
+A list keeps a heap of branches, ordered by their nearest or farthest marks, and only opens a branch
+when its mark is the next one due (core/index/listing.stet). The tree stores nothing extra for lists,
+and a list's memory grows no faster than its time.
 
 The tables use 32-bit words if they can. Distances of over about 4 billion from a center, or over
 about 30 million nodes, take 64-bit words and about twice the memory (core/widths.stet).
@@ -73,20 +109,28 @@ memory. On four cores, with the caller's 24 MB of links included, it measured:
 | Hubs | 55 ms | 0.25 µs | 0.25 µs | 85 MB |
 
 ## What's proved
-The claims are in nearestmark.stet. They hold for any tree, after any series of changes, in either
-width of word. A distance there is the length of the shortest walk along the links that you gave
-(core/walks.stet).
+The claims are in nearestmark.stet and proved.stet. They hold for any tree, after any series of
+changes, in either width of word. A distance there is the length of the shortest walk along the
+links that you gave (core/walks.stet). Those on lists hold for any test that has no effects, and
+that doesn't itself panic or hang.
 
 - `nearest` and `farthest` give a marked node and its exact distance. No mark is nearer, or farther,
   and a tie goes to the lowest number. They give none only if there are no marks.
 - `count_within` counts each mark within the distance once, and no other.
-- Those three see just the marks that `is_marked` reports. No center's extremes or counts go stale,
+- A list has only marked nodes, with their exact distances, that pass your bound and your test. They
+  are in order, none appears twice, and there are no more than your limit. Such a mark is left out
+  only if the list is full of marks that come before it.
+- With no options, a list starts with the answer of `nearest`, or of `farthest`. With only a bound,
+  the nearest-first list is as long as `count_within` says, and the farthest-first list has exactly
+  the other marks.
+- All of those see just the marks that `is_marked` reports. No center's extremes or counts go stale,
   though a change is entered one call late.
 - A new tree has no marks. `mark` and `unmark` change that node's mark and no other, and change
   nothing if they're repeated or refused. `mark_count` is the number of marked nodes.
 - Pieces halve (`Plan.of` in core/plan.stet), and `centers_above` lists at most log2(n) centers.
   That it lists the right ones is only tested.
-- A call fails with `UnknownNode` exactly when its node isn't in the tree.
+- A call fails with `UnknownNode` if its node isn't in the tree. Otherwise only a list can fail, and
+  only if your test fails on some entry.
 - Every call on a built tree ends, and none panics unless the stack runs out. So no count overflows
   its byte or its 32-bit word.
 - If `Tree.new` returns, it has accepted the links exactly when they're one tree whose distances fit
@@ -118,10 +162,14 @@ wrong answer or a wrong refusal.
   nodes, on every shape of up to seven nodes, on random trees, on large ones with a loop set apart,
   and on a path and a star of a million nodes (test/large.stet).
 - That `centers_above` lists the centers that plain splitting would find.
+- When a list's test is asked, that its own failure is the one that you get, and lists whose test has
+  effects (tests/lists.tests).
+- That a list's cost doesn't grow with the tree or a tie. test/lists.sh allows a second for ten
+  thousand short lists among a million marks, on a path and on a star.
 - That another project can add the package, rely on each call's answer in its own claims, and be
   released (slow/importing.sh).
 - The times and the memory above are measured, and no claim limits how they grow.
 
-Tests also compare the three answers with a full walk of the tree (tests/walk.tests), in case a
+Tests also compare the answers and lists with a full walk of the tree (tests/walk.tests), in case a
 claim says the wrong thing. They try every set of marks on every shape of up to five nodes, and
 random trees with both widths of word and with blocks of many sizes (core/widths.tests).
