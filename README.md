@@ -111,15 +111,15 @@ memory. On four cores, with the caller's 24 MB of links included, it measured:
 ## What's proved
 The claims are in nearestmark.stet and proved.stet. They hold for any tree, after any series of
 changes, in either width of word. A distance there is the length of the shortest walk along the
-links that you gave (core/walks.stet). Those on lists hold for any test that has no effects, and
-that doesn't itself panic or hang.
+links that you gave (core/walks.stet).
 
 - `nearest` and `farthest` give a marked node and its exact distance. No mark is nearer, or farther,
   and a tie goes to the lowest number. They give none only if there are no marks.
 - `count_within` counts each mark within the distance once, and no other.
-- A list has only marked nodes, with their exact distances, that pass your bound and your test. They
-  are in order, none appears twice, and there are no more than your limit. Such a mark is left out
-  only if the list is full of marks that come before it.
+- A list has only marked nodes that pass your bound, with their exact distances. They're in order,
+  none appears twice, and there are no more than your limit.
+- If your test has no effects, or you give none, it accepts every entry. And a mark that passes the
+  bound and the test is left out only if the list is full of marks that come before it.
 - With no options, a list starts with the answer of `nearest`, or of `farthest`. With only a bound,
   the nearest-first list is as long as `count_within` says, and the farthest-first list has exactly
   the other marks.
@@ -129,10 +129,10 @@ that doesn't itself panic or hang.
   nothing if they're repeated or refused. `mark_count` is the number of marked nodes.
 - Pieces halve (`Plan.of` in core/plan.stet), and `centers_above` lists at most log2(n) centers.
   That it lists the right ones is only tested.
-- A call fails with `UnknownNode` if its node isn't in the tree. Otherwise only a list can fail, and
-  only if your test fails on some entry.
+- A call fails with `UnknownNode` if its node isn't in the tree. Otherwise only a list can fail. If
+  its test has no effects, it's proved to fail only when that fails on some entry.
 - Every call on a built tree ends, and none panics unless the stack runs out. So no count overflows
-  its byte or its 32-bit word.
+  its byte or its 32-bit word. For a list, that supposes the same of your test.
 - If `Tree.new` returns, it has accepted the links exactly when they're one tree whose distances fit
   in an Int. That it does return is only partly proved, as the next section says.
 - The reason that a refusal gives is true of the links, and so is each number in it.
@@ -162,8 +162,8 @@ wrong answer or a wrong refusal.
   nodes, on every shape of up to seven nodes, on random trees, on large ones with a loop set apart,
   and on a path and a star of a million nodes (test/large.stet).
 - That `centers_above` lists the centers that plain splitting would find.
-- When a list's test is asked, that its own failure is the one that you get, and lists whose test has
-  effects (tests/lists.tests).
+- When a list's test is asked, that its own failure is the one that you get, and that a test with
+  effects is obeyed (tests/lists.tests).
 - That a list's cost doesn't grow with the tree or a tie. test/lists.sh allows a second for ten
   thousand short lists among a million marks, on a path and on a star.
 - That another project can add the package, rely on each call's answer in its own claims, and be

@@ -196,13 +196,14 @@ pub fn Tree.nearest_first<E>(
   }
 
   claim if succeeds {
-    @is_list(result, :nearest, node, limit, mark => {
+    @is_list(result, :nearest, node, limit) and every mark in result { mark.distance <= within }
+  }
+
+  claim if succeeds {
+    @has_first_wanted(result, :nearest, node, limit, mark => {
       mark.distance <= within and keep(mark) returns true
     })
   }
-
-  claim never panics
-  claim terminates
 
   @index.list(@known(node), 1, limit, within, keep)
 }
@@ -222,13 +223,14 @@ pub fn Tree.farthest_first<E>(
   }
 
   claim if succeeds {
-    @is_list(result, :farthest, node, limit, mark => {
+    @is_list(result, :farthest, node, limit) and every mark in result { mark.distance > beyond }
+  }
+
+  claim if succeeds {
+    @has_first_wanted(result, :farthest, node, limit, mark => {
       mark.distance > beyond and keep(mark) returns true
     })
   }
-
-  claim never panics
-  claim terminates
 
   @index.list(@known(node), -1, limit, beyond, keep)
 }
@@ -293,9 +295,16 @@ pub spec fn Tree.entry_of(self, node: Int, from: Int) -> Mark {
   Mark { node, distance: @distance(from, node) }
 }
 
-// A list has only wanted entries, and each beats all that follow it, so none is there twice. A
-// wanted entry is left out only if the list is full of entries that beat it.
-spec fn Tree.is_list(
+// A list has up to `limit` entries. Each beats all that follow it, so none is there twice.
+spec fn Tree.is_list(self, list: [Mark], goal: Goal, from: Int, limit: Int) -> Bool {
+  list.size <= max(limit, 0) and every at, mark in list {
+    @is_entry(mark, from)
+      and every later in at + 1..list.size { beats(mark.node, mark.distance, list[later], goal) }
+  }
+}
+
+// Each entry is wanted, and a wanted one is left out only if the list is full of ones that beat it.
+spec fn Tree.has_first_wanted(
   self,
   list: [Mark],
   goal: Goal,
@@ -303,16 +312,11 @@ spec fn Tree.is_list(
   limit: Int,
   is_wanted: fn(Mark) -> Bool,
 ) -> Bool {
-  list.size <= max(limit, 0)
-    and (every mark in list { @is_entry(mark, from) and is_wanted(mark) })
-    and (every at, mark in list {
-      every later in at + 1..list.size { beats(mark.node, mark.distance, list[later], goal) }
-    })
-    and every other: Mark {
-      if @is_entry(other, from) and is_wanted(other) and not list.has(other) {
-        list.size >= limit and every mark in list { beats(mark.node, mark.distance, other, goal) }
-      }
+  (every mark in list { is_wanted(mark) }) and every other: Mark {
+    if @is_entry(other, from) and is_wanted(other) and not list.has(other) {
+      list.size >= limit and every mark in list { beats(mark.node, mark.distance, other, goal) }
     }
+  }
 }
 
 // How many of the nodes before `end` are marked and within reach.

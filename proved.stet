@@ -1,6 +1,15 @@
-// Lists agree with the other answers. Each law is a function that makes the calls, and is only here
-// for its proof.
+// Laws about lists. Each is a function that makes the calls, and is only here for its proof.
 import ./nearestmark { Mark, Tree }
+
+// A list never panics or hangs, unless its test does. If these claims were on the calls themselves,
+// a caller's test would have to meet them too, and so couldn't wait or have an unproved guard.
+pub fn lists_return(tree: Tree, node: Int, limit: Int, bound: Int, keep: fn(Mark) -> Bool) {
+  claim never panics
+  claim terminates
+
+  _ = tree.nearest_first(node, limit, bound, keep)
+  _ = tree.farthest_first(node, limit, bound, keep)
+}
 
 // With no options, the first entry is the nearest mark, or the farthest.
 pub fn lists_start_with_extremes(tree: Tree, node: Size) -> Bool {

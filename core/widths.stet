@@ -2,7 +2,7 @@
 import ./atlas { Atlas, can_rank }
 import ./layout { fits_words }
 import ./blocks { slot_count }
-import ./index { Index, Mark, is_best, is_in_bound, is_list_of, is_mark_of }
+import ./index { Index, Mark, has_first_of, is_best, is_in_bound, is_list_of, is_mark_of }
 import ./marks { Marks }
 import ./links { Preorder }
 import ./plan { BlockSize, Plan }
@@ -110,15 +110,11 @@ pub fn AnyIndex.list<E>(
 ) -> List<Mark> fails E {
   spec from = @atlas().tree.place_of(node)
   proved require @is_valid() and @atlas().tree.has(node)
+  claim if succeeds { is_list_of(result, @current(), from, sign, limit, bound) }
   claim if succeeds {
-    is_list_of(
-      result,
-      @current(),
-      from,
-      sign,
-      limit,
-      mark => is_in_bound(mark, sign, bound) and keep(mark) returns true,
-    )
+    has_first_of(result, @current(), from, sign, limit, mark => {
+      is_in_bound(mark, sign, bound) and keep(mark) returns true
+    })
   } else {
     any mark: Mark { is_mark_of(mark, @current(), from) and keep(mark) fails _ }
   }

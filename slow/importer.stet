@@ -63,8 +63,12 @@ fn out_of_reach(tree: Tree, home: Size, reach: Int) -> List<Mark> {
   tree.farthest_first(home, beyond: reach)
 }
 
-// The package's claims say nothing of a test that edits, prints and may fail, but it's allowed.
+// A test can edit, print and fail, and some of the package's claims still hold.
 fn every_other_mark(tree: Tree, home: Int) -> List<Mark> {
+  claim if succeeds {
+    every mark in result { tree.is_entry(mark, home) }
+  }
+
   var asked = 0
   tree.nearest_first(home, keep: mark => {
     asked += 1

@@ -14,40 +14,32 @@ pub fn Index.list<W: Word, E>(
 ) -> List<Mark> fails E {
   spec from = @atlas().tree.place_of(node)
   proved require @is_valid() and @atlas().tree.has(node)
+  claim if succeeds { is_list_of(result, @current(), from, sign, limit, bound) }
   claim if succeeds {
-    is_list_of(
-      result,
-      @current(),
-      from,
-      sign,
-      limit,
-      mark => is_in_bound(mark, sign, bound) and keep(mark) returns true,
-    )
+    has_first_of(result, @current(), from, sign, limit, mark => {
+      is_in_bound(mark, sign, bound) and keep(mark) returns true
+    })
   } else {
     any mark: Mark { is_mark_of(mark, @current(), from) and keep(mark) fails _ }
   }
 
-  claim never panics
-  claim terminates
-
   var waiting = @leads_from(node, sign), found = List<Mark>()
   while found.size < limit {
-    invariant @can_take_from(waiting, sign) and found.size <= max(limit, 0)
-    invariant every listed in found {
-      is_mark_of(listed, @current(), from)
-        and is_in_bound(listed, sign, bound)
-        and keep(listed) returns true
-    }
-
-    invariant is_in_order(found, sign)
+    invariant @can_take_from(waiting, sign)
+    invariant is_list_of(found, @current(), from, sign, limit, bound)
     invariant every other: Mark {
       if @is_waiting(other, waiting) {
         every listed in found { is_before(listed, other, sign) }
-      } else if is_mark_of(other, @current(), from)
-          and is_in_bound(other, sign, bound)
-          and keep(other) returns true {
-        found.has(other)
       }
+    }
+
+    // This stays apart from the others, since it's dropped for a test that has effects.
+    invariant every other: Mark {
+      found.has(other)
+        == (is_mark_of(other, @current(), from)
+          and not @is_waiting(other, waiting)
+          and is_in_bound(other, sign, bound)
+          and keep(other) returns true)
     }
 
     decreases waiting.weight()

@@ -138,7 +138,7 @@ proof fn Leads.has_one_more(self, fewer: Leads<W>, added: Lead<W>) {
 }
 
 proof fn Leads.has_none_better(self, best: Lead<W>) {
-  require is_minimum(best, @heap.items(), is_better)
+  require every lead in @heap.items() { exact<W>(best.rank) <= exact<W>(lead.rank) }
   claim every position: Int {
     @count_of(position) == 0 or exact<W>(best.rank) <= @asked.rank(position)
   } by {

@@ -14,14 +14,24 @@ pub spec fn is_before(mark: Mark, other: Mark, sign: Int) -> Bool {
   (mark.distance < other.distance) == (sign > 0)
 }
 
-pub spec fn is_in_order(list: [Mark], sign: Int) -> Bool {
-  every later in 0..list.size {
-    every earlier in 0..later { is_before(list[earlier], list[later], sign) }
+// Whether a list has up to `limit` of the marks in a bound, in order.
+pub spec fn is_list_of(
+  list: [Mark],
+  all: Marks,
+  from: Int,
+  sign: Int,
+  limit: Int,
+  bound: Int,
+) -> Bool {
+  list.size <= max(limit, 0) and every at, mark in list {
+    is_mark_of(mark, all, from)
+      and (mark.distance <= bound) == (sign > 0)
+      and every earlier in 0..at { is_before(list[earlier], mark, sign) }
   }
 }
 
-// Whether a list has the first `limit` of the marks that are wanted.
-pub spec fn is_list_of(
+// Whether those are the first of the marks that are wanted.
+pub spec fn has_first_of(
   list: [Mark],
   all: Marks,
   from: Int,
@@ -29,14 +39,11 @@ pub spec fn is_list_of(
   limit: Int,
   is_wanted: fn(Mark) -> Bool,
 ) -> Bool {
-  list.size <= max(limit, 0)
-    and is_in_order(list, sign)
-    and (every listed in list { is_mark_of(listed, all, from) and is_wanted(listed) })
-    and every other: Mark {
-      if is_mark_of(other, all, from) and is_wanted(other) and not list.has(other) {
-        list.size >= limit and every listed in list { is_before(listed, other, sign) }
-      }
+  (every listed in list { is_wanted(listed) }) and every other: Mark {
+    if is_mark_of(other, all, from) and is_wanted(other) and not list.has(other) {
+      list.size >= limit and every listed in list { is_before(listed, other, sign) }
     }
+  }
 }
 
 spec fn Index.can_open_for(self, waiting: Leads<W>, sign: Int) -> Bool {
