@@ -11,7 +11,6 @@ import ./core/links as tree_links
 import ./core/marks
 import ./core/walks
 import ./core/widths { AnyIndex }
-import ./core/words
 
 // A link has `from`, `to` and `length`. It goes both ways, and its length is 0 or more.
 pub type Link = tree_links.Link
@@ -291,7 +290,6 @@ pub spec fn Tree.entry_of(self, node: Int, from: Int) -> Mark {
   require 0 <= node < @node_count, 0 <= from < @node_count
   claim result.node == node and result.distance == @distance(from, node) >= 0
 
-  @has_small_distance(from, node)
   Mark { node, distance: @distance(from, node) }
 }
 

@@ -34,7 +34,6 @@ pub fn Leads.add(edit self, lead: Lead<W>) {
   }
 
   @heap.push(lead, is_better)
-  proof @has_one_more(old self, lead)
 }
 
 pub fn Leads.take_best(edit self) -> Lead<W>? {
@@ -53,11 +52,7 @@ pub fn Leads.take_best(edit self) -> Lead<W>? {
   }
 
   lead = try @heap.pop(is_better)
-  proof {
-    (old self).has_one_more(self, lead)
-    (old self).has_none_better(lead)
-  }
-
+  proof { (old self).has_none_better(lead) }
   lead
 }
 

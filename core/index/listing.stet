@@ -25,8 +25,9 @@ pub fn Index.list<W: Word, E>(
 
   var waiting = @leads_from(node, sign), found = List<Mark>()
   while found.size < limit {
-    invariant @can_take_from(waiting, sign)
+    // What has been found is in order, and comes before all that's still waiting.
     invariant is_list_of(found, @current(), from, sign, limit, bound)
+      and @can_take_from(waiting, sign)
     invariant every other: Mark {
       if @is_waiting(other, waiting) {
         every listed in found { is_before(listed, other, sign) }
@@ -140,11 +141,7 @@ fn Index.open_siblings(self, edit waiting: Leads<W>, sign: Sign, siblings: Sibli
   claim waiting.weight() < (old waiting).weight() + weight_of(model, first, end)
 
   block = @layout.home_of(best).block()
-  proof {
-    model.knows_child(siblings.piece, first)
-    @layout.has_route(block)
-  }
-
+  proof model.knows_child(siblings.piece, first)
   own = @layout.step_at(block, siblings.level).part()
   proof {
     model.knows_child(siblings.piece, own)

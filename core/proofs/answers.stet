@@ -69,13 +69,3 @@ proof fn Tree.has_count_before(self, end: Int, from: Int, reach: Int) {
     all.has_next_node(end - 1)
   }
 }
-
-proof fn Tree.has_small_distance(self, from: Int, to: Int) {
-  require 0 <= from < @node_count, 0 <= to < @node_count
-  claim @distance(from, to) <= Int.max_value()
-
-  (tree, most) = (@index.atlas().tree, words.greatest_distance(@index.atlas().bits))
-  tree.lists(from)
-  tree.lists(to)
-  tree.spans(tree.place_of(from), tree.place_of(to), most)
-}

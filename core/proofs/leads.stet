@@ -22,7 +22,6 @@ pub proof fn Question.names(self, position: Int) {
 
   model.knows_slot(position)
   model.has_one_position(position)
-  prove @rank(position).floor_mod(scaled(model.bits, 1)) == model.node(position)
 }
 
 pub spec fn Siblings.are_of(self, model: Atlas, from: Int) -> Bool {
@@ -111,30 +110,7 @@ pub proof fn splits_weight(model: Atlas, first: Int, own: Int, end: Int) {
       + weight_inside(model, own)
       + weight_of(model, own + 1, end)
 
-  unfold weight_of(model, first, end)
-  unfold weight_of(model, first, own)
   if first < own { splits_weight(model, first + 1, own, end) }
-}
-
-proof fn Leads.has_one_more(self, fewer: Leads<W>, added: Lead<W>) {
-  require @asked == fewer.asked, is_permutation(@heap.items(), fewer.heap.items() + [added])
-  claim @weight() == fewer.weight() + added.weight(@asked.all.atlas) by {
-    permutation_sum(
-      @heap.items(),
-      fewer.heap.items() + [added],
-      lead => lead.weight(@asked.all.atlas),
-    )
-  }
-
-  claim every position: Int {
-    @count_of(position) == fewer.count_of(position) + Int(added.has(@asked.all, position))
-  } by {
-    permutation_sum(
-      @heap.items(),
-      fewer.heap.items() + [added],
-      lead => Int(lead.has(@asked.all, position)),
-    )
-  }
 }
 
 proof fn Leads.has_none_better(self, best: Lead<W>) {
@@ -144,7 +120,6 @@ proof fn Leads.has_none_better(self, best: Lead<W>) {
   } by {
     if exact<W>(best.rank) > @asked.rank(position) {
       prove every lead in @heap.items() { not lead.has(@asked.all, position) } by {
-        unfold lead.is_right(@asked)
         if lead.siblings is some(run) {
           @asked.all.under(run.first, run.end).finds_best(@asked.from, @asked.sign)
         }

@@ -88,8 +88,6 @@ proof fn starts_beyond(all: Marks, from: Int) {
   claim every position in 0..all.atlas.position_limit() {
     all.in_part(0).has(position) == all.has(position)
   }
-
-  all.is_all_in_root()
 }
 
 // What follows for the best mark of a lead.
@@ -113,7 +111,6 @@ proof fn Index.knows_lead(self, lead: Lead<W>, asked: Question) {
       and lie_beyond(model, run.first, run.end, asked.from, model.center(run.piece))
   }
 
-  unfold lead.is_right(asked)
   asked.names(best)
   if @latest is :marked(changed) | :unmarked(changed) { @knows_change(changed) }
 }
@@ -134,8 +131,6 @@ proof fn Index.is_first(self, mark: Mark, waiting: Leads<W>) {
       is_before(mark, other, asked.sign) and @position_of(other.node) != @position_of(mark.node)
     }
   } by {
-    model.tree.lists(mark.node)
-    model.tree.lists(other.node)
     prove asked.rank(@position_of(mark.node)) <= asked.rank(@position_of(other.node))
   }
 }
@@ -160,9 +155,7 @@ proof fn ranks_siblings(asked: Question, run: Siblings) {
   }
 
   model.knows_part(run.piece)
-  model.tree.spans(center, asked.from, greatest_distance(model.bits))
   narrows(Marks.everywhere(model).under(run.first, run.end), inside, asked.from, center)
-  inside.finds_best(asked.from, asked.sign)
   found = inside.best_position(asked.from, asked.sign)
   if inside.has(found) { asked.names(found) }
 }
@@ -174,16 +167,6 @@ proof fn narrows(more: Marks, fewer: Marks, from: Int, via: Int) {
   }
 
   claim fewer.are_beyond(from, via)
-}
-
-// A way through one place and then another is a way through the second.
-proof fn goes_on(all: Marks, from: Int, near: Int, far: Int) {
-  spec tree = all.atlas.tree
-
-  require all.are_beyond(from, near), all.are_beyond(near, far)
-  require tree.distance(far, from) == tree.distance(near, from) + tree.distance(far, near)
-
-  claim all.are_beyond(from, far)
 }
 
 // The way to any of a part's own places is through `via`.
@@ -201,7 +184,6 @@ proof fn reaches_place(model: Atlas, from: Int, via: Int, part: Int, place: Int)
 
   position = model.position_of(place)
   model.finds_part(position, part)
-  prove Marks.everywhere(model).in_part(part).has(position)
   tree.is_symmetric(place, from)
   tree.is_symmetric(place, via)
 }
@@ -215,7 +197,6 @@ proof fn reaches_slot(model: Atlas, from: Int, via: Int, position: Int) {
     == model.tree.distance(via, from) + marks.gap(model, via, position)
 
   model.knows_block(position / slot_count)
-  prove Marks.everywhere(model).in_part(part).has(position)
 }
 
 // The way into one of some siblings goes on from their center through its entry.
@@ -234,15 +215,10 @@ proof fn enters_sibling(model: Atlas, from: Int, run: Siblings, own: Int) {
 
   all = Marks.everywhere(model)
   model.knows_child(run.piece, own)
-  model.knows_part(run.piece)
   model.knows_part(own)
   splits_beyond(model, run.piece, run.first, own, run.end, from, center)
   all.go_by_entry(own)
-  model.tree.spans(entry, from, greatest_distance(model.bits))
-  if model.is_piece(own) {
-    reaches_place(model, from, center, own, entry)
-    goes_on(all.in_part(own), from, center, entry)
-  }
+  if model.is_piece(own) { reaches_place(model, from, center, own, entry) }
 }
 
 proof fn splits_beyond(
@@ -265,7 +241,6 @@ proof fn splits_beyond(
   all.splits_at(piece, own, own + 1, end)
   narrows(all.under(first, end), all.under(first, own), from, via)
   narrows(all.under(first, end), all.under(own, own + 1), from, via)
-  narrows(all.under(first, end), all.under(own + 1, end), from, via)
 }
 
 // If the way into a piece is through a position, it goes on through the center to the children that
@@ -293,12 +268,8 @@ proof fn passes_center(model: Atlas, from: Int, position: Int, level: Int) {
   model.knows_part(piece)
   model.opens_child(piece, own)
   reaches_place(model, from, via, piece, center)
-  model.tree.spans(center, from, greatest_distance(model.bits))
   all.is_in_children(piece)
-  narrows(all.in_part(piece), all.under(first, end), from, via)
   splits_beyond(model, piece, first, own, end, from, via)
   all.go_by_center(position, level, first, own)
   all.go_by_center(position, level, own + 1, end)
-  goes_on(all.under(first, own), from, via, center)
-  goes_on(all.under(own + 1, end), from, via, center)
 }
