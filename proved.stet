@@ -1,9 +1,16 @@
 // Laws about lists. Each is a function that makes the calls, and is only here for its proof.
-import ./nearestmark { Mark, Tree }
+import ./nearestmark { Mark, Tree, UnknownNode }
 
 // A list never panics or hangs, unless its test does. If these claims were on the calls themselves,
 // a caller's test would have to meet them too, and so couldn't wait or have an unproved guard.
-pub fn lists_return(tree: Tree, node: Int, limit: Int, bound: Int, keep: fn(Mark) -> Bool) {
+// This also has the calls' own claims proved for every test, including one that can fail.
+pub fn lists_return<E>(
+  tree: Tree,
+  node: Int,
+  limit: Int,
+  bound: Int,
+  keep: fn(Mark) -> Bool fails E,
+) fails UnknownNode | E {
   claim never panics
   claim terminates
 
