@@ -125,6 +125,14 @@ pub fn AnyIndex.list<E>(
   }
 }
 
+// Only tests call this, but it has to stay here. Without a caller that isn't generic, proving a
+// program that makes no lists, such as the demo, tries the search for any Word at all, and fails.
+pub fn AnyIndex.list_all(self, node: Int, sign: Sign, bound: Int) -> List<Mark> {
+  proved require @is_valid() and @atlas().tree.has(node)
+
+  @list(node, sign, Int.max_value(), bound, _ => true)
+}
+
 pub fn AnyIndex.centers_above(self, node: Int) -> List<Int> {
   proved require @is_valid() and @atlas().tree.has(node)
   claim 1 << result.size <= @atlas().tree.places.size

@@ -25,8 +25,8 @@ fn Both.expect_same_answers(self, node: Int) {
   expect @index.nearest(node) == walk.nearest(marks)
   expect @index.farthest(node) == walk.farthest(marks)
   most = Int.max_value()
-  expect @index.list(node, 1, most, most, _ => true) == walk.nearest_first(marks, most)
-  expect @index.list(node, -1, most, -1, _ => true) == walk.farthest_first(marks, -1)
+  expect @index.list_all(node, 1, most) == walk.nearest_first(marks, most)
+  expect @index.list_all(node, -1, -1) == walk.farthest_first(marks, -1)
   for edge in marks.last_items(6).map(mark => mark.distance) + [Int.max_value()] {
     for reach in [edge - 1, edge] {
       expect @index.count_within(node, reach) == walk.count_within(marks, reach)
