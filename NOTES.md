@@ -1,13 +1,16 @@
 # Notes
 
 ## Open questions about the spec
-None.
+- Is a mark that's in reach of several stops of a round counted once? The ticket asks for "the total
+  of the marks within that distance of the stops", and none of its cases has such a mark. It's
+  counted once, as SPEC.md and rule 3 say, so a round's count can be less than the sum of its stops'.
 
 ## Rules that must always hold
 1. The nearest and the farthest mark that I'm given, and their distances, are the ones that I'd
    find by walking the whole tree.
 2. When marks are equally near or equally far, I get the node that I listed first.
-3. Each mark within range is counted exactly once, and no other is counted.
+3. Each mark within range is counted exactly once, and no other is counted. For a round, that's each
+   mark within range of any stop, however many of the stops reach it.
 4. Only the marks that are there now matter. Marking a node twice, or unmarking one that has no
    mark, changes nothing.
 5. Removing a center leaves pieces of at most half the size, so no node has more than log2(n)
@@ -22,10 +25,18 @@ None.
    and the farthest-first list holds exactly the other marks.
 9. A list's time and memory grow only with the entries that I'm given and those that my test turns
    down on the way, times logarithmic factors.
+10. A round's nearest mark is the one that's the shortest way from any stop. If several stops are
+    equally near to that mark, I'm told the one that comes first in my round.
+11. A round of one stop gives the same mark, distance and count as asking from that node.
+12. Adding a stop never makes the nearest mark farther, or the count smaller.
+13. Neither question about a round walks the whole tree, however many marks are in reach.
 
 ## Other rules
 - The node that's "listed first" is the one with the lowest number. The order of the links, and the
   order in which marks were made, never matter.
+- That goes for a round too: of equally near marks, the lowest number wins, even if another is as
+  near to an earlier stop. The round's order only decides which stop is named.
+- A stop may be in a round more than once, which changes no answer.
 - A length may be 0. A negative length is refused.
 - A mark at exactly the given distance is "within" it, and so isn't beyond it.
 - Besides consulting centers, a question may directly measure the marks in pieces of bounded size.
