@@ -21,6 +21,10 @@ pub type InvalidTree = tree_links.InvalidTree
 // A marked `node`, and its `distance` from the node that was asked about.
 pub type Mark = index.Mark
 
+// A marked `node`, and its `distance` from the `stop` of a round that's nearest to it. `stop` is a
+// node, and not a position in the round.
+pub data RoundMark { node: Int, distance: Int, stop: Int }
+
 // A call named a node that the tree doesn't have.
 pub data UnknownNode { node: Int }
 
@@ -236,6 +240,20 @@ pub fn Tree.farthest_first<E>(
 
 // The test that a list uses if it's given none.
 pub fn keep_all(_mark: Mark) -> Bool { true }
+
+// Returns the mark that's the shortest way from any of the stops, or none if there are no stops or
+// no marks. A tie between marks goes to the lowest-numbered node, and then a tie between stops goes
+// to the one that comes first in the round.
+pub fn Tree.nearest_to_round(self, stops: [Int]) -> RoundMark? fails UnknownNode {
+  var best: RoundMark? = none
+  for stop in stops {
+    Mark { node, distance } = @nearest(stop) else continue
+    if best is some(other) and (other.distance, other.node) <= (distance, node) { continue }
+    best = RoundMark { node, distance, stop }
+  }
+
+  best
+}
 
 // Returns the centers above a node, ending with the center of the whole tree.
 pub fn Tree.centers_above(self, node: Int) -> List<Int> fails UnknownNode {

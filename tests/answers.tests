@@ -53,6 +53,11 @@ fn Both.expect_lists_agree(self, node: Int, bound: Int) {
   expect (near + far).map(mark => mark.node).sorted() == @walker.marked.keys().sorted()
 }
 
+fn Both.expect_same_for_round(self, stops: [Int]) {
+  marks = @walker.marks_from_round(stops)
+  expect @tree.nearest_to_round(stops) == walk.nearest_to_round(marks)
+}
+
 test "every set of marks, in every tree of up to five nodes with lengths of 0 and 1" {
   node_count = each(1..=5)
   shapes.each_small_tree(node_count, shape => {
@@ -119,5 +124,19 @@ test "lists with any options, as the marks of any tree change" (seed: u32) {
     one_in = 1 + rng.below(4)
     both.expect_same_lists(node, limit, bound, mark => (mark.node ^ mark.distance) % one_in == 0)
     both.expect_lists_agree(node, bound)
+  }
+}
+
+test "a round that grows a stop at a time, as the marks of any tree change" (seed: u32) {
+  var rng = random.new(seed)
+  (size, shape) = (1 + rng.below(300), Shape.all[rng.below(Shape.all.size)])
+  longest = [0, 1, 3, 1000, Int.max_value() / (size + 1)][rng.below(5)]
+  var both = Both.new(size, shapes.links_of(shape, size, longest, edit rng)), stops = List<Int>()
+  for _ in 0..rng.below(2 * size) >> rng.below(6) { both.set_mark(rng.below(size), true) }
+
+  for _ in 0..8 {
+    both.set_mark(rng.below(size), rng.chance(0.5))
+    stops.insert(rng.below(stops.size + 1), rng.below(size))
+    both.expect_same_for_round(stops)
   }
 }

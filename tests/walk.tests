@@ -1,6 +1,6 @@
 // The plain version, which answers each question by walking the whole tree. It's written from the
 // spec, and must share no code with the package.
-import nearestmark { Link, Mark }
+import nearestmark { Link, Mark, RoundMark }
 
 pub type Walker { neighbors: List<List<(Int, Int)>>, pub marked: Set<Int> = Set() }
 
@@ -46,6 +46,19 @@ pub fn nearest_first(marks: [Mark], bound: Int) -> List<Mark> {
 
 pub fn farthest_first(marks: [Mark], bound: Int) -> List<Mark> {
   marks.sorted_by(mark => (-mark.distance, mark.node)).filter(mark => mark.distance > bound)
+}
+
+// Each mark is listed once, with the first of the stops that are nearest to it.
+pub fn Walker.marks_from_round(self, stops: [Int]) -> List<RoundMark> {
+  walks = stops.map(stop => @distances_from(stop))
+  @marked.filter_map(node => {
+    at = try walks.find_min_by(distances => distances[node])
+    RoundMark { node, distance: walks[at][node], stop: stops[at] }
+  })
+}
+
+pub fn nearest_to_round(marks: [RoundMark]) -> RoundMark? {
+  marks.min_by(mark => (mark.distance, mark.node))
 }
 
 // Splits the node's piece until the node is its center. Of two centroids, it takes the one that has

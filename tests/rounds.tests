@@ -1,0 +1,75 @@
+// Examples of rounds. The nearest mark is written node@distance, and then its stop.
+import nearestmark { Link, Tree, UnknownNode }
+
+// 0 --4-- 1 --3-- 2 --2-- 3
+//         |       |
+//         4       0
+//         |       |
+// 6 --6-- 4       5
+fn with_marks(marks: [Int]) -> Tree {
+  roads = [(0, 1, 4), (1, 2, 3), (2, 3, 2), (1, 4, 4), (2, 5, 0), (4, 6, 6)]
+  var tree = Tree.new(7, roads.map(((from, to, length)) => Link { from, to, length }))
+  for node in marks { tree.mark(node) }
+  tree
+}
+
+const depots = [0, 2, 4]
+
+fn nearest(tree: Tree, stops: [Int]) -> Text {
+  mark = tree.nearest_to_round(stops) else return "none"
+  "{mark.node}@{mark.distance} from {mark.stop}"
+}
+
+test "a round is asked about from all of its stops, in either order" {
+  (tree, stops) = (with_marks(depots), each([6, 3], [3, 6]))
+  expect nearest(tree, stops) == "2@2 from 3"
+}
+
+test "a round may have just one stop" {
+  tree = with_marks(depots)
+  expect nearest(tree, [1]) == "2@3 from 1"
+}
+
+test "a stop may be marked" {
+  tree = with_marks(depots)
+  expect nearest(tree, [6, 0, 3]) == "0@0 from 0"
+}
+
+test "of the stops that are equally near to the mark, the first in the round is named" {
+  tree = with_marks(depots)
+  expect nearest(tree, [5, 2]) == "2@0 from 5"
+  expect nearest(tree, [2, 5]) == "2@0 from 2"
+}
+
+test "of equally near marks, the lowest number wins, even from a later stop" {
+  tree = with_marks(depots)
+  expect nearest(tree, each([4, 0], [0, 4])) == "0@0 from 0"
+  expect nearest(tree, [4, 5, 2]) == "2@0 from 5"
+}
+
+test "a round sees every change so far, and makes none" {
+  var tree = with_marks(depots)
+  tree.unmark(2)
+  expect nearest(tree, [6, 3]) == "4@6 from 6"
+  tree.mark(3)
+  expect nearest(tree, [6, 3]) == "3@0 from 3"
+  expect tree.mark_count == 3
+}
+
+test "with no stops or no marks, there's nothing to find" {
+  var tree = with_marks(depots)
+  expect nearest(tree, []) == "none"
+  for node in depots { tree.unmark(node) }
+  expect nearest(tree, [6, 3]) == "none"
+  expect nearest(Tree.new(0, []), []) == "none"
+}
+
+test "the first unknown stop is refused, whatever the marks and the distance" {
+  var tree = with_marks(depots)
+  if each(false, true) {
+    for node in depots { tree.unmark(node) }
+  }
+
+  (stops, node) = each(([0, 7, -1], 7), ([0, -1, 7], -1))
+  expect tree.nearest_to_round(stops) fails UnknownNode { node }
+}
