@@ -255,6 +255,13 @@ pub fn Tree.nearest_to_round(self, stops: [Int]) -> RoundMark? fails UnknownNode
   best
 }
 
+// Counts the marks that are no farther than `distance` from at least one of the stops. A mark that
+// several of them reach is counted once.
+pub fn Tree.count_within_round(self, stops: [Int], distance: Int) -> Int fails UnknownNode {
+  for stop in stops { _ = @known(stop) }
+  @index.count_within_round(stops, distance)
+}
+
 // Returns the centers above a node, ending with the center of the whole tree.
 pub fn Tree.centers_above(self, node: Int) -> List<Int> fails UnknownNode {
   claim fails == (node < 0 or node >= @node_count)

@@ -100,6 +100,15 @@ pub fn AnyIndex.count_within(self, node: Int, reach: Int) -> Int {
   }
 }
 
+pub fn AnyIndex.count_within_round(self, stops: [Int], reach: Int) -> Int {
+  if reach < 0 { return 0 }
+
+  match self {
+    :narrow(inner) => inner.count_within_round(stops, min(reach, 1 << narrow_distance_bits))
+    :wide(inner) => inner.count_within_round(stops, reach)
+  }
+}
+
 pub fn AnyIndex.list<E>(
   self,
   node: Int,

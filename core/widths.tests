@@ -34,6 +34,15 @@ fn Both.expect_same_answers(self, node: Int) {
   }
 }
 
+fn Both.expect_same_for_round(self, stops: [Int]) {
+  marks = @walker.marks_from_round(stops)
+  for edge in marks.last_items(6).map(mark => mark.distance) + [Int.max_value()] {
+    for reach in [edge - 1, edge] {
+      expect @index.count_within_round(stops, reach) == walk.count_within_round(marks, reach)
+    }
+  }
+}
+
 fn Both.fill_and_empty(edit self, node_count: Size, edit rng: random.Rng) {
   var order = List.filled_by(node_count, node => node)
   for _ in 0..2 {
@@ -54,6 +63,21 @@ test "every set of marks, in every tree of up to five nodes, with the smallest b
       for step in 1..1 << node_count {
         both.toggle(u64(step).trailing_zeros())
         for node in 0..node_count { both.expect_same_answers(node) }
+      }
+    }
+  })
+}
+
+test "every round, in every tree of up to five nodes, with the smallest blocks" {
+  (node_count, block_size) = (each(1..=5), each(2, 3))
+  nodes = List.filled_by(node_count, node => node)
+  shapes.each_small_tree(node_count, shape => {
+    for lengths in 0..1 << shape.size {
+      tree = List.filled_by(shape.size, at => Link { ..shape[at], length: (lengths >> at) & 1 })
+      var both = Both.new(tree, block_size, 1)
+      for node in nodes { both.toggle(node) }
+      for chosen in 0..1 << node_count {
+        both.expect_same_for_round(nodes.filter(node => (chosen >> node) & 1 == 1))
       }
     }
   })
@@ -118,6 +142,7 @@ test "any tree, with lengths of every scale, and any sizes of blocks and buckets
 
     both.toggle(changed)
     both.expect_same_answers(node)
+    both.expect_same_for_round(List.filled_by(rng.below(12), _ => rng.below(size)))
   }
 }
 
@@ -128,6 +153,7 @@ test "thousands of nodes, nearly all marked, with the real sizes of blocks and b
   for node in 0..3000 { both.toggle(node) }
   for _ in 0..10 {
     both.expect_same_answers(rng.below(3000))
+    both.expect_same_for_round(List.filled_by(2 + rng.below(5), _ => rng.below(3000)))
     both.toggle(rng.below(3000))
   }
 }

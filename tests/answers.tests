@@ -56,6 +56,11 @@ fn Both.expect_lists_agree(self, node: Int, bound: Int) {
 fn Both.expect_same_for_round(self, stops: [Int]) {
   marks = @walker.marks_from_round(stops)
   expect @tree.nearest_to_round(stops) == walk.nearest_to_round(marks)
+  for edge in Set.of(marks.map(mark => mark.distance) + [0, Int.max_value()]) {
+    for distance in [edge - 1, edge] {
+      expect @tree.count_within_round(stops, distance) == walk.count_within_round(marks, distance)
+    }
+  }
 }
 
 test "every set of marks, in every tree of up to five nodes with lengths of 0 and 1" {

@@ -61,6 +61,10 @@ pub fn nearest_to_round(marks: [RoundMark]) -> RoundMark? {
   marks.min_by(mark => (mark.distance, mark.node))
 }
 
+pub fn count_within_round(marks: [RoundMark], distance: Int) -> Int {
+  marks.count(mark => mark.distance <= distance)
+}
+
 // Splits the node's piece until the node is its center. Of two centroids, it takes the one that has
 // fewer links between it and node 0.
 pub fn Walker.centers_above(self, node: Int) -> List<Int> {
