@@ -1,12 +1,13 @@
 // Times a mix of calls on five shapes of tree, first with few marks and then with many, and then
-// times lists with every node marked. It takes a number of nodes and any of the shapes, as in
-// `1000 path hubs`, and by default does all five with a million nodes. A digest of the answers is
-// printed, and the times are logged.
+// times lists and rounds with every node marked. It takes a number of nodes and any of the shapes,
+// as in `1000 path hubs`, and by default does all five with a million nodes. A digest of the
+// answers is printed, and the times are logged.
 import nearestmark { Link, Mark, Tree, UnknownNode }
 import random
 
 const calls = 1_000_000
 const lists = 100_000
+const stops_in_all = 100_000
 const longest_link = 10_000
 const hub_count = 8
 
@@ -132,6 +133,41 @@ fn Caller.time_lists(edit self) {
   @time_list("all, farthest first", 3, (tree, node) => tree.farthest_first(node))
 }
 
+// Logs the mean time of a question about some rounds of random stops.
+fn Caller.time_round(
+  edit self,
+  title: LogLine,
+  size: Size,
+  ask: fn(Tree, [Int]) -> Int fails UnknownNode,
+) {
+  (start, count) = (Clock.monotonic(), stops_in_all / size)
+  for _ in 0..count {
+    stops = List.filled_by(size, _ => @any_node())
+    @note(ask(@tree, stops))
+  }
+
+  micros = F64((Clock.monotonic() - start).micros()) / F64(count)
+  Log.line("  {title} of {size} stops: {micros.to_fixed(1)} µs")
+}
+
+fn Caller.time_rounds(edit self) {
+  far = span_of(@tree) / 4
+  for size in [10, 1000] {
+    @time_round("within one long link", size, (tree, stops) => {
+      tree.count_within_round(stops, longest_link)
+    })
+
+    @time_round("within a quarter span", size, (tree, stops) => tree.count_within_round(stops, far))
+  }
+
+  // A marked stop is its own nearest, which would leave nothing to time.
+  for node in 0..@tree.node_count {
+    if node % 1000 != 0 { @tree.unmark(node) }
+  }
+
+  @time_round("nearest to a round", 10, (tree, stops) => tree.nearest_to_round(stops)?.node else 0)
+}
+
 fn time_tree(shape: Shape, node_count: Size) {
   var rng = random.new(1)
   links = links_of(shape, node_count, edit rng)
@@ -155,6 +191,8 @@ fn time_tree(shape: Shape, node_count: Size) {
   Console.print("{shape} {caller.digest.hex(16)}")
   caller.time_lists()
   Console.print("{shape} lists {caller.digest.hex(16)}")
+  caller.time_rounds()
+  Console.print("{shape} rounds {caller.digest.hex(16)}")
 }
 
 fn usage() -> u8 {

@@ -30,6 +30,8 @@ fn Index.is_covered(self, node: u32, searches: [Search<W>]) -> Bool {
 
 // Counts the marks of a piece that any of the searches finds. They all start inside it.
 fn Index.count_covered(self, piece: Int, level: u8, searches: [Search<W>]) -> Int {
+  decreases u8.max_value() - level
+
   best = searches.max_by(search => @reach_left(search, level)) else return 0
   (own, left) = (@child_of(best, level), @reach_left(best, level))
   var count = @count_from_center(piece, own, level, left)
