@@ -245,8 +245,17 @@ pub fn keep_all(_mark: Mark) -> Bool { true }
 // no marks. A tie between marks goes to the lowest-numbered node, and then a tie between stops goes
 // to the one that comes first in the round.
 pub fn Tree.nearest_to_round(self, stops: [Int]) -> RoundMark? fails UnknownNode {
+  claim succeeds == every stop in stops { 0 <= stop < @node_count }
+  claim if fails fault { @is_first_unknown(fault.node, stops) }
+  claim if succeeds { @is_nearest_to(result, stops) }
+  claim never panics except ["deep recursion"]
+  claim terminates
+
   var best: RoundMark? = none
-  for stop in stops {
+  for at, stop in stops {
+    invariant every earlier in stops[..at] { 0 <= earlier < @node_count }
+    invariant @is_nearest_to(best, stops[..at])
+
     Mark { node, distance } = @nearest(stop) else continue
     if best is some(other) and (other.distance, other.node) <= (distance, node) { continue }
     best = RoundMark { node, distance, stop }
@@ -345,6 +354,27 @@ spec fn Tree.has_first_wanted(
 // How many of the nodes before `end` are marked and within reach.
 spec fn Tree.count_among(self, end: Int, from: Int, reach: Int) -> Int {
   range_list(0, end).count(node => @has_mark_at(node) and @distance(from, node) <= reach)
+}
+
+spec fn Tree.is_first_unknown(self, node: Int, stops: [Int]) -> Bool {
+  stops.find_where(stop => not 0 <= stop < @node_count) is some(at) and stops[at] == node
+}
+
+// A round's answer is a marked node that no other beats from any stop, and the first stop that's at
+// its distance. There's none only if there's no stop or no mark.
+spec fn Tree.is_nearest_to(self, answer: RoundMark?, stops: [Int]) -> Bool {
+  RoundMark { node, distance, stop } = answer
+    else return stops.size == 0 or every node in 0..@node_count { not @has_mark_at(node) }
+
+  @has_mark_at(node)
+    and stops.find_where(from => @distance(from, node) == distance) is some(at)
+    and stops[at] == stop
+    and every from in stops {
+      every other in 0..@node_count {
+        not (@has_mark_at(other)
+          and beats(other, @distance(from, other), Mark { node, distance }, :nearest))
+      }
+    }
 }
 
 // Whether two trees have the same layout, and the same marks on every other node.
