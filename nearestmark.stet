@@ -267,7 +267,15 @@ pub fn Tree.nearest_to_round(self, stops: [Int]) -> RoundMark? fails UnknownNode
 // Counts the marks that are no farther than `distance` from at least one of the stops. A mark that
 // several of them reach is counted once.
 pub fn Tree.count_within_round(self, stops: [Int], distance: Int) -> Int fails UnknownNode {
+  claim succeeds == every stop in stops { 0 <= stop < @node_count }
+  claim if fails fault { @is_first_unknown(fault.node, stops) }
+  claim if succeeds { result == @count_for_round(@node_count, stops, distance) }
+  claim never panics except ["deep recursion"]
+  claim terminates
+
   for stop in stops { _ = @known(stop) }
+  proof @has_round_count_before(@node_count, stops, distance)
+  proof @index.current().within_any(stops, distance).has_only_nodes()
   @index.count_within_round(stops, distance)
 }
 
@@ -354,6 +362,12 @@ spec fn Tree.has_first_wanted(
 // How many of the nodes before `end` are marked and within reach.
 spec fn Tree.count_among(self, end: Int, from: Int, reach: Int) -> Int {
   range_list(0, end).count(node => @has_mark_at(node) and @distance(from, node) <= reach)
+}
+
+// The same for the nodes that are within reach of any stop.
+spec fn Tree.count_for_round(self, end: Int, stops: [Int], reach: Int) -> Int {
+  range_list(0, end)
+    .count(node => @has_mark_at(node) and any stop in stops { @distance(stop, node) <= reach })
 }
 
 spec fn Tree.is_first_unknown(self, node: Int, stops: [Int]) -> Bool {

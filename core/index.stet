@@ -5,7 +5,7 @@
 // Nearly all of the time goes on waiting for memory. So the loops over a route first start every
 // load that they can, without branching, and note the levels that need more work as bits of a word.
 part index/changing, index/counting, index/covering, index/listing, index/ranking
-part proofs/counting, proofs/index, proofs/listing, proofs/ranking
+part proofs/counting, proofs/covering, proofs/index, proofs/listing, proofs/ranking
 
 import ./atlas { Atlas, can_rank }
 import ./blocks { slot_count, take_first_bit }

@@ -1,6 +1,6 @@
 // Sets of marks, and the answers that a look at every one of them would give. None of this is
 // compiled.
-part proofs/counts, proofs/ranks
+part proofs/counts, proofs/ranks, proofs/subsets
 
 import masks
 import ./atlas { Atlas }

@@ -69,3 +69,25 @@ proof fn Tree.has_count_before(self, end: Int, from: Int, reach: Int) {
     all.has_next_node(end - 1)
   }
 }
+
+proof fn Tree.has_round_count_before(self, end: Int, stops: [Int], reach: Int) {
+  spec found = @index.current().within_any(stops, reach)
+
+  require 0 <= end <= @node_count, every stop in stops { 0 <= stop < @node_count }
+
+  claim @count_for_round(end, stops, reach) == found.before_node(end).size()
+
+  found.has_only_nodes()
+  if end > 0 {
+    model = found.atlas
+    @has_round_count_before(end - 1, stops, reach)
+    model.tree.lists(end - 1)
+    found.has_next_node(end - 1)
+    prove every stop in stops {
+      marks.gap(model, model.tree.place_of(stop), model.position_of_node(end - 1))
+        == @distance(stop, end - 1)
+    } by {
+      model.tree.lists(stop)
+    }
+  }
+}
