@@ -1,4 +1,5 @@
-// Laws about lists. Each is a function that makes the calls, and is only here for its proof.
+// Laws about lists and rounds. Each is a function that makes the calls, and is only here for its
+// proof.
 import ./nearestmark { Mark, Tree, UnknownNode }
 
 // A list never panics or hangs, unless its test does. If these claims were on the calls themselves,
@@ -52,6 +53,42 @@ pub fn divide_marks(tree: Tree, node: Size, bound: Int) -> (List<Mark>, List<Mar
   }
 
   (near, far)
+}
+
+// A round of one stop gives the same mark, distance and count as asking from that node.
+pub fn one_stop_is_as_its_node(tree: Tree, stop: Size, distance: Int) -> Bool {
+  require stop < tree.node_count
+  claim succeeds and result
+
+  mark =
+    tree.nearest_to_round([stop]).map(near => Mark { node: near.node, distance: near.distance })
+  mark == tree.nearest(stop)
+    and tree.count_within_round([stop], distance) == tree.count_within(stop, distance)
+}
+
+// Adding stops, anywhere in a round, never makes the nearest mark farther or the count smaller.
+pub fn more_stops_lose_nothing(tree: Tree, fewer: [Int], more: [Int], distance: Int) -> Bool {
+  require fewer.all(stop => more.has(stop)), more.all(stop => 0 <= stop < tree.node_count)
+  claim succeeds and result
+
+  if tree.count_within_round(more, distance) < tree.count_within_round(fewer, distance) {
+    return false
+  }
+
+  before = tree.nearest_to_round(fewer) else return true
+  tree.nearest_to_round(more) is some(after) and after.distance <= before.distance
+}
+
+// However the stops overlap, a dispatcher is never told of more depots than there are, or of none
+// in reach when the nearest one is.
+pub fn round_count_is_possible(tree: Tree, stops: [Int], distance: Int) -> Bool {
+  require stops.all(stop => 0 <= stop < tree.node_count)
+  claim succeeds and result
+
+  count = tree.count_within_round(stops, distance)
+  nearest = tree.nearest_to_round(stops)
+  proof if nearest is some(near) { prove range_list(0, tree.node_count)[near.node] == near.node }
+  count <= tree.mark_count and (count > 0) == (nearest is some(near) and near.distance <= distance)
 }
 
 spec fn times_listed(list: [Mark], node: Int) -> Int { list.count(mark => mark.node == node) }

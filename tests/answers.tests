@@ -1,5 +1,5 @@
 // Compares every answer with a full walk of the tree.
-import nearestmark { Link, Mark, Tree }
+import nearestmark { Link, Mark, RoundMark, Tree }
 import random
 import ./shapes { Shape }
 import ./walk { Walker }
@@ -60,6 +60,18 @@ fn Both.expect_same_for_round(self, stops: [Int]) {
     for distance in [edge - 1, edge] {
       expect @tree.count_within_round(stops, distance) == walk.count_within_round(marks, distance)
     }
+  }
+}
+
+fn Both.expect_rounds_agree(self, fewer: [Int], more: [Int], added: Int, distance: Int) {
+  alone = @tree.nearest(added)
+    .map(mark => RoundMark { node: mark.node, distance: mark.distance, stop: added })
+  expect @tree.nearest_to_round([added]) == alone
+  expect @tree.count_within_round([added], distance) == @tree.count_within(added, distance)
+
+  expect @tree.count_within_round(more, distance) >= @tree.count_within_round(fewer, distance)
+  if @tree.nearest_to_round(fewer) is some(before) {
+    expect @tree.nearest_to_round(more) is some(after) and after.distance <= before.distance
   }
 }
 
@@ -141,7 +153,14 @@ test "a round that grows a stop at a time, as the marks of any tree change" (see
 
   for _ in 0..8 {
     both.set_mark(rng.below(size), rng.chance(0.5))
-    stops.insert(rng.below(stops.size + 1), rng.below(size))
+    (fewer, added) = (copy stops, rng.below(size))
+    stops.insert(rng.below(stops.size + 1), added)
     both.expect_same_for_round(stops)
+    both.expect_rounds_agree(
+      fewer,
+      stops,
+      added,
+      both.walker.distances_from(added)[rng.below(size)],
+    )
   }
 }
