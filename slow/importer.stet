@@ -1,6 +1,6 @@
 // A user's program that makes every call, with claims of its own that rely on the package's.
 // importing.sh releases it from another project.
-import nearestmark { Link, Mark, Tree }
+import nearestmark { Link, Mark, RoundMark, Tree }
 
 fn with_depots(node_count: Size, links: [Link], depots: [Int]) -> Tree {
   claim if succeeds {
@@ -77,6 +77,22 @@ fn every_other_mark(tree: Tree, home: Int) -> List<Mark> {
   })
 }
 
+fn turn_off(tree: Tree, stops: [Int]) -> RoundMark? {
+  claim if succeeds and result is some(depot) {
+    tree.has_mark_at(depot.node)
+      and stops.has(depot.stop)
+      and every stop in stops { depot.distance <= tree.distance(stop, depot.node) }
+  }
+
+  tree.nearest_to_round(stops)
+}
+
+fn count_unserved(tree: Tree, stops: [Int], reach: Int) -> Int {
+  claim if succeeds { result <= tree.mark_count }
+
+  tree.mark_count - tree.count_within_round(stops, reach)
+}
+
 fn level_of(tree: Tree, node: Int) -> Int {
   claim if succeeds { 1 << result <= tree.node_count }
 
@@ -95,4 +111,6 @@ fn main() {
   ] {
     Console.print(list.map(mark => "{mark.node}@{mark.distance}").join(" "))
   }
+
+  Console.print("{turn_off(tree, [1, 0])?.stop else -1} {count_unserved(tree, [1, 1], 3)}")
 }

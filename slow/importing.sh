@@ -1,6 +1,6 @@
 #!/bin/sh
-# Adds the package to a new project, as a user would, and releases two programs there: the README's
-# example, and importer.stet.
+# Adds the package to a new project, as a user would, and releases three programs there: the
+# README's example, importer.stet, and the demo, which asks about no lists or rounds.
 #
 # A user's release proves the package's claims again, and takes less for granted than the package's
 # own proofs do. So those can pass while this fails. With no cache, it takes a few minutes.
@@ -23,4 +23,7 @@ printf 'node 0 is 4 away\n2 within 5\n[3, 0]\n[3]\n' | diff - printed
 sed 's,^import nearestmark,import trees/nearestmark,' "$package/slow/importer.stet" > src/main.stet
 stet release
 out/main > printed
-printf 'false 1 1\n1@0\n0@4\n1@4\n' | diff - printed
+printf 'false 1 1\n1@0\n0@4\n1@4\n0 1\n' | diff - printed
+
+sed 's,^import nearestmark,import trees/nearestmark,' "$package/demo/main.stet" > src/main.stet
+stet release
