@@ -253,7 +253,7 @@ pub fn Tree.nearest_to_round(self, stops: [Int]) -> RoundMark? fails UnknownNode
 
   var best: RoundMark? = none
   for at, stop in stops {
-    invariant every earlier in stops[..at] { 0 <= earlier < @node_count }
+    // `best` is the answer for the round so far.
     invariant @is_nearest_to(best, stops[..at])
 
     Mark { node, distance } = @nearest(stop) else continue

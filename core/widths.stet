@@ -104,7 +104,6 @@ pub fn AnyIndex.count_within_round(self, stops: [Int], reach: Int) -> Int {
   proved require @is_valid() and every stop in stops { @atlas().tree.has(stop) }
   claim result == @current().within_any(stops, reach).size()
 
-  proof @current().within_any_at_limits(stops, reach)
   if reach < 0 { return 0 }
 
   match self {

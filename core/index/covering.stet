@@ -83,6 +83,7 @@ fn Index.count_covered(self, part: Int, level: u8, searches: [Search<W>]) -> Int
     spec counted = counted.with_part(child, wanted)
     if @outer.at(child).are_all_within(left) { continue }
 
+    // An extra search in `own` wouldn't change the count, but could lead to every block.
     inside = if child == own { group } else { @with_entry(group, child, left) }
     prove wanted.in_part(child).is_same_as(covered(@entered().in_part(child), inside))
     count += @count_covered(child, level + 1, inside) - @count_from_above(child, level, left)
@@ -132,7 +133,6 @@ inline fn Index.child_of(self, search: Search<W>, level: Size) -> Int {
   proved require search.home.is_of(@atlas()) and level < @atlas().route_size(search.home.block())
   claim result == search.child(@atlas(), level)
 
-  proof @layout.has_route(search.home.block())
   @layout.step_at(search.home.block(), level).part()
 }
 

@@ -65,11 +65,6 @@ proof fn Index.starts_round(self, stops: [Int], reach: Int, searches: [Search<W>
   claim @start_in(searches, 0, 0)
   claim covered(@entered().in_part(0), searches).is_same_as(covered(@entered(), searches))
   claim @current().within_any(stops, reach).is_same_as(covered(@current(), searches))
-
-  prove searches[0].home.is_of(model)
-  model.knows_root()
-  model.knows_part(0)
-  @entered().is_all_in_root()
 }
 
 // Searches go on from a piece to its children, and those in a block all have their homes there.
@@ -88,17 +83,13 @@ proof fn Index.knows_searches(self, searches: [Search<W>], level: Int, part: Int
         and model.part_of(search.home.block()) == part
     }
   } by {
-    model.knows_block(search.home.block())
-    model.knows_part(part)
     model.opens(part)
     model.spans_blocks(part, search.home.block())
   }
 
-  @opens(part)
   block = searches[0].home.block()
   model.knows_block(block)
   model.has_short_route(block)
-  @layout.has_route(block)
 }
 
 // A search finds what's in reach by way of a center, and outside its own child finds nothing else.
@@ -116,10 +107,8 @@ proof fn Index.finds_by_center(self, search: Search<W>, piece: Int, level: Int, 
   }
 
   block = position / slot_count
-  model.knows_part(piece)
   model.knows_block(block)
   model.knows_block(search.home.block())
-  model.knows_slot(position)
   model.tree.has_no_shortcut(search.home.place(model), model.center(piece), model.place(position))
   if search.child(model, level) != model.part_at(block, level + 1) {
     model.parts_at(search.home.position(), position, level)
@@ -264,7 +253,6 @@ proof fn Index.is_inside_parent(self, piece: Int, child: Int) {
     if @entered().in_part(child).has(position) { @entered().in_part(piece).has(position) }
   }
 
-  model.knows_child(piece, child)
   model.knows_child(piece, model.first_child(piece))
   @entered().is_in_children(piece)
 }

@@ -23,8 +23,6 @@ pub spec fn Marks.within(self, from: Int, reach: Int) -> Marks {
 
 pub proof fn Marks.size_within(self, from: Int, reach: Int) {
   claim @within(from, reach).size() == @count(from, reach)
-
-  @counts_alike(from, reach, @within(from, reach), 0, Int.max_value())
 }
 
 // Those that are within reach of any of some nodes.
