@@ -2,7 +2,7 @@
 Which open depot is closest, and how many are within reach? Give this package a tree with
 whole-number link lengths, and then mark and unmark its nodes as you like. It finds the nearest
 mark, finds the farthest, counts those within a distance, and lists them in order of distance,
-without walking the tree.
+without walking the tree. It can also find the nearest and count for a whole round of stops.
 
 Add it to a Stet project with `stet add PATH_TO_THIS_FOLDER trees/nearestmark`. Your first
 `stet release` proves many of its claims again, which takes about two minutes on four cores.
@@ -31,6 +31,13 @@ fn main() {
 
   in_reach = tree.nearest_first(2, within: 6)
   Console.print("{in_reach.map(mark => mark.node)}")  // [3]
+
+  stops = [1, 2]
+  if tree.nearest_to_round(stops) is some(mark) {
+    Console.print("node {mark.node} is {mark.distance} from {mark.stop}")  // node 3 is 2 from 2
+  }
+
+  Console.print("{tree.count_within_round(stops, 5)} within 5 of a stop")  // 2 within 5 of a stop
 }
 ```
 
@@ -44,6 +51,8 @@ demo/main.stet shows how to use names instead.
 | `nearest(node)`, `farthest(node)` | Returns a `Mark { node, distance }`, which may be the node's own, or none if there are no marks | log n, or log² n if the last change unmarked the answer |
 | `count_within(node, distance)` | Counts the marks at that distance or less, including the node's own | log² n |
 | `nearest_first(node, …)`, `farthest_first(node, …)` | Lists the `Mark`s in order, including the node's own, with any of the options below | log² n, and up to that again for each entry that's given or turned down |
+| `nearest_to_round(stops)` | Returns a `RoundMark { node, distance, stop }` for the mark that's nearest to any stop, or none if there are no stops or no marks | That of `nearest`, for each stop |
+| `count_within_round(stops, distance)` | Counts the marks at that distance or less from any stop, each of them once | log² n to log³ n for each stop, however many marks are in reach |
 | `is_marked(node)`, `.mark_count`, `.node_count` | Say what's there | constant |
 | `centers_above(node)` | Lists the centers above a node, ending with the whole tree's | log n |
 
@@ -79,6 +88,28 @@ all marked. The star's links are all equal. The bound is the greatest length of 
 | Hubs | 8 µs | 7 µs | 80 ms for 140,000 | 740 µs | 570 ms |
 | Star | 6 µs | 8 µs | 3 µs for 2 | 960 µs | 630 ms |
 
+## Rounds
+A round is any list of nodes, marked or not, and may repeat some. Only the stops matter, and not the
+roads between them.
+
+- Of equally near marks, the lowest number wins. `stop` is the node that its distance is measured
+  from. If several stops are equally near to it, that's the one that comes first in the round.
+- **A mark that several stops reach is counted once,** so the count can be less than the sum of the
+  stops' own counts. With no stops, or a negative distance, it's 0.
+- `UnknownNode` names the first stop that isn't in the tree, whatever the marks and the distance.
+
+bench/main.stet measured these mean times for random stops, on the same trees. Every node was marked
+for the counts, and 1 in 1,000 for the nearest. A short reach is the greatest length of a link, and
+a long one is a quarter of the way across the tree.
+
+| Tree | Nearest, 10 stops | Short reach, 10 stops | Long reach, 10 stops | Short reach, 1,000 stops |
+|-|-|-|-|-|
+| Roads | 3 µs | 20 µs | 50 µs | 1.7 ms |
+| Bushy | 3 µs | 25 µs | 80 µs | 1.7 ms |
+| Path | 3 µs | 25 µs | 5 µs | 1.7 ms |
+| Hubs | 1.5 µs | 20 µs | 25 µs | 0.6 ms |
+| Star | 1 µs | 10 µs | 7 µs | 0.9 ms |
+
 ## How it works
 The tree is split at a centroid, then each piece at its own, and so on (core/plan.stet). Branches of
 fewer than 64 nodes are packed into *blocks*, whose marks are the bits of one word
@@ -93,6 +124,11 @@ buckets within buckets, which cost a few more steps.
 A list keeps a heap of branches, ordered by their nearest or farthest marks, and only opens a branch
 when its mark is the next one due (core/index/listing.stet). The tree stores nothing extra for lists,
 and a list's memory grows no faster than its time.
+
+A round's count goes down all of its stops' routes together. Each center counts for the stop that
+has the most reach left there, and only the branches that stops reach from inside are looked into
+(core/index/covering.stet). The tree stores nothing extra for rounds either. While it runs, a count
+takes up to log n memory for each stop.
 
 The tables use 32-bit words if they can. Distances of over about 4 billion from a center, or over
 about 30 million nodes, take 64-bit words and about twice the memory (core/widths.stet).
@@ -123,14 +159,22 @@ links that you gave (core/walks.stet).
 - With no options, a list starts with the answer of `nearest`, or of `farthest`. With only a bound,
   the nearest-first list is as long as `count_within` says, and the farthest-first list has exactly
   the other marks.
+- `nearest_to_round` gives a marked node, and its exact distance from the stop that it names. No
+  mark is nearer to any stop, a tie goes to the lowest number, and no earlier stop is as near to it.
+  It gives none only if there are no stops or no marks.
+- `count_within_round` counts each mark that's within the distance of any stop once, and no other.
+  So it's never over `mark_count`, and it's above 0 just when the round's nearest mark is in reach.
+- A round of one stop gives the mark and distance of `nearest`, and the count of `count_within`.
+  Adding stops, anywhere in a round, never makes the nearest mark farther or the count smaller.
 - All of those see just the marks that `is_marked` reports. No center's extremes or counts go stale,
   though a change is entered one call late.
 - A new tree has no marks. `mark` and `unmark` change that node's mark and no other, and change
   nothing if they're repeated or refused. `mark_count` is the number of marked nodes.
 - Pieces halve (`Plan.of` in core/plan.stet), and `centers_above` lists at most log2(n) centers.
   That it lists the right ones is only tested.
-- A call fails with `UnknownNode` if its node isn't in the tree. Otherwise only a list can fail. If
-  its test has no effects, it's proved to fail only when that fails on some entry.
+- A call fails with `UnknownNode` if its node, or any of its stops, isn't in the tree, and a round's
+  failure names the first such stop. Otherwise only a list can fail. If its test has no effects,
+  it's proved to fail only when that fails on some entry.
 - Every call on a built tree ends, and none panics unless the stack runs out. So no count overflows
   its byte or its 32-bit word. For a list, that supposes the same of your test.
 - If `Tree.new` returns, it has accepted the links exactly when they're one tree whose distances fit
@@ -139,8 +183,9 @@ links that you gave (core/walks.stet).
 
 `stet add` reports over 300 unproved guards and about a dozen loops, because it counts without using
 the claims. The claims rule out all but running out of stack, and those in the next section. Even
-so, Stet doesn't prove a `claim never panics` of yours that covers `mark`, `unmark`, `nearest` or
-`farthest`. From another project, it can't show that their sums of distances fit.
+so, Stet doesn't prove a `claim never panics` of yours that covers `mark`, `unmark`, `nearest`,
+`farthest` or `nearest_to_round`. From another project, it can't show that their sums of distances
+fit.
 
 The proofs trust that the library code that they call, such as `bitset`, works as its authors say.
 Most of the lemmas are in core/proofs/.
@@ -166,10 +211,13 @@ wrong answer or a wrong refusal.
   effects is obeyed (tests/lists.tests).
 - That a list's cost doesn't grow with the tree or a tie. test/lists.sh allows a second for ten
   thousand short lists among a million marks, on a path and on a star.
+- That a round doesn't walk the tree, or visit each mark in reach. test/rounds.sh allows a second
+  for a thousand questions about ten stops among a million marks, with a few or all of them in reach.
 - That another project can add the package, rely on each call's answer in its own claims, and be
   released (slow/importing.sh).
 - The times and the memory above are measured, and no claim limits how they grow.
 
-Tests also compare the answers and lists with a full walk of the tree (tests/walk.tests), in case a
-claim says the wrong thing. They try every set of marks on every shape of up to five nodes, and
-random trees with both widths of word and with blocks of many sizes (core/widths.tests).
+Tests also compare the answers, lists and rounds with a full walk of the tree (tests/walk.tests), in
+case a claim says the wrong thing. They try every set of marks, and count for every set of stops, on
+every shape of up to five nodes. They also try random trees with both widths of word and with blocks
+of many sizes (core/widths.tests).

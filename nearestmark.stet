@@ -1,5 +1,6 @@
 // Finds the nearest and the farthest marked node of a fixed, weighted tree, counts the marks within
-// a distance, and lists them in order of distance, as marks come and go.
+// a distance, and lists them in order of distance, as marks come and go. The nearest and the count
+// can also be asked of a whole round of stops.
 
 pub module
 

@@ -18,7 +18,9 @@ stet add "$package" trees/nearestmark > /dev/null
 sed -n '/^```stet$/,/^```$/p' "$package/README.md" | grep -v '^```' > src/main.stet
 stet release
 out/main > printed
-printf 'node 0 is 4 away\n2 within 5\n[3, 0]\n[3]\n' | diff - printed
+printf 'node 0 is 4 away\n2 within 5\n[3, 0]\n[3]\n' > expected
+printf 'node 3 is 2 from 2\n2 within 5 of a stop\n' >> expected
+diff expected printed
 
 sed 's,^import nearestmark,import trees/nearestmark,' "$package/slow/importer.stet" > src/main.stet
 stet release
