@@ -145,20 +145,37 @@ memory. On four cores, with the caller's 24 MB of links included, it measured:
 | Hubs | 55 ms | 0.25 µs | 0.25 µs | 85 MB |
 
 ## What's proved
-The claims are in nearestmark.stet and proved.stet. They hold for any tree, after any series of
-changes, in either width of word. A distance there is the length of the shortest walk along the
-links that you gave (core/walks.stet).
+These rules hold for any tree, after any series of changes. A distance is the length of the shortest
+walk along the links that you gave (core/walks.stet). The claims are in nearestmark.stet and
+proved.stet.
 
+Building:
+- If `Tree.new` returns, it has accepted the links exactly when they're one tree of up to 2^31
+  nodes, with no negative length and no distance too large for an Int. That it does return is only
+  partly proved, as the next section says.
+- The reason that a refusal gives is true of the links, and so is each number in it.
+- Removing a center leaves pieces of at most half the size (core/plan.stet and core/blocks.stet).
+  `centers_above` lists at most log2(n) centers. That it lists the right ones is only tested.
+
+Marks and questions:
+- A new tree has no marks. `mark` and `unmark` change that node's mark and no other, and change
+  nothing if they're repeated or refused. `mark_count` is the number of marked nodes.
+- Every question, list and round sees all of the changes so far.
 - `nearest` and `farthest` give a marked node and its exact distance. No mark is nearer, or farther,
   and a tie goes to the lowest number. They give none only if there are no marks.
 - `count_within` counts each mark within the distance once, and no other.
+
+Lists:
 - A list has only marked nodes that pass your bound, with their exact distances. They're in order,
   none appears twice, and there are no more than your limit.
-- If your test has no effects, or you give none, it accepts every entry. And a mark that passes the
-  bound and the test is left out only if the list is full of marks that come before it.
+- A list has only entries that your `keep` test accepts. A mark that passes the bound and the test
+  is left out only if the list is full of marks that come before it. If your test has effects, such
+  as printing or changing a variable, these two rules are only tested.
 - With no options, a list starts with the answer of `nearest`, or of `farthest`. With only a bound,
   the nearest-first list is as long as `count_within` says, and the farthest-first list has exactly
   the other marks.
+
+Rounds:
 - `nearest_to_round` gives a marked node, and its exact distance from the stop that it names. No
   mark is nearer to any stop, a tie goes to the lowest number, and no earlier stop is as near to it.
   It gives none only if there are no stops or no marks.
@@ -166,26 +183,21 @@ links that you gave (core/walks.stet).
   So it's never over `mark_count`, and it's above 0 just when the round's nearest mark is in reach.
 - A round of one stop gives the mark and distance of `nearest`, and the count of `count_within`.
   Adding stops, anywhere in a round, never makes the nearest mark farther or the count smaller.
-- All of those see just the marks that `is_marked` reports. No center's extremes or counts go stale,
-  though a change is entered one call late.
-- A new tree has no marks. `mark` and `unmark` change that node's mark and no other, and change
-  nothing if they're repeated or refused. `mark_count` is the number of marked nodes.
-- Pieces halve (`Plan.of` in core/plan.stet), and `centers_above` lists at most log2(n) centers.
-  That it lists the right ones is only tested.
-- A call fails with `UnknownNode` if its node, or any of its stops, isn't in the tree, and a round's
-  failure names the first such stop. Otherwise only a list can fail. If its test has no effects,
-  it's proved to fail only when that fails on some entry.
-- Every call on a built tree ends, and none panics unless the stack runs out. So no count overflows
-  its byte or its 32-bit word. For a list, that supposes the same of your test.
-- If `Tree.new` returns, it has accepted the links exactly when they're one tree whose distances fit
-  in an Int. That it does return is only partly proved, as the next section says.
-- The reason that a refusal gives is true of the links, and so is each number in it.
+
+Failures and panics, once a tree is built:
+- A call fails with `UnknownNode` if its node, or any of its stops, isn't in the tree. A round's
+  failure names the first such stop.
+- The only other way to fail is that a list's `keep` test fails. For a test with effects, that too
+  is only tested.
+- Every call ends, and none overflows or panics unless the stack runs out. For a list, that supposes
+  the same of your test.
 
 `stet add` reports over 300 unproved guards and about a dozen loops, because it counts without using
-the claims. The claims rule out all but running out of stack, and those in the next section. Even
-so, Stet doesn't prove a `claim never panics` of yours that covers `mark`, `unmark`, `nearest`,
-`farthest` or `nearest_to_round`. From another project, it can't show that their sums of distances
-fit.
+the claims. The claims rule out all but running out of stack, and those in the next section.
+
+Even so, your own `claim never panics` won't be proved if it covers `mark`, `unmark`, `nearest`,
+`farthest` or `nearest_to_round`. From another project, Stet can't show that their sums of distances
+fit. To cover `count_within_round`, write `claim never panics except ["deep recursion"]`.
 
 The proofs trust that the library code that they call, such as `bitset`, works as its authors say.
 Most of the lemmas are in core/proofs/.
