@@ -25,3 +25,34 @@
    `claim never panics` isn't proved if it covers `mark`, `unmark`, `nearest`, `farthest` or
    `nearest_to_round`, and their release fails. I saw that for all five. For `mark` and `unmark`,
    the refusal took about six minutes. None of those calls panicked when run.
+
+## 2027-01-08, a second review, at 247ea7f
+**No bug found.** This looked where the review above didn't, again from other projects that had
+added the package.
+
+- Compared every question with a new full walk, after every one to three changes, on over 18,000
+  trees of up to 400,000 nodes. Those were shared among a plain build, a development build, one
+  without AVX-512, JavaScript and WASI, with some runs on one core and under valgrind. Branches had
+  sizes either side of a block's, and lengths were bunched at many scales or near the words' limits.
+- Tried `Tree.new`, whose tour isn't proved, on all 390,625 lists of four links among five nodes,
+  and on 12,800 lists whose sizes were at the edges of its legs, jobs and chunks. Half of those had
+  links repeated, crossed, moved or looped to their own node. It accepted just the trees, and each
+  node that it called unreachable was so.
+- Looked for slow calls, where the last review took means, on 288 trees of a million marks. Taking
+  each call's best of three runs, the slowest count from ten stops took 250 µs, or 140 µs with a short
+  reach. The slowest `farthest`, just after its answer was unmarked, took about 20 µs.
+- Measured memory. The most that a million nodes took was 270 MB, on 63 trees that included many
+  with 64-bit words. It stayed under 100 MB through 20 million changes to one such tree with short
+  links, and through 2,000 builds of a tree of 200,000 nodes. A round of a million stops took 0.35 s.
+- Shared a tree among simulated tasks. Wrapped it in a library that `must only panic explicitly`,
+  released that for Python, and asked it the ticket's rounds. Four threads built trees at once, and a
+  million nodes needed no more stack than none: both ran in 160 KB, and neither in 128 KB.
+- A list's test that changes the tree is refused by the compiler.
+
+### For the owner to decide
+The two questions above are still open. There's one more, which is minor:
+
+3. **Should `Link` and `Mark` be usable from other languages?** A user's `export fn` that takes a
+   `[Link]` or returns a `List<Mark>` is refused as `not-exportable`, though `RoundMark` is accepted.
+   Copying them to and from the user's own types works. SPEC.md and README.md name no other language,
+   so I don't count it as a bug.
