@@ -1,6 +1,6 @@
 #!/bin/sh
-# Adds the package to a new project, as a user would, and releases three programs there: the
-# README's example, importer.stet, and the demo, which asks about no lists or rounds.
+# Adds the package to a new project, as a user would, and releases four programs there: the
+# README's example, importer.stet, dispatcher.stet, and the demo, which has no lists or rounds.
 #
 # A user's release proves the package's claims again, and takes less for granted than the package's
 # own proofs do. So those can pass while this fails. With no cache, it takes a few minutes.
@@ -9,6 +9,11 @@ set -eu
 package=$(cd "$(dirname "$0")/.." && pwd)
 scratch=$(mktemp -d)
 trap 'rm -rf "$scratch"' EXIT
+
+release() {
+  sed 's,^import nearestmark,import trees/nearestmark,' "$package/$1" > src/main.stet
+  stet release
+}
 
 cd "$scratch"
 stet new user tool empty > /dev/null
@@ -22,10 +27,18 @@ printf 'node 0 is 4 away\n2 within 5\n[3, 0]\n[3]\n' > expected
 printf 'node 3 is 2 from 2\n2 within 5 of a stop\n' >> expected
 diff expected printed
 
-sed 's,^import nearestmark,import trees/nearestmark,' "$package/slow/importer.stet" > src/main.stet
-stet release
+release slow/importer.stet
 out/main > printed
 printf 'false 1 1\n1@0\n0@4\n1@4\n0 1\n' | diff - printed
 
-sed 's,^import nearestmark,import trees/nearestmark,' "$package/demo/main.stet" > src/main.stet
-stet release
+release slow/dispatcher.stet
+out/main > printed
+diff - printed <<END
+2@3 0@4
+2@2 from 3
+3 0@4
+1@9223372036854775807 1@9223372036854775807
+1@0
+END
+
+release demo/main.stet
