@@ -1,6 +1,6 @@
 #!/bin/sh
-# Adds the package to a new project, as a user would, and releases four programs there: the
-# README's example, importer.stet, dispatcher.stet, and the demo, which has no lists or rounds.
+# Adds the package to a new project, as a user would, and releases programs there: the README's
+# example, those in this folder, and the demo, which asks about no lists or rounds.
 #
 # A user's release proves the package's claims again, and takes less for granted than the package's
 # own proofs do. So those can pass while this fails. With no cache, it takes a few minutes.
@@ -40,5 +40,13 @@ diff - printed <<END
 1@9223372036854775807 1@9223372036854775807
 1@0
 END
+
+for call in $(sed -n 's/^pub fn Tree\.\([a-z_]*\).*/\1/p' "$package/nearestmark.stet"); do
+  [ "$call" = new ] || grep -q "tree\.$call(" "$package/slow/every_call.stet" || {
+    echo "every_call.stet doesn't call Tree.$call" >&2
+    exit 1
+  }
+done
+release slow/every_call.stet
 
 release demo/main.stet
