@@ -30,6 +30,8 @@
 11. A round of one stop gives the same mark, distance and count as asking from that node.
 12. Adding a stop never makes the nearest mark farther, or the count smaller.
 13. Neither question about a round walks the whole tree, however many marks are in reach.
+14. Where README.md says that a call never panics, I can claim that of my own code that calls it,
+    and release it. If there's an exception, README.md tells me just what I can claim instead.
 
 ## Other rules
 - The node that's "listed first" is the one with the lowest number. The order of the links, and the

@@ -195,9 +195,13 @@ Failures and panics, once a tree is built:
 `stet add` reports over 300 unproved guards and about a dozen loops, because it counts without using
 the claims. The claims rule out all but running out of stack, and those in the next section.
 
-Even so, your own `claim never panics` won't be proved if it covers `mark`, `unmark`, `nearest`,
-`farthest` or `nearest_to_round`. From another project, Stet can't show that their sums of distances
-fit. To cover `count_within_round`, write `claim never panics except ["deep recursion"]`.
+You can claim the same of your own code, for any built tree and any arguments, and release it without
+marking the package as trusted. You can add `claim terminates` too. Leave `Tree.new` outside.
+
+| If it calls | Write |
+|-|-|
+| Only `mark`, `unmark`, `is_marked`, `count_within`, `nearest_first`, `farthest_first` or `centers_above` | `claim never panics` |
+| `nearest`, `farthest`, `nearest_to_round` or `count_within_round` | `claim never panics except ["deep recursion"]` |
 
 The proofs trust that the library code that they call, such as `bitset`, works as its authors say.
 Most of the lemmas are in core/proofs/.
@@ -225,8 +229,8 @@ wrong answer or a wrong refusal.
   thousand short lists among a million marks, on a path and on a star.
 - That a round doesn't walk the tree, or visit each mark in reach. test/rounds.sh allows a second
   for a thousand questions about ten stops among a million marks, with a few or all of them in reach.
-- That another project can add the package, rely on each call's answer in its own claims, and be
-  released (slow/importing.sh).
+- That another project can add the package, rely on each call's answer in its own claims, claim that
+  its calls on a built tree end and never panic, and be released (slow/importing.sh).
 - The times and the memory above are measured, and no claim limits how they grow.
 
 Tests also compare the answers, lists and rounds with a full walk of the tree (tests/walk.tests), in

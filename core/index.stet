@@ -19,7 +19,7 @@ import ./plan { Plan }
 import ./regions
 import ./runs
 import ./tallies { BucketSize, Sum }
-import ./words { Sign, Word, absent_rank, exact, greatest_distance, scaled, signed, word }
+import ./words { Sign, Word, absent_rank, exact, farther, greatest_distance, scaled, signed, word }
 
 // A marked node, and how far away it is.
 pub data Mark { node: Int, distance: Int }

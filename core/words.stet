@@ -51,6 +51,19 @@ pub inline fn word<W: Word>(number: Int) -> W {
   W.wrapped(number)
 }
 
+// Returns a rank as it's seen from farther away. Its distance has been multiplied by `sign`.
+//
+// Use this in place of adding to a mark's rank. A user's `claim never panics` has to show again
+// that the sum fits, and can do that from these bounds, but not always from the callers' lemmas.
+pub inline fn farther<W: Word>(rank: W.Rank, sign: Sign, distance: Int) -> W.Rank {
+  proved require exact<W>(rank).abs() <= absent_rank(W.bits)
+  proved require 0 <= distance <= greatest_distance(W.bits)
+  claim exact<W>(result) == exact<W>(rank) + scaled(W.bits, signed(sign, distance))
+
+  away = W.rank(distance, 0)
+  if sign > 0 { rank + away } else { rank - away }
+}
+
 // A tree can only use u32s if its nodes, and the distances between them, fit in these many bits.
 pub const narrow_node_bits = 25
 pub const narrow_distance_bits = 35

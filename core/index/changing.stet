@@ -215,11 +215,13 @@ inline fn Index.extremes_without(self, at: Int, level: Size, gone: u32) -> Extre
   if @is_empty(at) { return Extremes<W>.absent() }
 
   var seen = @outer.at(at)
-  length = W.rank(part.entry_length.int(), 0)
-  if W.node_of(seen.nearest) == gone { seen.nearest = @nearest_in(at, level, part.entry) + length }
+  length = part.entry_length.int()
+  if W.node_of(seen.nearest) == gone {
+    seen.nearest = farther<W>(@nearest_in(at, level, part.entry), 1, length)
+  }
 
   if W.node_of(seen.farthest) == gone {
-    seen.farthest = @farthest_in(at, level, part.entry) - length
+    seen.farthest = farther<W>(@farthest_in(at, level, part.entry), -1, length)
   }
 
   seen

@@ -304,5 +304,5 @@ inline fn Index.add_lead(self, edit waiting: Leads<W>, sign: Sign, siblings: Sib
   best = if sign > 0 { seen.nearest } else { seen.farthest }
   if W.is_absent(best) { return }
 
-  waiting.add(Lead { rank: best + W.rank(signed(sign, siblings.away), 0), siblings })
+  waiting.add(Lead { rank: farther<W>(best, sign, siblings.away), siblings })
 }

@@ -85,7 +85,7 @@ inline fn Index.nearest_in(self, part: Int, first_level: Size, home: Home<W>) ->
       )
 
     proof @consults(first_level, home, level, 1)
-    best = min(best, @nearest_ranks[at] + W.rank(route[level].distance(detours), 0))
+    best = min(best, farther<W>(@nearest_ranks[at], 1, route[level].distance(detours)))
     at = route[level].part()
   }
 
@@ -109,17 +109,16 @@ inline fn Index.farthest_in(self, part: Int, first_level: Size, home: Home<W>) -
     invariant min(settled<W>(best), all.in_part(at).best(place, -1)) == wanted
 
     proof @consults(first_level, home, level, -1)
-    (piece, child, away) =
-      (@parts[at], route[level].part(), W.rank(route[level].distance(detours), 0))
+    (piece, child, away) = (@parts[at], route[level].part(), route[level].distance(detours))
     own = @outer.at(child).farthest
-    if own != piece.inner.farthest { return min(best, piece.inner.farthest - away) }
+    if own != piece.inner.farthest { return min(best, farther<W>(piece.inner.farthest, -1, away)) }
 
     var others = @outer.over(piece.first_child.int(), child)
     others.add(@outer.over(child + 1, piece.end_child.int()))
-    best = min(best, others.farthest - away)
+    best = min(best, farther<W>(others.farthest, -1, away))
 
     // No mark in the node's own branch is farther than it would be by way of the center.
-    if best <= own - away { return best }
+    if best <= farther<W>(own, -1, away) { return best }
     at = child
   }
 
@@ -187,12 +186,12 @@ fn Index.best_without(
 
       beyond = @best_without(gone, sign, stale, u8(level + 1), @parts[stale].entry)
       if not W.is_absent(beyond) {
-        seen = min(seen, W.rank(signed(sign, @parts[stale].entry_length.int()), 0) + beyond)
+        seen = min(seen, farther<W>(beyond, sign, @parts[stale].entry_length.int()))
       }
     }
 
     prove exact<W>(seen) == @seen_without(rest, at, own, stale, sign)
-    best = min(best, seen + W.rank(signed(sign, route[level].distance(home.detours())), 0))
+    best = min(best, farther<W>(seen, sign, route[level].distance(home.detours())))
     at = own
   }
 
