@@ -32,6 +32,8 @@
 13. Neither question about a round walks the whole tree, however many marks are in reach.
 14. Where README.md says that a call never panics, I can claim that of my own code that calls it,
     and release it. If there's an exception, README.md tells me just what I can claim instead.
+15. Whatever plain value the package takes from me or gives me, my library can take from its callers
+    or give to them.
 
 ## Other rules
 - The node that's "listed first" is the one with the lowest number. The order of the links, and the

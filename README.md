@@ -110,6 +110,12 @@ a long one is a quarter of the way across the tree.
 | Hubs | 1.5 µs | 20 µs | 25 µs | 0.6 ms |
 | Star | 1 µs | 10 µs | 7 µs | 0.9 ms |
 
+## Other languages
+Your library's `export fn`s can take, return or fail with `Link`, `Mark`, `RoundMark`, `InvalidTree`
+and `UnknownNode` as they are. Keep the `Tree` in a private field of your own type, which the caller
+gets as a handle. test/exporting/ has such a library and its caller in Python, where a link's `from`
+is spelled `from_`.
+
 ## How it works
 The tree is split at a centroid, then each piece at its own, and so on (core/plan.stet). Branches of
 fewer than 64 nodes are packed into *blocks*, whose marks are the bits of one word
@@ -231,6 +237,8 @@ wrong answer or a wrong refusal.
   for a thousand questions about ten stops among a million marks, with a few or all of them in reach.
 - That another project can add the package, rely on each call's answer in its own claims, claim that
   its calls on a built tree end and never panic, and be released (slow/importing.sh).
+- That another library can pass the plain types to and from Python, and is allowed to export them
+  to Stet's other languages (test/exporting.sh).
 - The times and the memory above are measured, and no claim limits how they grow.
 
 Tests also compare the answers, lists and rounds with a full walk of the tree (tests/walk.tests), in

@@ -4,6 +4,10 @@
 //
 // Nearly all of the time goes on waiting for memory. So the loops over a route first start every
 // load that they can, without branching, and note the levels that need more work as bits of a word.
+
+// This lets a user's library pass a Mark to other languages, as in links.stet.
+pub module
+
 part index/changing, index/counting, index/covering, index/listing, index/ranking
 part proofs/counting, proofs/covering, proofs/index, proofs/listing, proofs/ranking
 
@@ -41,7 +45,7 @@ type Change = nothing | marked(u32) | unmarked(u32)
 // `bits` has a word for each block, and the other lists are by part. `outer` is seen from the
 // center above the part. `nearest_ranks` repeats each `inner.nearest`, in a list that fits in the
 // cache. None of them has the `latest` change yet.
-pub type Index<W: Word> {
+internal type Index<W: Word> {
   pub readonly layout: Layout<W>,
   parts: List<Part<W>>,
   nearest_ranks: List<W.Rank>,

@@ -1,5 +1,10 @@
 // Checks that a user's links make a tree, and lists its nodes in preorder, which is the only form
 // of the tree that the rest of the package reads.
+
+// This lets a user's library pass Link and InvalidTree to other languages, which their aliases
+// alone don't. Users still can't import from a subfolder.
+pub module
+
 part proofs/links
 
 import parallel
@@ -49,7 +54,7 @@ pub type Preorder {
   pub readonly height: Int,
   pub readonly shortest_link: Int,
   pub readonly longest_link: Int,
-  pub readonly model: ProofOnly<Rooted>,
+  internal readonly model: ProofOnly<Rooted>,
 }
   claim @model.places == @places and @depths.size == @places.size <= max_nodes
   claim @model.is_preorder() and @model.lists_each_node()

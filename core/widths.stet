@@ -189,3 +189,7 @@ pub spec fn AnyIndex.current(self) -> Marks {
 pub spec fn AnyIndex.has_mark_at(self, node: Int) -> Bool {
   @current().has(@atlas().position_of_node(node))
 }
+
+pub spec fn AnyIndex.has_best(self, answer: Mark?, place: Int, sign: Int) -> Bool {
+  is_best(answer, @current(), place, sign)
+}

@@ -123,7 +123,7 @@ fn Index.next_mark(self, edit waiting: Leads<W>, sign: Sign, bound: Int) -> Mark
   }
 }
 
-pub fn is_in_bound(mark: Mark, sign: Sign, bound: Int) -> Bool {
+internal fn is_in_bound(mark: Mark, sign: Sign, bound: Int) -> Bool {
   if sign > 0 { mark.distance <= bound } else { mark.distance > bound }
 }
 

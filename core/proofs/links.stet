@@ -1,7 +1,7 @@
 // Why a preorder has the distances of the links that it was made from.
 part of links
 
-pub spec fn has_distances_of(tree: Rooted, links: [Link]) -> Bool {
+internal spec fn has_distances_of(tree: Rooted, links: [Link]) -> Bool {
   every from in 0..tree.places.size {
     every to in 0..tree.places.size { is_distance(links, from, to, tree.between_nodes(from, to)) }
   }

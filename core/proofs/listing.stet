@@ -2,20 +2,20 @@
 part of index
 
 // Whether this is one of some marks, with its distance from a place.
-pub spec fn is_mark_of(mark: Mark, all: Marks, from: Int) -> Bool {
+internal spec fn is_mark_of(mark: Mark, all: Marks, from: Int) -> Bool {
   tree = all.atlas.tree
   tree.has(mark.node)
     and all.has(all.atlas.position_of_node(mark.node))
     and mark.distance == tree.distance(from, tree.place_of(mark.node))
 }
 
-pub spec fn is_before(mark: Mark, other: Mark, sign: Int) -> Bool {
+internal spec fn is_before(mark: Mark, other: Mark, sign: Int) -> Bool {
   if mark.distance == other.distance { return mark.node < other.node }
   (mark.distance < other.distance) == (sign > 0)
 }
 
 // Whether a list has up to `limit` of the marks in a bound, in order.
-pub spec fn is_list_of(
+internal spec fn is_list_of(
   list: [Mark],
   all: Marks,
   from: Int,
@@ -31,7 +31,7 @@ pub spec fn is_list_of(
 }
 
 // Whether those are the first of the marks that are wanted.
-pub spec fn has_first_of(
+internal spec fn has_first_of(
   list: [Mark],
   all: Marks,
   from: Int,

@@ -1,7 +1,7 @@
 // Why consulting the centers on a route finds the best mark.
 part of index
 
-pub spec fn is_best(answer: Mark?, all: Marks, from: Int, sign: Int) -> Bool {
+internal spec fn is_best(answer: Mark?, all: Marks, from: Int, sign: Int) -> Bool {
   mark = answer else return all.best(from, sign) == absent_rank(all.atlas.bits)
   all.best(from, sign) == rank_of(all.atlas, sign, mark.distance) + mark.node
     and all.best(from, sign) != absent_rank(all.atlas.bits)
