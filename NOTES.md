@@ -1,10 +1,5 @@
 # Notes
 
-## Open questions about the spec
-- Is a mark that's in reach of several stops of a round counted once? The ticket asks for "the total
-  of the marks within that distance of the stops", and none of its cases has such a mark. It's
-  counted once, as SPEC.md and rule 3 say, so a round's count can be less than the sum of its stops'.
-
 ## Rules that must always hold
 1. The nearest and the farthest mark that I'm given, and their distances, are the ones that I'd
    find by walking the whole tree.

@@ -46,6 +46,7 @@ test "a mark that several stops reach is counted once" {
   tree = with_marks(depots)
   expect counts(tree, [3, 5], [0, 2, 7]) == [1, 1, 3]
   expect counts(tree, [1, 1], [3, 4]) == [1, 3]
+  expect counts(tree, [1, 3], [3, 4]) == [1, 3]
   expect counts(tree, [0, 1, 2, 3, 4, 5, 6], [Int.min_value(), 0, Int.max_value()]) == [0, 3, 3]
 }
 
