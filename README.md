@@ -202,7 +202,8 @@ Failures and panics, once a tree is built:
 the claims. The claims rule out all but running out of stack, and those in the next section.
 
 You can claim the same of your own code, for any built tree and any arguments, and release it without
-marking the package as trusted. You can add `claim terminates` too. Leave `Tree.new` outside.
+marking the package as trusted. You can add `claim terminates` too. Neither claim can cover
+`Tree.new`. Covering every call adds a few minutes to your first release.
 
 | If it calls | Write |
 |-|-|
