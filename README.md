@@ -62,7 +62,8 @@ can take another factor of log n. Most of a change's work is done when the next 
 Links go both ways, and a length may be 0. `Tree.new` fails with an `InvalidTree` if the links
 aren't one tree over all of the nodes, if a length is negative, if two nodes are farther apart than
 an Int can hold, or if there are more than 2^31 nodes. The other calls fail with `UnknownNode` if
-the tree has no such node.
+the tree has no such node. A tree may have no nodes, but a negative number of nodes is the caller's
+mistake, and panics. No mark is within a negative distance, so such a count is 0 and not a failure.
 
 ## Lists
 In both orders, marks at equal distances come lowest number first. Give any of these, or none:
