@@ -1,19 +1,8 @@
 // Examples of lists. An entry is written node@distance.
-import nearestmark { Link, Mark, Tree, UnknownNode }
+import nearestmark { Mark, Tree, UnknownNode }
+import ./town { with_marks, written }
 
-// 0 --4-- 1 --3-- 2 --2-- 3
-//         |       |
-//         4       0
-//         |       |
-// 6 --6-- 4       5
-fn all_marked_but_1() -> Tree {
-  roads = [(0, 1, 4), (1, 2, 3), (2, 3, 2), (1, 4, 4), (2, 5, 0), (4, 6, 6)]
-  var tree = Tree.new(7, roads.map(((from, to, length)) => Link { from, to, length }))
-  for node in [0, 2, 3, 4, 5, 6] { tree.mark(node) }
-  tree
-}
-
-fn written(list: [Mark]) -> Text { list.map(mark => "{mark.node}@{mark.distance}").join(" ") }
+fn all_marked_but_1() -> Tree { with_marks([0, 2, 3, 4, 5, 6]) }
 
 test "in both orders, equal distances come lowest number first" {
   tree = all_marked_but_1()

@@ -1,19 +1,6 @@
 // Examples of rounds. The nearest mark is written node@distance, and then its stop.
 import nearestmark { Link, Tree, UnknownNode }
-
-// 0 --4-- 1 --3-- 2 --2-- 3
-//         |       |
-//         4       0
-//         |       |
-// 6 --6-- 4       5
-fn with_marks(marks: [Int]) -> Tree {
-  roads = [(0, 1, 4), (1, 2, 3), (2, 3, 2), (1, 4, 4), (2, 5, 0), (4, 6, 6)]
-  var tree = Tree.new(7, roads.map(((from, to, length)) => Link { from, to, length }))
-  for node in marks { tree.mark(node) }
-  tree
-}
-
-const depots = [0, 2, 4]
+import ./town { depots, with_marks }
 
 fn nearest(tree: Tree, stops: [Int]) -> Text {
   mark = tree.nearest_to_round(stops) else return "none"
