@@ -123,3 +123,16 @@ test "a long way around a loop doesn't make two near nodes too far apart" {
   expect Tree.new(4, [short_way, long_way, link(1, 2, 1)]) fails :unreachable(3)
   expect Tree.new(4, [long_way, short_way, link(1, 2, 1)]) fails :unreachable(3)
 }
+
+fn refusal_of(node_count: Size, links: [Link]) -> Text? {
+  _ = Tree.new(node_count, links) catch refusal { return "{refusal}" }
+  none
+}
+
+test "a loop, too long a way and too many nodes are each refused in their own words" {
+  expect refusal_of(3, [link(0, 1, 1), link(1, 0, 1)])
+    == "node 2 can't be reached from node 0, and some links form a loop"
+  expect refusal_of(3, [link(0, 1, longest), link(1, 2, 1)])
+    == "two nodes are more than 9,223,372,036,854,775,807 apart"
+  expect refusal_of(2_147_483_649, []) == "a tree can have at most 2,147,483,648 nodes"
+}

@@ -1,6 +1,7 @@
 import nearestmark { Link, Tree, UnknownNode }
 import random
 import ./shapes { Shape }
+import ./town { depots, with_marks }
 
 // Returns the nodes that can be reached from start without entering a removed one.
 fn piece_around(start: Int, links: [Link], removed: [Int]) -> Set<Int> {
@@ -42,6 +43,13 @@ test "a path of seven is split at its middle, and then at the middle of each hal
   expect tree.centers_above(5) == [3]
   expect tree.centers_above(0) == [1, 3]
   expect tree.centers_above(7) fails UnknownNode { node: 7 }
+}
+
+test "the centers above a node don't depend on the marks" {
+  tree = if each(true, false) { with_marks(depots) } else { with_marks([]) }
+  expect tree.centers_above(1) == []
+  expect tree.centers_above(0) == [1] and tree.centers_above(2) == [1]
+  expect tree.centers_above(3) == [2, 1] and tree.centers_above(5) == [2, 1]
 }
 
 test "every center is a centroid of its piece, in every tree of up to seven nodes" {

@@ -1,6 +1,6 @@
 // Examples of lists. An entry is written node@distance.
 import nearestmark { Mark, Tree, UnknownNode }
-import ./town { with_marks, written }
+import ./town { depots, with_marks, written }
 
 fn all_marked_but_1() -> Tree { with_marks([0, 2, 3, 4, 5, 6]) }
 
@@ -61,6 +61,18 @@ test "the test is asked once about each entry on the way, and about nothing else
   expect written(list) == "4@4" and written(asked) == "2@3 0@4 4@4"
 }
 
+test "farthest first, the test is asked in that order, and never if the limit is 0" {
+  (limit, bound, listed, to_ask) =
+    each((1, -1, "4@4", "0@4 4@4"), (9, 3, "4@4", "0@4 4@4"), (0, -1, "", ""))
+  var asked = List<Mark>()
+  list = with_marks(depots).farthest_first(1, limit, beyond: bound, keep: mark => {
+    asked.push(mark)
+    mark.node != 0
+  })
+
+  expect written(list) == listed and written(asked) == to_ask
+}
+
 test "the test can ask the tree its own questions" {
   tree = all_marked_but_1()
   alone = tree.nearest_first(
@@ -72,15 +84,21 @@ test "the test can ask the tree its own questions" {
 
 data NoReply { node: Int }
 
-fn ask_depot(mark: Mark) -> Bool fails NoReply {
-  if mark.node == 0 { fail NoReply { node: mark.node } }
+fn ask_depot(mark: Mark, silent: Int) -> Bool fails NoReply {
+  if mark.node == silent { fail NoReply { node: mark.node } }
   true
 }
 
 test "a failure of the test reaches the caller" {
   tree = all_marked_but_1()
-  expect tree.nearest_first(1, keep: ask_depot) fails NoReply { node: 0 }
-  expect written(tree.farthest_first(1, limit: 2, keep: ask_depot)) == "6@10 3@5"
+  expect tree.nearest_first(1, keep: mark => ask_depot(mark, 0)) fails NoReply { node: 0 }
+  expect written(tree.farthest_first(1, limit: 2, keep: mark => ask_depot(mark, 0))) == "6@10 3@5"
+}
+
+test "farthest first, the test's failure reaches the caller unless the list fills before it" {
+  tree = with_marks(depots)
+  expect tree.farthest_first(1, keep: mark => ask_depot(mark, 4)) fails NoReply { node: 4 }
+  expect written(tree.farthest_first(1, limit: 1, keep: mark => ask_depot(mark, 4))) == "0@4"
 }
 
 test "a node's own mark is an entry like any other" {
