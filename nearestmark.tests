@@ -8,6 +8,17 @@ fn marked_tree(links: [Link], marks: [Int]) -> Tree {
   tree
 }
 
+// Builds a tree as Tree.new does, but with other sizes of blocks and buckets. Setting
+// `has_zero_length` makes `nearest` ask the index even about a marked node.
+pub fn tree_with_sizes(links: [Link], block_size: Size, bucket_size: Size) -> Tree
+    fails InvalidTree {
+  node_count = links.size + 1
+  built = AnyIndex.new(tree_links.preorder(node_count, links), block_size, bucket_size)
+  Tree { node_count, mark_count: 0, marked: BitSet.new(), has_zero_length: true, index: built }
+}
+
+pub fn is_wide(tree: Tree) -> Bool { tree.index is :wide(_) }
+
 // 0 --4-- 1 --3-- 2 --2-- 4
 //         |
 //         5

@@ -1,47 +1,8 @@
 // Compares every answer with a full walk of the tree.
-import nearestmark { Link, Mark, RoundMark, Tree }
+import nearestmark { Link, RoundMark }
 import random
+import ./comparing { Both }
 import ./shapes { Shape }
-import ./walk { Walker }
-
-// The package and the plain version, with the same tree and the same marks.
-type Both { tree: Tree, walker: Walker }
-
-fn Both.new(node_count: Size, links: [Link]) -> Both {
-  Both { tree: Tree.new(node_count, links), walker: Walker.new(node_count, links) }
-}
-
-fn Both.set_mark(edit self, node: Int, is_marked: Bool) {
-  if is_marked {
-    expect @tree.mark(node) == @walker.marked.add(node)
-  } else {
-    expect @tree.unmark(node) == @walker.marked.swap_remove(node)
-  }
-
-  expect @tree.mark_count == @walker.marked.size
-}
-
-fn Both.expect_same_answers(self, node: Int) {
-  marks = @walker.marks_from(node)
-  expect @tree.is_marked(node) == @walker.marked.has(node)
-  expect @tree.nearest(node) == walk.nearest(marks)
-  expect @tree.farthest(node) == walk.farthest(marks)
-
-  // A count can only change at a mark's distance, so this tries both sides of every change.
-  for edge in Set.of(marks.map(mark => mark.distance) + [0, Int.max_value()]) {
-    for distance in [edge - 1, edge] {
-      expect @tree.count_within(node, distance) == walk.count_within(marks, distance)
-    }
-  }
-}
-
-fn Both.expect_same_lists(self, node: Int, limit: Int, bound: Int, keep: fn(Mark) -> Bool) {
-  marks = @walker.marks_from(node)
-  expect @tree.nearest_first(node, limit, bound, keep)
-    == walk.nearest_first(marks, bound).filter(keep).first_items(max(limit, 0))
-  expect @tree.farthest_first(node, limit, bound, keep)
-    == walk.farthest_first(marks, bound).filter(keep).first_items(max(limit, 0))
-}
 
 fn Both.expect_lists_agree(self, node: Int, bound: Int) {
   expect @tree.nearest_first(node).first() == @tree.nearest(node)
@@ -51,16 +12,6 @@ fn Both.expect_lists_agree(self, node: Int, bound: Int) {
     (@tree.nearest_first(node, within: bound), @tree.farthest_first(node, beyond: bound))
   expect near.size == @tree.count_within(node, bound)
   expect (near + far).map(mark => mark.node).sorted() == @walker.marked.keys().sorted()
-}
-
-fn Both.expect_same_for_round(self, stops: [Int]) {
-  marks = @walker.marks_from_round(stops)
-  expect @tree.nearest_to_round(stops) == walk.nearest_to_round(marks)
-  for edge in Set.of(marks.map(mark => mark.distance) + [0, Int.max_value()]) {
-    for distance in [edge - 1, edge] {
-      expect @tree.count_within_round(stops, distance) == walk.count_within_round(marks, distance)
-    }
-  }
 }
 
 fn Both.expect_rounds_agree(self, fewer: [Int], more: [Int], added: Int, distance: Int) {
@@ -76,19 +27,9 @@ fn Both.expect_rounds_agree(self, fewer: [Int], more: [Int], added: Int, distanc
 }
 
 test "every set of marks, in every tree of up to five nodes with lengths of 0 and 1" {
-  node_count = each(1..=5)
-  shapes.each_small_tree(node_count, shape => {
-    for lengths in 0..1 << shape.size {
-      links = List.filled_by(shape.size, at => Link { ..shape[at], length: (lengths >> at) & 1 })
-      var both = Both.new(node_count, links)
-
-      // As in a Gray code, changing one mark at a time goes through all of the sets.
-      for step in 1..1 << node_count {
-        changed = u64(step).trailing_zeros()
-        both.set_mark(changed, not both.walker.marked.has(changed))
-        for node in 0..node_count { both.expect_same_answers(node) }
-      }
-    }
+  shapes.each_small_tree_with_ties(each(1..=5), links => {
+    var both = Both.new(links)
+    both.try_every_set_of_marks()
   })
 }
 
@@ -102,7 +43,7 @@ test "any changes to any tree" (twigs: List<Twig>, changes: List<Change>) {
   })
 
   node_count = links.size + 1
-  var both = Both.new(node_count, links)
+  var both = Both.new(links)
   for change in changes {
     node = Int(change.node) % node_count
     both.set_mark(node, change.is_marked)
@@ -116,22 +57,16 @@ test "larger trees of each shape, as they fill with marks and empty again" {
   set_time_limit(120s)
   node_count = 200
   longest = each(0, 2, Int.max_value() / node_count)
-  var rng = random.new(longest), order = List.filled_by(node_count, node => node)
-  var both = Both.new(node_count, shapes.links_of(each(Shape.all), node_count, longest, edit rng))
-  for is_marked in [true, false] {
-    rng.shuffle(edit order)
-    for node in order {
-      both.set_mark(node, is_marked)
-      both.expect_same_answers(rng.below(node_count))
-    }
-  }
+  var rng = random.new(longest)
+  var both = Both.new(shapes.links_of(each(Shape.all), node_count, longest, edit rng))
+  both.fill_and_empty(edit rng)
 }
 
 test "lists with any options, as the marks of any tree change" (seed: u32) {
   var rng = random.new(seed)
   (size, shape) = (1 + rng.below(300), Shape.all[rng.below(Shape.all.size)])
   longest = [0, 1, 3, 1000, Int.max_value() / (size + 1)][rng.below(5)]
-  var both = Both.new(size, shapes.links_of(shape, size, longest, edit rng))
+  var both = Both.new(shapes.links_of(shape, size, longest, edit rng))
   for _ in 0..rng.below(2 * size) { both.set_mark(rng.below(size), true) }
 
   for _ in 0..8 {
@@ -148,7 +83,7 @@ test "a round that grows a stop at a time, as the marks of any tree change" (see
   var rng = random.new(seed)
   (size, shape) = (1 + rng.below(300), Shape.all[rng.below(Shape.all.size)])
   longest = [0, 1, 3, 1000, Int.max_value() / (size + 1)][rng.below(5)]
-  var both = Both.new(size, shapes.links_of(shape, size, longest, edit rng)), stops = List<Int>()
+  var both = Both.new(shapes.links_of(shape, size, longest, edit rng)), stops = List<Int>()
   for _ in 0..rng.below(2 * size) >> rng.below(6) { both.set_mark(rng.below(size), true) }
 
   for _ in 0..8 {

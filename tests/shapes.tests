@@ -43,3 +43,12 @@ pub fn each_small_tree<E>(node_count: Size, visit: fn([Link]) fails E) fails E {
     visit(links)
   }
 }
+
+// The same, with every way to give the links lengths of 0 and 1.
+pub fn each_small_tree_with_ties<E>(node_count: Size, visit: fn([Link]) fails E) fails E {
+  each_small_tree(node_count, shape => {
+    for lengths in 0..1 << shape.size {
+      visit(List.filled_by(shape.size, at => Link { ..shape[at], length: (lengths >> at) & 1 }))
+    }
+  })
+}
