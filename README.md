@@ -233,9 +233,9 @@ wrong answer or a wrong refusal.
 - That `centers_above` lists the centers that plain splitting would find.
 - When a list's test is asked, that its own failure is the one that you get, and that a test with
   effects is obeyed (tests/lists.tests).
-- That a list's cost doesn't grow with the tree or a tie. test/lists.sh allows a second for ten
+- That a list's cost doesn't grow with the tree or a tie. test/speed.sh allows a second for ten
   thousand short lists among a million marks, on a path and on a star.
-- That a round doesn't walk the tree, or visit each mark in reach. test/rounds.sh allows a second
+- That a round doesn't walk the tree, or visit each mark in reach. test/speed.sh allows a second
   for a thousand questions about ten stops among a million marks, with a few or all of them in reach.
 - That another project can add the package, rely on each call's answer in its own claims, claim that
   its calls on a built tree end and never panic, and be released (slow/importing.sh).

@@ -1,12 +1,8 @@
-// Checks the answers and the speed of lists among a million marks, on a star and on a path whose
-// links have length 1. test/lists.sh runs this in an optimized build.
-import nearestmark { Link, Mark, Tree }
-
-const node_count = 1_000_000
-const last = node_count - 1
+// Lists on a star and on a path, where each answer follows from arithmetic.
+import nearestmark { Mark, Tree }
+import ./million { TooSlow, check_speed, last, node_count }
 
 data WrongList { given: List<Mark>, expected: List<Mark> }
-data TooSlow { took: Duration }
 
 fn check(given: [Mark], expected: [Mark]) fails WrongList {
   if given != expected {
@@ -16,18 +12,8 @@ fn check(given: [Mark], expected: [Mark]) fails WrongList {
 
 // Makes a list from each of ten thousand nodes, none of which is within 50 of the first or the
 // last.
-fn check_speed<E>(check_list: fn(Int) fails E) fails E | TooSlow {
-  start = Clock.monotonic()
-  for at in 0..10_000 { check_list(100 + 99 * at) }
-  took = Clock.monotonic() - start
-  if took >= 1s { fail TooSlow { took } }
-}
-
-fn all_marked(parent_of: fn(Int) -> Int) -> Tree {
-  links = List.filled_by(last, at => Link { from: at + 1, to: parent_of(at + 1), length: 1 })
-  var tree = Tree.new(node_count, links)
-  for node in 0..node_count { tree.mark(node) }
-  tree
+fn from_many_nodes<E>(check_list: fn(Int) fails E) fails E | TooSlow {
+  check_speed(10_000, at => check_list(100 + 99 * at))
 }
 
 fn in_star(leaf: Int, nodes: [Int]) -> List<Mark> {
@@ -41,8 +27,7 @@ fn in_path(from: Int, nodes: [Int]) -> List<Mark> {
   nodes.map(node => Mark { node, distance: (node - from).abs() })
 }
 
-fn check_star() {
-  tree = all_marked(_ => 0)
+pub fn check_star(tree: Tree) {
   check(tree.nearest_first(last, limit: 5), in_star(last, [last, 0, 1, 2, 3]))
   check(tree.farthest_first(last, limit: 5), in_star(last, [1, 2, 3, 4, 5]))
 
@@ -50,35 +35,29 @@ fn check_star() {
   check(tree.nearest_first(last), in_star(last, [last, 0] + ties))
   check(tree.farthest_first(last), in_star(last, ties + [0, last]))
 
-  check_speed(at => check(tree.nearest_first(at, limit: 5), in_star(at, [at, 0, 1, 2, 3])))
-  check_speed(at => check(tree.farthest_first(at, limit: 5), in_star(at, [1, 2, 3, 4, 5])))
-  check_speed(at => check(tree.nearest_first(at, within: 1), in_star(at, [at, 0])))
-  check_speed(at => check(tree.farthest_first(at, beyond: 2), []))
-  check_speed(at => check(tree.nearest_first(at, within: 1, keep: _ => false), []))
-  check_speed(at => {
+  from_many_nodes(at => check(tree.nearest_first(at, limit: 5), in_star(at, [at, 0, 1, 2, 3])))
+  from_many_nodes(at => check(tree.farthest_first(at, limit: 5), in_star(at, [1, 2, 3, 4, 5])))
+  from_many_nodes(at => check(tree.nearest_first(at, within: 1), in_star(at, [at, 0])))
+  from_many_nodes(at => check(tree.farthest_first(at, beyond: 2), []))
+  from_many_nodes(at => check(tree.nearest_first(at, within: 1, keep: _ => false), []))
+  from_many_nodes(at => {
     check(tree.farthest_first(at, limit: 2, keep: mark => mark.node > 3), in_star(at, [4, 5]))
   })
 }
 
-fn check_path() {
-  tree = all_marked(node => node - 1)
+pub fn check_path(tree: Tree) {
   nodes = List.filled_by(node_count, node => node)
   check(tree.nearest_first(0), in_path(0, nodes))
   check(tree.farthest_first(last), in_path(last, nodes))
 
-  check_speed(at => {
+  from_many_nodes(at => {
     check(tree.nearest_first(at, limit: 5), in_path(at, [at, at - 1, at + 1, at - 2, at + 2]))
   })
 
-  check_speed(at => {
+  from_many_nodes(at => {
     far_end = List.filled_by(5, step => if at > last - at { step } else { last - step })
     check(tree.farthest_first(at, limit: 5), in_path(at, far_end))
   })
 
-  check_speed(at => check(tree.nearest_first(at, within: 1), in_path(at, [at, at - 1, at + 1])))
-}
-
-fn main() {
-  check_star()
-  check_path()
+  from_many_nodes(at => check(tree.nearest_first(at, within: 1), in_path(at, [at, at - 1, at + 1])))
 }

@@ -1,0 +1,15 @@
+// Checks the answers and the speed of lists and rounds among a million marks. The time limit is for
+// an optimized build, which ../speed.sh makes.
+import ./lists
+import ./million { all_marked }
+import ./rounds
+
+fn main() {
+  star = all_marked(_ => 0)
+  lists.check_star(star)
+  rounds.check_star(star)
+
+  path = all_marked(node => node - 1)
+  lists.check_path(path)
+  rounds.check_path(path)
+}
