@@ -9,7 +9,7 @@ part core/proofs/answers
 import bitset { BitSet }
 import ./core/index
 import ./core/links as tree_links
-import ./core/marks
+import ./core/model/marks
 import ./core/walks
 import ./core/widths { AnyIndex }
 

@@ -3,15 +3,15 @@
 part proofs/blocks, proofs/centers
 
 import masks
-import ./atlas
 import ./links { Preorder }
-import ./regions { connects, is_all_under_top, is_centroid, is_connected }
-import ./rooted { Rooted }
 import ./runs {
   Run, count_before, counts_all, counts_up_to, held, held_splits, place_limit, holds, is_nth,
   keeps_order, nth_place, size_of, starts_at_top, top_of,
 }
 import ./words { Word, word }
+import ./model/atlas
+import ./model/regions { connects, is_all_under_top, is_centroid, is_connected }
+import ./model/rooted { Rooted }
 
 pub const slot_count = 64
 

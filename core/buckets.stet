@@ -1,7 +1,7 @@
 // Sorts nodes into buckets by the high bits of their distance from a center.
-import ./items { Item, Sorting, bucket_of, halves_bucket }
 import ./packing { Packing, Shift }
 import ./words { Word }
+import ./model/items { Item, Sorting, bucket_of, halves_bucket }
 
 pub type Distance = Int where it >= 0
 

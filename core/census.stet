@@ -5,14 +5,14 @@
 // allows for the change that's still to be entered.
 part proofs/census
 
-import ./atlas { Atlas }
 import ./blocks { slot_count }
-import ./marks { Marks, are_member_bits, toggled, toggles }
+import ./groups { Group }
 import ./layout { Home, Layout }
 import ./plan { Plan, Span }
-import ./groups { Group }
 import ./tallies { BucketSize, Recount, Sum, Tallies, Tally }
 import ./words { Sign, Word, word }
+import ./model/atlas { Atlas }
+import ./model/marks { Marks, are_member_bits, toggled, toggles }
 
 // The tallies that a part's marks are counted in. A part of many blocks has its `own`, and the
 // marks of the others are measured one by one. A center can't ask each of a great many children, so

@@ -1,8 +1,8 @@
 // Counters in stretches, where the first few of any stretch can be added up in logarithmic time.
 part proofs/counters
 
-import ./towers { Tower }
 import ./words { Word, word }
+import ./model/towers { Tower }
 
 const group_bits = 6
 const group_size = 1 << group_bits

@@ -1,8 +1,8 @@
 // The nearest and the farthest mark in each part, and in any run of one piece's children.
 part proofs/extremes
 
-import ./towers { Tower }
 import ./words { Word, absent_rank, exact }
+import ./model/towers { Tower }
 
 // The ranks of two marks. The farthest has its distance negated, so that less is better for both.
 pub data Extremes<W: Word> { nearest: W.Rank, farthest: W.Rank }

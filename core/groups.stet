@@ -1,14 +1,14 @@
 // Sorts the nodes of a group of blocks by their distance from a center above them.
 import masks
-import ./atlas { Atlas }
 import ./blocks { slot_count, take_first_bit }
 import ./buckets { Buckets }
-import ./items { Item, marked_within }
 import ./layout { Layout }
-import ./marks { Marks }
 import ./packing { Packing }
 import ./plan { Span }
 import ./words { Word }
+import ./model/atlas { Atlas }
+import ./model/items { Item, marked_within }
+import ./model/marks { Marks }
 
 // The `size` nodes of some blocks, as they're seen from the center at one level of their routes.
 pub data Group { blocks: Span, size: u32, level: u8 }

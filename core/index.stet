@@ -11,19 +11,21 @@ pub module
 part index/changing, index/counting, index/covering, index/listing, index/ranking
 part proofs/counting, proofs/covering, proofs/index, proofs/listing, proofs/ranking
 
-import ./atlas { Atlas, can_rank }
 import ./blocks { slot_count, take_first_bit }
-import ./marks { Marks, are_member_bits, is_one_word, is_rank, moved, rank_of, toggled, toggles }
 import ./census { Census, first_pooled }
 import ./extremes { Extremes, ExtremesTable }
 import ./layout { Home, Layout, Step, fits_words }
 import ./leads { Lead, Leads, Question, Siblings, lie_beyond, weight_inside, weight_of }
 import ./links { Preorder }
 import ./plan { Plan }
-import ./regions
 import ./runs
 import ./tallies { BucketSize, Sum }
 import ./words { Sign, Word, absent_rank, exact, farther, greatest_distance, scaled, signed, word }
+import ./model/atlas { Atlas, can_rank }
+import ./model/marks {
+  Marks, are_member_bits, is_one_word, is_rank, moved, rank_of, toggled, toggles,
+}
+import ./model/regions
 
 // A marked node, and how far away it is.
 pub data Mark { node: Int, distance: Int }

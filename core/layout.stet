@@ -2,15 +2,15 @@
 part proofs/layout
 
 import parallel
-import ./atlas { Atlas, can_rank }
 import ./blocks { Block, Slot, has_short_blocks, is_spread, slot_count, take_first_bit }
-import ./marks { Marks, gap, has_only_members, takes_bit }
 import ./links { Preorder }
-import ./regions
-import ./rooted
 import ./plan { Plan, Span }
 import ./runs { count_before, held, is_nth, nth_place, size_of }
 import ./words { Sign, Word, absent_rank, exact, signed, word }
+import ./model/atlas { Atlas, can_rank }
+import ./model/marks { Marks, gap, has_only_members, takes_bit }
+import ./model/regions
+import ./model/rooted
 
 // A node's position is its block's number times slot_count, plus its slot.
 pub fn block_of(position: Int) -> Int { position >> 6 }

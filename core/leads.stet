@@ -1,10 +1,10 @@
 // What a list has yet to look at, best first.
 part proofs/leads
 
-import ./atlas { Atlas }
 import ./blocks { slot_count }
-import ./marks { Marks, rank_at }
 import ./words { Sign, Word, exact, scaled }
+import ./model/atlas { Atlas }
+import ./model/marks { Marks, rank_at }
 
 // The parts from `first` up to `end`, which are children of one piece. `level` is that piece's, and
 // `away` is how far its center is from the node that was asked about.

@@ -8,11 +8,11 @@ pub module
 part proofs/links
 
 import parallel
-import ./rooted { Rooted, is_nested }
 import ./tour { Arc, Tour }
 import ./walks {
   Walk, are_joined, are_well_formed, is_distance, is_fault_of, is_in_range, is_valid_tree, joins,
 }
+import ./model/rooted { Rooted, is_nested }
 
 // A tree has two arcs for each link (tour.stet), and those are numbered in 32 bits.
 pub const max_nodes = 1 << 31

@@ -1,7 +1,7 @@
 // An entry has a node's position in its low bits. Above that is as much as fits of how far it is
 // into its bucket, which is its fraction.
-import ./items { Item, bucket_of }
 import ./words { Word, word }
+import ./model/items { Item, bucket_of }
 
 pub type Shift = u8 where it < 64
 

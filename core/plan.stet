@@ -3,20 +3,20 @@
 // visit most nodes.
 part proofs/dividing, proofs/plan
 
-import ./atlas
 import ./blocks { lower_gate_count, slot_count }
 import ./links { Preorder }
-import ./regions {
-  Region, block_is_connected, branch_is_connected, comes_by_entry, connects, has_light_children,
-  has_whole_branches, holds_above, is_all_under_top, is_branch, is_centroid, is_connected,
-  leaves_by_center,
-}
-import ./rooted { Rooted }
 import ./runs { Run, add_from, count_before, count_in, place_after }
 import ./runs {
   are_sorted, counts_all, held, held_splits, holds, is_held, is_nth, nth_place, place_limit,
   size_of, starts_at_top, top_of,
 }
+import ./model/atlas
+import ./model/regions {
+  Region, block_is_connected, branch_is_connected, comes_by_entry, connects, has_light_children,
+  has_whole_branches, holds_above, is_all_under_top, is_branch, is_centroid, is_connected,
+  leaves_by_center,
+}
+import ./model/rooted { Rooted }
 
 // A part is a piece, which has a center, or a block. A piece's children are its large branches,
 // largest first, and then its blocks. The center itself belongs to the first of those blocks.

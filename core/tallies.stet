@@ -5,17 +5,16 @@
 part proofs/bins, proofs/tallies
 
 import parallel
-import ./atlas { Atlas }
 import ./blocks { slot_count }
 import ./buckets { Buckets, Distance }
-import ./groups { Group, sort_crowd, sort_group }
-import ./items { Item, Sorting, bucket_of, marked_count, marked_within }
-import ./marks { toggled }
-import ./packing { Packing, Shift }
 import ./counters { Counters, Stretch }
+import ./groups { Group, sort_crowd, sort_group }
 import ./layout { Layout, block_of, slot_of }
-
+import ./packing { Packing, Shift }
 import ./words { Sign, Word, word }
+import ./model/atlas { Atlas }
+import ./model/items { Item, Sorting, bucket_of, marked_count, marked_within }
+import ./model/marks { toggled }
 
 // A tally's buckets are the `bucket_count` from `first`, among those of all of the tallies.
 pub type Tally<W: Word> {

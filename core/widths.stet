@@ -1,13 +1,13 @@
 // Chooses the narrowest words that a tree fits in, and passes each call on to that index.
-import ./atlas { Atlas, can_rank }
-import ./layout { fits_words }
 import ./blocks { slot_count }
 import ./index { Index, Mark, has_first_of, is_best, is_in_bound, is_list_of, is_mark_of }
-import ./marks { Marks }
+import ./layout { fits_words }
 import ./links { Preorder }
 import ./plan { BlockSize, Plan }
 import ./tallies { BucketSize }
 import ./words { Sign, narrow_distance_bits, narrow_node_bits }
+import ./model/atlas { Atlas, can_rank }
+import ./model/marks { Marks }
 
 pub type AnyIndex = narrow(Index<u32>) | wide(Index<u64>)
 

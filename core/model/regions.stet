@@ -1,6 +1,6 @@
 // Connected sets of places, and how a center divides one. None of this is compiled.
+import ../runs { Run, are_sorted, held, holds, place_limit, size_of, starts_at_top, top_of }
 import ./rooted { Rooted }
-import ./runs { Run, are_sorted, held, holds, place_limit, size_of, starts_at_top, top_of }
 
 // The places of one part of a plan. `path` has the parts that lead down to it, apart from the whole
 // tree, and `centers` has the center above each of those. `block` is -1 for a piece.

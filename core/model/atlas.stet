@@ -4,12 +4,12 @@
 // A position is a block's number times slot_count, plus a slot.
 part proofs/atlas
 
-import ./blocks { slot_count }
-import ./plan { Plan, is_step }
+import ../blocks { slot_count }
+import ../plan { Plan, is_step }
+import ../runs { Run, held, holds, is_nth, nth_place, size_of, starts_at_top, top_of }
+import ../words
 import ./regions { Region, comes_by_entry, is_connected, leaves_by_center }
 import ./rooted { Rooted }
-import ./words
-import ./runs { Run, held, holds, is_nth, nth_place, size_of, starts_at_top, top_of }
 
 // `bits` is the width of the index's words.
 pub spec type Atlas { pub readonly tree: Rooted, pub readonly plan: Plan, pub readonly bits: Int }

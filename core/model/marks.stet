@@ -3,9 +3,9 @@
 part proofs/counts, proofs/ranks, proofs/subsets
 
 import masks
+import ../blocks { slot_count }
+import ../words { absent_rank, greatest_distance, scaled }
 import ./atlas { Atlas }
-import ./blocks { slot_count }
-import ./words { absent_rank, greatest_distance, scaled }
 
 // Some of an atlas's members.
 pub spec type Marks { pub readonly atlas: Atlas, flags: List<Bool> }

@@ -1,6 +1,6 @@
 // The distances of a tree whose nodes are listed in preorder. None of this is compiled.
 
-import ./links { Place }
+import ../links { Place }
 
 // `lengths` has the length of the link from each place up to its parent.
 pub spec data Rooted { places: List<Place>, lengths: List<Int> }

@@ -1,6 +1,6 @@
 // Lists of nodes, and the buckets of distance that they fall in. None of this is compiled.
 
-import ./blocks { slot_count }
+import ../blocks { slot_count }
 
 // A node, and its distance from some center.
 pub spec data Item { position: Int, distance: Int }
