@@ -39,7 +39,7 @@ pub fn ExtremesTable.new(part_count: Size) -> ExtremesTable<W> {
   }
 
   claim every first: Size {
-    every last: Size { result.is_summed(first, last) }
+    every end: Size { result.is_summed(first, end) }
   }
 
   size = part_count.round_up(group_size)
@@ -60,15 +60,15 @@ pub fn ExtremesTable.at(self, part: Int) -> Extremes<W> {
 
 pub fn ExtremesTable.prefetch(self, part: Int) { @cells.prefetch(part) }
 
-// Changes a part's extremes. It and its siblings are the parts from `first` up to `last`.
+// Changes a part's extremes. It and its siblings are the parts from `first_part` up to `end_part`.
 pub inline fn ExtremesTable.set(
   edit self,
   part: Size,
   extremes: Extremes<W>,
-  first: Size,
-  last: Size,
+  first_part: Size,
+  end_part: Size,
 ) {
-  proved require first <= part < last <= @size
+  proved require first_part <= part < end_part <= @size
   claim @size == old @size
     and @rank(part, 1) == extremes.rank(1)
     and @rank(part, -1) == extremes.rank(-1)
@@ -77,7 +77,7 @@ pub inline fn ExtremesTable.set(
     every end: Size {
       if (old self).is_summed(start, end)
           and end <= @size
-          and are_same_or_apart(start, end, first, last, part) {
+          and are_same_or_apart(start, end, first_part, end_part, part) {
         @is_summed(start, end)
       }
     }
@@ -85,7 +85,7 @@ pub inline fn ExtremesTable.set(
 
   @cells[part] = extremes
 
-  var at = part, start = first, end = last
+  var at = part, start = first_part, end = end_part
 
   while end - start >= 2 * group_size {
     invariant start <= at < end <= min(@size + start / group_size, @cells.size)
@@ -93,7 +93,7 @@ pub inline fn ExtremesTable.set(
       every b: Size {
         if (old self).is_summed(a, b)
             and b <= @size
-            and are_same_or_apart(a, b, first, last, part) {
+            and are_same_or_apart(a, b, first_part, end_part, part) {
           @is_summed_up_to(a, b, at, start, end)
         }
       }
@@ -117,17 +117,18 @@ pub inline fn ExtremesTable.set(
   proof @may_stop(at, start, end)
 }
 
-// Returns the extremes of the parts from `first` up to `last`, which have to be siblings.
-pub inline fn ExtremesTable.over(self, first: Size, last: Size) -> Extremes<W> {
-  proved require @is_summed(first, last) and first <= last <= @size
-  claim result.rank(1) == @least(first, last, 1) and result.rank(-1) == @least(first, last, -1)
+// Returns the extremes of the parts from `first_part` up to `end_part`, which have to be siblings.
+pub inline fn ExtremesTable.over(self, first_part: Size, end_part: Size) -> Extremes<W> {
+  proved require @is_summed(first_part, end_part) and first_part <= end_part <= @size
+  claim result.rank(1) == @least(first_part, end_part, 1)
+    and result.rank(-1) == @least(first_part, end_part, -1)
 
-  var found = Extremes<W>.absent(), start = first, end = last
+  var found = Extremes<W>.absent(), start = first_part, end = end_part
   while end - start >= 2 * group_size {
     invariant @is_summed(start, end)
       and start <= end <= min(@size + start / group_size, @cells.size)
-    invariant min(@least(start, end, 1), found.rank(1)) == @least(first, last, 1)
-    invariant min(@least(start, end, -1), found.rank(-1)) == @least(first, last, -1)
+    invariant min(@least(start, end, 1), found.rank(1)) == @least(first_part, end_part, 1)
+    invariant min(@least(start, end, -1), found.rank(-1)) == @least(first_part, end_part, -1)
 
     decreases end - start
 

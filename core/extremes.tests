@@ -11,17 +11,17 @@ test "any run of siblings has the extremes of a plain list" {
   var plain = List.filled(part_count, Extremes<u32>.absent())
   for _ in 0..1000 {
     piece = rng.below(bounds.size - 1)
-    (first, last) = (bounds[piece], bounds[piece + 1])
-    part = first + rng.below(last - first)
+    (first_part, end_part) = (bounds[piece], bounds[piece + 1])
+    part = first_part + rng.below(end_part - first_part)
     plain[part] = if rng.chance(0.5) {
       Extremes<u32>.of(rng.below(50), u32(part))
     } else {
       Extremes<u32>.absent()
     }
 
-    table.set(part, plain[part], first, last)
+    table.set(part, plain[part], first_part, end_part)
 
-    for (start, end) in [(first, last), (first, part), (part + 1, last)] {
+    for (start, end) in [(first_part, end_part), (first_part, part), (part + 1, end_part)] {
       found = table.over(start, end)
       expect found.nearest == (plain[start..end].map(one => one.nearest).min() else u32.absent())
       expect found.farthest == (plain[start..end].map(one => one.farthest).min() else u32.absent())

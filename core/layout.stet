@@ -366,14 +366,15 @@ pub simd fn Layout.count_within(
   for block in few.start..few.end {
     invariant count == all.in_blocks(few.start, block).count(center, reach)
 
-    count += @count_from_center(block, level, reach, bits[block])
+    count += @count_block_within(block, level, reach, bits[block])
     proof marks.adds_block(@atlas, bits, few.start, block)
   }
 
   count
 }
 
-inline fn Layout.count_from_center(self, block: Size, level: Size, reach: Int, bits: u64) -> Int {
+// The same for one block, whose marks are `bits`.
+inline fn Layout.count_block_within(self, block: Size, level: Size, reach: Int, bits: u64) -> Int {
   spec center = @atlas.center(@atlas.part_at(block, level))
   proved require @atlas.has_block(block)
     and level < @atlas.route_size(block)

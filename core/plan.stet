@@ -20,7 +20,7 @@ import ./model/rooted { Rooted }
 
 // A part is a piece, which has a center, or a block. A piece's children are its large branches,
 // largest first, and then its blocks. The center itself belongs to the first of those blocks.
-pub data Part {
+pub data PartPlan {
   size: u32,
   level: u8,  // The number of pieces that this is inside.
   center: u32 = 0,
@@ -32,7 +32,7 @@ pub data Part {
   entry_length: Int,
 }
 
-pub fn Part.is_block(self) -> Bool { @children.start == @children.end }
+pub fn PartPlan.is_block(self) -> Bool { @children.start == @children.end }
 
 pub data Span { start: Size = 0, end: Size = 0 }
 
@@ -48,14 +48,14 @@ pub data BlockPlan {
 // A block's route has a step for each center above it, starting with the whole tree's. It gives the
 // child of that center's piece that the block is in, the gate that leads to the center, and the
 // distance to it from the block's top.
-pub data Step { part: Size, gate: u8, distance: Int }
+pub data StepPlan { part: Size, gate: u8, distance: Int }
 
 // Part 0 is the whole tree.
 pub data Plan {
-  parts: List<Part> = [],
+  parts: List<PartPlan> = [],
   blocks: List<BlockPlan> = [],
   runs: List<Run> = [],
-  steps: List<Step> = [],
+  steps: List<StepPlan> = [],
   regions: ProofOnly<List<Region>> = proof_only([]),
   block_parts: ProofOnly<List<Size>> = proof_only([]),
 }
@@ -75,7 +75,7 @@ pub fn Plan.of(tree: Preorder, block_size: BlockSize) -> Plan {
   if size > 0 {
     whole = Piece { runs: [Run { start: 0, end: size }], size, exits: [] }
     proof is_whole(tree.model, whole.runs)
-    planner.plan.parts.push(Part { size, level: 0, entry: 0, entry_length: 0 })
+    planner.plan.parts.push(PartPlan { size, level: 0, entry: 0, entry_length: 0 })
     planner.plan.regions = proof_only([Region { runs: whole.runs }])
     planner.split(0, whole)
   }
@@ -240,7 +240,7 @@ fn Planner.add_children(
     proof comes_by_entry(tree, piece.runs, center, branch.runs, branch.entry, branch.entry)
     entry = @tree.places[branch.entry].node
     entry_length = (@tree.depths[branch.entry] - @tree.depths[center]).abs()
-    @plan.parts.push(Part { size: u32(branch.size), level, entry, entry_length })
+    @plan.parts.push(PartPlan { size: u32(branch.size), level, entry, entry_length })
   }
 
   spec between = @plan
@@ -499,7 +499,7 @@ fn Planner.add_block(
 
   node = @tree.places[center].node
   @plan.block_parts = proof_only(@plan.block_parts + [@plan.parts.size])
-  @plan.parts.push(Part {
+  @plan.parts.push(PartPlan {
     size: u32(draft.size - Int(not owns_center)),
     level: u8(exits.size),
     center: node,
@@ -519,7 +519,7 @@ fn Planner.add_block(
   @plan.runs.extend(draft.runs)
 }
 
-fn Draft.step_to(self, exit: Exit, tree: Preorder) -> Step {
+fn Draft.step_to(self, exit: Exit, tree: Preorder) -> StepPlan {
   proved require is_connected(tree.model, @runs)
     and holds(@runs, exit.place)
     and @has_door(exit.place)
@@ -538,12 +538,12 @@ fn Draft.step_to(self, exit: Exit, tree: Preorder) -> Step {
 
   top = @runs[0].start
   if exit.place == top {
-    return Step { part: exit.part, gate: 0, distance: exit.distance }
+    return StepPlan { part: exit.part, gate: 0, distance: exit.distance }
   }
 
   lower_gate = @gates.places.find(exit.place) else panic("each exit from a block is a gate")
   distance = (tree.depths[exit.place] - tree.depths[top]) + exit.distance
-  Step { part: exit.part, gate: u8(1 + lower_gate), distance }
+  StepPlan { part: exit.part, gate: u8(1 + lower_gate), distance }
 }
 
 // A child keeps the exits that are in it, and reaches the others by its way in.

@@ -352,20 +352,21 @@ fn Tallies.add_to_crowds(
   }
 }
 
-// A sum of counts. Its questions are answered together, so that they wait for memory together.
-pub type Sum<W: Word> { pub known: Int, questions: [Question<W>; most_questions], size: Size }
-  claim @size <= most_questions
+// A sum of counts. Its lookups are answered together, so that they wait for memory together.
+pub type Sum<W: Word> { pub known: Int, lookups: [Lookup<W>; most_lookups], size: Size }
+  claim @size <= most_lookups
 
-type Question<W: Word> { reach: Int, tally: Tally<W>, sign: Sign }
+// The number of a tally's marks that are within reach, to be added or subtracted.
+type Lookup<W: Word> { reach: Int, tally: Tally<W>, sign: Sign }
 
-const most_questions = 8
+const most_lookups = 8
 
 pub inline fn Sum.zero() -> Sum<W> {
   claim result.is_known() and result.known == 0
 
   Sum {
     known: 0,
-    questions: [Question { reach: 0, tally: Tally<W>.unused(), sign: 1 }; most_questions],
+    lookups: [Lookup { reach: 0, tally: Tally<W>.unused(), sign: 1 }; most_lookups],
     size: 0,
   }
 }
@@ -386,28 +387,28 @@ pub inline fn Tallies.ask(
   bucket = tally.first.int() + min(reach >> tally.shift, tally.bucket_count)
   @starts.prefetch(bucket)
   @counters.prefetch(bucket)
-  if sum.size == most_questions { @answer(edit sum, layout) }
-  sum.questions[sum.size] = Question { reach, tally, sign }
+  if sum.size == most_lookups { @answer(edit sum, layout) }
+  sum.lookups[sum.size] = Lookup { reach, tally, sign }
   sum.size += 1
 }
 
-// Adds the answers to a sum's questions to what's known.
+// Adds the answers to a sum's lookups to what's known.
 pub inline fn Tallies.answer(self, edit sum: Sum<W>, layout: Layout<W>) {
   proved require @can_answer(sum, layout.atlas)
   proved require @value_of(sum).abs() <= 1 << 61
   claim sum.is_known() and sum.known == @value_of(old sum)
 
-  if sum.size > 0 { sum.known += @total_of(sum.questions[..sum.size], layout) }
+  if sum.size > 0 { sum.known += @total_of(sum.lookups[..sum.size], layout) }
   sum.size = 0
 }
 
-simd fn Tallies.total_of(self, questions: [Question<W>], layout: Layout<W>) -> Int {
-  proved require @is_valid(layout.atlas) and every asked in questions { @can_count(asked.tally) }
-  proved require questions.size <= most_questions
+simd fn Tallies.total_of(self, lookups: [Lookup<W>], layout: Layout<W>) -> Int {
+  proved require @is_valid(layout.atlas) and every asked in lookups { @can_count(asked.tally) }
+  proved require lookups.size <= most_lookups
   claim never panics
-  claim result == @exact_total(questions)
+  claim result == @exact_total(lookups)
 
-  for Question { reach, tally, .. } in questions {
+  for Lookup { reach, tally, .. } in lookups {
     proof @shape().opens(layout.atlas, tally.number())
     last = (reach >> tally.shift).clamp(0, tally.bucket_count)
     if (tally.shift > 0) & (@counters.at(tally.stretch(), last) > 0) {
@@ -417,11 +418,11 @@ simd fn Tallies.total_of(self, questions: [Question<W>], layout: Layout<W>) -> I
   }
 
   var total = 0
-  for at, asked in questions {
-    invariant total == @exact_total(questions[..at])
+  for at, asked in lookups {
+    invariant total == @exact_total(lookups[..at])
 
     proof {
-      @has_small_total(questions[..at], layout.atlas)
+      @has_small_total(lookups[..at], layout.atlas)
       @shape().opens(layout.atlas, asked.tally.number())
     }
 

@@ -25,8 +25,14 @@ pub spec fn ExtremesTable.least(self, start: Int, end: Int, sign: Int) -> Int {
   }
 }
 
-pub spec fn are_same_or_apart(start: Int, end: Int, first: Int, last: Int, part: Int) -> Bool {
-  start == first and end == last or not start <= part < end
+pub spec fn are_same_or_apart(
+  start: Int,
+  end: Int,
+  first_part: Int,
+  end_part: Int,
+  part: Int,
+) -> Bool {
+  start == first_part and end == end_part or not start <= part < end
 }
 
 spec fn ExtremesTable.tower(self, start: Int, end: Int) -> Tower {
@@ -43,24 +49,24 @@ spec fn ExtremesTable.is_summary(self, cell: Int) -> Bool {
 }
 
 // Whether the summaries of these parts are up to date.
-pub spec fn ExtremesTable.is_summed(self, first: Int, last: Int) -> Bool {
+pub spec fn ExtremesTable.is_summed(self, first: Int, end: Int) -> Bool {
   opaque
   every cell: Int {
-    if cell >= @size and @tower(first, last).has(cell) { @is_summary(cell) }
+    if cell >= @size and @tower(first, end).has(cell) { @is_summary(cell) }
   }
 }
 
 // The same, apart from the summary of a cell that has just changed, which is on a known floor.
 spec fn ExtremesTable.is_summed_up_to(
   self,
-  first: Int,
-  last: Int,
+  first_part: Int,
+  end_part: Int,
   changed: Int,
   start: Int,
   end: Int,
 ) -> Bool {
   opaque
-  tower = @tower(first, last)
+  tower = @tower(first_part, end_part)
   (if tower.has(changed) { tower.from(changed) == @tower(start, end) }) and every cell: Int {
     if cell >= @size and tower.has(cell) and cell != tower.summary_of(changed) { @is_summary(cell) }
   }
@@ -158,14 +164,20 @@ proof fn ExtremesTable.passes_up(
   }
 }
 
-pub proof fn ExtremesTable.is_summed_inside(self, first: Int, last: Int, start: Int, end: Int) {
-  require @is_summed(first, last), 0 <= first <= start, end <= last <= @size
+pub proof fn ExtremesTable.is_summed_inside(
+  self,
+  first_part: Int,
+  end_part: Int,
+  start: Int,
+  end: Int,
+) {
+  require @is_summed(first_part, end_part), 0 <= first_part <= start, end <= end_part <= @size
   claim @is_summed(start, end)
 
   prove every cell: Int {
     if cell >= @size and @tower(start, end).has(cell) { @is_summary(cell) }
   } by {
-    @tower(start, end).is_inside(@tower(first, last), cell)
+    @tower(start, end).is_inside(@tower(first_part, end_part), cell)
   }
 }
 

@@ -192,7 +192,7 @@ proof fn Index.starts_valid(self) {
   }
 
   require every first: Size {
-    every last: Size { @outer.is_summed(first, last) }
+    every end: Size { @outer.is_summed(first, end) }
   }
 
   require have_pools(model, @parts, @census.pools)

@@ -50,7 +50,7 @@ pub spec fn Plan.is_done(self, tree: Rooted, at: Int) -> Bool {
     }
 }
 
-pub spec fn Part.describes(self, tree: Rooted, region: Region) -> Bool {
+pub spec fn PartPlan.describes(self, tree: Rooted, region: Region) -> Bool {
   is_connected(tree, region.runs)
     and @size == size_of(region.runs) - Int(region.borrows_center)
     and @level == region.path.size
@@ -66,7 +66,7 @@ pub spec fn Part.describes(self, tree: Rooted, region: Region) -> Bool {
 // Whether the blocks of the siblings from `start` up to `end` are in their order, within some
 // bounds.
 pub spec fn are_nested(
-  parts: [Part],
+  parts: [PartPlan],
   start: Int,
   end: Int,
   first_block: Int,
@@ -78,7 +78,7 @@ pub spec fn are_nested(
   }
 }
 
-pub spec fn Part.is_before(self, sibling: Part) -> Bool {
+pub spec fn PartPlan.is_before(self, sibling: PartPlan) -> Bool {
   if @is_block() {
     sibling.is_block() and @blocks.end <= sibling.blocks.start
   } else {
@@ -108,7 +108,7 @@ pub spec fn is_step(
   region: Region,
   lower_gates: [u8; lower_gate_count],
   level: Int,
-  step: Step,
+  step: StepPlan,
 ) -> Bool {
   opaque
   if step.gate > lower_gate_count or region.path.get(level) != step.part { return false }
@@ -302,7 +302,7 @@ proof fn takes_step(
   lower_gates: [u8; lower_gate_count],
   level: Int,
   exit: Exit,
-  step: Step,
+  step: StepPlan,
 ) {
   spec top = top_of(region.runs)
 

@@ -424,15 +424,15 @@ pub proof fn Tallies.counts_group(self, model: Atlas, tally: Tally<W>, group: Gr
   claim @exact_count(tally, reach) == marked_within(group.items(model), @bits, reach)
 }
 
-spec fn Sum.asked(self) -> [Question<W>] { @questions[..min(@size, most_questions)] }
+spec fn Sum.asked(self) -> [Lookup<W>] { @lookups[..min(@size, most_lookups)] }
 
 pub spec fn Sum.is_known(self) -> Bool { @size == 0 }
 
-spec fn Tallies.exact_total(self, questions: [Question<W>]) -> Int {
-  questions.sum(asked => asked.sign * @exact_count(asked.tally, asked.reach))
+spec fn Tallies.exact_total(self, lookups: [Lookup<W>]) -> Int {
+  lookups.sum(asked => asked.sign * @exact_count(asked.tally, asked.reach))
 }
 
-// What a sum will come to when its questions are answered.
+// What a sum will come to when its lookups are answered.
 pub spec fn Tallies.value_of(self, sum: Sum<W>) -> Int { sum.known + @exact_total(sum.asked()) }
 
 pub spec fn Tallies.can_answer(self, sum: Sum<W>, model: Atlas) -> Bool {
@@ -595,15 +595,15 @@ proof fn is_exact_edge<W: Word>(
   if end > 0 { is_exact_edge(listed, entries, bits, edge, reach, end - 1) }
 }
 
-// The questions that a sum still has to ask can't make it overflow.
+// The lookups that a sum still has to make can't make it overflow.
 pub proof fn Tallies.knows_most(self, sum: Sum<W>, model: Atlas) {
   require @can_answer(sum, model)
-  claim (@value_of(sum) - sum.known).abs() <= most_questions << 32
+  claim (@value_of(sum) - sum.known).abs() <= most_lookups << 32
 }
 
-proof fn Tallies.has_small_total(self, questions: [Question<W>], model: Atlas) {
-  require @is_valid(model), every asked in questions { @can_count(asked.tally) }
-  claim @exact_total(questions).abs() <= questions.size << 32
+proof fn Tallies.has_small_total(self, lookups: [Lookup<W>], model: Atlas) {
+  require @is_valid(model), every asked in lookups { @can_count(asked.tally) }
+  claim @exact_total(lookups).abs() <= lookups.size << 32
 
-  if questions.last() is some(last) { @has_small_total(questions[..questions.size - 1], model) }
+  if lookups.last() is some(last) { @has_small_total(lookups[..lookups.size - 1], model) }
 }
