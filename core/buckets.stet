@@ -108,21 +108,21 @@ fn sum_of_squares(sizes: [u32]) -> i128 {
   sum
 }
 
-// Writes the entry for the next item.
+// Writes the token for the next item.
 pub inline fn Buckets.place<W: Word>(
   edit self,
-  edit entries: [W],
+  edit tokens: [W],
   format: Packing<W>,
   distance: Int,
   position: Int,
   done: ProofOnly<Int>,
 ) {
-  proved require @items.size <= entries.size
+  proved require @items.size <= tokens.size
     and @has_placed(done)
-    and @has_entries(entries, format, done)
+    and @has_tokens(tokens, format, done)
   proved require @items.get(done) == Item { position, distance }
     and 0 <= position <= format.last_position()
-  claim @has_placed(done + 1) and @has_entries(entries, format, done + 1)
+  claim @has_placed(done + 1) and @has_tokens(tokens, format, done + 1)
 
   offset = distance - @least
   key = offset >> @shift
@@ -132,8 +132,8 @@ pub inline fn Buckets.place<W: Word>(
   }
 
   @bounds[key] -= 1
-  entries[@bounds[key]] = format.entry(offset, @shift, position)
-  proof @places(old self, entries, old entries, format, done, key)
+  tokens[@bounds[key]] = format.token(offset, @shift, position)
+  proof @places(old self, tokens, old tokens, format, done, key)
 }
 
 // Leaves the bounds as they'd be if every node had been placed.

@@ -44,12 +44,12 @@ pub simd fn sort_group<W: Word>(
   greatest_detours: [[Int; 3]],
   format: Packing<W>,
   bucket_size: u8,
-  edit entries: [W],
+  edit tokens: [W],
 ) -> Buckets {
   spec model = laid_out.atlas
   proved require group.is_of(model) and model.position_limit() <= format.last_position()
   proved require bucket_size > 0
-    and entries.size == group.size
+    and tokens.size == group.size
     and greatest_detours.size == laid_out.blocks.size
   proved require every block, greatest in greatest_detours {
     layout.are_greatest(model, block, greatest)
@@ -58,7 +58,7 @@ pub simd fn sort_group<W: Word>(
   claim never panics
   claim result.items == group.items(model)
     and result.least == 0
-    and result.has_sorted(entries, format)
+    and result.has_sorted(tokens, format)
 
   Span { start, end } = group.blocks
   var reach = 0
@@ -103,7 +103,7 @@ pub simd fn sort_group<W: Word>(
 
   sorted.settle(group.size, bucket_size)
   if sorted.shift == 0 {
-    sorted.skip_placing()  // No question will read the entries.
+    sorted.skip_placing()  // No question will read the tokens.
     return sorted
   }
 
@@ -117,7 +117,7 @@ pub simd fn sort_group<W: Word>(
     proof group.skips_to_member(model, block, left, 0)
     while left != 0 {
       invariant group.has_left(model, block, left, done)
-      invariant sorted.has_placed(done) and sorted.has_entries(entries, format, done)
+      invariant sorted.has_placed(done) and sorted.has_tokens(tokens, format, done)
       decreases left
 
       spec before = left
@@ -128,7 +128,7 @@ pub simd fn sort_group<W: Word>(
       }
 
       sorted.place(
-        edit entries,
+        edit tokens,
         format,
         step.distance_in(contents, slot),
         block * slot_count + slot,
@@ -141,27 +141,27 @@ pub simd fn sort_group<W: Word>(
   sorted
 }
 
-// Sorts the entries of one bucket again, by how much farther they are than the nearest of them.
+// Sorts the tokens of one bucket again, by how much farther they are than the nearest of them.
 pub fn sort_crowd<W: Word>(
   level: u8,
   laid_out: Layout<W>,
   format: Packing<W>,
   bucket_size: u8,
-  edit entries: [W],
+  edit tokens: [W],
   crowd: ProofOnly<List<Item>>,
 ) -> Buckets {
-  proved require entries.size == crowd.size and every at, item in crowd {
-    item.position == entries[at].int() & format.last_position()
+  proved require tokens.size == crowd.size and every at, item in crowd {
+    item.position == tokens[at].int() & format.last_position()
       and is_item(laid_out.atlas, level, item)
   }
 
-  proved require 0 < bucket_size < entries.size <= u32.max_value()
+  proved require 0 < bucket_size < tokens.size <= u32.max_value()
   claim never panics
-  claim result.items == crowd and result.has_sorted(entries, format)
+  claim result.items == crowd and result.has_sorted(tokens, format)
   claim result.shift == 0 or result.sorting().is_spread()
 
-  positions = entries.map(entry => entry.int() & format.last_position())
-  var distances = List.filled(entries.size, 0)
+  positions = tokens.map(token => token.int() & format.last_position())
+  var distances = List.filled(tokens.size, 0)
   for at, position in positions {
     invariant every done in 0..at { distances[done] == crowd[done].distance }
 
@@ -170,12 +170,12 @@ pub fn sort_crowd<W: Word>(
 
   (some(least), some(greatest)) = (distances.min(), distances.max()) else panic("an empty crowd")
 
-  var sorted = Buckets.new(u32(entries.size), least, greatest, bucket_size, crowd)
+  var sorted = Buckets.new(u32(tokens.size), least, greatest, bucket_size, crowd)
   for at, distance in distances { sorted.count(distance, proof_only(at)) }
 
-  sorted.settle(u32(entries.size), bucket_size)
+  sorted.settle(u32(tokens.size), bucket_size)
   for at, distance in distances {
-    sorted.place(edit entries, format, distance, positions[at], proof_only(at))
+    sorted.place(edit tokens, format, distance, positions[at], proof_only(at))
   }
 
   sorted

@@ -30,14 +30,14 @@ import ./model/regions
 // A marked node, and how far away it is.
 pub data Mark { node: Int, distance: Int }
 
-// A part of the plan, with the same `entry`. `inner` is seen from a piece's own center.
+// A part of the plan, with the same `entrance`. `inner` is seen from a piece's own center.
 type Part<W: Word> {
   inner: Extremes<W>,
   first_child: W,
   first_pooled: W,
   end_child: W,
-  entry_length: W,
-  entry: Home<W>,
+  entrance_length: W,
+  entrance: Home<W>,
 }
 
 fn Part.is_block(self) -> Bool { @first_child.int() == @end_child.int() }
@@ -91,11 +91,11 @@ fn Part.of(laid_out: Layout<W>, splits: Plan, at: Size, pooled: Size) -> Part<W>
     and result.first_pooled.int() == pooled
 
   part = splits.parts[at]
-  proof has_entry(model, at, W.most)
-  entry = if part.is_block() {
+  proof has_entrance(model, at, W.most)
+  entrance = if part.is_block() {
     laid_out.home_at(part.blocks.start, splits.blocks[part.blocks.start].center_slot)
   } else {
-    laid_out.home_of(part.entry)
+    laid_out.home_of(part.entrance)
   }
 
   Part {
@@ -103,8 +103,8 @@ fn Part.of(laid_out: Layout<W>, splits: Plan, at: Size, pooled: Size) -> Part<W>
     first_child: word<W>(part.children.start),
     first_pooled: word<W>(pooled),
     end_child: word<W>(part.children.end),
-    entry_length: word<W>(part.entry_length),
-    entry,
+    entrance_length: word<W>(part.entrance_length),
+    entrance,
   }
 }
 
@@ -130,14 +130,14 @@ pub fn Index.centers_above(self, node: Int) -> List<Int> {
   }
 
   proof model.knows_block(home.block())
-  center = @parts[at].entry.slot()
+  center = @parts[at].entrance.slot()
   spec (piece, outside) = (model.parent(at), found.size)
   spec size = runs.size_of(model.region(piece).runs)
   proof {
     model.knows_part(at)
     model.opens(at)
     @opens(at)
-    model.spans_blocks(at, @parts[at].entry.block())
+    model.spans_blocks(at, @parts[at].entrance.block())
     @layout.has_centroid(home.block(), center)
     model.halves(piece)
   }

@@ -1,5 +1,6 @@
-// An entry has a node's position in its low bits. Above that is as much as fits of how far it is
-// into its bucket, which is its fraction.
+// A token is the word that stands for a node in a bucket. It has the node's position in its low
+// bits. Above that is as much as fits of how far the node is into its bucket, which is its
+// fraction.
 part proofs/packing
 
 import ./words { Word, word }
@@ -24,13 +25,13 @@ pub fn Packing.lost_bits(self, shift: Shift) -> Int {
   max(Int(shift) - (W.bits - @position_bits), 0)
 }
 
-pub fn Packing.entry(self, offset: Int, shift: Shift, position: Int) -> W {
+pub fn Packing.token(self, offset: Int, shift: Shift, position: Int) -> W {
   proved require offset >= 0 and 0 <= position <= @last_position()
-  claim @is_entry(result.int(), offset, shift, position)
+  claim @is_token(result.int(), offset, shift, position)
 
   fraction = fraction_of(offset, shift, @lost_bits(shift))
-  entry = word<W>(joined(fraction, position, @position_bits, proof_only(W.bits)))
-  entry
+  token = word<W>(joined(fraction, position, @position_bits, proof_only(W.bits)))
+  token
 }
 
 inline fn fraction_of(offset: Int, shift: Shift, lost_bits: Int) -> Int {

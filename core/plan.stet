@@ -12,7 +12,7 @@ import ./runs {
 }
 import ./model/atlas
 import ./model/regions {
-  Region, block_is_connected, branch_is_connected, comes_by_entry, connects, has_light_children,
+  Region, block_is_connected, branch_is_connected, comes_by_entrance, connects, has_light_children,
   has_whole_branches, holds_above, is_all_under_top, is_branch, is_centroid, is_connected,
   leaves_by_center,
 }
@@ -27,9 +27,9 @@ pub data PartPlan {
   children: Span = Span {},
   blocks: Span = Span {},
 
-  // Every path from the center above comes in by this node, which is `entry_length` from there.
-  entry: u32,
-  entry_length: Int,
+  // Every path from the center above comes in by this node, which is `entrance_length` from there.
+  entrance: u32,
+  entrance_length: Int,
 }
 
 pub fn PartPlan.is_block(self) -> Bool { @children.start == @children.end }
@@ -75,7 +75,7 @@ pub fn Plan.of(tree: Preorder, block_size: BlockSize) -> Plan {
   if size > 0 {
     whole = Piece { runs: [Run { start: 0, end: size }], size, exits: [] }
     proof is_whole(tree.model, whole.runs)
-    planner.plan.parts.push(PartPlan { size, level: 0, entry: 0, entry_length: 0 })
+    planner.plan.parts.push(PartPlan { size, level: 0, entrance: 0, entrance_length: 0 })
     planner.plan.regions = proof_only([Region { runs: whole.runs }])
     planner.split(0, whole)
   }
@@ -128,8 +128,8 @@ fn Draft.new(center: u32) -> Draft {
   Draft { runs }
 }
 
-// `entry` is the center's neighbor in the branch.
-type Branch { runs: List<Run>, size: Int, entry: u32 }
+// `entrance` is the center's neighbor in the branch.
+type Branch { runs: List<Run>, size: Int, entrance: u32 }
 
 // Splits a part's piece, and adds all of the parts and blocks inside it.
 // allow(may-not-terminate): a branch is smaller than its piece, which takes `stet prove` to see
@@ -172,7 +172,12 @@ fn Planner.split(edit self, part: Size, piece: Piece) {
 
     child = first_child + branches.size
     prove branch == all[branches.size] and added.has_branch(tree, region, center, child, branch)
-    way_in = Exit { place: branch.entry, distance: @plan.parts[child].entry_length, part: child }
+    way_in = Exit {
+      place: branch.entrance,
+      distance: @plan.parts[child].entrance_length,
+      part: child,
+    }
+
     proof fits_exits(tree, piece, region, center, beyond, added.regions[child], child)
     exits = exits_of(branch.runs, way_in, piece.exits, beyond)
     proof keeps_exits(tree, piece, region, center, beyond, added.regions[child], way_in, exits)
@@ -237,10 +242,10 @@ fn Planner.add_children(
       @plan.has_branch(tree, region, center, first + done, branches[done])
     }
 
-    proof comes_by_entry(tree, piece.runs, center, branch.runs, branch.entry, branch.entry)
-    entry = @tree.places[branch.entry].node
-    entry_length = (@tree.depths[branch.entry] - @tree.depths[center]).abs()
-    @plan.parts.push(PartPlan { size: u32(branch.size), level, entry, entry_length })
+    proof comes_by_entrance(tree, piece.runs, center, branch.runs, branch.entrance, branch.entrance)
+    entrance = @tree.places[branch.entrance].node
+    entrance_length = (@tree.depths[branch.entrance] - @tree.depths[center]).abs()
+    @plan.parts.push(PartPlan { size: u32(branch.size), level, entrance, entrance_length })
   }
 
   spec between = @plan
@@ -354,7 +359,7 @@ fn Planner.divide(self, piece: Piece, center: u32) -> (List<Branch>, List<Draft>
       proof counts_all(runs)
       add_from(edit runs, piece.runs, range)
       proof is_branch_below(tree, piece.runs, child, runs)
-      branches.push(Branch { runs, size, entry: child })
+      branches.push(Branch { runs, size, entrance: child })
     }
 
     child = range.end
@@ -427,7 +432,7 @@ inline fn Planner.divide_above(
   gates.add_doors(doors, below, are_inside: false)
 
   if not @fits(1 + size, gates.count) {
-    return ([Branch { runs, size, entry: @tree.places[center].parent }], alone)
+    return ([Branch { runs, size, entrance: @tree.places[center].parent }], alone)
   }
 
   spec above = runs
@@ -504,8 +509,8 @@ fn Planner.add_block(
     level: u8(exits.size),
     center: node,
     blocks: Span { start: @plan.blocks.size, end: @plan.blocks.size + 1 },
-    entry: node,
-    entry_length: 0,
+    entrance: node,
+    entrance_length: 0,
   })
 
   @plan.blocks.push(BlockPlan {

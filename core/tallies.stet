@@ -49,13 +49,13 @@ const crowding = 8
 // Any bucket that isn't a crowd can then be counted in a byte.
 pub type BucketSize = Int where 1 <= it <= 256 / crowding
 
-// `bits` has a word for each block. `starts` has the first of each bucket's entries. `crowds` is
+// `bits` has a word for each block. `starts` has the first of each bucket's tokens. `crowds` is
 // keyed by bucket.
 pub type Tallies<W: Word> {
   pub readonly bits: List<u64>,
   counters: Counters<W>,
   starts: List<W>,
-  entries: List<W>,
+  tokens: List<W>,
   crowds: Map<Int, Crowd<W>>,
   format: Packing<W>,
   bins: ProofOnly<List<Bin<W>>> = proof_only([]),
@@ -92,14 +92,14 @@ pub fn Tallies.new(
     bounds.push(Size.of(bounds[at] + group.size) else outgrow_words())
   }
 
-  var entries = List.filled(bounds[wanted.size], W.zero())
-  sorted = sort_groups(wanted, bounds, layout, format, bucket_size, edit entries)
+  var tokens = List.filled(bounds[wanted.size], W.zero())
+  sorted = sort_groups(wanted, bounds, layout, format, bucket_size, edit tokens)
   bits = List.filled(layout.blocks.size, u64(0))
   var all = Tallies {
     bits,
     counters: Counters<W>.zeros(0),
     starts: [],
-    entries,
+    tokens,
     crowds: Map(),
     format,
   }
@@ -111,13 +111,13 @@ pub fn Tallies.new(
 
   all.starts.reserve_exact(outer_count)
 
-  spec unchanged = all.entries
+  spec unchanged = all.tokens
   var found = List<Tally<W>>()
   for at, group in wanted {
     spec shape = all.shape()
 
-    invariant all.entries.size == unchanged.size and every later in bounds[at]..unchanged.size {
-      identical(all.entries[later], unchanged[later])
+    invariant all.tokens.size == unchanged.size and every later in bounds[at]..unchanged.size {
+      identical(all.tokens[later], unchanged[later])
     }
 
     invariant found.size == at
@@ -125,7 +125,7 @@ pub fn Tallies.new(
 
     spec before = all.shape()
     proof is_among_own(model, group)
-    prove identical(all.entries[bounds[at]..bounds[at + 1]], unchanged[bounds[at]..bounds[at + 1]])
+    prove identical(all.tokens[bounds[at]..bounds[at + 1]], unchanged[bounds[at]..bounds[at + 1]])
     found.push(
       all.adopt(
         sorted[at],
@@ -151,37 +151,37 @@ fn sort_groups<W: Word>(
   layout: Layout<W>,
   format: Packing<W>,
   bucket_size: BucketSize,
-  edit entries: [W],
+  edit tokens: [W],
 ) -> List<Buckets> {
   require bounds.size == wanted.size + 1
   proved require every at, group in wanted { bounds[at + 1] == bounds[at] + group.size }
   proved require layout.atlas.position_limit() <= format.last_position()
     and every group in wanted { group.is_of(layout.atlas) }
   proved require every later, bound in bounds {
-    0 <= bound <= entries.size and every earlier in 0..later { bounds[earlier] <= bound }
+    0 <= bound <= tokens.size and every earlier in 0..later { bounds[earlier] <= bound }
   }
 
   claim result.size == wanted.size and every at, sorted in result {
     sorted.items == wanted[at].items(layout.atlas)
       and sorted.least == 0
-      and sorted.has_sorted(entries[bounds[at]..bounds[at + 1]], format)
+      and sorted.has_sorted(tokens[bounds[at]..bounds[at + 1]], format)
   }
 
   detours = parallel.filled_by(layout.blocks.size, block => layout.greatest_detours(block))
 
   // allow(slow-guard): the bounds are checked once for each tree
-  parallel.map_parts(edit entries, bounds, (at, edit own) => {
+  parallel.map_parts(edit tokens, bounds, (at, edit own) => {
     sort_group(wanted[at], layout, detours, format, u8(bucket_size), edit own)
   })
 }
 
-// Makes a tally of the entries from `first_entry`, which are already in these buckets.
+// Makes a tally of the tokens from `first_token`, which are already in these buckets.
 // allow(may-not-terminate): a crowd's buckets are narrower than the one that it fills
 fn Tallies.adopt(
   edit self,
   buckets: Buckets,
-  first_entry: Size,
-  end_entry: Size,
+  first_token: Size,
+  end_token: Size,
   group: Group,
   layout: Layout<W>,
   bucket_size: BucketSize,
@@ -191,16 +191,16 @@ fn Tallies.adopt(
   spec before = (old self).shape()
   spec sorted = buckets.sorting()
   decreases buckets.shift
-  proved require before.is_tidy() and first_entry + buckets.items.size <= end_entry <= @entries.size
+  proved require before.is_tidy() and first_token + buckets.items.size <= end_token <= @tokens.size
   proved require before.bins.get(root)?.group == group
     or root == before.bins.size and buckets.items == group.items(model)
-  proved require buckets.has_sorted(@entries[first_entry..end_entry], @format)
+  proved require buckets.has_sorted(@tokens[first_token..end_token], @format)
     and are_among(model, group, buckets.items)
     and is_group(model, group)
-  claim @shape().is_tidy() and @shape().grows_from(before, first_entry, end_entry, -1)
+  claim @shape().is_tidy() and @shape().grows_from(before, first_token, end_token, -1)
   claim result.number() == before.bins.size and result.shift == buckets.shift and result.is_used()
   claim identical(@bins.get(before.bins.size), Bin { tally: result, sorting: sorted, root, group })
-  claim @shape().has_bins(model, before.bins.size, end_entry)
+  claim @shape().has_bins(model, before.bins.size, end_token)
     and @shape().is_ordered(before.bins.size)
   claim @shape().are_within(before.bins.size, root, buckets.items)
 
@@ -218,16 +218,16 @@ fn Tallies.adopt(
     has_crowds,
   }
 
-  @starts.append(buckets.bounds.map(bound => table_offset<W>(first_entry + bound)))
+  @starts.append(buckets.bounds.map(bound => table_offset<W>(first_token + bound)))
 
   spec bin = Bin { tally, sorting: sorted, root, group }
   @bins = proof_only(@bins + range_list(0, buckets.bounds.size).map(_ => bin))
   spec begun = @shape()
-  proof begun.begins(before, model, buckets, bin, first_entry, end_entry)
+  proof begun.begins(before, model, buckets, bin, first_token, end_token)
   for at in 0..Int(bucket_count) {
-    invariant @shape().has_adopted(begun, model, bin, at, first_entry, end_entry)
+    invariant @shape().has_adopted(begun, model, bin, at, first_token, end_token)
 
-    (start, end) = (first_entry + buckets.bounds[at], first_entry + buckets.bounds[at + 1])
+    (start, end) = (first_token + buckets.bounds[at], first_token + buckets.bounds[at + 1])
     proof {
       buckets.has_bounds(at)
       buckets.has_bounds(at + 1)
@@ -235,32 +235,32 @@ fn Tallies.adopt(
 
     // If the shift is 0, a crowd's nodes are all at one distance.
     if end - start < crowd_size or tally.shift == 0 {
-      proof @shape().keeps_bucket(begun, model, bin, at, first_entry, end_entry)
+      proof @shape().keeps_bucket(begun, model, bin, at, first_token, end_token)
       continue
     }
 
     spec earlier = @shape()
-    proof earlier.lists_crowd(begun, model, bin, at, first_entry, end_entry)
+    proof earlier.lists_crowd(begun, model, bin, at, first_token, end_token)
     finer = sort_crowd(
       group.level,
       layout,
       @format,
       u8(bucket_size),
-      edit @entries[start..end],
+      edit @tokens[start..end],
       proof_only(sorted.bucket(at)),
     )
     proof sorted.is_wider(at, finer.sorting())
     inner = @adopt(finer, start, end, group, layout, bucket_size, root)
     spec nested = @shape()
     @crowds[first + at] = Crowd { least: finer.least, tally: inner }
-    proof @shape().adds_crowd(nested, earlier, begun, model, bin, at, first_entry, end_entry)
+    proof @shape().adds_crowd(nested, earlier, begun, model, bin, at, first_token, end_token)
   }
 
-  proof @shape().ends(begun, model, bin, first_entry, end_entry)
+  proof @shape().ends(begun, model, bin, first_token, end_token)
   tally
 }
 
-// Nothing proves that the buckets and entries of all the tallies can be numbered in a word.
+// Nothing proves that the buckets and tokens of all the tallies can be numbered in a word.
 pub fn outgrow_words() -> never { panic("the tallies can be numbered in a word") }
 
 fn table_offset<W: Word>(offset: Int) -> W {
@@ -413,7 +413,7 @@ simd fn Tallies.total_of(self, lookups: [Lookup<W>], layout: Layout<W>) -> Int {
     last = (reach >> tally.shift).clamp(0, tally.bucket_count)
     if (tally.shift > 0) & (@counters.at(tally.stretch(), last) > 0) {
       start = @starts[tally.first.int() + last].int()
-      for ahead in [0, 16, 32] { @entries.prefetch(min(start, @entries.size) + ahead) }
+      for ahead in [0, 16, 32] { @tokens.prefetch(min(start, @tokens.size) + ahead) }
     }
   }
 
@@ -490,33 +490,33 @@ inline fn Tallies.search(
   claim result == marked_within(listed, @bits, reach)
 
   last_position = @format.last_position()
-  edge = @format.entry(left, tally.shift, last_position).int()
-  entries = @entries[@starts[bucket].int()..@starts[bucket + 1].int()]
-  proof @compares_entries(layout.atlas, bucket, tally, left, reach, edge, entries)
+  edge = @format.token(left, tally.shift, last_position).int()
+  tokens = @tokens[@starts[bucket].int()..@starts[bucket + 1].int()]
+  proof @compares_tokens(layout.atlas, bucket, tally, left, reach, edge, tokens)
   var count = 0
-  for at, entry in entries {
-    invariant count == up_to_edge(listed, entries, @bits, edge, at)
+  for at, token in tokens {
+    invariant count == up_to_edge(listed, tokens, @bits, edge, at)
 
-    count += mark_at(@bits, entry.int() & last_position, proof_only(listed[at]))
-      & Int(entry.int() <= edge)
+    count += mark_at(@bits, token.int() & last_position, proof_only(listed[at]))
+      & Int(token.int() <= edge)
   }
 
   if @format.lost_bits(tally.shift) == 0 {
-    proof is_exact_edge(listed, entries, @bits, edge, reach, listed.size)
+    proof is_exact_edge(listed, tokens, @bits, edge, reach, listed.size)
     return count
   }
 
   // A node with the same fraction as the edge may still be beyond it.
   spec rough = count
-  for at, entry in entries {
+  for at, token in tokens {
     invariant count
       == rough
-        - up_to_edge(listed, entries, @bits, edge, at)
+        - up_to_edge(listed, tokens, @bits, edge, at)
         + marked_within(listed[..at], @bits, reach)
 
     proof items.counts_next(listed, @bits, reach, at)
-    position = entry.int() & last_position
-    if entry.int() | last_position == edge and layout.distance_to(position, tally.level) > reach {
+    position = token.int() & last_position
+    if token.int() | last_position == edge and layout.distance_to(position, tally.level) > reach {
       count -= mark_at(@bits, position, proof_only(listed[at]))
     }
   }

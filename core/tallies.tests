@@ -50,7 +50,7 @@ test "distances that bunch up at several scales make crowds within crowds" {
   expect all.crowds.any((_, crowd) => crowd.tally.has_crowds)
 }
 
-test "distances that differ only in bits that an entry has no room for are told apart" {
+test "distances that differ only in bits that a token has no room for are told apart" {
   var rng = random.new(9)
   tree = List.filled_by(40, at => Link { from: 0, to: at + 1, length: ((at % 4) << 30) + at })
   _ = expect_exact_counts(tree, 32, edit rng)

@@ -207,21 +207,21 @@ inline fn Index.extremes_without(self, at: Int, level: Size, gone: u32) -> Extre
   part = @parts[at]
   proof {
     @opens(at)
-    @entered().go_by_entry(at)
-    inside.has_no_best(model.entry(at), 1)
-    inside.has_no_best(model.entry(at), -1)
+    @entered().go_by_entrance(at)
+    inside.has_no_best(model.entrance(at), 1)
+    inside.has_no_best(model.entrance(at), -1)
   }
 
   if @is_empty(at) { return Extremes<W>.absent() }
 
   var seen = @outer.at(at)
-  length = part.entry_length.int()
+  length = part.entrance_length.int()
   if W.node_of(seen.nearest) == gone {
-    seen.nearest = farther<W>(@nearest_in(at, level, part.entry), 1, length)
+    seen.nearest = farther<W>(@nearest_in(at, level, part.entrance), 1, length)
   }
 
   if W.node_of(seen.farthest) == gone {
-    seen.farthest = farther<W>(@farthest_in(at, level, part.entry), -1, length)
+    seen.farthest = farther<W>(@farthest_in(at, level, part.entrance), -1, length)
   }
 
   seen
@@ -237,11 +237,11 @@ inline fn Index.is_empty(self, at: Size) -> Bool {
   if part.is_block() {
     proof {
       model.opens(at)
-      model.spans_blocks(at, part.entry.block())
-      marks.is_empty_word(model, @bits, part.entry.block())
+      model.spans_blocks(at, part.entrance.block())
+      marks.is_empty_word(model, @bits, part.entrance.block())
     }
 
-    return @bits[part.entry.block()] == 0
+    return @bits[part.entrance.block()] == 0
   }
 
   proof {

@@ -104,7 +104,12 @@ inline fn Index.add_within(self, edit sum: Sum<W>, home: Home<W>, reach: Int) {
     proof @census.knows_most(sum, model)
     if near_marks != 0 {
       sum.known += @layout.count_in_block(home.block(), home.slot(), near_marks, reach)
-      sum.known -= @layout.count_in_block(home.block(), @parts[own].entry.slot(), near_marks, left)
+      sum.known -= @layout.count_in_block(
+        home.block(),
+        @parts[own].entrance.slot(),
+        near_marks,
+        left,
+      )
     }
 
     return

@@ -84,7 +84,7 @@ fn Index.count_covered(self, part: Int, level: u8, searches: [Search<W>]) -> Int
     if @outer.at(child).are_all_within(left) { continue }
 
     // An extra search in `own` wouldn't change the count, but could lead to every block.
-    inside = if child == own { group } else { @with_entry(group, child, left) }
+    inside = if child == own { group } else { @with_entrance(group, child, left) }
     prove wanted.in_part(child).is_same_as(covered(@entered().in_part(child), inside))
     count += @count_covered(child, level + 1, inside) - @count_from_above(child, level, left)
   }
@@ -94,7 +94,7 @@ fn Index.count_covered(self, part: Int, level: u8, searches: [Search<W>]) -> Int
 }
 
 // Adds a search for the marks of a part that are within reach of the center above it.
-fn Index.with_entry(self, searches: [Search<W>], part: Int, reach: Int) -> List<Search<W>> {
+fn Index.with_entrance(self, searches: [Search<W>], part: Int, reach: Int) -> List<Search<W>> {
   spec model = @atlas()
   spec inside = @entered().in_part(part)
   proved require @is_entered() and part > 0 and @start_in(searches, model.level(part), part)
@@ -108,11 +108,11 @@ fn Index.with_entry(self, searches: [Search<W>], part: Int, reach: Int) -> List<
 
   proof {
     @opens(part)
-    @entered().go_by_entry(part)
+    @entered().go_by_entrance(part)
   }
 
   var all = copy searches
-  (home, length) = (@parts[part].entry, @parts[part].entry_length.int())
+  (home, length) = (@parts[part].entrance, @parts[part].entrance_length.int())
   if reach >= length { all.push(Search { home, reach: reach - length }) }
   all
 }

@@ -151,8 +151,8 @@ fn Index.open_siblings(self, edit waiting: Leads<W>, sign: Sign, siblings: Sibli
 
   @add_others(edit waiting, sign, siblings, own)
   part = @parts[own]
-  away = siblings.away + part.entry_length.int()
-  @open_part(edit waiting, sign, own, Int(siblings.level) + 1, part.entry, away)
+  away = siblings.away + part.entrance_length.int()
+  @open_part(edit waiting, sign, own, Int(siblings.level) + 1, part.entrance, away)
 }
 
 // Adds leads for all of a part's marks. The way to each of them is through `home`, which is `away`

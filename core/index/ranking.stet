@@ -181,12 +181,12 @@ fn Index.best_without(
       proof {
         model.knows_child(at, stale)
         @opens(stale)
-        rest.go_by_entry(stale)
+        rest.go_by_entrance(stale)
       }
 
-      beyond = @best_without(gone, sign, stale, u8(level + 1), @parts[stale].entry)
+      beyond = @best_without(gone, sign, stale, u8(level + 1), @parts[stale].entrance)
       if not W.is_absent(beyond) {
-        seen = min(seen, farther<W>(beyond, sign, @parts[stale].entry_length.int()))
+        seen = min(seen, farther<W>(beyond, sign, @parts[stale].entrance_length.int()))
       }
     }
 

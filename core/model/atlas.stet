@@ -8,7 +8,7 @@ import ../blocks { slot_count }
 import ../plan { Plan, is_step }
 import ../runs { Run, held, holds, is_nth, nth_place, size_of, starts_at_top, top_of }
 import ../words
-import ./regions { Region, comes_by_entry, is_connected, leaves_by_center }
+import ./regions { Region, comes_by_entrance, is_connected, leaves_by_center }
 import ./rooted { Rooted }
 
 // `bits` is the width of the index's words.
@@ -43,7 +43,7 @@ pub spec fn Atlas.level(self, part: Int) -> Int { @region(part).path.size }
 
 pub spec fn Atlas.parent(self, part: Int) -> Int { @region(part).parent }
 
-pub spec fn Atlas.entry(self, part: Int) -> Int { @region(part).entry }
+pub spec fn Atlas.entrance(self, part: Int) -> Int { @region(part).entrance }
 
 pub spec fn Atlas.first_child(self, part: Int) -> Int {
   if @has_part(part) { @plan.parts[part].children.start } else { 0 }

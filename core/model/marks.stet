@@ -250,22 +250,22 @@ pub proof fn Marks.go_by_center(self, from: Int, level: Int, first: Int, end: In
   }
 }
 
-pub proof fn Marks.go_by_entry(self, part: Int) {
-  spec (above, entry) = (@atlas.above(part), @atlas.entry(part))
+pub proof fn Marks.go_by_entrance(self, part: Int) {
+  spec (above, entrance) = (@atlas.above(part), @atlas.entrance(part))
 
   require @atlas.has_part(part), part > 0
 
-  claim @in_part(part).are_beyond(above, entry)
-  claim @atlas.tree.distance(entry, above)
-    == @atlas.plan.parts[part].entry_length
+  claim @in_part(part).are_beyond(above, entrance)
+  claim @atlas.tree.distance(entrance, above)
+    == @atlas.plan.parts[part].entrance_length
     <= greatest_distance(@atlas.bits)
 
   @atlas.knows_part(part)
   @atlas.knows_part(@atlas.parent(part))
-  @atlas.tree.is_symmetric(above, entry)
+  @atlas.tree.is_symmetric(above, entrance)
   prove every to in 0..@atlas.position_limit() {
     if @in_part(part).has(to) {
-      gap(@atlas, above, to) == @atlas.tree.distance(entry, above) + gap(@atlas, entry, to)
+      gap(@atlas, above, to) == @atlas.tree.distance(entrance, above) + gap(@atlas, entrance, to)
     }
   } by {
     @atlas.enters(part, to)

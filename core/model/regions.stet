@@ -9,7 +9,7 @@ pub spec data Region {
   path: List<Int> = [],
   centers: List<Int> = [],
   parent: Int = 0,
-  entry: Int = 0,
+  entrance: Int = 0,
   block: Int = -1,
   borrows_center: Bool = false,
 }
@@ -17,7 +17,7 @@ pub spec data Region {
 pub spec fn Region.above(self) -> Int { @centers.last() else 0 }
 
 pub spec fn Region.has(self, place: Int) -> Bool {
-  holds(@runs, place) and not (@borrows_center and place == @entry)
+  holds(@runs, place) and not (@borrows_center and place == @entrance)
 }
 
 pub spec fn is_connected(tree: Rooted, runs: [Run]) -> Bool {
@@ -89,20 +89,26 @@ pub spec fn has_whole_branches(tree: Rooted, piece: [Run], center: Int, runs: [R
   }
 }
 
-pub spec fn is_branch(tree: Rooted, piece: [Run], center: Int, runs: [Run], entry: Int) -> Bool {
+pub spec fn is_branch(tree: Rooted, piece: [Run], center: Int, runs: [Run], entrance: Int) -> Bool {
   opaque
   every at in 0..place_limit {
-    holds(runs, at) == (holds(piece, at) and tree.way(center, at) == entry)
+    holds(runs, at) == (holds(piece, at) and tree.way(center, at) == entrance)
   }
 }
 
-pub proof fn branch_is_connected(tree: Rooted, piece: [Run], center: Int, runs: [Run], entry: Int) {
-  require is_connected(tree, piece), holds(piece, center), holds(piece, entry), are_sorted(runs)
-  require is_branch(tree, piece, center, runs, entry),
-    tree.way(center, entry) == entry,
-    entry != center
+pub proof fn branch_is_connected(
+  tree: Rooted,
+  piece: [Run],
+  center: Int,
+  runs: [Run],
+  entrance: Int,
+) {
+  require is_connected(tree, piece), holds(piece, center), holds(piece, entrance), are_sorted(runs)
+  require is_branch(tree, piece, center, runs, entrance),
+    tree.way(center, entrance) == entrance,
+    entrance != center
   claim is_connected(tree, runs) and has_whole_branches(tree, piece, center, runs)
-  claim holds(runs, entry) and not holds(runs, center)
+  claim holds(runs, entrance) and not holds(runs, center)
 
   prove every at in 0..place_limit {
     holds(runs, at) == (holds(piece, at) and holds(runs, tree.way(center, at)))
@@ -155,18 +161,18 @@ pub proof fn leaves_by_center(
   if outside != center { tree.passes_center(center, outside, inside) }
 }
 
-pub proof fn comes_by_entry(
+pub proof fn comes_by_entrance(
   tree: Rooted,
   piece: [Run],
   center: Int,
   runs: [Run],
-  entry: Int,
+  entrance: Int,
   at: Int,
 ) {
   require is_connected(tree, piece), holds(piece, center), holds(runs, at)
-  require is_branch(tree, piece, center, runs, entry)
-  claim tree.distance(center, at) == tree.distance(center, entry) + tree.distance(entry, at)
-  claim tree.distance(center, entry) == (tree.depth(entry) - tree.depth(center)).abs()
+  require is_branch(tree, piece, center, runs, entrance)
+  claim tree.distance(center, at) == tree.distance(center, entrance) + tree.distance(entrance, at)
+  claim tree.distance(center, entrance) == (tree.depth(entrance) - tree.depth(center)).abs()
 
   tree.follows_way(center, at)
 }
@@ -177,13 +183,13 @@ pub spec fn Region.is_child(self, tree: Rooted, piece: Region, center: Int, part
     and has_whole_branches(tree, piece.runs, center, @runs)
     and @path == piece.path + [part]
     and @centers == piece.centers + [center]
-    and holds(@runs, @entry)
+    and holds(@runs, @entrance)
     and if @block >= 0 {
-      @entry == center
+      @entrance == center
     } else {
       not @borrows_center
         and not holds(@runs, center)
-        and is_branch(tree, piece.runs, center, @runs, @entry)
+        and is_branch(tree, piece.runs, center, @runs, @entrance)
         and 2 * size_of(@runs) <= size_of(piece.runs)
     }
 }

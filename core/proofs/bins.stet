@@ -8,13 +8,13 @@ spec data Bin<W: Word> { tally: Tally<W>, sorting: Sorting, root: Int, group: Gr
 spec data Shape<W: Word> {
   bins: List<Bin<W>>,
   starts: List<W>,
-  entries: List<W>,
+  tokens: List<W>,
   crowds: Map<Int, Crowd<W>>,
   format: Packing<W>,
 }
 
 spec fn Tallies.shape(self) -> Shape<W> {
-  Shape { bins: @bins, starts: @starts, entries: @entries, crowds: @crowds, format: @format }
+  Shape { bins: @bins, starts: @starts, tokens: @tokens, crowds: @crowds, format: @format }
 }
 
 // Each tally has one spare bucket, which is empty.
@@ -78,8 +78,8 @@ spec fn Bin.is_sound(self, model: Atlas) -> Bool {
       or @root == @tally.number() and @sorting.items == @group.items(model))
 }
 
-// Whether a bucket is ready to use. If it has entries, they're before `end_entry`.
-spec fn Shape.has_bin(self, model: Atlas, at: Int, end_entry: Int) -> Bool {
+// Whether a bucket is ready to use. If it has tokens, they're before `end_token`.
+spec fn Shape.has_bin(self, model: Atlas, at: Int, end_token: Int) -> Bool {
   opaque
   bin = @bins.get(at) else return false
   (tally, listed) = (bin.tally, @members(at))
@@ -103,8 +103,8 @@ spec fn Shape.has_bin(self, model: Atlas, at: Int, end_entry: Int) -> Bool {
   tally.shift == 0
     or at == tally.end() - 1
     or @start(at + 1) == @start(at) + listed.size
-      and @start(at + 1) <= end_entry
-      and @format.lists(@entries, @start(at), listed, bin.sorting.least, tally.shift)
+      and @start(at + 1) <= end_token
+      and @format.lists(@tokens, @start(at), listed, bin.sorting.least, tally.shift)
 }
 
 spec fn Shape.start(self, at: Int) -> Int {
@@ -117,8 +117,8 @@ spec fn Shape.has_tally(self, bin: Bin<W>) -> Bool {
     and every at in bin.tally.number()..bin.tally.end() { identical(@bins[at], bin) }
 }
 
-spec fn Shape.has_bins(self, model: Atlas, first: Int, end_entry: Int) -> Bool {
-  every at in first..@bins.size { @has_bin(model, at, end_entry) }
+spec fn Shape.has_bins(self, model: Atlas, first: Int, end_token: Int) -> Bool {
+  every at in first..@bins.size { @has_bin(model, at, end_token) }
 }
 
 spec fn Shape.is_tidy(self) -> Bool {
@@ -160,12 +160,12 @@ spec fn Shape.are_within(self, first: Int, root: Int, listed: [Item]) -> Bool {
   }
 }
 
-// Whether all that's changed, besides new buckets, is some entries and the crowd of one bucket.
+// Whether all that's changed, besides new buckets, is some tokens and the crowd of one bucket.
 spec fn Shape.grows_from(
   self,
   before: Shape<W>,
-  first_entry: Int,
-  end_entry: Int,
+  first_token: Int,
+  end_token: Int,
   changed: Int,
 ) -> Bool {
   before.bins.size <= @bins.size
@@ -173,9 +173,9 @@ spec fn Shape.grows_from(
     and (every at, bin in before.bins { identical(@bins[at], bin) })
     and (every at, start in before.starts { identical(@starts[at], start) })
     and identical(@format, before.format)
-    and @entries.size == before.entries.size
-    and (every at, entry in @entries {
-      first_entry <= at < end_entry or identical(entry, before.entries[at])
+    and @tokens.size == before.tokens.size
+    and (every at, token in @tokens {
+      first_token <= at < end_token or identical(token, before.tokens[at])
     })
     and every at in 0..before.bins.size {
       at == changed or identical(@crowds.get(at), before.crowds.get(at))
@@ -186,39 +186,39 @@ proof fn Shape.adds_group(
   self,
   before: Shape<W>,
   model: Atlas,
-  first_entry: Int,
-  end_entry: Int,
+  first_token: Int,
+  end_token: Int,
   listed: [Item],
 ) {
   spec first = before.bins.size
 
-  require @grows_from(before, first_entry, end_entry, -1), first_entry <= end_entry
-  require before.has_bins(model, 0, first_entry), before.is_ordered(0)
-  require @has_bins(model, first, end_entry), @is_ordered(first), @are_within(first, first, listed)
+  require @grows_from(before, first_token, end_token, -1), first_token <= end_token
+  require before.has_bins(model, 0, first_token), before.is_ordered(0)
+  require @has_bins(model, first, end_token), @is_ordered(first), @are_within(first, first, listed)
 
-  claim @has_bins(model, 0, end_entry) and @is_ordered(0)
+  claim @has_bins(model, 0, end_token) and @is_ordered(0)
 }
 
-// Whether a tally has just been added, whose entries are still as they were sorted.
-spec fn Shape.has_begun(self, model: Atlas, bin: Bin<W>, first_entry: Int, end_entry: Int) -> Bool {
+// Whether a tally has just been added, whose tokens are still as they were sorted.
+spec fn Shape.has_begun(self, model: Atlas, bin: Bin<W>, first_token: Int, end_token: Int) -> Bool {
   tally = bin.tally
   @is_tidy()
     and @bins.size == tally.end()
     and @has_tally(bin)
     and bin.is_sound(model)
-    and 0 <= first_entry <= end_entry
-    and every key in 0..=tally.bucket_count { @has_bucket(bin, key, first_entry, end_entry) }
+    and 0 <= first_token <= end_token
+    and every key in 0..=tally.bucket_count { @has_bucket(bin, key, first_token, end_token) }
 }
 
-spec fn Shape.has_bucket(self, bin: Bin<W>, key: Int, first_entry: Int, end_entry: Int) -> Bool {
+spec fn Shape.has_bucket(self, bin: Bin<W>, key: Int, first_token: Int, end_token: Int) -> Bool {
   opaque
   (at, start, listed) =
-    (bin.tally.number() + key, first_entry + bin.sorting.start(key), bin.sorting.bucket(key))
+    (bin.tally.number() + key, first_token + bin.sorting.start(key), bin.sorting.bucket(key))
   not @crowds.has(at)
     and @start(at) == start
-    and start + listed.size <= end_entry
+    and start + listed.size <= end_token
     and (bin.tally.shift == 0
-      or @format.lists(@entries, start, listed, bin.sorting.least, bin.tally.shift))
+      or @format.lists(@tokens, start, listed, bin.sorting.least, bin.tally.shift))
 }
 
 // Whether the first few of that tally's buckets have had their crowds sorted out.
@@ -228,14 +228,14 @@ spec fn Shape.has_adopted(
   model: Atlas,
   bin: Bin<W>,
   done: Int,
-  first_entry: Int,
-  end_entry: Int,
+  first_token: Int,
+  end_token: Int,
 ) -> Bool {
   opaque
-  (first, settled) = (bin.tally.number(), first_entry + bin.sorting.start(done))
-  begun.has_begun(model, bin, first_entry, end_entry)
+  (first, settled) = (bin.tally.number(), first_token + bin.sorting.start(done))
+  begun.has_begun(model, bin, first_token, end_token)
     and @is_tidy()
-    and @goes_on_from(begun, first, done, first_entry, settled)
+    and @goes_on_from(begun, first, done, first_token, settled)
     and (every at in first..first + done { @has_bin(model, at, settled) })
     and @has_bins(model, bin.tally.end(), settled)
     and @is_ordered(bin.tally.end())
@@ -247,10 +247,10 @@ spec fn Shape.goes_on_from(
   begun: Shape<W>,
   first: Int,
   done: Int,
-  first_entry: Int,
+  first_token: Int,
   settled: Int,
 ) -> Bool {
-  Shape { ..self, crowds: begun.crowds }.grows_from(begun, first_entry, settled, -1)
+  Shape { ..self, crowds: begun.crowds }.grows_from(begun, first_token, settled, -1)
     and every at in 0..begun.bins.size {
       first <= at < first + done or identical(@crowds.get(at), begun.crowds.get(at))
     }
@@ -274,8 +274,8 @@ proof fn Shape.begins(
   model: Atlas,
   buckets: Buckets,
   bin: Bin<W>,
-  first_entry: Int,
-  end_entry: Int,
+  first_token: Int,
+  end_token: Int,
 ) {
   spec first = bin.tally.number()
   spec sorted = bin.sorting
@@ -285,15 +285,15 @@ proof fn Shape.begins(
   require sorted == buckets.sorting(),
     bin.tally.shift == buckets.shift,
     buckets.bounds.size == bin.tally.bucket_count + 1
-  require every key, bound in buckets.bounds { @start(first + key) == first_entry + bound }
-  require 0 <= first_entry, first_entry + sorted.items.size <= end_entry <= @entries.size
-  require buckets.has_sorted(@entries[first_entry..end_entry], @format)
+  require every key, bound in buckets.bounds { @start(first + key) == first_token + bound }
+  require 0 <= first_token, first_token + sorted.items.size <= end_token <= @tokens.size
+  require buckets.has_sorted(@tokens[first_token..end_token], @format)
   require bin.tally.level == bin.group.level,
     is_group(model, bin.group),
     are_among(model, bin.group, sorted.items)
   require bin.root < first or bin.root == first and sorted.items == bin.group.items(model)
 
-  claim @has_adopted(self, model, bin, 0, first_entry, end_entry)
+  claim @has_adopted(self, model, bin, 0, first_token, end_token)
 
   sorted.ends_with_items(bin.tally.bucket_count)
 }
@@ -304,25 +304,25 @@ proof fn Shape.awaits(
   model: Atlas,
   bin: Bin<W>,
   key: Int,
-  first_entry: Int,
-  end_entry: Int,
+  first_token: Int,
+  end_token: Int,
 ) {
   spec at = bin.tally.number() + key
-  spec start = first_entry + bin.sorting.start(key)
+  spec start = first_token + bin.sorting.start(key)
   spec listed = bin.sorting.bucket(key)
 
-  require @has_adopted(begun, model, bin, key, first_entry, end_entry),
+  require @has_adopted(begun, model, bin, key, first_token, end_token),
     0 <= key <= bin.tally.bucket_count
 
   claim @is_tidy()
     and @has_tally(bin)
     and bin.is_sound(model)
     and not @crowds.has(at)
-    and start + listed.size <= end_entry
+    and start + listed.size <= end_token
   claim @start(at) == start
     and (key == bin.tally.bucket_count or @start(at + 1) == start + listed.size)
   claim bin.tally.shift == 0
-    or @format.lists(@entries, start, listed, bin.sorting.least, bin.tally.shift)
+    or @format.lists(@tokens, start, listed, bin.sorting.least, bin.tally.shift)
 }
 
 proof fn Shape.keeps_bucket(
@@ -331,15 +331,15 @@ proof fn Shape.keeps_bucket(
   model: Atlas,
   bin: Bin<W>,
   key: Int,
-  first_entry: Int,
-  end_entry: Int,
+  first_token: Int,
+  end_token: Int,
 ) {
-  require @has_adopted(begun, model, bin, key, first_entry, end_entry),
+  require @has_adopted(begun, model, bin, key, first_token, end_token),
     0 <= key <= bin.tally.bucket_count
   require bin.tally.has_crowds or bin.sorting.bucket(key).size <= 255
-  claim @has_adopted(begun, model, bin, key + 1, first_entry, end_entry)
+  claim @has_adopted(begun, model, bin, key + 1, first_token, end_token)
 
-  @awaits(begun, model, bin, key, first_entry, end_entry)
+  @awaits(begun, model, bin, key, first_token, end_token)
 }
 
 proof fn Shape.lists_crowd(
@@ -348,24 +348,24 @@ proof fn Shape.lists_crowd(
   model: Atlas,
   bin: Bin<W>,
   key: Int,
-  first_entry: Int,
-  end_entry: Int,
+  first_token: Int,
+  end_token: Int,
 ) {
-  spec start = first_entry + bin.sorting.start(key)
+  spec start = first_token + bin.sorting.start(key)
   spec listed = bin.sorting.bucket(key)
 
-  require @has_adopted(begun, model, bin, key, first_entry, end_entry),
+  require @has_adopted(begun, model, bin, key, first_token, end_token),
     0 <= key < bin.tally.bucket_count,
     bin.tally.shift > 0
 
   claim @is_tidy() and bin.tally.end() <= @bins.size and are_among(model, bin.group, listed)
   claim every at, item in listed {
-    @entries.get(start + at) is some(entry)
-      and item.position == entry.int() & @format.last_position()
+    @tokens.get(start + at) is some(token)
+      and item.position == token.int() & @format.last_position()
       and bin.group.has(model, item)
   } by {
-    @awaits(begun, model, bin, key, first_entry, end_entry)
-    unfold @format.lists(@entries, start, listed, bin.sorting.least, bin.tally.shift)
+    @awaits(begun, model, bin, key, first_token, end_token)
+    unfold @format.lists(@tokens, start, listed, bin.sorting.least, bin.tally.shift)
   }
 
   bucket_is_among(model, bin.group, bin.sorting, key)
@@ -379,16 +379,16 @@ proof fn Shape.adds_crowd(
   model: Atlas,
   bin: Bin<W>,
   key: Int,
-  first_entry: Int,
-  end_entry: Int,
+  first_token: Int,
+  end_token: Int,
 ) {
   spec at = bin.tally.number() + key
-  spec start = first_entry + bin.sorting.start(key)
-  spec end = first_entry + bin.sorting.start(key + 1)
+  spec start = first_token + bin.sorting.start(key)
+  spec end = first_token + bin.sorting.start(key + 1)
   spec next = earlier.bins.size
   spec listed = bin.sorting.bucket(key)
 
-  require earlier.has_adopted(begun, model, bin, key, first_entry, end_entry),
+  require earlier.has_adopted(begun, model, bin, key, first_token, end_token),
     0 <= key < bin.tally.bucket_count,
     bin.tally.has_crowds
   require nested.grows_from(earlier, start, end, -1), nested.has_bins(model, next, end)
@@ -406,9 +406,9 @@ proof fn Shape.adds_crowd(
       sorting: Sorting { items: listed, least: crowd.least, shift: crowd.tally.shift },
     })
 
-  claim @has_adopted(begun, model, bin, key + 1, first_entry, end_entry)
+  claim @has_adopted(begun, model, bin, key + 1, first_token, end_token)
 
-  earlier.awaits(begun, model, bin, key, first_entry, end_entry)
+  earlier.awaits(begun, model, bin, key, first_token, end_token)
   prove @grows_from(earlier, start, end, at) and @has_tally(bin)
   prove @has_bin(model, at, end)
   prove every other in next..@bins.size { @has_bin(model, other, end) }
@@ -452,22 +452,22 @@ proof fn Shape.ends(
   begun: Shape<W>,
   model: Atlas,
   bin: Bin<W>,
-  first_entry: Int,
-  end_entry: Int,
+  first_token: Int,
+  end_token: Int,
 ) {
   spec first = bin.tally.number()
   spec count = Int(bin.tally.bucket_count)
 
-  require @has_adopted(begun, model, bin, count, first_entry, end_entry)
+  require @has_adopted(begun, model, bin, count, first_token, end_token)
 
   claim @is_tidy()
     and @has_tally(bin)
-    and @goes_on_from(begun, first, count + 1, first_entry, end_entry)
-  claim @has_bins(model, first, end_entry)
+    and @goes_on_from(begun, first, count + 1, first_token, end_token)
+  claim @has_bins(model, first, end_token)
     and @is_ordered(first)
     and @are_within(first, bin.root, bin.sorting.items)
 
-  @awaits(begun, model, bin, count, first_entry, end_entry)
+  @awaits(begun, model, bin, count, first_token, end_token)
   bin.sorting.ends_with_items(count)
 
   prove every at in first..@bins.size {

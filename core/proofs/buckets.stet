@@ -32,24 +32,19 @@ pub spec fn Buckets.has_placed(self, done: Int) -> Bool {
     }
 }
 
-pub spec fn Buckets.has_entries<W: Word>(
-  self,
-  entries: [W],
-  format: Packing<W>,
-  done: Int,
-) -> Bool {
+pub spec fn Buckets.has_tokens<W: Word>(self, tokens: [W], format: Packing<W>, done: Int) -> Bool {
   opaque
 
   claim result or done != 0
 
   every key, bound in @bounds {
-    format.lists(entries, bound, @sorting().bucket_among(done, key), @least, @shift)
+    format.lists(tokens, bound, @sorting().bucket_among(done, key), @least, @shift)
   }
 }
 
-// No question reads the entries of buckets that have one distance each.
-pub spec fn Buckets.has_sorted<W: Word>(self, entries: [W], format: Packing<W>) -> Bool {
-  @has_placed(@items.size) and (@shift == 0 or @has_entries(entries, format, @items.size))
+// No question reads the tokens of buckets that have one distance each.
+pub spec fn Buckets.has_sorted<W: Word>(self, tokens: [W], format: Packing<W>) -> Bool {
+  @has_placed(@items.size) and (@shift == 0 or @has_tokens(tokens, format, @items.size))
 }
 
 pub proof fn Buckets.has_bounds(self, key: Int) {
@@ -107,7 +102,7 @@ proof fn Buckets.joins(self, finer: Buckets) {
 proof fn Buckets.places<W: Word>(
   self,
   before: Buckets,
-  entries: [W],
+  tokens: [W],
   earlier: [W],
   format: Packing<W>,
   done: Int,
@@ -117,34 +112,34 @@ proof fn Buckets.places<W: Word>(
 
   require sorted == before.sorting(),
     before.has_placed(done),
-    before.has_entries(earlier, format, done)
+    before.has_tokens(earlier, format, done)
   require 0 <= done < @items.size,
     key == sorted.key(@items[done]),
     0 <= key < @bounds.size,
     @bounds.size == before.bounds.size
   require every at, bound in @bounds { bound == before.bounds[at] - Int(at == key) }
-  require entries.size == earlier.size,
-    every at, entry in entries { at == @bounds[key] or identical(entry, earlier[at]) }
-  require @bounds[key] < entries.size,
-    format.is_entry(
-      entries[@bounds[key]].int(),
+  require tokens.size == earlier.size,
+    every at, token in tokens { at == @bounds[key] or identical(token, earlier[at]) }
+  require @bounds[key] < tokens.size,
+    format.is_token(
+      tokens[@bounds[key]].int(),
       @items[done].distance - @least,
       @shift,
       @items[done].position,
     )
 
-  claim @has_placed(done + 1) and @has_entries(entries, format, done + 1)
+  claim @has_placed(done + 1) and @has_tokens(tokens, format, done + 1)
 
   unfold before.has_placed(done)
   prove @has_placed(done + 1) by { unfold @has_placed(done + 1) }
-  unfold before.has_entries(earlier, format, done)
+  unfold before.has_tokens(earlier, format, done)
   prove every at, bound in @bounds {
-    format.lists(entries, bound, sorted.bucket_among(done + 1, at), @least, @shift)
+    format.lists(tokens, bound, sorted.bucket_among(done + 1, at), @least, @shift)
   } by {
     sorted.fills_up(done + 1, key)
     if at != key { sorted.starts_in_order(min(at, key) + 1, max(at, key)) }
-    unfold format.lists(entries, bound, sorted.bucket_among(done + 1, at), @least, @shift)
+    unfold format.lists(tokens, bound, sorted.bucket_among(done + 1, at), @least, @shift)
   }
 
-  unfold @has_entries(entries, format, done + 1)
+  unfold @has_tokens(tokens, format, done + 1)
 }

@@ -137,7 +137,7 @@ proof fn Index.corrects_near(self, home: Home<W>, neighborhood: u64, reach: Int)
   spec part = model.part_at(block, model.route_size(block))
   spec inside = @entered().in_part(part)
   spec above = model.above(part)
-  spec door = block * slot_count + @parts[part].entry.slot()
+  spec door = block * slot_count + @parts[part].entrance.slot()
   spec near = Marks.in_block(model, block, @bits[block] & neighborhood)
   spec left = reach - model.tree.distance(above, place)
 
@@ -156,7 +156,7 @@ proof fn Index.corrects_near(self, home: Home<W>, neighborhood: u64, reach: Int)
   model.knows_part(part)
   model.opens(part)
   @opens(part)
-  model.spans_blocks(part, @parts[part].entry.block())
+  model.spans_blocks(part, @parts[part].entrance.block())
   is_one_word(model, @bits, block)
   home.splits_block(model, @bits[block], neighborhood)
   Marks.in_block(model, block, @bits[block] & ~neighborhood).count_beyond(place, above, reach)

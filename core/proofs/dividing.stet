@@ -49,17 +49,23 @@ proof fn stays_light(tree: Rooted, piece: [Run], middle: Int, at: Int) {
   }
 }
 
-spec fn is_half_branch(tree: Rooted, piece: [Run], center: Int, runs: [Run], entry: Int) -> Bool {
-  is_branch(tree, piece, center, runs, entry)
+spec fn is_half_branch(
+  tree: Rooted,
+  piece: [Run],
+  center: Int,
+  runs: [Run],
+  entrance: Int,
+) -> Bool {
+  is_branch(tree, piece, center, runs, entrance)
     and is_connected(tree, runs)
     and has_whole_branches(tree, piece, center, runs)
-    and holds(runs, entry)
+    and holds(runs, entrance)
     and not holds(runs, center)
     and 2 * size_of(runs) <= size_of(piece)
 }
 
 spec fn Branch.is_good(self, tree: Rooted, piece: [Run], center: Int) -> Bool {
-  @size == size_of(@runs) and is_half_branch(tree, piece, center, @runs, @entry)
+  @size == size_of(@runs) and is_half_branch(tree, piece, center, @runs, @entrance)
 }
 
 spec fn Draft.is_good(self, tree: Rooted, piece: [Run], center: Int) -> Bool {
@@ -236,7 +242,7 @@ spec fn regions_of(
     path: piece.path + [first + at],
     centers,
     parent,
-    entry: branches[at].entry,
+    entrance: branches[at].entrance,
   })
 
   blocks = range_list(0, drafts.size).map(at => Region {
@@ -244,7 +250,7 @@ spec fn regions_of(
     path: piece.path + [first + branches.size + at],
     centers,
     parent,
-    entry: center,
+    entrance: center,
     block: first_block + at,
     borrows_center: at > 0,
   })

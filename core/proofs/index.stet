@@ -78,14 +78,14 @@ spec fn Part.is_of(self, model: Atlas, at: Int) -> Bool {
   model.has_part(at)
     and @first_child.int() == model.first_child(at)
     and @end_child.int() == model.end_child(at)
-    and @entry_length.int() == model.plan.parts[at].entry_length
-    and (at == 0 or is_entry(model, at, @entry))
+    and @entrance_length.int() == model.plan.parts[at].entrance_length
+    and (at == 0 or is_entrance(model, at, @entrance))
 }
 
-spec fn is_entry<W: Word>(model: Atlas, at: Int, home: Home<W>) -> Bool {
+spec fn is_entrance<W: Word>(model: Atlas, at: Int, home: Home<W>) -> Bool {
   opaque
   home.is_of(model)
-    and home.place(model) == model.entry(at)
+    and home.place(model) == model.entrance(at)
     and model.is_in(home.position(), at)
     and (model.is_piece(at) or home.spread() == slot_count - 1)
 }
@@ -120,16 +120,16 @@ proof fn Index.opens(self, at: Int) {
     and @parts[at].sums_up(@outer)
   claim model.first_child(at) <= model.end_child(at) <= @parts.size
   claim at == 0
-    or @is_on_route(@parts[at].entry, model.level(at), at)
-      and @parts[at].entry.place(model) == model.entry(at)
-  claim model.is_piece(at) or @parts[at].entry.spread() == slot_count - 1
+    or @is_on_route(@parts[at].entrance, model.level(at), at)
+      and @parts[at].entrance.place(model) == model.entrance(at)
+  claim model.is_piece(at) or @parts[at].entrance.spread() == slot_count - 1
   claim at == 0
-    or model.is_piece(at) == (model.level(at) < model.route_size(@parts[at].entry.block()))
+    or model.is_piece(at) == (model.level(at) < model.route_size(@parts[at].entrance.block()))
 
   unfold are_summaries(model, @parts, @nearest_ranks, @outer)
   model.knows_part(at)
   if at > 0 {
-    model.knows_route(@parts[at].entry.block(), model.level(at) - 1)
+    model.knows_route(@parts[at].entrance.block(), model.level(at) - 1)
   }
 }
 
@@ -139,36 +139,36 @@ spec fn Index.is_on_route(self, home: Home<W>, level: Int, part: Int) -> Bool {
     and @atlas().part_at(home.block(), level) == part
 }
 
-proof fn has_entry(model: Atlas, at: Int, most: Int) {
+proof fn has_entrance(model: Atlas, at: Int, most: Int) {
   spec part = model.plan.parts[at]
   spec position = if part.is_block() {
     part.blocks.start * slot_count + layout.center_slot(model, part.blocks.start)
   } else {
-    model.position_of(model.tree.place_of(part.entry))
+    model.position_of(model.tree.place_of(part.entrance))
   }
 
   require model.has_part(at), fits_words(model.tree, model.plan, most)
 
-  claim model.tree.has(part.entry)
+  claim model.tree.has(part.entrance)
     and (not part.is_block() or layout.center_slot(model, part.blocks.start) < slot_count)
-  claim part.children.start <= part.children.end <= most and 0 <= part.entry_length <= most
+  claim part.children.start <= part.children.end <= most and 0 <= part.entrance_length <= most
   claim at == 0
     or model.is_slot(position)
-      and model.place(position) == model.entry(at)
+      and model.place(position) == model.entrance(at)
       and model.is_in(position, at)
 
   model.knows_part(at)
   if at == 0 { return }
 
-  (parent, above, entry) = (model.parent(at), model.above(at), model.entry(at))
+  (parent, above, entrance) = (model.parent(at), model.above(at), model.entrance(at))
   if part.is_block() {
     layout.opens_block(model, part.blocks.start)
   } else {
     model.finds_part(position, at)
-    prove part.entry_length <= most by {
+    prove part.entrance_length <= most by {
       model.opens_child(parent, at)
-      model.tree.finds_way(above, entry)
-      model.tree.follows_way(above, entry)
+      model.tree.finds_way(above, entrance)
+      model.tree.follows_way(above, entrance)
     }
   }
 }

@@ -90,14 +90,14 @@ pub proof fn opens_block(model: Atlas, block: Int) {
     and model.plan.runs[planned.runs.start..planned.runs.end] == region.runs
   claim regions.is_connected(model.tree, region.runs)
     and planned.center_slot < size_of(region.runs) <= slot_count
-  claim nth_place(region.runs, planned.center_slot) == region.entry
-    and held(region.runs, 0, region.entry) == planned.center_slot
+  claim nth_place(region.runs, planned.center_slot) == region.entrance
+    and held(region.runs, 0, region.entrance) == planned.center_slot
   claim planned.owns_center != region.borrows_center
     and every gate in planned.lower_gates { gate < size_of(region.runs) }
   claim planned.route.end - planned.route.start == model.route_size(block)
 
   model.knows_block(block)
-  is_nth(region.runs, region.entry)
+  is_nth(region.runs, region.entrance)
 }
 
 spec fn is_block<W: Word>(model: Atlas, at: Int, block: Block<W>) -> Bool {

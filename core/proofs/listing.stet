@@ -199,26 +199,26 @@ proof fn reaches_slot(model: Atlas, from: Int, via: Int, position: Int) {
   model.knows_block(position / slot_count)
 }
 
-// The way into one of some siblings goes on from their center through its entry.
+// The way into one of some siblings goes on from their center through its entrance.
 proof fn enters_sibling(model: Atlas, from: Int, run: Siblings, own: Int) {
-  spec (center, entry) = (model.center(run.piece), model.entry(own))
+  spec (center, entrance) = (model.center(run.piece), model.entrance(own))
 
   require model.tree.has(from), run.are_of(model, from), run.first <= own < run.end
   require lie_beyond(model, run.first, run.end, from, center)
 
   claim lie_beyond(model, run.first, own, from, center)
     and lie_beyond(model, own + 1, run.end, from, center)
-  claim lie_beyond(model, own, own + 1, from, entry)
-  claim run.away + model.plan.parts[own].entry_length
-    == model.tree.distance(entry, from)
+  claim lie_beyond(model, own, own + 1, from, entrance)
+  claim run.away + model.plan.parts[own].entrance_length
+    == model.tree.distance(entrance, from)
     <= greatest_distance(model.bits)
 
   all = Marks.everywhere(model)
   model.knows_child(run.piece, own)
   model.knows_part(own)
   splits_beyond(model, run.piece, run.first, own, run.end, from, center)
-  all.go_by_entry(own)
-  if model.is_piece(own) { reaches_place(model, from, center, own, entry) }
+  all.go_by_entrance(own)
+  if model.is_piece(own) { reaches_place(model, from, center, own, entrance) }
 }
 
 proof fn splits_beyond(

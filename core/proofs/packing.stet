@@ -1,18 +1,18 @@
-// What an entry stands for, and why comparing two entries compares their distances.
+// What a token stands for, and why comparing two tokens compares their distances.
 part of packing
 
-pub spec fn Packing.is_entry(self, entry: Int, offset: Int, shift: Shift, position: Int) -> Bool {
+pub spec fn Packing.is_token(self, token: Int, offset: Int, shift: Shift, position: Int) -> Bool {
   opaque
-  0 <= entry <= Int.max_value()
+  0 <= token <= Int.max_value()
     and 0 <= offset <= Int.max_value()
-    and entry & @last_position() == position
-    and entry >> @position_bits == fraction_of(offset, shift, @lost_bits(shift))
+    and token & @last_position() == position
+    and token >> @position_bits == fraction_of(offset, shift, @lost_bits(shift))
 }
 
-// Whether the entries from `start` are for these items.
+// Whether the tokens from `start` are for these items.
 pub spec fn Packing.lists(
   self,
-  entries: [W],
+  tokens: [W],
   start: Int,
   listed: [Item],
   least: Int,
@@ -23,35 +23,35 @@ pub spec fn Packing.lists(
   claim result or not listed.is_empty()
 
   every at, item in listed {
-    0 <= start + at < entries.size
-      and @is_entry(entries[start + at].int(), item.distance - least, shift, item.position)
+    0 <= start + at < tokens.size
+      and @is_token(tokens[start + at].int(), item.distance - least, shift, item.position)
   }
 }
 
-// How an entry compares with the last one that could have some distance in the same bucket.
+// How a token compares with the last one that could have some distance in the same bucket.
 pub proof fn Packing.compares(
   self,
-  entry: Int,
+  token: Int,
   offset: Int,
   position: Int,
   edge: Int,
   left: Int,
   shift: Shift,
 ) {
-  spec is_at_edge = entry | @last_position() == edge
+  spec is_at_edge = token | @last_position() == edge
 
-  require @is_entry(entry, offset, shift, position), @is_entry(edge, left, shift, @last_position())
+  require @is_token(token, offset, shift, position), @is_token(edge, left, shift, @last_position())
   require bucket_of(offset, shift) == bucket_of(left, shift)
 
-  claim entry & @last_position() == position
+  claim token & @last_position() == position
   claim if is_at_edge {
-    entry <= edge and (offset == left or @lost_bits(shift) > 0)
+    token <= edge and (offset == left or @lost_bits(shift) > 0)
   } else {
-    (entry <= edge) == (offset <= left)
+    (token <= edge) == (offset <= left)
   }
 
   compares_fractions(min(offset, left), max(offset, left), shift, @lost_bits(shift))
-  compares_entries(entry, edge, @position_bits)
+  compares_tokens(token, edge, @position_bits)
 }
 
 proof fn compares_fractions(a: Int, b: Int, shift: Shift, lost_bits: Int) {
@@ -65,11 +65,11 @@ proof fn compares_fractions(a: Int, b: Int, shift: Shift, lost_bits: Int) {
   prove a == b or a & mask < b & mask by bits
 }
 
-proof fn compares_entries(entry: Int, edge: Int, bits: PositionBits) {
+proof fn compares_tokens(token: Int, edge: Int, bits: PositionBits) {
   spec last = (1 << bits) - 1
 
-  require 0 <= entry <= Int.max_value(), 0 <= edge <= Int.max_value(), edge & last == last
+  require 0 <= token <= Int.max_value(), 0 <= edge <= Int.max_value(), edge & last == last
 
-  claim (entry <= edge) == (entry >> bits <= edge >> bits) by bits
-  claim (entry | last == edge) == (entry >> bits == edge >> bits) by bits
+  claim (token <= edge) == (token >> bits <= edge >> bits) by bits
+  claim (token | last == edge) == (token >> bits == edge >> bits) by bits
 }

@@ -56,10 +56,10 @@ pub spec fn PartPlan.describes(self, tree: Rooted, region: Region) -> Bool {
     and @level == region.path.size
     and @level == region.centers.size
     and if @level > 0 {
-      @entry == tree.node(region.entry)
-        and @entry_length == tree.distance(region.above(), region.entry)
+      @entrance == tree.node(region.entrance)
+        and @entrance_length == tree.distance(region.above(), region.entrance)
     } else {
-      @entry == 0 and @entry_length == 0
+      @entrance == 0 and @entrance_length == 0
     }
 }
 
@@ -93,7 +93,7 @@ pub spec fn Plan.has_block(self, tree: Rooted, region: Region) -> Bool {
     and @runs[block.runs.start..block.runs.end] == region.runs
     and size_of(region.runs) <= slot_count
     and (every gate in block.lower_gates { gate < size_of(region.runs) })
-    and block.center_slot == held(region.runs, 0, region.entry)
+    and block.center_slot == held(region.runs, 0, region.entrance)
     and block.owns_center != region.borrows_center
     and block.route.start + region.path.size == block.route.end
     and block.route.end <= @steps.size
@@ -168,7 +168,10 @@ spec fn Plan.has_branch(
 }
 
 spec fn Branch.is_of(self, region: Region) -> Bool {
-  region.block < 0 and region.runs == @runs and region.entry == @entry and @size == size_of(@runs)
+  region.block < 0
+    and region.runs == @runs
+    and region.entrance == @entrance
+    and @size == size_of(@runs)
 }
 
 spec fn Piece.is_of(self, tree: Rooted, region: Region) -> Bool {
@@ -220,10 +223,10 @@ proof fn fits_exits(
   require child.is_child(tree, outer, center, part), tree.spans_at_most(Int.max_value())
   claim every level, exit in piece.exits {
     holds(child.runs, exit.place)
-      or tree.distance(center, child.entry) + beyond[level] <= Int.max_value()
+      or tree.distance(center, child.entrance) + beyond[level] <= Int.max_value()
   } by {
-    exits_by(tree, piece.runs, exit, outer.centers[level], child.entry)
-    leaves_by_center(tree, piece.runs, center, child.runs, child.entry, exit.place)
+    exits_by(tree, piece.runs, exit, outer.centers[level], child.entrance)
+    leaves_by_center(tree, piece.runs, center, child.runs, child.entrance, exit.place)
   }
 }
 
@@ -268,17 +271,17 @@ proof fn keeps_exits(
     holds(piece.runs, center),
     are_beyond(tree, outer, center, beyond)
   require child.is_child(tree, outer, center, way_in.part)
-  require way_in.place == child.entry, way_in.distance == tree.distance(center, child.entry)
+  require way_in.place == child.entrance, way_in.distance == tree.distance(center, child.entrance)
   require are_exits_of(child.runs, way_in, piece.exits, beyond, exits)
   claim are_exits(tree, child, exits)
 
   prove every at in 0..place_limit {
     if holds(child.runs, at) {
-      tree.distance(center, at) == way_in.distance + tree.distance(child.entry, at)
+      tree.distance(center, at) == way_in.distance + tree.distance(child.entrance, at)
     }
   } by {
     if child.block < 0 {
-      comes_by_entry(tree, piece.runs, center, child.runs, child.entry, at)
+      comes_by_entrance(tree, piece.runs, center, child.runs, child.entrance, at)
     }
   }
 

@@ -26,7 +26,7 @@ pub spec fn Tallies.is_valid(self, model: Atlas) -> Bool {
 
 spec fn Shape.is_valid(self, model: Atlas) -> Bool {
   opaque
-  @has_bins(model, 0, @entries.size) and @is_ordered(0)
+  @has_bins(model, 0, @tokens.size) and @is_ordered(0)
 }
 
 // The group that Tallies.new returned this tally for.
@@ -81,8 +81,8 @@ proof fn Shape.opens(self, model: Atlas, at: Int) {
   }
 }
 
-proof fn Tallies.starts_counted(self, model: Atlas, end_entry: Int) {
-  require @shape().has_bins(model, 0, end_entry), @shape().is_ordered(0), end_entry == @entries.size
+proof fn Tallies.starts_counted(self, model: Atlas, end_token: Int) {
+  require @shape().has_bins(model, 0, end_token), @shape().is_ordered(0), end_token == @tokens.size
   require every bits in @bits { bits == 0 }, every stretch: Stretch { @counters.is_summed(stretch) }
   require every at in 0..@bins.size {
     @counters.value(at, true) == 0 and @counters.value(at, false) == 0
@@ -520,7 +520,7 @@ proof fn Tallies.splits_count(self, model: Atlas, outer: Tally<W>, tally: Tally<
   }
 }
 
-proof fn Tallies.compares_entries(
+proof fn Tallies.compares_tokens(
   self,
   model: Atlas,
   at: Int,
@@ -528,7 +528,7 @@ proof fn Tallies.compares_entries(
   left: Int,
   reach: Int,
   edge: Int,
-  entries: [W],
+  tokens: [W],
 ) {
   spec listed = @shape().members(at)
   spec last = @format.last_position()
@@ -536,35 +536,35 @@ proof fn Tallies.compares_entries(
   spec end = @shape().start(at + 1)
 
   require @can_search(model, at, tally, left, reach),
-    @format.is_entry(edge, left, tally.shift, last)
-  require start <= end <= @entries.size, identical(entries, @entries[start..end])
+    @format.is_token(edge, left, tally.shift, last)
+  require start <= end <= @tokens.size, identical(tokens, @tokens[start..end])
 
-  claim entries.size == listed.size and every which, item in listed {
-    spec entry = entries[which].int()
-    entry & last == item.position
+  claim tokens.size == listed.size and every which, item in listed {
+    spec token = tokens[which].int()
+    token & last == item.position
       and groups.is_item(model, tally.level, item)
-      and if entry | last == edge {
-        entry <= edge and (item.distance == reach or @format.lost_bits(tally.shift) > 0)
+      and if token | last == edge {
+        token <= edge and (item.distance == reach or @format.lost_bits(tally.shift) > 0)
       } else {
-        (entry <= edge) == (item.distance <= reach)
+        (token <= edge) == (item.distance <= reach)
       }
   }
 
   bin = @bins[at]
-  prove @shape().has_bin(model, at, @entries.size)
-  unfold @shape().has_bin(model, at, @entries.size)
+  prove @shape().has_bin(model, at, @tokens.size)
+  unfold @shape().has_bin(model, at, @tokens.size)
   bucket_is_among(model, bin.group, bin.sorting, at - tally.number())
   prove every which, item in listed {
-    spec entry = entries[which].int()
-    entry & last == item.position
-      and if entry | last == edge {
-        entry <= edge and (item.distance == reach or @format.lost_bits(tally.shift) > 0)
+    spec token = tokens[which].int()
+    token & last == item.position
+      and if token | last == edge {
+        token <= edge and (item.distance == reach or @format.lost_bits(tally.shift) > 0)
       } else {
-        (entry <= edge) == (item.distance <= reach)
+        (token <= edge) == (item.distance <= reach)
       }
   } by {
     @format.compares(
-      entries[which].int(),
+      tokens[which].int(),
       item.distance - bin.sorting.least,
       item.position,
       edge,
@@ -574,25 +574,25 @@ proof fn Tallies.compares_entries(
   }
 }
 
-spec fn up_to_edge<W: Word>(listed: [Item], entries: [W], bits: [u64], edge: Int, end: Int) -> Int {
-  if not 0 < end <= min(listed.size, entries.size) { return 0 }
-  up_to_edge(listed, entries, bits, edge, end - 1)
-    + Int(listed[end - 1].is_marked(bits) and entries[end - 1].int() <= edge)
+spec fn up_to_edge<W: Word>(listed: [Item], tokens: [W], bits: [u64], edge: Int, end: Int) -> Int {
+  if not 0 < end <= min(listed.size, tokens.size) { return 0 }
+  up_to_edge(listed, tokens, bits, edge, end - 1)
+    + Int(listed[end - 1].is_marked(bits) and tokens[end - 1].int() <= edge)
 }
 
 proof fn is_exact_edge<W: Word>(
   listed: [Item],
-  entries: [W],
+  tokens: [W],
   bits: [u64],
   edge: Int,
   reach: Int,
   end: Int,
 ) {
-  require 0 <= end <= listed.size == entries.size,
-    every at, item in listed { (entries[at].int() <= edge) == (item.distance <= reach) }
-  claim up_to_edge(listed, entries, bits, edge, end) == marked_within(listed[..end], bits, reach)
+  require 0 <= end <= listed.size == tokens.size,
+    every at, item in listed { (tokens[at].int() <= edge) == (item.distance <= reach) }
+  claim up_to_edge(listed, tokens, bits, edge, end) == marked_within(listed[..end], bits, reach)
 
-  if end > 0 { is_exact_edge(listed, entries, bits, edge, reach, end - 1) }
+  if end > 0 { is_exact_edge(listed, tokens, bits, edge, reach, end - 1) }
 }
 
 // The lookups that a sum still has to make can't make it overflow.

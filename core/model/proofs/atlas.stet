@@ -87,14 +87,14 @@ pub proof fn Atlas.knows_part(self, part: Int) {
   } else {
     @has_block(@plan.parts[part].blocks.start)
       and @part_of(@plan.parts[part].blocks.start) == part
-      and @entry(part) == @above(part)
+      and @entrance(part) == @above(part)
   }
 
   claim part == 0
-    or @tree.has(@entry(part))
-      and holds(@region(part).runs, @entry(part))
-      and @plan.parts[part].entry == @tree.node(@entry(part))
-      and @plan.parts[part].entry_length == @tree.distance(@above(part), @entry(part))
+    or @tree.has(@entrance(part))
+      and holds(@region(part).runs, @entrance(part))
+      and @plan.parts[part].entrance == @tree.node(@entrance(part))
+      and @plan.parts[part].entrance_length == @tree.distance(@above(part), @entrance(part))
 
   @opens(part)
   if part > 0 { @opens_child(parent, part) }
@@ -275,19 +275,20 @@ pub proof fn Atlas.parts_at(self, from: Int, to: Int, level: Int) {
   @tree.is_symmetric(@place(from), @place(to))
 }
 
-// The way from the center above a part is through its entry.
+// The way from the center above a part is through its entrance.
 pub proof fn Atlas.enters(self, part: Int, position: Int) {
-  spec (above, entry, place) = (@above(part), @entry(part), @place(position))
+  spec (above, entrance, place) = (@above(part), @entrance(part), @place(position))
 
   require @has_part(part), part > 0, @is_slot(position), @is_in(position, part)
 
-  claim @tree.distance(above, place) == @tree.distance(above, entry) + @tree.distance(entry, place)
+  claim @tree.distance(above, place)
+    == @tree.distance(above, entrance) + @tree.distance(entrance, place)
 
   piece = @parent(part)
   @opens_child(piece, part)
   @holds_place(position, @level(part))
-  if entry != above {
-    comes_by_entry(@tree, @region(piece).runs, above, @region(part).runs, entry, place)
+  if entrance != above {
+    comes_by_entrance(@tree, @region(piece).runs, above, @region(part).runs, entrance, place)
   }
 }
 
