@@ -3,6 +3,10 @@
 part proofs/blocks, proofs/centers
 
 import masks
+import ./bitmasks {
+  bits_between, counts_ones, has_no_ones, last_bit_up_to, ones, ones_before, splits_ones,
+  take_first_bit,
+}
 import ./links { Preorder }
 import ./runs {
   Run, count_before, counts_all, counts_up_to, held, held_splits, place_limit, holds, is_nth,
@@ -13,9 +17,12 @@ import ./model/atlas
 import ./model/regions { connects, is_all_under_top, is_centroid, is_connected }
 import ./model/rooted { Rooted }
 
-pub const slot_count = 64
+// A block has a slot for each bit of a u64.
+pub const slot_bits = 6
+pub const slot_count = 1 << slot_bits
+pub const last_slot = slot_count - 1
 
-// A node's position in its block, in preorder. Slot 0 is the block's top.
+// A node's number in its block, in preorder. Slot 0 is the block's top.
 pub type Slot = Int where 0 <= it < slot_count
 
 // Every path out of a block leaves by one of three gates. Gate 0 is its top.
@@ -107,36 +114,11 @@ inline fn Block.turn_between(self, a: Slot, b: Slot) -> Slot {
   turn
 }
 
-// Bit 0 counts as set.
-inline fn last_bit_up_to(bits: u64, last: Slot) -> Slot {
-  claim result <= last and (result == 0 or has_bit(bits, result))
-  claim every later in 0..slot_count {
-    if result < later <= last { not has_bit(bits, later) }
-  }
-
-  ((bits & (u64.max_value() >> (63 - last))) | 1).bit_width() - 1
-}
-
 pub inline fn Block.distance(self, a: Slot, b: Slot) -> Int {
   claim result == @gap(a, b)
 
   turn = @depths[@turn_between(a, b)].int()
   (@depths[a].int() - turn) + (@depths[b].int() - turn)
-}
-
-// Clears the lowest bit that's set, and returns its position.
-pub inline fn take_first_bit(edit bits: u64) -> Slot {
-  require bits != 0
-  claim bits < old bits and has_bit(old bits, result)
-  claim every at in 0..slot_count {
-    has_bit(bits, at) == (has_bit(old bits, at) and at != result)
-  }
-
-  claim every at in 0..result { not has_bit(old bits, at) }
-
-  first = masks.first_set_bit(bits)
-  bits = masks.clear_first_set_bit(bits)
-  first
 }
 
 // Returns how much farther a slot is than the top from whatever lies beyond a gate. That's
@@ -254,14 +236,7 @@ inline fn Block.center_of(self, piece: u64, top: ProofOnly<Int>) -> Slot {
   center
 }
 
-fn Block.subtree(self, slot: Slot) -> u64 { slots_between(slot, @ends[slot]) }
-
-inline fn slots_between(start: Slot, end: u8) -> u64 {
-  claim every at in 0..slot_count { has_bit(result, at) == (start <= at < end) }
-
-  from_start = u64.max_value() <<% start
-  if end >= slot_count { from_start } else { from_start & ~(u64.max_value() <<% end) }
-}
+fn Block.subtree(self, slot: Slot) -> u64 { bits_between(slot, @ends[slot]) }
 
 // Returns a slot's depth, and that of its turn for each lower gate.
 pub inline fn Block.depths_at(self, slot: Slot) -> (W, [W; 2]) {

@@ -2,7 +2,8 @@
 part proofs/groups
 
 import masks
-import ./blocks { slot_count, take_first_bit }
+import ./bitmasks { take_first_bit }
+import ./blocks { slot_count }
 import ./buckets { Buckets }
 import ./layout { Layout }
 import ./packing { Packing }
@@ -27,7 +28,7 @@ pub simd fn Group.of<W: Word>(span: Span, level: u8, laid_out: Layout<W>) -> Gro
 
     members = laid_out.members_in(block)
     proof {
-      blocks.counts_ones(members)
+      bitmasks.counts_ones(members)
       counts_members(laid_out.atlas, span.start, block, members, slot_count)
     }
 

@@ -11,7 +11,8 @@ pub module
 part index/changing, index/counting, index/covering, index/listing, index/ranking
 part proofs/counting, proofs/covering, proofs/index, proofs/listing, proofs/ranking
 
-import ./blocks { slot_count, take_first_bit }
+import ./bitmasks { bit_count, set_bit_if, take_first_bit, take_last_bit }
+import ./blocks { slot_count }
 import ./census { Census, first_pooled }
 import ./extremes { Extremes, ExtremesTable }
 import ./layout { Home, Layout, Step, fits_words }
@@ -165,28 +166,4 @@ fn parent_at<W: Word>(route: [Step<W>], level: Size) -> Int {
   proved require level < route.size
 
   if level == 0 { 0 } else { route[level - 1].part() }
-}
-
-inline fn note_if(edit levels: u64, is_set: Bool, level: Size) {
-  require level < 64
-  claim every at in 0..64 {
-    has_bit(levels, at) == (has_bit(old levels, at) or is_set and at == level)
-  }
-
-  levels |= u64(Int(is_set)) << level
-}
-
-inline fn take_last_bit(edit levels: u64) -> Size {
-  require levels != 0
-  claim levels < old levels
-  claim has_bit(old levels, result)
-  claim every at in 0..64 {
-    has_bit(levels, at) == (has_bit(old levels, at) and at != result)
-  }
-
-  claim every at in 0..64 { at < result or not has_bit(levels, at) }
-
-  last = levels.bit_width() - 1
-  levels ^= u64(1) << last
-  last
 }

@@ -2,7 +2,8 @@
 part proofs/layout
 
 import parallel
-import ./blocks { Block, Slot, has_short_blocks, is_spread, slot_count, take_first_bit }
+import ./bitmasks { first_bits, take_first_bit }
+import ./blocks { Block, Slot, has_short_blocks, is_spread, last_slot, slot_bits, slot_count }
 import ./links { Preorder }
 import ./plan { Plan, Span }
 import ./runs { count_before, held, is_nth, nth_place, size_of }
@@ -13,9 +14,9 @@ import ./model/regions
 import ./model/rooted
 
 // A node's position is its block's number times slot_count, plus its slot.
-pub fn block_of(position: Int) -> Int { position >> 6 }
+pub fn block_of(position: Int) -> Int { position >> slot_bits }
 
-pub fn slot_of(position: Int) -> Slot { position & 63 }
+pub fn slot_of(position: Int) -> Slot { position & last_slot }
 
 // A step of a plan's route, in two words.
 pub type Step<W: Word> { part_and_gate: W, from_top: W }
@@ -45,13 +46,13 @@ pub fn Home.of_first_slot() -> Home<W> {
   Home { code: W.zero(), depth: W.zero(), turn_depths: [W.zero(); 2] }
 }
 
-pub fn Home.position(self) -> Int { @code.int() >> 6 }
+pub fn Home.position(self) -> Int { @code.int() >> slot_bits }
 
 pub fn Home.block(self) -> Int { block_of(@position()) }
 
 pub fn Home.slot(self) -> Slot { slot_of(@position()) }
 
-pub fn Home.spread(self) -> Slot { @code.int() & 63 }
+pub fn Home.spread(self) -> Slot { @code.int() & last_slot }
 
 // Returns some of the block's slots. The way to any of the others is through the block's center.
 pub inline fn Home.neighborhood(self) -> u64 {
@@ -59,7 +60,7 @@ pub inline fn Home.neighborhood(self) -> u64 {
 
   spread = @spread()
   (u64.max_value() <<% max(@slot() - spread, 0))
-    & (u64.max_value() >> max(63 - @slot() - spread, 0))
+    & (u64.max_value() >> max(last_slot - @slot() - spread, 0))
 }
 
 pub inline fn Home.detours(self) -> Detours<W> {
@@ -160,7 +161,7 @@ fn members_of(plan: Plan, model: ProofOnly<Atlas>) -> List<u64> {
 
     proof opens_block(model, block)
     size = count_before(plan.runs[planned.runs.start..planned.runs.end], u32.max_value())
-    bits = first_slots(size, planned.center_slot, planned.owns_center)
+    bits = first_bits(size, planned.center_slot, planned.owns_center)
     prove every slot in 0..slot_count {
       has_bit(bits, slot) == model.is_member(block * slot_count + slot)
     } by {
@@ -171,15 +172,6 @@ fn members_of(plan: Plan, model: ProofOnly<Atlas>) -> List<u64> {
   }
 
   members
-}
-
-inline fn first_slots(size: Int, center: Slot, has_center: Bool) -> u64 {
-  require 0 < size <= slot_count
-  claim every slot in 0..slot_count {
-    has_bit(result, slot) == (slot < size and (has_center or slot != center))
-  }
-
-  (u64.max_value() >> (slot_count - size)) & ~(u64(Int(not has_center)) << center)
 }
 
 inline fn block_at<W: Word>(

@@ -56,7 +56,11 @@ simd fn Index.enter_mark(edit self, node: u32) {
     @census.prefetch(step.part())
     @parts.prefetch(step.part())
     (seen, known) = (Extremes<W>.of(step.distance(detours), node), @outer.at(step.part()))
-    note_if(edit improved, (seen.nearest < known.nearest) | (seen.farthest < known.farthest), level)
+    set_bit_if(
+      edit improved,
+      (seen.nearest < known.nearest) | (seen.farthest < known.farthest),
+      level,
+    )
     proof {
       changes_part(after, before, home.position(), level)
       is_fresh(@outer, before, 0, step.part())
@@ -66,7 +70,10 @@ simd fn Index.enter_mark(edit self, node: u32) {
   proof starts_pending(@outer, before, after, home.position(), improved)
   while improved != 0 {
     invariant @has_summaries() and are_fresh_or_pending(@outer, before, after, block, improved)
-    invariant every unused in @atlas().route_size(block)..64 { not has_bit(improved, unused) }
+    invariant every unused in @atlas().route_size(block)..bit_count {
+      not has_bit(improved, unused)
+    }
+
     decreases improved
 
     spec (earlier, pending) = (self, improved)
@@ -129,7 +136,7 @@ simd fn Index.enter_unmark(edit self, node: u32) {
     @parts.prefetch(step.part())
     known = @outer.at(step.part())
     was_extreme = (W.node_of(known.nearest) == node) | (W.node_of(known.farthest) == node)
-    note_if(edit stale, was_extreme, level)
+    set_bit_if(edit stale, was_extreme, level)
     proof {
       changes_part(before, after, home.position(), level)
       is_fresh(@outer, before, 0, step.part())
@@ -140,7 +147,7 @@ simd fn Index.enter_unmark(edit self, node: u32) {
   proof starts_pending(@outer, before, after, home.position(), stale)
   while stale != 0 {
     invariant @has_summaries() and are_fresh_or_pending(@outer, before, after, block, stale)
-    invariant every unused in @atlas().route_size(block)..64 { not has_bit(stale, unused) }
+    invariant every unused in @atlas().route_size(block)..bit_count { not has_bit(stale, unused) }
     decreases stale
 
     spec (earlier, pending) = (self, stale)

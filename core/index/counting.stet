@@ -52,13 +52,13 @@ inline fn Index.add_within(self, edit sum: Sum<W>, home: Home<W>, reach: Int) {
 
     out_of_reach = W.rank(reach - step.distance(detours), 0) + W.rank(1, 0)
     proof @may_skip(home, reach, level)
-    note_if(edit reached, @nearest_ranks[at] < out_of_reach, level)
+    set_bit_if(edit reached, @nearest_ranks[at] < out_of_reach, level)
     at = step.part()
   }
 
   var coming = reached
   while coming != 0 {
-    invariant every unused in route.size..64 { not has_bit(coming, unused) }
+    invariant every unused in route.size..bit_count { not has_bit(coming, unused) }
     decreases coming
 
     level = take_first_bit(edit coming)

@@ -253,12 +253,3 @@ proof fn Block.has_spread(self, tree: Rooted, runs: [Run], center: Slot, start: 
     tree.goes_down(child, nth_place(runs, other))
   }
 }
-
-// The number of bits that are set, among those before `end`.
-pub spec fn ones_before(bits: u64, end: Int) -> Int {
-  claim 0 <= result <= max(end, 0)
-
-  if end <= 0 { 0 } else { ones_before(bits, end - 1) + Int(has_bit(bits, end - 1)) }
-}
-
-pub proof fn counts_ones(bits: u64) { claim bits.count_ones() == ones_before(bits, slot_count) }

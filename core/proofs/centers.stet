@@ -1,8 +1,6 @@
 // Why the pieces inside a block halve too. Each is a set of slots, as the bits of a word.
 part of blocks
 
-spec fn ones(bits: u64) -> Int { ones_before(bits, slot_count) }
-
 spec fn Block.end(self, slot: Int) -> Int { @ends.get(slot) else 0 }
 
 pub spec fn Block.is_nested(self) -> Bool {
@@ -45,35 +43,6 @@ spec fn Block.is_piece(self, piece: u64, top: Int) -> Bool {
         and every above in top..slot { has_bit(piece, above) or @end(above) <= slot }
     }
   }
-}
-
-proof fn has_no_ones(bits: u64, start: Int, end: Int) {
-  require start <= end, every at in start..end { not has_bit(bits, at) }
-  decreases end - start
-  claim ones_before(bits, end) == ones_before(bits, start)
-
-  if start < end { has_no_ones(bits, start, end - 1) }
-}
-
-proof fn splits_ones(all: u64, inside: u64, outside: u64, start: Int, end: Int, done: Int) {
-  require 0 <= start <= end, done <= slot_count
-  require every at in 0..slot_count {
-    has_bit(inside, at) == (has_bit(all, at) and start <= at < end)
-      and has_bit(outside, at) == (has_bit(all, at) and not start <= at < end)
-  }
-
-  claim ones_before(inside, done)
-    == ones_before(all, min(end, done)) - ones_before(all, min(start, done))
-  claim ones_before(outside, done) == ones_before(all, done) - ones_before(inside, done)
-
-  if done > 0 { splits_ones(all, inside, outside, start, end, done - 1) }
-}
-
-pub proof fn masks_bits(bits: u64, mask: u64) {
-  claim every at in 0..slot_count {
-    has_bit(bits & mask, at) == (has_bit(bits, at) and has_bit(mask, at))
-      and has_bit(bits & ~mask, at) == (has_bit(bits, at) and not has_bit(mask, at))
-  } by bits
 }
 
 proof fn Block.splits_piece(self, piece: u64, slot: Slot) {

@@ -19,7 +19,7 @@ spec fn Index.are_reached(
   first: Int,
   end: Int,
 ) -> Bool {
-  (every level in 0..64 { first <= level < end or not has_bit(levels, level) })
+  (every level in 0..bit_count { first <= level < end or not has_bit(levels, level) })
     and every level in first..end { has_bit(levels, level) or @adds_nothing(home, reach, level) }
 }
 

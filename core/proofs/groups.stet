@@ -65,7 +65,7 @@ proof fn counts_members(model: Atlas, first: Int, block: Int, members: u64, end:
   require every slot in 0..slot_count { has_bit(members, slot) == model.is_member(here + slot) }
 
   claim member_count(model, start, here + end)
-    == member_count(model, start, here) + blocks.ones_before(members, end)
+    == member_count(model, start, here) + bitmasks.ones_before(members, end)
 
   if end > 0 { counts_members(model, first, block, members, end - 1) }
 }

@@ -283,7 +283,7 @@ spec fn are_noted<W: Word>(
   levels: u64,
   first: Int,
 ) -> Bool {
-  (every level in all.atlas.route_size(block)..64 { not has_bit(levels, level) })
+  (every level in all.atlas.route_size(block)..bit_count { not has_bit(levels, level) })
     and every level in first..all.atlas.route_size(block) {
       has_bit(levels, level) or has_extremes_of(outer, all, all.atlas.part_at(block, level + 1))
     }
@@ -372,7 +372,7 @@ proof fn settles<W: Word>(
 
   require are_fresh_or_pending(earlier, before, after, block, more),
     after.atlas.level(part) == level + 1
-  require every at in 0..64 { has_bit(fewer, at) == (has_bit(more, at) and at != level) }
+  require every at in 0..bit_count { has_bit(fewer, at) == (has_bit(more, at) and at != level) }
   require keeps_others(earlier, outer, after.atlas, part), has_extremes_of(outer, after, part)
 
   claim are_fresh_or_pending(outer, before, after, block, fewer)
@@ -387,7 +387,7 @@ proof fn ends_pending<W: Word>(
   level: Int,
 ) {
   require are_fresh_or_pending(outer, before, after, block, levels),
-    every at in 0..64 { at < level or not has_bit(levels, at) }
+    every at in 0..bit_count { at < level or not has_bit(levels, at) }
   claim are_fresh(outer, after, level)
 }
 

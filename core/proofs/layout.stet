@@ -241,7 +241,7 @@ pub proof fn Home.splits_block(self, model: Atlas, bits: u64, neighborhood: u64)
   claim far.are_beyond(@place(model), model.above(model.part_of(@block())))
   claim @spread() < slot_count - 1 or far.is_empty()
 
-  blocks.masks_bits(bits, neighborhood)
+  bitmasks.masks_bits(bits, neighborhood)
   center = model.above(model.part_of(@block()))
   opens_block(model, @block())
   model.knows_block(@block())
