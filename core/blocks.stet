@@ -12,7 +12,7 @@ import ./runs {
   Run, count_before, counts_all, counts_up_to, held, held_splits, place_limit, holds, is_nth,
   keeps_order, nth_place, size_of, starts_at_top, top_of,
 }
-import ./words { Word, word }
+import ./words { Word, cache_line_size, u32s_per_line, word }
 import ./model/atlas
 import ./model/regions { connects, is_all_under_top, is_centroid, is_connected }
 import ./model/rooted { Rooted }
@@ -247,19 +247,22 @@ pub inline fn Block.depths_at(self, slot: Slot) -> (W, [W; 2]) {
 pub inline fn Block.prefetch(self, slots: u64) {
   @prefetch_distances(slots)
   (first, last) = (slots.trailing_zeros(), slots.bit_width() - 1)
-  for ahead in 0..slot_count by 16 { @nodes.prefetch(min(first + ahead, last)) }
+  for ahead in 0..slot_count by u32s_per_line { @nodes.prefetch(min(first + ahead, last)) }
 }
 
 pub inline fn Block.prefetch_distances(self, slots: u64) {
   @ends.prefetch(0)
   @depths.prefetch(0)
   (first, last) = (slots.trailing_zeros(), slots.bit_width() - 1)
-  for ahead in 0..slot_count by 16 { @depths.prefetch(min(first + ahead, last)) }
+  for ahead in 0..slot_count by u32s_per_line { @depths.prefetch(min(first + ahead, last)) }
 }
 
+// A slot's turns take a byte for each lower gate.
+const turns_per_line = cache_line_size / lower_gate_count
+
 pub inline fn Block.prefetch_detours(self) {
-  for slot in 0..slot_count by 32 { @turns.prefetch(slot) }
-  for slot in 0..slot_count by 16 { @depths.prefetch(slot) }
+  for slot in 0..slot_count by turns_per_line { @turns.prefetch(slot) }
+  for slot in 0..slot_count by u32s_per_line { @depths.prefetch(slot) }
 }
 
 // Returns how many slots either way each slot's branch of the center goes.

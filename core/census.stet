@@ -9,7 +9,7 @@ import ./blocks { slot_count }
 import ./groups { Group }
 import ./layout { Home, Layout }
 import ./plan { Plan, Span }
-import ./tallies { BucketSize, Recount, Sum, Tallies, Tally }
+import ./tallies { BucketSize, Recount, Sum, Tallies, Tally, max_sum }
 import ./words { Sign, Word, word }
 import ./model/atlas { Atlas }
 import ./model/marks { Marks, are_member_bits, toggled, toggles }
@@ -308,7 +308,7 @@ pub inline fn Census.add_piece(
 ) {
   spec model = laid_out.atlas
   proved require @can_ask(laid_out, part, level) and @has_tally(part) and @can_answer(sum, model)
-  proved require @value_of(sum).abs() <= 1 << 60
+  proved require @value_of(sum).abs() <= max_sum
   claim @can_answer(sum, model)
   claim @value_of(sum)
     == @value_of(old sum) + sign * @marks(model).in_part(part).count(model.above(part), reach)
@@ -337,7 +337,7 @@ pub inline fn Census.add_pool(
   proved require @can_ask(laid_out, start, level) and @can_answer(sum, model)
   proved require @pools.get(model.parent(start))?.first == start
     and end == model.end_child(model.parent(start))
-  proved require @value_of(sum).abs() <= 1 << 60
+  proved require @value_of(sum).abs() <= max_sum
   claim @can_answer(sum, model)
   claim @value_of(sum)
     == @value_of(old sum) + @marks(model).under(start, end).count(model.above(start), reach)
@@ -350,7 +350,7 @@ pub inline fn Census.add_pool(
 }
 
 pub inline fn Census.finish(self, edit sum: Sum<W>, laid_out: Layout<W>) -> Int {
-  proved require @can_answer(sum, laid_out.atlas) and @value_of(sum).abs() <= 1 << 60
+  proved require @can_answer(sum, laid_out.atlas) and @value_of(sum).abs() <= max_sum
   claim result == @value_of(old sum)
 
   @tallies.answer(edit sum, laid_out)

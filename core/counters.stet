@@ -7,6 +7,10 @@ import ./model/towers { Tower }
 const group_bits = 6
 const group_size = 1 << group_bits
 
+// A sum reads this many words at a time, so that its inner loop has a fixed length and uses
+// vectors.
+const cells_per_pass = 32
+
 // The `count` counters from `first`. Most stretches count in bytes, so that they stay in the cache.
 pub data Stretch { first: Size, count: u32, is_in_bytes: Bool }
 
@@ -155,15 +159,15 @@ inline fn Counters.sum(self, start: Size, end: Size, is_in_bytes: Bool) -> Int {
     while at < end {
       invariant start <= at and total == @exact_sum(start, min(at, end), false)
 
-      (cells, wanted) = (@cells[at..at + 32], i32(min(end - at, 32)))
+      (cells, wanted) = (@cells[at..at + cells_per_pass], i32(min(end - at, cells_per_pass)))
       var sum = 0
-      for lane in 0..32 {
+      for lane in 0..cells_per_pass {
         invariant total + sum == @exact_sum(start, min(at + lane, end), false)
 
         sum += if i32(lane) < wanted { cells[lane].int() } else { 0 }
       }
 
-      (total, at) = (total + sum, at + 32)
+      (total, at) = (total + sum, at + cells_per_pass)
     }
   }
 

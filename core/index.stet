@@ -18,9 +18,9 @@ import ./extremes { Extremes, ExtremesTable }
 import ./layout { Home, Layout, Step, fits_words }
 import ./leads { Lead, Leads, Question, Siblings, lie_beyond, weight_inside, weight_of }
 import ./links { Preorder }
-import ./plan { Plan }
+import ./plan { Plan, max_route_size }
 import ./runs
-import ./tallies { BucketSize, Sum }
+import ./tallies { BucketSize, Sum, max_sum }
 import ./words { Sign, Word, absent_rank, exact, farther, greatest_distance, scaled, signed, word }
 import ./model/atlas { Atlas, can_rank }
 import ./model/marks {

@@ -5,7 +5,7 @@ import parallel
 import ./bitmasks { first_bits, take_first_bit }
 import ./blocks { Block, Slot, has_short_blocks, is_spread, last_slot, slot_bits, slot_count }
 import ./links { Preorder }
-import ./plan { Plan, Span }
+import ./plan { Plan, Span, max_route_size }
 import ./runs { count_before, held, is_nth, nth_place, size_of }
 import ./words { Sign, Word, absent_rank, exact, signed, word }
 import ./model/atlas { Atlas, can_rank }
@@ -92,7 +92,9 @@ pub fn Layout.new(take tree: Preorder, plan: Plan) -> Layout<W> {
   claim result.atlas.tree == tree.model and result.atlas.plan == plan
 
   model: ProofOnly<Atlas> = proof_only(Atlas.of(tree.model, plan, W.bits))
-  prove every at, block in plan.blocks { 0 <= block.route.end - block.route.start <= 33 } by {
+  prove every at, block in plan.blocks {
+    0 <= block.route.end - block.route.start <= max_route_size
+  } by {
     opens_block(model, at)
     model.has_short_route(at)
   }

@@ -244,6 +244,10 @@ fn places_along(around: Tour, node_count: Size) -> List<Place> {
   places
 }
 
+// A place's link is prefetched this far ahead. It only has to be far enough for the link to arrive
+// from memory in time, so the exact number isn't important.
+const places_ahead = 24
+
 // Replaces each place's arc with the node that it leads to, and notes its length and its other end.
 fn read_arcs(
   links: [Link],
@@ -259,7 +263,7 @@ fn read_arcs(
   }
 
   for at in skip..places.size {
-    if places.get(at + 24) is some(coming) { links.prefetch(coming.node / 2) }
+    if places.get(at + places_ahead) is some(coming) { links.prefetch(coming.node / 2) }
     arc = places[at].node
     link = links[arc / 2]
     places[at].node = u32([link.to, link.from][arc % 2])

@@ -50,6 +50,13 @@ pub data BlockPlan {
 // distance to it from the block's top.
 pub data StepPlan { part: Size, gate: u8, distance: Int }
 
+// A tree's size fits in 32 bits, and each piece has at most half the nodes of the one that it's in.
+// So no piece is at a deeper level than this.
+const max_piece_level = 32
+
+// A route has a step for each level from 0 to that of its block's piece.
+pub const max_route_size = max_piece_level + 1
+
 // Part 0 is the whole tree.
 pub data Plan {
   parts: List<PartPlan> = [],
@@ -137,7 +144,7 @@ fn Planner.split(edit self, part: Size, piece: Piece) {
   spec tree = (old self).tree.model
   decreases piece.size
   proved require @plan.is_consistent() and @plan.awaits(tree, part, piece)
-  proved require piece.size << piece.exits.size <= 1 << 32
+  proved require piece.size << piece.exits.size <= 1 << max_piece_level
   claim @plan.is_consistent() and @plan.extends(old @plan, part) and @plan.is_done(tree, part)
   claim @plan.parts[part].blocks == Span { start: (old @plan).blocks.size, end: @plan.blocks.size }
   claim not @plan.parts[part].is_block()
@@ -208,7 +215,7 @@ fn Planner.add_children(
   proved require before.is_consistent() and before.awaits(tree, part, piece)
   proved require is_division(tree, piece.runs, center, branches, drafts)
   proved require every draft in drafts { draft.has_exits(center, piece.exits) }
-  proved require piece.exits.size <= 32
+  proved require piece.exits.size <= max_piece_level
   proved require are_beyond(tree, before.regions[part], center, beyond)
   claim never panics
   claim @plan.is_consistent() and @plan.extends(before, -1)
@@ -465,7 +472,7 @@ fn Planner.add_block(
   proved require region.block == before.blocks.size and region.borrows_center != owns_center
   proved require before.has_block_parts()
     and draft.has_exits(center, piece.exits)
-    and piece.exits.size <= 32
+    and piece.exits.size <= max_piece_level
   claim never panics
   claim @plan.extends(before, -1) and @plan.regions == before.regions and @plan.has_block_parts()
   claim @plan.parts.size == part + 1 and @plan.blocks.size == before.blocks.size + 1

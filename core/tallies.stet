@@ -11,7 +11,7 @@ import ./counters { Counters, Stretch }
 import ./groups { Group, sort_crowd, sort_group }
 import ./layout { Layout, block_of, slot_of }
 import ./packing { Packing, Shift }
-import ./words { Sign, Word, word }
+import ./words { Sign, Word, u32s_per_line, word }
 import ./model/atlas { Atlas }
 import ./model/items { Item, Sorting, bucket_of, marked_count, marked_within }
 import ./model/marks { toggled }
@@ -361,6 +361,10 @@ type Lookup<W: Word> { reach: Int, tally: Tally<W>, sign: Sign }
 
 const most_lookups = 8
 
+// A real sum is no more than a few counts of nodes, each under 2^32. This bound is only for proving
+// that nothing overflows, so it just has to leave room in an Int for a few more such counts.
+pub const max_sum = 1 << 61
+
 pub inline fn Sum.zero() -> Sum<W> {
   claim result.is_known() and result.known == 0
 
@@ -380,7 +384,7 @@ pub inline fn Tallies.ask(
   layout: Layout<W>,
 ) {
   proved require @can_answer(sum, layout.atlas) and @can_count(tally)
-  proved require @value_of(sum).abs() <= 1 << 61
+  proved require @value_of(sum).abs() <= max_sum
   claim @can_answer(sum, layout.atlas)
   claim @value_of(sum) == @value_of(old sum) + sign * @exact_count(tally, reach)
 
@@ -395,7 +399,7 @@ pub inline fn Tallies.ask(
 // Adds the answers to a sum's lookups to what's known.
 pub inline fn Tallies.answer(self, edit sum: Sum<W>, layout: Layout<W>) {
   proved require @can_answer(sum, layout.atlas)
-  proved require @value_of(sum).abs() <= 1 << 61
+  proved require @value_of(sum).abs() <= max_sum
   claim sum.is_known() and sum.known == @value_of(old sum)
 
   if sum.size > 0 { sum.known += @total_of(sum.lookups[..sum.size], layout) }
@@ -413,7 +417,11 @@ simd fn Tallies.total_of(self, lookups: [Lookup<W>], layout: Layout<W>) -> Int {
     last = (reach >> tally.shift).clamp(0, tally.bucket_count)
     if (tally.shift > 0) & (@counters.at(tally.stretch(), last) > 0) {
       start = @starts[tally.first.int() + last].int()
-      for ahead in [0, 16, 32] { @tokens.prefetch(min(start, @tokens.size) + ahead) }
+
+      // A typical bucket has up to two cache lines of tokens, which may lie across three.
+      for ahead in [0, u32s_per_line, 2 * u32s_per_line] {
+        @tokens.prefetch(min(start, @tokens.size) + ahead)
+      }
     }
   }
 

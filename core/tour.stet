@@ -17,6 +17,10 @@ const arcs_per_cut = 256
 const walkers_per_job = 16
 const legs_per_job = 1024
 
+// The latest arcs of a link's two nodes are prefetched this far ahead, so that they arrive from
+// memory in time. The exact number isn't important.
+const links_ahead = 16
+
 // A leg's arcs are `start..end` in one trail, and `next` is the leg that follows it.
 type Leg { trail: u32, start: u32, end: u32, next: u32 }
 
@@ -64,7 +68,7 @@ pub fn Tour.each_leg(self, visit: fn([Arc])) {
 fn following_arcs(links: [Link]) -> (List<Arc>, Arc)? {
   var latest = List.filled(links.size + 1, no_arc), following = List.filled(2 * links.size, u32(0))
   for at, link in links {
-    if links.get(at + 16) is some(coming) {
+    if links.get(at + links_ahead) is some(coming) {
       latest.prefetch(coming.from)
       latest.prefetch(coming.to)
     }

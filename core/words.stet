@@ -37,6 +37,11 @@ pub trait Word: Plain {
   is_absent(rank: Self.Rank) -> Bool uses nothing
 }
 
+// A prefetch loads one cache line, of this many bytes. Strides are chosen for narrow words, so with
+// wide ones they load only every other line.
+pub const cache_line_size = 64
+pub const u32s_per_line = cache_line_size / 4
+
 pub type Sign = i8 where it == 1 or it == -1
 
 pub inline fn signed(sign: Sign, number: Int) -> Int {

@@ -125,6 +125,9 @@ inline fn Index.add_within(self, edit sum: Sum<W>, home: Home<W>, reach: Int) {
   sum.known += @layout.count_in_block(home.block(), home.slot(), own_marks, reach)
 }
 
+// This leaves room under max_sum for the siblings' counts, as they're added one after another.
+const max_sum_before_siblings = 1 << 58
+
 // Adds the marks that are within reach of a piece's center, in all of its children but `own`.
 // Returns true if that one is in the pool, in which case its marks have been added too.
 inline fn Index.add_siblings(
@@ -143,7 +146,8 @@ inline fn Index.add_siblings(
     and model.has_child(parent, own)
     and model.level(parent) == level
     and @layout.has_level(level)
-  proved require reach.abs() <= greatest_distance(W.bits) and @census.value_of(sum).abs() <= 1 << 58
+  proved require reach.abs() <= greatest_distance(W.bits)
+    and @census.value_of(sum).abs() <= max_sum_before_siblings
   claim never panics
   claim @can_add_to(sum)
   claim @census.value_of(sum)
@@ -189,7 +193,7 @@ inline fn Index.add_part(self, edit sum: Sum<W>, sign: Sign, part: Int, level: S
   spec model = @atlas()
   spec inside = @entered().in_part(part)
   proved require @can_add_to(sum) and @census.can_ask(@layout, part, level)
-  proved require reach.abs() <= greatest_distance(W.bits) and @census.value_of(sum).abs() <= 1 << 60
+  proved require reach.abs() <= greatest_distance(W.bits) and @census.value_of(sum).abs() <= max_sum
   claim never panics
   claim @can_add_to(sum)
   claim @census.value_of(sum)

@@ -5,7 +5,7 @@
 part proofs/atlas
 
 import ../blocks { slot_count }
-import ../plan { Plan, is_step }
+import ../plan { Plan, is_step, max_route_size }
 import ../runs { Run, held, holds, is_nth, nth_place, size_of, starts_at_top, top_of }
 import ../words
 import ./regions { Region, comes_by_entrance, is_connected, leaves_by_center }

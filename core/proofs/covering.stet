@@ -74,7 +74,7 @@ proof fn Index.knows_searches(self, searches: [Search<W>], level: Int, part: Int
   require @has_summaries(), @start_in(searches, level, part)
 
   claim part < @parts.size and @parts[part].is_block() != model.is_piece(part)
-  claim if model.is_piece(part) { level < 33 and @layout.has_level(level) }
+  claim if model.is_piece(part) { level < max_route_size and @layout.has_level(level) }
   claim every search in searches {
     if model.is_piece(part) {
       level < model.route_size(search.home.block())

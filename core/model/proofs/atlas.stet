@@ -381,7 +381,7 @@ pub proof fn Atlas.has_span(self, part: Int) {
 
 pub proof fn Atlas.has_short_route(self, block: Int) {
   require @has_block(block)
-  claim @route_size(block) <= 33
+  claim @route_size(block) <= max_route_size
 
   @knows_part(@part_of(block))
   piece = @parent(@part_of(block))
