@@ -243,7 +243,7 @@ pub inline fn Block.depths_at(self, slot: Slot) -> (W, [W; 2]) {
   (@depths[slot], [@depths[@turns[slot][0]], @depths[@turns[slot][1]]])
 }
 
-// Starts to load what each_mark reads for these slots, in as few cache lines as cover them.
+// Starts to load what it takes to rank these slots' marks, in as few cache lines as cover them.
 pub inline fn Block.prefetch(self, slots: u64) {
   @prefetch_distances(slots)
   (first, last) = (slots.trailing_zeros(), slots.bit_width() - 1)

@@ -28,8 +28,7 @@ pub fn Counters.zeros(count: Size) -> Counters<W> {
 
   size = count.round_up(group_size)
   cells = List.filled(size + size / (group_size - 1) + group_size, W.zero())
-  zeros = Counters { bytes: List.filled(size + group_size, u8(0)), cells, size }
-  zeros
+  Counters { bytes: List.filled(size + group_size, u8(0)), cells, size }
 }
 
 pub inline fn Counters.at(self, stretch: Stretch, offset: Int) -> Int {

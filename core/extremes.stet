@@ -43,12 +43,7 @@ pub fn ExtremesTable.new(part_count: Size) -> ExtremesTable<W> {
   }
 
   size = part_count.round_up(group_size)
-  table = ExtremesTable {
-    cells: List.filled(size + size / (group_size - 1), Extremes<W>.absent()),
-    size,
-  }
-
-  table
+  ExtremesTable { cells: List.filled(size + size / (group_size - 1), Extremes<W>.absent()), size }
 }
 
 pub fn ExtremesTable.at(self, part: Int) -> Extremes<W> {

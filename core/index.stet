@@ -29,6 +29,9 @@ import ./model/marks {
 import ./model/regions
 
 // A marked node, and how far away it is.
+//
+// Don't rename this or move it to another file. A user's saved data records where it's declared,
+// and their program would no longer build (test/saving.sh).
 pub data Mark { node: Int, distance: Int }
 
 // A part of the plan, with the same `entrance`. `inner` is seen from a piece's own center.

@@ -259,9 +259,7 @@ pub fn Layout.home_of(self, node: Int) -> Home<W> {
   claim @atlas.is_member(result.position()) and @atlas.node(result.position()) == node
   claim result.place(@atlas) == @atlas.tree.place_of(node)
 
-  home = @homes[node]
-
-  home
+  @homes[node]
 }
 
 pub fn Layout.prefetch_home(self, node: Int) { @homes.prefetch(node) }
@@ -320,8 +318,7 @@ pub fn Layout.members_in(self, block: Int) -> u64 {
     has_bit(result, slot) == @atlas.is_member(block * slot_count + slot)
   }
 
-  bits = @members[block]
-  bits
+  @members[block]
 }
 
 // Returns the distance to one of its block's slots from the step's center.

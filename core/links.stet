@@ -18,9 +18,12 @@ import ./model/rooted { Rooted, is_nested }
 pub const max_nodes = 1 << 31
 
 // Nodes are numbered from 0. A link goes both ways, so it doesn't matter which end is `from`.
+//
+// Don't rename this or move it to another file. A user's saved data records where it's declared,
+// and their program would no longer build (test/saving.sh).
 pub data Link { from: Int, to: Int, length: Int }
 
-// Why some links were refused. A `link` is a position in the list of links.
+// Why some links were refused. A `link` is an index in the list of links.
 pub type InvalidTree =
   | too_many_nodes
   | wrong_link_count(needed: Int, given: Int)

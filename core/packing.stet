@@ -30,8 +30,7 @@ pub fn Packing.token(self, offset: Int, shift: Shift, position: Int) -> W {
   claim @is_token(result.int(), offset, shift, position)
 
   fraction = fraction_of(offset, shift, @lost_bits(shift))
-  token = word<W>(joined(fraction, position, @position_bits, proof_only(W.bits)))
-  token
+  word<W>(joined(fraction, position, @position_bits, proof_only(W.bits)))
 }
 
 inline fn fraction_of(offset: Int, shift: Shift, lost_bits: Int) -> Int {

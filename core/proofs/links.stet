@@ -200,7 +200,7 @@ proof fn measures_links(tree: Rooted, links: [Link]) {
     measures_pair(tree, links, from, to)
   }
 
-  if tree.spans_at_most(Int.max_value()) {} else if is_valid_tree(size, links) {
+  if not tree.spans_at_most(Int.max_value()) and is_valid_tree(size, links) {
     prove every a in 0..size {
       every b in 0..size { tree.distance(a, b) <= Int.max_value() }
     } by {
