@@ -15,7 +15,7 @@ import ./bitmasks { bit_count, set_bit_if, take_first_bit, take_last_bit }
 import ./blocks { slot_count }
 import ./census { Census, first_pooled }
 import ./extremes { Extremes, ExtremesTable }
-import ./layout { Home, Layout, Step, fits_words }
+import ./layout { Detours, Home, Layout, Step, fits_words }
 import ./leads { Lead, Leads, Question, Siblings, lie_beyond, weight_inside, weight_of }
 import ./links { Preorder }
 import ./plan { Plan, max_route_size }

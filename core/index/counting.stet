@@ -22,6 +22,7 @@ pub simd fn Index.count_within(self, node: Int, reach: Int) -> Int {
   @census.finish(edit sum, @layout)
 }
 
+// Adds the entered marks that are within reach of a home.
 inline fn Index.add_within(self, edit sum: Sum<W>, home: Home<W>, reach: Int) {
   spec model = @atlas()
   spec wanted = @entered().count(home.place(model), reach)
@@ -39,33 +40,8 @@ inline fn Index.add_within(self, edit sum: Sum<W>, home: Home<W>, reach: Int) {
     @layout.blocks[home.block()].prefetch_distances(neighborhood)
   }
 
-  // These are the levels whose centers have any mark in reach.
-  var reached: u64 = 0, at = 0
-  proof {
-    zero_has_no_bits()
-    model.has_short_route(home.block())
-  }
-
-  for level, step in route {
-    invariant at == model.part_at(home.block(), level)
-      and @are_reached(home, reach, reached, 0, level)
-
-    out_of_reach = W.rank(reach - step.distance(detours), 0) + W.rank(1, 0)
-    proof @may_skip(home, reach, level)
-    set_bit_if(edit reached, @nearest_ranks[at] < out_of_reach, level)
-    at = step.part()
-  }
-
-  var coming = reached
-  while coming != 0 {
-    invariant every unused in route.size..bit_count { not has_bit(coming, unused) }
-    decreases coming
-
-    level = take_first_bit(edit coming)
-    @parts.prefetch(parent_at(route, level))
-    @outer.prefetch(route[level].part())
-    @census.prefetch(route[level].part())
-  }
+  var reached = @levels_in_reach(home, detours, reach)
+  @prefetch_levels(route, reached)
 
   spec var done = 0
   proof @entered().is_all_in_root()
@@ -93,26 +69,13 @@ inline fn Index.add_within(self, edit sum: Sum<W>, home: Home<W>, reach: Int) {
     }
 
     if not is_pooled { continue }
-    if level < route.size - 1 {
-      @add_part(edit sum, -1, own, level, left)
-      continue
+    if level == route.size - 1 {
+      proof @census.knows_most(sum, model)
+      sum.known += @pool_correction(home, own, reach, left)
+      return
     }
 
-    // The pool has counted the node's own block by way of the center, which is only wrong for
-    // the marks in its neighborhood.
-    proof @corrects_near(home, neighborhood, reach)
-    proof @census.knows_most(sum, model)
-    if near_marks != 0 {
-      sum.known += @layout.count_in_block(home.block(), home.slot(), near_marks, reach)
-      sum.known -= @layout.count_in_block(
-        home.block(),
-        @parts[own].entrance.slot(),
-        near_marks,
-        left,
-      )
-    }
-
-    return
+    @add_part(edit sum, -1, own, level, left)
   }
 
   proof {
@@ -123,6 +86,72 @@ inline fn Index.add_within(self, edit sum: Sum<W>, home: Home<W>, reach: Int) {
   }
 
   sum.known += @layout.count_in_block(home.block(), home.slot(), own_marks, reach)
+}
+
+// Returns a bit for each level of a home's route whose center has any mark in reach.
+inline fn Index.levels_in_reach(self, home: Home<W>, detours: Detours<W>, reach: Int) -> u64 {
+  spec model = @atlas()
+  proved require @is_entered() and home.is_of(model) and 0 <= reach <= greatest_distance(W.bits)
+  proved require identical(detours, home.detours())
+  claim never panics
+  claim @are_reached(home, reach, result, 0, model.route_size(home.block()))
+
+  var reached: u64 = 0, at = 0
+  proof {
+    zero_has_no_bits()
+    model.has_short_route(home.block())
+  }
+
+  for level, step in @layout.route(home.block()) {
+    invariant at == model.part_at(home.block(), level)
+      and @are_reached(home, reach, reached, 0, level)
+
+    out_of_reach = W.rank(reach - step.distance(detours), 0) + W.rank(1, 0)
+    proof @may_skip(home, reach, level)
+    set_bit_if(edit reached, @nearest_ranks[at] < out_of_reach, level)
+    at = step.part()
+  }
+
+  reached
+}
+
+// Starts to load what a count reads at these levels of a route.
+inline fn Index.prefetch_levels(self, route: [Step<W>], levels: u64) {
+  proved require every unused in route.size..bit_count { not has_bit(levels, unused) }
+  claim never panics
+
+  var coming = levels
+  while coming != 0 {
+    invariant every unused in route.size..bit_count { not has_bit(coming, unused) }
+    decreases coming
+
+    level = take_first_bit(edit coming)
+    @parts.prefetch(parent_at(route, level))
+    @outer.prefetch(route[level].part())
+    @census.prefetch(route[level].part())
+  }
+}
+
+// A pool counts a home's own block, which is part `own`, by way of the center, where `left` is what
+// remains of the reach. That's only wrong for the marks in the home's neighborhood, and this
+// returns what has to be added for them.
+inline fn Index.pool_correction(self, home: Home<W>, own: Int, reach: Int, left: Int) -> Int {
+  spec model = @atlas()
+  spec place = home.place(@atlas())
+  spec inside = @entered().in_part(own)
+  proved require @is_entered() and home.is_of(model)
+  proved require own == model.part_at(home.block(), model.route_size(home.block()))
+  proved require left == reach - model.tree.distance(model.above(own), place)
+  claim never panics
+  claim result == inside.count(place, reach) - inside.count(model.above(own), left)
+
+  neighborhood = home.neighborhood()
+  proof @corrects_near(home, neighborhood, reach)
+  near_marks = @bits[home.block()] & neighborhood
+  if near_marks == 0 { return 0 }
+
+  @layout.count_in_block(home.block(), home.slot(), near_marks, reach)
+    - @layout.count_in_block(home.block(), @parts[own].entrance.slot(), near_marks, left)
 }
 
 // This leaves room under max_sum for the siblings' counts, as they're added one after another.
