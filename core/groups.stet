@@ -39,6 +39,7 @@ pub simd fn Group.of<W: Word>(span: Span, level: u8, laid_out: Layout<W>) -> Gro
   Group { blocks: span, size: u32(size), level }
 }
 
+// Sorts a group's nodes into buckets, and writes their tokens in that order.
 pub simd fn sort_group<W: Word>(
   group: Group,
   laid_out: Layout<W>,
@@ -61,85 +62,102 @@ pub simd fn sort_group<W: Word>(
     and result.least == 0
     and result.has_sorted(tokens, format)
 
-  Span { start, end } = group.blocks
-  var reach = 0
-  for block in start..end {
-    invariant reach >= 0 and every position in start * slot_count..block * slot_count {
-      if model.is_member(position) { model.away(position, group.level) <= reach }
-    }
-
-    reach = max(reach, laid_out.greatest_distance(block, group.level, greatest_detours[block]))
-  }
-
-  prove every item in group.items(model) { 0 <= item.distance <= reach } by {
-    group.lists_once(model, end * slot_count, item)
-    prove group.items(model).count_of(item) > 0
-  }
-
+  reach = group.distance_bound(laid_out, greatest_detours)
   var sorted = Buckets.new(group.size, 0, reach, bucket_size, proof_only(group.items(model)))
-  spec var done = 0
-  for block in start..end {
-    invariant done == group.items_before(model, block * slot_count).size
-      and sorted.has_counted(done)
-
-    step = laid_out.route(block)[group.level]
-    contents = laid_out.blocks[block]
-    var left = laid_out.members_in(block)
-    proof group.skips_to_member(model, block, left, 0)
-    while left != 0 {
-      invariant group.has_left(model, block, left, done) and sorted.has_counted(done)
-      decreases left
-
-      spec before = left
-      slot = take_first_bit(edit left)
-      proof {
-        group.takes_item(model, block, before, left, slot, done)
-        laid_out.measures_slot(step, block, group.level, slot)
-      }
-
-      sorted.count(step.distance_in(contents, slot), proof_only(done))
-      spec done += 1
-    }
-  }
-
+  group.make_pass(:counting, laid_out, format, edit sorted, edit tokens)
   sorted.settle(group.size, bucket_size)
   if sorted.shift == 0 {
     sorted.skip_placing()  // No question will read the tokens.
     return sorted
   }
 
-  spec done = 0
-  for block in start..end {
-    invariant done == group.items_before(model, block * slot_count).size
+  group.make_pass(:placing, laid_out, format, edit sorted, edit tokens)
+  sorted
+}
 
-    step = laid_out.route(block)[group.level]
+// Returns a distance that none of a group's nodes is beyond, without visiting them.
+inline fn Group.distance_bound<W: Word>(
+  self,
+  laid_out: Layout<W>,
+  greatest_detours: [[Int; 3]],
+) -> Int {
+  spec model = laid_out.atlas
+  proved require @is_of(model) and greatest_detours.size == laid_out.blocks.size
+  proved require every block, greatest in greatest_detours {
+    layout.are_greatest(model, block, greatest)
+  }
+
+  claim never panics
+  claim result >= 0 and every item in @items(model) { 0 <= item.distance <= result }
+
+  Span { start, end } = @blocks
+  var reach = 0
+  for block in start..end {
+    invariant reach >= 0 and every position in start * slot_count..block * slot_count {
+      if model.is_member(position) { model.away(position, @level) <= reach }
+    }
+
+    reach = max(reach, laid_out.greatest_distance(block, @level, greatest_detours[block]))
+  }
+
+  prove every item in @items(model) { 0 <= item.distance <= reach } by {
+    @lists_once(model, end * slot_count, item)
+    prove @items(model).count_of(item) > 0
+  }
+
+  reach
+}
+
+// The two passes of a counting sort.
+type Pass = counting | placing
+
+// Counts each of a group's nodes, or places each. This doesn't take a closure, since its claims
+// would then have to be proved for any buckets that the closure might hold.
+inline fn Group.make_pass<W: Word>(
+  self,
+  pass: Pass,
+  laid_out: Layout<W>,
+  format: Packing<W>,
+  edit sorted: Buckets,
+  edit tokens: [W],
+) {
+  spec model = laid_out.atlas
+  proved require @is_of(model) and model.position_limit() <= format.last_position()
+  proved require sorted.items == @items(model) and tokens.size == @size
+  proved require pass.has_done(0, sorted, tokens, format)
+  claim never panics
+  claim pass.has_done(@items(model).size, sorted, tokens, format)
+
+  spec var done = 0
+  for block in @blocks.start..@blocks.end {
+    invariant done == @items_before(model, block * slot_count).size
+    invariant pass.has_done(done, sorted, tokens, format)
+
+    step = laid_out.route(block)[@level]
     contents = laid_out.blocks[block]
     var left = laid_out.members_in(block)
-    proof group.skips_to_member(model, block, left, 0)
+    proof @skips_to_member(model, block, left, 0)
     while left != 0 {
-      invariant group.has_left(model, block, left, done)
-      invariant sorted.has_placed(done) and sorted.has_tokens(tokens, format, done)
+      invariant @has_left(model, block, left, done)
+      invariant pass.has_done(done, sorted, tokens, format)
       decreases left
 
       spec before = left
       slot = take_first_bit(edit left)
       proof {
-        group.takes_item(model, block, before, left, slot, done)
-        laid_out.measures_slot(step, block, group.level, slot)
+        @takes_item(model, block, before, left, slot, done)
+        laid_out.measures_slot(step, block, @level, slot)
       }
 
-      sorted.place(
-        edit tokens,
-        format,
-        step.distance_in(contents, slot),
-        block * slot_count + slot,
-        proof_only(done),
-      )
+      (position, distance) = (block * slot_count + slot, step.distance_in(contents, slot))
+      match pass {
+        :counting => sorted.count(distance, proof_only(done))
+        :placing => sorted.place(edit tokens, format, distance, position, proof_only(done))
+      }
+
       spec done += 1
     }
   }
-
-  sorted
 }
 
 // Sorts the tokens of one bucket again, by how much farther they are than the nearest of them.

@@ -77,6 +77,20 @@ pub proof fn Group.lists_once(self, model: Atlas, end: Int, item: Item) {
   if end > @blocks.start * slot_count { @lists_once(model, end - 1, item) }
 }
 
+// Whether a pass has dealt with the first few items.
+spec fn Pass.has_done<W: Word>(
+  self,
+  done: Int,
+  sorted: Buckets,
+  tokens: [W],
+  format: Packing<W>,
+) -> Bool {
+  match self {
+    :counting => sorted.has_counted(done)
+    :placing => sorted.has_placed(done) and sorted.has_tokens(tokens, format, done)
+  }
+}
+
 // Whether `left` has a block's last few members, and `done` items come before them.
 spec fn Group.has_left(self, model: Atlas, block: Int, left: u64, done: Int) -> Bool {
   opaque
