@@ -83,15 +83,7 @@ pub fn Tallies.new(
   }
 
   format = Packing<W>.new(layout.position_limit())
-  var bounds: List<Int> = [0]
-  for at, group in wanted {
-    invariant every later, bound in bounds {
-      every earlier in 0..later { bounds[earlier] <= bound }
-    }
-
-    bounds.push(Size.of(bounds[at] + group.size) else outgrow_words())
-  }
-
+  bounds = token_bounds(wanted)
   var tokens = List.filled(bounds[wanted.size], W.zero())
   sorted = sort_groups(wanted, bounds, layout, format, bucket_size, edit tokens)
   bits = List.filled(layout.blocks.size, u64(0))
@@ -104,45 +96,26 @@ pub fn Tallies.new(
     format,
   }
 
-  var outer_count: Size = 0
-  for buckets in sorted {
-    outer_count = Size.of(outer_count + buckets.bounds.size) else outgrow_words()
-  }
-
-  all.starts.reserve_exact(outer_count)
-
-  spec unchanged = all.tokens
-  var found = List<Tally<W>>()
-  for at, group in wanted {
-    spec shape = all.shape()
-
-    invariant all.tokens.size == unchanged.size and every later in bounds[at]..unchanged.size {
-      identical(all.tokens[later], unchanged[later])
-    }
-
-    invariant found.size == at
-      and every done, tally in found { tally.is_used() and shape.group_of(tally) == wanted[done] }
-
-    spec before = all.shape()
-    proof is_among_own(model, group)
-    prove identical(all.tokens[bounds[at]..bounds[at + 1]], unchanged[bounds[at]..bounds[at + 1]])
-    found.push(
-      all.adopt(
-        sorted[at],
-        bounds[at],
-        bounds[at + 1],
-        group,
-        layout,
-        bucket_size,
-        proof_only(before.bins.size),
-      )
-    )
-    proof all.shape().adds_group(before, model, bounds[at], bounds[at + 1], sorted[at].items)
-  }
-
+  found = all.adopt_groups(wanted, sorted, bounds, layout, bucket_size)
   all.counters = Counters<W>.zeros(all.starts.size)
   proof all.starts_counted(model, bounds[wanted.size])
   (all, found)
+}
+
+// Returns where each group's tokens start, and then where the last group's end.
+fn token_bounds(wanted: [Group]) -> List<Int> {
+  claim are_bounds_of(wanted, result)
+
+  var bounds: List<Int> = [0]
+  for at, group in wanted {
+    invariant every later, bound in bounds {
+      every earlier in 0..later { bounds[earlier] <= bound }
+    }
+
+    bounds.push(Size.of(bounds[at] + group.size) else outgrow_words())
+  }
+
+  bounds
 }
 
 fn sort_groups<W: Word>(
@@ -154,13 +127,9 @@ fn sort_groups<W: Word>(
   edit tokens: [W],
 ) -> List<Buckets> {
   require bounds.size == wanted.size + 1
-  proved require every at, group in wanted { bounds[at + 1] == bounds[at] + group.size }
+  proved require are_bounds_of(wanted, bounds) and bounds[wanted.size] <= tokens.size
   proved require layout.atlas.position_limit() <= format.last_position()
     and every group in wanted { group.is_of(layout.atlas) }
-  proved require every later, bound in bounds {
-    0 <= bound <= tokens.size and every earlier in 0..later { bounds[earlier] <= bound }
-  }
-
   claim result.size == wanted.size and every at, sorted in result {
     sorted.items == wanted[at].items(layout.atlas)
       and sorted.least == 0
@@ -173,6 +142,75 @@ fn sort_groups<W: Word>(
   parallel.map_parts(edit tokens, bounds, (at, edit own) => {
     sort_group(wanted[at], layout, detours, format, u8(bucket_size), edit own)
   })
+}
+
+// Makes the first tallies, one for each group. Their tokens are already in the `sorted` buckets.
+fn Tallies.adopt_groups(
+  edit self,
+  wanted: [Group],
+  sorted: [Buckets],
+  bounds: [Int],
+  layout: Layout<W>,
+  bucket_size: BucketSize,
+) -> List<Tally<W>> {
+  spec model = layout.atlas
+  proved require @shape().is_tidy() and @bins.size == 0
+  proved require are_bounds_of(wanted, bounds) and bounds[wanted.size] == @tokens.size
+  proved require sorted.size == wanted.size and every at, group in wanted {
+    group.is_of(model)
+      and sorted[at].items == group.items(model)
+      and sorted[at].least == 0
+      and sorted[at].has_sorted(@tokens[bounds[at]..bounds[at + 1]], @format)
+  }
+
+  claim @tokens.size == old @tokens.size and @shape().is_tidy()
+  claim @shape().has_bins(model, 0, @tokens.size) and @shape().is_ordered(0)
+  claim result.size == wanted.size
+    and every at, tally in result { tally.is_used() and @group_of(tally) == wanted[at] }
+
+  claim every at, tally in result {
+    every other in 0..at { result[other].number() < tally.number() }
+  }
+
+  @starts.reserve_exact(count_bounds(sorted))
+  spec unchanged = @tokens
+  var found = List<Tally<W>>()
+  for at, group in wanted {
+    spec shape = @shape()
+
+    invariant @tokens.size == unchanged.size
+      and every later in bounds[at]..unchanged.size { identical(@tokens[later], unchanged[later]) }
+
+    invariant found.size == at
+      and every done, tally in found { tally.is_used() and shape.group_of(tally) == wanted[done] }
+
+    spec before = @shape()
+    proof is_among_own(model, group)
+    prove identical(@tokens[bounds[at]..bounds[at + 1]], unchanged[bounds[at]..bounds[at + 1]])
+    found.push(
+      @adopt(
+        sorted[at],
+        bounds[at],
+        bounds[at + 1],
+        group,
+        layout,
+        bucket_size,
+        proof_only(before.bins.size),
+      )
+    )
+    proof @shape().adds_group(before, model, bounds[at], bounds[at + 1], sorted[at].items)
+  }
+
+  found
+}
+
+fn count_bounds(sorted: [Buckets]) -> Size {
+  var count: Size = 0
+  for buckets in sorted {
+    count = Size.of(count + buckets.bounds.size) else outgrow_words()
+  }
+
+  count
 }
 
 // Makes a tally of the tokens from `first_token`, which are already in these buckets.

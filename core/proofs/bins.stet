@@ -182,6 +182,16 @@ spec fn Shape.grows_from(
     }
 }
 
+// Whether the groups' tokens come one after another, from 0.
+spec fn are_bounds_of(wanted: [Group], bounds: [Int]) -> Bool {
+  bounds.size == wanted.size + 1
+    and bounds[0] == 0
+    and (every at, group in wanted { bounds[at + 1] == bounds[at] + group.size })
+    and every later, bound in bounds {
+      every earlier in 0..later { bounds[earlier] <= bound }
+    }
+}
+
 proof fn Shape.adds_group(
   self,
   before: Shape<W>,
