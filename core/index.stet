@@ -24,7 +24,7 @@ import ./tallies { BucketSize, Sum, max_sum }
 import ./words { Sign, Word, absent_rank, exact, farther, greatest_distance, scaled, signed, word }
 import ./model/atlas { Atlas, can_rank }
 import ./model/marks {
-  Marks, are_member_bits, is_one_word, is_rank, moved, rank_of, toggled, toggles,
+  Marks, are_member_bits, is_best, is_one_word, is_rank, moved, rank_of, toggled, toggles,
 }
 import ./model/regions
 

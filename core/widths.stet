@@ -1,13 +1,13 @@
 // Chooses the narrowest words that a tree fits in, and passes each call on to that index.
 import ./blocks { slot_count }
-import ./index { Index, Mark, has_first_of, is_best, is_in_bound, is_list_of, is_mark_of }
+import ./index { Index, Mark, has_first_of, is_in_bound, is_list_of, is_mark_of }
 import ./layout { fits_words }
 import ./links { Preorder }
 import ./plan { BlockSize, Plan }
 import ./tallies { BucketSize }
 import ./words { Sign, narrow_distance_bits, narrow_node_bits }
 import ./model/atlas { Atlas, can_rank }
-import ./model/marks { Marks }
+import ./model/marks { Marks, is_best }
 
 pub type AnyIndex = narrow(Index<u32>) | wide(Index<u64>)
 
@@ -91,12 +91,10 @@ pub fn AnyIndex.count_within(self, node: Int, reach: Int) -> Int {
   claim result == @current().count(@atlas().tree.place_of(node), reach)
 
   proof @current().count_at_limits(@atlas().tree.place_of(node), reach)
-  if reach < 0 { return 0 }
-
+  capped = @capped_reach(reach) else return 0
   match self {
-    // Nothing in a narrow tree is farther away than this, and its ranks go no higher.
-    :narrow(inner) => inner.count_within(node, min(reach, 1 << narrow_distance_bits))
-    :wide(inner) => inner.count_within(node, reach)
+    :narrow(inner) => inner.count_within(node, capped)
+    :wide(inner) => inner.count_within(node, capped)
   }
 }
 
@@ -104,11 +102,22 @@ pub fn AnyIndex.count_within_round(self, stops: [Int], reach: Int) -> Int {
   proved require @is_valid() and every stop in stops { @atlas().tree.has(stop) }
   claim result == @current().within_any(stops, reach).size()
 
-  if reach < 0 { return 0 }
+  capped = @capped_reach(reach) else return 0
+  match self {
+    :narrow(inner) => inner.count_within_round(stops, capped)
+    :wide(inner) => inner.count_within_round(stops, capped)
+  }
+}
+
+// Returns a reach that takes in the same marks and that the index can rank, or none if it's
+// negative.
+inline fn AnyIndex.capped_reach(self, reach: Int) -> Int? {
+  if reach < 0 { return none }
 
   match self {
-    :narrow(inner) => inner.count_within_round(stops, min(reach, 1 << narrow_distance_bits))
-    :wide(inner) => inner.count_within_round(stops, reach)
+    // Nothing in a narrow tree is farther away than this, and its ranks go no higher.
+    :narrow(_) => min(reach, 1 << narrow_distance_bits)
+    :wide(_) => reach
   }
 }
 
@@ -188,8 +197,4 @@ pub spec fn AnyIndex.current(self) -> Marks {
 
 pub spec fn AnyIndex.has_mark_at(self, node: Int) -> Bool {
   @current().has(@atlas().position_of_node(node))
-}
-
-pub spec fn AnyIndex.has_best(self, answer: Mark?, place: Int, sign: Int) -> Bool {
-  is_best(answer, @current(), place, sign)
 }

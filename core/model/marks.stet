@@ -4,6 +4,7 @@ part proofs/counts, proofs/ranks, proofs/subsets
 
 import masks
 import ../blocks { slot_count }
+import ../index { Mark }
 import ../words { absent_rank, greatest_distance, scaled }
 import ./atlas { Atlas }
 

@@ -27,7 +27,7 @@ proof fn Tree.has_answer(self, answer: Mark?, goal: Goal, from: Int) {
   spec place = model.tree.place_of(from)
   spec sign = if goal is :nearest { 1 } else { -1 }
 
-  require 0 <= from < @node_count, @index.has_best(answer, place, sign)
+  require 0 <= from < @node_count, marks.is_best(answer, @index.current(), place, sign)
 
   claim @is_answer(answer, goal, from)
 

@@ -1,13 +1,6 @@
 // Why consulting the centers on a route finds the best mark.
 part of index
 
-internal spec fn is_best(answer: Mark?, all: Marks, from: Int, sign: Int) -> Bool {
-  mark = answer else return all.best(from, sign) == absent_rank(all.atlas.bits)
-  all.best(from, sign) == rank_of(all.atlas, sign, mark.distance) + mark.node
-    and all.best(from, sign) != absent_rank(all.atlas.bits)
-    and 0 <= mark.node < scaled(all.atlas.bits, 1)
-}
-
 // An absent rank may have had a distance added to it, which this takes off again.
 spec fn settled<W: Word>(rank: W.Rank) -> Int {
   if W.is_absent(rank) { absent_rank(W.bits) } else { exact<W>(rank) }

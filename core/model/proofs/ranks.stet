@@ -128,3 +128,11 @@ pub proof fn Marks.best_by_way_of(self, from: Int, via: Int, sign: Int) {
   @finds_best(from, sign)
   @finds_best(via, sign)
 }
+
+// Whether an answer is the best of some marks, or none if there are none.
+pub spec fn is_best(answer: Mark?, all: Marks, from: Int, sign: Int) -> Bool {
+  mark = answer else return all.best(from, sign) == absent_rank(all.atlas.bits)
+  all.best(from, sign) == rank_of(all.atlas, sign, mark.distance) + mark.node
+    and all.best(from, sign) != absent_rank(all.atlas.bits)
+    and 0 <= mark.node < scaled(all.atlas.bits, 1)
+}
