@@ -1,4 +1,6 @@
 // Chooses the narrowest words that a tree fits in, and passes each call on to that index.
+part proofs/widths
+
 import ./blocks { slot_count }
 import ./index { Index, Mark, has_first_of, is_in_bound, is_list_of, is_mark_of }
 import ./layout { fits_words }
@@ -146,14 +148,6 @@ pub fn AnyIndex.list<E>(
   }
 }
 
-// Only tests call this, but it has to stay here. Without a caller that isn't generic, proving a
-// program that makes no lists, such as the demo, tries the search for any Word at all, and fails.
-pub fn AnyIndex.list_all(self, node: Int, sign: Sign, bound: Int) -> List<Mark> {
-  proved require @is_valid() and @atlas().tree.has(node)
-
-  @list(node, sign, Int.max_value(), bound, _ => true)
-}
-
 pub fn AnyIndex.centers_above(self, node: Int) -> List<Int> {
   proved require @is_valid() and @atlas().tree.has(node)
   claim 1 << result.size <= @atlas().tree.places.size
@@ -162,39 +156,4 @@ pub fn AnyIndex.centers_above(self, node: Int) -> List<Int> {
     :narrow(inner) => inner.centers_above(node)
     :wide(inner) => inner.centers_above(node)
   }
-}
-
-pub spec fn AnyIndex.atlas(self) -> Atlas {
-  match self {
-    :narrow(inner) => inner.layout.atlas
-    :wide(inner) => inner.layout.atlas
-  }
-}
-
-pub spec fn AnyIndex.has_layout_of(self, other: AnyIndex) -> Bool {
-  match self {
-    :narrow(inner) => other is :narrow(same) and identical(inner.layout, same.layout)
-    :wide(inner) => other is :wide(same) and identical(inner.layout, same.layout)
-  }
-}
-
-pub spec fn AnyIndex.is_valid(self) -> Bool {
-  match self {
-    :narrow(inner) => inner.is_valid()
-    :wide(inner) => inner.is_valid()
-  }
-}
-
-// The marks that the questions see.
-pub spec fn AnyIndex.current(self) -> Marks {
-  claim result.atlas == @atlas()
-
-  match self {
-    :narrow(inner) => inner.current()
-    :wide(inner) => inner.current()
-  }
-}
-
-pub spec fn AnyIndex.has_mark_at(self, node: Int) -> Bool {
-  @current().has(@atlas().position_of_node(node))
 }
