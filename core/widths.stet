@@ -19,6 +19,9 @@ pub fn AnyIndex.new(
   block_size: BlockSize = slot_count,
   bucket_size: BucketSize = 32,
 ) -> AnyIndex {
+  // Nothing proves that the tallies can be numbered in a word, so that's checked as they're built.
+  // `stet prove` may say that this list doesn't need `outgrow_words`, but the proof fails without
+  // it.
   claim never panics except ["deep recursion", tallies.outgrow_words]
   claim terminates
   claim result.atlas().tree == tree.model and result.is_valid() and result.current().is_empty()
