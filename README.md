@@ -78,17 +78,6 @@ In both orders, marks at equal distances come lowest number first. Give any of t
 Your test is asked once about each entry inside the bound, in order, until the list is full. It may
 have effects, and may ask the tree other questions. If it fails, the call fails in the same way.
 
-bench/main.stet measured these mean times from random nodes, on trees of a million nodes that were
-all marked. The star's links are all equal. The bound is the greatest length of a link.
-
-| Tree | Five nearest | Five farthest | All within the bound | Five nearest, keeping 1 in 100 | All million, nearest first |
-|-|-|-|-|-|-|
-| Roads | 2 µs | 8 µs | 3 µs for 4 entries | 35 µs | 130 ms |
-| Bushy | 2.5 µs | 25 µs | 3.5 µs for 7 | 110 µs | 530 ms |
-| Path | 2.5 µs | 20 µs | 3 µs for 4 | 30 µs | 50 ms |
-| Hubs | 8 µs | 7 µs | 80 ms for 140,000 | 740 µs | 570 ms |
-| Star | 6 µs | 8 µs | 3 µs for 2 | 960 µs | 630 ms |
-
 ## Rounds
 A round is any list of nodes, marked or not, and may repeat some. Only the stops matter, and not the
 roads between them.
@@ -99,57 +88,20 @@ roads between them.
   stops' own counts. With no stops, or a negative distance, it's 0.
 - `UnknownNode` names the first stop that isn't in the tree, whatever the marks and the distance.
 
-bench/main.stet measured these mean times for random stops, on the same trees. Every node was marked
-for the counts, and 1 in 1,000 for the nearest. A short reach is the greatest length of a link, and
-a long one is a quarter of the way across the tree.
-
-| Tree | Nearest, 10 stops | Short reach, 10 stops | Long reach, 10 stops | Short reach, 1,000 stops |
-|-|-|-|-|-|
-| Roads | 3 µs | 20 µs | 50 µs | 1.7 ms |
-| Bushy | 3 µs | 25 µs | 80 µs | 1.7 ms |
-| Path | 3 µs | 25 µs | 5 µs | 1.7 ms |
-| Hubs | 1.5 µs | 20 µs | 25 µs | 0.6 ms |
-| Star | 1 µs | 10 µs | 7 µs | 0.9 ms |
-
 ## Other languages
 Your library's `export fn`s can take, return or fail with `Link`, `Mark`, `RoundMark`, `InvalidTree`
 and `UnknownNode` as they are. Keep the `Tree` in a private field of your own type, which the caller
 gets as a handle. test/exporting/ has such a library and its caller in Python, where a link's `from`
 is spelled `from_`.
 
-## How it works
-The tree is split at a centroid, then each piece at its own, and so on (core/plan.stet). Branches of
-fewer than 64 nodes are packed into *blocks*, whose marks are the bits of one word
-(core/blocks.stet). A question consults each center above the node's block, and then measures the
-way to the marks in that block (core/index.stet).
+## Speed and memory
+On four cores, a tree of a million nodes took about 0.1 s to build and 85 to 130 MB, and a mix of
+changes and questions took about 0.5 µs a call. bench/README.md has the measurements, and
+core/README.md explains how the package works.
 
-Each center keeps the nearest and the farthest mark of each of its branches (core/extremes.stet),
-and counts their marks in buckets of distance (core/census.stet). A branch of up to eight blocks
-has no buckets, and a count measures its marks too. Lengths that bunch up at many scales need
-buckets within buckets, which cost a few more steps.
-
-A list keeps a heap of branches, ordered by their nearest or farthest marks, and only opens a branch
-when its mark is the next one due (core/index/listing.stet). The tree stores nothing extra for lists,
-and a list's memory grows no faster than its time.
-
-A round's count goes down all of its stops' routes together. Each center counts for the stop that
-has the most reach left there, and only the branches that stops reach from inside are looked into
-(core/index/covering.stet). The tree stores nothing extra for rounds either. While it runs, a count
-takes up to log n memory for each stop.
-
-The tables use 32-bit words if they can. Distances of over about 4 billion from a center, or over
-about 30 million nodes, take 64-bit words and about twice the memory (core/widths.stet).
-
-Memory grows as n log n. bench/main.stet makes a mix of calls on trees of a million nodes: 30%
-changes, 40% `nearest`, 10% `farthest` and 20% counts. Most of a call's time is spent waiting for
-memory. On four cores, with the caller's 24 MB of links included, it measured:
-
-| Tree | Building | A call, 1 in 1,000 marked | A call, 1 in 4 marked | Peak memory |
-|-|-|-|-|-|
-| Roads | 130 ms | 0.45 µs | 0.55 µs | 130 MB |
-| Bushy | 105 ms | 0.35 µs | 0.5 µs | 110 MB |
-| Path | 110 ms | 0.35 µs | 0.5 µs | 130 MB |
-| Hubs | 55 ms | 0.25 µs | 0.25 µs | 85 MB |
+A tree's memory grows as n log n. Distances of over about 4 billion from a center, or over about 30
+million nodes, take about twice as much, since the tables then need 64-bit words. A list's memory
+grows no faster than its time, and a round's count takes up to log n for each stop while it runs.
 
 ## What's proved
 These rules hold for any tree, after any series of changes. A distance is the length of the shortest
