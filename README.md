@@ -1,11 +1,13 @@
 # nearestmark
-Which open depot is closest, and how many are within reach? Give this package a tree with
-whole-number link lengths, and then mark and unmark its nodes as you like. It finds the nearest
-mark, finds the farthest, counts those within a distance, and lists them in order of distance,
-without walking the tree. It can also find the nearest and count for a whole round of stops.
+This package answers questions such as "which open depot is closest?" and "how many are within
+reach?" for a branching network of roads, pipes or categories. You give it a tree with whole-number
+link lengths, and then mark and unmark its nodes as you like. Without walking the tree, it finds the
+nearest or the farthest mark, counts the marks within a distance, and lists them in order. It can
+also find the nearest mark to a whole round of stops, and count the marks that they reach.
 
-Add it to a Stet project with `stet add PATH_TO_THIS_FOLDER trees/nearestmark`. Your first
-`stet release` proves many of its claims again, which takes about two minutes on four cores.
+## Getting started
+Add the package to a Stet project with `stet add PATH_TO_THIS_FOLDER trees/nearestmark`. Then put
+this in src/main.stet, and run it with `stet run`. The comments show what it prints.
 
 ```stet
 import trees/nearestmark { Link, Tree }
@@ -42,8 +44,46 @@ fn main() {
 ```
 
 Number your nodes from 0, in the order that you list them. **A tie goes to the lowest number.**
-demo/main.stet shows how to use names instead.
+demo/main.stet shows how to use names instead. Your first `stet release` proves many of the package's
+claims again, which takes about two minutes on four cores.
 
+## What's proved
+These rules hold for any tree, after any series of changes. A distance is the length of the shortest
+walk along the links that you gave. The claims are in nearestmark.stet and proved.stet, and their
+proofs trust that Stet's own libraries work as their authors say.
+
+- **Building.** If `Tree.new` returns, it accepts just the links that are one tree within the limits
+  below, and the reason that it gives for a refusal is true.
+- **Marks.** A new tree has none. `mark` and `unmark` change only that node's mark, and change
+  nothing if they're repeated or refused. `mark_count` is the number of marks.
+- **Answers.** The nearest mark, the farthest mark and every count are exactly what a full walk of
+  the tree would give, ties included. So are a round's count, nearest mark and stop.
+- **Lists.** A list has the first marks that pass your bound and your test, up to your limit, in
+  order, each once and with its exact distance.
+- **Centers.** Removing a center leaves pieces of at most half the size, and `centers_above` lists
+  at most log2(n) centers.
+- **Failures.** A call on a built tree fails only for an unknown node, or because a list's test
+  failed. It always ends, and never overflows or panics unless the stack runs out. For a list, that
+  supposes the same of your test.
+
+## What's only tested
+- **`Tree.new` isn't proved to return.** Its first step, which puts the nodes in order or finds one
+  that's unreachable, has its result checked on every call instead. It also checks that its tables
+  of counts are small enough to be numbered (`outgrow_words` in core/tallies.stet). A bug in either
+  place could make it panic or hang, but couldn't lead to a wrong answer or a wrong refusal.
+- Only tests show when a list's test is asked, and that its own failure is the one that you get. If
+  your test has effects, such as printing or changing a variable, it's also only tested that the
+  list has just the marks that it should, and that the call has no other way to fail.
+- Only tests show that `centers_above` lists the right centers.
+- No claim limits time or memory. They're measured, and test/speed.sh fails if short lists or rounds
+  become slow among a million marks.
+- Scripts check that another project can add the package, make claims about its calls, save its
+  links and marks, and pass its values to Python.
+
+In case a claim says the wrong thing, tests also compare the answers, lists and rounds with a full
+walk, on every shape of up to five nodes and on random trees.
+
+## The calls
 | Call | What it does | Time |
 |-|-|-|
 | `Tree.new(node_count, links)` | Builds a tree with no marks, on several cores | n log n |
@@ -59,11 +99,14 @@ demo/main.stet shows how to use names instead.
 If many centers above a node each have a great many branches, `farthest`, a list and removing a mark
 can take another factor of log n. Most of a change's work is done when the next change is made.
 
-Links go both ways, and a length may be 0. `Tree.new` fails with an `InvalidTree` if the links
-aren't one tree over all of the nodes, if a length is negative, if two nodes are farther apart than
-an Int can hold, or if there are more than 2^31 nodes. The other calls fail with `UnknownNode` if
-the tree has no such node. A tree may have no nodes, but a negative number of nodes is the caller's
-mistake, and panics. No mark is within a negative distance, so such a count is 0 and not a failure.
+## Limits
+- Links go both ways, and never change once the tree is built. A length may be 0.
+- `Tree.new` fails with an `InvalidTree` if the links aren't one tree over all of the nodes, if a
+  length is negative, if two nodes are farther apart than an Int can hold, or if there are more than
+  2^31 nodes.
+- A tree may have no nodes. A negative number of nodes is the caller's mistake, and panics.
+- The other calls fail with `UnknownNode` if the tree has no such node.
+- No mark is within a negative distance, so such a count is 0 and not a failure.
 
 ## Lists
 In both orders, marks at equal distances come lowest number first. Give any of these, or none:
@@ -88,6 +131,20 @@ roads between them.
   stops' own counts. With no stops, or a negative distance, it's 0.
 - `UnknownNode` names the first stop that isn't in the tree, whatever the marks and the distance.
 
+## What you can claim about panics
+You can claim that your own code never panics when it calls a built tree, with any arguments, and
+release it without marking the package as trusted. You can add `claim terminates` too. Neither claim
+can cover `Tree.new`. Covering every call adds a few minutes to your first release.
+
+| If your code calls | Write |
+|-|-|
+| Only `mark`, `unmark`, `is_marked`, `count_within`, `nearest_first`, `farthest_first` or `centers_above` | `claim never panics` |
+| `nearest`, `farthest`, `nearest_to_round` or `count_within_round` | `claim never panics except ["deep recursion"]` |
+
+`stet add` reports over 300 unproved guards and about a dozen loops, because it counts without using
+the claims. The claims rule out all but running out of stack, and the two places in `Tree.new` that
+are only tested.
+
 ## Other languages
 Your library's `export fn`s can take, return or fail with `Link`, `Mark`, `RoundMark`, `InvalidTree`
 and `UnknownNode` as they are. Keep the `Tree` in a private field of your own type, which the caller
@@ -102,100 +159,3 @@ core/README.md explains how the package works.
 A tree's memory grows as n log n. Distances of over about 4 billion from a center, or over about 30
 million nodes, take about twice as much, since the tables then need 64-bit words. A list's memory
 grows no faster than its time, and a round's count takes up to log n for each stop while it runs.
-
-## What's proved
-These rules hold for any tree, after any series of changes. A distance is the length of the shortest
-walk along the links that you gave (core/walks.stet). The claims are in nearestmark.stet and
-proved.stet.
-
-Building:
-- If `Tree.new` returns, it has accepted the links exactly when they're one tree of up to 2^31
-  nodes, with no negative length and no distance too large for an Int. That it does return is only
-  partly proved, as the next section says.
-- The reason that a refusal gives is true of the links, and so is each number in it.
-- Removing a center leaves pieces of at most half the size (core/plan.stet and core/blocks.stet).
-  `centers_above` lists at most log2(n) centers. That it lists the right ones is only tested.
-
-Marks and questions:
-- A new tree has no marks. `mark` and `unmark` change that node's mark and no other, and change
-  nothing if they're repeated or refused. `mark_count` is the number of marked nodes.
-- Every question, list and round sees all of the changes so far.
-- `nearest` and `farthest` give a marked node and its exact distance. No mark is nearer, or farther,
-  and a tie goes to the lowest number. They give none only if there are no marks.
-- `count_within` counts each mark within the distance once, and no other.
-
-Lists:
-- A list has only marked nodes that pass your bound, with their exact distances. They're in order,
-  none appears twice, and there are no more than your limit.
-- A list has only entries that your `keep` test accepts. A mark that passes the bound and the test
-  is left out only if the list is full of marks that come before it. If your test has effects, such
-  as printing or changing a variable, these two rules are only tested.
-- With no options, a list starts with the answer of `nearest`, or of `farthest`. With only a bound,
-  the nearest-first list is as long as `count_within` says, and the farthest-first list has exactly
-  the other marks.
-
-Rounds:
-- `nearest_to_round` gives a marked node, and its exact distance from the stop that it names. No
-  mark is nearer to any stop, a tie goes to the lowest number, and no earlier stop is as near to it.
-  It gives none only if there are no stops or no marks.
-- `count_within_round` counts each mark that's within the distance of any stop once, and no other.
-  So it's never over `mark_count`, and it's above 0 just when the round's nearest mark is in reach.
-- A round of one stop gives the mark and distance of `nearest`, and the count of `count_within`.
-  Adding stops, anywhere in a round, never makes the nearest mark farther or the count smaller.
-
-Failures and panics, once a tree is built:
-- A call fails with `UnknownNode` if its node, or any of its stops, isn't in the tree. A round's
-  failure names the first such stop.
-- The only other way to fail is that a list's `keep` test fails. For a test with effects, that too
-  is only tested.
-- Every call ends, and none overflows or panics unless the stack runs out. For a list, that supposes
-  the same of your test.
-
-`stet add` reports over 300 unproved guards and about a dozen loops, because it counts without using
-the claims. The claims rule out all but running out of stack, and those in the next section.
-
-You can claim the same of your own code, for any built tree and any arguments, and release it without
-marking the package as trusted. You can add `claim terminates` too. Neither claim can cover
-`Tree.new`. Covering every call adds a few minutes to your first release.
-
-| If it calls | Write |
-|-|-|
-| Only `mark`, `unmark`, `is_marked`, `count_within`, `nearest_first`, `farthest_first` or `centers_above` | `claim never panics` |
-| `nearest`, `farthest`, `nearest_to_round` or `count_within_round` | `claim never panics except ["deep recursion"]` |
-
-The proofs trust that the library code that they call, such as `bitset`, works as its authors say.
-Most of the lemmas are in core/proofs/.
-
-## What's checked at run time
-Both of these are in `Tree.new`. A bug in either could make it panic or hang, but couldn't lead to a
-wrong answer or a wrong refusal.
-
-- Its first step, `preorder` in core/links.stet, isn't proved to return. It puts the nodes in order
-  by a tour of the links, of which nothing is proved (core/tour.stet). The order is checked on every
-  call instead. So is any finding that the links leave a node unreachable, which is how a loop is
-  caught.
-- The rest of building is proved to end, and to fit each node and distance into its word. Apart from
-  the stack, one check is left there: that there are few enough buckets, and entries in them, to be
-  numbered in a word (`outgrow_words` in core/tallies.stet).
-
-## What's only tested
-- That `Tree.new` passes those checks and returns. That's tested on every list of links among four
-  nodes, on every shape of up to seven nodes, on random trees, on large ones with a loop set apart,
-  and on a path and a star of a million nodes (test/large.stet).
-- That `centers_above` lists the centers that plain splitting would find.
-- When a list's test is asked, that its own failure is the one that you get, and that a test with
-  effects is obeyed (tests/lists.tests).
-- That a list's cost doesn't grow with the tree or a tie. test/speed.sh allows a second for ten
-  thousand short lists among a million marks, on a path and on a star.
-- That a round doesn't walk the tree, or visit each mark in reach. test/speed.sh allows a second
-  for a thousand questions about ten stops among a million marks, with a few or all of them in reach.
-- That another project can add the package, rely on each call's answer in its own claims, claim that
-  its calls on a built tree end and never panic, and be released (slow/importing.sh).
-- That another library can pass the plain types to and from Python, and is allowed to export them
-  to Stet's other languages (test/exporting.sh).
-- The times and the memory above are measured, and no claim limits how they grow.
-
-Tests also compare the answers, lists and rounds with a full walk of the tree (tests/walk.tests), in
-case a claim says the wrong thing. They try every set of marks, and count for every set of stops, on
-every shape of up to five nodes. They also try random trees with both widths of word and with blocks
-of many sizes (core/widths.tests).
