@@ -62,9 +62,9 @@ proofs trust that Stet's own libraries work as their authors say.
   order, each once and with its exact distance.
 - **Centers.** Removing a center leaves pieces of at most half the size, and `centers_above` lists
   at most log2(n) centers.
-- **Failures.** A call on a built tree fails only for an unknown node, or because a list's test
-  failed. It always ends, and never overflows or panics unless the stack runs out. For a list, that
-  supposes the same of your test.
+- **Failures.** A call on a built tree fails if it names an unknown node, and otherwise only if a
+  list's test fails. It always ends, and never overflows or panics unless the stack runs out. For a
+  list, that supposes the same of your test.
 
 ## What's only tested
 - **`Tree.new` isn't proved to return.** Its first step, which puts the nodes in order or finds one

@@ -247,8 +247,7 @@ fn places_along(around: Tour, node_count: Size) -> List<Place> {
   places
 }
 
-// A place's link is prefetched this far ahead. It only has to be far enough for the link to arrive
-// from memory in time, so the exact number isn't important.
+// Places read their links in no order, so each is prefetched this far ahead to arrive in time.
 const places_ahead = 24
 
 // Replaces each place's arc with the node that it leads to, and notes its length and its other end.

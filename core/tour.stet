@@ -17,8 +17,8 @@ const arcs_per_cut = 256
 const walkers_per_job = 16
 const legs_per_job = 1024
 
-// The latest arcs of a link's two nodes are prefetched this far ahead, so that they arrive from
-// memory in time. The exact number isn't important.
+// Links name their nodes in no order, so those nodes' latest arcs are prefetched this far ahead to
+// arrive in time.
 const links_ahead = 16
 
 // A leg's arcs are `start..end` in one trail, and `next` is the leg that follows it.
