@@ -23,7 +23,8 @@
    farthest. With only a bound, the nearest-first list is as long as the count within that distance,
    and the farthest-first list holds exactly the other marks.
 9. A round of one stop gives the same mark, distance and count as asking from that node. Adding a
-   stop never makes the nearest mark farther or the count smaller, and repeating one changes nothing.
+   stop never makes the nearest mark farther or the count smaller, and repeating one changes
+   nothing.
 10. No question walks the whole tree, even for a round with every mark in reach. A list's time and
     memory grow only with the entries that I'm given and those that my test turns down on the way,
     times logarithmic factors.

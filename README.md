@@ -44,8 +44,8 @@ fn main() {
 ```
 
 Number your nodes from 0, in the order that you list them. **A tie goes to the lowest number.**
-demo/main.stet shows how to use names instead. Your first `stet release` proves many of the package's
-claims again, which takes about two minutes on four cores.
+demo/main.stet shows how to use names instead. Your first `stet release` proves many of the
+package's claims again, which takes about two minutes on four cores.
 
 ## What's proved
 These rules hold for any tree, after any series of changes. A distance is the length of the shortest

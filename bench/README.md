@@ -3,8 +3,8 @@ To measure them again, run `stet build bench/main.stet -o tmp/bench`, and then `
 
 ## Building, changes and questions
 bench/main.stet makes a mix of calls on trees of a million nodes: 30% changes, 40% `nearest`, 10%
-`farthest` and 20% counts. Most of a call's time is spent waiting for memory. On four cores, with the
-caller's 24 MB of links included, it measured:
+`farthest` and 20% counts. Most of a call's time is spent waiting for memory. On four cores, with
+the caller's 24 MB of links included, it measured:
 
 | Tree | Building | A call, 1 in 1,000 marked | A call, 1 in 4 marked | Peak memory |
 |-|-|-|-|-|

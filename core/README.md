@@ -4,13 +4,14 @@ nodes are packed into blocks, whose marks are the bits of one word. A question c
 above the node's block, and then measures the way to the marks in that block.
 
 Each center keeps the nearest and the farthest mark of each of its branches, and counts their marks
-in buckets of distance. A branch of up to eight blocks has no buckets, and a count measures its marks
-too. Lengths that bunch up at many scales need buckets within buckets, which cost a few more steps.
+in buckets of distance. A branch of up to eight blocks has no buckets, and a count measures its
+marks too. Lengths that bunch up at many scales need buckets within buckets, which cost a few more
+steps.
 
 A list keeps a heap of branches, ordered by their nearest or farthest marks, and only opens a branch
 when its mark is the next one due. A round's count goes down all of its stops' routes together. Each
-center counts for the stop that has the most reach left there, and only the branches that stops reach
-from inside are looked into. The tree stores nothing extra for lists or for rounds.
+center counts for the stop that has the most reach left there, and only the branches that stops
+reach from inside are looked into. The tree stores nothing extra for lists or for rounds.
 
 ## Five ways to name a node
 | Term | What it is | How to get it |
@@ -67,5 +68,5 @@ Start with index.stet, and go back from there as you need to. In the order of bu
 - walks.stet says what a user's links mean. The public claims come down to it.
 - model/ has the terms of the inner claims: a tree (rooted), its connected sets (regions), its plan
   (atlas), sets of marks (marks), sorted nodes (items) and tables of summaries (towers).
-- proofs/ has the lemmas of the code that runs, and most of its spec functions. Each file's `part of`
-  line names its module.
+- proofs/ has the lemmas of the code that runs, and most of its spec functions. Each file's `part
+  of` line names its module.
