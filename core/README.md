@@ -68,5 +68,5 @@ Start with index.stet, and go back from there as you need to. In the order of bu
 - walks.stet says what a user's links mean. The public claims come down to it.
 - model/ has the terms of the inner claims: a tree (rooted), its connected sets (regions), its plan
   (atlas), sets of marks (marks), sorted nodes (items) and tables of summaries (towers).
-- proofs/ has the lemmas of the code that runs, and most of its spec functions. Each file's `part
-  of` line names its module.
+- proofs/ has the lemmas of the code that runs, and most of its spec functions. Each file's
+  `part of` line names its module.

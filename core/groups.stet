@@ -102,7 +102,6 @@ inline fn Group.distance_bound<W: Word>(
 
   prove every item in @items(model) { 0 <= item.distance <= reach } by {
     @lists_once(model, end * slot_count, item)
-    prove @items(model).count_of(item) > 0
   }
 
   reach
@@ -131,7 +130,6 @@ inline fn Group.make_pass<W: Word>(
   spec var done = 0
   for block in @blocks.start..@blocks.end {
     invariant done == @items_before(model, block * slot_count).size
-    invariant pass.has_done(done, sorted, tokens, format)
 
     step = laid_out.route(block)[@level]
     contents = laid_out.blocks[block]
@@ -139,7 +137,6 @@ inline fn Group.make_pass<W: Word>(
     proof @skips_to_member(model, block, left, 0)
     while left != 0 {
       invariant @has_left(model, block, left, done)
-      invariant pass.has_done(done, sorted, tokens, format)
       decreases left
 
       spec before = left

@@ -108,10 +108,6 @@ fn token_bounds(wanted: [Group]) -> List<Int> {
 
   var bounds: List<Int> = [0]
   for at, group in wanted {
-    invariant every later, bound in bounds {
-      every earlier in 0..later { bounds[earlier] <= bound }
-    }
-
     bounds.push(Size.of(bounds[at] + group.size) else outgrow_words())
   }
 
@@ -176,17 +172,15 @@ fn Tallies.adopt_groups(
   spec unchanged = @tokens
   var found = List<Tally<W>>()
   for at, group in wanted {
-    spec shape = @shape()
-
     invariant @tokens.size == unchanged.size
       and every later in bounds[at]..unchanged.size { identical(@tokens[later], unchanged[later]) }
 
+    // Each group so far has its tally.
     invariant found.size == at
-      and every done, tally in found { tally.is_used() and shape.group_of(tally) == wanted[done] }
+      and every done, tally in found { tally.is_used() and @group_of(tally) == wanted[done] }
 
     spec before = @shape()
     proof is_among_own(model, group)
-    prove identical(@tokens[bounds[at]..bounds[at + 1]], unchanged[bounds[at]..bounds[at + 1]])
     found.push(
       @adopt(
         sorted[at],

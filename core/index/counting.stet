@@ -97,11 +97,7 @@ inline fn Index.levels_in_reach(self, home: Home<W>, detours: Detours<W>, reach:
   claim @are_reached(home, reach, result, 0, model.route_size(home.block()))
 
   var reached: u64 = 0, at = 0
-  proof {
-    zero_has_no_bits()
-    model.has_short_route(home.block())
-  }
-
+  proof model.has_short_route(home.block())
   for level, step in @layout.route(home.block()) {
     invariant at == model.part_at(home.block(), level)
       and @are_reached(home, reach, reached, 0, level)
