@@ -1,5 +1,6 @@
 // Checks the answers and the speed of lists and rounds among a million marks. The time limit is for
-// an optimized build, which ../speed.sh makes.
+// an optimized build, so this isn't a script itself. `stet test` lists it as not tested, but
+// ../speed.sh builds and runs it.
 import ./lists
 import ./million { all_marked }
 import ./rounds
